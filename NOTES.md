@@ -1,0 +1,48 @@
+# Notes
+
+## Open questions
+The brief is silent or can be read two ways on these. Each says what the app does today.
+
+1. **May a claimant see how their claim is going?** No. With three people in a room, "two have
+   confirmed" says who confirmed, and a statement is only for its witness and the archivist. So a
+   claimant sees who is being asked, and then the decision. Only archivists see the mark "ready".
+2. **Does second-hand reliance spoil a confirmation?** Say Winston's credit rests on Gladys's word,
+   and Gladys's on the claimant's. The brief speaks of the witness's own credit, so Winston's
+   confirmation counts. The archivist is shown the chain beside it.
+3. **What if a witness has two credits on the session, and only one rests on the claimant's word?**
+   Their confirmation doesn't count, since two people could otherwise trade favors.
+4. **May the archivist decide a claim that isn't ready?** Yes, since many sessions no longer have two
+   living witnesses. To accept one, they have to record what other evidence they have.
+5. **Does "pass on" mean to skip a claim, or to forward it?** To skip it. A witness who passes can
+   name someone who would know, in the words that they leave for the archivist.
+
+## Rules that always hold
+There are two kinds of people. Anyone can join as a **player**. An **archivist** keeps the desk. A
+player is a **witness** on each session that they're credited on.
+
+### Who sees what
+- A visitor who isn't signed in sees nothing of the archive.
+- Everyone who is signed in sees every session, and who is credited on it.
+- A claim is seen by its claimant, the witnesses on its session and archivists. A witness keeps sight
+  of a claim that they've answered.
+- Only archivists and the witness who wrote a statement can read it. Nobody else can tell what it
+  says, which way it went, or that it exists.
+- Only archivists see whose word a credit rests on, whether a confirmation counts, and anyone's email
+  address.
+
+### Who does what
+- Only an archivist changes sessions and known credits, or says which account a name belongs to.
+- Nobody makes a claim or a statement in someone else's name.
+- Nobody can confirm their own claim, or dispute it or pass on it.
+- Only a player who is credited on the session can answer a claim, and only while it's open.
+- A witness has one statement on a claim. Only they can change it, and nobody can remove it.
+- What a claim says never changes, so a statement is always about what its witness read.
+- Only its claimant can withdraw a claim. Only an archivist can decide or reopen one, and never their
+  own.
+
+### What counts
+- A confirmation isn't independent if the witness's own credit on that session relied on the
+  claimant's word.
+- A claim is ready for a decision when two different witnesses confirm it independently.
+- Open claims by different people to the same instrument on the same session are rivals, and are set
+  side by side.
