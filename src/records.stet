@@ -1,0 +1,37 @@
+// The rows that the archive saves. A form shows the message that follows each `where`.
+import time
+
+pub type Name = Text
+  where not it.is_blank() and it.char_count() <= 100, "Enter a name of up to 100 characters."
+
+pub type Title = Text
+  where not it.is_blank() and it.char_count() <= 120, "Enter a title of up to 120 characters."
+
+pub type Line = Text where it.char_count() <= 200, "Keep this to 200 characters."
+pub type Note = Text where it.char_count() <= 2_000, "Keep this to 2,000 characters."
+pub type Year = Int where 1900 <= it <= 9999, "Enter the year in full, as in 1968."
+pub type Month = Int where 1 <= it <= 12, "Choose a month."
+pub type Day = Int where 1 <= it <= 31, "Enter a day from 1 to 31."
+
+// Old paperwork often gives only the year, or the year and the month.
+pub data SessionDate { year: Year, month: Month? = none, day: Day? = none }
+
+// The first day that this could mean. It's none for 30 February, or for a day with no month.
+pub fn SessionDate.first_day(self) -> time.Date? {
+  if @month is none and @day is not none { return none }
+  time.Date.of(@year, @month else 1, @day else 1)
+}
+
+// `reference` says where the tape is kept, and `songs` has one title on each line.
+pub data SessionDetails {
+  title: Title,
+  artist: Line = "",
+  date: SessionDate,
+  producer: Line = "",
+  reference: Line = "",
+  songs: Note = "",
+  notes: Note = "",
+}
+
+// `entered_by` is an account id, and stays on the server.
+pub data Session { details: SessionDetails, entered_by: Text }
