@@ -1,8 +1,41 @@
 @import "stet/look";
 
-/* The build works out the page's colors from this one. `stet doc PAGE-PARTS.look` has the other settings, and the classes. */
-@palette { color: #0f766e }
+/* The colors of a record sleeve: green, gold and black, on old paper. The text is a little larger
+   than usual, since many of these players were in the studio sixty years ago. */
+@palette { color: #17643c; gray: warm }
 
+:root {
+  --font-size: 16px;
+  --font-heading: "Iowan Old Style", "Palatino Linotype", Georgia, "Liberation Serif", serif;
+  --radius: 6px;
+  --background: light-dark(#faf6ec, #171512);
+  --card: light-dark(#fffdf8, #211e1a);
+  --vinyl: #1c1a17;
+  --gold: #f0b929;
+}
+
+h1 { font-size: 2.1rem; line-height: 1.15 }
+h2 { font-size: 1.35rem }
+h1, h2, h3, p, li, dd, blockquote { overflow-wrap: anywhere }
+
+/* The frame */
+.shell > header { border-bottom: 3px solid var(--gold) }
+.brand { font-family: var(--font-heading); font-size: 1.15rem }
+.brand svg { color: var(--gold) }
+.short { max-width: 30rem }
+.eyebrow { font-size: .8rem; font-weight: 600; letter-spacing: .08em; text-transform: uppercase }
+.written { white-space: pre-line }
+
+/* A main column, with a narrower one beside it */
+.beside { display: grid; gap: 2rem; align-items: start }
+@media (min-width: 56rem) { .beside { grid-template-columns: minmax(0, 1fr) 20rem } }
+
+/* Forms */
+dialog.roomy { width: 40rem }
+.fields { display: grid; gap: 1rem; grid-template-columns: repeat(auto-fit, minmax(12rem, 1fr)); align-items: start }
+.fields.date { grid-template-columns: 1fr 1.4fr 1fr }
+
+/* Signing in */
 .sign-in { width: 100%; max-width: 24rem; margin-inline: auto }
 .signed-out { visibility: hidden }
 .sign-in-again { width: 26rem; border: 0; background: none; box-shadow: none }
@@ -10,4 +43,29 @@
 .sign-in-again > .row { order: -1 }
 .sign-in-again::backdrop { background: var(--background) }
 fieldset[name=code] { display: contents }
-.short { max-width: 30rem }
+
+/* Records */
+.record { width: 2.75rem; height: auto; flex: none }
+.record .vinyl { fill: var(--vinyl); stroke: #4a453d }
+.record .groove { fill: none; stroke: #3d3932 }
+.record .shine { fill: #fff; opacity: .1 }
+.record .hole { fill: var(--background) }
+.label-0 .label { fill: #d9482f }
+.label-1 .label { fill: #2f9159 }
+.label-2 .label { fill: #3b7fb8 }
+.label-3 .label { fill: var(--gold) }
+.label-4 .label { fill: #e5802b }
+.with-record { display: flex; align-items: center; gap: .8rem; padding-block: .25rem }
+.with-record small { display: block }
+.session-title { font-family: var(--font-heading); font-size: 1.15rem; font-weight: 700 }
+
+/* A session's sheet */
+.sleeve { display: flex; flex-wrap: wrap; align-items: center; gap: 1rem 1.5rem }
+.sleeve > .record { width: clamp(4rem, 14vw, 7rem) }
+.sleeve > hgroup { flex: 1 1 12rem }
+.tape-box { border-top: 6px solid var(--gold) }
+.tape-box dl { display: grid; gap: .4rem; margin: 0 }
+.tape-box dl > div { display: grid; grid-template-columns: 5.5rem 1fr }
+.tape-box dt { color: var(--muted-foreground); font-weight: 400 }
+.tape-box dd { margin: 0 }
+.tape-box ol { margin: 0; padding: 1rem 0 0 1.4rem; border-top: 1px dashed var(--border); font-family: var(--font-heading); font-size: 1.1rem }

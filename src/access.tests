@@ -13,6 +13,7 @@ test "each route keeps users apart" with scenarios {
     :shared("/_calls/account/join"),
     :shared("/_calls/reset/*"),
     :shared("/_calls/sessions/list"),
+    :shared("/_calls/sessions/sheet"),
   ])
 }
 
@@ -40,7 +41,10 @@ fn set_up_users(name: Str) -> Customer {
   Customer {
     people: [player],
     staff: [copy archivist],
-    staff_only: ["/_calls/people/*", "/_calls/sessions/add"],
+    staff_only: [
+      "/_calls/people/*", "/_calls/sessions/add", "/_calls/sessions/update",
+      "/_calls/sessions/remove",
+    ],
     refused: [(signed_out, "/_calls/account/me")],
     leavers: [(leaver, archivist.new_call(Server.people.set_disabled(leaver_id, true)))],
   }

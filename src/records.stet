@@ -1,4 +1,5 @@
 // The rows that the archive saves. A form shows the message that follows each `where`.
+import fields
 import time
 
 pub type Name = Text
@@ -16,11 +17,16 @@ pub type Day = Int where 1 <= it <= 31, "Enter a day from 1 to 31."
 // Old paperwork often gives only the year, or the year and the month.
 pub data SessionDate { year: Year, month: Month? = none, day: Day? = none }
 
+pub SessionDate is fields.Fields
+
 // The first day that this could mean. It's none for 30 February, or for a day with no month.
 pub fn SessionDate.first_day(self) -> time.Date? {
   if @month is none and @day is not none { return none }
   time.Date.of(@year, @month else 1, @day else 1)
 }
+
+// A date with parts missing sorts before the fuller dates that it could stand for.
+pub fn SessionDate.sort_key(self) -> (Int, Int, Int) { (@year, @month else 0, @day else 0) }
 
 // `reference` says where the tape is kept, and `songs` has one title on each line.
 pub data SessionDetails {

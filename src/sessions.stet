@@ -1,18 +1,54 @@
 // The catalog of recording sessions, which everyone who is signed in may read.
-import calls
+import calls { Edit, Seen }
+import fields
+import text_search
 import time
+import extra/data_table { Query, ServerPage }
 import server/backend { Now, Staff, Tx, User }
 import ./records { Session, SessionDate, SessionDetails }
 import ./state { State }
 
-pub data Listed { key id: Text, title: Text, artist: Text, date: SessionDate }
+pub data Sheet { key id: Text, details: SessionDetails }
 
-export query list(_: User, db: State) -> List<Listed> {
-  db.sessions.all().map(row => {
-    session = row.value().details
-    Listed { id: row.key(), title: session.title, artist: session.artist, date: session.date }
-  })
+export query sheet(_: User, db: State, id: Text) -> Sheet {
+  Sheet { id, details: db.session(id).details }
 }
+
+// ## Searching
+
+pub data Listed { key id: Text, title: Text, artist: Text, producer: Text, date: SessionDate }
+
+pub Listed is fields.Fields
+
+export query list(_: User, db: State, query: Query) -> ServerPage<Listed> {
+  words = query.search_words()
+  var found = List<Listed>()
+  for row in db.sessions.all() {
+    (id, details) = (row.key(), row.value().details)
+    text = searchable_text(details)
+    if not words.all(word => text_search.contains(text, word)) { continue }
+    SessionDetails { title, artist, producer, date, .. } = details
+    found.push(Listed { id, title, artist, producer, date })
+  }
+
+  order = query.order("date")
+  match order.field {
+    "title" => found.sort_by(it => text_search.fold(it.title))
+    "producer" => found.sort_by(it => text_search.fold(it.producer))
+    else => found.sort_by(it => it.date.sort_key())
+  }
+
+  if order.is_descending { found.reverse() }
+  query.page_of(found)
+}
+
+// Whatever a musician might remember a session by.
+fn searchable_text(details: SessionDetails) -> Text {
+  SessionDetails { title, artist, date, producer, reference, songs, .. } = details
+  "{title} {artist} {date.year} {producer} {reference} {songs}"
+}
+
+// ## The archivist's changes
 
 export mutation add(
   _: Staff,
@@ -25,6 +61,26 @@ export mutation add(
   id = tx.new_id()
   db.sessions.insert(id, Session { details, entered_by: tx.user_id })
   id
+}
+
+export mutation update(
+  _: Staff,
+  edit db: State,
+  now: Now,
+  id: Text,
+  change: Edit<SessionDetails>,
+) -> SessionDetails {
+  var session = db.session(id)
+  session.details = change.over(session.details)
+  check_date(session.details.date, time.date(now))
+  db.sessions.put(id, session)
+  session.details
+}
+
+export mutation remove(_: Staff, edit db: State, seen: Seen<Sheet>) {
+  id = seen.value.id
+  seen.check_unchanged(Sheet { id, details: db.session(id).details })
+  db.sessions.remove(id)
 }
 
 fn check_date(date: SessionDate, today: time.Date) {

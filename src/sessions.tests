@@ -7,12 +7,67 @@ with scenarios
 
 fn dated(date: SessionDate) -> SessionDetails { SessionDetails { title: "Last Bus", date } }
 
-test "a session that the archivist adds is listed for players, and not for visitors"
-    with test_tabs {
+test "the archivist enters a session, corrects it and deletes it" with test_tabs {
   play(() => {
-    _ = signed_in("archivist").send(Server.sessions.add(dated(SessionDate { year: 1968 })))
-    expect joined("ann").open_tab("/").texts(css("main li")) == ["Last Bus"]
-    expect anonymous().send(Server.sessions.list()) fails e and e.kind is :signed_out
+    tab = signed_in("archivist").open_tab("/sessions")
+    expect tab.is_visible("No sessions have been entered yet.")
+    tab.click("Enter a session")
+    tab.type("Title", "Last Bus")
+    tab.type("Year", "68")
+    tab.type("Month", "March")
+    tab.type("Songs, one on each line", "Last Bus\n\nLast Bus Version")
+    tab.click("Save session")
+    expect tab.is_visible("Enter the year in full, as in 1968.")
+    tab.type("Year", "1968")
+    tab.click("Save session")
+    expect tab.texts(css(".tape-box dd")) == ["March 1968"]
+    expect tab.texts(css(".tape-box li")) == ["Last Bus", "Last Bus Version"]
+
+    tab.click("Correct")
+    tab.type("Day", "14")
+    tab.type("Producer", "Mrs. Chin")
+    tab.click("Save session")
+    expect tab.texts(css(".tape-box dd")) == ["14 March 1968", "Mrs. Chin"]
+
+    tab.click("Delete")
+    tab.click("Delete session")
+    expect tab.is_visible("No sessions have been entered yet.")
+  })
+}
+
+test "a player finds sessions oldest first, by any words that they remember" with test_tabs {
+  play(() => {
+    archivist = signed_in("archivist")
+    for details in [
+      SessionDetails { title: "Ashes", date: SessionDate { year: 1972 }, songs: "Bus Stop Dub" },
+      SessionDetails { title: "Last Bus", date: SessionDate { year: 1968, month: 11 } },
+      SessionDetails { title: "Rain", date: SessionDate { year: 1968, month: 2 } },
+    ] {
+      _ = archivist.send(Server.sessions.add(details))
+    }
+
+    tab = joined("ann").open_tab("/sessions")
+    expect tab.texts(css(".session-title")) == ["Rain", "Last Bus", "Ashes"]
+    expect not tab.is_visible("Enter a session")
+    tab.visit("/sessions?search=BUS")
+    expect tab.texts(css(".session-title")) == ["Last Bus", "Ashes"]
+    tab.visit("/sessions?search=bus+1972")
+    expect tab.texts(css(".session-title")) == ["Ashes"]
+    tab.visit("/sessions?sort=-title")
+    expect tab.texts(css(".session-title")) == ["Rain", "Last Bus", "Ashes"]
+    expect anonymous().send(Server.sessions.list(Query {})) fails e and e.kind is :signed_out
+  })
+}
+
+test "a correction from a screen that's out of date doesn't undo another" {
+  play(() => {
+    (archivist, first) = (signed_in("archivist"), dated(SessionDate { year: 1968 }))
+    id = archivist.send(Server.sessions.add(first))
+    moved = Edit.of(first, dated(SessionDate { year: 1969 }))
+    _ = archivist.send(Server.sessions.update(id, moved))
+    renamed = Edit.of(first, SessionDetails { ..first, title: "First Bus" })
+    expect archivist.send(Server.sessions.update(id, renamed)) fails e
+      and e.code == "changed_elsewhere"
   })
 }
 

@@ -1,5 +1,6 @@
 // What the server saves, and the rules that it follows. Rows are held in memory, and each change is
 // synced to a log on disk before the reply is sent.
+import calls
 import server/members
 import server/saved_state
 import server/store
@@ -48,3 +49,7 @@ pub State is saved_state.Stored {
 }
 
 pub fn State.name_of(self, account_id: Str) -> Text { @names.get(account_id) else "" }
+
+pub fn State.session(self, id: Str) -> Session {
+  @sessions.get(id) else fail calls.not_found("That session isn't in the archive.")
+}

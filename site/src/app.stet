@@ -4,8 +4,10 @@ import calls { CallError }
 import site
 import ./layout { Layout }
 import ./account_screen
+import ./home_screen
 import ./people_screen
 import ./reset_screens
+import ./session_screen
 import ./sessions_screen
 import ./sign_in { SignInForm }
 

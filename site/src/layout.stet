@@ -32,7 +32,9 @@ pub view Shell(children: view()) in Layout {
     <header>
       <a class="brand" href="/"><Icon name={icons.disc_3}/>"I Played on That Session"</a>
       <nav>
-        <NavLink href="/" section=""><Icon name={icons.library}/>"Sessions"</NavLink>
+        <NavLink href="/sessions" section="sessions">
+          <Icon name={icons.library}/>"Sessions"
+        </NavLink>
         if @me.is_archivist {
           <NavLink href="/people" section="people"><Icon name={icons.users}/>"People"</NavLink>
         }

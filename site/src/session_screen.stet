@@ -1,0 +1,76 @@
+// One session's sheet.
+import calls
+import icons { Icon }
+import router
+import widgets/dialog
+import ../../src/account
+import ../../src/records { SessionDetails }
+import ../../src/sessions { Sheet }
+import ./layout { Shell }
+import ./session_form { EditSessionDialog }
+import ./session_parts { date_text, Record }
+
+view SessionScreen(id: Text) at "/sessions/{id}" in Shell {
+  live me = await Server.account.me()
+  live sheet = await Server.sessions.sheet(id)
+
+  <title>{@sheet.details.title}</title>
+  <header class="sleeve">
+    <Record year={@sheet.details.date.year}/>
+    <hgroup>
+      <p class="eyebrow">{date_text(@sheet.details.date)}</p>
+      <h1>{@sheet.details.title}</h1>
+      <p>{@sheet.details.artist}</p>
+    </hgroup>
+    if @me.is_archivist { <SessionButtons sheet={@sheet}/> }
+  </header>
+  <div class="beside">
+    <TapeBox details={@sheet.details}/>
+  </div>
+}
+
+view SessionButtons(sheet: Sheet) {
+  live decision = calls.deciding_on(sheet)
+  var is_editing = false
+
+  <div class="row">
+    <button on.click={@is_editing = true}><Icon name={icons.pencil}/>"Correct"</button>
+    <button
+      on.click={
+        question = "Delete “{sheet.details.title}” and its credits?"
+        if await dialog.confirm(question, accept: "Delete session", is_destructive: true) {
+          await Server.sessions.remove(@decision.seen)
+          router.replace("/sessions")
+        }
+      }
+    >
+      <Icon name={icons.trash_2}/>"Delete"
+    </button>
+  </div>
+  if @is_editing {
+    <EditSessionDialog sheet={sheet} on.close={@is_editing = false}/>
+  }
+}
+
+view TapeBox(details: SessionDetails) {
+  live songs = details.songs.lines().filter(song => not song.is_blank()).map(song => Text(song))
+
+  <aside class="card stack tape-box">
+    <h2>"On the tape box"</h2>
+    <dl>
+      <Fact label="Recorded" text={date_text(details.date)}/>
+      <Fact label="Producer" text={details.producer}/>
+      <Fact label="Tape" text={details.reference}/>
+    </dl>
+    if not @songs.is_empty() {
+      <ol>
+        for i, song in @songs key i { <li>{song}</li> }
+      </ol>
+    }
+    if not details.notes.is_blank() { <p class="written muted">{details.notes}</p> }
+  </aside>
+}
+
+view Fact(label: Str, text: Str) {
+  if not text.is_blank() { <div><dt>{label}</dt><dd>{text}</dd></div> }
+}
