@@ -28,10 +28,13 @@ h1, h2, h3, p, li, dd, blockquote { overflow-wrap: anywhere }
 
 /* A main column, with a narrower one beside it */
 .beside { display: grid; gap: 2rem; align-items: start }
+.sections { --gap: 2.5rem }
+.sections > section { --gap: 1rem }
 @media (min-width: 56rem) { .beside { grid-template-columns: minmax(0, 1fr) 20rem } }
 
 /* Forms */
 dialog.roomy { width: 40rem }
+.field { display: grid; gap: .4rem; margin: 0; padding: 0; border: 0 }
 .fields { display: grid; gap: 1rem; grid-template-columns: repeat(auto-fit, minmax(12rem, 1fr)); align-items: start }
 .fields.date { grid-template-columns: 1fr 1.4fr 1fr }
 
@@ -69,3 +72,8 @@ fieldset[name=code] { display: contents }
 .tape-box dt { color: var(--muted-foreground); font-weight: 400 }
 .tape-box dd { margin: 0 }
 .tape-box ol { margin: 0; padding: 1rem 0 0 1.4rem; border-top: 1px dashed var(--border); font-family: var(--font-heading); font-size: 1.1rem }
+.credits { margin: 0; padding: 0; list-style: none }
+.credits > li { display: grid; grid-template-columns: minmax(6rem, 9.5rem) 1fr auto; align-items: center; gap: 1rem; margin: 0; padding-block: .65rem; border-top: 1px solid var(--border) }
+.credits .part { color: var(--muted-foreground); font-size: .8rem; font-weight: 600; letter-spacing: .06em; text-transform: uppercase }
+.credits strong { font-family: var(--font-heading); font-size: 1.15rem }
+.credits small { display: block }

@@ -12,6 +12,7 @@ test "each route keeps users apart" with scenarios {
   access_test.run(play, set_up_users, [
     :shared("/_calls/account/join"),
     :shared("/_calls/reset/*"),
+    :shared("/_calls/credits/known"),
     :shared("/_calls/sessions/list"),
     :shared("/_calls/sessions/sheet"),
   ])
@@ -42,7 +43,8 @@ fn set_up_users(name: Str) -> Customer {
     people: [player],
     staff: [copy archivist],
     staff_only: [
-      "/_calls/people/*", "/_calls/sessions/add", "/_calls/sessions/update",
+      "/_calls/credits/add", "/_calls/credits/correct", "/_calls/credits/remove",
+      "/_calls/musicians/*", "/_calls/people/*", "/_calls/sessions/add", "/_calls/sessions/update",
       "/_calls/sessions/remove",
     ],
     refused: [(signed_out, "/_calls/account/me")],

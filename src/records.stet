@@ -1,9 +1,17 @@
 // The rows that the archive saves. A form shows the message that follows each `where`.
 import fields
 import time
+import unicode
+import ../share/parts { Part }
+import ../share/sources { Source }
 
 pub type Name = Text
   where not it.is_blank() and it.char_count() <= 100, "Enter a name of up to 100 characters."
+
+// Two spellings are one name if they differ only in capitals or spaces.
+pub fn name_key(name: Str) -> Text {
+  unicode.name_key(name).split(' ').list().filter(word => not word.is_empty()).join(" ")
+}
 
 pub type Title = Text
   where not it.is_blank() and it.char_count() <= 120, "Enter a title of up to 120 characters."
@@ -41,3 +49,8 @@ pub data SessionDetails {
 
 // `entered_by` is an account id, and stays on the server.
 pub data Session { details: SessionDetails, entered_by: Text }
+
+// A credit that the archivist already knew of. `on_word_of` names those whose word it rests on.
+pub data Credit { name: Name, part: Part, source: Source, on_word_of: List<Name> = [] }
+
+pub fn Credit.names(self) -> List<Name> { [copy @name] + @on_word_of }

@@ -3,6 +3,8 @@ import server/backend
 import server/http
 import ./account
 import ./account_mail
+import ./credits
+import ./musicians
 import ./people
 import ./reset
 import ./sessions
@@ -18,6 +20,8 @@ pub fn config() -> http.Config {
 // A file's add_routes serves its queries and mutations.
 pub fn add(edit router: backend.Router) {
   account.add_routes(edit router)
+  credits.add_routes(edit router)
+  musicians.add_routes(edit router)
   people.add_routes(edit router)
   reset.add_routes(edit router)
   sessions.add_routes(edit router)

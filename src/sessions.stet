@@ -16,7 +16,14 @@ export query sheet(_: User, db: State, id: Text) -> Sheet {
 
 // ## Searching
 
-pub data Listed { key id: Text, title: Text, artist: Text, producer: Text, date: SessionDate }
+pub data Listed {
+  key id: Text,
+  title: Text,
+  artist: Text,
+  producer: Text,
+  date: SessionDate,
+  credit_count: Int,
+}
 
 pub Listed is fields.Fields
 
@@ -25,16 +32,18 @@ export query list(_: User, db: State, query: Query) -> ServerPage<Listed> {
   var found = List<Listed>()
   for row in db.sessions.all() {
     (id, details) = (row.key(), row.value().details)
-    text = searchable_text(details)
+    credited = db.credits_on(id).map(credit => Text(credit.name))
+    text = searchable_text(details, credited)
     if not words.all(word => text_search.contains(text, word)) { continue }
     SessionDetails { title, artist, producer, date, .. } = details
-    found.push(Listed { id, title, artist, producer, date })
+    found.push(Listed { id, title, artist, producer, date, credit_count: credited.size })
   }
 
   order = query.order("date")
   match order.field {
     "title" => found.sort_by(it => text_search.fold(it.title))
     "producer" => found.sort_by(it => text_search.fold(it.producer))
+    "credit_count" => found.sort_by(it => it.credit_count)
     else => found.sort_by(it => it.date.sort_key())
   }
 
@@ -43,9 +52,9 @@ export query list(_: User, db: State, query: Query) -> ServerPage<Listed> {
 }
 
 // Whatever a musician might remember a session by.
-fn searchable_text(details: SessionDetails) -> Text {
+fn searchable_text(details: SessionDetails, credited: [Text]) -> Text {
   SessionDetails { title, artist, date, producer, reference, songs, .. } = details
-  "{title} {artist} {date.year} {producer} {reference} {songs}"
+  "{title} {artist} {date.year} {producer} {reference} {songs} {credited.join(" ")}"
 }
 
 // ## The archivist's changes
@@ -80,6 +89,7 @@ export mutation update(
 export mutation remove(_: Staff, edit db: State, seen: Seen<Sheet>) {
   id = seen.value.id
   seen.check_unchanged(Sheet { id, details: db.session(id).details })
+  for key in db.credits.all().under(id).keys() { db.credits.remove(key) }
   db.sessions.remove(id)
 }
 

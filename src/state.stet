@@ -4,14 +4,15 @@ import calls
 import server/members
 import server/saved_state
 import server/store
-import ./records { Name, Session }
+import ./records { Credit, Name, Session }
 import ./roles
 import ./roles { Role }
 
 pub type State {
   // By account id. Show these to others, and not email addresses.
   pub names: store.Table<Text, Name> = store.Table(),
-  pub sessions: store.Table<Text, Session> = store.Table(),  // by id
+  pub sessions: store.Table<Text, Session> = store.Table(),        // by id
+  pub credits: store.Table<(Text, Text), Credit> = store.Table(),  // by session and id
 }
 
 pub State is store.Tables
@@ -35,13 +36,14 @@ pub State is saved_state.Stored {
   // This runs after every change, whichever mutation, job or sign-up made it. If a rule is broken,
   // nothing is saved. Each `proved require` has the prover show that no mutation breaks that rule.
   fn rules(before: State, after: State, edit tx: saved_state.Tx) {
-    State { names, sessions } = after
+    State { names, sessions, credits } = after
     is_archivist = roles.is_archivist(tx.role)
 
     only_own_name = names.all_changes(before.names, (id, _, _) => id == tx.user_id)
     tx.guard_rule("only an archivist can set someone else's name", only_own_name or is_archivist)
 
     is_catalog_unchanged = sessions.all_changes(before.sessions, (_, _, _) => false)
+      and credits.all_changes(before.credits, (_, _, _) => false)
     kept_catalog =
       tx.keeps_rule("only an archivist changes the catalog", is_archivist or is_catalog_unchanged)
     proved require kept_catalog
@@ -52,4 +54,8 @@ pub fn State.name_of(self, account_id: Str) -> Text { @names.get(account_id) els
 
 pub fn State.session(self, id: Str) -> Session {
   @sessions.get(id) else fail calls.not_found("That session isn't in the archive.")
+}
+
+pub fn State.credits_on(self, session_id: Str) -> List<Credit> {
+  @credits.all().under(session_id).values()
 }

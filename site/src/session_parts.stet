@@ -1,5 +1,6 @@
 // How a session is shown wherever it's mentioned.
 import locale
+import ../../share/parts { Part }
 import ../../src/records { Month, SessionDate }
 
 // The day comes first, as it does in Jamaica.
@@ -21,4 +22,17 @@ pub view Record(year: Int) {
     <circle class="label" cx="50" cy="50" r="24"/>
     <circle class="hole" cx="50" cy="50" r="6"/>
   </svg>
+}
+
+// A form's field for `part`.
+pub view PartSelect(label: Str, initial: Part? = none) {
+  <div>
+    <label>
+      {label}
+      <select name="part" value={initial?.name else ""} required>
+        <option value="">"Choose…"</option>
+        for part in Part.all { <option value={part.name}>{part.label}</option> }
+      </select>
+    </label>
+  </div>
 }

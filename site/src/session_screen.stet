@@ -4,8 +4,10 @@ import icons { Icon }
 import router
 import widgets/dialog
 import ../../src/account
+import ../../src/credits
 import ../../src/records { SessionDetails }
 import ../../src/sessions { Sheet }
+import ./credit_list { CreditList }
 import ./layout { Shell }
 import ./session_form { EditSessionDialog }
 import ./session_parts { date_text, Record }
@@ -13,6 +15,7 @@ import ./session_parts { date_text, Record }
 view SessionScreen(id: Text) at "/sessions/{id}" in Shell {
   live me = await Server.account.me()
   live sheet = await Server.sessions.sheet(id)
+  live known = await Server.credits.known(id)
 
   <title>{@sheet.details.title}</title>
   <header class="sleeve">
@@ -25,6 +28,9 @@ view SessionScreen(id: Text) at "/sessions/{id}" in Shell {
     if @me.is_archivist { <SessionButtons sheet={@sheet}/> }
   </header>
   <div class="beside">
+    <div class="stack sections">
+      <CreditList session_id={id} credits={@known} may_change={@me.is_archivist}/>
+    </div>
     <TapeBox details={@sheet.details}/>
   </div>
 }

@@ -35,6 +35,7 @@ view SessionsScreen(
     data_table.column("title", "Session", cell_class: "wrap"),
     data_table.column("date", "Recorded"),
     data_table.column("producer", "Producer"),
+    data_table.column("credit_count", "Credits", numeric: true),
   ]
   live table = data_table.table(
     @found.rows,
@@ -52,7 +53,7 @@ view SessionsScreen(
   <header>
     <hgroup>
       <h1>"Sessions"</h1>
-      <p>"Search by a song, a singer, a producer or a year."</p>
+      <p>"Search by a song, a singer, a producer, a player or a year."</p>
     </hgroup>
     if @me.is_archivist {
       <button class="primary" on.click={@is_adding = true}>
@@ -65,6 +66,7 @@ view SessionsScreen(
       match field {
         "title" => <TitleCell session={session}/>
         "date" => "{date_text(session.date)}"
+        "credit_count" => <span class="credit-count">"{session.credit_count}"</span>
         else => "{@table.cell_text(session, field)}"
       }
     }

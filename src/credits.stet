@@ -1,0 +1,73 @@
+// Who is credited on a session, and the archivist's changes to the credits that were already known.
+import calls { Seen }
+import server/backend { Staff, Tx, User }
+import ../share/parts { Part }
+import ../share/sources { Source }
+import ./access
+import ./records { Credit, Name, name_key }
+import ./state { State }
+
+pub data KnownCredit {
+  key id: Text,
+  name: Text,
+  part: Part,
+  source: Source,
+  on_word_of: List<Text>,
+}
+
+// What the archivist enters.
+pub data Entry { name: Name, part: Part, source: Source, on_word_of: List<Name> = [] }
+
+export query known(user: User, db: State, session_id: Text) -> List<KnownCredit> {
+  var found = db.credits.all().under(session_id).map(row => shown(user, row.key().1, row.value()))
+  found.sort_by(credit => Int(credit.part))
+  found
+}
+
+fn shown(user: User, id: Str, credit: Credit) -> KnownCredit {
+  Credit { name, part, source, .. } = credit
+  KnownCredit { id, name, part, source, on_word_of: access.visible_vouchers(user, credit) }
+}
+
+export mutation add(_: Staff, edit db: State, edit tx: Tx, session_id: Text, entry: Entry) {
+  _ = db.session(session_id)
+  db.credits.insert((session_id, tx.new_id()), checked(db, session_id, entry))
+}
+
+export mutation correct(
+  staff: Staff,
+  edit db: State,
+  session_id: Text,
+  seen: Seen<KnownCredit>,
+  entry: Entry,
+) {
+  take_out(User.of_staff(staff), edit db, session_id, seen)
+  db.credits.insert((session_id, seen.value.id), checked(db, session_id, entry))
+}
+
+export mutation remove(staff: Staff, edit db: State, session_id: Text, seen: Seen<KnownCredit>) {
+  take_out(User.of_staff(staff), edit db, session_id, seen)
+}
+
+fn take_out(user: User, edit db: State, session_id: Str, seen: Seen<KnownCredit>) {
+  id = seen.value.id
+  saved =
+    db.credits.get((session_id, id)) else fail calls.not_found("That credit has been removed.")
+  seen.check_unchanged(shown(user, id, saved))
+  db.credits.remove((session_id, id))
+}
+
+fn checked(db: State, session_id: Str, entry: Entry) -> Credit {
+  Entry { name, part, source, on_word_of } = entry
+  if source is :word and on_word_of.is_empty() {
+    fail calls.invalid("Say whose word this credit rests on.", field: "on_word_of")
+  }
+
+  is_repeat =
+    db.credits_on(session_id).any(it => it.part == part and name_key(it.name) == name_key(name))
+  if is_repeat {
+    fail calls.invalid("They're already credited with that part.", field: "name")
+  }
+
+  Credit { name, part, source, on_word_of }
+}

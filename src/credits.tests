@@ -1,0 +1,86 @@
+import test_tabs { css }
+import server/scenarios
+import ./account { joined }
+import ./main { play }
+import ./studio { open_studio }
+import ./sessions
+import ./musicians
+
+with scenarios
+
+test "the archivist enters a credit, corrects it and removes it" with test_tabs {
+  play(() => {
+    studio = open_studio()
+    studio.credit("Gladys Reid", :piano)
+    tab = studio.archivist.open_tab(studio.address())
+    tab.click("Add a known credit")
+    tab.type("Musician", "Winston")
+    tab.type("Instrument", "Drums")
+    tab.type("Known from", "Someone's word")
+    tab.click("Save credit")
+    expect tab.is_visible("Say whose word this credit rests on.")
+    tab.type("On the word of", "gla")
+    tab.click(css("[role=option]", text: "Gladys Reid"))
+    tab.click("Save credit")
+    expect tab.texts(css(".credits .part")) == ["Drums", "Piano"]
+    expect tab.texts(css(".credits small")) == ["On the word of Gladys Reid", "Session book"]
+
+    tab.click("Change Winston, Drums")
+    tab.click("Correct this credit")
+    tab.type("Musician", "Winston Blake")
+    tab.click("Save credit")
+    expect tab.texts(css(".credits strong")) == ["Winston Blake", "Gladys Reid"]
+    expect tab.is_visible("On the word of Gladys Reid")
+
+    tab.click("Change Gladys Reid, Piano")
+    tab.click("Remove this credit")
+    tab.click("Remove credit")
+    expect tab.texts(css(".credits strong")) == ["Winston Blake"]
+  })
+}
+
+test "a player sees the credits, but not whose word they rest on, and can't change them"
+    with test_tabs {
+  play(() => {
+    (studio, ann) = (open_studio(), joined("ann"))
+    studio.credit("Winston", :drums, on_word_of: ["Gladys"])
+    tab = ann.open_tab(studio.address())
+    expect tab.texts(css(".credits small")) == ["Someone's word"]
+    expect not tab.received_text().contains("Gladys") and not tab.is_visible("Add a known credit")
+
+    entry = Entry { name: "ann", part: :bass, source: :sleeve }
+    seen = Seen.of(ann.send(Server.credits.known(studio.session_id))[0])
+    for call in [
+      Server.credits.add(studio.session_id, entry),
+      Server.credits.correct(studio.session_id, seen, entry),
+      Server.credits.remove(studio.session_id, seen),
+    ] {
+      expect ann.send(call) fails e and e.kind is :forbidden
+    }
+  })
+}
+
+test "nobody is credited twice with one part, however their name is typed" {
+  play(() => {
+    studio = open_studio()
+    studio.credit("Winston Blake", :drums)
+    expect studio.credit(each(" winston  BLAKE", "Winston Blake"), :drums) fails e
+      and e.message == "They're already credited with that part."
+    studio.credit("Winston Blake", :percussion)
+  })
+}
+
+test "a session is found by a player's name, and its credits go when it does" with test_tabs {
+  play(() => {
+    (studio, _) = (open_studio(), open_studio("Rain"))
+    studio.credit("Winston Blake", :drums)
+    tab = studio.archivist.open_tab("/sessions?search=blake")
+    expect tab.texts(css(".session-title")) == ["Last Bus"]
+    expect tab.texts(css(".credit-count")) == ["1"]
+
+    sheet = studio.archivist.send(Server.sessions.sheet(studio.session_id))
+    studio.archivist.send(Server.sessions.remove(Seen.of(sheet)))
+    expect studio.archivist.send(Server.musicians.suggest("")).is_empty()
+    expect studio.credit("Gladys", :piano) fails e and e.kind is :not_found
+  })
+}

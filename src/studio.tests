@@ -1,0 +1,25 @@
+// The studio that the scenes are set in, and the steps that they share.
+import server/scenarios { TestClient }
+import ../share/parts { Part }
+import ../share/sources { Source }
+import ./account { signed_in }
+import ./credits { Entry }
+import ./records { Name, SessionDate, SessionDetails }
+import ./sessions
+
+// The archivist, and a session that she has entered.
+pub data Studio { archivist: TestClient, session_id: Text }
+
+pub fn open_studio(title: Str = "Last Bus") -> Studio {
+  archivist = signed_in("archivist")
+  details = SessionDetails { title, date: SessionDate { year: 1968 } }
+  session_id = archivist.send(Server.sessions.add(details))
+  Studio { archivist, session_id }
+}
+
+pub fn Studio.credit(self, name: Str, part: Part, on_word_of: List<Name> = []) {
+  source = if on_word_of.is_empty() { Source.session_book } else { Source.word }
+  @archivist.send(Server.credits.add(@session_id, Entry { name, part, source, on_word_of }))
+}
+
+pub fn Studio.address(self) -> Text { "/sessions/{@session_id}" }
