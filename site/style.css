@@ -77,3 +77,4 @@ fieldset[name=code] { display: contents }
 .credits .part { color: var(--muted-foreground); font-size: .8rem; font-weight: 600; letter-spacing: .06em; text-transform: uppercase }
 .credits strong { font-family: var(--font-heading); font-size: 1.15rem }
 .credits small { display: block }
+.credits strong + .badge { margin-inline-start: .6rem }

@@ -18,10 +18,24 @@ pub data KnownCredit {
 // What the archivist enters.
 pub data Entry { name: Name, part: Part, source: Source, on_word_of: List<Name> = [] }
 
-export query known(user: User, db: State, session_id: Text) -> List<KnownCredit> {
-  var found = db.credits.all().under(session_id).map(row => shown(user, row.key().1, row.value()))
-  found.sort_by(credit => Int(credit.part))
+// Whether a credit's player can be asked about claims.
+pub type Presence = no_account | has_account | you
+
+pub data Listed { credit: KnownCredit, presence: Presence }
+
+export query known(user: User, db: State, session_id: Text) -> List<Listed> {
+  var found = db.credits.all().under(session_id).map(row => Listed {
+    credit: shown(user, row.key().1, row.value()),
+    presence: presence(user, db.account_for(row.value().name)),
+  })
+
+  found.sort_by(listed => Int(listed.credit.part))
   found
+}
+
+fn presence(user: User, account_id: Text?) -> Presence {
+  id = account_id else return :no_account
+  if id == user.id { :you } else { :has_account }
 }
 
 fn shown(user: User, id: Str, credit: Credit) -> KnownCredit {

@@ -1,22 +1,79 @@
-// The names that the archive's credits mention. Most belong to people who will never have an
-// account.
+// The names that the archive's credits mention, and the accounts that they belong to. Anyone can
+// join under any name, so a name is only ever matched to an account by an archivist.
+import calls { Seen }
+import fields
 import text_search
 import server/backend { Staff }
 import ./records { name_key }
 import ./state { State }
 
+// `account_id` is none until the name is matched.
+pub data Match { name: Text, account_id: Text? }
+
+// `lookalikes` has the accounts whose names are like this one, while it has no match.
+pub data Musician {
+  key key: Text,
+  name: Text,
+  credit_count: Int,
+  account_id: Text?,
+  account_name: Text,
+  lookalikes: List<Text>,
+}
+
+pub Musician is fields.Fields
+
+export query list(_: Staff, db: State) -> List<Musician> {
+  accounts = db.names.all().map(row => (row.key(), words_of(row.value())))
+  archive_names(db).map((key, name) => {
+    (account_id, words) = (db.matches.get(key), words_of(name))
+    similar = accounts.filter(((_, theirs)) => account_id is none and are_alike(words, theirs))
+    Musician {
+      key,
+      name,
+      credit_count: db.credits.count_by(it => it.name, key),
+      account_id,
+      account_name: db.name_of(account_id else ""),
+      lookalikes: similar.map(((id, _)) => copy id),
+    }
+  })
+}
+
+// Each name by its key. A match that has outlived its credits is listed too, so that it can be
+// undone before the name is entered again for someone else.
+fn archive_names(db: State) -> Map<Text, Text> {
+  var found = Map.of(db.matches.all().keys(), key => (copy key, copy key))
+  for row in db.credits.all() {
+    for name in row.value().names() { found[name_key(name)] = name }
+  }
+
+  found
+}
+
+fn words_of(name: Str) -> List<Text> {
+  text_search.fold(name).words().list().map(word => Text(word))
+}
+
+// Credits often have a nickname in the middle, so two words in common are enough.
+fn are_alike(words: [Text], others: [Text]) -> Bool {
+  words == others or words.count(word => others.has(word)) >= 2
+}
+
 const max_suggestions = 8
 
 // Completes a name as it's typed, so that one musician isn't entered under two spellings.
 export query suggest(_: Staff, db: State, typed: Text) -> List<Text> {
-  var found = Map<Text, Text>()
-  for row in db.credits.all() {
-    for name in row.value().names() {
-      if text_search.contains(name, typed) { found[name_key(name)] = name }
-    }
+  found = archive_names(db).values().filter(name => text_search.contains(name, typed)).sorted()
+  copy found[..min(found.size, max_suggestions)]
+}
 
-    if found.size >= max_suggestions { break }
+// With no `account_id`, this undoes the match.
+export mutation set_match(_: Staff, edit db: State, seen: Seen<Match>, account_id: Text?) {
+  key = name_key(seen.value.name)
+  if not archive_names(db).has(key) { fail calls.not_found("No credit has that name any more.") }
+  seen.check_unchanged(Match { ..seen.value, account_id: db.matches.get(key) })
+  match account_id {
+    none => db.matches.remove(key)
+    some(id) if db.names.has(id) => db.matches.put(key, id)
+    some(_) => fail calls.invalid("That account no longer exists.")
   }
-
-  found.values().sorted()
 }

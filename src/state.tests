@@ -30,11 +30,12 @@ test "only an archivist can set someone else's name" {
   expect not is_allowed("bo", db => db.names.put("ann", "Ann"))
 }
 
-test "only an archivist changes sessions and credits" {
+test "only an archivist changes sessions, credits and matches" {
   (who, id) = (each("ann", "marcia"), each("bus", "new"))
   expect is_allowed(who, db => db.sessions.put(id, session_titled("Rain"))) == (who == "marcia")
   expect is_allowed(who, db => db.sessions.remove("bus")) == (who == "marcia")
 
   credit = Credit { name: "Ann", part: :bass, source: :sleeve }
   expect is_allowed(who, db => db.credits.put(("bus", "new"), credit)) == (who == "marcia")
+  expect is_allowed(who, db => db.matches.put("ann", "ann")) == (who == "marcia")
 }

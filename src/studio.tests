@@ -1,9 +1,12 @@
 // The studio that the scenes are set in, and the steps that they share.
+import calls { Seen }
 import server/scenarios { TestClient }
 import ../share/parts { Part }
 import ../share/sources { Source }
 import ./account { signed_in }
 import ./credits { Entry }
+import ./musicians { Match }
+import ./people { id_of }
 import ./records { Name, SessionDate, SessionDetails }
 import ./sessions
 
@@ -23,3 +26,9 @@ pub fn Studio.credit(self, name: Str, part: Part, on_word_of: List<Name> = []) {
 }
 
 pub fn Studio.address(self) -> Text { "/sessions/{@session_id}" }
+
+pub fn unmatched(name: Str) -> Seen<Match> { Seen.of(Match { name, account_id: none }) }
+
+pub fn Studio.match_name(self, name: Str, account: Str) {
+  @archivist.send(Server.musicians.set_match(unmatched(name), id_of(@archivist, account)))
+}

@@ -4,10 +4,10 @@ import icons { Icon }
 import locale
 import widgets/dialog
 import widgets/menus
-import ../../src/credits { KnownCredit }
+import ../../src/credits { KnownCredit, Listed, Presence }
 import ./credit_form { CreditDialog }
 
-pub view CreditList(session_id: Text, credits: List<KnownCredit>, may_change: Bool) {
+pub view CreditList(session_id: Text, credits: List<Listed>, may_change: Bool) {
   var is_adding = false
 
   <section class="stack" aria-label="Credits">
@@ -23,11 +23,14 @@ pub view CreditList(session_id: Text, credits: List<KnownCredit>, may_change: Bo
       <p class="empty">"Nobody is credited on this session yet."</p>
     }
     <ul class="credits">
-      for credit in credits {
+      for listed in credits key listed.credit.id {
+        credit = listed.credit
         <li>
           <span class="part">{credit.part.label}</span>
           <div>
-            <strong>{credit.name}</strong><small class="muted">{source_text(credit)}</small>
+            <strong>{credit.name}</strong>
+            <PresenceBadge presence={listed.presence}/>
+            <small class="muted">{source_text(credit)}</small>
           </div>
           if may_change { <CreditMenu session_id={session_id} credit={credit}/> }
         </li>
@@ -40,6 +43,14 @@ pub view CreditList(session_id: Text, credits: List<KnownCredit>, may_change: Bo
       on.save={await Server.credits.add(session_id, value)}
       on.close={@is_adding = false}
     />
+  }
+}
+
+view PresenceBadge(presence: Presence) {
+  match presence {
+    :you => <span class="badge primary">"You"</span>
+    :has_account => <span class="badge">"Can be asked"</span>
+    :no_account => {}
   }
 }
 

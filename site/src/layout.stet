@@ -36,6 +36,7 @@ pub view Shell(children: view()) in Layout {
           <Icon name={icons.library}/>"Sessions"
         </NavLink>
         if @me.is_archivist {
+          <NavLink href="/names" section="names"><Icon name={icons.contact}/>"Names"</NavLink>
           <NavLink href="/people" section="people"><Icon name={icons.users}/>"People"</NavLink>
         }
       </nav>

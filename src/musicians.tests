@@ -1,0 +1,66 @@
+import test_tabs { css }
+import server/scenarios
+import ./account { joined }
+import ./main { play }
+import ./people { id_of }
+import ./studio { open_studio, unmatched }
+
+with scenarios
+
+expect are_alike(words_of("Lloyd “Tick” Brown"), words_of("lloyd brown"))
+expect are_alike(words_of("Sticks"), words_of("STICKS"))
+expect not are_alike(words_of("Lloyd Brown"), words_of("Lloyd Reid"))
+
+test "joining under a credited name gives nothing until the archivist matches it" with test_tabs {
+  play(() => {
+    (studio, winston) = (open_studio(), joined("winston"))
+    studio.credit("Gladys", :piano)
+    studio.credit("Winston", :drums)
+    studio.credit("winston", :percussion)
+    sheet = winston.open_tab(studio.address())
+    expect sheet.texts(css(".credits .badge")).is_empty()
+
+    tab = studio.archivist.open_tab("/names")
+    expect tab.texts(css("tbody td:nth-child(2)")) == ["2", "1"]
+    expect tab.texts(css("tbody td:nth-child(3)"))
+      == ["Someone with a name like this has an account", "Not matched"]
+    tab.click("Match winston")
+    tab.click("Match them")
+    expect tab.is_visible("winston (winston@example.com)")
+    sheet.reload()
+    expect sheet.texts(css(".credits .badge")) == ["You", "You"]
+
+    tab.click("Unmatch winston")
+    tab.click("Undo the match")
+    sheet.reload()
+    expect sheet.texts(css(".credits .badge")).is_empty()
+  })
+}
+
+test "a match isn't made by a player, to a missing name or account, or over another" {
+  play(() => {
+    (studio, mal, _) = (open_studio(), joined("mal"), joined("winston"))
+    (archivist, mal_id) = (copy studio.archivist, id_of(studio.archivist, "mal"))
+    matching = Server.musicians.set_match(unmatched("Winston"), mal_id)
+    expect archivist.send(matching) fails e and e.kind is :not_found
+
+    studio.credit("Winston", :drums)
+    expect mal.send(matching) fails e and e.kind is :forbidden
+    expect archivist.send(Server.musicians.set_match(unmatched("Winston"), "nobody")) fails e
+      and e.message == "That account no longer exists."
+
+    studio.match_name("Winston", "winston")
+    expect archivist.send(matching) fails e and e.code == "changed_elsewhere"
+  })
+}
+
+test "withdrawing an invitation frees the names that were matched to it" {
+  play(() => {
+    studio = open_studio()
+    studio.credit("Winston", :drums)
+    studio.archivist.send(Server.people.invite("winston", "winston@example.com", :player))
+    studio.match_name("Winston", "winston")
+    studio.archivist.send(Server.people.withdraw(id_of(studio.archivist, "winston")))
+    expect studio.archivist.send(Server.musicians.list())[0].account_id is none
+  })
+}
