@@ -78,3 +78,12 @@ fieldset[name=code] { display: contents }
 .credits strong { font-family: var(--font-heading); font-size: 1.15rem }
 .credits small { display: block }
 .credits strong + .badge { margin-inline-start: .6rem }
+
+/* Claims */
+.cards { --gap: 1.25rem; max-width: 46rem }
+.cards > .card, .sections .card { --gap: .85rem }
+.card h3 { font-family: var(--font-heading); font-size: 1.3rem }
+.card > .with-record { padding-block: 0 .85rem; border-bottom: 1px solid var(--border) }
+a.session-title { color: inherit; text-decoration: none }
+a.session-title:hover { text-decoration: underline }
+.words { margin: 0; padding: 0 0 0 .9rem; border-inline-start: 3px solid var(--gold); color: inherit; font-family: var(--font-heading); font-size: 1.1rem; font-style: italic }

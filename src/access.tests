@@ -4,6 +4,8 @@ import server/two_worlds
 import ./account { joined, signed_in }
 import ./main { play }
 import ./people { invited }
+import ./studio { open_studio }
+import ./claims
 
 // This fails if a player can see or change what's another's, or use what's only for archivists. It
 // finds each export by itself.
@@ -12,6 +14,7 @@ test "each route keeps users apart" with scenarios {
   access_test.run(play, set_up_users, [
     :shared("/_calls/account/join"),
     :shared("/_calls/reset/*"),
+    :shared_input("POST /_calls/claims/make", "session_id"),
     :shared("/_calls/credits/known"),
     :shared("/_calls/sessions/list"),
     :shared("/_calls/sessions/sheet"),
@@ -36,9 +39,11 @@ test "only archivists can tell what a player's email address is" with scenarios 
 // This is called for each of two users, on one server. If the test can't make an export work, it
 // prints a line to add here, and a release waits for that.
 fn set_up_users(name: Str) -> Customer {
-  (player, signed_out, archivist) = (joined(name), joined("old-{name}"), signed_in("archivist"))
+  studio = open_studio()
+  (player, signed_out, archivist) = (joined(name), joined("old-{name}"), copy studio.archivist)
   expect signed_out.post("/_calls/sign_out", "").status() == 204
   (leaver, leaver_id) = invited("left-{name}", :archivist)
+  _ = player.send(Server.claims.make(studio.session_id, :bass, "{name} was there"))
   Customer {
     people: [player],
     staff: [copy archivist],

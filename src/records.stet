@@ -54,3 +54,20 @@ pub data Session { details: SessionDetails, entered_by: Text }
 pub data Credit { name: Name, part: Part, source: Source, on_word_of: List<Name> = [] }
 
 pub fn Credit.names(self) -> List<Name> { [copy @name] + @on_word_of }
+
+pub type Status = open | withdrawn | accepted | declined
+
+// A musician's request to be credited. `story` is what they remember of the day.
+pub data Claim {
+  session_id: Text,
+  claimant_id: Text,
+  part: Part,
+  story: Note,
+  made_at: Moment,
+  status: Status = :open,
+}
+
+// All that a witness reads before they answer.
+pub fn Claim.wording(self) -> (Text, Text, Part, Text, Moment) {
+  (@session_id, @claimant_id, @part, @story, @made_at)
+}

@@ -6,7 +6,16 @@ import time
 import extra/data_table { Query, ServerPage }
 import server/backend { Now, Staff, Tx, User }
 import ./records { Session, SessionDate, SessionDetails }
+import ./room
 import ./state { State }
+
+// What's shown of a session wherever it's mentioned.
+pub data Heading { id: Text, title: Text, artist: Text, date: SessionDate }
+
+pub fn Heading.new(db: State, id: Str) -> Heading {
+  SessionDetails { title, artist, date, .. } = db.session(id).details
+  Heading { id, title, artist, date }
+}
 
 pub data Sheet { key id: Text, details: SessionDetails }
 
@@ -32,7 +41,7 @@ export query list(_: User, db: State, query: Query) -> ServerPage<Listed> {
   var found = List<Listed>()
   for row in db.sessions.all() {
     (id, details) = (row.key(), row.value().details)
-    credited = db.credits_on(id).map(credit => Text(credit.name))
+    credited = room.credited(db, id).map(player => copy player.name)
     text = searchable_text(details, credited)
     if not words.all(word => text_search.contains(text, word)) { continue }
     SessionDetails { title, artist, producer, date, .. } = details
@@ -89,6 +98,12 @@ export mutation update(
 export mutation remove(_: Staff, edit db: State, seen: Seen<Sheet>) {
   id = seen.value.id
   seen.check_unchanged(Sheet { id, details: db.session(id).details })
+  if db.claims.count_by(it => it.session, id) > 0 {
+    fail calls.invalid(
+      "Someone has made a claim on this session, so it has to stay in the archive."
+    )
+  }
+
   for key in db.credits.all().under(id).keys() { db.credits.remove(key) }
   db.sessions.remove(id)
 }

@@ -4,7 +4,8 @@ import calls
 import server/members
 import server/saved_state
 import server/store
-import ./records { Credit, Name, name_key, Session }
+import ../share/parts { Part }
+import ./records { Claim, Credit, Name, name_key, Session }
 import ./roles
 import ./roles { Role }
 
@@ -19,6 +20,7 @@ pub type State {
   // The account that a name in the credits belongs to, by `name_key`. A player may go by several
   // names, but a name has only one account, so one credit never makes two witnesses.
   pub matches: store.Table<Text, Text, store.InMemory, MatchIndexes> = store.Table(),
+  pub claims: store.Table<Text, Claim, store.InMemory, ClaimIndexes> = store.Table(),  // by id
 }
 
 pub State is store.Tables
@@ -33,6 +35,15 @@ pub data MatchIndexes { account: store.Index<Text> }
 
 pub MatchIndexes is store.Indexes<Text, Text> {
   fn add_keys(edit self, _key: Text, account_id: Text) { @account.add(account_id) }
+}
+
+pub data ClaimIndexes { session: store.Index<Text>, claimant: store.Index<Text> }
+
+pub ClaimIndexes is store.Indexes<Text, Claim> {
+  fn add_keys(edit self, _id: Text, filed: Claim) {
+    @session.add(filed.session_id)
+    @claimant.add(filed.claimant_id)
+  }
 }
 
 pub const database = saved_state.Database<State>.new()
@@ -54,7 +65,7 @@ pub State is saved_state.Stored {
   // This runs after every change, whichever mutation, job or sign-up made it. If a rule is broken,
   // nothing is saved. Each `proved require` has the prover show that no mutation breaks that rule.
   fn rules(before: State, after: State, edit tx: saved_state.Tx) {
-    State { names, sessions, credits, matches } = after
+    State { names, sessions, credits, matches, claims } = after
     is_archivist = roles.is_archivist(tx.role)
 
     only_own_name = names.all_changes(before.names, (id, _, _) => id == tx.user_id)
@@ -66,6 +77,28 @@ pub State is saved_state.Stored {
     kept_catalog =
       tx.keeps_rule("only an archivist changes the catalog", is_archivist or is_catalog_unchanged)
     proved require kept_catalog
+
+    are_own_claims = claims.all_changes(before.claims, (_, earlier, later) => {
+      earlier is not none or (later?.claimant_id == tx.user_id and later?.status == :open)
+    })
+
+    kept_claimants = tx.keeps_rule("a claim begins open, in its maker's own name", are_own_claims)
+    proved require kept_claimants
+
+    are_claims_fixed = claims.all_changes(before.claims, (_, earlier, later) => {
+      earlier is none or later.map(it => it.wording()) == earlier.map(it => it.wording())
+    })
+
+    kept_claims = tx.keeps_rule("a claim is never reworded or removed", are_claims_fixed)
+    proved require kept_claims
+
+    are_steps_allowed = claims.all_changes(before.claims, (_, earlier, later) => {
+      (some(from), some(to)) = (earlier, later) else return true
+      from.status is :open and to.status is :withdrawn and from.claimant_id == tx.user_id
+    })
+
+    kept_steps = tx.keeps_rule("only its claimant withdraws a claim", are_steps_allowed)
+    proved require kept_steps
   }
 }
 
@@ -80,3 +113,12 @@ pub fn State.credits_on(self, session_id: Str) -> List<Credit> {
 }
 
 pub fn State.account_for(self, name: Str) -> Text? { @matches.get(name_key(name)) }
+
+pub fn State.claims_on(self, session_id: Str) -> List<Claim> {
+  @claims.all_with_key(it => it.session, session_id).values()
+}
+
+pub fn State.has_open_claim(self, session_id: Str, claimant_id: Str, part: Part) -> Bool {
+  @claims_on(session_id)
+    .any(it => it.status is :open and it.claimant_id == claimant_id and it.part == part)
+}

@@ -1,6 +1,6 @@
 // These tests break each rule in `State.rules` on purpose. The mutations never do, so nothing else
 // would notice if a rule were weakened or removed.
-import ./records { SessionDate, SessionDetails }
+import ./records { SessionDate, SessionDetails, Status }
 
 fn session_titled(title: Str) -> Session {
   Session {
@@ -9,9 +9,15 @@ fn session_titled(title: Str) -> Session {
   }
 }
 
+fn claim_by(claimant_id: Str, status: Status = :open) -> Claim {
+  Claim { session_id: "bus", claimant_id, part: :bass, story: "", made_at: Moment.epoch(), status }
+}
+
+// Ann has an open claim.
 fn sample_state() -> State {
   var sample = State {}
   sample.sessions.insert("bus", session_titled("Last Bus"))
+  sample.claims.insert("bass", claim_by("ann"))
   sample
 }
 
@@ -38,4 +44,22 @@ test "only an archivist changes sessions, credits and matches" {
   credit = Credit { name: "Ann", part: :bass, source: :sleeve }
   expect is_allowed(who, db => db.credits.put(("bus", "new"), credit)) == (who == "marcia")
   expect is_allowed(who, db => db.matches.put("ann", "ann")) == (who == "marcia")
+}
+
+test "a claim begins open, in its maker's own name" {
+  expect is_allowed("bo", db => db.claims.put("new", claim_by("bo")))
+  expect not is_allowed(each("ann", "marcia"), db => db.claims.put("new", claim_by("bo")))
+  expect not is_allowed("bo", db => db.claims.put("new", claim_by("bo", :accepted)))
+}
+
+test "a claim is never reworded or removed" {
+  who = each("ann", "marcia")
+  reworded = Claim { ..claim_by("ann", :withdrawn), part: :drums }
+  expect not is_allowed(who, db => db.claims.put("bass", reworded))
+  expect not is_allowed(who, db => db.claims.remove("bass"))
+}
+
+test "only its claimant withdraws a claim" {
+  who = each("ann", "bo", "marcia")
+  expect is_allowed(who, db => db.claims.put("bass", claim_by("ann", :withdrawn))) == (who == "ann")
 }

@@ -3,7 +3,8 @@ import calls { Seen }
 import server/scenarios { TestClient }
 import ../share/parts { Part }
 import ../share/sources { Source }
-import ./account { signed_in }
+import ./account { joined, signed_in }
+import ./claims
 import ./credits { Entry }
 import ./musicians { Match }
 import ./people { id_of }
@@ -31,4 +32,17 @@ pub fn unmatched(name: Str) -> Seen<Match> { Seen.of(Match { name, account_id: n
 
 pub fn Studio.match_name(self, name: Str, account: Str) {
   @archivist.send(Server.musicians.set_match(unmatched(name), id_of(@archivist, account)))
+}
+
+// Someone who joins, and is credited and matched under the same name.
+pub fn Studio.player(self, name: Str, part: Part, on_word_of: List<Name> = []) -> TestClient {
+  client = joined(name)
+  @credit(name, part, on_word_of: on_word_of)
+  @match_name(name, name)
+  client
+}
+
+// Returns the claim's id.
+pub fn Studio.claim_by(self, claimant: TestClient, part: Part) -> Text {
+  claimant.send(Server.claims.make(@session_id, part, "I was there."))
 }

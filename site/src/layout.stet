@@ -32,6 +32,9 @@ pub view Shell(children: view()) in Layout {
     <header>
       <a class="brand" href="/"><Icon name={icons.disc_3}/>"I Played on That Session"</a>
       <nav>
+        if not @me.is_archivist {
+          <NavLink href="/claims" section="claims"><Icon name={icons.hand}/>"My claims"</NavLink>
+        }
         <NavLink href="/sessions" section="sessions">
           <Icon name={icons.library}/>"Sessions"
         </NavLink>

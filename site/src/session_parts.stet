@@ -1,7 +1,8 @@
-// How a session is shown wherever it's mentioned.
+// How sessions and claims are shown wherever they're mentioned.
 import locale
 import ../../share/parts { Part }
-import ../../src/records { Month, SessionDate }
+import ../../src/records { SessionDate, Status }
+import ../../src/sessions { Heading }
 
 // The day comes first, as it does in Jamaica.
 pub fn date_text(date: SessionDate) -> Text {
@@ -35,4 +36,33 @@ pub view PartSelect(label: Str, initial: Part? = none) {
       </select>
     </label>
   </div>
+}
+
+pub view SessionLine(session: Heading) {
+  <div class="with-record">
+    <Record year={session.date.year}/>
+    <div>
+      <a class="session-title" href="/sessions/{session.id}">{session.title}</a>
+      <small class="muted">{byline(session)}</small>
+    </div>
+  </div>
+}
+
+pub fn byline(session: Heading) -> Text {
+  date = date_text(session.date)
+  if session.artist.is_blank() { date } else { "{session.artist} · {date}" }
+}
+
+// Someone's own words, if they left any.
+pub view Words(text: Str) {
+  if not text.is_blank() { <blockquote class="words written">{text}</blockquote> }
+}
+
+pub view StatusBadge(status: Status) {
+  match status {
+    :open => <span class="badge warning">"With the archivist"</span>
+    :withdrawn => <span class="badge">"Withdrawn"</span>
+    :accepted => <span class="badge success">"Accepted"</span>
+    :declined => <span class="badge danger">"Declined"</span>
+  }
 }

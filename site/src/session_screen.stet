@@ -4,9 +4,12 @@ import icons { Icon }
 import router
 import widgets/dialog
 import ../../src/account
+import ../../src/claims
 import ../../src/credits
 import ../../src/records { SessionDetails }
 import ../../src/sessions { Sheet }
+import ./claim_form { ClaimButton }
+import ./claims_screen { OwnClaimCard }
 import ./credit_list { CreditList }
 import ./layout { Shell }
 import ./session_form { EditSessionDialog }
@@ -16,6 +19,8 @@ view SessionScreen(id: Text) at "/sessions/{id}" in Shell {
   live me = await Server.account.me()
   live sheet = await Server.sessions.sheet(id)
   live known = await Server.credits.known(id)
+  live own = await Server.claims.mine()
+  live own_here = @own.filter(filed => filed.session.id == id)
 
   <title>{@sheet.details.title}</title>
   <header class="sleeve">
@@ -25,11 +30,17 @@ view SessionScreen(id: Text) at "/sessions/{id}" in Shell {
       <h1>{@sheet.details.title}</h1>
       <p>{@sheet.details.artist}</p>
     </hgroup>
-    if @me.is_archivist { <SessionButtons sheet={@sheet}/> }
+    if @me.is_archivist { <SessionButtons sheet={@sheet}/> } else { <ClaimButton sheet={@sheet}/> }
   </header>
   <div class="beside">
     <div class="stack sections">
       <CreditList session_id={id} credits={@known} may_change={@me.is_archivist}/>
+      if not @own_here.is_empty() {
+        <section class="stack">
+          <h2>"Your claims"</h2>
+          for filed in @own_here { <OwnClaimCard filed={filed} shows_session={false}/> }
+        </section>
+      }
     </div>
     <TapeBox details={@sheet.details}/>
   </div>

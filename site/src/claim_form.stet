@@ -1,0 +1,47 @@
+// Where a musician asks for their name to be added to a session.
+import icons { Icon }
+import widgets/dialog
+import widgets/toasts
+import ../../src/claims
+import ../../src/sessions { Sheet }
+import ./session_parts { PartSelect }
+
+pub view ClaimButton(sheet: Sheet) {
+  var is_claiming = false
+
+  <button class="primary" on.click={@is_claiming = true}>
+    <Icon name={icons.hand}/>"I played on this session"
+  </button>
+  if @is_claiming {
+    <ClaimDialog sheet={sheet} on.close={@is_claiming = false}/>
+  }
+}
+
+view ClaimDialog(sheet: Sheet, on.close) {
+  <dialog.AlertDialog class="roomy" aria-label="Make a claim" on.close={on.close()}>
+    <form
+      on.submit={
+        _ = await Server.claims.make(sheet.id, form)
+        toasts.show("Your claim is with the archivist.", kind: :success)
+        on.close()
+      }
+    >
+      <h2>"I played on “{sheet.details.title}”"</h2>
+      <PartSelect label="What did you play?"/>
+      <label>
+        "What do you remember of the day?"
+        <textarea
+          name="story"
+          placeholder="Who called you in, where you stood, which songs you were on…"
+        ></textarea>
+      </label>
+      <p class="muted">
+        "The archivist and the players credited on this session will read this. It can't be changed once it's sent, but you can withdraw it."
+      </p>
+      <footer>
+        <button type="button" on.click={on.close()}>"Cancel"</button>
+        <button class="primary">"Send my claim"</button>
+      </footer>
+    </form>
+  </dialog.AlertDialog>
+}

@@ -1,0 +1,65 @@
+// A player's own claims.
+import locale
+import widgets/dialog
+import ../../src/claims { OwnClaim }
+import ./layout { Shell }
+import ./session_parts { SessionLine, StatusBadge, Words }
+
+view ClaimsScreen() at "/claims" in Shell {
+  live own = await Server.claims.mine()
+
+  <title>"My claims"</title>
+  <header>
+    <hgroup><h1>"My claims"</h1><p>"The sessions that you've asked to be credited on."</p></hgroup>
+    <a class="button primary" href="/sessions">"Find a session"</a>
+  </header>
+  <div class="stack cards">
+    if @own.is_empty() {
+      <p class="empty">
+        "Is your name missing from a record? Find the session, and say what you played."
+      </p>
+    }
+    for filed in @own { <OwnClaimCard filed={filed} shows_session={true}/> }
+  </div>
+}
+
+pub view OwnClaimCard(filed: OwnClaim, shows_session: Bool) {
+  <article class="card stack own-claim">
+    if shows_session { <SessionLine session={filed.session}/> }
+    <header class="row">
+      <h3>{filed.part.label}</h3>
+      <StatusBadge status={filed.status}/>
+      <small class="muted end">"Claimed {locale.moment_date(filed.made_at)}"</small>
+    </header>
+    <Words text={filed.story}/>
+    if filed.status is :open {
+      <p class="muted asked">{asked_text(filed.asked)}</p>
+      <WithdrawButton filed={filed}/>
+    }
+  </article>
+}
+
+fn asked_text(asked: [Text]) -> Text {
+  if asked.is_empty() {
+    return "Nobody else credited here has an account yet. The archivist can still weigh other evidence."
+  }
+
+  "We're asking {locale.list(asked)}. Their answers go only to the archivist."
+}
+
+view WithdrawButton(filed: OwnClaim) {
+  <div>
+    <button
+      class="small"
+      aria-label="Withdraw {filed.part.label} on {filed.session.title}"
+      on.click={
+        detail = "If you claim this part again later, the other players will be asked afresh."
+        if await dialog.confirm("Withdraw this claim?", detail, accept: "Withdraw claim") {
+          await Server.claims.withdraw(filed.id)
+        }
+      }
+    >
+      "Withdraw"
+    </button>
+  </div>
+}

@@ -1,0 +1,69 @@
+// A player's own claims. Nothing here reads a statement, so no answer or refusal can tell a
+// claimant what a witness has said.
+import calls
+import server/backend { Now, Tx, User }
+import ../share/parts { Part }
+import ./access
+import ./records { Claim, Note, Status }
+import ./room
+import ./sessions { Heading }
+import ./state { State }
+
+// `asked` names the witnesses, whether or not they've answered.
+pub data OwnClaim {
+  key id: Text,
+  session: Heading,
+  part: Part,
+  story: Text,
+  made_at: Moment,
+  status: Status,
+  asked: List<Text>,
+}
+
+// Gives the newest first.
+export query mine(user: User, db: State) -> List<OwnClaim> {
+  access.own_claims(db, user).reversed().map(((id, filed)) => OwnClaim {
+    id,
+    session: Heading(db, filed.session_id),
+    part: filed.part,
+    story: filed.story,
+    made_at: filed.made_at,
+    status: filed.status,
+    asked: room.witnesses(db, filed.session_id, user.id).values(),
+  })
+}
+
+export mutation make(
+  user: User,
+  edit db: State,
+  edit tx: Tx,
+  now: Now,
+  session_id: Text,
+  part: Part,
+  story: Note,
+) -> Text {
+  access.check_may_claim(user)
+  _ = db.session(session_id)
+  if room.parts_of(db, session_id, user.id).has(part) {
+    fail calls.invalid("You're already credited with that on this session.", field: "part")
+  }
+
+  if db.has_open_claim(session_id, user.id, part) {
+    fail calls.invalid("You already have an open claim to that part.", field: "part")
+  }
+
+  id = tx.new_id()
+  db.claims.insert(id, Claim { session_id, claimant_id: user.id, part, story, made_at: now })
+  id
+}
+
+export mutation withdraw(user: User, edit db: State, id: Text) {
+  var filed = access.own_claim(db, user, id)
+  if filed.status is :withdrawn { return }
+  if filed.status is not :open {
+    fail calls.invalid("The archivist has already decided this claim.")
+  }
+
+  filed.status = :withdrawn
+  db.claims.put(id, filed)
+}

@@ -1,0 +1,81 @@
+import calls { Seen }
+import tasks
+import test_tabs { css }
+import server/scenarios { kill, start, wait }
+import ./account { joined }
+import ./main { play }
+import ./sessions
+import ./studio { open_studio }
+
+with scenarios
+
+test "a musician claims a part, sees who is asked, and withdraws" with test_tabs {
+  play(() => {
+    studio = open_studio()
+    (_, delroy) = (studio.player("winston", :drums), studio.player("delroy", :piano))
+    studio.credit("winston", :percussion)
+    studio.credit("No Account", :trumpet)
+    tab = delroy.open_tab(studio.address())
+    tab.click("I played on this session")
+    tab.type("What did you play?", "Piano")
+    tab.type("What do you remember of the day?", "It rained.")
+    tab.click("Send my claim")
+    expect tab.is_visible("You're already credited with that on this session.")
+    tab.type("What did you play?", "Organ")
+    tab.click("Send my claim")
+    expect tab.texts(css(".own-claim blockquote")) == ["It rained."]
+    expect tab.is_visible("We're asking winston. Their answers go only to the archivist.")
+
+    tab.click("My claims")
+    expect tab.texts(css(".own-claim h3")) == ["Organ"]
+    tab.click("Withdraw Organ on Last Bus")
+    tab.click("Withdraw claim")
+    expect tab.texts(css(".own-claim .badge")) == ["Withdrawn"]
+  })
+}
+
+test "a claim is made once, even if the reply is lost and the server restarts" with test_tabs {
+  play(() => {
+    (studio, delroy) = (open_studio(), joined("delroy"))
+    tab = delroy.open_tab(studio.address())
+    tab.click("I played on this session")
+    tab.type("What did you play?", "Bass")
+    tab.set_network(:lost_reply(1))
+    tab.click("Send my claim")
+    kill()
+    start([])
+    wait(45s)
+    expect tab.texts(css(".own-claim h3")) == ["Bass"] and not tab.is_visible("Send my claim")
+  })
+}
+
+test "of three claims to one part that a player sends at once, one is kept" {
+  play(() => {
+    (studio, delroy) = (open_studio(), joined("delroy"))
+    claiming = Server.claims.make(studio.session_id, :bass, "")
+    replies = tasks.map_index(3, _ => delroy.post_call(claiming))
+    expect replies.count(reply => reply.status() == 200) == 1
+    expect delroy.send(Server.claims.mine()).size == 1
+  })
+}
+
+test "only its claimant can withdraw a claim, and an archivist can't make one" {
+  play(() => {
+    (studio, delroy, mal) = (open_studio(), joined("delroy"), joined("mal"))
+    withdrawing = Server.claims.withdraw(studio.claim_by(delroy, :bass))
+    expect mal.send(withdrawing) fails e and e.kind is :not_found
+    expect studio.archivist.send(withdrawing) fails e and e.kind is :not_found
+    expect studio.claim_by(studio.archivist, :bass) fails e and e.kind is :forbidden
+    expect mal.send(Server.claims.mine()).is_empty()
+  })
+}
+
+test "a session that has had a claim can't be deleted" {
+  play(() => {
+    (studio, delroy) = (open_studio(), joined("delroy"))
+    sheet = studio.archivist.send(Server.sessions.sheet(studio.session_id))
+    delroy.send(Server.claims.withdraw(studio.claim_by(delroy, :bass)))
+    expect studio.archivist.send(Server.sessions.remove(Seen.of(sheet))) fails e
+      and e.message.contains("has to stay in the archive")
+  })
+}
