@@ -2,13 +2,13 @@
 // themselves. An export that takes `Staff` is for archivists alone, and needs no other test.
 import calls
 import server/backend { User }
-import ./records { Claim, Credit }
+import ./records { Claim, Credit, Name }
 import ./roles
 import ./state { State }
 
 // Whose word a credit rests on is the archivist's business.
-pub fn visible_vouchers(user: User, credit: Credit) -> List<Text> {
-  if roles.is_archivist(user.role) { credit.on_word_of.map(name => Text(name)) } else { [] }
+pub fn visible_vouchers(user: User, credit: Credit) -> List<Name> {
+  if roles.is_archivist(user.role) { copy credit.on_word_of } else { [] }
 }
 
 // ## Claims

@@ -1,5 +1,5 @@
 // Who is credited on a session, and the archivist's changes to the credits that were already known.
-import calls { Seen }
+import calls { Edit, Seen }
 import server/backend { Staff, Tx, User }
 import ../share/parts { Part }
 import ../share/sources { Source }
@@ -7,16 +7,8 @@ import ./access
 import ./records { Credit, Name, name_key }
 import ./state { State }
 
-pub data KnownCredit {
-  key id: Text,
-  name: Text,
-  part: Part,
-  source: Source,
-  on_word_of: List<Text>,
-}
-
-// What the archivist enters.
 pub data Entry { name: Name, part: Part, source: Source, on_word_of: List<Name> = [] }
+pub data KnownCredit { key id: Text, entry: Entry }
 
 // Whether a credit's player can be asked about claims.
 pub type Presence = no_account | has_account | you
@@ -29,7 +21,7 @@ export query known(user: User, db: State, session_id: Text) -> List<Listed> {
     presence: presence(user, db.account_for(row.value().name)),
   })
 
-  found.sort_by(listed => Int(listed.credit.part))
+  found.sort_by(listed => Int(listed.credit.entry.part))
   found
 }
 
@@ -40,7 +32,10 @@ fn presence(user: User, account_id: Text?) -> Presence {
 
 fn shown(user: User, id: Str, credit: Credit) -> KnownCredit {
   Credit { name, part, source, .. } = credit
-  KnownCredit { id, name, part, source, on_word_of: access.visible_vouchers(user, credit) }
+  KnownCredit {
+    id,
+    entry: Entry { name, part, source, on_word_of: access.visible_vouchers(user, credit) },
+  }
 }
 
 export mutation add(_: Staff, edit db: State, edit tx: Tx, session_id: Text, entry: Entry) {
@@ -52,23 +47,25 @@ export mutation correct(
   staff: Staff,
   edit db: State,
   session_id: Text,
-  seen: Seen<KnownCredit>,
-  entry: Entry,
-) {
-  take_out(User.of_staff(staff), edit db, session_id, seen)
-  db.credits.insert((session_id, seen.value.id), checked(db, session_id, entry))
+  id: Text,
+  change: Edit<Entry>,
+) -> Entry {
+  entry = change.over(current(User.of_staff(staff), db, session_id, id).entry)
+  db.credits.remove((session_id, id))  // so that it isn't taken for a repeat of itself
+  db.credits.insert((session_id, id), checked(db, session_id, entry))
+  entry
 }
 
 export mutation remove(staff: Staff, edit db: State, session_id: Text, seen: Seen<KnownCredit>) {
-  take_out(User.of_staff(staff), edit db, session_id, seen)
+  id = seen.value.id
+  seen.check_unchanged(current(User.of_staff(staff), db, session_id, id))
+  db.credits.remove((session_id, id))
 }
 
-fn take_out(user: User, edit db: State, session_id: Str, seen: Seen<KnownCredit>) {
-  id = seen.value.id
+fn current(user: User, db: State, session_id: Str, id: Str) -> KnownCredit {
   saved =
     db.credits.get((session_id, id)) else fail calls.not_found("That credit has been removed.")
-  seen.check_unchanged(shown(user, id, saved))
-  db.credits.remove((session_id, id))
+  shown(user, id, saved)
 }
 
 fn checked(db: State, session_id: Str, entry: Entry) -> Credit {

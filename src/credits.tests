@@ -52,11 +52,14 @@ test "a player sees the credits, but not whose word they rest on, and can't chan
     seen = Seen.of(ann.send(Server.credits.known(studio.session_id))[0].credit)
     for call in [
       Server.credits.add(studio.session_id, entry),
-      Server.credits.correct(studio.session_id, seen, entry),
       Server.credits.remove(studio.session_id, seen),
     ] {
       expect ann.send(call) fails e and e.kind is :forbidden
     }
+
+    change = Edit.of(seen.value.entry, entry)
+    expect ann.send(Server.credits.correct(studio.session_id, seen.value.id, change)) fails e
+      and e.kind is :forbidden
   })
 }
 

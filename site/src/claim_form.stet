@@ -27,7 +27,7 @@ view ClaimDialog(sheet: Sheet, on.close) {
       }
     >
       <h2>"I played on “{sheet.details.title}”"</h2>
-      <PartSelect label="What did you play?"/>
+      <PartSelect label="What did you play?" name="part"/>
       <label>
         "What do you remember of the day?"
         <textarea

@@ -1,84 +1,110 @@
-// The archivist's dialog for entering a known credit, or correcting one.
+// The archivist's dialogs for entering a known credit and correcting one.
+import editing { Draft }
 import widgets/combobox { Combobox, MultiSelect, Option }
 import widgets/dialog
 import ../../share/sources { Source }
 import ../../src/credits { Entry, KnownCredit }
 import ../../src/musicians
+import ../../src/records { Name }
 import ./session_parts { PartSelect }
 
-// `credit` is none for a new one.
-pub view CreditDialog(credit: KnownCredit?, on.save: Entry, on.close) {
-  live title = if credit is none { "Add a known credit" } else { "Correct this credit" }
+pub view AddCreditDialog(session_id: Text, on.close) {
+  var draft = Draft<Entry>.blank().preset((edit entry) => entry.source.set(:session_book))
 
-  <dialog.AlertDialog class="roomy" aria-label={@title} on.close={on.close()}>
+  <dialog.AlertDialog class="roomy" aria-label="Add a known credit" on.close={on.close()}>
     <form
+      edits={edit @draft}
+      key={session_id}
       on.submit={
-        await on.save(form)
+        await Server.credits.add(session_id, form)
         on.close()
       }
     >
-      <h2>{@title}</h2>
-      <NameField initial={credit?.name else ""}/>
-      <div class="fields">
-        <PartSelect label="Instrument" initial={credit?.part}/>
-        <label>
-          "Known from"
-          <select name="source" value={(credit?.source else Source.session_book).name}>
-            for source in Source.all { <option value={source.name}>{source.label}</option> }
-          </select>
-        </label>
-      </div>
-      <VouchersField initial={credit?.on_word_of else []}/>
-      <footer>
-        <button type="button" on.click={on.close()}>"Cancel"</button>
-        <button class="primary">"Save credit"</button>
-      </footer>
+      <h2>"Add a known credit"</h2>
+      <CreditFields draft={edit @draft} on.cancel={on.close()}/>
     </form>
   </dialog.AlertDialog>
 }
 
-view NameField(initial: Str) {
-  var typed = Text(initial)
-  live known = Server.musicians.suggest(@typed)
+pub view EditCreditDialog(session_id: Text, credit: KnownCredit, on.close) {
+  var draft = Draft.of(credit.entry)
+
+  <dialog.AlertDialog class="roomy" aria-label="Correct this credit" on.close={on.close()}>
+    <form
+      edits={edit @draft}
+      key={credit.id}
+      on.submit={
+        await Server.credits.correct(session_id, credit.id, form)
+        on.close()
+      }
+    >
+      <h2>"Correct this credit"</h2>
+      <CreditFields draft={edit @draft} on.cancel={on.close()}/>
+    </form>
+  </dialog.AlertDialog>
+}
+
+view CreditFields(edit draft: Draft<Entry>, on.cancel) {
+  <NameField name={edit @draft.name}/>
+  <div class="fields">
+    <PartSelect label="Instrument" value={edit @draft.part}/>
+    <label>
+      "Known from"
+      <select value={edit @draft.source}>
+        for source in Source.all { <option value={source.name}>{source.label}</option> }
+      </select>
+    </label>
+  </div>
+  <VouchersField names={edit @draft.on_word_of}/>
+  <footer>
+    <button type="button" on.click={on.cancel()}>"Cancel"</button>
+    <button class="primary">"Save credit"</button>
+  </footer>
+}
+
+view NameField(edit name: Draft<Name>) {
+  live known = Server.musicians.suggest(@name.text())
 
   <div class="field">
     <label for="musician">"Musician"</label>
     <Combobox
       id="musician"
-      name="name"
-      text={@typed}
+      form-part={edit @name}
+      text={@name.text()}
       options={@known else []}
       no_options=""
-      required
       autofocus
-      on.input={@typed = value}
-      on.pick={@typed = value}
+      on.input={editing.enter(edit @name, value)}
+      on.pick={editing.enter(edit @name, value)}
     >
-      view row(name) { {name} }
+      view row(suggestion) { {suggestion} }
     </Combobox>
     <small class="muted">"If two musicians share a name, add a nickname to tell them apart."</small>
   </div>
 }
 
-view VouchersField(initial: List<Text>) {
-  var chosen = initial.map(as_option)
+view VouchersField(edit names: Draft<List<Name>>) {
   var typed = ""
   live known = Server.musicians.suggest(@typed)
 
-  <fieldset class="field" name="on_word_of">
+  fn choose(chosen: [Option]) {
+    @names.set([])
+    for option in chosen { editing.enter(edit @names.add(), option.value) }
+  }
+
+  <fieldset class="field" form-part={edit @names}>
     <label for="vouchers">"On the word of"</label>
     <MultiSelect
       id="vouchers"
-      name="on_word_of"
       allows_custom={true}
       no_options=""
-      chosen={@chosen}
-      options={@known.map(names => names.map(as_option))}
+      chosen={@names.map(name => as_option(name.text()))}
+      options={@known.map(found => found.map(as_option))}
       on.search={@typed = value}
-      on.change={@chosen = value}
+      on.change={choose(value)}
     />
     <small class="muted">
-      "Name anyone whose word this credit rests on. If they later make a claim on this session, this musician's confirmation won't count as independent. Only archivists see these names."
+      "Name anyone whose word this credit rests on. If they make a claim on this session, this musician's confirmation won't count as independent. Only archivists see these names."
     </small>
   </fieldset>
 }

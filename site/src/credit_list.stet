@@ -4,8 +4,8 @@ import icons { Icon }
 import locale
 import widgets/dialog
 import widgets/menus
-import ../../src/credits { KnownCredit, Listed, Presence }
-import ./credit_form { CreditDialog }
+import ../../src/credits { Entry, KnownCredit, Listed, Presence }
+import ./credit_form { AddCreditDialog, EditCreditDialog }
 
 pub view CreditList(session_id: Text, credits: List<Listed>, may_change: Bool) {
   var is_adding = false
@@ -26,11 +26,11 @@ pub view CreditList(session_id: Text, credits: List<Listed>, may_change: Bool) {
       for listed in credits key listed.credit.id {
         credit = listed.credit
         <li>
-          <span class="part">{credit.part.label}</span>
+          <span class="part">{credit.entry.part.label}</span>
           <div>
-            <strong>{credit.name}</strong>
+            <strong>{credit.entry.name}</strong>
             <PresenceBadge presence={listed.presence}/>
-            <small class="muted">{source_text(credit)}</small>
+            <small class="muted">{source_text(credit.entry)}</small>
           </div>
           if may_change { <CreditMenu session_id={session_id} credit={credit}/> }
         </li>
@@ -38,11 +38,7 @@ pub view CreditList(session_id: Text, credits: List<Listed>, may_change: Bool) {
     </ul>
   </section>
   if @is_adding {
-    <CreditDialog
-      credit={none}
-      on.save={await Server.credits.add(session_id, value)}
-      on.close={@is_adding = false}
-    />
+    <AddCreditDialog session_id={session_id} on.close={@is_adding = false}/>
   }
 }
 
@@ -54,11 +50,11 @@ view PresenceBadge(presence: Presence) {
   }
 }
 
-fn source_text(credit: KnownCredit) -> Text {
-  if credit.on_word_of.is_empty() { return credit.source.label }
-  names = locale.list(credit.on_word_of)
-  if credit.source is :word { return "On the word of {names}" }
-  "{credit.source.label}, on the word of {names}"
+fn source_text(entry: Entry) -> Text {
+  if entry.on_word_of.is_empty() { return entry.source.label }
+  names = locale.list(entry.on_word_of)
+  if entry.source is :word { return "On the word of {names}" }
+  "{entry.source.label}, on the word of {names}"
 }
 
 view CreditMenu(session_id: Text, credit: KnownCredit) {
@@ -68,23 +64,19 @@ view CreditMenu(session_id: Text, credit: KnownCredit) {
   action remove() {
     skip if running
 
-    question = "Remove {credit.name} from this session?"
+    question = "Remove {credit.entry.name} from this session?"
     detail = "Their answers to open claims only count while they're credited here."
     if await dialog.confirm(question, detail, accept: "Remove credit", is_destructive: true) {
       await Server.credits.remove(session_id, @decision.seen)
     }
   }
 
-  <menus.Menu class="ghost icon" aria-label="Change {credit.name}, {credit.part.label}">
+  <menus.Menu class="ghost icon" aria-label="Change {credit.entry.name}, {credit.entry.part.label}">
     view label() { <Icon name={icons.ellipsis}/> }
     <menus.MenuItem on.click={@is_editing = true}>"Correct this credit"</menus.MenuItem>
     <menus.MenuItem on.click={remove()}>"Remove this credit"</menus.MenuItem>
   </menus.Menu>
   if @is_editing {
-    <CreditDialog
-      credit={credit}
-      on.save={await Server.credits.correct(session_id, @decision.seen, value)}
-      on.close={@is_editing = false}
-    />
+    <EditCreditDialog session_id={session_id} credit={credit} on.close={@is_editing = false}/>
   }
 }

@@ -100,6 +100,7 @@ view MatchDialog(musician: Musician, everyone: List<Person>, on.choose: Text, on
   }
 
   <dialog.Dialog class="roomy" aria-label="Match a name" on.close={on.close()}>
+    // allow(unchecked-edit): The field only suggests an account, and the match is sent with a Seen.
     <form on.submit={await choose(form)}>
       <h2>"Who is “{musician.name}”?"</h2>
       <p class="muted">

@@ -25,12 +25,11 @@ pub view Record(year: Int) {
   </svg>
 }
 
-// A form's field for `part`.
-pub view PartSelect(label: Str, initial: Part? = none) {
+pub view PartSelect(label: Str, ...select) {
   <div>
     <label>
       {label}
-      <select name="part" value={initial?.name else ""} required>
+      <select required ...>
         <option value="">"Choose…"</option>
         for part in Part.all { <option value={part.name}>{part.label}</option> }
       </select>
