@@ -87,3 +87,14 @@ fieldset[name=code] { display: contents }
 a.session-title { color: inherit; text-decoration: none }
 a.session-title:hover { text-decoration: underline }
 .words { margin: 0; padding: 0 0 0 .9rem; border-inline-start: 3px solid var(--gold); color: inherit; font-family: var(--font-heading); font-size: 1.1rem; font-style: italic }
+
+/* Answering */
+.verdicts { display: grid; grid-template-columns: repeat(auto-fit, minmax(10rem, 1fr)); gap: .6rem; margin: 0; padding: 0; border: 0 }
+.choice { display: flex; align-items: center; gap: .7rem; padding: .7rem .85rem; border: 1px solid var(--border); border-radius: var(--radius); cursor: pointer; --tone: var(--muted-foreground) }
+.choice small { display: block; color: var(--muted-foreground) }
+.choice-confirm { --tone: var(--success) }
+.choice-dispute { --tone: var(--destructive) }
+.choice:hover { border-color: var(--tone) }
+.choice:has(:checked) { border-color: var(--tone); box-shadow: 0 0 0 1px var(--tone); background: color-mix(in srgb, var(--tone) 8%, transparent) }
+.lock { display: flex; align-items: center; gap: .4rem; margin-inline-end: auto }
+.own-answer { --gap: .4rem; padding: .75rem 1rem; border-radius: var(--radius); background: var(--muted) }

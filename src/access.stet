@@ -1,9 +1,12 @@
 // Who may see and do what. Queries and mutations ask these functions, and don't test the caller
 // themselves. An export that takes `Staff` is for archivists alone, and needs no other test.
-import calls
+import calls { CallError }
 import server/backend { User }
-import ./records { Claim, Credit, Name }
+import server/private_rows { Private }
+import ./records { Claim, Credit, Name, Statement }
 import ./roles
+import ./roles { Role }
+import ./room
 import ./state { State }
 
 // Whose word a credit rests on is the archivist's business.
@@ -25,4 +28,66 @@ pub fn own_claims(db: State, user: User) -> List<(Text, Claim)> {
 pub fn own_claim(db: State, user: User, id: Str) -> Claim {
   if db.claims.get(id) is some(filed) and filed.claimant_id == user.id { return filed }
   fail calls.not_found()
+}
+
+// ## Witnesses
+
+// The claims that this player can answer, and those that they have answered, in order of id.
+pub fn claims_asked_of(db: State, user: User) -> List<(Text, Claim)> {
+  var found = Map<Text, Claim>()
+  for session_id in room.sessions_of(db, user.id) {
+    for (id, filed) in db.claims.all_with_key(it => it.session, session_id).to_list() {
+      if answer_refusal(db, user, filed) is none { found[id] = filed }
+    }
+  }
+
+  for (id, _) in db.statements.all_with_key(it => it.witness, user.id).keys() {
+    found[id] = db.claims.get(id) else panic("a claim is never removed")
+  }
+
+  found.map((id, filed) => (copy id, copy filed)).sorted_by(((id, _)) => id[..])
+}
+
+// Returns why `user` may not answer this claim, or none if they may.
+pub fn answer_refusal(db: State, user: User, filed: Claim) -> CallError? {
+  // The rules would all hold if every answer were refused, so this says when one is let through.
+  claim (result is none)
+    == (filed.status is :open
+      and filed.claimant_id != user.id
+      and room.is_credited(db, filed.session_id, user.id))
+
+  if filed.claimant_id == user.id { return calls.forbidden("You can't answer your own claim.") }
+  if not room.is_credited(db, filed.session_id, user.id) { return not_asked() }
+  match filed.status {
+    :open => none
+    :withdrawn => calls.invalid("This claim has been withdrawn, so it needs no answer.")
+    :accepted | :declined => calls.invalid("The archivist has already decided this claim.")
+  }
+}
+
+pub fn check_may_answer(db: State, user: User, claim_id: Str) {
+  filed = db.claims.get(claim_id) else fail not_asked()
+  if answer_refusal(db, user, filed) is some(refusal) { fail refusal }
+}
+
+// A stranger gets the same reply whether or not the claim exists.
+fn not_asked() -> CallError {
+  calls.not_found("You can only answer claims on sessions that you're credited on.")
+}
+
+// ## Statements
+
+// This is the only way to look inside a statement, as main.stet claims.
+pub fn open_statement(user: User, stored: Private<Statement>) -> read Statement? {
+  from stored
+
+  claim (result is not none) == (user.id == stored.owner or user.role >= Role.archivist.rank())
+
+  reader_id = if roles.is_archivist(user.role) { stored.owner[..] } else { user.id[..] }
+  stored.read(private_rows.read_as(reader_id))
+}
+
+pub fn own_statement(db: State, user: User, claim_id: Str) -> Statement? {
+  stored = try db.statements.get((claim_id, user.id))
+  copy open_statement(user, stored)
 }

@@ -4,7 +4,7 @@ import server/two_worlds
 import ./account { joined, signed_in }
 import ./main { play }
 import ./people { invited }
-import ./studio { open_studio }
+import ./studio { answering, open_studio }
 import ./claims
 
 // This fails if a player can see or change what's another's, or use what's only for archivists. It
@@ -44,8 +44,10 @@ fn set_up_users(name: Str) -> Customer {
   expect signed_out.post("/_calls/sign_out", "").status() == 204
   (leaver, leaver_id) = invited("left-{name}", :archivist)
   _ = player.send(Server.claims.make(studio.session_id, :bass, "{name} was there"))
+  witness = studio.player("drummer-{name}", :drums, on_word_of: ["Old Joe"])
+  _ = witness.send(answering(studio.claim_by(player, :organ), :confirm, "I saw {name}"))
   Customer {
-    people: [player],
+    people: [player, witness],
     staff: [copy archivist],
     staff_only: [
       "/_calls/credits/add", "/_calls/credits/correct", "/_calls/credits/remove",

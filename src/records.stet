@@ -71,3 +71,8 @@ pub data Claim {
 pub fn Claim.wording(self) -> (Text, Text, Part, Text, Moment) {
   (@session_id, @claimant_id, @part, @story, @made_at)
 }
+
+pub type Verdict = confirm | dispute | pass
+
+// A witness's answer to a claim. `revision` goes up each time that they change it.
+pub data Statement { verdict: Verdict, words: Note, at: Moment, revision: Int = 1 }

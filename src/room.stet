@@ -31,6 +31,11 @@ pub fn parts_of(db: State, session_id: Str, account_id: Str) -> List<Part> {
   Part.all.filter(part => theirs.any(it => it.part == part))
 }
 
+// The names of those who are credited with this part.
+pub fn holders(db: State, session_id: Str, part: Part) -> List<Text> {
+  credited(db, session_id).filter(it => it.part == part).map(it => copy it.name)
+}
+
 // The players who are asked about a claim, by account id, with the name that each is credited
 // under.
 pub fn witnesses(db: State, session_id: Str, claimant_id: Str) -> Map<Text, Text> {

@@ -2,12 +2,14 @@
 // synced to a log on disk before the reply is sent.
 import calls
 import server/members
+import server/private_rows { Private }
 import server/saved_state
 import server/store
 import ../share/parts { Part }
-import ./records { Claim, Credit, Name, name_key, Session }
+import ./records { Claim, Credit, Name, name_key, Session, Statement }
 import ./roles
 import ./roles { Role }
+import ./room
 
 pub type State {
   // By account id. Show these to others, and not email addresses.
@@ -21,6 +23,10 @@ pub type State {
   // names, but a name has only one account, so one credit never makes two witnesses.
   pub matches: store.Table<Text, Text, store.InMemory, MatchIndexes> = store.Table(),
   pub claims: store.Table<Text, Claim, store.InMemory, ClaimIndexes> = store.Table(),  // by id
+
+  // By claim and witness. Only `access.open_statement` can look inside one.
+  pub statements: store.Table<(Text, Text), Private<Statement>, store.InMemory, StatementIndexes> =
+    store.Table(),
 }
 
 pub State is store.Tables
@@ -46,6 +52,14 @@ pub ClaimIndexes is store.Indexes<Text, Claim> {
   }
 }
 
+pub data StatementIndexes { witness: store.Index<Text> }
+
+pub StatementIndexes is store.Indexes<(Text, Text), Private<Statement>> {
+  fn add_keys(edit self, _key: (Text, Text), stored: Private<Statement>) {
+    @witness.add(stored.owner)
+  }
+}
+
 pub const database = saved_state.Database<State>.new()
 
 // People sign in with an email address that they've shown is theirs. Their sign-in is in a cookie.
@@ -65,7 +79,7 @@ pub State is saved_state.Stored {
   // This runs after every change, whichever mutation, job or sign-up made it. If a rule is broken,
   // nothing is saved. Each `proved require` has the prover show that no mutation breaks that rule.
   fn rules(before: State, after: State, edit tx: saved_state.Tx) {
-    State { names, sessions, credits, matches, claims } = after
+    State { names, sessions, credits, matches, claims, statements } = after
     is_archivist = roles.is_archivist(tx.role)
 
     only_own_name = names.all_changes(before.names, (id, _, _) => id == tx.user_id)
@@ -99,6 +113,33 @@ pub State is saved_state.Stored {
 
     kept_steps = tx.keeps_rule("only its claimant withdraws a claim", are_steps_allowed)
     proved require kept_steps
+
+    are_own_statements = statements.all_changes(before.statements, ((_, witness_id), _, later) => {
+      witness_id == tx.user_id and later?.owner == witness_id
+    })
+
+    kept_witnesses = tx.keeps_rule(
+      "only its witness writes a statement, and it's never removed",
+      are_own_statements,
+    )
+    proved require kept_witnesses
+
+    are_about_others = statements.all_changes(before.statements, ((claim_id, witness_id), _, _) => {
+      claims.get(claim_id) is some(filed) and filed.claimant_id != witness_id
+    })
+
+    kept_apart = tx.keeps_rule("nobody answers their own claim", are_about_others)
+    proved require kept_apart
+
+    were_asked = statements.all_changes(before.statements, ((claim_id, witness_id), _, _) => {
+      before.claims.get(claim_id) is some(filed)
+        and filed.status is :open
+        and room.is_credited(before, filed.session_id, witness_id)
+    })
+
+    kept_asked =
+      tx.keeps_rule("only a player on the session answers a claim, while it's open", were_asked)
+    proved require kept_asked
   }
 }
 

@@ -9,15 +9,26 @@ fn session_titled(title: Str) -> Session {
   }
 }
 
+fn statement_by(witness_id: Str) -> Private<Statement> {
+  Private(witness_id, Statement { verdict: :confirm, words: "", at: Moment.epoch() })
+}
+
 fn claim_by(claimant_id: Str, status: Status = :open) -> Claim {
   Claim { session_id: "bus", claimant_id, part: :bass, story: "", made_at: Moment.epoch(), status }
 }
 
-// Ann has an open claim.
+// Ann and Bo are credited. Ann has an open claim, and has withdrawn another.
 fn sample_state() -> State {
   var sample = State {}
   sample.sessions.insert("bus", session_titled("Last Bus"))
   sample.claims.insert("bass", claim_by("ann"))
+  sample.claims.insert("closed", claim_by("ann", :withdrawn))
+  for name in ["ann", "bo"] {
+    sample.credits.insert(("bus", name), Credit { name, part: :trumpet, source: :sleeve })
+    sample.matches.insert(name, name)
+  }
+
+  sample.statements.insert(("closed", "bo"), statement_by("bo"))
   sample
 }
 
@@ -43,7 +54,7 @@ test "only an archivist changes sessions, credits and matches" {
 
   credit = Credit { name: "Ann", part: :bass, source: :sleeve }
   expect is_allowed(who, db => db.credits.put(("bus", "new"), credit)) == (who == "marcia")
-  expect is_allowed(who, db => db.matches.put("ann", "ann")) == (who == "marcia")
+  expect is_allowed(who, db => db.matches.put("bo", "ann")) == (who == "marcia")
 }
 
 test "a claim begins open, in its maker's own name" {
@@ -62,4 +73,25 @@ test "a claim is never reworded or removed" {
 test "only its claimant withdraws a claim" {
   who = each("ann", "bo", "marcia")
   expect is_allowed(who, db => db.claims.put("bass", claim_by("ann", :withdrawn))) == (who == "ann")
+}
+
+test "only its witness writes a statement, and it's never removed" {
+  expect is_allowed("bo", db => db.statements.put(("bass", "bo"), statement_by("bo")))
+  expect not is_allowed("bo", db => db.statements.put(("bass", "bo"), statement_by("ann")))
+  expect not is_allowed(
+    each("ann", "marcia"),
+    db => db.statements.put(("bass", "bo"), statement_by("bo")),
+  )
+  expect not is_allowed(each("bo", "marcia"), db => db.statements.remove(("closed", "bo")))
+}
+
+test "nobody answers their own claim" {
+  expect not is_allowed("ann", db => db.statements.put(("bass", "ann"), statement_by("ann")))
+}
+
+test "only a player on the session answers a claim, while it's open" {
+  expect not is_allowed("cy", db => db.statements.put(("bass", "cy"), statement_by("cy")))
+
+  changed = Private("bo", Statement { verdict: :pass, words: "", at: Moment.epoch() })
+  expect not is_allowed("bo", db => db.statements.put(("closed", "bo"), changed))
 }

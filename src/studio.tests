@@ -1,5 +1,5 @@
 // The studio that the scenes are set in, and the steps that they share.
-import calls { Seen }
+import calls { Edit, ExportCall, Seen }
 import server/scenarios { TestClient }
 import ../share/parts { Part }
 import ../share/sources { Source }
@@ -8,8 +8,9 @@ import ./claims
 import ./credits { Entry }
 import ./musicians { Match }
 import ./people { id_of }
-import ./records { Name, SessionDate, SessionDetails }
+import ./records { Name, SessionDate, SessionDetails, Verdict }
 import ./sessions
+import ./statements { Answer }
 
 // The archivist, and a session that she has entered.
 pub data Studio { archivist: TestClient, session_id: Text }
@@ -45,4 +46,13 @@ pub fn Studio.player(self, name: Str, part: Part, on_word_of: List<Name> = []) -
 // Returns the claim's id.
 pub fn Studio.claim_by(self, claimant: TestClient, part: Part) -> Text {
   claimant.send(Server.claims.make(@session_id, part, "I was there."))
+}
+
+// The call that gives a witness's first answer to a claim.
+pub fn answering(claim_id: Str, verdict: Verdict, words: Str = "") -> ExportCall<Answer?> {
+  Server.statements.answer(claim_id, Edit<Answer?>.of(none, Answer { verdict, words }))
+}
+
+pub fn confirm(witness: TestClient, claim_id: Str) {
+  _ = witness.send(answering(claim_id, :confirm))
 }

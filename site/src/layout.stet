@@ -33,6 +33,9 @@ pub view Shell(children: view()) in Layout {
       <a class="brand" href="/"><Icon name={icons.disc_3}/>"I Played on That Session"</a>
       <nav>
         if not @me.is_archivist {
+          <NavLink href="/" section="">
+            <Icon name={icons.message_circle_question_mark}/>"Asked of you"
+          </NavLink>
           <NavLink href="/claims" section="claims"><Icon name={icons.hand}/>"My claims"</NavLink>
         }
         <NavLink href="/sessions" section="sessions">

@@ -8,10 +8,12 @@ import ../../src/claims
 import ../../src/credits
 import ../../src/records { SessionDetails }
 import ../../src/sessions { Sheet }
+import ../../src/statements
 import ./claim_form { ClaimButton }
 import ./claims_screen { OwnClaimCard }
 import ./credit_list { CreditList }
 import ./layout { Shell }
+import ./question_card { QuestionCard }
 import ./session_form { EditSessionDialog }
 import ./session_parts { date_text, Record }
 
@@ -20,6 +22,8 @@ view SessionScreen(id: Text) at "/sessions/{id}" in Shell {
   live sheet = await Server.sessions.sheet(id)
   live known = await Server.credits.known(id)
   live own = await Server.claims.mine()
+  live questions = await Server.statements.questions()
+  live asked_here = @questions.filter(question => question.session.id == id)
   live own_here = @own.filter(filed => filed.session.id == id)
 
   <title>{@sheet.details.title}</title>
@@ -35,6 +39,14 @@ view SessionScreen(id: Text) at "/sessions/{id}" in Shell {
   <div class="beside">
     <div class="stack sections">
       <CreditList session_id={id} credits={@known} may_change={@me.is_archivist}/>
+      if not @asked_here.is_empty() {
+        <section class="stack">
+          <h2>"Asked of you"</h2>
+          for question in @asked_here {
+            <QuestionCard question={question} shows_session={false}/>
+          }
+        </section>
+      }
       if not @own_here.is_empty() {
         <section class="stack">
           <h2>"Your claims"</h2>

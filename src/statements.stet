@@ -1,0 +1,73 @@
+// The claims that a witness is asked about, and their answers.
+import calls { Edit }
+import server/backend { Now, User }
+import server/private_rows { Private }
+import ../share/parts { Part }
+import ./access
+import ./records { Claim, Note, Statement, Status, Verdict }
+import ./room
+import ./sessions { Heading }
+import ./state { State }
+
+pub data Answer { verdict: Verdict, words: Note = "" }
+
+// A claim as a witness sees it, with their own answer and nobody else's. It doesn't say whether
+// their confirmation counts, since that could tell them that the claimant once spoke for them.
+pub data Question {
+  key claim_id: Text,
+  session: Heading,
+  claimant: Text,
+  part: Part,
+  story: Text,
+  status: Status,
+  own_parts: List<Part>,
+  holders: List<Text>,  // those who are already credited with the part
+  answer: Answer?,
+  may_answer: Bool,
+}
+
+// Gives the oldest first, since those have waited longest.
+export query questions(user: User, db: State) -> List<Question> {
+  access.claims_asked_of(db, user).map(((id, filed)) => question(db, user, id, filed))
+}
+
+fn question(db: State, user: User, claim_id: Str, filed: Claim) -> Question {
+  Question {
+    claim_id,
+    session: Heading(db, filed.session_id),
+    claimant: db.name_of(filed.claimant_id),
+    part: filed.part,
+    story: filed.story,
+    status: filed.status,
+    own_parts: room.parts_of(db, filed.session_id, user.id),
+    holders: room.holders(db, filed.session_id, filed.part),
+    answer: access.own_statement(db, user, claim_id).map(answer_in),
+    may_answer: access.answer_refusal(db, user, filed) is none,
+  }
+}
+
+fn answer_in(statement: Statement) -> Answer {
+  Answer { verdict: statement.verdict, words: statement.words }
+}
+
+// A first answer is an edit of none, so it can't overwrite one that was sent from another device.
+export mutation answer(
+  user: User,
+  edit db: State,
+  now: Now,
+  claim_id: Text,
+  change: Edit<Answer?>,
+) -> Answer? {
+  access.check_may_answer(db, user, claim_id)
+  earlier = access.own_statement(db, user, claim_id)
+  Answer { verdict, words } =
+    change.over(earlier.map(answer_in)) else fail calls.invalid("Choose one of the three answers.")
+
+  if verdict is :dispute and words.is_blank() {
+    fail calls.invalid("Tell the archivist what you remember differently.")
+  }
+
+  statement = Statement { verdict, words, at: now, revision: (earlier?.revision else 0) + 1 }
+  db.statements.put((claim_id, user.id), Private(user.id, statement))
+  answer_in(statement)
+}

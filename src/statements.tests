@@ -1,0 +1,106 @@
+import test_tabs { css }
+import server/scenarios { anonymous, becomes_true }
+import server/two_worlds
+import ./account { joined }
+import ./claims
+import ./main { play }
+import ./studio { answering, confirm, open_studio }
+
+with scenarios
+
+test "a witness is shown a claim, disputes it, and changes their mind" with test_tabs {
+  play(() => {
+    studio = open_studio()
+    studio.credit("Old Joe", :bass)
+    tab = studio.player("winston", :drums).open_tab("/")
+    expect tab.is_visible("Nobody is waiting on you.")
+    _ = studio.claim_by(joined("delroy"), :bass)
+    expect becomes_true(15s, () => tab.is_visible("delroy claims bass"))
+    expect tab.texts(css(".context"))
+      == ["You're credited here on drums. Already credited with this part: Old Joe."]
+
+    tab.click("Dispute")
+    tab.click("Send my answer")
+    expect tab.is_visible("Tell the archivist what you remember differently.")
+    tab.type("What do you remember differently?", "That was Joe.")
+    tab.click("Send my answer")
+    expect tab.texts(css("[role=tab]")) == ["To answer (0)", "Answered (1)"]
+
+    tab.click("Answered (1)")
+    expect tab.is_visible("You disputed this") and tab.is_visible("That was Joe.")
+    tab.click("Change my answer")
+    tab.click("Pass")
+    tab.click("Send my answer")
+    expect tab.texts(css(".own-answer .status")) == ["You passed on this"]
+  })
+}
+
+test "nobody answers their own claim, under any of their names" {
+  play(() => {
+    studio = open_studio()
+    delroy = studio.player("delroy", :piano)
+    studio.credit("Fingers", :melodica)
+    studio.match_name("Fingers", "delroy")
+    id = studio.claim_by(delroy, :organ)
+    expect delroy.send(Server.statements.questions()).is_empty()
+    for verdict in Verdict.all {
+      expect delroy.send(answering(id, verdict, "It's true.")) fails e
+        and e.message == "You can't answer your own claim."
+    }
+  })
+}
+
+test "only players who are credited on that session are asked, or may answer" {
+  play(() => {
+    (studio, elsewhere) = (open_studio(), open_studio("Rain"))
+    studio.credit("mal", :drums)  // Mal has joined under this name, but hasn't been matched.
+    id = studio.claim_by(joined("delroy"), :bass)
+    for outsider in [joined("mal"), elsewhere.player("gladys", :piano), copy studio.archivist] {
+      expect outsider.send(Server.statements.questions()).is_empty()
+      expect confirm(outsider, id) fails e and e.kind is :not_found
+    }
+  })
+}
+
+test "an answer that arrives after the claim was withdrawn is refused, with the reason"
+    with test_tabs {
+  play(() => {
+    (studio, delroy) = (open_studio(), joined("delroy"))
+    id = studio.claim_by(delroy, :bass)
+    tab = studio.player("winston", :drums).open_tab("/")
+    tab.click("Confirm")
+    tab.set_network(:late_request(2s))
+    tab.click("Send my answer")
+    delroy.send(Server.claims.withdraw(id))
+    expect becomes_true(15s, () => tab.has_text(css("body"), "This claim has been withdrawn"))
+  })
+}
+
+test "an answer from a second device doesn't silently replace the first" {
+  play(() => {
+    studio = open_studio()
+    (winston, id) = (studio.player("winston", :drums), studio.claim_by(joined("delroy"), :bass))
+    confirm(winston, id)
+    expect winston.send(answering(id, :pass)) fails e and e.code == "changed_elsewhere"
+  })
+}
+
+// The scene is played with Winston's statement and without it, and each outsider then tries every
+// export. Gladys's confirmation is there so that his would make the claim ready.
+test "no other player can tell that a statement exists, not even the claimant" {
+  set_time_limit(5m)
+  verdict = each(Verdict.confirm, Verdict.dispute)
+  two_worlds.run(play, worlds => {
+    (studio, delroy) = (open_studio(), joined("delroy"))
+    (winston, gladys) = (studio.player("winston", :drums), studio.player("gladys", :piano))
+    id = studio.claim_by(delroy, :bass)
+    confirm(gladys, id)
+    _ = worlds.secretly(
+      owner: winston,
+      outsiders: [copy delroy, copy gladys, joined("mal"), anonymous()],
+      () => winston.post_call(answering(id, verdict, "He came late.")),
+    )
+
+    _ = studio.claim_by(delroy, :organ)
+  })
+}
