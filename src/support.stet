@@ -1,0 +1,74 @@
+// Which confirmations are independent, and when a claim is ready for a decision. These are pure
+// functions, and evidence.stet finds the facts for them.
+import ./records { Verdict }
+
+// One credit on the session: whose it is, and those whose word it rests on. A player who has
+// several credits has a seat for each.
+pub data Seat { player: Text, relied_on: List<Text> = [] }
+
+// Where a witness stands toward one claimant.
+pub type Standing = independent | is_claimant | not_credited | relied_on_claimant
+
+pub fn standing(seats: [Seat], claimant: Str, witness: Str) -> Standing {
+  claim (result is :independent) == is_independent(seats, claimant, witness)
+
+  if witness == claimant { return :is_claimant }
+  if not seats.any(seat => seat.player == witness) { return :not_credited }
+  if seats.any(seat => seat.player == witness and seat.relied_on.has(claimant)) {
+    return :relied_on_claimant
+  }
+
+  :independent
+}
+
+// `confirmations` counts only the independent ones, and the others are `discounted`.
+pub data Tally { confirmations: Int, discounted: Int, disputes: Int, is_ready: Bool }
+
+// `verdicts` has each witness's answer to the claim.
+pub fn tally(seats: [Seat], claimant: Str, verdicts: Map<Text, Verdict>) -> Tally {
+  claim result.is_ready == (any one, first in verdicts {
+    any other, second in verdicts {
+      one != other
+        and first is :confirm
+        and second is :confirm
+        and is_independent(seats, claimant, one)
+        and is_independent(seats, claimant, other)
+    }
+  })
+
+  confirmations = verdicts.count((witness, verdict) => {
+    verdict is :confirm and standing(seats, claimant, witness) is :independent
+  })
+
+  Tally {
+    confirmations,
+    discounted: verdicts.count((_, verdict) => verdict is :confirm) - confirmations,
+    disputes: verdicts.count((_, verdict) => verdict is :dispute),
+    is_ready: confirmations >= 2,
+  }
+}
+
+// The brief's rule, written apart from the code that it checks.
+spec fn is_independent(seats: [Seat], claimant: Str, witness: Str) -> Bool {
+  witness != claimant
+    and (any seat in seats { seat.player == witness })
+    and (every seat in seats {
+      if seat.player == witness { not seat.relied_on.has(claimant) }
+    })
+}
+
+// The harm to rule out is a claimant who makes their own evidence. Take one who has a friend in the
+// room, and has spoken for everyone else there. Whoever answers, and however many credits any of
+// them has, the claim isn't ready.
+pub proof fn one_friend_is_never_enough(
+  seats: [Seat],
+  claimant: Str,
+  friend: Str,
+  verdicts: Map<Text, Verdict>,
+) {
+  require every seat in seats {
+    seat.player == claimant or seat.player == friend or seat.relied_on.has(claimant)
+  }
+
+  claim not tally(seats, claimant, verdicts).is_ready
+}

@@ -1,0 +1,34 @@
+// Delroy is the claimant. Cedric's only credit rests on his word, and so does Pat's second.
+const seats: List<Seat> = [
+  Seat { player: "delroy" },
+  Seat { player: "winston" },
+  Seat { player: "gladys", relied_on: ["winston"] },
+  Seat { player: "cedric", relied_on: ["winston", "delroy"] },
+  Seat { player: "pat" },
+  Seat { player: "pat", relied_on: ["delroy"] },
+]
+
+expect standing(seats, "delroy", each("winston", "gladys")) is :independent
+expect standing(seats, "delroy", each("cedric", "pat")) is :relied_on_claimant
+expect standing(seats, "delroy", "delroy") is :is_claimant
+expect standing(seats, "delroy", "stranger") is :not_credited
+expect standing([], "delroy", "winston") is :not_credited
+
+// Reliance only runs one way, so those whom Delroy spoke for can still have him as a witness.
+expect standing(seats, "cedric", "delroy") is :independent
+
+fn tally_of(answers: [(Str, Verdict)]) -> Tally {
+  tally(seats, "delroy", Map.of(answers, ((witness, verdict)) => (Text(witness), verdict)))
+}
+
+test "only independent confirmations count toward the two" {
+  expect tally_of([]) == Tally { confirmations: 0, discounted: 0, disputes: 0, is_ready: false }
+  expect tally_of([
+    ("winston", :confirm), ("gladys", :pass), ("cedric", :confirm), ("pat", :confirm),
+  ]) == Tally { confirmations: 1, discounted: 2, disputes: 0, is_ready: false }
+}
+
+test "a dispute is counted, and doesn't stop a claim from being ready" {
+  expect tally_of([("winston", :confirm), ("gladys", :confirm), ("pat", :dispute)])
+    == Tally { confirmations: 2, discounted: 0, disputes: 1, is_ready: true }
+}
