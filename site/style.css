@@ -98,3 +98,14 @@ a.session-title:hover { text-decoration: underline }
 .choice:has(:checked) { border-color: var(--tone); box-shadow: 0 0 0 1px var(--tone); background: color-mix(in srgb, var(--tone) 8%, transparent) }
 .lock { display: flex; align-items: center; gap: .4rem; margin-inline-end: auto }
 .own-answer { --gap: .4rem; padding: .75rem 1rem; border-radius: var(--radius); background: var(--muted) }
+
+/* The desk */
+.two-lines { display: grid; gap: .1rem; padding-block: .25rem }
+.claimant { font-family: var(--font-heading); font-size: 1.15rem; font-weight: 700 }
+.marks { --gap: .35rem }
+.meter { display: inline-flex; align-items: center; gap: .6rem }
+.lamps { display: inline-flex; gap: .25rem }
+.lamps i { width: .85rem; height: .85rem; border: 2px solid var(--input); border-radius: 50% }
+.lamps .lit { border-color: var(--success-mark); background: var(--success-mark); box-shadow: 0 0 6px var(--success-mark) }
+.corners { display: grid; grid-template-columns: repeat(auto-fit, minmax(14rem, 1fr)); gap: 1rem }
+.corners > div { --gap: .5rem; padding: 1rem; border-radius: var(--radius); background: var(--muted) }

@@ -1,7 +1,7 @@
 // Who may see and do what. Queries and mutations ask these functions, and don't test the caller
 // themselves. An export that takes `Staff` is for archivists alone, and needs no other test.
 import calls { CallError }
-import server/backend { User }
+import server/backend { Staff, User }
 import server/private_rows { Private }
 import ./records { Claim, Credit, Name, Statement }
 import ./roles
@@ -90,4 +90,15 @@ pub fn open_statement(user: User, stored: Private<Statement>) -> read Statement?
 pub fn own_statement(db: State, user: User, claim_id: Str) -> Statement? {
   stored = try db.statements.get((claim_id, user.id))
   copy open_statement(user, stored)
+}
+
+// Every statement about a claim, by witness.
+pub fn statements_on(db: State, staff: Staff, claim_id: Str) -> Map<Text, Statement> {
+  var found = Map<Text, Statement>()
+  for stored in db.statements.all().under(claim_id).values() {
+    found[stored.owner] =
+      open_statement(User.of_staff(staff), stored) else panic("an archivist opens any statement")
+  }
+
+  found
 }

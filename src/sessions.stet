@@ -12,6 +12,8 @@ import ./state { State }
 // What's shown of a session wherever it's mentioned.
 pub data Heading { id: Text, title: Text, artist: Text, date: SessionDate }
 
+pub Heading is fields.Fields
+
 pub fn Heading.new(db: State, id: Str) -> Heading {
   SessionDetails { title, artist, date, .. } = db.session(id).details
   Heading { id, title, artist, date }

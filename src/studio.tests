@@ -6,11 +6,13 @@ import ../share/sources { Source }
 import ./account { joined, signed_in }
 import ./claims
 import ./credits { Entry }
+import ./desk
 import ./musicians { Match }
 import ./people { id_of }
 import ./records { Name, SessionDate, SessionDetails, Verdict }
 import ./sessions
 import ./statements { Answer }
+import ./support { Tally }
 
 // The archivist, and a session that she has entered.
 pub data Studio { archivist: TestClient, session_id: Text }
@@ -55,4 +57,9 @@ pub fn answering(claim_id: Str, verdict: Verdict, words: Str = "") -> ExportCall
 
 pub fn confirm(witness: TestClient, claim_id: Str) {
   _ = witness.send(answering(claim_id, :confirm))
+}
+
+pub fn Studio.tally(self, claim_id: Str) -> Tally {
+  rows = @archivist.send(Server.desk.list(@session_id))
+  (rows.first_where(row => row.id == claim_id) else panic("it isn't on the desk")).tally
 }

@@ -1,5 +1,6 @@
 // Which confirmations are independent, and when a claim is ready for a decision. These are pure
 // functions, and evidence.stet finds the facts for them.
+import fields
 import ./records { Verdict }
 
 // One credit on the session: whose it is, and those whose word it rests on. A player who has
@@ -23,6 +24,8 @@ pub fn standing(seats: [Seat], claimant: Str, witness: Str) -> Standing {
 
 // `confirmations` counts only the independent ones, and the others are `discounted`.
 pub data Tally { confirmations: Int, discounted: Int, disputes: Int, is_ready: Bool }
+
+pub Tally is fields.Fields
 
 // `verdicts` has each witness's answer to the claim.
 pub fn tally(seats: [Seat], claimant: Str, verdicts: Map<Text, Verdict>) -> Tally {

@@ -5,6 +5,7 @@ import site
 import ./layout { Layout }
 import ./account_screen
 import ./claims_screen
+import ./desk_screen
 import ./home_screen
 import ./names_screen
 import ./people_screen

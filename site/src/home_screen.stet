@@ -1,6 +1,8 @@
 // A player's first screen, with the claims that they're asked about.
 import icons { Icon }
+import router
 import widgets/tabs
+import ../../src/account
 import ../../src/statements
 import ./layout { Shell }
 import ./question_card { QuestionCard }
@@ -8,11 +10,19 @@ import ./question_card { QuestionCard }
 type Pile = waiting | answered
 
 view HomeScreen(edit pile: Pile = :waiting) at "/" in Shell {
+  live me = await Server.account.me()
   live questions = await Server.statements.questions()
   live waiting = @questions.filter(question => question.answer is none)
   live answered = @questions.filter(question => question.answer is not none).reversed()
   live shown = if @pile is :waiting { copy @waiting } else { copy @answered }
 
+  task send_archivist_to_desk {
+    run while @me.is_archivist
+
+    router.replace("/desk")
+  }
+
+  if @me.is_archivist { return }
   <title>"Asked of you"</title>
   <header>
     <hgroup>

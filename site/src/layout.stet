@@ -32,7 +32,9 @@ pub view Shell(children: view()) in Layout {
     <header>
       <a class="brand" href="/"><Icon name={icons.disc_3}/>"I Played on That Session"</a>
       <nav>
-        if not @me.is_archivist {
+        if @me.is_archivist {
+          <NavLink href="/desk" section="desk"><Icon name={icons.inbox}/>"Desk"</NavLink>
+        } else {
           <NavLink href="/" section="">
             <Icon name={icons.message_circle_question_mark}/>"Asked of you"
           </NavLink>

@@ -1,0 +1,65 @@
+// The archivist's table of claims, each of which opens its part for review.
+import locale
+import extra/data_table { DataTable }
+import ../../src/desk { Row }
+import ./session_parts { byline, Record }
+import ./tally_parts { Meter, StageBadge }
+
+pub view ClaimsTable(rows: List<Row>) {
+  live columns = [
+    data_table.column("claimant", "Claim"),
+    data_table.column("session.title", "Session", cell_class: "wrap"),
+    data_table.column("tally.confirmations", "Support", searchable: false),
+    data_table.column("status", "Stage", sortable: false, searchable: false),
+  ]
+  live table = data_table.table(rows, row => row.id, @columns)
+
+  <DataTable table={@table} label="Claims">
+    view cell(row, field) {
+      match field {
+        "claimant" => <ClaimCell row={row}/>
+        "session.title" => <SessionCell row={row}/>
+        "tally.confirmations" => <SupportCell row={row}/>
+        else => <Marks row={row}/>
+      }
+    }
+  </DataTable>
+}
+
+pub fn review_address(row: Row) -> Href { "/desk/{row.session.id}/{row.part.name}" }
+
+view ClaimCell(row: Row) {
+  <div class="two-lines">
+    <a class="row-link claimant" href={review_address(row)}>{row.claimant}</a>
+    <small class="muted">"{row.part.label}, claimed {locale.moment_date(row.made_at)}"</small>
+  </div>
+}
+
+view SessionCell(row: Row) {
+  <div class="with-record">
+    <Record year={row.session.date.year}/>
+    <div>{row.session.title}<small class="muted">{byline(row.session)}</small></div>
+  </div>
+}
+
+view SupportCell(row: Row) {
+  <div class="two-lines">
+    <Meter tally={row.tally}/>
+    if row.status is :open {
+      <small class="muted witnesses">
+        match row.witness_count {
+          0 => "Nobody to ask"
+          1 => "Only 1 player to ask"
+          else => "{row.witness_count} players asked"
+        }
+      </small>
+    }
+  </div>
+}
+
+pub view Marks(row: Row) {
+  <span class="row marks">
+    <StageBadge status={row.status} tally={row.tally}/>
+    if row.has_rival { <span class="badge warning">"Rival claim"</span> }
+  </span>
+}

@@ -1,0 +1,31 @@
+// How much support a claim has. Only archivists are sent these figures.
+import ../../src/records { Status }
+import ../../src/support { Tally }
+import ./session_parts { StatusBadge }
+
+// Two lamps, like those over a studio's door, of which each independent confirmation lights one.
+pub view Meter(tally: Tally) {
+  <span class="meter">
+    <span class="lamps" aria-hidden="true">
+      for lamp in 1..=2 { <i class.lit={tally.confirmations >= lamp}></i> }
+    </span>
+    <span class="support">{support_text(tally)}</span>
+  </span>
+}
+
+fn support_text(tally: Tally) -> Text {
+  var pieces: List<Text> = ["{tally.confirmations} independent"]
+  if tally.discounted > 0 { pieces.push("{tally.discounted} not counted") }
+  if tally.disputes > 0 { pieces.push(tally.disputes.with_noun("dispute", "disputes")) }
+  pieces.join(" · ")
+}
+
+pub view StageBadge(status: Status, tally: Tally) {
+  if status is not :open {
+    <StatusBadge status={status}/>
+  } else if tally.is_ready {
+    <span class="badge success">"Ready for a decision"</span>
+  } else {
+    <span class="badge">"Gathering word"</span>
+  }
+}

@@ -1,0 +1,44 @@
+// The archivist's list of claims.
+import fields
+import server/backend { Staff }
+import ../share/parts { Part }
+import ./evidence
+import ./records { Claim, Status }
+import ./room
+import ./sessions { Heading }
+import ./state { State }
+import ./support { Tally }
+
+pub data Row {
+  key id: Text,
+  claimant: Text,
+  session: Heading,
+  part: Part,
+  made_at: Moment,
+  status: Status,
+  tally: Tally,
+  witness_count: Int,
+  has_rival: Bool,
+}
+
+pub Row is fields.Fields
+
+// Gives the oldest first. With a `session_id`, it gives only that session's.
+export query list(staff: Staff, db: State, session_id: Text?) -> List<Row> {
+  found = match session_id {
+    some(id) => db.claims.all_with_key(it => it.session, id).to_list()
+    none => db.claims.all().to_list()
+  }
+
+  found.map(((id, filed)) => Row {
+    id,
+    claimant: db.name_of(filed.claimant_id),
+    session: Heading(db, filed.session_id),
+    part: filed.part,
+    made_at: filed.made_at,
+    status: filed.status,
+    tally: evidence.gather(db, staff, id, filed).tally(),
+    witness_count: room.witnesses(db, filed.session_id, filed.claimant_id).size,
+    has_rival: db.claims_on(filed.session_id).any(other => filed.rivals(other)),
+  })
+}

@@ -1,0 +1,101 @@
+import calls { Seen }
+import test_tabs { css }
+import server/scenarios { becomes_true }
+import ./account { joined }
+import ./claims
+import ./credits
+import ./main { play }
+import ./statements
+import ./studio { answering, confirm, open_studio }
+
+with scenarios
+
+test "a claim moves to Ready at its second independent confirmation" with test_tabs {
+  play(() => {
+    studio = open_studio()
+    (winston, gladys) = (studio.player("winston", :drums), studio.player("gladys", :piano))
+    cedric = studio.player("cedric", :trumpet, on_word_of: ["delroy"])
+    pat = studio.player("pat", :flute)
+    id = studio.claim_by(joined("delroy"), :bass)
+    confirm(winston, id)
+    confirm(cedric, id)
+    _ = pat.send(answering(id, :dispute, "No."))
+
+    tab = studio.archivist.open_tab("/")
+    expect tab.texts(css("[role=tab]"))
+      == ["Ready (0)", "Gathering (1)", "Rivals (0)", "Closed (0)"]
+    tab.click("Gathering (1)")
+    expect tab.texts(css(".support")) == ["1 independent · 1 not counted · 1 dispute"]
+    expect tab.count(css(".lit")) == 1 and tab.texts(css(".witnesses")) == ["4 players asked"]
+
+    confirm(gladys, id)
+    expect becomes_true(15s, () => tab.is_visible("Ready (1)"))
+    tab.click("Ready (1)")
+    expect tab.texts(css(".marks")) == ["Ready for a decision"] and tab.count(css(".lit")) == 2
+    expect winston.send(Server.desk.list(none)) fails e and e.kind is :forbidden
+  })
+}
+
+test "a confirmation is discounted once the claimant is matched to the name that vouched" {
+  play(() => {
+    studio = open_studio()
+    cedric = studio.player("cedric", :trumpet, on_word_of: ["Bassie"])
+    id = studio.claim_by(joined("delroy"), :bass)
+    confirm(cedric, id)
+    expect studio.tally(id).confirmations == 1
+    studio.match_name("Bassie", "delroy")
+    expect studio.tally(id).confirmations == 0
+  })
+}
+
+test "a witness counts once whatever their credits, and not at all when they have none" {
+  play(() => {
+    studio = open_studio()
+    winston = studio.player("winston", :drums)
+    studio.credit("Sticks", :percussion)
+    studio.match_name("Sticks", "winston")
+    id = studio.claim_by(joined("delroy"), :bass)
+    confirm(winston, id)
+    expect studio.tally(id).confirmations == 1
+
+    for listed in studio.archivist.send(Server.credits.known(studio.session_id)) {
+      studio.archivist.send(Server.credits.remove(studio.session_id, Seen.of(listed.credit)))
+    }
+
+    expect studio.tally(id).confirmations == 0
+    expect not winston.send(Server.statements.questions())[0].may_answer
+  })
+}
+
+test "relying on the claimant's word on another session doesn't matter here" {
+  play(() => {
+    (studio, elsewhere) = (open_studio(), open_studio("Rain"))
+    winston = studio.player("winston", :drums)
+    elsewhere.credit("winston", :drums, on_word_of: ["delroy"])
+    id = studio.claim_by(joined("delroy"), :bass)
+    confirm(winston, id)
+    expect studio.tally(id).confirmations == 1
+  })
+}
+
+test "rivals are open claims to one part on one session" with test_tabs {
+  play(() => {
+    (studio, elsewhere) = (open_studio(), open_studio("Rain"))
+    (delroy, errol, fay) = (joined("delroy"), joined("errol"), joined("fay"))
+    _ = (
+      studio.claim_by(delroy, :bass),
+      studio.claim_by(fay, :organ),
+      elsewhere.claim_by(fay, :bass),
+    )
+    errols = studio.claim_by(errol, :bass)
+    confirm(studio.player("winston", :drums), errols)
+
+    tab = studio.archivist.open_tab("/desk?tray=rivals")
+    expect tab.texts(css(".contest h3")) == ["delroy", "errol"]
+    expect tab.texts(css(".contest .support")) == ["0 independent", "1 independent"]
+    errol.send(Server.claims.withdraw(errols))
+    tab.reload()
+    expect tab.texts(css("[role=tab]"))
+      == ["Ready (0)", "Gathering (3)", "Rivals (0)", "Closed (1)"]
+  })
+}
