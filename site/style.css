@@ -109,3 +109,20 @@ a.session-title:hover { text-decoration: underline }
 .lamps .lit { border-color: var(--success-mark); background: var(--success-mark); box-shadow: 0 0 6px var(--success-mark) }
 .corners { display: grid; grid-template-columns: repeat(auto-fit, minmax(14rem, 1fr)); gap: 1rem }
 .corners > div { --gap: .5rem; padding: 1rem; border-radius: var(--radius); background: var(--muted) }
+
+/* Weighing claims */
+.cases { display: grid; grid-template-columns: repeat(auto-fit, minmax(min(20rem, 100%), 1fr)); gap: 1.25rem }
+.cases:empty { display: none }
+.case { --gap: 1rem; align-content: start; max-width: 46rem }
+.case > header { flex-wrap: nowrap }
+.case > header .avatar { width: 2.75rem; height: 2.75rem; font-size: 1rem }
+.testimony { margin: 0; padding: 0; list-style: none }
+.testimony > li { display: grid; grid-template-columns: auto 1fr; gap: .7rem; margin: 0; padding-block: .85rem; border-top: 1px solid var(--border); --tone: var(--muted-foreground) }
+.testimony > li > svg { width: 1.3rem; height: 1.3rem; margin-top: .1rem; color: var(--tone) }
+.testimony .row { --gap: 0 .6rem; justify-content: space-between }
+.testimony > .weight-counts { --tone: var(--success) }
+.testimony > .weight-discounted { --tone: var(--warning) }
+.testimony > .weight-disputes { --tone: var(--destructive) }
+.weight { color: var(--tone); font-size: .875rem; font-weight: 600 }
+.said { margin-top: .35rem; font-family: var(--font-heading); font-size: 1.1rem }
+.caution { display: block; margin-top: .4rem; padding: .3rem .6rem; border-radius: var(--radius); background: var(--warning-soft); color: var(--warning) }

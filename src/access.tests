@@ -51,7 +51,8 @@ fn set_up_users(name: Str) -> Customer {
     staff: [copy archivist],
     staff_only: [
       "/_calls/credits/add", "/_calls/credits/correct", "/_calls/credits/remove",
-      "/_calls/desk/*", "/_calls/musicians/*", "/_calls/people/*", "/_calls/sessions/add",
+      "/_calls/desk/*", "/_calls/musicians/*", "/_calls/people/*", "/_calls/review/*",
+      "/_calls/sessions/add",
       "/_calls/sessions/update",
       "/_calls/sessions/remove",
     ],

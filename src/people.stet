@@ -49,6 +49,10 @@ export query list(staff: Staff) -> List<Person> {
   })
 }
 
+// Two accounts may have the same name, so a claim is reviewed with its claimant's address beside
+// it.
+export query email_of(_: Staff, id: Text) -> Text { database.members().get(id)?.name else "" }
+
 // Adds a member, and mails them a link. Until they've used it, inviting them again sends a new one.
 // Checking the mail settings needs a port, which a transaction can't use. So this returns `After`,
 // and Invitation's `save` is the transaction.

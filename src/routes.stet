@@ -9,6 +9,7 @@ import ./desk
 import ./musicians
 import ./people
 import ./reset
+import ./review
 import ./sessions
 import ./state { database }
 import ./statements
@@ -29,6 +30,7 @@ pub fn add(edit router: backend.Router) {
   musicians.add_routes(edit router)
   people.add_routes(edit router)
   reset.add_routes(edit router)
+  review.add_routes(edit router)
   sessions.add_routes(edit router)
   statements.add_routes(edit router)
   backend.add_sign_out(edit router, database)

@@ -31,6 +31,8 @@ pub fn Studio.credit(self, name: Str, part: Part, on_word_of: List<Name> = []) {
 
 pub fn Studio.address(self) -> Text { "/sessions/{@session_id}" }
 
+pub fn Studio.review_address(self, part: Part) -> Text { "/desk/{@session_id}/{part.name}" }
+
 pub fn unmatched(name: Str) -> Seen<Match> { Seen.of(Match { name, account_id: none }) }
 
 pub fn Studio.match_name(self, name: Str, account: Str) {

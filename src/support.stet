@@ -22,6 +22,19 @@ pub fn standing(seats: [Seat], claimant: Str, witness: Str) -> Standing {
   :independent
 }
 
+// Everyone whose word any of this player's credits rests on.
+pub fn relied_on(seats: [Seat], player: Str) -> List<Text> {
+  var found = List<Text>()
+  for seat in seats {
+    if seat.player != player { continue }
+    for voucher in seat.relied_on {
+      if not found.has(voucher) { found.push(voucher) }
+    }
+  }
+
+  found
+}
+
 // `confirmations` counts only the independent ones, and the others are `discounted`.
 pub data Tally { confirmations: Int, discounted: Int, disputes: Int, is_ready: Bool }
 

@@ -10,6 +10,7 @@ import ./home_screen
 import ./names_screen
 import ./people_screen
 import ./reset_screens
+import ./review_screen
 import ./session_screen
 import ./sessions_screen
 import ./sign_in { SignInForm }

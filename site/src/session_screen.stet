@@ -14,6 +14,7 @@ import ./claims_screen { OwnClaimCard }
 import ./credit_list { CreditList }
 import ./layout { Shell }
 import ./question_card { QuestionCard }
+import ./session_claims { SessionClaims }
 import ./session_form { EditSessionDialog }
 import ./session_parts { date_text, Record }
 
@@ -39,6 +40,7 @@ view SessionScreen(id: Text) at "/sessions/{id}" in Shell {
   <div class="beside">
     <div class="stack sections">
       <CreditList session_id={id} credits={@known} may_change={@me.is_archivist}/>
+      if @me.is_archivist { <SessionClaims session_id={id}/> }
       if not @asked_here.is_empty() {
         <section class="stack">
           <h2>"Asked of you"</h2>

@@ -1,0 +1,70 @@
+// The archivist weighs the claims to one part, which are set side by side.
+import avatar { Avatar }
+import locale
+import ../../share/parts { Part }
+import ../../src/people
+import ../../src/review { Case }
+import ./layout { Shell }
+import ./session_parts { byline, Record, Words }
+import ./tally_parts { Meter, StageBadge }
+import ./testimony { TestimonyList }
+
+view ReviewScreen(session_id: Text, part: Part) at "/desk/{session_id}/{part}" in Shell {
+  live review = await Server.review.of_part(session_id, part)
+
+  // An accepted claim stays beside the open ones, since it's what they're up against.
+  live current = @review.cases.filter(case => case.status is :open | :accepted)
+  live closed = @review.cases.filter(case => case.status is :withdrawn | :declined)
+
+  <title>"{part.label} on {@review.session.title}"</title>
+  <header class="sleeve">
+    <Record year={@review.session.date.year}/>
+    <hgroup>
+      <p class="eyebrow">{byline(@review.session)}</p>
+      <h1>"{part.label} on " <a href="/sessions/{session_id}">{@review.session.title}</a></h1>
+      <p class="holders">
+        if @review.holders.is_empty() {
+          "Nobody is credited with this part."
+        } else {
+          "Credited to {locale.list(@review.holders)}."
+        }
+      </p>
+    </hgroup>
+  </header>
+  if @review.cases.is_empty() { <p class="empty">"Nobody has claimed this part."</p> }
+  <div class="cases current">
+    for case in @current { <CaseCard case={case} others={@closed}/> }
+  </div>
+  if not @closed.is_empty() {
+    <h2>"Withdrawn and declined"</h2>
+    <div class="cases closed">
+      for case in @closed { <CaseCard case={case} others={[]}/> }
+    </div>
+  }
+}
+
+// `others` are the closed claims to the same part.
+view CaseCard(case: Case, others: List<Case>) {
+  live email = Server.people.email_of(case.claimant_id)
+
+  <article class="card stack case" aria-label="{case.claimant}'s claim">
+    <header class="row">
+      <Avatar name={case.claimant}/>
+      <hgroup>
+        <h2>{case.claimant}</h2>
+        <small class="muted">
+          "{@email else "…"} · claimed {locale.moment_date(case.made_at)}"
+        </small>
+      </hgroup>
+    </header>
+    <div class="row">
+      <StageBadge status={case.status} tally={case.tally}/>
+      <Meter tally={case.tally}/>
+    </div>
+    <Words text={case.story}/>
+    if case.status is :open and others.any(other => other.claimant_id == case.claimant_id) {
+      <p class="alert warning">"They've claimed this part before. What was said then is below."</p>
+    }
+    <TestimonyList case={case}/>
+  </article>
+}

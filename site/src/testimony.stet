@@ -1,0 +1,94 @@
+// What the witnesses said about a claim, and why each confirmation does or doesn't count.
+import icons { Icon }
+import locale
+import ../../src/review { Case, Testimony }
+
+pub view TestimonyList(case: Case) {
+  <ul class="testimony">
+    for said in case.testimony { <Statement said={said} claimant={case.claimant}/> }
+    if case.status is :open and not case.silent.is_empty() {
+      <li class="silent">
+        <Icon name={icons.clock}/>
+        <p class="muted">"No answer yet from {locale.list(case.silent)}."</p>
+      </li>
+    } else if case.testimony.is_empty() {
+      <li class="silent">
+        <Icon name={icons.user_x}/>
+        <p class="muted">
+          if case.status is :open {
+            "There's nobody to ask, since no other player on this session is matched to an account."
+          } else {
+            "Nobody answered."
+          }
+        </p>
+      </li>
+    }
+  </ul>
+}
+
+table Weight | label: Str {
+  counts     | "Confirms independently"
+  discounted | "Confirms, but isn't counted"
+  disputes   | "Disputes"
+  passes     | "Passes"
+}
+
+fn weight(said: Testimony) -> Weight {
+  match said.verdict {
+    :confirm => if said.standing is :independent { :counts } else { :discounted }
+    :dispute => :disputes
+    :pass => :passes
+  }
+}
+
+view Statement(said: Testimony, claimant: Str) {
+  <li class="weight-{weight(said).name}">
+    match weight(said) {
+      :counts => <Icon name={icons.circle_check}/>
+      :discounted => <Icon name={icons.link}/>
+      :disputes => <Icon name={icons.circle_x}/>
+      :passes => <Icon name={icons.circle_minus}/>
+    }
+    <div>
+      <p class="row">
+        <strong>{said.witness}</strong><span class="weight">{weight(said).label}</span>
+      </p>
+      <small class="muted">{details(said)}</small>
+      if not said.words.is_blank() { <p class="written said">{said.words}</p> }
+      for caution in cautions(said, claimant) { <small class="caution">{caution}</small> }
+    </div>
+  </li>
+}
+
+fn details(said: Testimony) -> Text {
+  verb = if said.revision > 1 { "changed" } else { "answered" }
+  (said.parts.map(part => Text(part.label)) + ["{verb} {locale.moment_date(said.at)}"]).join(" · ")
+}
+
+// What the archivist should know before she relies on this statement.
+fn cautions(said: Testimony, claimant: Str) -> List<Text> {
+  var found = List<Text>()
+  match said.standing {
+    :relied_on_claimant => found.push("Their own credit rests on {claimant}'s word.")
+    :not_credited => found.push("They're no longer credited on this session.")
+    :is_claimant | :independent => {}
+  }
+
+  if weight(said) is :counts and not said.vouchers.is_empty() {
+    found.push(
+      "Their own credit rests on the word of {locale.list(said.vouchers.map(it => copy it.name))}."
+    )
+    for voucher in said.vouchers {
+      if voucher.has_account { continue }
+      found.push("If “{voucher.name}” is {claimant}, match that name before you decide.")
+    }
+  }
+
+  match said.stake {
+    some(:holds_part) => found.push("They're credited with this part themselves.")
+    some(:claims_part) => found.push("They're claiming this part too.")
+    none => {}
+  }
+
+  found
+}

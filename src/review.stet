@@ -1,0 +1,105 @@
+// All the claims to one part on one session, with what each witness said, for an archivist to
+// weigh.
+import server/backend { Staff }
+import ../share/parts { Part }
+import ./evidence
+import ./evidence { Evidence }
+import ./records { Claim, Statement, Status, Verdict }
+import ./room
+import ./sessions { Heading }
+import ./state { State }
+import ./support
+import ./support { Standing, Tally }
+
+// `holders` are those who are already credited with the part.
+pub data Review { session: Heading, holders: List<Text>, cases: List<Case> }
+
+pub data Case {
+  key id: Text,
+  claimant_id: Text,
+  claimant: Text,
+  story: Text,
+  made_at: Moment,
+  status: Status,
+  tally: Tally,
+  testimony: List<Testimony>,
+  silent: List<Text>,  // the witnesses who haven't answered
+}
+
+// What a witness stands to lose if the claim is accepted.
+pub type Stake = holds_part | claims_part
+
+// Someone whose word a witness's credit rests on. One with no account could be the claimant, under
+// a name that hasn't been matched yet.
+pub data Voucher { name: Text, has_account: Bool }
+
+pub data Testimony {
+  key witness_id: Text,
+  witness: Text,
+  parts: List<Part>,
+  verdict: Verdict,
+  words: Text,
+  at: Moment,
+  revision: Int,
+  standing: Standing,
+  vouchers: List<Voucher>,
+  stake: Stake?,
+}
+
+// Closed claims are included, so that withdrawing a claim and making it again hides no dispute.
+export query of_part(staff: Staff, db: State, session_id: Text, part: Part) -> Review {
+  on_session = db.claims.all_with_key(it => it.session, session_id).to_list()
+  to_part = on_session.filter(((_, filed)) => filed.part == part)
+  Review {
+    session: Heading(db, session_id),
+    holders: room.holders(db, session_id, part),
+    cases: to_part.map(((id, filed)) => case_for(db, staff, id, filed)),
+  }
+}
+
+fn case_for(db: State, staff: Staff, id: Str, filed: Claim) -> Case {
+  found = evidence.gather(db, staff, id, filed)
+  var silent = room.witnesses(db, filed.session_id, filed.claimant_id)
+  silent.retain((witness_id, _) => not found.statements.has(witness_id))
+  heard = found.statements.map((witness_id, said) => testimony(db, filed, found, witness_id, said))
+  Case {
+    id,
+    claimant_id: filed.claimant_id,
+    claimant: db.name_of(filed.claimant_id),
+    story: filed.story,
+    made_at: filed.made_at,
+    status: filed.status,
+    tally: found.tally(),
+    testimony: heard.sorted_by(it => (Int(it.verdict), Int(it.standing), it.witness[..])),
+    silent: silent.values(),
+  }
+}
+
+fn testimony(
+  db: State,
+  filed: Claim,
+  found: Evidence,
+  witness_id: Str,
+  said: Statement,
+) -> Testimony {
+  parts = room.parts_of(db, filed.session_id, witness_id)
+  Testimony {
+    witness_id,
+    witness: found.name_of(db, witness_id),
+    parts,
+    verdict: said.verdict,
+    words: said.words,
+    at: said.at,
+    revision: said.revision,
+    standing: support.standing(found.seats, filed.claimant_id, witness_id),
+    vouchers: support.relied_on(found.seats, witness_id)
+      .map(id => Voucher { name: found.name_of(db, id), has_account: db.names.has(id) }),
+    stake: if parts.has(filed.part) {
+      :holds_part
+    } else if db.has_open_claim(filed.session_id, witness_id, filed.part) {
+      :claims_part
+    } else {
+      none
+    },
+  }
+}

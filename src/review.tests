@@ -1,0 +1,70 @@
+import test_tabs { css }
+import server/scenarios
+import ./account { joined }
+import ./claims
+import ./main { play }
+import ./studio { answering, confirm, open_studio }
+
+with scenarios
+
+test "the archivist reads each statement, and why it does or doesn't count" with test_tabs {
+  play(() => {
+    studio = open_studio()
+    winston = studio.player("winston", :drums, on_word_of: ["Old Joe"])
+    cedric = studio.player("cedric", :trumpet, on_word_of: ["delroy"])
+    (pat, _) = (studio.player("pat", :bass), studio.player("gladys", :piano))
+    id = studio.claim_by(joined("delroy"), :bass)
+    confirm(cedric, id)
+    _ = pat.send(answering(id, :dispute, "I played it all."))
+    _ = winston.send(answering(id, :confirm, "He stood by me."))
+
+    tab = studio.archivist.open_tab(studio.address())
+    tab.click("delroy")
+    expect tab.texts(css(".holders")) == ["Credited to pat."]
+    expect tab.texts(css(".testimony strong")) == ["winston", "cedric", "pat"]
+    expect tab.texts(css(".weight"))
+      == ["Confirms independently", "Confirms, but isn't counted", "Disputes"]
+    expect tab.texts(css(".said")) == ["He stood by me.", "I played it all."]
+    expect tab.texts(css(".caution")) == [
+      "Their own credit rests on the word of Old Joe.",
+      "If “Old Joe” is delroy, match that name before you decide.",
+      "Their own credit rests on delroy's word.",
+      "They're credited with this part themselves.",
+    ]
+    expect tab.is_visible("No answer yet from gladys.")
+    expect tab.has_text(css(".case"), "delroy@example.com")
+    expect winston.send(Server.review.of_part(studio.session_id, :bass)) fails e
+      and e.kind is :forbidden
+  })
+}
+
+test "rivals stand side by side, each with the statements about their own claim" with test_tabs {
+  play(() => {
+    studio = open_studio()
+    (errol, delroy) = (studio.player("errol", :piano), joined("delroy"))
+    (delroys, _) = (studio.claim_by(delroy, :bass), studio.claim_by(errol, :bass))
+    _ = studio.claim_by(delroy, :organ)
+    _ = errol.send(answering(delroys, :dispute, "That was me."))
+
+    tab = studio.archivist.open_tab("/desk?tray=rivals")
+    tab.click("Compare the statements")
+    expect tab.texts(css(".current h2")) == ["delroy", "errol"]
+    expect tab.texts(css(".current .support")) == ["0 independent · 1 dispute", "0 independent"]
+    expect tab.texts(css(".caution")) == ["They're claiming this part too."]
+    expect tab.has_text(css(".case:last-child"), "There's nobody to ask")
+  })
+}
+
+test "withdrawing a claim and making it again doesn't hide a dispute" with test_tabs {
+  play(() => {
+    (studio, delroy) = (open_studio(), joined("delroy"))
+    first = studio.claim_by(delroy, :bass)
+    _ = studio.player("winston", :drums).send(answering(first, :dispute, "He was abroad."))
+    delroy.send(Server.claims.withdraw(first))
+    _ = studio.claim_by(delroy, :bass)
+
+    tab = studio.archivist.open_tab(studio.review_address(:bass))
+    expect tab.has_text(css(".current"), "They've claimed this part before.")
+    expect tab.texts(css(".closed .said")) == ["He was abroad."]
+  })
+}
