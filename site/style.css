@@ -113,7 +113,7 @@ a.session-title:hover { text-decoration: underline }
 /* Weighing claims */
 .cases { display: grid; grid-template-columns: repeat(auto-fit, minmax(min(20rem, 100%), 1fr)); gap: 1.25rem }
 .cases:empty { display: none }
-.case { --gap: 1rem; align-content: start; max-width: 46rem }
+.case { --gap: 1rem; display: flex; flex-direction: column; max-width: 46rem }
 .case > header { flex-wrap: nowrap }
 .case > header .avatar { width: 2.75rem; height: 2.75rem; font-size: 1rem }
 .testimony { margin: 0; padding: 0; list-style: none }
@@ -126,3 +126,4 @@ a.session-title:hover { text-decoration: underline }
 .weight { color: var(--tone); font-size: .875rem; font-weight: 600 }
 .said { margin-top: .35rem; font-family: var(--font-heading); font-size: 1.1rem }
 .caution { display: block; margin-top: .4rem; padding: .3rem .6rem; border-radius: var(--radius); background: var(--warning-soft); color: var(--warning) }
+.decision { --gap: .5rem; margin-top: auto; padding-top: 1rem; border-top: 1px solid var(--border) }

@@ -1,7 +1,7 @@
 // Who may see and do what. Queries and mutations ask these functions, and don't test the caller
 // themselves. An export that takes `Staff` is for archivists alone, and needs no other test.
 import calls { CallError }
-import server/backend { Staff, User }
+import server/backend { Staff, Tx, User }
 import server/private_rows { Private }
 import ./records { Claim, Credit, Name, Statement }
 import ./roles
@@ -30,13 +30,25 @@ pub fn own_claim(db: State, user: User, id: Str) -> Claim {
   fail calls.not_found()
 }
 
+// A player may have been made an archivist since they made a claim.
+pub fn may_decide(archivist_id: Str, filed: Claim) -> Bool { filed.claimant_id != archivist_id }
+
+pub fn claim_to_decide(db: State, tx: Tx, id: Str) -> Claim {
+  filed = db.claims.get(id) else fail calls.not_found()
+  if not may_decide(tx.user_id, filed) {
+    fail calls.forbidden("Another archivist has to decide your own claim.")
+  }
+
+  filed
+}
+
 // ## Witnesses
 
 // The claims that this player can answer, and those that they have answered, in order of id.
 pub fn claims_asked_of(db: State, user: User) -> List<(Text, Claim)> {
   var found = Map<Text, Claim>()
   for session_id in room.sessions_of(db, user.id) {
-    for (id, filed) in db.claims.all_with_key(it => it.session, session_id).to_list() {
+    for (id, filed) in db.claims_on(session_id) {
       if answer_refusal(db, user, filed) is none { found[id] = filed }
     }
   }

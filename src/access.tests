@@ -15,7 +15,7 @@ test "each route keeps users apart" with scenarios {
     :shared("/_calls/account/join"),
     :shared("/_calls/reset/*"),
     :shared_input("POST /_calls/claims/make", "session_id"),
-    :shared("/_calls/credits/known"),
+    :shared("/_calls/credits/on_session"),
     :shared("/_calls/sessions/list"),
     :shared("/_calls/sessions/sheet"),
   ])
@@ -51,7 +51,8 @@ fn set_up_users(name: Str) -> Customer {
     staff: [copy archivist],
     staff_only: [
       "/_calls/credits/add", "/_calls/credits/correct", "/_calls/credits/remove",
-      "/_calls/desk/*", "/_calls/musicians/*", "/_calls/people/*", "/_calls/review/*",
+      "/_calls/decisions/*", "/_calls/desk/*", "/_calls/musicians/*", "/_calls/people/*",
+      "/_calls/review/*",
       "/_calls/sessions/add",
       "/_calls/sessions/update",
       "/_calls/sessions/remove",

@@ -18,6 +18,7 @@ pub data OwnClaim {
   made_at: Moment,
   status: Status,
   asked: List<Text>,
+  message: Text,  // from the archivist, with her decision
 }
 
 // Gives the newest first.
@@ -30,6 +31,7 @@ export query mine(user: User, db: State) -> List<OwnClaim> {
     made_at: filed.made_at,
     status: filed.status,
     asked: room.witnesses(db, filed.session_id, user.id).values(),
+    message: filed.decision?.message else "",
   })
 }
 

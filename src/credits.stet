@@ -5,6 +5,7 @@ import ../share/parts { Part }
 import ../share/sources { Source }
 import ./access
 import ./records { Credit, Name, name_key }
+import ./room
 import ./state { State }
 
 pub data Entry { name: Name, part: Part, source: Source, on_word_of: List<Name> = [] }
@@ -13,16 +14,17 @@ pub data KnownCredit { key id: Text, entry: Entry }
 // Whether a credit's player can be asked about claims.
 pub type Presence = no_account | has_account | you
 
-pub data Listed { credit: KnownCredit, presence: Presence }
+// `known` is none for a credit that comes from an accepted claim.
+pub data Listed { key id: Text, name: Text, part: Part, presence: Presence, known: KnownCredit? }
 
-export query known(user: User, db: State, session_id: Text) -> List<Listed> {
-  var found = db.credits.all().under(session_id).map(row => Listed {
-    credit: shown(user, row.key().1, row.value()),
-    presence: presence(user, db.account_for(row.value().name)),
+export query on_session(user: User, db: State, session_id: Text) -> List<Listed> {
+  room.credited(db, session_id).sorted_by(it => Int(it.part)).map(it => Listed {
+    id: it.id,
+    name: it.name,
+    part: it.part,
+    presence: presence(user, it.account_id),
+    known: it.known.map(credit => shown(user, it.id, credit)),
   })
-
-  found.sort_by(listed => Int(listed.credit.entry.part))
-  found
 }
 
 fn presence(user: User, account_id: Text?) -> Presence {

@@ -26,7 +26,7 @@ pub Row is fields.Fields
 // Gives the oldest first. With a `session_id`, it gives only that session's.
 export query list(staff: Staff, db: State, session_id: Text?) -> List<Row> {
   found = match session_id {
-    some(id) => db.claims.all_with_key(it => it.session, id).to_list()
+    some(id) => db.claims_on(id)
     none => db.claims.all().to_list()
   }
 
@@ -39,6 +39,6 @@ export query list(staff: Staff, db: State, session_id: Text?) -> List<Row> {
     status: filed.status,
     tally: evidence.gather(db, staff, id, filed).tally(),
     witness_count: room.witnesses(db, filed.session_id, filed.claimant_id).size,
-    has_rival: db.claims_on(filed.session_id).any(other => filed.rivals(other)),
+    has_rival: db.claims_on(filed.session_id).any(((_, other)) => filed.rivals(other)),
   })
 }

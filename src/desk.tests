@@ -58,8 +58,10 @@ test "a witness counts once whatever their credits, and not at all when they hav
     confirm(winston, id)
     expect studio.tally(id).confirmations == 1
 
-    for listed in studio.archivist.send(Server.credits.known(studio.session_id)) {
-      studio.archivist.send(Server.credits.remove(studio.session_id, Seen.of(listed.credit)))
+    for listed in studio.archivist.send(Server.credits.on_session(studio.session_id)) {
+      studio.archivist.send(
+        Server.credits.remove(studio.session_id, Seen.of(listed.known else never))
+      )
     }
 
     expect studio.tally(id).confirmations == 0

@@ -44,7 +44,7 @@ fn Evidence.add_known_credits(edit self, db: State, session_id: Str) {
 
 // Such a credit rests on everyone who confirmed the claim, whether or not they were counted.
 fn Evidence.add_accepted_claims(edit self, db: State, staff: Staff, session_id: Str) {
-  for (id, filed) in db.claims.all_with_key(it => it.session, session_id).to_list() {
+  for (id, filed) in db.claims_on(session_id) {
     if filed.status is not :accepted { continue }
     var seat = Seat { player: filed.claimant_id }
     for witness, statement in access.statements_on(db, staff, id) {

@@ -57,6 +57,10 @@ pub fn Credit.names(self) -> List<Name> { [copy @name] + @on_word_of }
 
 pub type Status = open | withdrawn | accepted | declined
 
+// The claimant reads `message`. Only archivists read `other_evidence`, which says why a claim was
+// accepted without two independent confirmations.
+pub data Decision { archivist_id: Text, at: Moment, message: Note, other_evidence: Note = "" }
+
 // A musician's request to be credited. `story` is what they remember of the day.
 pub data Claim {
   session_id: Text,
@@ -65,7 +69,8 @@ pub data Claim {
   story: Note,
   made_at: Moment,
   status: Status = :open,
-}
+  decision: Decision? = none,
+} where (decision is not none) == (status is :accepted | :declined)
 
 // All that a witness reads before they answer.
 pub fn Claim.wording(self) -> (Text, Text, Part, Text, Moment) {

@@ -2,17 +2,18 @@
 // weigh.
 import server/backend { Staff }
 import ../share/parts { Part }
+import ./access
+import ./decisions { Grounds }
 import ./evidence
 import ./evidence { Evidence }
-import ./records { Claim, Statement, Status, Verdict }
+import ./records { Claim, Decision, Statement, Status, Verdict }
 import ./room
 import ./sessions { Heading }
 import ./state { State }
 import ./support
 import ./support { Standing, Tally }
 
-// `holders` are those who are already credited with the part.
-pub data Review { session: Heading, holders: List<Text>, cases: List<Case> }
+pub data Review { session: Heading, cases: List<Case>, grounds: Grounds }
 
 pub data Case {
   key id: Text,
@@ -24,7 +25,11 @@ pub data Case {
   tally: Tally,
   testimony: List<Testimony>,
   silent: List<Text>,  // the witnesses who haven't answered
+  ruling: Ruling?,
+  may_decide: Bool,
 }
+
+pub data Ruling { archivist: Text, at: Moment, message: Text, other_evidence: Text }
 
 // What a witness stands to lose if the claim is accepted.
 pub type Stake = holds_part | claims_part
@@ -48,12 +53,10 @@ pub data Testimony {
 
 // Closed claims are included, so that withdrawing a claim and making it again hides no dispute.
 export query of_part(staff: Staff, db: State, session_id: Text, part: Part) -> Review {
-  on_session = db.claims.all_with_key(it => it.session, session_id).to_list()
-  to_part = on_session.filter(((_, filed)) => filed.part == part)
   Review {
     session: Heading(db, session_id),
-    holders: room.holders(db, session_id, part),
-    cases: to_part.map(((id, filed)) => case_for(db, staff, id, filed)),
+    cases: db.claims_to(session_id, part).map(((id, filed)) => case_for(db, staff, id, filed)),
+    grounds: Grounds(db, staff, session_id, part),
   }
 }
 
@@ -72,7 +75,14 @@ fn case_for(db: State, staff: Staff, id: Str, filed: Claim) -> Case {
     tally: found.tally(),
     testimony: heard.sorted_by(it => (Int(it.verdict), Int(it.standing), it.witness[..])),
     silent: silent.values(),
+    ruling: filed.decision.map(it => ruling(db, it)),
+    may_decide: access.may_decide(staff.id, filed),
   }
+}
+
+fn ruling(db: State, decision: Decision) -> Ruling {
+  Decision { archivist_id, at, message, other_evidence } = decision
+  Ruling { archivist: db.name_of(archivist_id), at, message, other_evidence }
 }
 
 fn testimony(

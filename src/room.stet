@@ -1,25 +1,33 @@
 // Finds who was in the room. A credit is one that the archivist entered, or a claim that was
 // accepted. The second kind isn't copied anywhere, so it can't outlive its decision.
 import ../share/parts { Part }
+import ./records { Claim, Credit }
 import ./state { State }
 
-// `account_id` is none if the name hasn't been matched.
-pub data Credited { name: Text, part: Part, account_id: Text? }
+// `id` is the credit's, or the claim's if there's no `known` credit. `account_id` is none if the
+// name hasn't been matched.
+pub data Credited { id: Text, name: Text, part: Part, account_id: Text?, known: Credit? = none }
 
 pub fn credited(db: State, session_id: Str) -> List<Credited> {
-  known = db.credits_on(session_id).map(credit => Credited {
+  var found = db.credits.all().under(session_id).to_list().map((((_, id), credit)) => Credited {
+    id,
     name: credit.name,
     part: credit.part,
     account_id: db.account_for(credit.name),
+    known: copy credit,
   })
 
-  accepted = db.claims_on(session_id).filter(it => it.status is :accepted).map(filed => Credited {
-    name: db.name_of(filed.claimant_id),
-    part: filed.part,
-    account_id: filed.claimant_id,
-  })
+  for (id, filed) in db.claims_on(session_id) {
+    Claim { claimant_id, part, status, .. } = filed
 
-  known + accepted
+    // A name may have been matched to the claimant since they claimed its part.
+    is_listed = found.any(it => it.account_id == claimant_id and it.part == part)
+    if status is :accepted and not is_listed {
+      found.push(Credited { id, name: db.name_of(claimant_id), part, account_id: claimant_id })
+    }
+  }
+
+  found
 }
 
 pub fn is_credited(db: State, session_id: Str, account_id: Str) -> Bool {

@@ -5,6 +5,7 @@ import ./account
 import ./account_mail
 import ./claims
 import ./credits
+import ./decisions
 import ./desk
 import ./musicians
 import ./people
@@ -26,6 +27,7 @@ pub fn add(edit router: backend.Router) {
   account.add_routes(edit router)
   claims.add_routes(edit router)
   credits.add_routes(edit router)
+  decisions.add_routes(edit router)
   desk.add_routes(edit router)
   musicians.add_routes(edit router)
   people.add_routes(edit router)

@@ -108,10 +108,19 @@ pub State is saved_state.Stored {
 
     are_steps_allowed = claims.all_changes(before.claims, (_, earlier, later) => {
       (some(from), some(to)) = (earlier, later) else return true
-      from.status is :open and to.status is :withdrawn and from.claimant_id == tx.user_id
+      is_own = from.claimant_id == tx.user_id
+      match (from.status, to.status) {
+        (:open, :withdrawn) => is_own
+        (:open, :accepted | :declined) | (:accepted | :declined, :open) =>
+          is_archivist and not is_own
+        else => false
+      }
     })
 
-    kept_steps = tx.keeps_rule("only its claimant withdraws a claim", are_steps_allowed)
+    kept_steps = tx.keeps_rule(
+      "only its claimant withdraws a claim, and only an archivist who isn't its claimant decides it",
+      are_steps_allowed,
+    )
     proved require kept_steps
 
     are_own_statements = statements.all_changes(before.statements, ((_, witness_id), _, later) => {
@@ -155,11 +164,15 @@ pub fn State.credits_on(self, session_id: Str) -> List<Credit> {
 
 pub fn State.account_for(self, name: Str) -> Text? { @matches.get(name_key(name)) }
 
-pub fn State.claims_on(self, session_id: Str) -> List<Claim> {
-  @claims.all_with_key(it => it.session, session_id).values()
+pub fn State.claims_on(self, session_id: Str) -> List<(Text, Claim)> {
+  @claims.all_with_key(it => it.session, session_id).to_list()
+}
+
+pub fn State.claims_to(self, session_id: Str, part: Part) -> List<(Text, Claim)> {
+  @claims_on(session_id).filter(((_, filed)) => filed.part == part)
 }
 
 pub fn State.has_open_claim(self, session_id: Str, claimant_id: Str, part: Part) -> Bool {
-  @claims_on(session_id)
-    .any(it => it.status is :open and it.claimant_id == claimant_id and it.part == part)
+  @claims_to(session_id, part)
+    .any(((_, it)) => it.status is :open and it.claimant_id == claimant_id)
 }

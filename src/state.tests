@@ -1,6 +1,6 @@
 // These tests break each rule in `State.rules` on purpose. The mutations never do, so nothing else
 // would notice if a rule were weakened or removed.
-import ./records { SessionDate, SessionDetails, Status }
+import ./records { Decision, SessionDate, SessionDetails, Status }
 
 fn session_titled(title: Str) -> Session {
   Session {
@@ -14,15 +14,32 @@ fn statement_by(witness_id: Str) -> Private<Statement> {
 }
 
 fn claim_by(claimant_id: Str, status: Status = :open) -> Claim {
-  Claim { session_id: "bus", claimant_id, part: :bass, story: "", made_at: Moment.epoch(), status }
+  decision: Decision? = if status is :accepted | :declined {
+    Decision { archivist_id: "marcia", at: Moment.epoch(), message: "" }
+  } else {
+    none
+  }
+
+  Claim {
+    session_id: "bus",
+    claimant_id,
+    part: :bass,
+    story: "",
+    made_at: Moment.epoch(),
+    status,
+    decision,
+  }
 }
 
-// Ann and Bo are credited. Ann has an open claim, and has withdrawn another.
+// Ann and Bo are credited. Ann has a claim that's open, one withdrawn and one declined. Marcia made
+// one before she became the archivist.
 fn sample_state() -> State {
   var sample = State {}
   sample.sessions.insert("bus", session_titled("Last Bus"))
   sample.claims.insert("bass", claim_by("ann"))
   sample.claims.insert("closed", claim_by("ann", :withdrawn))
+  sample.claims.insert("decided", claim_by("ann", :declined))
+  sample.claims.insert("hers", claim_by("marcia"))
   for name in ["ann", "bo"] {
     sample.credits.insert(("bus", name), Credit { name, part: :trumpet, source: :sleeve })
     sample.matches.insert(name, name)
@@ -73,6 +90,14 @@ test "a claim is never reworded or removed" {
 test "only its claimant withdraws a claim" {
   who = each("ann", "bo", "marcia")
   expect is_allowed(who, db => db.claims.put("bass", claim_by("ann", :withdrawn))) == (who == "ann")
+}
+
+test "only an archivist decides or reopens a claim, and never their own" {
+  (who, status) = (each("ann", "bo", "marcia"), each(Status.accepted, Status.declined))
+  expect is_allowed(who, db => db.claims.put("bass", claim_by("ann", status))) == (who == "marcia")
+  expect is_allowed(who, db => db.claims.put("decided", claim_by("ann"))) == (who == "marcia")
+  expect not is_allowed(who, db => db.claims.put("closed", claim_by("ann")))
+  expect not is_allowed("marcia", db => db.claims.put("hers", claim_by("marcia", status)))
 }
 
 test "only its witness writes a statement, and it's never removed" {

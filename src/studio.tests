@@ -6,10 +6,12 @@ import ../share/sources { Source }
 import ./account { joined, signed_in }
 import ./claims
 import ./credits { Entry }
+import ./decisions { Grounds }
 import ./desk
 import ./musicians { Match }
 import ./people { id_of }
 import ./records { Name, SessionDate, SessionDetails, Verdict }
+import ./review
 import ./sessions
 import ./statements { Answer }
 import ./support { Tally }
@@ -61,7 +63,18 @@ pub fn confirm(witness: TestClient, claim_id: Str) {
   _ = witness.send(answering(claim_id, :confirm))
 }
 
-pub fn Studio.tally(self, claim_id: Str) -> Tally {
+fn Studio.row(self, claim_id: Str) -> desk.Row {
   rows = @archivist.send(Server.desk.list(@session_id))
-  (rows.first_where(row => row.id == claim_id) else panic("it isn't on the desk")).tally
+  rows.first_where(row => row.id == claim_id) else panic("it isn't on the desk")
+}
+
+pub fn Studio.tally(self, claim_id: Str) -> Tally { @row(claim_id).tally }
+
+// What the archivist would see if she opened the claim now.
+pub fn Studio.grounds(self, claim_id: Str) -> Seen<Grounds> {
+  Seen.of(@archivist.send(Server.review.of_part(@session_id, @row(claim_id).part)).grounds)
+}
+
+pub fn Studio.accept(self, claim_id: Str, other_evidence: Str = "") {
+  @archivist.send(Server.decisions.accept(claim_id, @grounds(claim_id), "", other_evidence))
 }

@@ -32,6 +32,9 @@ pub view OwnClaimCard(filed: OwnClaim, shows_session: Bool) {
       <small class="muted end">"Claimed {locale.moment_date(filed.made_at)}"</small>
     </header>
     <Words text={filed.story}/>
+    if not filed.message.is_blank() {
+      <p class="written own-answer"><strong>"From the archivist: "</strong>{filed.message}</p>
+    }
     if filed.status is :open {
       <p class="muted asked">{asked_text(filed.asked)}</p>
       <WithdrawButton filed={filed}/>

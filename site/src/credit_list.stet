@@ -23,16 +23,23 @@ pub view CreditList(session_id: Text, credits: List<Listed>, may_change: Bool) {
       <p class="empty">"Nobody is credited on this session yet."</p>
     }
     <ul class="credits">
-      for listed in credits key listed.credit.id {
-        credit = listed.credit
+      for listed in credits {
         <li>
-          <span class="part">{credit.entry.part.label}</span>
+          <span class="part">{listed.part.label}</span>
           <div>
-            <strong>{credit.entry.name}</strong>
+            <strong>{listed.name}</strong>
             <PresenceBadge presence={listed.presence}/>
-            <small class="muted">{source_text(credit.entry)}</small>
+            <small class="muted">
+              if listed.known is some(known) {
+                {source_text(known.entry)}
+              } else {
+                "Accepted claim"
+              }
+            </small>
           </div>
-          if may_change { <CreditMenu session_id={session_id} credit={credit}/> }
+          if may_change and listed.known is some(known) {
+            <CreditMenu session_id={session_id} credit={known}/>
+          }
         </li>
       }
     </ul>

@@ -1,9 +1,12 @@
 // The archivist weighs the claims to one part, which are set side by side.
 import avatar { Avatar }
+import calls { Seen }
 import locale
 import ../../share/parts { Part }
+import ../../src/decisions { Grounds }
 import ../../src/people
 import ../../src/review { Case }
+import ./decision_panel { DecisionPanel }
 import ./layout { Shell }
 import ./session_parts { byline, Record, Words }
 import ./tally_parts { Meter, StageBadge }
@@ -11,6 +14,7 @@ import ./testimony { TestimonyList }
 
 view ReviewScreen(session_id: Text, part: Part) at "/desk/{session_id}/{part}" in Shell {
   live review = await Server.review.of_part(session_id, part)
+  live decision = calls.deciding_on(@review.grounds)
 
   // An accepted claim stays beside the open ones, since it's what they're up against.
   live current = @review.cases.filter(case => case.status is :open | :accepted)
@@ -23,28 +27,32 @@ view ReviewScreen(session_id: Text, part: Part) at "/desk/{session_id}/{part}" i
       <p class="eyebrow">{byline(@review.session)}</p>
       <h1>"{part.label} on " <a href="/sessions/{session_id}">{@review.session.title}</a></h1>
       <p class="holders">
-        if @review.holders.is_empty() {
+        if @review.grounds.holders.is_empty() {
           "Nobody is credited with this part."
         } else {
-          "Credited to {locale.list(@review.holders)}."
+          "Credited to {locale.list(@review.grounds.holders)}."
         }
       </p>
     </hgroup>
   </header>
   if @review.cases.is_empty() { <p class="empty">"Nobody has claimed this part."</p> }
   <div class="cases current">
-    for case in @current { <CaseCard case={case} others={@closed}/> }
+    for case in @current {
+      <CaseCard case={case} seen={@decision.seen} others={@closed}/>
+    }
   </div>
   if not @closed.is_empty() {
     <h2>"Withdrawn and declined"</h2>
     <div class="cases closed">
-      for case in @closed { <CaseCard case={case} others={[]}/> }
+      for case in @closed {
+        <CaseCard case={case} seen={@decision.seen} others={[]}/>
+      }
     </div>
   }
 }
 
 // `others` are the closed claims to the same part.
-view CaseCard(case: Case, others: List<Case>) {
+view CaseCard(case: Case, seen: Seen<Grounds>, others: List<Case>) {
   live email = Server.people.email_of(case.claimant_id)
 
   <article class="card stack case" aria-label="{case.claimant}'s claim">
@@ -66,5 +74,6 @@ view CaseCard(case: Case, others: List<Case>) {
       <p class="alert warning">"They've claimed this part before. What was said then is below."</p>
     }
     <TestimonyList case={case}/>
+    <DecisionPanel case={case} seen={seen}/>
   </article>
 }

@@ -21,7 +21,7 @@ import ./session_parts { date_text, Record }
 view SessionScreen(id: Text) at "/sessions/{id}" in Shell {
   live me = await Server.account.me()
   live sheet = await Server.sessions.sheet(id)
-  live known = await Server.credits.known(id)
+  live credited = await Server.credits.on_session(id)
   live own = await Server.claims.mine()
   live questions = await Server.statements.questions()
   live asked_here = @questions.filter(question => question.session.id == id)
@@ -39,7 +39,7 @@ view SessionScreen(id: Text) at "/sessions/{id}" in Shell {
   </header>
   <div class="beside">
     <div class="stack sections">
-      <CreditList session_id={id} credits={@known} may_change={@me.is_archivist}/>
+      <CreditList session_id={id} credits={@credited} may_change={@me.is_archivist}/>
       if @me.is_archivist { <SessionClaims session_id={id}/> }
       if not @asked_here.is_empty() {
         <section class="stack">

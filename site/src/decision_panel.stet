@@ -1,0 +1,106 @@
+// The foot of a claim under review: the buttons that decide it, or the decision that was made.
+import calls { Seen }
+import locale
+import widgets/dialog
+import ../../src/decisions { Grounds }
+import ../../src/review { Case, Ruling }
+
+type Intent = accept | decline
+
+pub view DecisionPanel(case: Case, seen: Seen<Grounds>) {
+  if case.status is :withdrawn { return }
+  <div class="stack decision">
+    if case.ruling is some(ruling) { <RulingNote ruling={ruling}/> }
+    if not case.may_decide {
+      <p class="muted">"This is your own claim, so it's for another archivist to decide."</p>
+    } else if case.status is :open {
+      <Undecided case={case} seen={seen}/>
+    } else {
+      <ReopenButton case={case} seen={seen}/>
+    }
+  </div>
+}
+
+view Undecided(case: Case, seen: Seen<Grounds>) {
+  var intent: Intent? = none
+
+  match @intent {
+    some(:accept) => <AcceptForm case={case} seen={seen} on.cancel={@intent = none}/>
+    some(:decline) => <DeclineForm case={case} seen={seen} on.cancel={@intent = none}/>
+    none => <div class="row">
+      <button
+        class.primary={case.tally.is_ready}
+        aria-label="Accept {case.claimant}'s claim"
+        on.click={@intent = :accept}
+      >
+        if case.tally.is_ready { "Accept" } else { "Accept on other evidence" }
+      </button>
+      <button aria-label="Decline {case.claimant}'s claim" on.click={@intent = :decline}>
+        "Decline"
+      </button>
+    </div>
+  }
+}
+
+view AcceptForm(case: Case, seen: Seen<Grounds>, on.cancel) {
+  <form on.submit={await Server.decisions.accept(case.id, seen, form)}>
+    if not case.tally.is_ready {
+      <NoteField
+        label="What other evidence do you have?"
+        hint="It doesn't have two independent confirmations. Only archivists read this."
+        name="other_evidence"
+      />
+    }
+    <NoteField label="A message for {case.claimant} (optional)" hint={message_hint} name="message"/>
+    <footer>
+      <button type="button" on.click={on.cancel()}>"Cancel"</button>
+      <button class="primary">"Add the credit"</button>
+    </footer>
+  </form>
+}
+
+view DeclineForm(case: Case, seen: Seen<Grounds>, on.cancel) {
+  <form on.submit={await Server.decisions.decline(case.id, seen, form)}>
+    <NoteField label="Tell {case.claimant} why" hint={message_hint} name="message"/>
+    <footer>
+      <button type="button" on.click={on.cancel()}>"Cancel"</button>
+      <button class="danger">"Decline the claim"</button>
+    </footer>
+  </form>
+}
+
+const message_hint = "The claimant reads this, so don't repeat what a witness told you."
+
+view NoteField(label: Str, hint: Str, ...textarea) {
+  <div class="field">
+    <label>{label} <textarea ...></textarea></label>
+    <small class="muted">{hint}</small>
+  </div>
+}
+
+view ReopenButton(case: Case, seen: Seen<Grounds>) {
+  action reopen() {
+    skip if running
+
+    detail = "Any credit that it gave is removed, and the witnesses can change their answers again."
+    if await dialog.confirm("Reopen {case.claimant}'s claim?", detail, accept: "Reopen claim") {
+      await Server.decisions.reopen(case.id, seen)
+    }
+  }
+
+  <div>
+    <button class="small" aria-label="Reopen {case.claimant}'s claim" on.click={reopen()}>
+      "Reopen"
+    </button>
+  </div>
+}
+
+view RulingNote(ruling: Ruling) {
+  <p class="muted">"Decided on {locale.moment_date(ruling.at)} · {ruling.archivist}"</p>
+  if not ruling.other_evidence.is_blank() {
+    <p class="written"><strong>"Other evidence: "</strong>{ruling.other_evidence}</p>
+  }
+  if not ruling.message.is_blank() {
+    <p class="written"><strong>"Message: "</strong>{ruling.message}</p>
+  }
+}

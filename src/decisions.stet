@@ -1,0 +1,103 @@
+// An archivist accepts a claim, declines it, or takes a decision back.
+import calls { Seen }
+import server/backend { Now, Staff, Tx }
+import ../share/parts { Part }
+import ./access
+import ./evidence
+import ./records { Claim, Decision, Note, Status }
+import ./room
+import ./state { State }
+import ./support
+import ./support { Standing }
+
+// All that a decision about one part depends on. The page sends back what it showed, so nobody
+// decides a claim without having seen its latest statement, or what has become of its rivals.
+pub data Grounds { holders: List<Text>, claims: List<Weighed> }
+pub data Weighed { claim_id: Text, status: Status, heard: List<Heard> }
+pub data Heard { witness_id: Text, revision: Int, standing: Standing }
+
+pub fn Grounds.new(db: State, staff: Staff, session_id: Str, part: Part) -> Grounds {
+  Grounds {
+    holders: room.holders(db, session_id, part),
+    claims: db.claims_to(session_id, part).map(((id, filed)) => weighed(db, staff, id, filed)),
+  }
+}
+
+fn weighed(db: State, staff: Staff, claim_id: Str, filed: Claim) -> Weighed {
+  found = evidence.gather(db, staff, claim_id, filed)
+  heard = found.statements.map((witness_id, said) => Heard {
+    witness_id,
+    revision: said.revision,
+    standing: support.standing(found.seats, filed.claimant_id, witness_id),
+  })
+
+  Weighed { claim_id, status: filed.status, heard }
+}
+
+export mutation accept(
+  staff: Staff,
+  edit db: State,
+  edit tx: Tx,
+  now: Now,
+  id: Text,
+  seen: Seen<Grounds>,
+  message: Note = "",
+  other_evidence: Note = "",
+) {
+  filed = access.claim_to_decide(db, tx, id)
+  check_open(filed)
+  check_seen(db, staff, seen, filed)
+  if other_evidence.is_blank() and not evidence.gather(db, staff, id, filed).tally().is_ready {
+    fail calls.invalid(
+      "This claim isn't ready, so say what other evidence you have.",
+      field: "other_evidence",
+    )
+  }
+
+  decision = Decision { archivist_id: tx.user_id, at: now, message, other_evidence }
+  db.claims.put(id, Claim { ..filed, status: :accepted, decision })
+}
+
+export mutation decline(
+  staff: Staff,
+  edit db: State,
+  edit tx: Tx,
+  now: Now,
+  id: Text,
+  seen: Seen<Grounds>,
+  message: Note,
+) {
+  filed = access.claim_to_decide(db, tx, id)
+  check_open(filed)
+  check_seen(db, staff, seen, filed)
+  if message.is_blank() {
+    fail calls.invalid("Tell the claimant why.", field: "message")
+  }
+
+  decision = Decision { archivist_id: tx.user_id, at: now, message }
+  db.claims.put(id, Claim { ..filed, status: :declined, decision })
+}
+
+// The statements stand, and their witnesses can change them again.
+export mutation reopen(staff: Staff, edit db: State, edit tx: Tx, id: Text, seen: Seen<Grounds>) {
+  filed = access.claim_to_decide(db, tx, id)
+  if filed.status is :open | :withdrawn { fail calls.invalid("There's no decision to take back.") }
+  check_seen(db, staff, seen, filed)
+  if db.has_open_claim(filed.session_id, filed.claimant_id, filed.part) {
+    fail calls.invalid("They've claimed this part again since, so decide that claim instead.")
+  }
+
+  db.claims.put(id, Claim { ..filed, status: :open, decision: none })
+}
+
+fn check_open(filed: Claim) {
+  if filed.status is :withdrawn { fail calls.invalid("The claimant has withdrawn this claim.") }
+  if filed.status is not :open { fail calls.invalid("This claim has already been decided.") }
+}
+
+fn check_seen(db: State, staff: Staff, seen: Seen<Grounds>, filed: Claim) {
+  seen.check_unchanged(
+    Grounds(db, staff, filed.session_id, filed.part),
+    message: "The evidence has changed since you read it. Look again before you decide.",
+  )
+}

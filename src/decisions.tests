@@ -1,0 +1,189 @@
+import calls { Edit }
+import tasks
+import test_tabs { css }
+import server/scenarios { becomes_true, kill, start }
+import ./account { joined, signed_in }
+import ./claims
+import ./main { play }
+import ./people { id_of, invited }
+import ./statements { Answer }
+import ./studio { answering, confirm, open_studio }
+
+with scenarios
+
+test "an accepted claim becomes a credit, and reopening it takes that away" with test_tabs {
+  play(() => {
+    (studio, delroy) = (open_studio(), joined("delroy"))
+    id = studio.claim_by(delroy, :bass)
+    confirm(studio.player("winston", :drums), id)
+    confirm(studio.player("gladys", :piano), id)
+    desk = studio.archivist.open_tab(studio.review_address(:bass))
+    desk.click("Accept delroy's claim")
+    desk.type("A message for delroy (optional)", "Sorry it took so long.")
+    desk.click("Add the credit")
+    expect desk.texts(css(".holders")) == ["Credited to delroy."]
+
+    kill()
+    start([])
+    sheet = delroy.open_tab(studio.address())
+    expect sheet.texts(css(".credits strong")) == ["winston", "delroy", "gladys"]
+    expect sheet.texts(css(".own-claim .badge")) == ["Accepted"]
+    expect sheet.has_text(css(".own-claim"), "Sorry it took so long.")
+    expect delroy.send(Server.claims.withdraw(id)) fails e and e.message.contains("already decided")
+
+    desk.click("Reopen delroy's claim")
+    desk.click("Reopen claim")
+    sheet.reload()
+    expect sheet.texts(css(".credits strong")) == ["winston", "gladys"]
+  })
+}
+
+test "a player who got their credit on the claimant's word can't return the favor" {
+  play(() => {
+    studio = open_studio()
+    (winston, gladys) = (studio.player("winston", :drums), studio.player("gladys", :piano))
+    (pat, delroy) = (studio.player("pat", :flute), joined("delroy"))
+    delroys = studio.claim_by(delroy, :bass)
+    confirm(winston, delroys)
+    confirm(gladys, delroys)
+    _ = pat.send(answering(delroys, :pass))
+    studio.accept(delroys)
+
+    (winstons, pats) = (studio.claim_by(winston, :percussion), studio.claim_by(pat, :alto_sax))
+    for id in [copy winstons, copy pats] {
+      confirm(delroy, id)
+      confirm(gladys, id)
+    }
+
+    expect studio.tally(winstons).confirmations == 1 and not studio.tally(winstons).is_ready
+    expect studio.tally(pats).is_ready  // Pat passed, so Delroy's credit doesn't rest on his word.
+
+    // The statement that a credit rests on can't be rewritten to hide that.
+    passing = Edit<Answer?>.of(Answer { verdict: :confirm }, Answer { verdict: :pass })
+    expect winston.send(Server.statements.answer(delroys, passing)) fails e
+      and e.message == "The archivist has already decided this claim."
+  })
+}
+
+test "when two players confirm each other, accepting one discounts their word for the other" {
+  play(() => {
+    studio = open_studio()
+    (winston, gladys) = (studio.player("winston", :drums), studio.player("gladys", :piano))
+    (his, hers) = (studio.claim_by(winston, :percussion), studio.claim_by(gladys, :organ))
+    confirm(gladys, his)
+    confirm(winston, hers)
+    expect studio.tally(hers).confirmations == 1
+    studio.accept(his, other_evidence: "A photograph.")
+    expect studio.tally(hers).confirmations == 0
+  })
+}
+
+test "a claim that isn't ready needs other evidence, and a refusal needs a reason" with test_tabs {
+  play(() => {
+    (studio, delroy, errol) = (open_studio(), joined("delroy"), joined("errol"))
+    _ = (studio.claim_by(delroy, :bass), studio.claim_by(errol, :bass))
+    desk = studio.archivist.open_tab(studio.review_address(:bass))
+    desk.click("Accept delroy's claim")
+    desk.click("Add the credit")
+    expect desk.is_visible("This claim isn't ready, so say what other evidence you have.")
+    desk.type("What other evidence do you have?", "A pay slip.")
+    desk.click("Add the credit")
+
+    desk.click("Decline errol's claim")
+    desk.click("Decline the claim")
+    expect desk.is_visible("Tell the claimant why.")
+    desk.type("Tell errol why", "The pay book names another player.")
+    desk.click("Decline the claim")
+    expect desk.texts(css(".current h2")) == ["delroy"]
+      and desk.texts(css(".closed h2")) == ["errol"]
+    expect errol.open_tab("/claims")
+      .has_text(css(".own-claim"), "The pay book names another player.")
+    expect not delroy.open_tab("/claims").received_text().contains("A pay slip.")
+  })
+}
+
+test "a dispute that arrives while the archivist is deciding stops her first press" with test_tabs {
+  play(() => {
+    studio = open_studio()
+    (id, pat) = (studio.claim_by(joined("delroy"), :bass), studio.player("pat", :flute))
+    confirm(studio.player("winston", :drums), id)
+    confirm(studio.player("gladys", :piano), id)
+    earlier = studio.grounds(id)
+    desk = studio.archivist.open_tab(studio.review_address(:bass))
+    desk.click("Accept delroy's claim")
+    _ = pat.send(answering(id, :dispute, "It wasn't him."))
+    expect studio.archivist.send(Server.decisions.accept(id, earlier, "", "")) fails e
+      and e.message.starts_with("The evidence has changed")
+
+    expect becomes_true(15s, () => desk.is_visible("It wasn't him."))
+    desk.click("Add the credit")
+    expect desk.is_visible("Nobody is credited with this part.")
+    desk.click("Add the credit")
+    expect desk.is_visible("Credited to delroy.")
+  })
+}
+
+test "when two archivists decide as the claimant withdraws, just one of them succeeds" {
+  play(() => {
+    (studio, delroy, (second, _)) = (open_studio(), joined("delroy"), invited("marcia", :archivist))
+    id = studio.claim_by(delroy, :bass)
+    seen = studio.grounds(id)
+    simulate(only: [], () => {
+      replies = tasks.map_index(3, i => match i {
+        0 => studio.archivist.post_call(Server.decisions.accept(id, seen, "", "A photograph."))
+        1 => second.post_call(Server.decisions.decline(id, seen, "No trace of it."))
+        else => delroy.post_call(Server.claims.withdraw(id))
+      })
+
+      expect replies.count(reply => reply.status() < 300) == 1
+    })
+  })
+}
+
+test "an archivist who hasn't seen that a rival was accepted can't accept the other" {
+  play(() => {
+    studio = open_studio()
+    (delroys, errols) =
+      (studio.claim_by(joined("delroy"), :bass), studio.claim_by(joined("errol"), :bass))
+    earlier = studio.grounds(errols)
+    studio.accept(delroys, other_evidence: "A pay slip.")
+    expect studio.archivist.send(Server.decisions.accept(errols, earlier, "", "A photo.")) fails e
+      and e.code == "changed_elsewhere"
+    studio.accept(errols, other_evidence: "There were two basses.")
+  })
+}
+
+test "nobody decides their own claim, even after becoming an archivist" {
+  play(() => {
+    (studio, delroy) = (open_studio(), joined("delroy"))
+    id = studio.claim_by(delroy, :bass)
+    accepting = Server.decisions.accept(id, studio.grounds(id), "", "Trust me.")
+    expect delroy.send(accepting) fails e and e.kind is :forbidden
+    studio.archivist.send(Server.people.set_role(id_of(studio.archivist, "delroy"), :archivist))
+    expect signed_in("delroy").send(accepting) fails e
+      and e.message == "Another archivist has to decide your own claim."
+  })
+}
+
+test "a declined claim isn't reopened beside a new one to the same part" {
+  play(() => {
+    (studio, delroy) = (open_studio(), joined("delroy"))
+    first = studio.claim_by(delroy, :bass)
+    studio.archivist.send(Server.decisions.decline(first, studio.grounds(first), "No trace of it."))
+    _ = studio.claim_by(delroy, :bass)
+    expect studio.archivist.send(Server.decisions.reopen(first, studio.grounds(first))) fails e
+      and e.message.contains("claimed this part again")
+  })
+}
+
+test "accepting a claim to a credit that turns out to be theirs doesn't list them twice"
+    with test_tabs {
+  play(() => {
+    (studio, delroy) = (open_studio(), joined("delroy"))
+    studio.credit("Bassie", :bass)
+    id = studio.claim_by(delroy, :bass)
+    studio.match_name("Bassie", "delroy")
+    studio.accept(id, other_evidence: "He's in the book.")
+    expect delroy.open_tab(studio.address()).texts(css(".credits strong")) == ["Bassie"]
+  })
+}
