@@ -48,6 +48,7 @@ pub data Testimony {
   revision: Int,
   standing: Standing,
   vouchers: List<Voucher>,
+  go_betweens: List<Text>,
   stake: Stake?,
 }
 
@@ -104,6 +105,8 @@ fn testimony(
     standing: support.standing(found.seats, filed.claimant_id, witness_id),
     vouchers: support.relied_on(found.seats, witness_id)
       .map(id => Voucher { name: found.name_of(db, id), has_account: db.names.has(id) }),
+    go_betweens: support.go_betweens(found.seats, filed.claimant_id, witness_id)
+      .map(id => found.name_of(db, id)),
     stake: if parts.has(filed.part) {
       :holds_part
     } else if db.has_open_claim(filed.session_id, witness_id, filed.part) {

@@ -68,3 +68,21 @@ test "withdrawing a claim and making it again doesn't hide a dispute" with test_
     expect tab.texts(css(".closed .said")) == ["He was abroad."]
   })
 }
+
+test "second-hand reliance on the claimant counts, and is pointed out" with test_tabs {
+  play(() => {
+    (studio, delroy) = (open_studio(), joined("delroy"))
+    _ = studio.player("gladys", :piano, on_word_of: ["delroy"])
+    confirm(
+      studio.player("winston", :drums, on_word_of: ["gladys"]),
+      studio.claim_by(delroy, :bass),
+    )
+
+    tab = studio.archivist.open_tab(studio.review_address(:bass))
+    expect tab.texts(css(".support")) == ["1 independent"]
+    expect tab.texts(css(".caution")) == [
+      "Their own credit rests on the word of gladys.",
+      "That leads back to delroy's word at second hand, through gladys.",
+    ]
+  })
+}

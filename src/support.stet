@@ -35,6 +35,24 @@ pub fn relied_on(seats: [Seat], player: Str) -> List<Text> {
   found
 }
 
+// The shortest chain of players through whom a witness's credit leads back to the claimant's word,
+// from the witness's end. It's empty if there's none, or if the credit rests on that word directly.
+pub fn go_betweens(seats: [Seat], claimant: Str, witness: Str) -> List<Text> {
+  var reached = Set.of([Text(witness)]), waiting = Deque<List<Text>>()
+  waiting.push_back([])
+  while waiting.pop_front() is some(chain) {
+    vouchers = relied_on(seats, chain.last() else witness)
+    if vouchers.has(claimant) { return chain }
+    for voucher in vouchers {
+      if reached.has(voucher) { continue }
+      reached.add(voucher)
+      waiting.push_back(chain + [copy voucher])
+    }
+  }
+
+  []
+}
+
 // `confirmations` counts only the independent ones, and the others are `discounted`.
 pub data Tally { confirmations: Int, discounted: Int, disputes: Int, is_ready: Bool }
 

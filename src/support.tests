@@ -32,3 +32,20 @@ test "a dispute is counted, and doesn't stop a claim from being ready" {
   expect tally_of([("winston", :confirm), ("gladys", :confirm), ("pat", :dispute)])
     == Tally { confirmations: 2, discounted: 0, disputes: 1, is_ready: true }
 }
+
+// Each player's credit rests on the word of those after the colon, as in "a:bc".
+fn seats_from(lines: [Str]) -> List<Seat> {
+  lines.map(line => Seat { player: line[..1], relied_on: line[2..].chars.list().map(c => "{c}") })
+}
+
+test "a chain back to the claimant is found, the short way, even through a ring" {
+  expect go_betweens(seats_from(["w:a", "a:b", "b:c"]), "c", "w") == ["a", "b"]
+  expect go_betweens(seats_from(["w:ad", "a:b", "b:c", "d:c"]), "c", "w") == ["d"]
+  expect go_betweens(seats_from(["w:a", "a:wb", "b:ac"]), "c", "w") == ["a", "b"]
+}
+
+test "there's no chain if the credit is on paper, rests on the claimant, or leads elsewhere" {
+  expect go_betweens(seats_from(["w:", "a:c"]), "c", "w").is_empty()
+  expect go_betweens(seats_from(["w:ac", "a:c"]), "c", "w").is_empty()
+  expect go_betweens(seats_from(["w:a", "a:w", "c:w"]), "c", "w").is_empty()
+}

@@ -78,6 +78,11 @@ fn cautions(said: Testimony, claimant: Str) -> List<Text> {
     found.push(
       "Their own credit rests on the word of {locale.list(said.vouchers.map(it => copy it.name))}."
     )
+    if not said.go_betweens.is_empty() {
+      chain = said.go_betweens.join(", then ")
+      found.push("That leads back to {claimant}'s word at second hand, through {chain}.")
+    }
+
     for voucher in said.vouchers {
       if voucher.has_account { continue }
       found.push("If “{voucher.name}” is {claimant}, match that name before you decide.")
