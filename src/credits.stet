@@ -6,6 +6,7 @@ import ../share/sources { Source }
 import ./access
 import ./records { Credit, Name, name_key }
 import ./room
+import ./sessions { Heading }
 import ./state { State }
 
 pub data Entry { name: Name, part: Part, source: Source, on_word_of: List<Name> = [] }
@@ -39,6 +40,20 @@ fn shown(user: User, id: Str, credit: Credit) -> KnownCredit {
     entry: Entry { name, part, source, on_word_of: access.visible_vouchers(user, credit) },
   }
 }
+
+pub data OwnCredit { session: Heading, parts: List<Part> }
+
+// The sessions that the player is credited on, oldest first.
+export query mine(user: User, db: State) -> List<OwnCredit> {
+  var found = List<OwnCredit>()
+  for id in room.sessions_of(db, user.id) {
+    found.push(OwnCredit { session: Heading(db, id), parts: room.parts_of(db, id, user.id) })
+  }
+
+  found.sorted_by(credit => credit.session.date.sort_key())
+}
+
+// ## The archivist's changes
 
 export mutation add(_: Staff, edit db: State, edit tx: Tx, session_id: Text, entry: Entry) {
   _ = db.session(session_id)

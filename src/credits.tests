@@ -87,3 +87,19 @@ test "a session is found by a player's name, and its credits go when it does" wi
     expect studio.credit("Gladys", :piano) fails e and e.kind is :not_found
   })
 }
+
+test "a player's first screen lists their credits, known or accepted, and no open claim"
+    with test_tabs {
+  play(() => {
+    (bus, rain, ashes) = (open_studio(), open_studio("Rain"), open_studio("Ashes"))
+    winston = bus.player("winston", :percussion)
+    bus.credit("winston", :drums)
+    bus.credit("Gladys", :piano)
+    rain.accept(rain.claim_by(winston, :hand_drums), other_evidence: "A photograph.")
+    _ = ashes.claim_by(winston, :drums)
+
+    tab = winston.open_tab("/")
+    expect tab.texts(css(".own-credits a")) == ["Last Bus", "Rain"]
+    expect tab.texts(css(".own-credits small")) == ["Drums, Percussion · 1968", "Hand drums · 1968"]
+  })
+}

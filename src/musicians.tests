@@ -20,7 +20,9 @@ test "joining under a credited name gives nothing until the archivist matches it
     sheet = winston.open_tab(studio.address())
     expect sheet.texts(css(".credits .badge")).is_empty()
 
-    tab = studio.archivist.open_tab("/names")
+    tab = studio.archivist.open_tab("/desk")
+    expect tab.is_visible("1 name in the credits may belong to someone who has joined.")
+    tab.click("Match names")
     expect tab.texts(css("tbody td:nth-child(2)")) == ["2", "1"]
     expect tab.texts(css("tbody td:nth-child(3)"))
       == ["Someone with a name like this has an account", "Not matched"]

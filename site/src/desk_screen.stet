@@ -1,6 +1,7 @@
 // The archivist's first screen, where claims are sorted by what they need next.
 import widgets/tabs
 import ../../src/desk { Row }
+import ../../src/musicians
 import ./claims_table { ClaimsTable, review_address }
 import ./layout { Shell }
 import ./session_parts { SessionLine }
@@ -35,6 +36,7 @@ view DeskScreen(edit tray: Tray = :ready) at "/desk" in Shell {
       </p>
     </hgroup>
   </header>
+  <NamesNotice/>
   <tabs.Tabs
     id="trays"
     aria-label="Claims"
@@ -56,6 +58,19 @@ view DeskScreen(edit tray: Tray = :ready) at "/desk" in Shell {
       />
     }
   </tabs.Panel>
+}
+
+// A player can't be asked about anything until their name is matched, so the desk points them out.
+view NamesNotice() {
+  live names = Server.musicians.list()
+  live count = (@names else []).count(name => not name.lookalikes.is_empty())
+
+  if @count > 0 {
+    <p class="alert row names-notice">
+      <span>"{@count.with_noun("name", "names")} in the credits may belong to someone who has joined."</span>
+      <a class="end" href="/names">"Match names"</a>
+    </p>
+  }
 }
 
 fn by_part(rows: [Row]) -> List<List<Row>> {

@@ -3,14 +3,17 @@ import icons { Icon }
 import router
 import widgets/tabs
 import ../../src/account
+import ../../src/credits { OwnCredit }
 import ../../src/statements
 import ./layout { Shell }
 import ./question_card { QuestionCard }
+import ./session_parts { Record }
 
 type Pile = waiting | answered
 
 view HomeScreen(edit pile: Pile = :waiting) at "/" in Shell {
   live me = await Server.account.me()
+  live credits = await Server.credits.mine()
   live questions = await Server.statements.questions()
   live waiting = @questions.filter(question => question.answer is none)
   live answered = @questions.filter(question => question.answer is not none).reversed()
@@ -60,12 +63,35 @@ view HomeScreen(edit pile: Pile = :waiting) at "/" in Shell {
         for question in @shown { <QuestionCard question={question} shows_session={true}/> }
       </tabs.Panel>
     </div>
-    <aside class="stack">
+    <aside class="stack cards">
       <div class="card stack tape-box">
         <h2>"Is your name missing?"</h2>
         <p>"Find the session and say what you played. We'll ask the others who were there."</p>
         <a class="button" href="/sessions"><Icon name={icons.search}/>"Find a session"</a>
       </div>
+      <OwnCredits credits={@credits}/>
     </aside>
+  </div>
+}
+
+view OwnCredits(credits: List<OwnCredit>) {
+  <div class="card stack own-credits">
+    <h2>"Your credits"</h2>
+    if credits.is_empty() {
+      <p class="muted">
+        "None yet. If your name is already on a session, the archivist has to match it to your account before we can ask you about it."
+      </p>
+    }
+    for credit in credits key credit.session.id {
+      <div class="with-record">
+        <Record year={credit.session.date.year}/>
+        <div>
+          <a class="session-title" href="/sessions/{credit.session.id}">{credit.session.title}</a>
+          <small class="muted">
+            "{credit.parts.map(part => Text(part.label)).join(", ")} · {credit.session.date.year}"
+          </small>
+        </div>
+      </div>
+    }
   </div>
 }
