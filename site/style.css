@@ -10,18 +10,26 @@
   --radius: 6px;
   --background: light-dark(#faf6ec, #171512);
   --card: light-dark(#fffdf8, #211e1a);
+  --popover: light-dark(#fffdf8, #282420);
+  --muted: light-dark(#f4eedf, #2b2722);
+  --secondary: light-dark(#efe7d3, #35302a);
+  --accent: light-dark(#e9dfc6, #3d372f);
+  --border: light-dark(#e4dbc4, #3a352e);
+  --warning-soft: light-dark(#fdeab4, #3a2c10);
+  --success-soft: light-dark(#d9f0d5, #18321f);
   --vinyl: #1c1a17;
   --gold: #f0b929;
 }
 
 h1 { font-size: 2.1rem; line-height: 1.15 }
-h2 { font-size: 1.35rem }
+h2 { font-family: var(--font-heading); font-size: 1.45rem }
 h1, h2, h3, p, li, dd, blockquote { overflow-wrap: anywhere }
 
 /* The frame */
 .shell > header { border-bottom: 3px solid var(--gold) }
 .brand { font-family: var(--font-heading); font-size: 1.15rem }
 .brand svg { color: var(--gold) }
+.card > header, .card > p, .decision > p, .own-answer > p, .sections header { margin: 0 }
 .short { max-width: 30rem }
 .eyebrow { font-size: .8rem; font-weight: 600; letter-spacing: .08em; text-transform: uppercase }
 .written { white-space: pre-line }
@@ -33,12 +41,28 @@ h1, h2, h3, p, li, dd, blockquote { overflow-wrap: anywhere }
 @media (min-width: 56rem) { .beside { grid-template-columns: minmax(0, 1fr) 20rem } }
 
 /* Forms */
+td dialog { text-align: start }
+td dialog input { width: 100% }
+dialog form > p { margin: 0 }
 dialog.roomy { width: 40rem }
 .field { display: grid; gap: .4rem; margin: 0; padding: 0; border: 0 }
 .fields { display: grid; gap: 1rem; grid-template-columns: repeat(auto-fit, minmax(12rem, 1fr)); align-items: start }
-.fields.date { grid-template-columns: 1fr 1.4fr 1fr }
+.fields.date { grid-template-columns: 1fr 1.8fr .8fr }
 
 /* Signing in */
+.welcome { display: grid; align-items: center; min-height: 100dvh }
+.welcome > .sign-in { width: calc(100% - 2rem); margin-block: 2rem }
+.cover { display: grid; align-content: center; align-self: stretch; gap: 1rem; padding: clamp(1.5rem, 6vw, 5rem); border-bottom: 6px solid var(--gold); background: #123524; color: #faf6ec }
+.cover > * { max-width: 32rem; margin: 0 }
+.cover .record { width: clamp(4.5rem, 14vw, 11rem); margin-bottom: .5rem }
+.cover .eyebrow, .cover li::marker { color: var(--gold) }
+.cover h1 { font-size: clamp(2.2rem, 4.5vw, 3.6rem) }
+.cover .lead { font-family: var(--font-heading); font-size: 1.3rem }
+.cover ol { display: grid; gap: .4rem; padding-inline-start: 1.3rem }
+@media (min-width: 56rem) {
+  .welcome { grid-template-columns: 1.2fr 1fr }
+  .cover { border-bottom: 0; border-inline-end: 6px solid var(--gold) }
+}
 .sign-in { width: 100%; max-width: 24rem; margin-inline: auto }
 .signed-out { visibility: hidden }
 .sign-in-again { width: 26rem; border: 0; background: none; box-shadow: none }
@@ -68,7 +92,7 @@ fieldset[name=code] { display: contents }
 .sleeve > hgroup { flex: 1 1 12rem }
 .tape-box { border-top: 6px solid var(--gold) }
 .tape-box dl { display: grid; gap: .4rem; margin: 0 }
-.tape-box dl > div { display: grid; grid-template-columns: 5.5rem 1fr }
+.tape-box dl > div { display: grid; align-items: baseline; grid-template-columns: 5.5rem 1fr }
 .tape-box dt { color: var(--muted-foreground); font-weight: 400 }
 .tape-box dd { margin: 0 }
 .tape-box ol { margin: 0; padding: 1rem 0 0 1.4rem; border-top: 1px dashed var(--border); font-family: var(--font-heading); font-size: 1.1rem }
@@ -80,10 +104,11 @@ fieldset[name=code] { display: contents }
 .credits strong + .badge { margin-inline-start: .6rem }
 
 /* Claims */
-.cards { --gap: 1.25rem; max-width: 46rem }
+.cards { --gap: 1.25rem; max-width: 49rem }
+.question form, .decision form { max-width: none }
 .cards > .card, .sections .card { --gap: .85rem }
 .card h3 { font-family: var(--font-heading); font-size: 1.3rem }
-.card > .with-record { padding-block: 0 .85rem; border-bottom: 1px solid var(--border) }
+article.card > .with-record { padding-block: 0 .85rem; border-bottom: 1px solid var(--border) }
 a.session-title { color: inherit; text-decoration: none }
 a.session-title:hover { text-decoration: underline }
 .words { margin: 0; padding: 0 0 0 .9rem; border-inline-start: 3px solid var(--gold); color: inherit; font-family: var(--font-heading); font-size: 1.1rem; font-style: italic }
@@ -119,11 +144,21 @@ a.session-title:hover { text-decoration: underline }
 .testimony { margin: 0; padding: 0; list-style: none }
 .testimony > li { display: grid; grid-template-columns: auto 1fr; gap: .7rem; margin: 0; padding-block: .85rem; border-top: 1px solid var(--border); --tone: var(--muted-foreground) }
 .testimony > li > svg { width: 1.3rem; height: 1.3rem; margin-top: .1rem; color: var(--tone) }
+.testimony p { margin: 0 }
 .testimony .row { --gap: 0 .6rem; justify-content: space-between }
 .testimony > .weight-counts { --tone: var(--success) }
 .testimony > .weight-discounted { --tone: var(--warning) }
 .testimony > .weight-disputes { --tone: var(--destructive) }
 .weight { color: var(--tone); font-size: .875rem; font-weight: 600 }
-.said { margin-top: .35rem; font-family: var(--font-heading); font-size: 1.1rem }
+.testimony .said { margin-top: .35rem; font-family: var(--font-heading); font-size: 1.1rem }
 .caution { display: block; margin-top: .4rem; padding: .3rem .6rem; border-radius: var(--radius); background: var(--warning-soft); color: var(--warning) }
 .decision { --gap: .5rem; margin-top: auto; padding-top: 1rem; border-top: 1px solid var(--border) }
+
+@media (max-width: 40rem) {
+  h1 { font-size: 1.7rem }
+  [role=tablist] { gap: .8rem; font-size: .9rem }
+  td.whole-line { grid-column: 1 / -1; flex-basis: 100% }
+  .credits > li { grid-template-columns: 1fr auto; gap: 0 1rem }
+  .credits .part { grid-column: 1 / -1 }
+  .claims > li { grid-template-columns: 1fr; gap: .25rem }
+}

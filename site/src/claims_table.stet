@@ -2,15 +2,15 @@
 import locale
 import extra/data_table { DataTable }
 import ../../src/desk { Row }
-import ./session_parts { byline, Record }
+import ./session_parts { date_text, Record }
 import ./tally_parts { Meter, StageBadge }
 
 pub view ClaimsTable(rows: List<Row>) {
   live columns = [
     data_table.column("claimant", "Claim"),
-    data_table.column("session.title", "Session", cell_class: "wrap"),
-    data_table.column("tally.confirmations", "Support", searchable: false),
-    data_table.column("status", "Stage", sortable: false, searchable: false),
+    data_table.column("session.title", "Session", cell_class: "whole-line"),
+    data_table.column("tally", "Support", cell_class: "whole-line", has_data: false),
+    data_table.column("stage", "Stage", cell_class: "whole-line", has_data: false),
   ]
   live table = data_table.table(rows, row => row.id, @columns)
 
@@ -19,7 +19,7 @@ pub view ClaimsTable(rows: List<Row>) {
       match field {
         "claimant" => <ClaimCell row={row}/>
         "session.title" => <SessionCell row={row}/>
-        "tally.confirmations" => <SupportCell row={row}/>
+        "tally" => <SupportCell row={row}/>
         else => <Marks row={row}/>
       }
     }
@@ -38,7 +38,7 @@ view ClaimCell(row: Row) {
 view SessionCell(row: Row) {
   <div class="with-record">
     <Record year={row.session.date.year}/>
-    <div>{row.session.title}<small class="muted">{byline(row.session)}</small></div>
+    <div>{row.session.title}<small class="muted">{date_text(row.session.date)}</small></div>
   </div>
 }
 

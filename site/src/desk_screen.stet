@@ -66,8 +66,10 @@ view NamesNotice() {
   live count = (@names else []).count(name => not name.lookalikes.is_empty())
 
   if @count > 0 {
-    <p class="alert row names-notice">
-      <span>"{@count.with_noun("name", "names")} in the credits may belong to someone who has joined."</span>
+    <p class="alert warning row">
+      <span>
+        "{@count.with_noun("name", "names")} in the credits may belong to someone who has joined."
+      </span>
       <a class="end" href="/names">"Match names"</a>
     </p>
   }

@@ -13,8 +13,8 @@ view NamesScreen() at "/names" in Shell {
   live everyone = await Server.people.list()
   live columns = [
     data_table.column("name", "Name in the archive"),
-    data_table.column("credit_count", "Credits"),
-    data_table.column("account_name", "Account"),
+    data_table.column("credit_count", "Credits", cell_class: "wide-only"),
+    data_table.column("account_name", "Account", cell_class: "whole-line"),
     data_table.actions_column("Changes", width: 130),
   ]
 
@@ -63,7 +63,7 @@ view MatchButton(musician: Musician, everyone: List<Person>) {
   action unmatch() {
     skip if running
 
-    question = "Is {musician.account_name} not “{musician.name}”?"
+    question = "Take the name {musician.name} off this account?"
     detail = "Their answers to open claims only count on sessions where they're still credited."
     if await dialog.confirm(question, detail, accept: "Undo the match", is_destructive: true) {
       await Server.musicians.set_match(@decision.seen, none)
@@ -102,7 +102,7 @@ view MatchDialog(musician: Musician, everyone: List<Person>, on.choose: Text, on
   <dialog.Dialog class="roomy" aria-label="Match a name" on.close={on.close()}>
     // allow(unchecked-edit): The field only suggests an account, and the match is sent with a Seen.
     <form on.submit={await choose(form)}>
-      <h2>"Who is “{musician.name}”?"</h2>
+      <h2>"Who is {musician.name}?"</h2>
       <p class="muted">
         "Anyone can join under any name. Check that the email address is really theirs, since this account will be able to speak for them."
       </p>

@@ -53,13 +53,13 @@ view SessionFields(edit draft: Draft<SessionDetails>, on.cancel) {
     <label>
       "Month"
       <select value={edit @draft.date.month}>
-        <option value="">"Not known"</option>
+        <option value="">"Unknown"</option>
         for month in 1..=12 {
           <option value="{month}">{locale.month_name(month)}</option>
         }
       </select>
     </label>
-    <Field label="Day" inputmode="numeric" placeholder="If known" value={edit @draft.date.day}/>
+    <Field label="Day" inputmode="numeric" value={edit @draft.date.day}/>
   </div>
   <div class="fields">
     <Field label="Producer" value={edit @draft.producer}/>

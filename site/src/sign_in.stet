@@ -9,7 +9,9 @@ pub view SignInForm() {
   var is_joining = false
 
   <div class="card stack sign-in">
-    <h1>"Welcome"</h1>
+    <h2>
+      if @is_joining { "Join the archive" } else { "Welcome" }
+    </h2>
     if @is_joining {
       <JoinForm/>
     } else {
@@ -63,7 +65,13 @@ view JoinForm() {
       autocomplete="username"
       autofocus
     />
-    <Field label="Name" name="name" required autocomplete="name"/>
+    <Field
+      label="Name"
+      hint="As it should appear in the credits."
+      name="name"
+      required
+      autocomplete="name"
+    />
     <Field label="Password" name="password" type="password" required autocomplete="new-password"/>
     <fieldset name="code">
       if @needs_code {

@@ -1,0 +1,82 @@
+// An archive in the middle of a busy week, for taking screenshots and for random clicking. All of
+// its people and records are invented.
+import server/scenarios { TestClient, anonymous, checkpoint }
+import ./account { mailed_code, signed_in }
+import ./claims
+import ./people
+import ./records { SessionDate, SessionDetails, Verdict }
+import ./reset
+import ./sessions
+import ./studio { answering, Studio }
+
+pub data Week { studio: Studio, witness: TestClient, claimant: TestClient }
+
+pub fn busy_week() -> Week {
+  (bus, rain) = (session(last_bus), session(rain_a_fall))
+  (winston, gladys) = (musician("Winston Blakely"), musician("Gladys Reid"))
+  (cedric, delroy, errol) =
+    (musician("Cedric Palmer"), musician("Delroy Grant"), musician("Errol Chin"))
+  _ = musician("Lloyd Samuels")
+  bus.credit("Winston “Sticks” Blakely", :drums)
+  bus.credit("Gladys Reid", :piano)
+  bus.credit("Cedric Palmer", :trombone, on_word_of: ["Delroy Grant"])
+  bus.credit("Lloyd “Tick” Samuels", :rhythm_guitar)
+  bus.credit("Hortense Miller", :lead_vocals)
+  rain.credit("Winston “Sticks” Blakely", :drums)
+  rain.credit("Delroy Grant", :bass)
+  bus.match_name("Winston “Sticks” Blakely", "winston")
+  bus.match_name("Gladys Reid", "gladys")
+  bus.match_name("Cedric Palmer", "cedric")
+  bus.match_name("Delroy Grant", "delroy")
+
+  story = "The regular man never turned up, so Mrs. Lyn sent a boy to fetch me. I played the red Fender with the taped pickup."
+  delroys = delroy.send(Server.claims.make(bus.session_id, :bass, story))
+  errols = errol.send(
+    Server.claims.make(bus.session_id, :bass, "I came in that night to play the bass over.")
+  )
+  _ = gladys.send(
+    Server.claims.make(bus.session_id, :organ, "I put the organ on after the singers went home.")
+  )
+  _ = errol.send(
+    Server.claims.make(rain.session_id, :percussion, "Grater and a spoon, on both sides.")
+  )
+  say(winston, delroys, :confirm, "Delroy stood right by my hi-hat. He came in his work boots.")
+  say(gladys, delroys, :confirm, "I gave him the changes myself.")
+  say(cedric, delroys, :confirm, "Yes man, that was Delroy.")
+  say(gladys, errols, :dispute, "Errol played on the 1971 cut, not this one.")
+  Week { studio: bus, witness: winston, claimant: delroy }
+}
+
+const last_bus = SessionDetails {
+  title: "Last Bus to Papine",
+  artist: "Hortense Miller and the Comets",
+  date: SessionDate { year: 1968, month: 3, day: 14 },
+  producer: "Mrs. I. Lyn",
+  reference: "Reel 214, shelf C",
+  songs: "Last Bus to Papine\nHold Your Corner\nPapine Version",
+  notes: "Two-track. The session book has a line for the bass, but it was left blank.",
+}
+
+const rain_a_fall = SessionDetails {
+  title: "Rain on Orange Street",
+  artist: "The Melody Brothers",
+  date: SessionDate { year: 1971, month: 10 },
+  producer: "Basil Thorne",
+}
+
+fn session(details: SessionDetails) -> Studio {
+  archivist = signed_in("archivist")
+  Studio { session_id: archivist.send(Server.sessions.add(details)), archivist }
+}
+
+// Their address is their first name's.
+fn musician(name: Str) -> TestClient {
+  (first_name, since) = (name.cut(' ').0.lower_ascii(), checkpoint())
+  signed_in("archivist").send(Server.people.invite(name, "{first_name}@example.com", :player))
+  anonymous().send(Server.reset.set_password(mailed_code(first_name, since), "a-password"))
+  signed_in(first_name)
+}
+
+fn say(witness: TestClient, claim_id: Str, verdict: Verdict, words: Str) {
+  _ = witness.send(answering(claim_id, verdict, words))
+}
