@@ -8,10 +8,16 @@ import ../share/sources { Source }
 pub type Name = Text
   where not it.is_blank() and it.char_count() <= 100, "Enter a name of up to 100 characters."
 
-// Two spellings are one name if they differ only in capitals or spaces.
+// Two spellings are one name if they differ only in capitals, spaces or punctuation. A phone curls
+// the quotes around a nickname, and a desk keyboard doesn't.
 pub fn name_key(name: Str) -> Text {
-  unicode.name_key(name).split(' ').list().filter(word => not word.is_empty()).join(" ")
+  var plain = unicode.name_key(name)
+  for mark in ["\"", "“", "”", "'", "‘", "’", ".", ","] { plain = plain.replace(mark, " ") }
+  plain.words().list().join(" ")
 }
+
+expect name_key("Lloyd “Tick” O’Neil Jr.") == name_key(` lloyd  "tick" o'neil jr`)
+expect name_key("Lloyd O'Neil") != name_key("Lloyd O'Neil Jr.")
 
 pub type Title = Text
   where not it.is_blank() and it.char_count() <= 120, "Enter a title of up to 120 characters."

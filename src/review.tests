@@ -86,3 +86,14 @@ test "second-hand reliance on the claimant counts, and is pointed out" with test
     ]
   })
 }
+
+test "a witness who goes by the claimant's name is pointed out" with test_tabs {
+  play(() => {
+    (studio, first_account) = (open_studio(), joined("fingers"))
+    studio.credit("Delroy", :piano)
+    studio.match_name("Delroy", "fingers")
+    confirm(first_account, studio.claim_by(joined("delroy"), :bass))
+    tab = studio.archivist.open_tab(studio.review_address(:bass))
+    expect tab.has_text(css(".caution"), "one person with two accounts")
+  })
+}

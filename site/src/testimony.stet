@@ -1,6 +1,7 @@
 // What the witnesses said about a claim, and why each confirmation does or doesn't count.
 import icons { Icon }
 import locale
+import text_search
 import ../../src/review { Case, Testimony }
 
 pub view TestimonyList(case: Case) {
@@ -87,6 +88,10 @@ fn cautions(said: Testimony, claimant: Str) -> List<Text> {
       if voucher.has_account { continue }
       found.push("If “{voucher.name}” is {claimant}, match that name before you decide.")
     }
+  }
+
+  if text_search.equals_no_case(said.witness, claimant) {
+    found.push("They have the claimant's name. Check that this isn't one person with two accounts.")
   }
 
   match said.stake {
