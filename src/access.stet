@@ -44,15 +44,25 @@ pub fn claim_to_decide(db: State, tx: Tx, id: Str) -> Claim {
 
 // ## Witnesses
 
-// The claims that this player can answer, and those that they have answered, in order of id.
-pub fn claims_asked_of(db: State, user: User) -> List<(Text, Claim)> {
+fn answerable_claims(db: State, account_id: Str) -> Map<Text, Claim> {
   var found = Map<Text, Claim>()
-  for session_id in room.sessions_of(db, user.id) {
+  for session_id in room.sessions_of(db, account_id) {
     for (id, filed) in db.claims_on(session_id) {
-      if answer_refusal(db, user, filed) is none { found[id] = filed }
+      if answer_refusal(db, account_id, filed) is none { found[id] = filed }
     }
   }
 
+  found
+}
+
+// This is only for mail to that player, since it shows how many claims they've answered.
+pub fn unanswered_count(db: State, account_id: Str) -> Int {
+  answerable_claims(db, account_id).count((id, _) => not db.statements.has((id, account_id)))
+}
+
+// The claims that this player can answer, and those that they have answered, oldest first.
+pub fn claims_asked_of(db: State, user: User) -> List<(Text, Claim)> {
+  var found = answerable_claims(db, user.id)
   for (id, _) in db.statements.all_with_key(it => it.witness, user.id).keys() {
     found[id] = db.claims.get(id) else panic("a claim is never removed")
   }
@@ -60,16 +70,16 @@ pub fn claims_asked_of(db: State, user: User) -> List<(Text, Claim)> {
   found.map((id, filed) => (copy id, copy filed)).sorted_by(((id, _)) => id[..])
 }
 
-// Returns why `user` may not answer this claim, or none if they may.
-pub fn answer_refusal(db: State, user: User, filed: Claim) -> CallError? {
+// Returns why this player may not answer this claim, or none if they may.
+pub fn answer_refusal(db: State, account_id: Str, filed: Claim) -> CallError? {
   // The rules would all hold if every answer were refused, so this says when one is let through.
   claim (result is none)
     == (filed.status is :open
-      and filed.claimant_id != user.id
-      and room.is_credited(db, filed.session_id, user.id))
+      and filed.claimant_id != account_id
+      and room.is_credited(db, filed.session_id, account_id))
 
-  if filed.claimant_id == user.id { return calls.forbidden("You can't answer your own claim.") }
-  if not room.is_credited(db, filed.session_id, user.id) { return not_asked() }
+  if filed.claimant_id == account_id { return calls.forbidden("You can't answer your own claim.") }
+  if not room.is_credited(db, filed.session_id, account_id) { return not_asked() }
   match filed.status {
     :open => none
     :withdrawn => calls.invalid("This claim has been withdrawn, so it needs no answer.")
@@ -79,7 +89,7 @@ pub fn answer_refusal(db: State, user: User, filed: Claim) -> CallError? {
 
 pub fn check_may_answer(db: State, user: User, claim_id: Str) {
   filed = db.claims.get(claim_id) else fail not_asked()
-  if answer_refusal(db, user, filed) is some(refusal) { fail refusal }
+  if answer_refusal(db, user.id, filed) is some(refusal) { fail refusal }
 }
 
 // A stranger gets the same reply whether or not the claim exists.

@@ -4,6 +4,7 @@ import calls
 import server/backend { Now, Tx, User }
 import ../share/parts { Part }
 import ./access
+import ./notices
 import ./records { Claim, Note, Status }
 import ./room
 import ./sessions { Heading }
@@ -56,6 +57,7 @@ export mutation make(
 
   id = tx.new_id()
   db.claims.insert(id, Claim { session_id, claimant_id: user.id, part, story, made_at: now })
+  for witness_id, _ in room.witnesses(db, session_id, user.id) { notices.remind(edit tx, witness_id) }
   id
 }
 

@@ -4,6 +4,7 @@ import server/backend { Staff, Tx, User }
 import ../share/parts { Part }
 import ../share/sources { Source }
 import ./access
+import ./notices
 import ./records { Credit, Name, name_key }
 import ./room
 import ./sessions { Heading }
@@ -58,6 +59,7 @@ export query mine(user: User, db: State) -> List<OwnCredit> {
 export mutation add(_: Staff, edit db: State, edit tx: Tx, session_id: Text, entry: Entry) {
   _ = db.session(session_id)
   db.credits.insert((session_id, tx.new_id()), checked(db, session_id, entry))
+  if db.account_for(entry.name) is some(account_id) { notices.remind(edit tx, account_id) }
 }
 
 export mutation correct(

@@ -4,6 +4,7 @@ import server/backend { Now, Staff, Tx }
 import ../share/parts { Part }
 import ./access
 import ./evidence
+import ./notices
 import ./records { Claim, Decision, Note, Status }
 import ./room
 import ./state { State }
@@ -56,6 +57,8 @@ export mutation accept(
 
   decision = Decision { archivist_id: tx.user_id, at: now, message, other_evidence }
   db.claims.put(id, Claim { ..filed, status: :accepted, decision })
+  notices.announce_decision(edit tx, filed.claimant_id, id)
+  notices.remind(edit tx, filed.claimant_id)  // They're a witness on this session now.
 }
 
 export mutation decline(
@@ -76,6 +79,7 @@ export mutation decline(
 
   decision = Decision { archivist_id: tx.user_id, at: now, message }
   db.claims.put(id, Claim { ..filed, status: :declined, decision })
+  notices.announce_decision(edit tx, filed.claimant_id, id)
 }
 
 // The statements stand, and their witnesses can change them again.

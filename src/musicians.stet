@@ -3,7 +3,8 @@
 import calls { Seen }
 import fields
 import text_search
-import server/backend { Staff }
+import server/backend { Staff, Tx }
+import ./notices
 import ./records { name_key }
 import ./state { State }
 
@@ -67,13 +68,12 @@ export query suggest(_: Staff, db: State, typed: Text) -> List<Text> {
 }
 
 // With no `account_id`, this undoes the match.
-export mutation set_match(_: Staff, edit db: State, seen: Seen<Match>, account_id: Text?) {
+export mutation set_match(_: Staff, edit db: State, edit tx: Tx, seen: Seen<Match>, account_id: Text?) {
   key = name_key(seen.value.name)
   if not archive_names(db).has(key) { fail calls.not_found("No credit has that name any more.") }
   seen.check_unchanged(Match { ..seen.value, account_id: db.matches.get(key) })
-  match account_id {
-    none => db.matches.remove(key)
-    some(id) if db.names.has(id) => db.matches.put(key, id)
-    some(_) => fail calls.invalid("That account no longer exists.")
-  }
+  id = account_id else return db.matches.remove(key)
+  if not db.names.has(id) { fail calls.invalid("That account no longer exists.") }
+  db.matches.put(key, id)
+  notices.remind(edit tx, id)
 }

@@ -8,6 +8,7 @@ import ./credits
 import ./decisions
 import ./desk
 import ./musicians
+import ./notices
 import ./people
 import ./reset
 import ./review
@@ -38,6 +39,8 @@ pub fn add(edit router: backend.Router) {
   backend.add_sign_out(edit router, database)
   router.background(() => account_mail.send_codes(database))
   router.background(() => account_mail.send_links(database))
+  router.background(() => notices.send_reminders())
+  router.background(() => notices.send_outcomes())
 }
 
 // Says who sent each request.

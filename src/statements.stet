@@ -42,7 +42,7 @@ fn question(db: State, user: User, claim_id: Str, filed: Claim) -> Question {
     own_parts: room.parts_of(db, filed.session_id, user.id),
     holders: room.holders(db, filed.session_id, filed.part),
     answer: access.own_statement(db, user, claim_id).map(answer_in),
-    may_answer: access.answer_refusal(db, user, filed) is none,
+    may_answer: access.answer_refusal(db, user.id, filed) is none,
   }
 }
 

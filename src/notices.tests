@@ -1,0 +1,69 @@
+import server/scenarios { Checkpoint, checkpoint, kill, last_as_reply, start, wait }
+import ./account { joined }
+import ./claims
+import ./main { play }
+import ./people { id_of }
+import ./studio { confirm, open_studio }
+
+with scenarios
+
+fn mail_count(since: Checkpoint, name: Str) -> Int {
+  since.outgoing_calls("MAIL {name}@example.com").size
+}
+
+fn last_mail(since: Checkpoint, name: Str) -> Text {
+  last_as_reply(since.outgoing_calls("MAIL {name}@example.com")).body
+}
+
+test "a witness gets one mail for an hour's claims, even across a restart" {
+  play(() => {
+    (studio, delroy) = (open_studio(), joined("delroy"))
+    (winston, gladys) = (studio.player("winston", :drums), studio.player("gladys", :piano))
+    _ = studio.player("pat", :flute)
+    studio.archivist.send(Server.people.set_disabled(id_of(studio.archivist, "pat"), true))
+    wait(2h)
+
+    since = checkpoint()
+    ids = [
+      studio.claim_by(delroy, :bass),
+      studio.claim_by(delroy, :organ),
+      studio.claim_by(delroy, :banjo),
+    ]
+    delroy.send(Server.claims.withdraw(studio.claim_by(delroy, :melodica)))
+    confirm(winston, ids[0])
+    for id in ids { confirm(gladys, id) }
+    kill()
+    start([])
+    wait(59m)
+    expect mail_count(since, "winston") == 0
+    wait(2h)
+    expect ["winston", "gladys", "pat", "delroy"].map(name => mail_count(since, name))
+      == [1, 0, 0, 0]
+    expect last_mail(since, "winston").contains("You have 2 claims to answer")
+  })
+}
+
+test "a player is told of an older claim once they're matched, credited or accepted" {
+  play(() => {
+    (studio, elsewhere, gladys) = (open_studio(), open_studio("Rain"), joined("gladys"))
+    _ = (
+      elsewhere.player("pat", :flute),
+      joined("winston"),
+      studio.claim_by(joined("delroy"), :bass),
+    )
+    studio.credit("Sticks", :drums)
+    wait(2h)
+
+    since = checkpoint()
+    studio.match_name("Sticks", "winston")
+    studio.credit("pat", :flute)
+    wait(2h)
+    expect ["winston", "pat"].all(name => last_mail(since, name).contains("1 claim to answer"))
+
+    studio.accept(studio.claim_by(gladys, :piano), other_evidence: "A photograph.")
+    wait(1m)
+    expect last_mail(since, "gladys").contains("has accepted your claim to piano on “Last Bus”")
+    wait(2h)
+    expect last_mail(since, "gladys").contains("1 claim to answer")
+  })
+}
