@@ -11,9 +11,9 @@
   --background: light-dark(#faf6ec, #171512);
   --card: light-dark(#fffdf8, #211e1a);
   --popover: light-dark(#fffdf8, #282420);
-  --muted: light-dark(#f4eedf, #2b2722);
-  --secondary: light-dark(#efe7d3, #35302a);
-  --accent: light-dark(#e9dfc6, #3d372f);
+  --muted: light-dark(#f4eedf, #292521);
+  --secondary: light-dark(#f1ead8, #2e2a25);
+  --accent: light-dark(#eee6d1, #37322b);
   --border: light-dark(#e4dbc4, #3a352e);
   --warning-soft: light-dark(#fdeab4, #3a2c10);
   --success-soft: light-dark(#d9f0d5, #18321f);

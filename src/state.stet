@@ -9,7 +9,7 @@ import ../share/parts { Part }
 import ./records { Claim, Credit, Name, name_key, Session, Statement }
 import ./roles
 import ./roles { Role }
-import ./room
+import ./rules
 
 pub type State {
   // By account id. Show these to others, and not email addresses.
@@ -79,78 +79,63 @@ pub State is saved_state.Stored {
   // This runs after every change, whichever mutation, job or sign-up made it. If a rule is broken,
   // nothing is saved. Each `proved require` has the prover show that no mutation breaks that rule.
   fn rules(before: State, after: State, edit tx: saved_state.Tx) {
-    State { names, sessions, credits, matches, claims, statements } = after
+    // A new table won't compile until it's listed here, as a reminder to give it a rule.
+    State { names, sessions: _, credits: _, matches: _, claims: _, statements: _ } = after
     is_archivist = roles.is_archivist(tx.role)
 
     only_own_name = names.all_changes(before.names, (id, _, _) => id == tx.user_id)
     tx.guard_rule("only an archivist can set someone else's name", only_own_name or is_archivist)
 
-    is_catalog_unchanged = sessions.all_changes(before.sessions, (_, _, _) => false)
-      and credits.all_changes(before.credits, (_, _, _) => false)
-      and matches.all_changes(before.matches, (_, _, _) => false)
-    kept_catalog =
-      tx.keeps_rule("only an archivist changes the catalog", is_archivist or is_catalog_unchanged)
+    kept_catalog = tx.keeps_rule(
+      "only an archivist changes the catalog",
+      is_archivist or rules.is_catalog_unchanged(before, after),
+    )
     proved require kept_catalog
 
-    are_own_claims = claims.all_changes(before.claims, (_, earlier, later) => {
-      earlier is not none or (later?.claimant_id == tx.user_id and later?.status == :open)
-    })
-
-    kept_claimants = tx.keeps_rule("a claim begins open, in its maker's own name", are_own_claims)
+    kept_claimants = tx.keeps_rule(
+      "a claim begins open, in its maker's own name",
+      rules.are_new_claims_own(before, after, tx.user_id),
+    )
     proved require kept_claimants
 
-    are_claims_fixed = claims.all_changes(before.claims, (_, earlier, later) => {
-      earlier is none or later.map(it => it.wording()) == earlier.map(it => it.wording())
-    })
-
-    kept_claims = tx.keeps_rule("a claim is never reworded or removed", are_claims_fixed)
-    proved require kept_claims
-
-    are_steps_allowed = claims.all_changes(before.claims, (_, earlier, later) => {
-      (some(from), some(to)) = (earlier, later) else return true
-      is_own = from.claimant_id == tx.user_id
-      match (from.status, to.status) {
-        (:open, :withdrawn) => is_own
-        (:open, :accepted | :declined) | (:accepted | :declined, :open) =>
-          is_archivist and not is_own
-        else => false
-      }
-    })
+    kept_wording =
+      tx.keeps_rule("a claim is never reworded or removed", rules.is_wording_kept(before, after))
+    proved require kept_wording
 
     kept_steps = tx.keeps_rule(
       "only its claimant withdraws a claim, and only an archivist who isn't its claimant decides it",
-      are_steps_allowed,
+      rules.are_steps_allowed(before, after, tx.user_id, is_archivist),
     )
     proved require kept_steps
 
-    are_own_statements = statements.all_changes(before.statements, ((_, witness_id), _, later) => {
-      witness_id == tx.user_id and later?.owner == witness_id
-    })
-
-    kept_witnesses = tx.keeps_rule(
+    kept_authors = tx.keeps_rule(
       "only its witness writes a statement, and it's never removed",
-      are_own_statements,
+      rules.are_statements_own(before, after, tx.user_id),
     )
-    proved require kept_witnesses
+    proved require kept_authors
 
-    are_about_others = statements.all_changes(before.statements, ((claim_id, witness_id), _, _) => {
-      claims.get(claim_id) is some(filed) and filed.claimant_id != witness_id
-    })
-
-    kept_apart = tx.keeps_rule("nobody answers their own claim", are_about_others)
+    kept_apart = tx.keeps_rule(
+      "nobody answers their own claim",
+      rules.are_statements_about_others(before, after),
+    )
     proved require kept_apart
 
-    were_asked = statements.all_changes(before.statements, ((claim_id, witness_id), _, _) => {
-      before.claims.get(claim_id) is some(filed)
-        and filed.status is :open
-        and room.is_credited(before, filed.session_id, witness_id)
-    })
+    kept_witnesses = tx.keeps_rule(
+      "only a player on the session answers a claim, while it's open",
+      rules.were_witnesses_asked(before, after),
+    )
+    proved require kept_witnesses
+  }
 
-    kept_asked =
-      tx.keeps_rule("only a player on the session answers a claim, while it's open", were_asked)
-    proved require kept_asked
+  // A release also tests this on the rows that it starts with.
+  fn invariants(before: State, after: State, edit checks: saved_state.Checks) {
+    kept_sessions =
+      checks.keeps_rule("a claim's session exists", rules.do_claims_have_sessions(before, after))
+    proved require kept_sessions
   }
 }
+
+// ## Finding rows
 
 pub fn State.name_of(self, account_id: Str) -> Text { @names.get(account_id) else "" }
 

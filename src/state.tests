@@ -36,6 +36,7 @@ fn claim_by(claimant_id: Str, status: Status = :open) -> Claim {
 fn sample_state() -> State {
   var sample = State {}
   sample.sessions.insert("bus", session_titled("Last Bus"))
+  sample.sessions.insert("rain", session_titled("Rain on Orange Street"))
   sample.claims.insert("bass", claim_by("ann"))
   sample.claims.insert("closed", claim_by("ann", :withdrawn))
   sample.claims.insert("decided", claim_by("ann", :declined))
@@ -67,7 +68,7 @@ test "only an archivist can set someone else's name" {
 test "only an archivist changes sessions, credits and matches" {
   (who, id) = (each("ann", "marcia"), each("bus", "new"))
   expect is_allowed(who, db => db.sessions.put(id, session_titled("Rain"))) == (who == "marcia")
-  expect is_allowed(who, db => db.sessions.remove("bus")) == (who == "marcia")
+  expect is_allowed(who, db => db.sessions.remove("rain")) == (who == "marcia")
 
   credit = Credit { name: "Ann", part: :bass, source: :sleeve }
   expect is_allowed(who, db => db.credits.put(("bus", "new"), credit)) == (who == "marcia")
@@ -119,4 +120,12 @@ test "only a player on the session answers a claim, while it's open" {
 
   changed = Private("bo", Statement { verdict: :pass, words: "", at: Moment.epoch() })
   expect not is_allowed("bo", db => db.statements.put(("closed", "bo"), changed))
+}
+
+test "a claim's session exists" {
+  expect not is_allowed("marcia", db => db.sessions.remove("bus"))
+  expect not is_allowed("bo", db => db.claims.put("new", Claim {
+    ..claim_by("bo"),
+    session_id: "gone",
+  }))
 }

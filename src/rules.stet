@@ -1,0 +1,66 @@
+// The tests that `State.rules` makes of every change. Each looks only at the rows that changed.
+import ./room
+import ./state { State }
+
+pub fn is_catalog_unchanged(before: State, after: State) -> Bool {
+  after.sessions.all_changes(before.sessions, (_, _, _) => false)
+    and after.credits.all_changes(before.credits, (_, _, _) => false)
+    and after.matches.all_changes(before.matches, (_, _, _) => false)
+}
+
+// ## Claims
+
+pub fn are_new_claims_own(before: State, after: State, user_id: Str) -> Bool {
+  after.claims.all_changes(before.claims, (_, earlier, later) => {
+    earlier is not none or (later?.claimant_id == user_id and later?.status == :open)
+  })
+}
+
+pub fn is_wording_kept(before: State, after: State) -> Bool {
+  after.claims.all_changes(before.claims, (_, earlier, later) => {
+    earlier is none or later.map(it => it.wording()) == earlier.map(it => it.wording())
+  })
+}
+
+pub fn are_steps_allowed(before: State, after: State, user_id: Str, is_archivist: Bool) -> Bool {
+  after.claims.all_changes(before.claims, (_, earlier, later) => {
+    (some(from), some(to)) = (earlier, later) else return true
+    is_own = from.claimant_id == user_id
+    match (from.status, to.status) {
+      (:open, :withdrawn) => is_own
+      (:open, :accepted | :declined) => is_archivist and not is_own
+      (:accepted | :declined, :open) => is_archivist and not is_own
+      else => false
+    }
+  })
+}
+
+// A claim can lose its session by being made, or by the session's removal.
+pub fn do_claims_have_sessions(before: State, after: State) -> Bool {
+  after.claims.all_new_values(before.claims, it => it.session_id, id => after.sessions.has(id))
+    and after.sessions.all_changes(before.sessions, (id, _, later) => {
+      later is not none or after.claims.count_by(it => it.session, id) == 0
+    })
+}
+
+// ## Statements
+
+pub fn are_statements_own(before: State, after: State, user_id: Str) -> Bool {
+  after.statements.all_changes(before.statements, ((_, witness_id), _, later) => {
+    witness_id == user_id and later?.owner == witness_id
+  })
+}
+
+pub fn are_statements_about_others(before: State, after: State) -> Bool {
+  after.statements.all_changes(before.statements, ((claim_id, witness_id), _, _) => {
+    after.claims.get(claim_id) is some(filed) and filed.claimant_id != witness_id
+  })
+}
+
+pub fn were_witnesses_asked(before: State, after: State) -> Bool {
+  after.statements.all_changes(before.statements, ((claim_id, witness_id), _, _) => {
+    before.claims.get(claim_id) is some(filed)
+      and filed.status is :open
+      and room.is_credited(before, filed.session_id, witness_id)
+  })
+}
