@@ -1,11 +1,14 @@
+import calls { Edit }
 import server/access_test { Customer }
 import server/scenarios { anonymous }
 import server/two_worlds
 import ./account { joined, signed_in }
+import ./claims
+import ./credits { Entry }
+import ./decisions
 import ./main { play }
 import ./people { invited }
-import ./studio { answering, open_studio }
-import ./claims
+import ./studio { answering, confirm, open_studio }
 
 // This fails if a player can see or change what's another's, or use what's only for archivists. It
 // finds each export by itself.
@@ -36,28 +39,57 @@ test "only archivists can tell what a player's email address is" with scenarios 
   })
 }
 
-// This is called for each of two users, on one server. If the test can't make an export work, it
-// prints a line to add here, and a release waits for that.
+// The claimant and the witness are told that the claim was accepted, and nothing of the reasons.
+test "only archivists can tell what other evidence a claim was accepted on" with scenarios {
+  set_time_limit(5m)
+  two_worlds.run(play, worlds => {
+    (studio, delroy) = (open_studio(), joined("delroy"))
+    (winston, id) = (studio.player("winston", :drums), studio.claim_by(delroy, :bass))
+    confirm(winston, id)
+    (archivist, seen) = (copy studio.archivist, studio.grounds(id))
+    _ = worlds.secretly_either(
+      owner: archivist,
+      outsiders: [delroy, winston],
+      () => archivist.post_call(Server.decisions.accept(id, seen, "", "Winston swore to it.")),
+      () => archivist.post_call(Server.decisions.accept(id, seen, "", "There's a photograph.")),
+    )
+  })
+}
+
+// Everything is for archivists, unless it's listed after `except`. So a new export that forgets to
+// take `Staff` fails the test.
+const not_for_players = """
+  /_calls/* except /_calls/account/* /_calls/reset/* /_calls/session /_calls/sign_out
+  /_calls/claims/* /_calls/statements/* /_calls/credits/mine /_calls/credits/on_session
+  /_calls/sessions/list /_calls/sessions/sheet
+  """
+
+const only_for_archivists: List<Text> = [
+  "/_calls/credits/add", "/_calls/credits/correct", "/_calls/credits/remove",
+  "/_calls/decisions/*", "/_calls/desk/*", "/_calls/musicians/*", "/_calls/people/*",
+  "/_calls/review/*", "/_calls/sessions/add", "/_calls/sessions/remove", "/_calls/sessions/update",
+]
+
+// This is called for each of two claimants, on one server. Each has a session and a witness.
 fn set_up_users(name: Str) -> Customer {
-  studio = open_studio()
-  (player, signed_out, archivist) = (joined(name), joined("old-{name}"), copy studio.archivist)
+  (studio, player, signed_out) = (open_studio(), joined(name), joined("old-{name}"))
   expect signed_out.post("/_calls/sign_out", "").status() == 204
   (leaver, leaver_id) = invited("left-{name}", :archivist)
-  _ = player.send(Server.claims.make(studio.session_id, :bass, "{name} was there"))
   witness = studio.player("drummer-{name}", :drums, on_word_of: ["Old Joe"])
-  _ = witness.send(answering(studio.claim_by(player, :organ), :confirm, "I saw {name}"))
+  id = player.send(Server.claims.make(studio.session_id, :bass, "{name} was there"))
+  _ = witness.send(answering(id, :confirm, "I saw {name}"))
+  studio.accept(studio.claim_by(player, :organ), other_evidence: "A photograph.")
+  _ = studio.claim_by(witness, :percussion)
+  known = player.send(Server.credits.on_session(studio.session_id))[0].known else never
+  entry = Entry { ..known.entry, on_word_of: ["Old Joe"] }
+  _ = studio.archivist.send(
+    Server.credits.correct(studio.session_id, known.id, Edit.of(entry, entry))
+  )
   Customer {
-    people: [player, witness],
-    staff: [copy archivist],
-    staff_only: [
-      "/_calls/credits/add", "/_calls/credits/correct", "/_calls/credits/remove",
-      "/_calls/decisions/*", "/_calls/desk/*", "/_calls/musicians/*", "/_calls/people/*",
-      "/_calls/review/*",
-      "/_calls/sessions/add",
-      "/_calls/sessions/update",
-      "/_calls/sessions/remove",
-    ],
-    refused: [(signed_out, "/_calls/account/me")],
-    leavers: [(leaver, archivist.new_call(Server.people.set_disabled(leaver_id, true)))],
+    people: [copy player, witness],
+    staff: [copy studio.archivist],
+    staff_only: only_for_archivists,
+    refused: [(signed_out, "/_calls/account/me"), (player, not_for_players)],
+    leavers: [(leaver, studio.archivist.new_call(Server.people.set_disabled(leaver_id, true)))],
   }
 }
