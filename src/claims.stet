@@ -57,7 +57,10 @@ export mutation make(
 
   id = tx.new_id()
   db.claims.insert(id, Claim { session_id, claimant_id: user.id, part, story, made_at: now })
-  for witness_id, _ in room.witnesses(db, session_id, user.id) { notices.remind(edit tx, witness_id) }
+  for witness_id, _ in room.witnesses(db, session_id, user.id) {
+    notices.remind(edit tx, witness_id)
+  }
+
   id
 }
 

@@ -68,7 +68,13 @@ export query suggest(_: Staff, db: State, typed: Text) -> List<Text> {
 }
 
 // With no `account_id`, this undoes the match.
-export mutation set_match(_: Staff, edit db: State, edit tx: Tx, seen: Seen<Match>, account_id: Text?) {
+export mutation set_match(
+  _: Staff,
+  edit db: State,
+  edit tx: Tx,
+  seen: Seen<Match>,
+  account_id: Text?,
+) {
   key = name_key(seen.value.name)
   if not archive_names(db).has(key) { fail calls.not_found("No credit has that name any more.") }
   seen.check_unchanged(Match { ..seen.value, account_id: db.matches.get(key) })

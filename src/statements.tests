@@ -35,6 +35,18 @@ test "a witness is shown a claim, disputes it, and changes their mind" with test
   })
 }
 
+test "a busy witness gets the oldest ten claims first, and can ask for more" with test_tabs {
+  play(() => {
+    (studio, delroy) = (open_studio(), joined("delroy"))
+    for part in Part.all[..11] { _ = studio.claim_by(delroy, part) }
+    tab = studio.player("winston", :flute).open_tab("/")
+    expect tab.is_visible("To answer (11)") and tab.count(css(".question")) == 10
+    expect tab.texts(css(".question h3"))[0] == "delroy claims drums"
+    tab.click("Show more claims")
+    expect tab.count(css(".question")) == 11 and not tab.is_visible("Show more claims")
+  })
+}
+
 test "nobody answers their own claim, under any of their names" {
   play(() => {
     studio = open_studio()

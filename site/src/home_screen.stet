@@ -4,7 +4,7 @@ import router
 import widgets/tabs
 import ../../src/account
 import ../../src/credits { OwnCredit }
-import ../../src/statements
+import ../../src/statements { Question }
 import ./layout { Shell }
 import ./question_card { QuestionCard }
 import ./session_parts { Record }
@@ -60,7 +60,7 @@ view HomeScreen(edit pile: Pile = :waiting) at "/" in Shell {
             }
           </p>
         }
-        for question in @shown { <QuestionCard question={question} shows_session={true}/> }
+        <Questions key={@pile} questions={@shown}/>
       </tabs.Panel>
     </div>
     <aside class="stack cards">
@@ -74,7 +74,25 @@ view HomeScreen(edit pile: Pile = :waiting) at "/" in Shell {
   </div>
 }
 
+// A house drummer may have been on thousands of sessions, so both lists come a few at a time.
+const batch_size = 10
+
+view Questions(questions: List<Question>) {
+  var limit = batch_size
+
+  for question in questions[..min(@limit, questions.size)] {
+    <QuestionCard question={question} shows_session={true}/>
+  }
+  <ShowMore limit={edit @limit} total={questions.size} label="Show more claims"/>
+}
+
+view ShowMore(edit limit: Int, total: Int, label: Str) {
+  if total > @limit { <button on.click={@limit += batch_size}>{label}</button> }
+}
+
 view OwnCredits(credits: List<OwnCredit>) {
+  var limit = batch_size
+
   <div class="card stack own-credits">
     <h2>"Your credits"</h2>
     if credits.is_empty() {
@@ -82,7 +100,7 @@ view OwnCredits(credits: List<OwnCredit>) {
         "None yet. If your name is already on a session, the archivist has to match it to your account before we can ask you about it."
       </p>
     }
-    for credit in credits key credit.session.id {
+    for credit in credits[..min(@limit, credits.size)] key credit.session.id {
       <div class="with-record">
         <Record year={credit.session.date.year}/>
         <div>
@@ -93,5 +111,6 @@ view OwnCredits(credits: List<OwnCredit>) {
         </div>
       </div>
     }
+    <ShowMore limit={edit @limit} total={credits.size} label="Show more credits"/>
   </div>
 }
