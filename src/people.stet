@@ -3,6 +3,7 @@
 //
 // Nothing here sets a password or an address, since whoever can do that can sign in as anyone, and
 // read what's private to them. People choose their own passwords, by a link that's mailed to them.
+import calls { Edit }
 import fields
 import server/backend { After, Staff, Tx }
 import server/members
@@ -27,7 +28,7 @@ pub fn add_first_archivist() {
 
 pub data Person {
   key id: Text,
-  name: Text,
+  name: Name,
   email: Text,
   role: Role,
   is_invited: Bool,
@@ -40,7 +41,7 @@ pub Person is fields.Fields
 export query list(staff: Staff) -> List<Person> {
   database.members().list().items.map(member => Person {
     id: member.id,
-    name: database.state().name_of(member.id),
+    name: database.state().names.get(member.id) else "Unnamed",
     email: member.name,
     role: roles.with_rank(member.role),
     is_invited: member.invited,
@@ -80,6 +81,14 @@ export mutation withdraw(staff: Staff, edit db: State, edit tx: Tx, id: Text) {
 
 export mutation set_role(staff: Staff, edit _db: State, edit tx: Tx, id: Text, role: Role) {
   members.set_role(edit tx, id, role.rank(), members.as_staff(staff), database)
+}
+
+// An accepted claim is credited under its account's name, so a slip in that has to be mendable.
+// Players can't rename themselves, or a claim could change hands after witnesses had answered it.
+export mutation rename(_: Staff, edit db: State, id: Text, change: Edit<Name>) -> Name {
+  name = change.over(db.names.get(id) else fail calls.not_found("That account no longer exists."))
+  db.names.put(id, name)
+  name
 }
 
 // For someone who has left. They're signed out and can't sign in, and their rows stay.

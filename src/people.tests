@@ -1,10 +1,12 @@
-import test_tabs { open_tab }
+import calls { Edit }
+import test_tabs { css, open_tab }
 import server/scenarios { TestClient, anonymous, checkpoint }
 import ./account { mailed_code, signed_in }
 import ./main { play }
 import ./people
 import ./reset
 import ./roles { Role }
+import ./studio { open_studio }
 
 // Returns someone whom the archivist has invited, and their account's id.
 pub fn invited(name: Str, role: Role = :player) -> (TestClient, Text) {
@@ -59,5 +61,22 @@ test "an archivist can disable another, even the first, but not themselves" with
     ann.send(Server.people.set_disabled(id_of(ann, "archivist"), true))
     expect first.send(Server.people.list()) fails e and e.kind is :signed_out
     expect ann.send(Server.people.set_disabled(ann_id, true)) fails e and e.kind is :forbidden
+  })
+}
+
+test "only an archivist corrects a name, and the credit follows" with scenarios, test_tabs {
+  play(() => {
+    (studio, (delroy, id)) = (open_studio(), invited("delory"))
+    studio.accept(studio.claim_by(delroy, :bass), other_evidence: "A pay slip.")
+    expect delroy.send(Server.people.rename(id, Edit.of("delory", "Someone Famous"))) fails e
+      and e.kind is :forbidden
+
+    tab = studio.archivist.open_tab("/people")
+    tab.click("Change delory@example.com")
+    tab.click("Correct the name")
+    tab.type("Name", "Delroy Grant")
+    tab.click("Save name")
+    tab.visit(studio.address())
+    expect tab.texts(css(".credits strong")) == ["Delroy Grant"]
   })
 }

@@ -1,4 +1,5 @@
 // The archivist's list of accounts. For a player the query is refused, and they get the error page.
+import editing { Draft }
 import icons { Icon }
 import extra/data_table { DataTable }
 import widgets/dialog
@@ -18,6 +19,7 @@ view PeopleScreen() at "/people" in Shell {
   ]
   live table = data_table.table(@everyone, person => person.id, @columns, default_sort: "name")
   var is_inviting = false
+  var renaming_id: Text? = none
 
   <title>"People"</title>
   <header>
@@ -28,12 +30,15 @@ view PeopleScreen() at "/people" in Shell {
     view cell(person, field) {
       match field {
         "role" => <RoleCell person={person}/>
-        "actions" => if person.may_change { <PersonMenu person={person}/> }
+        "actions" => <PersonMenu person={person} on.rename={@renaming_id = person.id}/>
         else => "{@table.cell_text(person, field)}"
       }
     }
   </DataTable>
   if @is_inviting { <InviteDialog on.close={@is_inviting = false}/> }
+  if @everyone.first_where(it => @renaming_id == it.id) is some(person) {
+    <RenameDialog key={person.id} person={person} on.close={@renaming_id = none}/>
+  }
 }
 
 view RoleCell(person: Person) {
@@ -44,7 +49,7 @@ view RoleCell(person: Person) {
   </span>
 }
 
-view PersonMenu(person: Person) {
+view PersonMenu(person: Person, on.rename) {
   action promote() {
     skip if running
 
@@ -56,22 +61,54 @@ view PersonMenu(person: Person) {
 
   <menus.Menu class="ghost icon" aria-label="Change {person.email}">
     view label() { <Icon name={icons.ellipsis}/> }
-    if person.role is :archivist {
-      <menus.MenuItem on.click={await Server.people.set_role(person.id, :player)}>
-        "Make a player"
+    <menus.MenuItem on.click={on.rename()}>"Correct the name"</menus.MenuItem>
+    if person.may_change {
+      if person.role is :archivist {
+        <menus.MenuItem on.click={await Server.people.set_role(person.id, :player)}>
+          "Make a player"
+        </menus.MenuItem>
+      } else {
+        <menus.MenuItem on.click={promote()}>"Make an archivist"</menus.MenuItem>
+      }
+      <menus.MenuItem
+        on.click={await Server.people.set_disabled(person.id, not person.is_disabled)}
+      >
+        if person.is_disabled { "Enable" } else { "Disable" }
       </menus.MenuItem>
-    } else {
-      <menus.MenuItem on.click={promote()}>"Make an archivist"</menus.MenuItem>
     }
-    <menus.MenuItem on.click={await Server.people.set_disabled(person.id, not person.is_disabled)}>
-      if person.is_disabled { "Enable" } else { "Disable" }
-    </menus.MenuItem>
     if person.is_invited {
       <menus.MenuItem on.click={await Server.people.withdraw(person.id)}>
         "Withdraw the invitation"
       </menus.MenuItem>
     }
   </menus.Menu>
+}
+
+view RenameDialog(person: Person, on.close) {
+  var draft = Draft.of(person.name)
+
+  <dialog.Dialog aria-label="Correct a name" on.close={on.close()}>
+    <form
+      edits={edit @draft}
+      key={person.id}
+      on.submit={
+        await Server.people.rename(person.id, form)
+        on.close()
+      }
+    >
+      <h2>"Correct a name"</h2>
+      <Field
+        label="Name"
+        hint="Their claims and the credits from them show this."
+        value={edit @draft}
+        autofocus
+      />
+      <footer>
+        <button type="button" on.click={on.close()}>"Cancel"</button>
+        <button class="primary">"Save name"</button>
+      </footer>
+    </form>
+  </dialog.Dialog>
 }
 
 view InviteDialog(on.close) {
