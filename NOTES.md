@@ -23,12 +23,12 @@ player is a **witness** on each session that they're credited on.
 ### Who sees what
 - A visitor who isn't signed in sees nothing of the archive.
 - Everyone who is signed in sees every session, and who is credited on it.
-- A claim is seen by its claimant, the witnesses on its session and archivists. A witness keeps sight
-  of a claim that they've answered.
+- An open claim is seen by its claimant, the witnesses on its session and archivists. Once it's closed,
+  a witness only sees it if they answered it.
 - Only archivists and the witness who wrote a statement can read it. Nobody else can tell what it
   says, which way it went, or that it exists.
-- Only archivists see whose word a credit rests on, whether a confirmation counts, and anyone's email
-  address.
+- Only archivists see whose word a credit rests on, whether a confirmation counts, what other
+  evidence a claim was accepted on, and anyone's email address.
 
 ### Who does what
 - Only an archivist changes sessions and known credits, or says which account a name belongs to.
@@ -46,3 +46,27 @@ player is a **witness** on each session that they're credited on.
 - A claim is ready for a decision when two different witnesses confirm it independently.
 - Open claims by different people to the same instrument on the same session are rivals, and are set
   side by side.
+
+## Other rules that people will notice
+- Joining under a credited name gives nothing. An archivist has to match the name to the account. An
+  account may have several names, and a name has one account.
+- Names that differ only in capitals, spaces, quotes, commas or full stops are one name.
+- If a credit rests on the word of an unmatched name that's the same as the claimant's, it's taken to
+  rest on the claimant's word.
+- The credit from an accepted claim rests on the word of everyone who confirmed that claim.
+- Support is worked out from the credits as they are now, even for a closed claim. A confirmation stops
+  counting if its witness loses their credit, but not if their account is disabled.
+- A dispute needs a reason, and doesn't stop a claim from being ready.
+- Instruments come from a fixed list. A player can have one open claim to each on a session, and none
+  to a part that they're already credited with.
+- Accepting a claim doesn't decline its rivals, since two people may have played the same instrument.
+- Declining a claim needs a message for the claimant. They may claim again, and the archivist then sees
+  the earlier statements too.
+- Reopening a claim erases its decision and removes the credit that it gave. A withdrawn claim can't be
+  reopened.
+- An archivist can't make a claim. One who is credited on a session can answer claims from its sheet.
+- Only an archivist can correct the name on an account.
+- A session's date needs only a year, and can't be in the future. A session that has had a claim can't
+  be deleted.
+- A witness is mailed an hour after a claim is made on their session, or after they're given a credit or
+  matched to a name, if they then have claims to answer. A claimant is mailed each decision.
