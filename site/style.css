@@ -13,7 +13,7 @@
   --popover: light-dark(#fffdf8, #282420);
   --muted: light-dark(#f4eedf, #292521);
   --secondary: light-dark(#f1ead8, #2e2a25);
-  --accent: light-dark(#efe8d5, #37322b);
+  --accent: light-dark(#efe8d5, #332e28);
   --border: light-dark(#e4dbc4, #3a352e);
   --warning-soft: light-dark(#fdeab4, #3a2c10);
   --success-soft: light-dark(#d9f0d5, #18321f);
