@@ -79,3 +79,17 @@ test "a session that has had a claim can't be deleted" {
       and e.message.contains("has to stay in the archive")
   })
 }
+
+test "a session's sheet shows each person only that session's claims" with test_tabs {
+  play(() => {
+    (bus, rain, delroy) = (open_studio(), open_studio("Rain"), joined("delroy"))
+    winston = bus.player("winston", :drums)
+    rain.credit("winston", :drums)
+    _ = (bus.claim_by(delroy, :bass), rain.claim_by(delroy, :organ))
+
+    expect delroy.open_tab("/claims").texts(css(".own-claim h3")) == ["Organ", "Bass"]
+    expect delroy.open_tab(bus.address()).texts(css(".own-claim h3")) == ["Bass"]
+    expect winston.open_tab(bus.address()).texts(css(".question h3")) == ["delroy claims bass"]
+    expect bus.archivist.open_tab(bus.address()).texts(css(".claims .part")) == ["Bass"]
+  })
+}

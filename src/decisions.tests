@@ -187,3 +187,21 @@ test "accepting a claim to a credit that turns out to be theirs doesn't list the
     expect delroy.open_tab(studio.address()).texts(css(".credits strong")) == ["Bassie"]
   })
 }
+
+test "a decision is stopped by a witness who has changed their answer" with test_tabs {
+  play(() => {
+    studio = open_studio()
+    (winston, id) = (studio.player("winston", :drums), studio.claim_by(joined("delroy"), :bass))
+    confirm(winston, id)
+    earlier = studio.grounds(id)
+    desk = studio.archivist.open_tab(studio.review_address(:bass))
+    expect desk.has_text(css(".testimony"), "Drums · answered")
+
+    retraction = Edit<Answer?>.of(Answer { verdict: :confirm }, Answer { verdict: :pass })
+    _ = winston.send(Server.statements.answer(id, retraction))
+    expect studio.archivist.send(Server.decisions.accept(id, earlier, "", "A photo.")) fails e
+      and e.code == "changed_elsewhere"
+    desk.reload()
+    expect desk.has_text(css(".testimony"), "Drums · changed")
+  })
+}

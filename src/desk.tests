@@ -101,3 +101,20 @@ test "rivals are open claims to one part on one session" with test_tabs {
       == ["Ready (0)", "Gathering (3)", "Rivals (0)", "Closed (1)"]
   })
 }
+
+test "each contested part has a card of its own" with test_tabs {
+  play(() => {
+    (studio, elsewhere) = (open_studio(), open_studio("Rain"))
+    for player in [joined("delroy"), joined("errol")] {
+      _ = (
+        studio.claim_by(player, :bass),
+        studio.claim_by(player, :organ),
+        elsewhere.claim_by(player, :bass),
+      )
+    }
+
+    tab = studio.archivist.open_tab("/desk?tray=rivals")
+    expect tab.texts(css(".contest .session-title")) == ["Last Bus", "Last Bus", "Rain"]
+    expect tab.texts(css(".contest .eyebrow")) == ["Bass", "Bass", "Organ", "Organ", "Bass", "Bass"]
+  })
+}
