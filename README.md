@@ -36,7 +36,7 @@ Everything else: who sees which claims, finding rivals, the figures and cautions
 - That two accounts are one person. The archivist's matching is the only guard, helped by a caution when a witness has the claimant's name.
 - That a credit rests on someone's word, unless the archivist says so or it came from a claim made here.
 
-An open page is told when anything is saved, so someone who watches its traffic can tell that something changed, though not what. The data folder holds statements unencrypted.
+The data folder holds statements unencrypted, so whoever runs the server can read them.
 
 ## Finding your way
 - src/support.stet has the rule of independence, and src/evidence.stet gathers its facts.

@@ -122,6 +122,7 @@ a.session-title:hover { text-decoration: underline }
 .choice:hover { border-color: var(--tone) }
 .choice:has(:checked) { border-color: var(--tone); box-shadow: 0 0 0 1px var(--tone); background: color-mix(in srgb, var(--tone) 8%, transparent) }
 .lock { display: flex; align-items: center; gap: .4rem; margin-inline-end: auto }
+.own-answer button { border: 1px solid var(--input) }
 .own-answer { --gap: .4rem; padding: .75rem 1rem; border-radius: var(--radius); background: var(--muted) }
 
 /* The desk */

@@ -1,7 +1,7 @@
 import calls { Seen }
 import test_tabs { css }
 import server/scenarios { becomes_true }
-import ./account { joined }
+import ./account { joined, signed_in }
 import ./claims
 import ./credits
 import ./main { play }
@@ -116,5 +116,14 @@ test "each contested part has a card of its own" with test_tabs {
     tab = studio.archivist.open_tab("/desk?tray=rivals")
     expect tab.texts(css(".contest .session-title")) == ["Last Bus", "Last Bus", "Rain"]
     expect tab.texts(css(".contest .eyebrow")) == ["Bass", "Bass", "Organ", "Organ", "Bass", "Bass"]
+  })
+}
+
+test "a new archive's desk says where to begin" with test_tabs {
+  play(() => {
+    tab = signed_in("archivist").open_tab("/")
+    expect tab.is_visible("No claims yet")
+    tab.click("Enter the sessions")
+    expect tab.address() == "/sessions"
   })
 }

@@ -47,7 +47,9 @@ view DeskScreen(edit tray: Tray = :ready) at "/desk" in Shell {
     view label(tab) { "{tab.label} ({@rows.count(row => tab.holds(row))})" }
   </tabs.Tabs>
   <tabs.Panel id="trays" class="stack">
-    if @shown.is_empty() {
+    if @rows.is_empty() {
+      <GettingStarted/>
+    } else if @shown.is_empty() {
       <p class="empty">{@tray.when_empty}</p>
     } else if @tray is :rivals {
       for i, rivals in by_part(@shown) key i { <Contest rivals={rivals}/> }
@@ -58,6 +60,18 @@ view DeskScreen(edit tray: Tray = :ready) at "/desk" in Shell {
       />
     }
   </tabs.Panel>
+}
+
+view GettingStarted() {
+  <div class="card stack tape-box short">
+    <h2>"No claims yet"</h2>
+    <p>"Musicians can claim a part on any session that's in the archive."</p>
+    <ol>
+      <li><a href="/sessions">"Enter the sessions"</a>", with the credits that you know."</li>
+      <li><a href="/people">"Invite the players"</a>", or let them join."</li>
+      <li><a href="/names">"Match their names"</a>" to their accounts."</li>
+    </ol>
+  </div>
 }
 
 // A player can't be asked about anything until their name is matched, so the desk points them out.
