@@ -4,6 +4,7 @@ import server/scenarios { becomes_true }
 import ./account { joined, signed_in }
 import ./claims
 import ./credits
+import ./decisions
 import ./main { play }
 import ./statements
 import ./studio { answering, confirm, open_studio }
@@ -45,6 +46,39 @@ test "a confirmation is discounted once the claimant is matched to the name that
     expect studio.tally(id).confirmations == 1
     studio.match_name("Bassie", "delroy")
     expect studio.tally(id).confirmations == 0
+  })
+}
+
+test "a confirmation is discounted wherever the claimant comes among those who vouched" {
+  play(() => {
+    studio = open_studio()
+    id = studio.claim_by(joined("delroy"), :bass)
+    confirm(studio.player("cedric", :trumpet, on_word_of: ["Old Joe", "delroy"]), id)
+    confirm(studio.player("pat", :flute, on_word_of: ["delroy", "Old Joe"]), id)
+    confirm(studio.player("winston", :drums, on_word_of: ["Old Joe", "pat"]), id)
+    expect studio.tally(id)
+      == Tally { confirmations: 1, discounted: 2, disputes: 0, is_ready: false }
+  })
+}
+
+test "a declined claim isn't a credit, so it neither seats a witness nor spoils their word" {
+  play(() => {
+    (studio, errol) = (open_studio(), joined("errol"))
+    (winston, gladys) = (studio.player("winston", :drums), studio.player("gladys", :piano))
+    (his, hers) = (studio.claim_by(winston, :percussion), studio.claim_by(gladys, :organ))
+    confirm(gladys, his)
+    confirm(winston, hers)
+    studio.decline(his)
+    expect studio.tally(hers).confirmations == 1
+
+    errols = studio.claim_by(errol, :bass)
+    studio.accept(errols, other_evidence: "A photograph.")
+    confirm(errol, hers)
+    expect studio.tally(hers).is_ready
+    studio.archivist.send(Server.decisions.reopen(errols, studio.grounds(errols)))
+    studio.decline(errols)
+    expect studio.tally(hers)
+      == Tally { confirmations: 1, discounted: 1, disputes: 0, is_ready: false }
   })
 }
 

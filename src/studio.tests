@@ -78,3 +78,7 @@ pub fn Studio.grounds(self, claim_id: Str) -> Seen<Grounds> {
 pub fn Studio.accept(self, claim_id: Str, other_evidence: Str = "") {
   @archivist.send(Server.decisions.accept(claim_id, @grounds(claim_id), "", other_evidence))
 }
+
+pub fn Studio.decline(self, claim_id: Str) {
+  @archivist.send(Server.decisions.decline(claim_id, @grounds(claim_id), "No trace of it."))
+}
