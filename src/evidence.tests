@@ -1,97 +1,285 @@
-// The proofs in support.stet trust the seats that they're given. So this plays random histories on
-// the real server, and compares the desk with a plain model of the brief.
-import calls { Edit }
+// Plays random histories on the real server, and compares the desk and what each player is asked
+// with a plain model of the rules in NOTES.md. The model shares no code with the server.
+import calls { Edit, Seen }
 import server/scenarios { TestClient }
+import ../share/parts { Part }
+import ../share/sources { Source }
 import ./account { joined }
 import ./claims
+import ./credits { Entry }
 import ./decisions
 import ./desk
 import ./main { play }
-import ./records { Status }
+import ./musicians { Match }
+import ./people { id_of }
+import ./records { Name, Status }
 import ./statements { Answer }
 import ./studio { open_studio, Studio }
 
-// Ann and Bo are in the session book, Cy is credited on Di's word, and Di isn't credited. Each has
-// made one claim, so a player's number is also their claim's.
+// The names that credits mention, each with the part that it's credited with when it is. The first
+// four are also the names on the players' accounts, but any name can be matched to any player.
+table Billing | spelling: Str | part: Part {
+  ann         | "Ann"         | :drums
+  bo          | "Bo"          | :piano
+  cy          | "Cy"          | :flute
+  di          | "Di"          | :banjo
+  sticks      | "Sticks"      | :organ
+  joe         | "Old Joe"     | :trumpet
+}
+
 type Player = Int where 0 <= it <= 3
-data Reply { witness: Player, claimant: Player, verdict: Verdict }
-type Step = reply(Reply) | all_confirm(Player) | accept(Player) | reopen(Player) | withdraw(Player)
+type Vouchers = List<Billing> where it.size <= 3
 
-data Model { statuses: List<Status>, verdicts: Map<(Int, Int), Verdict> = Map() }
+// Picks a claim, by counting round those that have been made.
+type Pick = Int where 0 <= it <= 5
 
-fn Model.is_credited(self, player: Int) -> Bool { player != 3 or @statuses[player] is :accepted }
+type Step =
+  | reply(Player, Pick, Verdict)
+  | all_confirm(Pick)
+  | move(Pick, Status)
+  | claim_percussion(Player)
+  | claim_organ(Player)
+  | set_credit(Billing, Vouchers)
+  | remove_credit(Billing)
+  | set_match(Billing, Player?)
 
-fn Model.has_confirmed(self, witness: Int, claimant: Int) -> Bool {
-  @verdicts.get((witness, claimant)) == some(:confirm)
+// ## The model
+
+data Filed {
+  claimant: Int,
+  part: Part,
+  status: Status = :open,
+  verdicts: Map<Int, Verdict> = Map(),
 }
 
-fn Model.confirmations(self, claimant: Int) -> Int {
-  [0, 1, 2, 3].count(witness => {
-    owes_credit = (witness, claimant) == (2, 3)
-      or (@statuses[witness] is :accepted and @has_confirmed(claimant, witness))
-    @has_confirmed(witness, claimant) and @is_credited(witness) and not owes_credit
+data Model {
+  credits: Map<Billing, List<Billing>> = Map(),  // with whose word each rests on
+  matches: Map<Billing, Int> = Map(),
+  claims: List<Filed> = [],
+}
+
+fn Model.accepted_claims_of(self, player: Int) -> List<Filed> {
+  @claims.filter(it => it.claimant == player and it.status is :accepted)
+}
+
+fn Model.has_part(self, player: Int, part: Part) -> Bool {
+  @credits.any((name, _) => @matches.get(name) == some(player) and name.part == part)
+    or @accepted_claims_of(player).any(it => it.part == part)
+}
+
+fn Model.is_credited(self, player: Int) -> Bool { Part.all.any(part => @has_part(player, part)) }
+
+fn Model.owes_credit(self, witness: Int, claimant: Int) -> Bool {
+  owes_known_credit = @credits.any((name, vouchers) => {
+    @matches.get(name) == some(witness)
+      and vouchers.any(voucher => (@matches.get(voucher) else Int(voucher)) == claimant)
   })
+
+  owes_known_credit
+    or @accepted_claims_of(witness).any(it => it.verdicts.get(claimant) == some(:confirm))
 }
 
-data World { studio: Studio, clients: List<TestClient>, ids: List<Text>, model: Model }
-
-fn World.reply(edit self, witness: Int, claimant: Int, verdict: Verdict) {
-  earlier = @model.verdicts.get((witness, claimant)).map(it => Answer { verdict: it, words: "So." })
-  change = Edit<Answer?>.of(earlier, Answer { verdict, words: "So." })
-  is_allowed =
-    witness != claimant and @model.is_credited(witness) and @model.statuses[claimant] is :open
-  expect (@clients[witness].send(Server.statements.answer(@ids[claimant], change)) fails _)
-    != is_allowed
-  if is_allowed { @model.verdicts[(witness, claimant)] = verdict }
+fn Model.tally(self, filed: Filed) -> Tally {
+  confirmers = [0, 1, 2, 3].filter(it => filed.verdicts.get(it) == some(:confirm))
+  counted = confirmers.count(it => @is_credited(it) and not @owes_credit(it, filed.claimant))
+  Tally {
+    confirmations: counted,
+    discounted: confirmers.size - counted,
+    disputes: filed.verdicts.values().count(it => it is :dispute),
+    is_ready: counted >= 2,
+  }
 }
 
-// Sends a call that should only work if the claim's status is `from`.
-fn World.move(edit self, claimant: Int, from: Status, to: Status) {
-  (id, archivist) = (copy @ids[claimant], copy @studio.archivist)
+fn Model.is_witness(self, player: Int, filed: Filed) -> Bool {
+  player != filed.claimant and @is_credited(player)
+}
+
+fn Model.may_answer(self, player: Int, filed: Filed) -> Bool {
+  filed.status is :open and @is_witness(player, filed)
+}
+
+fn Model.open_claimants(self, part: Part) -> List<Int> {
+  @claims.filter(it => it.status is :open and it.part == part).map(it => it.claimant)
+}
+
+fn Model.may_move(self, filed: Filed, to: Status) -> Bool {
+  if to is not :open { return filed.status is :open }
+  filed.status is :accepted | :declined and not @open_claimants(filed.part).has(filed.claimant)
+}
+
+// ## Taking a step on both
+
+data World {
+  studio: Studio,
+  clients: List<TestClient>,
+  account_ids: List<Text>,
+  claim_ids: List<Text> = [],
+  model: Model = Model {},
+}
+
+fn World.take_step(edit self, step: Step) {
+  count = @claim_ids.size
+  match step {
+    :reply(witness, pick, verdict) => @reply(witness, pick % count, verdict)
+    :all_confirm(pick) => for witness in 0..4 { @reply(witness, pick % count, :confirm) }
+    :move(pick, to) => @move(pick % count, to)
+    :claim_percussion(player) => @make_claim(player, :percussion)
+    :claim_organ(player) => @make_claim(player, :organ)
+    :set_credit(name, vouchers) => @set_credit(name, vouchers)
+    :remove_credit(name) => @remove_credit(name)
+    :set_match(name, player) => @set_match(name, player.map(it => Int(it)))
+  }
+}
+
+fn answer_of(verdict: Verdict) -> Answer { Answer { verdict, words: "So." } }
+
+fn World.reply(edit self, witness: Int, at: Int, verdict: Verdict) {
+  earlier = @model.claims[at].verdicts.get(witness).map(it => answer_of(it))
+  call = Server.statements.answer(@claim_ids[at], Edit<Answer?>.of(earlier, answer_of(verdict)))
+  is_allowed = @model.may_answer(witness, @model.claims[at])
+  expect (@clients[witness].send(call) fails _) != is_allowed
+  if is_allowed { @model.claims[at].verdicts[witness] = verdict }
+}
+
+// Other evidence is only given if the model says that it's needed.
+fn World.move(edit self, at: Int, to: Status) {
+  (id, filed, archivist) = (copy @claim_ids[at], copy @model.claims[at], copy @studio.archivist)
+  seen = @studio.grounds(id)
+  other_evidence = if @model.tally(filed).is_ready { "" } else { "A photograph." }
+  if to is :accepted and other_evidence != "" {
+    expect archivist.send(Server.decisions.accept(id, seen, "", "")) fails _
+  }
+
   response = match to {
-    :accepted =>
-      archivist.post_call(Server.decisions.accept(id, @studio.grounds(id), "", "A photo."))
-    :open => archivist.post_call(Server.decisions.reopen(id, @studio.grounds(id)))
-    else => @clients[claimant].post_call(Server.claims.withdraw(id))
+    :accepted => archivist.post_call(Server.decisions.accept(id, seen, "", other_evidence))
+    :declined => archivist.post_call(Server.decisions.decline(id, seen, "No trace of it."))
+    :open => archivist.post_call(Server.decisions.reopen(id, seen))
+    :withdrawn => @clients[filed.claimant].post_call(Server.claims.withdraw(id))
   }
 
-  if @model.statuses[claimant] == from {
-    expect response.status() < 300
-    @model.statuses[claimant] = to
+  is_allowed = @model.may_move(filed, to)
+  is_repeat = to is :withdrawn and filed.status is :withdrawn
+  expect (response.status() < 300) == (is_allowed or is_repeat)
+  if is_allowed { @model.claims[at].status = to }
+}
+
+fn World.make_claim(edit self, player: Int, part: Part) {
+  if @model.has_part(player, part) or @model.open_claimants(part).has(player) {
+    expect @studio.claim_by(@clients[player], part) fails e and e.kind is :invalid
+  } else {
+    @claim_ids.push(@studio.claim_by(@clients[player], part))
+    @model.claims.push(Filed { claimant: player, part })
   }
 }
 
+fn World.known_credit(self, name: Billing) -> credits.KnownCredit? {
+  listed = @studio.archivist.send(Server.credits.on_session(@studio.session_id))
+  listed.filter_map(it => copy it.known).first_where(it => it.entry.name == name.spelling)
+}
+
+fn World.set_credit(edit self, name: Billing, vouchers: [Billing]) {
+  on_word_of: List<Name> = vouchers.map(it => Name.of(it.spelling) else never)
+  if @known_credit(name) is some(known) {
+    source = if vouchers.is_empty() { Source.session_book } else { Source.word }
+    change = Edit.of(known.entry, Entry { ..known.entry, source, on_word_of })
+    _ = @studio.archivist.send(Server.credits.correct(@studio.session_id, known.id, change))
+  } else {
+    @studio.credit(name.spelling, name.part, on_word_of: on_word_of)
+  }
+
+  @model.credits[name] = vouchers
+}
+
+fn World.remove_credit(edit self, name: Billing) {
+  known = @known_credit(name) else return
+  @studio.archivist.send(Server.credits.remove(@studio.session_id, Seen.of(known)))
+  _ = @model.credits.swap_remove(name)
+}
+
+fn World.set_match(edit self, name: Billing, player: Int?) {
+  account_id = @model.matches.get(name).map(it => copy @account_ids[it])
+  seen = Seen.of(Match { name: name.spelling, account_id })
+  call = Server.musicians.set_match(seen, player.map(it => copy @account_ids[it]))
+  is_in_archive = account_id is not none
+    or @model.credits.any((credited, vouchers) => credited == name or vouchers.has(name))
+  expect (@studio.archivist.send(call) fails _) != is_in_archive
+  if not is_in_archive { return }
+  if player is some(it) { @model.matches[name] = it } else { _ = @model.matches.swap_remove(name) }
+}
+
+// ## Comparing them
+
+fn World.compare_desk(self) {
+  rows = @studio.archivist.send(Server.desk.list(none))
+  expect rows.map(row => copy row.id) == @claim_ids
+  for at, filed in @model.claims {
+    expect rows[at].status == filed.status
+    expect rows[at].tally == @model.tally(filed)
+    expect rows[at].witness_count == [0, 1, 2, 3].count(it => @model.is_witness(it, filed))
+    expect rows[at].has_rival
+      == (filed.status is :open and @model.open_claimants(filed.part).size > 1)
+  }
+}
+
+fn World.compare_questions(self, player: Int) {
+  var expected = List<(Text, Answer?, Bool)>()
+  for at, filed in @model.claims {
+    answer = filed.verdicts.get(player).map(it => answer_of(it))
+    may_answer = @model.may_answer(player, filed)
+    if may_answer or answer is not none { expected.push((@claim_ids[at], answer, may_answer)) }
+  }
+
+  asked = @clients[player].send(Server.statements.questions())
+  expect asked.map(it => (copy it.claim_id, copy it.answer, it.may_answer)) == expected
+}
+
+// Ann and Bo are in the session book, and Ann is there as Sticks too. Cy is credited on Old Joe's
+// word and Di's, and Di isn't credited. Each has claimed percussion.
 fn new_world() -> World {
-  studio = open_studio()
-  clients: List<TestClient> = [
-    studio.player("ann", :drums),
-    studio.player("bo", :piano),
-    studio.player("cy", :flute, on_word_of: ["di"]),
-    joined("di"),
-  ]
+  (studio, names) = (open_studio(), Billing.all[..4].map(it => Text(it.name)))
+  clients = names.map(name => joined(name))
+  var world = World { studio, clients, account_ids: names.map(it => id_of(studio.archivist, it)) }
+  for name in [Billing.ann, :bo, :sticks] { world.set_credit(name, []) }
+  world.set_credit(:cy, [:joe, :di])
+  for (name, player) in [(Billing.ann, 0), (:bo, 1), (:cy, 2), (:sticks, 0)] {
+    world.set_match(name, player)
+  }
 
-  ids = clients.map(client => studio.claim_by(client, :percussion))
-  World { studio, clients, ids, model: Model { statuses: List.filled(4, Status.open) } }
+  for player in 0..4 { world.make_claim(player, :percussion) }
+  world
 }
 
-test "the desk agrees with a plain model, whatever happens" (steps: List<Step>) with scenarios {
-  set_time_limit(2m)
+// If everyone begins by confirming every claim, a single step can change what counts.
+fn play_history(steps: [Step], is_busy: Bool) {
   play(() => {
     var world = new_world()
-    for step in steps {
-      match step {
-        :reply(given) => world.reply(given.witness, given.claimant, given.verdict)
-        :all_confirm(claimant) => for witness in 0..4 { world.reply(witness, claimant, :confirm) }
-        :accept(claimant) => world.move(claimant, :open, :accepted)
-        :reopen(claimant) => world.move(claimant, :accepted, :open)
-        :withdraw(claimant) => world.move(claimant, :open, :withdrawn)
-      }
+    if is_busy {
+      for pick in 0..4 { world.take_step(:all_confirm(pick)) }
+    }
 
-      for claimant, row in world.studio.archivist.send(Server.desk.list(none)) {
-        expected = world.model.confirmations(claimant)
-        expect row.status == world.model.statuses[claimant]
-        expect row.tally.confirmations == expected and row.tally.is_ready == (expected >= 2)
-      }
+    for step in steps {
+      world.take_step(step)
+      world.compare_desk()
+      for player in 0..4 { world.compare_questions(player) }
     }
   })
+}
+
+test "the server agrees with a plain model, whatever happens" (steps: List<Step>, is_busy: Bool)
+    with scenarios {
+  set_time_limit(5m)
+  play_history(steps, is_busy)
+}
+
+// A quick run draws only a few histories, so this one has every kind of step.
+test "the server agrees with the model through a tangled history" with scenarios {
+  steps: List<Step> = [
+    :move(0, :declined), :move(3, :accepted), :all_confirm(1), :move(3, :open), :move(3, :declined),
+    :claim_percussion(3), :all_confirm(4), :move(3, :open), :set_match(:di, 1), :set_match(:joe, 3),
+    :set_credit(:joe, [:bo]), :set_credit(:sticks, [:cy, :joe]), :set_match(:sticks, none),
+    :claim_organ(0), :reply(1, 5, :dispute), :reply(2, 1, :pass), :move(2, :accepted),
+    :remove_credit(:cy), :remove_credit(:ann), :move(1, :withdrawn), :move(1, :open),
+  ]
+
+  play_history(steps, each(true, false))
 }
