@@ -1,4 +1,5 @@
-import calls { Edit }
+import calls { Edit, ExportCall }
+import extra/data_table { Query }
 import server/access_test { Customer }
 import server/scenarios { anonymous }
 import server/two_worlds
@@ -8,6 +9,8 @@ import ./credits { Entry }
 import ./decisions
 import ./main { play }
 import ./people { invited }
+import ./records { Name }
+import ./sessions
 import ./studio { answering, confirm, open_studio }
 
 // This fails if a player can see or change what's another's, or use what's only for archivists. It
@@ -53,6 +56,36 @@ test "only archivists can tell what other evidence a claim was accepted on" with
       () => archivist.post_call(Server.decisions.accept(id, seen, "", "Winston swore to it.")),
       () => archivist.post_call(Server.decisions.accept(id, seen, "", "There's a photograph.")),
     )
+  })
+}
+
+// Cedric's confirmation counts in one world and not in the other, and neither he nor the claimant
+// may learn which.
+test "only archivists can tell whose word a credit rests on, or whether a confirmation counts"
+    with scenarios {
+  set_time_limit(5m)
+  two_worlds.run(play, worlds => {
+    (studio, delroy, cedric) = (open_studio(), joined("delroy"), joined("cedric"))
+    archivist = copy studio.archivist
+    _ = worlds.secretly_either(
+      owner: archivist,
+      outsiders: [copy delroy, copy cedric],
+      () => archivist.post_call(crediting_cedric(studio.session_id, ["delroy"])),
+      () => archivist.post_call(crediting_cedric(studio.session_id, ["Old Joe", "Hortense"])),
+    )
+
+    studio.match_name("cedric", "cedric")
+    confirm(cedric, studio.claim_by(delroy, :bass))
+    for search in ["delroy", "joe"] { _ = delroy.send(Server.sessions.list(Query { search })) }
+  })
+}
+
+fn crediting_cedric(session_id: Str, on_word_of: List<Name>) -> ExportCall<()> {
+  Server.credits.add(session_id, Entry {
+    name: "cedric",
+    part: :trumpet,
+    source: :word,
+    on_word_of,
   })
 }
 

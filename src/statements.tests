@@ -3,6 +3,7 @@ import server/scenarios { anonymous, becomes_true }
 import server/two_worlds
 import ./account { joined }
 import ./claims
+import ./decisions
 import ./main { play }
 import ./studio { answering, confirm, open_studio }
 
@@ -114,5 +115,30 @@ test "no other player can tell that a statement exists, not even the claimant" {
     )
 
     _ = studio.claim_by(delroy, :organ)
+  })
+}
+
+// A closed claim is shown differently, and an accepted one becomes a credit that rests on those who
+// confirmed it. Gladys answers four claims, so that she's still shown them. On the other four,
+// Winston's is the only statement, so that hers can't hide a sign that someone has answered.
+test "nor once its claim has been withdrawn, declined, accepted or reopened" {
+  set_time_limit(5m)
+  two_worlds.run(play, worlds => {
+    (studio, delroy) = (open_studio(), joined("delroy"))
+    (winston, gladys) = (studio.player("winston", :drums), studio.player("gladys", :piano))
+    ids = Part.all[..8].map(part => studio.claim_by(delroy, part))
+    for id in ids[..4] { confirm(gladys, id) }
+    _ = worlds.secretly(owner: winston, outsiders: [copy delroy, copy gladys], () => {
+      for id in ids[1..] { confirm(winston, id) }
+      winston.post_call(answering(ids[0], :dispute, "He came late."))
+    })
+
+    for at in [0, 4] {
+      delroy.send(Server.claims.withdraw(ids[at]))
+      studio.decline(ids[at + 1])
+      studio.accept(ids[at + 2], other_evidence: "A photograph.")
+      studio.decline(ids[at + 3])
+      studio.archivist.send(Server.decisions.reopen(ids[at + 3], studio.grounds(ids[at + 3])))
+    }
   })
 }
