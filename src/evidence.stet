@@ -4,13 +4,13 @@ import server/backend { Staff }
 import ./access
 import ./records { Claim, name_key, Statement, Verdict }
 import ./state { State }
-import ./support { Seat, Tally }
+import ./support { Person, Seat, Tally }
 
 // `statements` is by witness. `names` has a name to show for everyone whom the seats mention.
 pub data Evidence {
   claimant: Text,
   seats: List<Seat> = [],
-  names: Map<Text, Text> = Map(),
+  names: Map<Person, Text> = Map(),
   statements: Map<Text, Statement>,
 }
 
@@ -30,10 +30,10 @@ pub fn Evidence.tally(self) -> Tally {
 
 fn Evidence.add_known_credits(edit self, db: State, session_id: Str) {
   for credit in db.credits_on(session_id) {
-    var seat = Seat { player: db.account_for(credit.name) else unmatched_id(credit.name) }
+    var seat = Seat { player: person_named(db, credit.name) }
     @names[seat.player] = credit.name
     for name in credit.on_word_of {
-      voucher = voucher_id(db, name, @claimant)
+      voucher = voucher_named(db, name, @claimant)
       seat.relied_on.push(voucher)
       if not @names.has(voucher) { @names[voucher] = name }
     }
@@ -46,26 +46,34 @@ fn Evidence.add_known_credits(edit self, db: State, session_id: Str) {
 fn Evidence.add_accepted_claims(edit self, db: State, staff: Staff, session_id: Str) {
   for (id, filed) in db.claims_on(session_id) {
     if filed.status is not :accepted { continue }
-    var seat = Seat { player: filed.claimant_id }
+    var seat = Seat { player: :account(filed.claimant_id) }
     for witness, statement in access.statements_on(db, staff, id) {
-      if statement.verdict is :confirm { seat.relied_on.push(witness) }
+      if statement.verdict is :confirm { seat.relied_on.push(:account(witness)) }
     }
 
     @seats.push(seat)
   }
 }
 
-pub fn Evidence.name_of(self, db: State, person: Str) -> Text {
-  @names.get(person) else db.name_of(person)
+pub fn Evidence.name_of(self, db: State, person: Person) -> Text {
+  if @names.get(person) is some(name) { return name }
+  match person {
+    :account(id) => db.name_of(id)
+    :unmatched(key) => key
+  }
+}
+
+fn person_named(db: State, name: Str) -> Person {
+  if db.account_for(name) is some(id) { :account(id) } else { :unmatched(name_key(name)) }
 }
 
 // An unmatched name that's the same as the claimant's is taken to be theirs. That can only discount
 // a confirmation, so nobody gains by joining under another's name.
-fn voucher_id(db: State, name: Str, claimant_id: Str) -> Text {
-  if db.account_for(name) is some(account_id) { return account_id }
-  if name_key(name) == name_key(db.name_of(claimant_id)) { return claimant_id }
-  unmatched_id(name)
+fn voucher_named(db: State, name: Str, claimant_id: Str) -> Person {
+  person = person_named(db, name)
+  if person == :unmatched(name_key(db.name_of(claimant_id))) {
+    :account(claimant_id)
+  } else {
+    person
+  }
 }
-
-// No account's id has a space in it, so these can't be mistaken for one.
-fn unmatched_id(name: Str) -> Text { "name {name_key(name)}" }

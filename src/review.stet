@@ -96,17 +96,17 @@ fn testimony(
   parts = room.parts_of(db, filed.session_id, witness_id)
   Testimony {
     witness_id,
-    witness: found.name_of(db, witness_id),
+    witness: found.name_of(db, :account(witness_id)),
     parts,
     verdict: said.verdict,
     words: said.words,
     at: said.at,
     revision: said.revision,
     standing: support.standing(found.seats, filed.claimant_id, witness_id),
-    vouchers: support.relied_on(found.seats, witness_id)
-      .map(id => Voucher { name: found.name_of(db, id), has_account: db.names.has(id) }),
+    vouchers: support.relied_on(found.seats, :account(witness_id))
+      .map(it => Voucher { name: found.name_of(db, it), has_account: it is :account(_) }),
     go_betweens: support.go_betweens(found.seats, filed.claimant_id, witness_id)
-      .map(id => found.name_of(db, id)),
+      .map(it => found.name_of(db, it)),
     stake: if parts.has(filed.part) {
       :holds_part
     } else if db.has_open_claim(filed.session_id, witness_id, filed.part) {

@@ -3,9 +3,12 @@
 import fields
 import ./records { Verdict }
 
+// An account's id, or the `name_key` of a name that has no account.
+pub type Person = account(Text) | unmatched(Text)
+
 // One credit on the session: whose it is, and those whose word it rests on. A player who has
 // several credits has a seat for each.
-pub data Seat { player: Text, relied_on: List<Text> = [] }
+pub data Seat { player: Person, relied_on: List<Person> = [] }
 
 // Where a witness stands toward one claimant.
 pub type Standing = independent | is_claimant | not_credited | relied_on_claimant
@@ -14,8 +17,9 @@ pub fn standing(seats: [Seat], claimant: Str, witness: Str) -> Standing {
   claim (result is :independent) == is_independent(seats, claimant, witness)
 
   if witness == claimant { return :is_claimant }
-  if not seats.any(seat => seat.player == witness) { return :not_credited }
-  if seats.any(seat => seat.player == witness and seat.relied_on.has(claimant)) {
+  (player, voucher) = (Person.account(witness), Person.account(claimant))
+  if not seats.any(seat => seat.player == player) { return :not_credited }
+  if seats.any(seat => seat.player == player and seat.relied_on.has(voucher)) {
     return :relied_on_claimant
   }
 
@@ -23,8 +27,8 @@ pub fn standing(seats: [Seat], claimant: Str, witness: Str) -> Standing {
 }
 
 // Everyone whose word any of this player's credits rests on.
-pub fn relied_on(seats: [Seat], player: Str) -> List<Text> {
-  var found = List<Text>()
+pub fn relied_on(seats: [Seat], player: Person) -> List<Person> {
+  var found = List<Person>()
   for seat in seats {
     if seat.player != player { continue }
     for voucher in seat.relied_on {
@@ -37,12 +41,12 @@ pub fn relied_on(seats: [Seat], player: Str) -> List<Text> {
 
 // The shortest chain of players through whom a witness's credit leads back to the claimant's word,
 // from the witness's end. It's empty if there's none, or if the credit rests on that word directly.
-pub fn go_betweens(seats: [Seat], claimant: Str, witness: Str) -> List<Text> {
-  var reached = Set.of([Text(witness)]), waiting = Deque<List<Text>>()
+pub fn go_betweens(seats: [Seat], claimant: Str, witness: Str) -> List<Person> {
+  var reached = Set.of([Person.account(witness)]), waiting = Deque<List<Person>>()
   waiting.push_back([])
   while waiting.pop_front() is some(chain) {
-    vouchers = relied_on(seats, chain.last() else witness)
-    if vouchers.has(claimant) { return chain }
+    vouchers = relied_on(seats, chain.last() else Person.account(witness))
+    if vouchers.has(:account(claimant)) { return chain }
     for voucher in vouchers {
       if reached.has(voucher) { continue }
       reached.add(voucher)
@@ -85,9 +89,9 @@ pub fn tally(seats: [Seat], claimant: Str, verdicts: Map<Text, Verdict>) -> Tall
 // The brief's rule, written apart from the code that it checks.
 spec fn is_independent(seats: [Seat], claimant: Str, witness: Str) -> Bool {
   witness != claimant
-    and (any seat in seats { seat.player == witness })
+    and (any seat in seats { seat.player == :account(witness) })
     and (every seat in seats {
-      if seat.player == witness { not seat.relied_on.has(claimant) }
+      if seat.player == :account(witness) { not seat.relied_on.has(:account(claimant)) }
     })
 }
 
@@ -101,7 +105,9 @@ pub proof fn one_friend_is_never_enough(
   verdicts: Map<Text, Verdict>,
 ) {
   require every seat in seats {
-    seat.player == claimant or seat.player == friend or seat.relied_on.has(claimant)
+    seat.player == :account(claimant)
+      or seat.player == :account(friend)
+      or seat.relied_on.has(:account(claimant))
   }
 
   claim not tally(seats, claimant, verdicts).is_ready

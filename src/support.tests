@@ -1,11 +1,17 @@
+fn accounts(ids: [Str]) -> List<Person> { ids.map(id => Person.account(id)) }
+
+fn seat_of(player: Str, relied_on: [Str] = []) -> Seat {
+  Seat { player: :account(player), relied_on: accounts(relied_on) }
+}
+
 // Delroy is the claimant. Cedric's only credit rests on his word, and so does Pat's second.
 const seats: List<Seat> = [
-  Seat { player: "delroy" },
-  Seat { player: "winston" },
-  Seat { player: "gladys", relied_on: ["winston"] },
-  Seat { player: "cedric", relied_on: ["winston", "delroy"] },
-  Seat { player: "pat" },
-  Seat { player: "pat", relied_on: ["delroy"] },
+  seat_of("delroy"),
+  seat_of("winston"),
+  seat_of("gladys", ["winston"]),
+  seat_of("cedric", ["winston", "delroy"]),
+  seat_of("pat"),
+  seat_of("pat", ["delroy"]),
 ]
 
 expect standing(seats, "delroy", each("winston", "gladys")) is :independent
@@ -13,6 +19,7 @@ expect standing(seats, "delroy", each("cedric", "pat")) is :relied_on_claimant
 expect standing(seats, "delroy", "delroy") is :is_claimant
 expect standing(seats, "delroy", "stranger") is :not_credited
 expect standing([], "delroy", "winston") is :not_credited
+expect standing([Seat { player: :unmatched("winston") }], "delroy", "winston") is :not_credited
 
 // Reliance only runs one way, so those whom Delroy spoke for can still have him as a witness.
 expect standing(seats, "cedric", "delroy") is :independent
@@ -35,13 +42,16 @@ test "a dispute is counted, and doesn't stop a claim from being ready" {
 
 // Each player's credit rests on the word of those after the colon, as in "a:bc".
 fn seats_from(lines: [Str]) -> List<Seat> {
-  lines.map(line => Seat { player: line[..1], relied_on: line[2..].chars.list().map(c => "{c}") })
+  lines.map(line => Seat {
+    player: :account(line[..1]),
+    relied_on: line[2..].chars.list().map(c => Person.account("{c}")),
+  })
 }
 
 test "a chain back to the claimant is found, the short way, even through a ring" {
-  expect go_betweens(seats_from(["w:a", "a:b", "b:c"]), "c", "w") == ["a", "b"]
-  expect go_betweens(seats_from(["w:ad", "a:b", "b:c", "d:c"]), "c", "w") == ["d"]
-  expect go_betweens(seats_from(["w:a", "a:wb", "b:ac"]), "c", "w") == ["a", "b"]
+  expect go_betweens(seats_from(["w:a", "a:b", "b:c"]), "c", "w") == accounts(["a", "b"])
+  expect go_betweens(seats_from(["w:ad", "a:b", "b:c", "d:c"]), "c", "w") == accounts(["d"])
+  expect go_betweens(seats_from(["w:a", "a:wb", "b:ac"]), "c", "w") == accounts(["a", "b"])
 }
 
 test "there's no chain if the credit is on paper, rests on the claimant, or leads elsewhere" {
