@@ -3,6 +3,7 @@
 import calls { CallError }
 import server/backend { Staff, Tx, User }
 import server/private_rows { Private }
+import ./brief
 import ./records { Claim, Credit, Name, Statement }
 import ./roles
 import ./roles { Role }
@@ -116,9 +117,27 @@ pub fn own_statement(db: State, user: User, claim_id: Str) -> Statement? {
 
 // Every statement about a claim, by witness.
 pub fn statements_on(db: State, staff: Staff, claim_id: Str) -> Map<Text, Statement> {
+  claim every witness_id: Text {
+    result.get(witness_id) == brief.statement(db, claim_id, witness_id)
+  }
+
   var found = Map<Text, Statement>()
-  for stored in db.statements.all().under(claim_id).values() {
-    found[stored.owner] =
+  rows = db.statements.all().under(claim_id).to_list()
+  prove every (key, stored) in rows {
+    key.0 == claim_id and identical(db.statements.row(key), some(stored))
+  }
+
+  prove every id: Text {
+    if db.statements.row((claim_id, id)) is not none {
+      any row in rows { row.0.1 == id }
+    }
+  }
+
+  for at, ((_, witness_id), stored) in rows {
+    invariant every id, said in found { brief.statement(db, claim_id, id) == some(said) }
+    invariant every row in rows[..at] { found.has(row.0.1) }
+
+    found[witness_id] =
       open_statement(User.of_staff(staff), stored) else panic("an archivist opens any statement")
   }
 

@@ -93,8 +93,8 @@ fn checked(db: State, session_id: Str, entry: Entry) -> Credit {
     fail calls.invalid("Say whose word this credit rests on.", field: "on_word_of")
   }
 
-  is_repeat =
-    db.credits_on(session_id).any(it => it.part == part and name_key(it.name) == name_key(name))
+  is_repeat = db.credits_on(session_id)
+    .any(((_, it)) => it.part == part and name_key(it.name) == name_key(name))
   if is_repeat {
     fail calls.invalid("They're already credited with that part.", field: "name")
   }

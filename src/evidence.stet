@@ -29,7 +29,7 @@ pub fn Evidence.tally(self) -> Tally {
 }
 
 fn Evidence.add_known_credits(edit self, db: State, session_id: Str) {
-  for credit in db.credits_on(session_id) {
+  for (_, credit) in db.credits_on(session_id) {
     var seat = Seat { player: person_named(db, credit.name) }
     @names[seat.player] = credit.name
     for name in credit.on_word_of {

@@ -1,6 +1,7 @@
 // Finds who was in the room. A credit is one that the archivist entered, or a claim that was
 // accepted. The second kind isn't copied anywhere, so it can't outlive its decision.
 import ../share/parts { Part }
+import ./brief
 import ./records { Claim, Credit }
 import ./state { State }
 
@@ -9,7 +10,17 @@ import ./state { State }
 pub data Credited { id: Text, name: Text, part: Part, account_id: Text?, known: Credit? = none }
 
 pub fn credited(db: State, session_id: Str) -> List<Credited> {
-  var found = db.credits.all().under(session_id).to_list().map((((_, id), credit)) => Credited {
+  claim every player in result {
+    if player.account_id is some(id) { brief.is_credited(db, session_id, id) }
+  }
+
+  claim every id: Text {
+    if brief.is_credited(db, session_id, id) {
+      any player in result { player.account_id == some(id) }
+    }
+  }
+
+  var found = db.credits_on(session_id).map((((_, id), credit)) => Credited {
     id,
     name: credit.name,
     part: credit.part,
@@ -17,7 +28,34 @@ pub fn credited(db: State, session_id: Str) -> List<Credited> {
     known: copy credit,
   })
 
-  for (id, filed) in db.claims_on(session_id) {
+  prove every player in found {
+    if player.account_id is some(id) { brief.has_known_credit(db, session_id, id) }
+  }
+
+  prove every id: Text {
+    if brief.has_known_credit(db, session_id, id) {
+      any player in found { player.account_id == some(id) }
+    }
+  }
+
+  claims = db.claims_on(session_id)
+  for at, (id, filed) in claims {
+    invariant every player in found {
+      if player.account_id is some(it) { brief.is_credited(db, session_id, it) }
+    }
+
+    invariant every it: Text {
+      if brief.has_known_credit(db, session_id, it) {
+        any player in found { player.account_id == some(it) }
+      }
+    }
+
+    invariant every (_, done) in claims[..at] {
+      if done.status is :accepted {
+        any player in found { player.account_id == some(done.claimant_id) }
+      }
+    }
+
     Claim { claimant_id, part, status, .. } = filed
 
     // A name may have been matched to the claimant since they claimed its part.
@@ -31,6 +69,8 @@ pub fn credited(db: State, session_id: Str) -> List<Credited> {
 }
 
 pub fn is_credited(db: State, session_id: Str, account_id: Str) -> Bool {
+  claim result == brief.is_credited(db, session_id, account_id)
+
   credited(db, session_id).any(it => it.account_id == account_id)
 }
 

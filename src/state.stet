@@ -143,13 +143,33 @@ pub fn State.session(self, id: Str) -> Session {
   @sessions.get(id) else fail calls.not_found("That session isn't in the archive.")
 }
 
-pub fn State.credits_on(self, session_id: Str) -> List<Credit> {
-  @credits.all().under(session_id).values()
+pub fn State.credits_on(self, session_id: Str) -> List<((Text, Text), Credit)> {
+  claim every (key, credit) in result {
+    key.0 == session_id and identical(@credits.row(key), some(credit))
+  }
+
+  claim every key: (Text, Text) {
+    if key.0 == session_id and @credits.row(key) is not none {
+      any row in result { row.0 == key }
+    }
+  }
+
+  @credits.all().under(session_id).to_list()
 }
 
 pub fn State.account_for(self, name: Str) -> Text? { @matches.get(name_key(name)) }
 
 pub fn State.claims_on(self, session_id: Str) -> List<(Text, Claim)> {
+  claim every (id, filed) in result {
+    filed.session_id == session_id and identical(@claims.row(id), some(filed))
+  }
+
+  claim every id: Text {
+    if @claims.row(id) is some(filed) and filed.session_id == session_id {
+      any row in result { row.0 == id }
+    }
+  }
+
   @claims.all_with_key(it => it.session, session_id).to_list()
 }
 

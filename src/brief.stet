@@ -1,0 +1,108 @@
+// What the brief's words mean, said of the saved rows. The claims on the code are written in these
+// terms. None of this runs, and it shares only `name_key` with the code that it judges.
+import server/private_rows
+import ./records { Claim, Credit, name_key, Statement }
+import ./state { State }
+
+// ## Credits
+
+// Whether an archivist has matched this name to this account.
+pub spec fn is_matched(db: State, name: Str, account_id: Str) -> Bool {
+  db.matches.row(name_key(name)) is some(matched) and matched == account_id
+}
+
+pub spec fn gives_credit(filed: Claim, session_id: Str, account_id: Str) -> Bool {
+  filed.status is :accepted and filed.session_id == session_id and filed.claimant_id == account_id
+}
+
+pub spec fn has_known_credit(db: State, session_id: Str, account_id: Str) -> Bool {
+  any key: (Text, Text) {
+    key.0 == session_id
+      and db.credits.row(key) is some(credit)
+      and is_matched(db, credit.name, account_id)
+  }
+}
+
+pub spec fn has_accepted_claim(db: State, session_id: Str, account_id: Str) -> Bool {
+  any id: Text {
+    db.claims.row(id) is some(filed) and gives_credit(filed, session_id, account_id)
+  }
+}
+
+pub spec fn is_credited(db: State, session_id: Str, account_id: Str) -> Bool {
+  has_known_credit(db, session_id, account_id) or has_accepted_claim(db, session_id, account_id)
+}
+
+// ## Statements
+
+pub spec fn statement(db: State, claim_id: Str, witness_id: Str) -> Statement? {
+  stored = try db.statements.row((claim_id, witness_id))
+  stored.read(private_rows.read_as(stored.owner))
+}
+
+pub spec fn has_confirmed(db: State, claim_id: Str, witness_id: Str) -> Bool {
+  statement(db, claim_id, witness_id) is some(said) and said.verdict is :confirm
+}
+
+// ## Independence
+
+// A name that isn't matched to anyone is the claimant's if their account has that name.
+pub spec fn is_claimants_name(db: State, name: Str, claimant_id: Str) -> Bool {
+  match db.matches.row(name_key(name)) {
+    some(matched) => matched == claimant_id
+    none => name_key(name) == name_key(db.names.row(claimant_id) else "")
+  }
+}
+
+pub spec fn owes_known_credit(
+  db: State,
+  session_id: Str,
+  witness_id: Str,
+  claimant_id: Str,
+) -> Bool {
+  any key: (Text, Text) {
+    key.0 == session_id
+      and db.credits.row(key) is some(credit)
+      and is_matched(db, credit.name, witness_id)
+      and (any name in credit.on_word_of { is_claimants_name(db, name, claimant_id) })
+  }
+}
+
+pub spec fn owes_accepted_claim(
+  db: State,
+  session_id: Str,
+  witness_id: Str,
+  claimant_id: Str,
+) -> Bool {
+  any id: Text {
+    db.claims.row(id) is some(filed)
+      and gives_credit(filed, session_id, witness_id)
+      and has_confirmed(db, id, claimant_id)
+  }
+}
+
+pub spec fn is_independent(db: State, filed: Claim, witness_id: Str) -> Bool {
+  witness_id != filed.claimant_id
+    and is_credited(db, filed.session_id, witness_id)
+    and not owes_known_credit(db, filed.session_id, witness_id, filed.claimant_id)
+    and not owes_accepted_claim(db, filed.session_id, witness_id, filed.claimant_id)
+}
+
+pub spec fn confirms_independently(
+  db: State,
+  claim_id: Str,
+  filed: Claim,
+  witness_id: Str,
+) -> Bool {
+  has_confirmed(db, claim_id, witness_id) and is_independent(db, filed, witness_id)
+}
+
+pub spec fn is_ready(db: State, claim_id: Str, filed: Claim) -> Bool {
+  any one: Text {
+    any other: Text {
+      one != other
+        and confirms_independently(db, claim_id, filed, one)
+        and confirms_independently(db, claim_id, filed, other)
+    }
+  }
+}
