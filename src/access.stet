@@ -77,7 +77,7 @@ pub fn answer_refusal(db: State, account_id: Str, filed: Claim) -> CallError? {
   claim (result is none)
     == (filed.status is :open
       and filed.claimant_id != account_id
-      and room.is_credited(db, filed.session_id, account_id))
+      and brief.is_credited(db, filed.session_id, account_id))
 
   if filed.claimant_id == account_id { return calls.forbidden("You can't answer your own claim.") }
   if not room.is_credited(db, filed.session_id, account_id) { return not_asked() }

@@ -82,6 +82,7 @@ pub spec fn owes_accepted_claim(
 }
 
 pub spec fn is_independent(db: State, filed: Claim, witness_id: Str) -> Bool {
+  opaque
   witness_id != filed.claimant_id
     and is_credited(db, filed.session_id, witness_id)
     and not owes_known_credit(db, filed.session_id, witness_id, filed.claimant_id)
@@ -98,6 +99,7 @@ pub spec fn confirms_independently(
 }
 
 pub spec fn is_ready(db: State, claim_id: Str, filed: Claim) -> Bool {
+  opaque
   any one: Text {
     any other: Text {
       one != other
@@ -105,4 +107,41 @@ pub spec fn is_ready(db: State, claim_id: Str, filed: Claim) -> Bool {
         and confirms_independently(db, claim_id, filed, other)
     }
   }
+}
+
+// The harm to rule out, as support.stet does for seats: a claimant has one friend in the room, and
+// has spoken for everyone else there, to the archivist or by confirming their claims.
+pub proof fn one_friend_is_never_enough(db: State, claim_id: Str, filed: Claim, friend_id: Str) {
+  require every key: (Text, Text) {
+    if key.0 == filed.session_id and db.credits.row(key) is some(credit) {
+      is_matched(db, credit.name, filed.claimant_id)
+        or is_matched(db, credit.name, friend_id)
+        or (any name in credit.on_word_of { is_matched(db, name, filed.claimant_id) })
+    }
+  }
+
+  require every id: Text {
+    if db.claims.row(id) is some(other)
+        and other.session_id == filed.session_id
+        and other.status is :accepted {
+      other.claimant_id == filed.claimant_id
+        or other.claimant_id == friend_id
+        or has_confirmed(db, id, filed.claimant_id)
+    }
+  }
+
+  claim not is_ready(db, claim_id, filed)
+}
+
+// ## Rivals
+
+pub spec fn has_rival(db: State, filed: Claim) -> Bool {
+  filed.status is :open
+    and (any id: Text {
+      db.claims.row(id) is some(other)
+        and other.status is :open
+        and other.session_id == filed.session_id
+        and other.part == filed.part
+        and other.claimant_id != filed.claimant_id
+    })
 }

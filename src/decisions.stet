@@ -3,6 +3,7 @@ import calls { Seen }
 import server/backend { Now, Staff, Tx }
 import ../share/parts { Part }
 import ./access
+import ./brief
 import ./evidence
 import ./notices
 import ./records { Claim, Decision, Note, Status }
@@ -45,6 +46,10 @@ export mutation accept(
   message: Note = "",
   other_evidence: Note = "",
 ) {
+  claim if succeeds and other_evidence.is_blank() {
+    (old db).claims.row(id) is some(it) and brief.is_ready(old db, id, it)
+  }
+
   filed = access.claim_to_decide(db, tx, id)
   check_open(filed)
   check_seen(db, staff, seen, filed)

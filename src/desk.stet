@@ -2,6 +2,7 @@
 import fields
 import server/backend { Staff }
 import ../share/parts { Part }
+import ./brief
 import ./evidence
 import ./records { Claim, Status }
 import ./room
@@ -25,12 +26,42 @@ pub Row is fields.Fields
 
 // Gives the oldest first. With a `session_id`, it gives only that session's.
 export query list(staff: Staff, db: State, session_id: Text?) -> List<Row> {
+  claim if succeeds {
+    every row in result {
+      db.claims.row(row.id) is some(filed) and is_true_to(db, row, filed)
+    }
+  }
+
+  // No claim is left off the desk.
+  claim if succeeds {
+    every id: Text {
+      if db.claims.row(id) is some(filed)
+          and (session_id is none or session_id == filed.session_id) {
+        any row in result { row.id == id }
+      }
+    }
+  }
+
   found = match session_id {
     some(id) => db.claims_on(id)
     none => db.claims.all().to_list()
   }
 
-  found.map(((id, filed)) => Row {
+  found.map(((id, filed)) => row_for(db, staff, id, filed))
+}
+
+// All that the page sorts a claim into its tray by.
+spec fn is_true_to(db: State, row: Row, filed: Claim) -> Bool {
+  opaque
+  row.status == filed.status
+    and row.tally.is_ready == brief.is_ready(db, row.id, filed)
+    and row.has_rival == brief.has_rival(db, filed)
+}
+
+fn row_for(db: State, staff: Staff, id: Str, filed: Claim) -> Row {
+  claim if succeeds { result.id == id and is_true_to(db, result, filed) }
+
+  Row {
     id,
     claimant: db.name_of(filed.claimant_id),
     session: Heading(db, filed.session_id),
@@ -40,5 +71,5 @@ export query list(staff: Staff, db: State, session_id: Text?) -> List<Row> {
     tally: evidence.gather(db, staff, id, filed).tally(),
     witness_count: room.witnesses(db, filed.session_id, filed.claimant_id).size,
     has_rival: db.claims_on(filed.session_id).any(((_, other)) => filed.rivals(other)),
-  })
+  }
 }

@@ -2,9 +2,10 @@
 // only an archivist can ask. None of it is saved, so a corrected credit or match counts at once.
 import server/backend { Staff }
 import ./access
-import ./records { Claim, name_key, Statement, Verdict }
+import ./brief
+import ./records { Claim, Credit, name_key, Statement, Verdict }
 import ./state { State }
-import ./support { Person, Seat, Tally }
+import ./support { has_seat, owes_seat, Person, Seat, Tally }
 
 // `statements` is by witness. `names` has a name to show for everyone whom the seats mention.
 pub data Evidence {
@@ -14,45 +15,111 @@ pub data Evidence {
   statements: Map<Text, Statement>,
 }
 
+// Whether this is what the saved rows say about that claim.
+pub spec fn Evidence.is_about(self, db: State, claim_id: Str, filed: Claim) -> Bool {
+  @claimant == filed.claimant_id
+    and (every id: Text { @statements.get(id) == brief.statement(db, claim_id, id) })
+    and (every id: Text {
+      support.is_independent(@seats, @claimant, id) == brief.is_independent(db, filed, id)
+    })
+}
+
 pub fn gather(db: State, staff: Staff, claim_id: Str, filed: Claim) -> Evidence {
+  claim result.is_about(db, claim_id, filed)
+  claim result.is_ready() == brief.is_ready(db, claim_id, filed)
+
+  var names = Map<Person, Text>()
+  seats = known_seats(db, filed, edit names) + accepted_seats(db, staff, filed)
   statements = access.statements_on(db, staff, claim_id)
-  var evidence = Evidence { claimant: filed.claimant_id, statements }
-  evidence.add_known_credits(db, filed.session_id)
-  evidence.add_accepted_claims(db, staff, filed.session_id)
-  evidence
+  Evidence { claimant: filed.claimant_id, seats, names, statements }
 }
 
 pub fn Evidence.tally(self) -> Tally {
+  claim result.is_ready == @is_ready()
+
   var verdicts = Map<Text, Verdict>()
   for witness, statement in @statements { verdicts[witness] = statement.verdict }
+  prove every id: Text { verdicts.get(id) == @statements.get(id)?.verdict }
   support.tally(@seats, @claimant, verdicts)
 }
 
-fn Evidence.add_known_credits(edit self, db: State, session_id: Str) {
-  for (_, credit) in db.credits_on(session_id) {
-    var seat = Seat { player: person_named(db, credit.name) }
-    @names[seat.player] = credit.name
-    for name in credit.on_word_of {
-      voucher = voucher_named(db, name, @claimant)
-      seat.relied_on.push(voucher)
-      if not @names.has(voucher) { @names[voucher] = name }
+pub spec fn Evidence.is_ready(self) -> Bool {
+  opaque
+  any one, first in @statements {
+    any other, second in @statements {
+      one != other
+        and first.verdict is :confirm
+        and second.verdict is :confirm
+        and support.is_independent(@seats, @claimant, one)
+        and support.is_independent(@seats, @claimant, other)
     }
-
-    @seats.push(seat)
   }
 }
 
-// Such a credit rests on everyone who confirmed the claim, whether or not they were counted.
-fn Evidence.add_accepted_claims(edit self, db: State, staff: Staff, session_id: Str) {
-  for (id, filed) in db.claims_on(session_id) {
-    if filed.status is not :accepted { continue }
-    var seat = Seat { player: :account(filed.claimant_id) }
-    for witness, statement in access.statements_on(db, staff, id) {
-      if statement.verdict is :confirm { seat.relied_on.push(:account(witness)) }
-    }
-
-    @seats.push(seat)
+fn known_seats(db: State, filed: Claim, edit names: Map<Person, Text>) -> List<Seat> {
+  claim every id: Text {
+    has_seat(result, id) == brief.has_known_credit(db, filed.session_id, id)
   }
+
+  claim every id: Text {
+    owes_seat(result, id, filed.claimant_id)
+      == brief.owes_known_credit(db, filed.session_id, id, filed.claimant_id)
+  }
+
+  credits = db.credits_on(filed.session_id)
+  seats = credits.map(((_, credit)) => known_seat(db, credit, filed.claimant_id))
+  for at, (_, credit) in credits {
+    names[seats[at].player] = credit.name
+    for i, voucher in seats[at].relied_on {
+      if not names.has(voucher) { names[voucher] = credit.on_word_of[i] }
+    }
+  }
+
+  seats
+}
+
+fn known_seat(db: State, credit: Credit, claimant_id: Str) -> Seat {
+  claim every id: Text {
+    (result.player == :account(id)) == brief.is_matched(db, credit.name, id)
+  }
+
+  claim result.relied_on.has(:account(claimant_id))
+    == (any name in credit.on_word_of { brief.is_claimants_name(db, name, claimant_id) })
+
+  Seat {
+    player: person_named(db, credit.name),
+    relied_on: credit.on_word_of.map(name => voucher_named(db, name, claimant_id)),
+  }
+}
+
+fn accepted_seats(db: State, staff: Staff, filed: Claim) -> List<Seat> {
+  claim every id: Text {
+    has_seat(result, id) == brief.has_accepted_claim(db, filed.session_id, id)
+  }
+
+  claim every id: Text {
+    owes_seat(result, id, filed.claimant_id)
+      == brief.owes_accepted_claim(db, filed.session_id, id, filed.claimant_id)
+  }
+
+  db.claims_on(filed.session_id)
+    .filter(((_, other)) => other.status is :accepted)
+    .map(((id, other)) => accepted_seat(db, staff, id, other))
+}
+
+// Such a credit rests on everyone who confirmed the claim, whether or not they were counted.
+fn accepted_seat(db: State, staff: Staff, claim_id: Str, filed: Claim) -> Seat {
+  claim result.player == :account(filed.claimant_id)
+  claim every id: Text {
+    result.relied_on.has(:account(id)) == brief.has_confirmed(db, claim_id, id)
+  }
+
+  var seat = Seat { player: :account(filed.claimant_id) }
+  for witness, statement in access.statements_on(db, staff, claim_id) {
+    if statement.verdict is :confirm { seat.relied_on.push(:account(witness)) }
+  }
+
+  seat
 }
 
 pub fn Evidence.name_of(self, db: State, person: Person) -> Text {
@@ -70,6 +137,8 @@ fn person_named(db: State, name: Str) -> Person {
 // An unmatched name that's the same as the claimant's is taken to be theirs. That can only discount
 // a confirmation, so nobody gains by joining under another's name.
 fn voucher_named(db: State, name: Str, claimant_id: Str) -> Person {
+  claim (result == :account(claimant_id)) == brief.is_claimants_name(db, name, claimant_id)
+
   person = person_named(db, name)
   if person == :unmatched(name_key(db.name_of(claimant_id))) {
     :account(claimant_id)

@@ -3,6 +3,7 @@
 import server/backend { Staff }
 import ../share/parts { Part }
 import ./access
+import ./brief
 import ./decisions { Grounds }
 import ./evidence
 import ./evidence { Evidence }
@@ -54,6 +55,26 @@ pub data Testimony {
 
 // Closed claims are included, so that withdrawing a claim and making it again hides no dispute.
 export query of_part(staff: Staff, db: State, session_id: Text, part: Part) -> Review {
+  claim if succeeds {
+    every case in result.cases {
+      db.claims.row(case.id) is some(filed)
+        and filed.session_id == session_id
+        and filed.part == part
+        and is_true_to(db, case, filed)
+    }
+  }
+
+  // Every claim to the part is there, so rivals are always side by side.
+  claim if succeeds {
+    every id: Text {
+      if db.claims.row(id) is some(filed)
+          and filed.session_id == session_id
+          and filed.part == part {
+        any case in result.cases { case.id == id }
+      }
+    }
+  }
+
   Review {
     session: Heading(db, session_id),
     cases: db.claims_to(session_id, part).map(((id, filed)) => case_for(db, staff, id, filed)),
@@ -61,11 +82,49 @@ export query of_part(staff: Staff, db: State, session_id: Text, part: Part) -> R
   }
 }
 
+// The mark is right, no statement is left out, and each is shown as its witness gave it.
+spec fn is_true_to(db: State, case: Case, filed: Claim) -> Bool {
+  opaque
+  case.status == filed.status
+    and case.tally.is_ready == brief.is_ready(db, case.id, filed)
+    and (every shown in case.testimony { is_faithful(db, case.id, filed, shown) })
+    and (every id: Text {
+      if brief.statement(db, case.id, id) is not none {
+        any shown in case.testimony { shown.witness_id == id }
+      }
+    })
+}
+
+spec fn is_faithful(db: State, claim_id: Str, filed: Claim, shown: Testimony) -> Bool {
+  opaque
+  brief.statement(db, claim_id, shown.witness_id) is some(said)
+    and shown.verdict == said.verdict
+    and shown.words == said.words
+    and (shown.standing is :independent) == brief.is_independent(db, filed, shown.witness_id)
+}
+
 fn case_for(db: State, staff: Staff, id: Str, filed: Claim) -> Case {
+  claim result.id == id and is_true_to(db, result, filed)
+
   found = evidence.gather(db, staff, id, filed)
   var silent = room.witnesses(db, filed.session_id, filed.claimant_id)
   silent.retain((witness_id, _) => not found.statements.has(witness_id))
   heard = found.statements.map((witness_id, said) => testimony(db, filed, found, witness_id, said))
+  prove every shown in heard {
+    found.statements.get(shown.witness_id) is some(said)
+      and shown.verdict == said.verdict
+      and shown.words == said.words
+  }
+
+  prove every shown in heard {
+    (shown.standing is :independent) == brief.is_independent(db, filed, shown.witness_id)
+  }
+
+  prove every shown in heard { is_faithful(db, id, filed, shown) }
+  prove every witness_id, _ in found.statements {
+    any shown in heard { shown.witness_id == witness_id }
+  }
+
   Case {
     id,
     claimant_id: filed.claimant_id,
@@ -93,6 +152,12 @@ fn testimony(
   witness_id: Str,
   said: Statement,
 ) -> Testimony {
+  claim result.witness_id == witness_id
+    and result.verdict == said.verdict
+    and result.words == said.words
+  claim (result.standing is :independent)
+    == support.is_independent(found.seats, filed.claimant_id, witness_id)
+
   parts = room.parts_of(db, filed.session_id, witness_id)
   Testimony {
     witness_id,

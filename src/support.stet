@@ -87,12 +87,18 @@ pub fn tally(seats: [Seat], claimant: Str, verdicts: Map<Text, Verdict>) -> Tall
 }
 
 // The brief's rule, written apart from the code that it checks.
-spec fn is_independent(seats: [Seat], claimant: Str, witness: Str) -> Bool {
-  witness != claimant
-    and (any seat in seats { seat.player == :account(witness) })
-    and (every seat in seats {
-      if seat.player == :account(witness) { not seat.relied_on.has(:account(claimant)) }
-    })
+pub spec fn is_independent(seats: [Seat], claimant: Str, witness: Str) -> Bool {
+  witness != claimant and has_seat(seats, witness) and not owes_seat(seats, witness, claimant)
+}
+
+pub spec fn has_seat(seats: [Seat], witness: Str) -> Bool {
+  any seat in seats { seat.player == :account(witness) }
+}
+
+pub spec fn owes_seat(seats: [Seat], witness: Str, claimant: Str) -> Bool {
+  any seat in seats {
+    seat.player == :account(witness) and seat.relied_on.has(:account(claimant))
+  }
 }
 
 // The harm to rule out is a claimant who makes their own evidence. Take one who has a friend in the
