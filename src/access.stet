@@ -63,12 +63,32 @@ pub fn unanswered_count(db: State, account_id: Str) -> Int {
 
 // The claims that this player can answer, and those that they have answered, oldest first.
 pub fn claims_asked_of(db: State, user: User) -> List<(Text, Claim)> {
-  var found = answerable_claims(db, user.id)
-  for (id, _) in db.statements.all_with_key(it => it.witness, user.id).keys() {
+  answerable_or_answered(db, user.id, answered_by(db, user))
+}
+
+// This is apart from the walk over statements, so that secrecy.stet can compare two runs of it.
+fn answerable_or_answered(
+  db: State,
+  account_id: Str,
+  answered: [(Text, Text)],
+) -> List<(Text, Claim)> {
+  var found = answerable_claims(db, account_id)
+  for (id, _) in answered {
     found[id] = db.claims.get(id) else panic("a claim is never removed")
   }
 
   found.map((id, filed) => (copy id, copy filed)).sorted_by(((id, _)) => id[..])
+}
+
+// The keys of this player's own statements.
+pub fn answered_by(db: State, user: User) -> List<(Text, Text)> {
+  claim every key: (Text, Text) {
+    result.has(key) == (db.statements.row(key)?.owner == user.id)
+  }
+
+  claim result.strictly_sorted((a, b) => a < b)
+
+  db.statements.all_with_key(it => it.witness, user.id).keys()
 }
 
 // Returns why this player may not answer this claim, or none if they may.

@@ -90,11 +90,13 @@ fn crediting_cedric(session_id: Str, on_word_of: List<Name>) -> ExportCall<()> {
 }
 
 // Everything is for archivists, unless it's listed after `except`. So a new export that forgets to
-// take `Staff` fails the test.
+// take `Staff` fails the test. Before you list one that reads the archive, add it to secrecy.stet.
 const not_for_players = """
-  /_calls/* except /_calls/account/* /_calls/reset/* /_calls/session /_calls/sign_out
-  /_calls/claims/* /_calls/statements/* /_calls/credits/mine /_calls/credits/on_session
-  /_calls/sessions/list /_calls/sessions/sheet
+  /_calls/* except /_calls/session /_calls/sign_out /_calls/reset/send_link /_calls/reset/set_password
+  /_calls/account/join /_calls/account/sign_in /_calls/account/change_password /_calls/account/me
+  /_calls/claims/mine /_calls/claims/make /_calls/claims/withdraw
+  /_calls/statements/questions /_calls/statements/answer
+  /_calls/credits/mine /_calls/credits/on_session /_calls/sessions/list /_calls/sessions/sheet
   """
 
 const only_for_archivists: List<Text> = [

@@ -28,10 +28,11 @@ pub data Question {
 
 // Gives the oldest first, since those have waited longest.
 export query questions(user: User, db: State) -> List<Question> {
-  access.claims_asked_of(db, user).map(((id, filed)) => question(db, user, id, filed))
+  access.claims_asked_of(db, user)
+    .map(((id, filed)) => question(db, user, id, filed, access.own_statement(db, user, id)))
 }
 
-fn question(db: State, user: User, claim_id: Str, filed: Claim) -> Question {
+fn question(db: State, user: User, claim_id: Str, filed: Claim, own: Statement?) -> Question {
   Question {
     claim_id,
     session: Heading(db, filed.session_id),
@@ -41,7 +42,7 @@ fn question(db: State, user: User, claim_id: Str, filed: Claim) -> Question {
     status: filed.status,
     own_parts: room.parts_of(db, filed.session_id, user.id),
     holders: room.holders(db, filed.session_id, filed.part),
-    answer: access.own_statement(db, user, claim_id).map(answer_in),
+    answer: own.map(answer_in),
     may_answer: access.answer_refusal(db, user.id, filed) is none,
   }
 }
@@ -58,6 +59,10 @@ export mutation answer(
   claim_id: Text,
   change: Edit<Answer?>,
 ) -> Answer? {
+  // An answer leaves no trace outside the statements, which secrecy.stet shows that others can't
+  // see.
+  claim identical(db, State { ..old db, statements: db.statements })
+
   access.check_may_answer(db, user, claim_id)
   earlier = access.own_statement(db, user, claim_id)
   Answer { verdict, words } =
