@@ -18,8 +18,8 @@ pub fn visible_vouchers(user: User, credit: Credit) -> List<Name> {
 // ## Claims
 
 // An archivist would be able to read the statements about their own claim.
-pub fn check_may_claim(user: User) {
-  if roles.is_archivist(user.role) { fail calls.forbidden("An archivist can't make a claim.") }
+pub fn check_may_claim(tx: Tx) {
+  if roles.is_archivist(tx.role) { fail calls.forbidden("An archivist can't make a claim.") }
 }
 
 pub fn own_claims(db: State, user: User) -> List<(Text, Claim)> {

@@ -45,7 +45,7 @@ export mutation make(
   part: Part,
   story: Note,
 ) -> Text {
-  access.check_may_claim(user)
+  access.check_may_claim(tx)
   _ = db.session(session_id)
   if room.parts_of(db, session_id, user.id).has(part) {
     fail calls.invalid("You're already credited with that on this session.", field: "part")

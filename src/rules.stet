@@ -8,11 +8,18 @@ pub fn is_catalog_unchanged(before: State, after: State) -> Bool {
     and after.matches.all_changes(before.matches, (_, _, _) => false)
 }
 
+// People name themselves once, as they join. A claimant who could do so again would shake off the
+// credits that rest on their word.
+pub fn is_only_name_own_and_new(before: State, after: State, user_id: Str) -> Bool {
+  after.names.all_changes(before.names, (id, earlier, _) => id == user_id and earlier is none)
+}
+
 // ## Claims
 
-pub fn are_new_claims_own(before: State, after: State, user_id: Str) -> Bool {
+pub fn are_new_claims_own(before: State, after: State, user_id: Str, is_archivist: Bool) -> Bool {
   after.claims.all_changes(before.claims, (_, earlier, later) => {
-    earlier is not none or (later?.claimant_id == user_id and later?.status == :open)
+    earlier is not none
+      or (later?.claimant_id == user_id and later?.status == :open and not is_archivist)
   })
 }
 

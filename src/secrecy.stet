@@ -130,6 +130,7 @@ pub fn claiming_tells_nothing(
   story: Note,
 ) -> ProofOnly<Bool> fails nothing {
   proved require are_twins(one, other)
+  proved require tx.user_id == other_tx.user_id and tx.role == other_tx.role
   claim result
 
   first = outcome(() => claims.make(user, edit one, edit tx, now, session_id, part, story))

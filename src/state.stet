@@ -80,11 +80,14 @@ pub State is saved_state.Stored {
   // nothing is saved. Each `proved require` has the prover show that no mutation breaks that rule.
   fn rules(before: State, after: State, edit tx: saved_state.Tx) {
     // A new table won't compile until it's listed here, as a reminder to give it a rule.
-    State { names, sessions: _, credits: _, matches: _, claims: _, statements: _ } = after
+    State { names: _, sessions: _, credits: _, matches: _, claims: _, statements: _ } = after
     is_archivist = roles.is_archivist(tx.role)
 
-    only_own_name = names.all_changes(before.names, (id, _, _) => id == tx.user_id)
-    tx.guard_rule("only an archivist can set someone else's name", only_own_name or is_archivist)
+    kept_names = tx.keeps_rule(
+      "only an archivist sets someone else's name, or changes one",
+      is_archivist or rules.is_only_name_own_and_new(before, after, tx.user_id),
+    )
+    proved require kept_names
 
     kept_catalog = tx.keeps_rule(
       "only an archivist changes the catalog",
@@ -93,8 +96,8 @@ pub State is saved_state.Stored {
     proved require kept_catalog
 
     kept_claimants = tx.keeps_rule(
-      "a claim begins open, in its maker's own name",
-      rules.are_new_claims_own(before, after, tx.user_id),
+      "a claim begins open, in the name of the player who makes it",
+      rules.are_new_claims_own(before, after, tx.user_id, is_archivist),
     )
     proved require kept_claimants
 

@@ -35,6 +35,7 @@ fn claim_by(claimant_id: Str, status: Status = :open) -> Claim {
 // one before she became the archivist.
 fn sample_state() -> State {
   var sample = State {}
+  sample.names.insert("bo", "Bo")
   sample.sessions.insert("bus", session_titled("Last Bus"))
   sample.sessions.insert("rain", session_titled("Rain on Orange Street"))
   sample.claims.insert("bass", claim_by("ann"))
@@ -65,6 +66,12 @@ test "only an archivist can set someone else's name" {
   expect not is_allowed("bo", db => db.names.put("ann", "Ann"))
 }
 
+test "only an archivist changes or removes a name, even the player's own" {
+  who = each("ann", "bo", "marcia")
+  expect is_allowed(who, db => db.names.put("bo", "Someone Famous")) == (who == "marcia")
+  expect is_allowed(who, db => db.names.remove("bo")) == (who == "marcia")
+}
+
 test "only an archivist changes sessions, credits and matches" {
   (who, id) = (each("ann", "marcia"), each("bus", "new"))
   expect is_allowed(who, db => db.sessions.put(id, session_titled("Rain"))) == (who == "marcia")
@@ -79,6 +86,7 @@ test "a claim begins open, in its maker's own name" {
   expect is_allowed("bo", db => db.claims.put("new", claim_by("bo")))
   expect not is_allowed(each("ann", "marcia"), db => db.claims.put("new", claim_by("bo")))
   expect not is_allowed("bo", db => db.claims.put("new", claim_by("bo", :accepted)))
+  expect not is_allowed("marcia", db => db.claims.put("new", claim_by("marcia")))
 }
 
 test "a claim is never reworded or removed" {
