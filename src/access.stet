@@ -12,7 +12,15 @@ import ./state { State }
 
 // Whose word a credit rests on is the archivist's business.
 pub fn visible_vouchers(user: User, credit: Credit) -> List<Name> {
-  if roles.is_archivist(user.role) { copy credit.on_word_of } else { [] }
+  claim result.is_empty() or user.role >= Role.archivist.rank()
+
+  if roles.is_archivist(user.role) { credit.vouchers() } else { [] }
+}
+
+pub fn vouchers(_: Staff, credit: Credit) -> [Name] {
+  from credit
+
+  credit.vouchers()
 }
 
 // ## Claims

@@ -64,7 +64,7 @@ pub spec fn owes_known_credit(
     key.0 == session_id
       and db.credits.row(key) is some(credit)
       and is_matched(db, credit.name, witness_id)
-      and (any name in credit.on_word_of { is_claimants_name(db, name, claimant_id) })
+      and (any name in credit.vouchers() { is_claimants_name(db, name, claimant_id) })
   }
 }
 
@@ -116,7 +116,7 @@ pub proof fn one_friend_is_never_enough(db: State, claim_id: Str, filed: Claim, 
     if key.0 == filed.session_id and db.credits.row(key) is some(credit) {
       is_matched(db, credit.name, filed.claimant_id)
         or is_matched(db, credit.name, friend_id)
-        or (any name in credit.on_word_of { is_matched(db, name, filed.claimant_id) })
+        or (any name in credit.vouchers() { is_matched(db, name, filed.claimant_id) })
     }
   }
 

@@ -99,5 +99,5 @@ fn checked(db: State, session_id: Str, entry: Entry) -> Credit {
     fail calls.invalid("They're already credited with that part.", field: "name")
   }
 
-  Credit { name, part, source, on_word_of }
+  Credit(name, part, source, on_word_of: on_word_of)
 }

@@ -29,7 +29,7 @@ pub fn gather(db: State, staff: Staff, claim_id: Str, filed: Claim) -> Evidence 
   claim result.is_ready() == brief.is_ready(db, claim_id, filed)
 
   var names = Map<Person, Text>()
-  seats = known_seats(db, filed, edit names) + accepted_seats(db, staff, filed)
+  seats = known_seats(db, staff, filed, edit names) + accepted_seats(db, staff, filed)
   statements = access.statements_on(db, staff, claim_id)
   Evidence { claimant: filed.claimant_id, seats, names, statements }
 }
@@ -56,7 +56,7 @@ pub spec fn Evidence.is_ready(self) -> Bool {
   }
 }
 
-fn known_seats(db: State, filed: Claim, edit names: Map<Person, Text>) -> List<Seat> {
+fn known_seats(db: State, staff: Staff, filed: Claim, edit names: Map<Person, Text>) -> List<Seat> {
   claim every id: Text {
     has_seat(result, id) == brief.has_known_credit(db, filed.session_id, id)
   }
@@ -67,28 +67,28 @@ fn known_seats(db: State, filed: Claim, edit names: Map<Person, Text>) -> List<S
   }
 
   credits = db.credits_on(filed.session_id)
-  seats = credits.map(((_, credit)) => known_seat(db, credit, filed.claimant_id))
+  seats = credits.map(((_, credit)) => known_seat(db, staff, credit, filed.claimant_id))
   for at, (_, credit) in credits {
     names[seats[at].player] = credit.name
     for i, voucher in seats[at].relied_on {
-      if not names.has(voucher) { names[voucher] = credit.on_word_of[i] }
+      if not names.has(voucher) { names[voucher] = access.vouchers(staff, credit)[i] }
     }
   }
 
   seats
 }
 
-fn known_seat(db: State, credit: Credit, claimant_id: Str) -> Seat {
+fn known_seat(db: State, staff: Staff, credit: Credit, claimant_id: Str) -> Seat {
   claim every id: Text {
     (result.player == :account(id)) == brief.is_matched(db, credit.name, id)
   }
 
   claim result.relied_on.has(:account(claimant_id))
-    == (any name in credit.on_word_of { brief.is_claimants_name(db, name, claimant_id) })
+    == (any name in credit.vouchers() { brief.is_claimants_name(db, name, claimant_id) })
 
   Seat {
     player: person_named(db, credit.name),
-    relied_on: credit.on_word_of.map(name => voucher_named(db, name, claimant_id)),
+    relied_on: access.vouchers(staff, credit).map(name => voucher_named(db, name, claimant_id)),
   }
 }
 

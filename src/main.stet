@@ -14,12 +14,16 @@ import server/private_rows
 import server/saved_state
 import ./access
 import ./people
+import ./records
 import ./routes
 import ./secrecy  // so that it's proved
 import ./state { database }
 
 // Nothing else can look inside a saved statement.
 claim never uses private_rows.read_as except [access.open_statement]
+
+// Nothing else can tell whose word a known credit rests on, so a search or a count can't either.
+claim never uses records.Credit.vouchers except [access.visible_vouchers, access.vouchers]
 
 fn main() {
   system.private_file_modes()  // so that this machine's other users can't read what it saves

@@ -4,6 +4,7 @@ import calls { Seen }
 import fields
 import text_search
 import server/backend { Staff, Tx }
+import ./access
 import ./notices
 import ./records { name_key }
 import ./state { State }
@@ -23,9 +24,9 @@ pub data Musician {
 
 pub Musician is fields.Fields
 
-export query list(_: Staff, db: State) -> List<Musician> {
+export query list(staff: Staff, db: State) -> List<Musician> {
   accounts = db.names.all().map(row => (row.key(), words_of(row.value())))
-  archive_names(db).map((key, name) => {
+  archive_names(db, staff).map((key, name) => {
     (account_id, words) = (db.matches.get(key), words_of(name))
     similar = accounts.filter(((_, theirs)) => account_id is none and are_alike(words, theirs))
     Musician {
@@ -41,10 +42,12 @@ export query list(_: Staff, db: State) -> List<Musician> {
 
 // Each name by its key. A match that has outlived its credits is listed too, so that it can be
 // undone before the name is entered again for someone else.
-fn archive_names(db: State) -> Map<Text, Text> {
+fn archive_names(db: State, staff: Staff) -> Map<Text, Text> {
   var found = Map.of(db.matches.all().keys(), key => (copy key, copy key))
   for row in db.credits.all() {
-    for name in row.value().names() { found[name_key(name)] = name }
+    credit = row.value()
+    found[name_key(credit.name)] = credit.name
+    for name in access.vouchers(staff, credit) { found[name_key(name)] = name }
   }
 
   found
@@ -62,21 +65,25 @@ fn are_alike(words: [Text], others: [Text]) -> Bool {
 const max_suggestions = 8
 
 // Completes a name as it's typed, so that one musician isn't entered under two spellings.
-export query suggest(_: Staff, db: State, typed: Text) -> List<Text> {
-  found = archive_names(db).values().filter(name => text_search.contains(name, typed)).sorted()
+export query suggest(staff: Staff, db: State, typed: Text) -> List<Text> {
+  found =
+    archive_names(db, staff).values().filter(name => text_search.contains(name, typed)).sorted()
   copy found[..min(found.size, max_suggestions)]
 }
 
 // With no `account_id`, this undoes the match.
 export mutation set_match(
-  _: Staff,
+  staff: Staff,
   edit db: State,
   edit tx: Tx,
   seen: Seen<Match>,
   account_id: Text?,
 ) {
   key = name_key(seen.value.name)
-  if not archive_names(db).has(key) { fail calls.not_found("No credit has that name any more.") }
+  if not archive_names(db, staff).has(key) {
+    fail calls.not_found("No credit has that name any more.")
+  }
+
   seen.check_unchanged(Match { ..seen.value, account_id: db.matches.get(key) })
   id = account_id else return db.matches.remove(key)
   if not db.names.has(id) { fail calls.invalid("That account no longer exists.") }

@@ -2,6 +2,7 @@
 import fields
 import time
 import unicode
+import server/store
 import ../share/parts { Part }
 import ../share/sources { Source }
 
@@ -57,9 +58,21 @@ pub data SessionDetails {
 pub data Session { details: SessionDetails, entered_by: Text }
 
 // A credit that the archivist already knew of. `on_word_of` names those whose word it rests on.
-pub data Credit { name: Name, part: Part, source: Source, on_word_of: List<Name> = [] }
+pub type Credit { pub name: Name, pub part: Part, pub source: Source, on_word_of: List<Name> = [] }
 
-pub fn Credit.names(self) -> List<Name> { [copy @name] + @on_word_of }
+pub Credit is store.Row
+
+pub fn Credit.new(name: Name, part: Part, source: Source, on_word_of: List<Name> = []) -> Credit {
+  Credit { name, part, source, on_word_of }
+}
+
+// Only access.stet may call this, as main.stet claims.
+pub fn Credit.vouchers(self) -> [Name] {
+  // The code and brief.stet both call this, so only this claim would notice a name left out.
+  claim result == @on_word_of
+
+  @on_word_of
+}
 
 pub type Status = open | withdrawn | accepted | declined
 

@@ -43,7 +43,7 @@ fn sample_state() -> State {
   sample.claims.insert("decided", claim_by("ann", :declined))
   sample.claims.insert("hers", claim_by("marcia"))
   for name in ["ann", "bo"] {
-    sample.credits.insert(("bus", name), Credit { name, part: :trumpet, source: :sleeve })
+    sample.credits.insert(("bus", name), Credit(name, :trumpet, :sleeve))
     sample.matches.insert(name, name)
   }
 
@@ -77,7 +77,7 @@ test "only an archivist changes sessions, credits and matches" {
   expect is_allowed(who, db => db.sessions.put(id, session_titled("Rain"))) == (who == "marcia")
   expect is_allowed(who, db => db.sessions.remove("rain")) == (who == "marcia")
 
-  credit = Credit { name: "Ann", part: :bass, source: :sleeve }
+  credit = Credit("Ann", :bass, :sleeve)
   expect is_allowed(who, db => db.credits.put(("bus", "new"), credit)) == (who == "marcia")
   expect is_allowed(who, db => db.matches.put("bo", "ann")) == (who == "marcia")
 }
