@@ -30,9 +30,7 @@ pub fn check_may_claim(tx: Tx) {
   if roles.is_archivist(tx.role) { fail calls.forbidden("An archivist can't make a claim.") }
 }
 
-pub fn own_claims(db: State, user: User) -> List<(Text, Claim)> {
-  db.claims.all_with_key(it => it.claimant, user.id).to_list()
-}
+pub fn own_claims(db: State, user: User) -> List<(Text, Claim)> { db.claims_by(user.id) }
 
 pub fn own_claim(db: State, user: User, id: Str) -> Claim {
   if db.claims.get(id) is some(filed) and filed.claimant_id == user.id { return filed }
@@ -54,9 +52,49 @@ pub fn claim_to_decide(db: State, tx: Tx, id: Str) -> Claim {
 // ## Witnesses
 
 fn answerable_claims(db: State, account_id: Str) -> Map<Text, Claim> {
+  claim every id, filed in result {
+    identical(db.claims.row(id), some(filed)) and brief.may_answer(db, filed, account_id)
+  }
+
+  claim every id: Text {
+    if db.claims.row(id) is some(filed) and brief.may_answer(db, filed, account_id) {
+      result.has(id)
+    }
+  }
+
   var found = Map<Text, Claim>()
-  for session_id in room.sessions_of(db, account_id) {
-    for (id, filed) in db.claims_on(session_id) {
+  sessions = room.sessions_of(db, account_id)
+  prove every id: Text {
+    if db.claims.row(id) is some(filed) and brief.may_answer(db, filed, account_id) {
+      sessions.has(filed.session_id)
+    }
+  }
+
+  for session_id in sessions {
+    invariant every id, filed in found {
+      identical(db.claims.row(id), some(filed)) and brief.may_answer(db, filed, account_id)
+    }
+
+    invariant every id: Text {
+      if db.claims.row(id) is some(filed)
+          and brief.may_answer(db, filed, account_id)
+          and not _rest.has(filed.session_id) {
+        found.has(id)
+      }
+    }
+
+    spec earlier = found
+    claims = db.claims_on(session_id)
+    for at, (id, filed) in claims {
+      invariant every key, it in found {
+        identical(db.claims.row(key), some(it)) and brief.may_answer(db, it, account_id)
+      }
+
+      invariant every key, _ in earlier { found.has(key) }
+      invariant every (key, it) in claims[..at] {
+        if brief.may_answer(db, it, account_id) { found.has(key) }
+      }
+
       if answer_refusal(db, account_id, filed) is none { found[id] = filed }
     }
   }
@@ -71,6 +109,11 @@ pub fn unanswered_count(db: State, account_id: Str) -> Int {
 
 // The claims that this player can answer, and those that they have answered, oldest first.
 pub fn claims_asked_of(db: State, user: User) -> List<(Text, Claim)> {
+  claim every (id, filed) in result { identical(db.claims.row(id), some(filed)) }
+  claim every id: Text {
+    (any row in result { row.0 == id }) == brief.is_shown_to(db, id, user.id)
+  }
+
   answerable_or_answered(db, user.id, answered_by(db, user))
 }
 
@@ -80,6 +123,21 @@ fn answerable_or_answered(
   account_id: Str,
   answered: [(Text, Text)],
 ) -> List<(Text, Claim)> {
+  claim every (id, filed) in result {
+    identical(db.claims.row(id), some(filed))
+      and (brief.may_answer(db, filed, account_id) or any key in answered { key.0 == id })
+  }
+
+  claim every id: Text {
+    if db.claims.row(id) is some(filed) and brief.may_answer(db, filed, account_id) {
+      any row in result { row.0 == id }
+    }
+  }
+
+  claim every key in answered {
+    any row in result { row.0 == key.0 }
+  }
+
   var found = answerable_claims(db, account_id)
   for (id, _) in answered {
     found[id] = db.claims.get(id) else panic("a claim is never removed")
@@ -102,10 +160,7 @@ pub fn answered_by(db: State, user: User) -> List<(Text, Text)> {
 // Returns why this player may not answer this claim, or none if they may.
 pub fn answer_refusal(db: State, account_id: Str, filed: Claim) -> CallError? {
   // The rules would all hold if every answer were refused, so this says when one is let through.
-  claim (result is none)
-    == (filed.status is :open
-      and filed.claimant_id != account_id
-      and brief.is_credited(db, filed.session_id, account_id))
+  claim (result is none) == brief.may_answer(db, filed, account_id)
 
   if filed.claimant_id == account_id { return calls.forbidden("You can't answer your own claim.") }
   if not room.is_credited(db, filed.session_id, account_id) { return not_asked() }

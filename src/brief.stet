@@ -16,6 +16,7 @@ pub spec fn gives_credit(filed: Claim, session_id: Str, account_id: Str) -> Bool
 }
 
 pub spec fn has_known_credit(db: State, session_id: Str, account_id: Str) -> Bool {
+  opaque
   any key: (Text, Text) {
     key.0 == session_id
       and db.credits.row(key) is some(credit)
@@ -30,10 +31,27 @@ pub spec fn has_accepted_claim(db: State, session_id: Str, account_id: Str) -> B
 }
 
 pub spec fn is_credited(db: State, session_id: Str, account_id: Str) -> Bool {
+  opaque
   has_known_credit(db, session_id, account_id) or has_accepted_claim(db, session_id, account_id)
 }
 
 // ## Statements
+
+pub spec fn may_answer(db: State, filed: Claim, account_id: Str) -> Bool {
+  filed.status is :open
+    and filed.claimant_id != account_id
+    and is_credited(db, filed.session_id, account_id)
+}
+
+// A player is shown the claims that they may answer, and those that they have answered.
+pub spec fn is_shown_to(db: State, claim_id: Str, account_id: Str) -> Bool {
+  opaque
+  db.claims.row(claim_id) is some(filed)
+    and (may_answer(db, filed, account_id)
+      or (any key: (Text, Text) {
+        key.0 == claim_id and db.statements.row(key)?.owner == account_id
+      }))
+}
 
 pub spec fn statement(db: State, claim_id: Str, witness_id: Str) -> Statement? {
   stored = try db.statements.row((claim_id, witness_id))

@@ -2,7 +2,7 @@
 // accepted. The second kind isn't copied anywhere, so it can't outlive its decision.
 import ../share/parts { Part }
 import ./brief
-import ./records { Claim, Credit }
+import ./records { Claim, Credit, name_key }
 import ./state { State }
 
 // `id` is the credit's, or the claim's if there's no `known` credit. `account_id` is none if the
@@ -98,15 +98,62 @@ pub fn witnesses(db: State, session_id: Str, claimant_id: Str) -> Map<Text, Text
 
 // The ids of the sessions that this account is credited on.
 pub fn sessions_of(db: State, account_id: Str) -> Set<Text> {
-  var found = Set<Text>()
-  for name in db.matches.all_with_key(it => it.account, account_id).keys() {
-    for (session_id, _) in db.credits.all_with_key(it => it.name, name).keys() {
-      found.add(session_id)
+  claim every id: Text { result.has(id) == brief.is_credited(db, id, account_id) }
+
+  var found = sessions_with_known_credit(db, account_id)
+  spec known = found
+  claims = db.claims_by(account_id)
+  for at, (_, filed) in claims {
+    invariant every id in found {
+      known.has(id) or brief.has_accepted_claim(db, id, account_id)
     }
+
+    invariant every id in known { found.has(id) }
+
+    invariant every (_, done) in claims[..at] {
+      if done.status is :accepted { found.has(done.session_id) }
+    }
+
+    if filed.status is :accepted { found.add(filed.session_id) }
   }
 
-  for filed in db.claims.all_with_key(it => it.claimant, account_id).values() {
-    if filed.status is :accepted { found.add(filed.session_id) }
+  prove every id: Text {
+    if brief.has_accepted_claim(db, id, account_id) { found.has(id) }
+  }
+
+  found
+}
+
+fn sessions_with_known_credit(db: State, account_id: Str) -> Set<Text> {
+  claim every id: Text { result.has(id) == brief.has_known_credit(db, id, account_id) }
+
+  var found = Set<Text>()
+  names = db.matches.all_with_key(it => it.account, account_id).keys()
+  prove every name: Text {
+    names.has(name) == (db.matches.row(name) is some(it) and it == account_id)
+  }
+
+  for at, name in names {
+    invariant every id in found { brief.has_known_credit(db, id, account_id) }
+    invariant every key: (Text, Text) {
+      if db.credits.row(key) is some(credit) and names[..at].has(name_key(credit.name)) {
+        found.has(key.0)
+      }
+    }
+
+    keys = db.credits.all_with_key(it => it.name, name).keys()
+    prove every key: (Text, Text) {
+      keys.has(key) == (db.credits.row(key) is some(credit) and name_key(credit.name) == name)
+    }
+
+    spec earlier = found
+    for i, (session_id, _) in keys {
+      invariant every id in found { brief.has_known_credit(db, id, account_id) }
+      invariant every id in earlier { found.has(id) }
+      invariant every key in keys[..i] { found.has(key.0) }
+
+      found.add(session_id)
+    }
   }
 
   found

@@ -176,6 +176,20 @@ pub fn State.claims_on(self, session_id: Str) -> List<(Text, Claim)> {
   @claims.all_with_key(it => it.session, session_id).to_list()
 }
 
+pub fn State.claims_by(self, claimant_id: Str) -> List<(Text, Claim)> {
+  claim every (id, filed) in result {
+    filed.claimant_id == claimant_id and identical(@claims.row(id), some(filed))
+  }
+
+  claim every id: Text {
+    if @claims.row(id) is some(filed) and filed.claimant_id == claimant_id {
+      any row in result { row.0 == id }
+    }
+  }
+
+  @claims.all_with_key(it => it.claimant, claimant_id).to_list()
+}
+
 pub fn State.claims_to(self, session_id: Str, part: Part) -> List<(Text, Claim)> {
   @claims_on(session_id).filter(((_, filed)) => filed.part == part)
 }

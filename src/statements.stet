@@ -4,6 +4,7 @@ import server/backend { Now, User }
 import server/private_rows { Private }
 import ../share/parts { Part }
 import ./access
+import ./brief
 import ./records { Claim, Note, Statement, Status, Verdict }
 import ./room
 import ./sessions { Heading }
@@ -28,11 +29,19 @@ pub data Question {
 
 // Gives the oldest first, since those have waited longest.
 export query questions(user: User, db: State) -> List<Question> {
+  claim if succeeds {
+    every id: Text {
+      (any it in result { it.claim_id == id }) == brief.is_shown_to(db, id, user.id)
+    }
+  }
+
   access.claims_asked_of(db, user)
     .map(((id, filed)) => question(db, user, id, filed, access.own_statement(db, user, id)))
 }
 
 fn question(db: State, user: User, claim_id: Str, filed: Claim, own: Statement?) -> Question {
+  claim if succeeds { result.claim_id == claim_id }
+
   Question {
     claim_id,
     session: Heading(db, filed.session_id),
