@@ -65,13 +65,21 @@ export mutation add(_: Staff, edit db: State, edit tx: Tx, session_id: Text, ent
 export mutation correct(
   staff: Staff,
   edit db: State,
+  edit tx: Tx,
   session_id: Text,
   id: Text,
   change: Edit<Entry>,
 ) -> Entry {
-  entry = change.over(current(User.of_staff(staff), db, session_id, id).entry)
+  earlier = current(User.of_staff(staff), db, session_id, id).entry
+  entry = change.over(earlier)
   db.credits.remove((session_id, id))  // so that it isn't taken for a repeat of itself
   db.credits.insert((session_id, id), checked(db, session_id, entry))
+
+  // A mail after any other correction would hint that whose word the credit rests on had changed.
+  if db.account_for(entry.name) is some(account_id) and db.account_for(earlier.name) != account_id {
+    notices.remind(edit tx, account_id)
+  }
+
   entry
 }
 

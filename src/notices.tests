@@ -1,6 +1,8 @@
+import calls { Edit }
 import server/scenarios { Checkpoint, checkpoint, kill, last_as_reply, start, wait }
 import ./account { joined }
 import ./claims
+import ./credits { Entry }
 import ./main { play }
 import ./people { id_of }
 import ./studio { confirm, open_studio }
@@ -65,5 +67,26 @@ test "a player is told of an older claim once they're matched, credited or accep
     expect last_mail(since, "gladys").contains("has accepted your claim to piano on “Last Bus”")
     wait(2h)
     expect last_mail(since, "gladys").contains("1 claim to answer")
+  })
+}
+
+test "a player is told of an older claim when a credit is corrected to their name" {
+  play(() => {
+    (studio, elsewhere) = (open_studio(), open_studio("Rain"))
+    _ = (elsewhere.player("pat", :flute), studio.claim_by(joined("delroy"), :bass))
+    studio.credit("Pta", :flute)
+    wait(2h)
+
+    since = checkpoint()
+    known = studio.archivist.send(Server.credits.on_session(studio.session_id))[0].known else never
+    change = Edit.of(known.entry, Entry { ..known.entry, name: "Pat" })
+    corrected = studio.archivist.send(Server.credits.correct(studio.session_id, known.id, change))
+    wait(2h)
+    expect mail_count(since, "pat") == 1
+
+    vouched = Edit.of(corrected, Entry { ..corrected, on_word_of: ["delroy"] })
+    _ = studio.archivist.send(Server.credits.correct(studio.session_id, known.id, vouched))
+    wait(2h)
+    expect mail_count(since, "pat") == 1
   })
 }
