@@ -59,6 +59,22 @@ test "only archivists can tell what other evidence a claim was accepted on" with
   })
 }
 
+// The catalog is `:shared`, so the first test would let it count or list a session's claims.
+test "a player from another session can't tell that a claim was made, or how it ended"
+    with scenarios {
+  set_time_limit(5m)
+  two_worlds.run(play, worlds => {
+    (studio, delroy) = (open_studio(), joined("delroy"))
+    (winston, gladys) = (studio.player("winston", :drums), open_studio("Rain").player("gladys", :piano))
+    _ = worlds.secretly(owner: delroy, outsiders: [gladys, anonymous()], () => {
+      delroy.send(Server.claims.withdraw(studio.claim_by(delroy, :organ)))
+      studio.decline(studio.claim_by(delroy, :banjo))
+      confirm(winston, studio.claim_by(delroy, :flute))
+      delroy.post_call(Server.claims.make(studio.session_id, :bass, "I was there."))
+    })
+  })
+}
+
 // Cedric's confirmation counts in one world and not in the other, and neither he nor the claimant
 // may learn which.
 test "only archivists can tell whose word a credit rests on, or whether a confirmation counts"

@@ -140,6 +140,26 @@ test "when two archivists decide as the claimant withdraws, just one of them suc
   })
 }
 
+test "when a witness retracts as the archivist accepts, just one of them succeeds" {
+  play(() => {
+    studio = open_studio()
+    (winston, id) = (studio.player("winston", :drums), studio.claim_by(joined("delroy"), :bass))
+    confirm(winston, id)
+    confirm(studio.player("gladys", :piano), id)
+    accepting = Server.decisions.accept(id, studio.grounds(id), "", "")
+    retraction = Edit<Answer?>.of(Answer { verdict: :confirm }, Answer { verdict: :pass })
+    simulate(only: [], () => {
+      replies = tasks.map_index(2, i => match i {
+        0 => studio.archivist.post_call(accepting)
+        else => winston.post_call(Server.statements.answer(id, retraction))
+      })
+
+      (is_accepted, is_retracted) = (replies[0].status() < 300, replies[1].status() < 300)
+      expect is_accepted != is_retracted and studio.tally(id).is_ready == is_accepted
+    })
+  })
+}
+
 test "an archivist who hasn't seen that a rival was accepted can't accept the other" {
   play(() => {
     studio = open_studio()

@@ -6,6 +6,7 @@ import ./claims
 import ./credits
 import ./decisions
 import ./main { play }
+import ./people { id_of }
 import ./statements
 import ./studio { answering, confirm, open_studio }
 
@@ -27,6 +28,7 @@ test "a claim moves to Ready at its second independent confirmation" with test_t
       == ["Ready (0)", "Gathering (1)", "Rivals (0)", "Closed (0)"]
     tab.click("Gathering (1)")
     expect tab.texts(css(".support")) == ["1 independent · 1 not counted · 1 dispute"]
+    expect tab.texts(css(".marks")) == ["Gathering word"]
     expect tab.count(css(".lit")) == 1 and tab.texts(css(".witnesses")) == ["4 players asked"]
 
     confirm(gladys, id)
@@ -34,6 +36,13 @@ test "a claim moves to Ready at its second independent confirmation" with test_t
     tab.click("Ready (1)")
     expect tab.texts(css(".marks")) == ["Ready for a decision"] and tab.count(css(".lit")) == 2
     expect winston.send(Server.desk.list(none)) fails e and e.kind is :forbidden
+
+    studio.accept(id)
+    expect becomes_true(15s, () => tab.is_visible("Closed (1)"))
+    expect tab.texts(css("[role=tab]"))
+      == ["Ready (0)", "Gathering (0)", "Rivals (0)", "Closed (1)"]
+    tab.click("Closed (1)")
+    expect tab.texts(css(".marks")) == ["Accepted"]
   })
 }
 
@@ -100,6 +109,16 @@ test "a witness counts once whatever their credits, and not at all when they hav
 
     expect studio.tally(id).confirmations == 0
     expect not winston.send(Server.statements.questions())[0].may_answer
+  })
+}
+
+test "a confirmation still counts after its witness's account is disabled" {
+  play(() => {
+    studio = open_studio()
+    id = studio.claim_by(joined("delroy"), :bass)
+    confirm(studio.player("winston", :drums), id)
+    studio.archivist.send(Server.people.set_disabled(id_of(studio.archivist, "winston"), true))
+    expect studio.tally(id).confirmations == 1
   })
 }
 

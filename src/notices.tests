@@ -5,7 +5,7 @@ import ./claims
 import ./credits { Entry }
 import ./main { play }
 import ./people { id_of }
-import ./studio { confirm, open_studio }
+import ./studio { answering, confirm, open_studio }
 
 with scenarios
 
@@ -88,5 +88,26 @@ test "a player is told of an older claim when a credit is corrected to their nam
     _ = studio.archivist.send(Server.credits.correct(studio.session_id, known.id, vouched))
     wait(2h)
     expect mail_count(since, "pat") == 1
+  })
+}
+
+test "a decision's mail has the outcome, and nothing that was said about the claim" {
+  play(() => {
+    (studio, delroy) = (open_studio(), joined("delroy"))
+    (bass, organ) = (studio.claim_by(delroy, :bass), studio.claim_by(delroy, :organ))
+    winston = studio.player("winston", :drums)
+    _ = winston.send(answering(bass, :confirm, "I saw him."))
+    _ = winston.send(answering(organ, :dispute, "He was abroad."))
+
+    since = checkpoint()
+    studio.accept(bass, other_evidence: "A photograph.")
+    wait(1m)
+    expect last_mail(since, "delroy").words().list().join(" ")
+      == "The archivist has accepted your claim to bass on “Last Bus”. https://app.example/claims"
+
+    studio.decline(organ)
+    wait(1m)
+    expect last_mail(since, "delroy").words().list().join(" ")
+      == "The archivist has declined your claim to organ on “Last Bus”. https://app.example/claims"
   })
 }

@@ -18,6 +18,7 @@ pub fn name_key(name: Str) -> Text {
 }
 
 expect name_key("Lloyd “Tick” O’Neil Jr.") == name_key(` lloyd  "tick" o'neil jr`)
+expect name_key("‘Tick’ Ó Néill, Lloyd") == name_key("tick ó néill lloyd")
 expect name_key("Lloyd O'Neil") != name_key("Lloyd O'Neil Jr.")
 
 pub type Title = Text
