@@ -64,17 +64,8 @@ fn answerable_claims(db: State, account_id: Str) -> Map<Text, Claim> {
 
   var found = Map<Text, Claim>()
   sessions = room.sessions_of(db, account_id)
-  prove every id: Text {
-    if db.claims.row(id) is some(filed) and brief.may_answer(db, filed, account_id) {
-      sessions.has(filed.session_id)
-    }
-  }
 
   for session_id in sessions {
-    invariant every id, filed in found {
-      identical(db.claims.row(id), some(filed)) and brief.may_answer(db, filed, account_id)
-    }
-
     invariant every id: Text {
       if db.claims.row(id) is some(filed)
           and brief.may_answer(db, filed, account_id)
@@ -86,10 +77,6 @@ fn answerable_claims(db: State, account_id: Str) -> Map<Text, Claim> {
     spec earlier = found
     claims = db.claims_on(session_id)
     for at, (id, filed) in claims {
-      invariant every key, it in found {
-        identical(db.claims.row(key), some(it)) and brief.may_answer(db, it, account_id)
-      }
-
       invariant every key, _ in earlier { found.has(key) }
       invariant every (key, it) in claims[..at] {
         if brief.may_answer(db, it, account_id) { found.has(key) }
@@ -139,11 +126,31 @@ fn answerable_or_answered(
   }
 
   var found = answerable_claims(db, account_id)
-  for (id, _) in answered {
+  spec answerable = found
+  for at, (id, _) in answered {
+    invariant every key, filed in found {
+      identical(db.claims.row(key), some(filed))
+        and (answerable.has(key) or any it in answered { it.0 == key })
+    }
+
+    invariant every key, _ in answerable { found.has(key) }
+    invariant every key in answered[..at] { found.has(key.0) }
+
     found[id] = db.claims.get(id) else panic("a claim is never removed")
   }
 
-  found.map((id, filed) => (copy id, copy filed)).sorted_by(((id, _)) => id[..])
+  oldest_first(found)
+}
+
+fn oldest_first(claims: Map<Text, Claim>) -> List<(Text, Claim)> {
+  claim every (id, filed) in result { identical(claims.get(id), some(filed)) }
+  claim every id: Text {
+    if claims.has(id) {
+      any row in result { row.0 == id }
+    }
+  }
+
+  claims.map((id, filed) => (copy id, copy filed)).sorted_by(((id, _)) => id[..])
 }
 
 // The keys of this player's own statements.

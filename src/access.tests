@@ -65,7 +65,8 @@ test "a player from another session can't tell that a claim was made, or how it 
   set_time_limit(5m)
   two_worlds.run(play, worlds => {
     (studio, delroy) = (open_studio(), joined("delroy"))
-    (winston, gladys) = (studio.player("winston", :drums), open_studio("Rain").player("gladys", :piano))
+    (winston, gladys) =
+      (studio.player("winston", :drums), open_studio("Rain").player("gladys", :piano))
     _ = worlds.secretly(owner: delroy, outsiders: [gladys, anonymous()], () => {
       delroy.send(Server.claims.withdraw(studio.claim_by(delroy, :organ)))
       studio.decline(studio.claim_by(delroy, :banjo))

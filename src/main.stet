@@ -22,7 +22,7 @@ import ./state { database }
 // Nothing else can look inside a saved statement.
 claim never uses private_rows.read_as except [access.open_statement]
 
-// Nothing else can tell whose word a known credit rests on, so a search or a count can't either.
+// Nothing else can read whose word a known credit rests on, not even a search or a count.
 claim never uses records.Credit.vouchers except [access.visible_vouchers, access.vouchers]
 
 fn main() {

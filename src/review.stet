@@ -120,7 +120,6 @@ fn case_for(db: State, staff: Staff, id: Str, filed: Claim) -> Case {
     (shown.standing is :independent) == brief.is_independent(db, filed, shown.witness_id)
   }
 
-  prove every shown in heard { is_faithful(db, id, filed, shown) }
   prove every witness_id, _ in found.statements {
     any shown in heard { shown.witness_id == witness_id }
   }

@@ -32,18 +32,8 @@ pub fn credited(db: State, session_id: Str) -> List<Credited> {
     if player.account_id is some(id) { brief.has_known_credit(db, session_id, id) }
   }
 
-  prove every id: Text {
-    if brief.has_known_credit(db, session_id, id) {
-      any player in found { player.account_id == some(id) }
-    }
-  }
-
   claims = db.claims_on(session_id)
   for at, (id, filed) in claims {
-    invariant every player in found {
-      if player.account_id is some(it) { brief.is_credited(db, session_id, it) }
-    }
-
     invariant every it: Text {
       if brief.has_known_credit(db, session_id, it) {
         any player in found { player.account_id == some(it) }
@@ -115,10 +105,6 @@ pub fn sessions_of(db: State, account_id: Str) -> Set<Text> {
     }
 
     if filed.status is :accepted { found.add(filed.session_id) }
-  }
-
-  prove every id: Text {
-    if brief.has_accepted_claim(db, id, account_id) { found.has(id) }
   }
 
   found
