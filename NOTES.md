@@ -23,8 +23,9 @@ player is a **witness** on each session that they're credited on.
 ### Who sees what
 - A visitor who isn't signed in sees nothing of the archive.
 - Everyone who is signed in sees every session, and who is credited on it.
-- An open claim is seen by its claimant, the witnesses on its session and archivists. Once it's closed,
-  a witness only sees it if they answered it.
+- An open claim is seen by its claimant, the witnesses on its session and archivists. A witness who has
+  answered a claim goes on seeing it, even if it's closed or they lose their credit. No other witness
+  sees a closed claim.
 - Only archivists and the witness who wrote a statement can read it. Nobody else can tell what it
   says, which way it went, or that it exists.
 - Only archivists see whose word a credit rests on, whether a confirmation counts, what other
@@ -69,4 +70,5 @@ player is a **witness** on each session that they're credited on.
 - A session's date needs only a year, and can't be in the future. A session that has had a claim can't
   be deleted.
 - A witness is mailed an hour after a claim is made on their session, or after they're given a credit or
-  matched to a name, if they then have claims to answer. A claimant is mailed each decision.
+  matched to a name, if they then have claims to answer. Correcting a credit to their name counts as
+  giving it. A claimant is mailed each decision.

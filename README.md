@@ -17,20 +17,37 @@ Open http://127.0.0.1:8081 and sign in with those, as the archivist. The server 
 Archivists can make other archivists, and can demote or disable each other.
 
 ## What's proved
-`stet prove` shows these for every mutation, including any that's added later:
+`stet prove` shows all of this, of calls that don't panic. It trusts Stet's store, and its server to say who is calling and to keep players out of the archivist's exports.
+
+**Every change,** including any that's added later, keeps these rules. Each is also checked at run time, and none is only checked there.
 - Nobody answers their own claim.
 - Only its witness writes or changes a statement, and it's never removed.
-- Only a player who is found among the session's credits answers a claim, and only while it's open. Finding those credits is only tested.
-- A claim is made in its maker's own name, is never reworded or removed, and keeps its session.
+- Only a player who is credited on the session answers a claim, and only while it's open.
+- A claim is made by a player in their own name, is never reworded or removed, and keeps its session.
 - Only its claimant withdraws a claim. Only an archivist decides or reopens one, and never their own.
 - Only an archivist changes sessions, known credits, or which account a name belongs to.
+- Only an archivist sets someone else's name, or changes a name once it's set.
 
-And these of the functions that decide:
-- Given the session's credits and whose word each rests on, a claim is ready exactly when two different witnesses confirm it, where each is credited, isn't the claimant, and has no credit that rests on the claimant's word. So a claimant with one friend, who spoke for everyone else in the room, never has a ready claim. Gathering those credits and statements is only tested, against a plain model on random histories.
-- One function alone can open a saved statement, and it does so exactly for its witness and for archivists. That nothing leaks afterward, or through a count or a refusal, is only tested: a scene is played with a statement and without it, and the other players' replies are compared.
+**What counts** is proved from the saved rows to the server's reply. src/brief.stet defines the terms.
+- The desk lists every claim, and marks one ready exactly when two different witnesses confirm it, where each is credited on the session, isn't the claimant, and has no credit there that rests on the claimant's word. That covers known credits, however many people's word they rest on, and credits from accepted claims. So a claimant with one friend, who spoke for everyone else in the room, never has a ready claim.
+- The desk marks a claim as having a rival exactly when it has one.
+- The review of a part has every claim to it, with the same ready mark, and every statement as it was saved, with whether its witness is independent.
+- A claim that isn't ready is never accepted without other evidence.
+- A player is shown exactly the claims that they may answer or have answered.
+
+These stop at the reply, so the page's trays and badges are only tested. So are that a valid call isn't refused, that what someone sends is what's saved, and which spellings are one name.
+
+**What's private**
+- Nothing that a player gets from the archive depends on anyone else's statement, not even on whether it exists. That covers every reply and refusal of their seven queries, and of claiming, withdrawing and answering, whatever has become of the claim. An answer changes no table but the statements. The proof is src/secrecy.stet, and a new export has to be added to it.
+- One function alone can open a saved statement, and it does so exactly for its witness and for archivists.
+- Two functions alone can read whose word a known credit rests on, and they only tell an archivist.
+
+These don't cover mail, joining and signing in, or how long a reply takes. Nor do they cover what an archivist's own change passes on: her decision rests on the statements, and her message may quote one.
 
 ## What's only tested
-Everything else: who sees which claims, finding rivals, the figures and cautions on the desk, that accepting a claim that isn't ready takes other evidence, search, mail, and every screen. The tests include stale screens, races, lost replies and restarts. `stet test --scripts` also runs the built server on an archive of 3,000 sessions.
+- **The rest of what's private.** A scene is played with a secret and without it, and outsiders then try every export, including any new one. The secrets are a statement on an open or a closed claim, a claim itself, whose word a credit rests on, other evidence and an email address.
+- **The desk's figures, and which calls are accepted,** against a plain model. Its random histories change answers, decisions, credits and matches.
+- **Everything else:** the cautions on a review, search, mail, and every screen. The tests include stale screens, races, lost replies and restarts. `stet test --scripts` also runs the built server on an archive of 3,000 sessions.
 
 ## What it can't know
 - That two accounts are one person. The archivist's matching is the only guard, helped by a caution when a witness has the claimant's name.
@@ -39,7 +56,7 @@ Everything else: who sees which claims, finding rivals, the figures and cautions
 The data folder holds statements unencrypted, so whoever runs the server can read them.
 
 ## Finding your way
-- src/support.stet has the rule of independence, and src/evidence.stet gathers its facts.
+- src/support.stet has the rule of independence, and src/evidence.stet gathers its facts. src/brief.stet and src/secrecy.stet are only for proofs.
 - src/records.stet has the saved rows, src/state.stet and src/rules.stet what every change has to keep, and src/access.stet who may see what.
 - site/src/ has the screens. src/busy_week.tests is an invented archive to take screenshots of with `stet eval src/main.stet`.
 - The page uses Stet's look, data_table, tabs, dialog, menus, toasts, combobox, icons and avatar. A session's credits and claims are short lists, set like a sleeve, so they leave out data_table and its sorting and paging. Tooltips are left out so that every caution can be read on a phone.
