@@ -45,7 +45,7 @@ These stop at the reply, so the page's trays and badges are only tested. So are 
 These don't cover mail, joining and signing in, or how long a reply takes. Nor do they cover what an archivist's own change passes on: her decision rests on the statements, and her message may quote one.
 
 ## What's only tested
-- **The rest of what's private.** A scene is played with a secret and without it, and outsiders then try every export, including any new one. The secrets are a statement on an open or a closed claim, a claim itself, whose word a credit rests on, other evidence and an email address.
+- **The rest of what's private.** A scene is played with a secret and without it, and outsiders then try the exports, including any new one. `stet test` names the few that it finds no arguments for. The secrets are a statement on an open or a closed claim, a claim itself, whose word a credit rests on, other evidence and an email address.
 - **The desk's figures, and which calls are accepted,** against a plain model. Its random histories change answers, decisions, credits and matches.
 - **Everything else:** the cautions on a review, search, mail, and every screen. The tests include stale screens, races, lost replies and restarts. `stet test --scripts` also runs the built server on an archive of 3,000 sessions.
 
