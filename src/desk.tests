@@ -70,6 +70,19 @@ test "a confirmation is discounted wherever the claimant comes among those who v
   })
 }
 
+test "a confirmation is discounted however the claimant's name was spaced or punctuated" {
+  play(() => {
+    (studio, delroy) = (open_studio(), joined("delroy"))
+    studio.credit("JJ Brown", :organ)
+    studio.match_name("JJ Brown", "delroy")
+    id = studio.claim_by(delroy, :bass)
+    confirm(studio.player("cedric", :trumpet, on_word_of: ["Del Roy"]), id)
+    confirm(studio.player("pat", :flute, on_word_of: ["J.J. Brown"]), id)
+    expect studio.tally(id)
+      == Tally { confirmations: 0, discounted: 2, disputes: 0, is_ready: false }
+  })
+}
+
 test "a declined claim isn't a credit, so it neither seats a witness nor spoils their word" {
   play(() => {
     (studio, errol) = (open_studio(), joined("errol"))
