@@ -1,7 +1,8 @@
 // What the brief's words mean, said of the saved rows. The claims on the code are written in these
-// terms. None of this runs, and it shares only `name_key` with the code that it judges.
+// terms. None of this runs, and it shares only the ways of comparing names with the code that it
+// judges.
 import server/private_rows
-import ./records { Claim, Credit, name_key, Statement }
+import ./records { are_spelled_alike, Claim, Credit, name_key, Statement }
 import ./state { State }
 
 // ## Credits
@@ -64,11 +65,22 @@ pub spec fn has_confirmed(db: State, claim_id: Str, witness_id: Str) -> Bool {
 
 // ## Independence
 
-// A name that isn't matched to anyone is the claimant's if their account has that name.
+// Whether this could be the name on their account, or one that has been matched to it.
+pub spec fn goes_by(db: State, account_id: Str, name: Str) -> Bool {
+  opaque
+  are_spelled_alike(name, db.names.row(account_id) else "")
+    or (any key: Text {
+      db.matches.row(key) is some(matched)
+        and matched == account_id
+        and are_spelled_alike(name, key)
+    })
+}
+
+// A name that isn't matched to anyone is the claimant's if they go by it.
 pub spec fn is_claimants_name(db: State, name: Str, claimant_id: Str) -> Bool {
   match db.matches.row(name_key(name)) {
     some(matched) => matched == claimant_id
-    none => name_key(name) == name_key(db.names.row(claimant_id) else "")
+    none => goes_by(db, claimant_id, name)
   }
 }
 

@@ -1,5 +1,6 @@
 // The rows that the archive saves. A form shows the message that follows each `where`.
 import fields
+import text_search
 import time
 import unicode
 import server/store
@@ -20,6 +21,22 @@ pub fn name_key(name: Str) -> Text {
 expect name_key("Lloyd “Tick” O’Neil Jr.") == name_key(` lloyd  "tick" o'neil jr`)
 expect name_key("‘Tick’ Ó Néill, Lloyd") == name_key("tick ó néill lloyd")
 expect name_key("Lloyd O'Neil") != name_key("Lloyd O'Neil Jr.")
+
+// Whether these could be one person's name, as "J.J. O'Neil" and "JJ ONeil" could. It's looser than
+// `name_key`, so it may discount a confirmation or raise a caution, but never give anyone a credit.
+pub fn are_spelled_alike(name: Str, other: Str) -> Bool { letters_of(name) == letters_of(other) }
+
+// Unicode counts the apostrophe in OʼNeil as a modifier letter.
+fn letters_of(name: Str) -> Text {
+  var letters = ""
+  for c in text_search.fold(name_key(name)).chars {
+    if unicode.is_word_char(c) and unicode.category(c) is not :modifier_letter {
+      letters.push_char(c)
+    }
+  }
+
+  letters
+}
 
 pub type Title = Text
   where not it.is_blank() and it.char_count() <= 120, "Enter a title of up to 120 characters."
