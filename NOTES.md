@@ -51,9 +51,11 @@ player is a **witness** on each session that they're credited on.
 ## Other rules that people will notice
 - Joining under a credited name gives nothing. An archivist has to match the name to the account. An
   account may have several names, and a name has one account.
-- Names that differ only in capitals, spaces, quotes, commas or full stops are one name.
-- If a credit rests on the word of an unmatched name that's the same as the claimant's, it's taken to
-  rest on the claimant's word.
+- Names that differ only in capitals, or in the spaces, quotes, commas and full stops between their
+  words, are one name. "J.J. Brown" and "JJ Brown" have different words, so each needs its own match.
+- A player goes by the name on their account, and by each name that's matched to it, whatever its
+  accents, spaces or punctuation. If a credit rests on the word of an unmatched name that the claimant
+  goes by, it's taken to rest on the claimant's word.
 - The credit from an accepted claim rests on the word of everyone who confirmed that claim.
 - Support is worked out from the credits as they are now, even for a closed claim. A confirmation stops
   counting if its witness loses their credit, but not if their account is disabled.

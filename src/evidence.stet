@@ -134,15 +134,12 @@ fn person_named(db: State, name: Str) -> Person {
   if db.account_for(name) is some(id) { :account(id) } else { :unmatched(name_key(name)) }
 }
 
-// An unmatched name that's the same as the claimant's is taken to be theirs. That can only discount
+// An unmatched name that the claimant goes by is taken to be theirs. That can only discount
 // a confirmation, so nobody gains by joining under another's name.
 fn voucher_named(db: State, name: Str, claimant_id: Str) -> Person {
   claim (result == :account(claimant_id)) == brief.is_claimants_name(db, name, claimant_id)
 
   person = person_named(db, name)
-  if person == :unmatched(name_key(db.name_of(claimant_id))) {
-    :account(claimant_id)
-  } else {
-    person
-  }
+  if person is :unmatched(_) and db.goes_by(claimant_id, name) { return :account(claimant_id) }
+  person
 }

@@ -6,7 +6,8 @@ import server/private_rows { Private }
 import server/saved_state
 import server/store
 import ../share/parts { Part }
-import ./records { Claim, Credit, Name, name_key, Session, Statement }
+import ./brief
+import ./records { are_spelled_alike, Claim, Credit, Name, name_key, Session, Statement }
 import ./roles
 import ./roles { Role }
 import ./rules
@@ -141,6 +142,14 @@ pub State is saved_state.Stored {
 // ## Finding rows
 
 pub fn State.name_of(self, account_id: Str) -> Text { @names.get(account_id) else "" }
+
+// Whether this could be the name on their account, or one that has been matched to it.
+pub fn State.goes_by(self, account_id: Str, name: Str) -> Bool {
+  claim result == brief.goes_by(self, account_id, name)
+
+  matched = @matches.all_with_key(it => it.account, account_id).keys()
+  are_spelled_alike(name, @name_of(account_id)) or matched.any(key => are_spelled_alike(name, key))
+}
 
 pub fn State.session(self, id: Str) -> Session {
   @sessions.get(id) else fail calls.not_found("That session isn't in the archive.")
