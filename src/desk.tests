@@ -1,4 +1,4 @@
-import calls { Seen }
+import calls { Edit, Seen }
 import test_tabs { css }
 import server/scenarios { becomes_true }
 import ./account { joined, signed_in }
@@ -7,6 +7,7 @@ import ./credits
 import ./decisions
 import ./main { play }
 import ./people { id_of }
+import ./records { Name }
 import ./statements
 import ./studio { answering, confirm, open_studio }
 
@@ -80,6 +81,29 @@ test "a confirmation is discounted however the claimant's name was spaced or pun
     confirm(studio.player("pat", :flute, on_word_of: ["J.J. Brown"]), id)
     expect studio.tally(id)
       == Tally { confirmations: 0, discounted: 2, disputes: 0, is_ready: false }
+  })
+}
+
+test "correcting a claimant's name doesn't make their own word count for them" {
+  play(() => {
+    studio = open_studio()
+    id = studio.claim_by(joined("delroy"), :bass)
+    confirm(studio.player("cedric", :trumpet, on_word_of: ["delroy"]), id)
+    confirm(studio.player("pat", :flute, on_word_of: ["delroy"]), id)
+    account_id = id_of(studio.archivist, "delroy")
+    for change in [
+      Edit<Name>.of("delroy", "Delroy Grnat"),
+      Edit<Name>.of("Delroy Grnat", "Delroy Grant"),
+    ] {
+      _ = studio.archivist.send(Server.people.rename(account_id, change))
+      expect studio.tally(id)
+        == Tally { confirmations: 0, discounted: 2, disputes: 0, is_ready: false }
+    }
+
+    // The archivist can still say that the name is someone else's.
+    _ = joined("another")
+    studio.match_name("delroy", "another")
+    expect studio.tally(id).is_ready
   })
 }
 
