@@ -8,10 +8,18 @@ pub fn is_catalog_unchanged(before: State, after: State) -> Bool {
     and after.matches.all_changes(before.matches, (_, _, _) => false)
 }
 
-// People name themselves once, as they join. A claimant who could do so again would shake off the
-// credits that rest on their word.
+// People name themselves once, as they join. Otherwise a claim could change hands after witnesses
+// had answered it.
 pub fn is_only_name_own_and_new(before: State, after: State, user_id: Str) -> Bool {
   after.names.all_changes(before.names, (id, earlier, _) => id == user_id and earlier is none)
+}
+
+// A claimant who lost a name would shake off the credits that rest on their word.
+pub fn are_names_remembered(before: State, after: State) -> Bool {
+  after.names.all_changes(before.names, (id, earlier, later) => {
+    name = earlier else return true
+    later is none or after.goes_by(id, name)
+  })
 }
 
 // ## Claims

@@ -90,6 +90,12 @@ pub State is saved_state.Stored {
     )
     proved require kept_names
 
+    kept_history = tx.keeps_rule(
+      "an account still goes by each name that it has had",
+      rules.are_names_remembered(before, after),
+    )
+    proved require kept_history
+
     kept_catalog = tx.keeps_rule(
       "only an archivist changes the catalog",
       is_archivist or rules.is_catalog_unchanged(before, after),
