@@ -53,7 +53,7 @@ player is a **witness** on each session that they're credited on.
   account may have several names, and a name has one account.
 - Names that differ only in capitals, or in the spaces, quotes, commas and full stops between their
   words, are one name. "J.J. Brown" and "JJ Brown" have different words, so each needs its own match.
-- A player goes by the name on their account, and by each name that's matched to it, whatever its
+- A player goes by every name that their account has had, and each that's matched to it, whatever its
   accents, spaces or punctuation. If a credit rests on the word of an unmatched name that the claimant
   goes by, it's taken to rest on the claimant's word.
 - The credit from an accepted claim rests on the word of everyone who confirmed that claim.

@@ -26,7 +26,7 @@ Archivists can make other archivists, and can demote or disable each other.
 - A claim is made by a player in their own name, is never reworded or removed, and keeps its session.
 - Only its claimant withdraws a claim. Only an archivist decides or reopens one, and never their own.
 - Only an archivist changes sessions, known credits, or which account a name belongs to.
-- Only an archivist sets someone else's name, or changes a name once it's set.
+- Only an archivist sets someone else's name, or changes a name once it's set. An account's earlier names are kept.
 
 **What counts** is proved from the saved rows to the server's reply. src/brief.stet defines the terms.
 - The desk lists every claim, and marks one ready exactly when two different witnesses confirm it, where each is credited on the session, isn't the claimant, and has no credit there that rests on the claimant's word. That covers known credits, however many people's word they rest on, and credits from accepted claims. So a claimant with one friend, who spoke for everyone else in the room, never has a ready claim.

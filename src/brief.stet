@@ -65,10 +65,12 @@ pub spec fn has_confirmed(db: State, claim_id: Str, witness_id: Str) -> Bool {
 
 // ## Independence
 
-// Whether this could be the name on their account, or one that has been matched to it.
+// Whether this could be a name that their account has had, or one that's matched to it.
 pub spec fn goes_by(db: State, account_id: Str, name: Str) -> Bool {
   opaque
   are_spelled_alike(name, db.names.row(account_id) else "")
+    or (db.former_names.row(account_id) is some(formers)
+      and (any former in formers { are_spelled_alike(name, former) }))
     or (any key: Text {
       db.matches.row(key) is some(matched)
         and matched == account_id

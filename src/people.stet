@@ -68,7 +68,7 @@ Invitation is backend.Change {
   fn save(self, staff: Staff, edit db: State, edit tx: Tx) {
     member = password_reset.invite(edit tx, @email, members.as_staff(staff), database)
     members.set_role(edit tx, member.id, @role.rank(), members.as_staff(staff), database)
-    db.names.put(member.id, @name)
+    set_name(edit db, member.id, @name)
   }
 }
 
@@ -76,6 +76,7 @@ Invitation is backend.Change {
 export mutation withdraw(staff: Staff, edit db: State, edit tx: Tx, id: Text) {
   members.withdraw_invitation(edit tx, id, members.as_staff(staff), database)
   db.names.remove(id)
+  db.former_names.remove(id)
   for name in db.matches.all_with_key(it => it.account, id).keys() { db.matches.remove(name) }
 }
 
@@ -87,8 +88,18 @@ export mutation set_role(staff: Staff, edit _db: State, edit tx: Tx, id: Text, r
 // Players can't rename themselves, or a claim could change hands after witnesses had answered it.
 export mutation rename(_: Staff, edit db: State, id: Text, change: Edit<Name>) -> Name {
   name = change.over(db.names.get(id) else fail calls.not_found("That account no longer exists."))
-  db.names.put(id, name)
+  set_name(edit db, id, name)
   name
+}
+
+fn set_name(edit db: State, id: Str, name: Name) {
+  if db.names.get(id) is some(earlier) {
+    var formers = db.former_names.get(id) else []
+    if not formers.has(earlier) { formers.push(earlier) }
+    db.former_names.put(id, formers)
+  }
+
+  db.names.put(id, name)
 }
 
 // For someone who has left. They're signed out and can't sign in, and their rows stay.

@@ -12,14 +12,21 @@ pub fn is_catalog_unchanged(before: State, after: State) -> Bool {
 // had answered it.
 pub fn is_only_name_own_and_new(before: State, after: State, user_id: Str) -> Bool {
   after.names.all_changes(before.names, (id, earlier, _) => id == user_id and earlier is none)
+    and after.former_names.all_changes(before.former_names, (_, _, _) => false)
 }
 
 // A claimant who lost a name would shake off the credits that rest on their word.
 pub fn are_names_remembered(before: State, after: State) -> Bool {
-  after.names.all_changes(before.names, (id, earlier, later) => {
+  are_added = after.names.all_changes(before.names, (id, earlier, later) => {
     name = earlier else return true
-    later is none or after.goes_by(id, name)
+    later is none or (after.former_names.get(id) else []).has(name)
   })
+
+  are_kept = after.former_names.all_changes(before.former_names, (id, earlier, later) => {
+    not after.names.has(id) or (earlier else []).all(name => (later else []).has(name))
+  })
+
+  are_added and are_kept
 }
 
 // ## Claims

@@ -15,6 +15,9 @@ import ./rules
 pub type State {
   // By account id. Show these to others, and not email addresses.
   pub names: store.Table<Text, Name> = store.Table(),
+
+  // By account id. A credit may rest on someone's word under a name that has since been corrected.
+  pub former_names: store.Table<Text, List<Name>> = store.Table(),
   pub sessions: store.Table<Text, Session> = store.Table(),  // by id
 
   // By session and id.
@@ -81,7 +84,16 @@ pub State is saved_state.Stored {
   // nothing is saved. Each `proved require` has the prover show that no mutation breaks that rule.
   fn rules(before: State, after: State, edit tx: saved_state.Tx) {
     // A new table won't compile until it's listed here, as a reminder to give it a rule.
-    State { names: _, sessions: _, credits: _, matches: _, claims: _, statements: _ } = after
+    State {
+      names: _,
+      former_names: _,
+      sessions: _,
+      credits: _,
+      matches: _,
+      claims: _,
+      statements: _,
+    } = after
+
     is_archivist = roles.is_archivist(tx.role)
 
     kept_names = tx.keeps_rule(
@@ -149,12 +161,14 @@ pub State is saved_state.Stored {
 
 pub fn State.name_of(self, account_id: Str) -> Text { @names.get(account_id) else "" }
 
-// Whether this could be the name on their account, or one that has been matched to it.
+// Whether this could be a name that their account has had, or one that's matched to it.
 pub fn State.goes_by(self, account_id: Str, name: Str) -> Bool {
   claim result == brief.goes_by(self, account_id, name)
 
   matched = @matches.all_with_key(it => it.account, account_id).keys()
-  are_spelled_alike(name, @name_of(account_id)) or matched.any(key => are_spelled_alike(name, key))
+  are_spelled_alike(name, @name_of(account_id))
+    or (@former_names.get(account_id) else []).any(former => are_spelled_alike(name, former))
+    or matched.any(key => are_spelled_alike(name, key))
 }
 
 pub fn State.session(self, id: Str) -> Session {

@@ -36,6 +36,7 @@ fn claim_by(claimant_id: Str, status: Status = :open) -> Claim {
 fn sample_state() -> State {
   var sample = State {}
   sample.names.insert("bo", "Bo")
+  sample.former_names.insert("bo", ["Beau"])
   sample.sessions.insert("bus", session_titled("Last Bus"))
   sample.sessions.insert("rain", session_titled("Rain on Orange Street"))
   sample.claims.insert("bass", claim_by("ann"))
@@ -68,8 +69,20 @@ test "only an archivist can set someone else's name" {
 
 test "only an archivist changes or removes a name, even the player's own" {
   who = each("ann", "bo", "marcia")
-  expect is_allowed(who, db => db.names.put("bo", "Someone Famous")) == (who == "marcia")
+  expect is_allowed(who, db => rename_bo(edit db, ["Beau", "Bo"])) == (who == "marcia")
   expect is_allowed(who, db => db.names.remove("bo")) == (who == "marcia")
+  expect is_allowed(who, db => db.former_names.put("ann", ["Annie"])) == (who == "marcia")
+}
+
+fn rename_bo(edit db: State, former_names: List<Name>) {
+  db.names.put("bo", "Someone Famous")
+  db.former_names.put("bo", former_names)
+}
+
+test "an account still goes by each name that it has had" {
+  expect not is_allowed("marcia", db => rename_bo(edit db, ["Beau"]))
+  expect not is_allowed("marcia", db => rename_bo(edit db, ["Bo"]))
+  expect not is_allowed("marcia", db => db.former_names.remove("bo"))
 }
 
 test "only an archivist changes sessions, credits and matches" {
