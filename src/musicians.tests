@@ -66,3 +66,12 @@ test "withdrawing an invitation frees the names that were matched to it" {
     expect studio.archivist.send(Server.musicians.list())[0].account_id is none
   })
 }
+
+test "someone who joins under a credited name is pointed out, however they punctuate it" {
+  play(() => {
+    (studio, _) = (open_studio(), joined("uroy"))
+    studio.credit("U-Roy", :lead_vocals)
+    expect studio.archivist.send(Server.musicians.list())[0].lookalikes
+      == [id_of(studio.archivist, "uroy")]
+  })
+}

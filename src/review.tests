@@ -97,3 +97,31 @@ test "a witness who goes by the claimant's name is pointed out" with test_tabs {
     expect tab.has_text(css(".caution"), "one person with two accounts")
   })
 }
+
+test "a claimant who confirms from a second account is pointed out, though it's credited by a nickname"
+    with test_tabs {
+  play(() => {
+    (studio, first_account) = (open_studio(), joined("delroy"))
+    studio.credit("Fingers", :piano)
+    studio.match_name("Fingers", "delroy")
+    confirm(first_account, studio.claim_by(joined("del.roy"), :bass))
+    tab = studio.archivist.open_tab(studio.review_address(:bass))
+    expect tab.texts(css(".caution"))
+      == ["They have the claimant's name. Check that this isn't one person with two accounts."]
+  })
+}
+
+test "a credit on the word of another account with the claimant's name is pointed out"
+    with test_tabs {
+  play(() => {
+    studio = open_studio()
+    _ = (studio.player("delroy", :piano), studio.player("gladys", :organ))
+    cedric = studio.player("cedric", :trumpet, on_word_of: ["delroy", "gladys"])
+    confirm(cedric, studio.claim_by(joined("del.roy"), :bass))
+    tab = studio.archivist.open_tab(studio.review_address(:bass))
+    expect tab.texts(css(".caution")) == [
+      "Their own credit rests on the word of delroy and gladys.",
+      "“delroy” has the claimant's name. Check that this isn't one person with two accounts.",
+    ]
+  })
+}
