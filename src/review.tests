@@ -1,9 +1,12 @@
+import calls { Edit }
 import test_tabs { css }
 import server/scenarios
 import ./account { joined }
 import ./claims
 import ./main { play }
-import ./studio { answering, confirm, open_studio }
+import ./people { id_of }
+import ./records { Name }
+import ./studio { answering, confirm, open_studio, Studio }
 
 with scenarios
 
@@ -95,6 +98,39 @@ test "a witness who goes by the claimant's name is pointed out" with test_tabs {
     confirm(first_account, studio.claim_by(joined("delroy"), :bass))
     tab = studio.archivist.open_tab(studio.review_address(:bass))
     expect tab.has_text(css(".caution"), "one person with two accounts")
+  })
+}
+
+type Naming = account | former | matched | unrelated
+
+fn give_name(studio: Studio, account: Name, name: Name, naming: Naming) {
+  id = id_of(studio.archivist, account)
+  if naming is :account | :former {
+    _ = studio.archivist.send(Server.people.rename(id, Edit.of(account, name)))
+  }
+
+  if naming is :former {
+    _ = studio.archivist.send(Server.people.rename(id, Edit.of(name, account)))
+  }
+
+  if naming is :matched {
+    open_studio("Rain").credit(name, :flute)
+    studio.match_name(name, account)
+  }
+}
+
+test "a witness is pointed out exactly if they share a name with the claimant, in any way"
+    with test_tabs {
+  set_time_limit(2m)
+  (witness_has, claimant_has) = (each(Naming.all), each(Naming.all))
+  play(() => {
+    studio = open_studio()
+    confirm(studio.player("winston", :drums), studio.claim_by(joined("delroy"), :bass))
+    give_name(studio, "winston", "J.J. O'Neil", witness_has)
+    give_name(studio, "delroy", "JJ O’Neil", claimant_has)
+    tab = studio.archivist.open_tab(studio.review_address(:bass))
+    expect tab.has_text(css(".case"), "one person with two accounts")
+      == (witness_has is not :unrelated and claimant_has is not :unrelated)
   })
 }
 
