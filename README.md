@@ -50,7 +50,7 @@ These don't cover mail, joining and signing in, or how long a reply takes. Nor d
 - **Everything else:** the cautions on a review, search, mail, and every screen. The tests include stale screens, races, lost replies and restarts. `stet test --scripts` also runs the built server on an archive of 3,000 sessions.
 
 ## What it can't know
-- That two accounts are one person. The archivist's matching is the only guard, helped by a caution when a witness has the claimant's name.
+- That two accounts are one person. The archivist's matching is the only guard, helped by a caution when a witness, or someone whose word their credit rests on, shares a name with the claimant.
 - That a credit rests on someone's word, unless the archivist says so or it came from a claim made here.
 
 The data folder holds statements unencrypted, so whoever runs the server can read them.

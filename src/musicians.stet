@@ -6,7 +6,7 @@ import text_search
 import server/backend { Staff, Tx }
 import ./access
 import ./notices
-import ./records { name_key }
+import ./records { letters_of, name_key }
 import ./state { State }
 
 // `account_id` is none until the name is matched.
@@ -25,10 +25,10 @@ pub data Musician {
 pub Musician is fields.Fields
 
 export query list(staff: Staff, db: State) -> List<Musician> {
-  accounts = db.names.all().map(row => (row.key(), words_of(row.value())))
+  accounts = db.names.all().map(row => (row.key(), Spelling(row.value())))
   archive_names(db, staff).map((key, name) => {
-    (account_id, words) = (db.matches.get(key), words_of(name))
-    similar = accounts.filter(((_, theirs)) => account_id is none and are_alike(words, theirs))
+    (account_id, spelling) = (db.matches.get(key), Spelling(name))
+    similar = accounts.filter(((_, theirs)) => account_id is none and are_alike(spelling, theirs))
     Musician {
       key,
       name,
@@ -53,13 +53,17 @@ fn archive_names(db: State, staff: Staff) -> Map<Text, Text> {
   found
 }
 
-fn words_of(name: Str) -> List<Text> {
-  text_search.fold(name).words().list().map(word => Text(word))
+// This is worked out once for each name, since every name is compared with every account.
+data Spelling { letters: Text, words: List<Text> }
+
+fn Spelling.new(name: Str) -> Spelling {
+  words = text_search.fold(name).words().list().map(word => Text(word))
+  Spelling { letters: letters_of(name), words }
 }
 
 // Credits often have a nickname in the middle, so two words in common are enough.
-fn are_alike(words: [Text], others: [Text]) -> Bool {
-  words == others or words.count(word => others.has(word)) >= 2
+fn are_alike(one: Spelling, other: Spelling) -> Bool {
+  one.letters == other.letters or one.words.count(word => other.words.has(word)) >= 2
 }
 
 const max_suggestions = 8

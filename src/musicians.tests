@@ -7,9 +7,9 @@ import ./studio { open_studio, unmatched }
 
 with scenarios
 
-expect are_alike(words_of("Lloyd “Tick” Brown"), words_of("lloyd brown"))
-expect are_alike(words_of("Sticks"), words_of("STICKS"))
-expect not are_alike(words_of("Lloyd Brown"), words_of("Lloyd Reid"))
+expect are_alike(Spelling("Lloyd “Tick” Brown"), Spelling("lloyd brown"))
+expect are_alike(Spelling("Sticks"), Spelling("STICKS"))
+expect not are_alike(Spelling("Lloyd Brown"), Spelling("Lloyd Reid"))
 
 test "joining under a credited name gives nothing until the archivist matches it" with test_tabs {
   play(() => {

@@ -27,7 +27,7 @@ expect name_key("Lloyd O'Neil") != name_key("Lloyd O'Neil Jr.")
 pub fn are_spelled_alike(name: Str, other: Str) -> Bool { letters_of(name) == letters_of(other) }
 
 // Unicode counts the apostrophe in OʼNeil as a modifier letter.
-fn letters_of(name: Str) -> Text {
+pub fn letters_of(name: Str) -> Text {
   var letters = ""
   for c in text_search.fold(name_key(name)).chars {
     if unicode.is_word_char(c) and unicode.category(c) is not :modifier_letter {

@@ -37,11 +37,12 @@ pub type Stake = holds_part | claims_part
 
 // Someone whose word a witness's credit rests on. One with no account could be the claimant, under
 // a name that hasn't been matched yet.
-pub data Voucher { name: Text, has_account: Bool }
+pub data Voucher { name: Text, has_account: Bool, has_claimants_name: Bool }
 
 pub data Testimony {
   key witness_id: Text,
   witness: Text,
+  has_claimants_name: Bool,
   parts: List<Part>,
   verdict: Verdict,
   words: Text,
@@ -161,14 +162,18 @@ fn testimony(
   Testimony {
     witness_id,
     witness: found.name_of(db, :account(witness_id)),
+    has_claimants_name: are_namesakes(db, witness_id, filed.claimant_id),
     parts,
     verdict: said.verdict,
     words: said.words,
     at: said.at,
     revision: said.revision,
     standing: support.standing(found.seats, filed.claimant_id, witness_id),
-    vouchers: support.relied_on(found.seats, :account(witness_id))
-      .map(it => Voucher { name: found.name_of(db, it), has_account: it is :account(_) }),
+    vouchers: support.relied_on(found.seats, :account(witness_id)).map(it => Voucher {
+      name: found.name_of(db, it),
+      has_account: it is :account(_),
+      has_claimants_name: it is :account(id) and are_namesakes(db, id, filed.claimant_id),
+    }),
     go_betweens: support.go_betweens(found.seats, filed.claimant_id, witness_id)
       .map(it => found.name_of(db, it)),
     stake: if parts.has(filed.part) {
@@ -179,4 +184,9 @@ fn testimony(
       none
     },
   }
+}
+
+// Two such accounts may be one person, which only the archivist can find out.
+fn are_namesakes(db: State, one_id: Str, other_id: Str) -> Bool {
+  one_id != other_id and db.names_of(one_id).any(name => db.goes_by(other_id, name))
 }

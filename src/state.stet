@@ -161,14 +161,24 @@ pub State is saved_state.Stored {
 
 pub fn State.name_of(self, account_id: Str) -> Text { @names.get(account_id) else "" }
 
-// Whether this could be a name that their account has had, or one that's matched to it.
+// Each name that their account has had, and the key of each that's matched to it.
+pub fn State.names_of(self, account_id: Str) -> List<Text> {
+  claim every name: Text {
+    result.has(name)
+      == (name == @name_of(account_id)
+        or (@former_names.row(account_id) is some(formers) and (any it in formers { it == name }))
+        or (@matches.row(name) is some(matched) and matched == account_id))
+  }
+
+  var found = @matches.all_with_key(it => it.account, account_id).keys()
+  found.push(@name_of(account_id))
+  found + (@former_names.get(account_id) else []).map(name => Text(name))
+}
+
 pub fn State.goes_by(self, account_id: Str, name: Str) -> Bool {
   claim result == brief.goes_by(self, account_id, name)
 
-  matched = @matches.all_with_key(it => it.account, account_id).keys()
-  are_spelled_alike(name, @name_of(account_id))
-    or (@former_names.get(account_id) else []).any(former => are_spelled_alike(name, former))
-    or matched.any(key => are_spelled_alike(name, key))
+  @names_of(account_id).any(own => are_spelled_alike(name, own))
 }
 
 pub fn State.session(self, id: Str) -> Session {

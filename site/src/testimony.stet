@@ -1,7 +1,6 @@
 // What the witnesses said about a claim, and why each confirmation does or doesn't count.
 import icons { Icon }
 import locale
-import text_search
 import ../../src/review { Case, Testimony }
 
 pub view TestimonyList(case: Case) {
@@ -66,6 +65,8 @@ fn details(said: Testimony) -> Text {
   (said.parts.map(part => Text(part.label)) + ["{verb} {locale.moment_date(said.at)}"]).join(" · ")
 }
 
+const check_accounts = "Check that this isn't one person with two accounts."
+
 // What the archivist should know before she relies on this statement.
 fn cautions(said: Testimony, claimant: Str) -> List<Text> {
   var found = List<Text>()
@@ -85,13 +86,16 @@ fn cautions(said: Testimony, claimant: Str) -> List<Text> {
     }
 
     for voucher in said.vouchers {
-      if voucher.has_account { continue }
-      found.push("If “{voucher.name}” is {claimant}, match that name before you decide.")
+      if not voucher.has_account {
+        found.push("If “{voucher.name}” is {claimant}, match that name before you decide.")
+      } else if voucher.has_claimants_name {
+        found.push("“{voucher.name}” has the claimant's name. {check_accounts}")
+      }
     }
   }
 
-  if text_search.equals_no_case(said.witness, claimant) {
-    found.push("They have the claimant's name. Check that this isn't one person with two accounts.")
+  if said.has_claimants_name {
+    found.push("They have the claimant's name. {check_accounts}")
   }
 
   match said.stake {
