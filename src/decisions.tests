@@ -196,6 +196,24 @@ test "a declined claim isn't reopened beside a new one to the same part" {
   })
 }
 
+test "a declined claim isn't reopened once its claimant is credited with the part" {
+  is_by_claim = each(true, false)
+  play(() => {
+    (studio, delroy) = (open_studio(), joined("delroy"))
+    first = studio.claim_by(delroy, :bass)
+    studio.decline(first)
+    if is_by_claim {
+      studio.accept(studio.claim_by(delroy, :bass), other_evidence: "A pay slip.")
+    } else {
+      studio.credit("Bassie", :bass)
+      studio.match_name("Bassie", "delroy")
+    }
+
+    expect studio.archivist.send(Server.decisions.reopen(first, studio.grounds(first))) fails e
+      and e.message == "They're already credited with this part."
+  })
+}
+
 test "accepting a claim to a credit that turns out to be theirs doesn't list them twice"
     with test_tabs {
   play(() => {
