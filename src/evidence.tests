@@ -104,6 +104,7 @@ fn Model.open_claimants(self, part: Part) -> List<Int> {
 
 fn Model.may_move(self, filed: Filed, to: Status) -> Bool {
   if to is not :open { return filed.status is :open }
+  if filed.status is :declined and @has_part(filed.claimant, filed.part) { return false }
   filed.status is :accepted | :declined and not @open_claimants(filed.part).has(filed.claimant)
 }
 

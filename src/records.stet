@@ -114,6 +114,8 @@ pub fn Claim.wording(self) -> (Text, Text, Part, Text, Moment) {
   (@session_id, @claimant_id, @part, @story, @made_at)
 }
 
+pub fn Claim.stands(self) -> Bool { @status is :open | :accepted }
+
 pub fn Claim.rivals(self, other: Claim) -> Bool {
   @status is :open
     and other.status is :open

@@ -57,6 +57,19 @@ pub fn are_steps_allowed(before: State, after: State, user_id: Str, is_archivist
   })
 }
 
+// Two would ask the witnesses twice, and either could keep a credit that the other had lost.
+pub fn are_claims_single(before: State, after: State) -> Bool {
+  after.claims.all_changes(before.claims, (id, earlier, later) => {
+    filed = later else return true
+    if not filed.stands() or (earlier is some(it) and it.stands()) { return true }
+    after.claims_by(filed.claimant_id).all(((other_id, other)) => {
+      other_id == id
+        or not other.stands()
+        or (other.session_id, other.part) != (filed.session_id, filed.part)
+    })
+  })
+}
+
 // A claim can lose its session by being made, or by the session's removal.
 pub fn do_claims_have_sessions(before: State, after: State) -> Bool {
   after.claims.all_new_values(before.claims, it => it.session_id, id => after.sessions.has(id))

@@ -130,6 +130,12 @@ pub State is saved_state.Stored {
     )
     proved require kept_steps
 
+    kept_single = tx.keeps_rule(
+      "a player has one open or accepted claim to a part",
+      rules.are_claims_single(before, after),
+    )
+    proved require kept_single
+
     kept_authors = tx.keeps_rule(
       "only its witness writes a statement, and it's never removed",
       rules.are_statements_own(before, after, tx.user_id),
