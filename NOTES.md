@@ -66,7 +66,7 @@ player is a **witness** on each session that they're credited on.
 - Declining a claim needs a message for the claimant. They may claim again, and the archivist then sees
   the earlier statements too.
 - Reopening a claim erases its decision and removes the credit that it gave. A withdrawn claim can't be
-  reopened.
+  reopened, and nor can a declined one to a part that its claimant now has or has claimed again.
 - An archivist can't make a claim. One who is credited on a session can answer claims from its sheet.
 - Only an archivist can correct the name on an account.
 - A session's date needs only a year, and can't be in the future. A session that has had a claim can't

@@ -92,6 +92,11 @@ export mutation reopen(staff: Staff, edit db: State, edit tx: Tx, id: Text, seen
   filed = access.claim_to_decide(db, tx, id)
   if filed.status is :open | :withdrawn { fail calls.invalid("There's no decision to take back.") }
   check_seen(db, staff, seen, filed)
+  if filed.status is :declined
+      and room.parts_of(db, filed.session_id, filed.claimant_id).has(filed.part) {
+    fail calls.invalid("They're already credited with this part.")
+  }
+
   if db.has_open_claim(filed.session_id, filed.claimant_id, filed.part) {
     fail calls.invalid("They've claimed this part again since, so decide that claim instead.")
   }

@@ -20,6 +20,15 @@ pub fn credited(db: State, session_id: Str) -> List<Credited> {
     }
   }
 
+  claim every id: Text {
+    if db.claims.row(id) is some(filed)
+        and brief.gives_credit(filed, session_id, filed.claimant_id) {
+      any player in result {
+        player.account_id == some(filed.claimant_id) and player.part == filed.part
+      }
+    }
+  }
+
   var found = db.credits_on(session_id).map((((_, id), credit)) => Credited {
     id,
     name: credit.name,
@@ -42,7 +51,9 @@ pub fn credited(db: State, session_id: Str) -> List<Credited> {
 
     invariant every (_, done) in claims[..at] {
       if done.status is :accepted {
-        any player in found { player.account_id == some(done.claimant_id) }
+        any player in found {
+          player.account_id == some(done.claimant_id) and player.part == done.part
+        }
       }
     }
 
@@ -65,6 +76,12 @@ pub fn is_credited(db: State, session_id: Str, account_id: Str) -> Bool {
 }
 
 pub fn parts_of(db: State, session_id: Str, account_id: Str) -> List<Part> {
+  claim every id: Text {
+    if db.claims.row(id) is some(filed) and brief.gives_credit(filed, session_id, account_id) {
+      result.has(filed.part)
+    }
+  }
+
   theirs = credited(db, session_id).filter(it => it.account_id == account_id)
   Part.all.filter(part => theirs.any(it => it.part == part))
 }

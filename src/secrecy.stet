@@ -12,6 +12,7 @@ import ./account
 import ./claims
 import ./credits
 import ./records { Note }
+import ./room
 import ./sessions
 import ./state { State }
 import ./statements { Answer }
@@ -58,10 +59,10 @@ pub fn browsing_tells_nothing(
   me = agree(one, other, db => account.me(user, db))
   own_claims = agree(one, other, db => claims.mine(user, db))
   own_credits = agree(one, other, db => credits.mine(user, db))
-  room = agree(one, other, db => credits.on_session(user, db, session_id))
+  credited = agree(one, other, db => credits.on_session(user, db, session_id))
   search = agree(one, other, db => sessions.list(user, db, query))
   sheet = agree(one, other, db => sessions.sheet(user, db, session_id))
-  proof_only(me and own_claims and own_credits and room and search and sheet)
+  proof_only(me and own_claims and own_credits and credited and search and sheet)
 }
 
 pub fn questions_tell_nothing(one: State, other: State, user: User) -> ProofOnly<Bool>
@@ -133,6 +134,8 @@ pub fn claiming_tells_nothing(
   proved require tx.user_id == other_tx.user_id and tx.role == other_tx.role
   claim result
 
+  prove identical(room.parts_of(one, session_id, user.id), room.parts_of(other, session_id, user.id))
+  prove one.has_open_claim(session_id, user.id, part) == other.has_open_claim(session_id, user.id, part)
   first = outcome(() => claims.make(user, edit one, edit tx, now, session_id, part, story))
   second = outcome(() => claims.make(user, edit other, edit other_tx, now, session_id, part, story))
   prove (first is :refused(_)) == (second is :refused(_))

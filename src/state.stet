@@ -240,6 +240,14 @@ pub fn State.claims_to(self, session_id: Str, part: Part) -> List<(Text, Claim)>
 }
 
 pub fn State.has_open_claim(self, session_id: Str, claimant_id: Str, part: Part) -> Bool {
+  claim result == (any id: Text {
+    @claims.row(id) is some(it)
+      and it.status is :open
+      and it.session_id == session_id
+      and it.claimant_id == claimant_id
+      and it.part == part
+  })
+
   @claims_to(session_id, part)
     .any(((_, it)) => it.status is :open and it.claimant_id == claimant_id)
 }

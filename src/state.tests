@@ -13,7 +13,7 @@ fn statement_by(witness_id: Str) -> Private<Statement> {
   Private(witness_id, Statement { verdict: :confirm, words: "", at: Moment.epoch() })
 }
 
-fn claim_by(claimant_id: Str, status: Status = :open) -> Claim {
+fn claim_by(claimant_id: Str, status: Status = :open, part: Part = :bass) -> Claim {
   decision: Decision? = if status is :accepted | :declined {
     Decision { archivist_id: "marcia", at: Moment.epoch(), message: "" }
   } else {
@@ -23,7 +23,7 @@ fn claim_by(claimant_id: Str, status: Status = :open) -> Claim {
   Claim {
     session_id: "bus",
     claimant_id,
-    part: :bass,
+    part,
     story: "",
     made_at: Moment.epoch(),
     status,
@@ -31,7 +31,7 @@ fn claim_by(claimant_id: Str, status: Status = :open) -> Claim {
   }
 }
 
-// Ann and Bo are credited. Ann has a claim that's open, one withdrawn and one declined. Marcia made
+// Ann and Bo are credited. Ann has a claim that's open, one withdrawn and two declined. Marcia made
 // one before she became the archivist.
 fn sample_state() -> State {
   var sample = State {}
@@ -40,8 +40,9 @@ fn sample_state() -> State {
   sample.sessions.insert("bus", session_titled("Last Bus"))
   sample.sessions.insert("rain", session_titled("Rain on Orange Street"))
   sample.claims.insert("bass", claim_by("ann"))
-  sample.claims.insert("closed", claim_by("ann", :withdrawn))
-  sample.claims.insert("decided", claim_by("ann", :declined))
+  sample.claims.insert("closed", claim_by("ann", :withdrawn, :organ))
+  sample.claims.insert("decided", claim_by("ann", :declined, :flute))
+  sample.claims.insert("again", claim_by("ann", :declined))
   sample.claims.insert("hers", claim_by("marcia"))
   for name in ["ann", "bo"] {
     sample.credits.insert(("bus", name), Credit(name, :trumpet, :sleeve))
@@ -102,6 +103,16 @@ test "a claim begins open, in its maker's own name" {
   expect not is_allowed("marcia", db => db.claims.put("new", claim_by("marcia")))
 }
 
+test "a player has one open or accepted claim to a part" {
+  part = each(Part.bass, Part.organ, Part.flute)
+  expect is_allowed("ann", db => db.claims.put("new", claim_by("ann", :open, part)))
+    == (part != :bass)
+  expect not is_allowed("marcia", db => {
+    db.claims.put("bass", claim_by("ann", :accepted))
+    db.claims.put("again", claim_by("ann"))
+  })
+}
+
 test "a claim is never reworded or removed" {
   who = each("ann", "marcia")
   reworded = Claim { ..claim_by("ann", :withdrawn), part: :drums }
@@ -117,8 +128,9 @@ test "only its claimant withdraws a claim" {
 test "only an archivist decides or reopens a claim, and never their own" {
   (who, status) = (each("ann", "bo", "marcia"), each(Status.accepted, Status.declined))
   expect is_allowed(who, db => db.claims.put("bass", claim_by("ann", status))) == (who == "marcia")
-  expect is_allowed(who, db => db.claims.put("decided", claim_by("ann"))) == (who == "marcia")
-  expect not is_allowed(who, db => db.claims.put("closed", claim_by("ann")))
+  expect is_allowed(who, db => db.claims.put("decided", claim_by("ann", :open, :flute)))
+    == (who == "marcia")
+  expect not is_allowed(who, db => db.claims.put("closed", claim_by("ann", :open, :organ)))
   expect not is_allowed("marcia", db => db.claims.put("hers", claim_by("marcia", status)))
 }
 
