@@ -3,6 +3,7 @@ import server/scenarios { Checkpoint, checkpoint, kill, last_as_reply, start, wa
 import ./account { joined }
 import ./claims
 import ./credits { Entry }
+import ./decisions
 import ./main { play }
 import ./people { id_of }
 import ./studio { answering, confirm, open_studio }
@@ -88,6 +89,21 @@ test "a player is told of an older claim when a credit is corrected to their nam
     _ = studio.archivist.send(Server.credits.correct(studio.session_id, known.id, vouched))
     wait(2h)
     expect mail_count(since, "pat") == 1
+  })
+}
+
+test "a witness is told of a claim that was declined before their mail went, once it's reopened" {
+  play(() => {
+    studio = open_studio()
+    (_, id) = (studio.player("winston", :drums), studio.claim_by(joined("delroy"), :bass))
+    since = checkpoint()
+    studio.decline(id)
+    wait(2h)
+    expect mail_count(since, "winston") == 0
+
+    studio.archivist.send(Server.decisions.reopen(id, studio.grounds(id)))
+    wait(2h)
+    expect mail_count(since, "winston") == 1
   })
 }
 
