@@ -1,7 +1,7 @@
-// Plays random histories on the real server, and compares the desk and what each player is asked
-// with a plain model of the rules in NOTES.md. The model shares no code with the server.
+// Plays random histories on the real server, and compares the desk, what each player is asked and
+// their mail with a plain model of the rules in NOTES.md. The model shares no code with the server.
 import calls { Edit, Seen }
-import server/scenarios { TestClient }
+import server/scenarios { checkpoint, TestClient, wait }
 import ../share/parts { Part }
 import ../share/sources { Source }
 import ./account { joined }
@@ -96,6 +96,10 @@ fn Model.is_witness(self, player: Int, filed: Filed) -> Bool {
 
 fn Model.may_answer(self, player: Int, filed: Filed) -> Bool {
   filed.status is :open and @is_witness(player, filed)
+}
+
+fn Model.is_waiting_on(self, player: Int, at: Int) -> Bool {
+  @claims.get(at) is some(filed) and @may_answer(player, filed) and not filed.verdicts.has(player)
 }
 
 fn Model.open_claimants(self, part: Part) -> List<Int> {
@@ -234,6 +238,22 @@ fn World.compare_questions(self, player: Int) {
   expect asked.map(it => (copy it.claim_id, copy it.answer, it.may_answer)) == expected
 }
 
+// Whichever step gave a player a new claim to answer, they're told of it.
+fn World.compare_mail(self, earlier: Model) {
+  since = checkpoint()
+  wait(61m)
+  for player in 0..4 {
+    has_news = any at in 0..@model.claims.size {
+      @model.is_waiting_on(player, at) and not earlier.is_waiting_on(player, at)
+    }
+
+    if has_news {
+      expect since.outgoing_calls("MAIL {Billing.all[player].name}@example.com")
+        .any(it => it.body.contains("to answer"))
+    }
+  }
+}
+
 // Ann and Bo are in the session book, and Ann is there as Sticks too. Cy is credited on Old Joe's
 // word and Di's, and Di isn't credited. Each has claimed percussion.
 fn new_world() -> World {
@@ -251,17 +271,22 @@ fn new_world() -> World {
 }
 
 // If everyone begins by confirming every claim, a single step can change what counts.
-fn play_history(steps: [Step], is_busy: Bool) {
+// Waiting for mail is slow, so that's only done for the last `mailed_steps`.
+fn play_history(steps: [Step], is_busy: Bool, mailed_steps: Int) {
   play(() => {
     var world = new_world()
     if is_busy {
       for pick in 0..4 { world.take_step(:all_confirm(pick)) }
     }
 
-    for step in steps {
+    first_mailed = steps.size - mailed_steps
+    for at, step in steps {
+      if at == first_mailed { wait(61m) }
+      earlier = copy world.model
       world.take_step(step)
       world.compare_desk()
       for player in 0..4 { world.compare_questions(player) }
+      if at >= first_mailed { world.compare_mail(earlier) }
     }
   })
 }
@@ -269,18 +294,20 @@ fn play_history(steps: [Step], is_busy: Bool) {
 test "the server agrees with a plain model, whatever happens" (steps: List<Step>, is_busy: Bool)
     with scenarios {
   set_time_limit(5m)
-  play_history(steps, is_busy)
+  play_history(steps, is_busy, 1)
 }
 
 // A quick run draws only a few histories, so this one has every kind of step.
 test "the server agrees with the model through a tangled history" with scenarios {
+  set_time_limit(2m)
   steps: List<Step> = [
     :move(0, :declined), :move(3, :accepted), :all_confirm(1), :move(3, :open), :move(3, :declined),
     :claim_percussion(3), :all_confirm(4), :move(3, :open), :set_match(:di, 1), :set_match(:joe, 3),
     :set_credit(:joe, [:bo]), :set_credit(:sticks, [:cy, :joe]), :set_match(:sticks, none),
     :claim_organ(0), :reply(1, 5, :dispute), :reply(2, 1, :pass), :move(2, :accepted),
     :remove_credit(:cy), :remove_credit(:ann), :move(1, :withdrawn), :move(1, :open),
+    :move(0, :open),
   ]
 
-  play_history(steps, each(true, false))
+  play_history(steps, each(true, false), steps.size)
 }
