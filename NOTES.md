@@ -71,6 +71,6 @@ player is a **witness** on each session that they're credited on.
 - Only an archivist can correct the name on an account.
 - A session's date needs only a year, and can't be in the future. A session that has had a claim can't
   be deleted.
-- A witness is mailed an hour after a claim is made on their session, or after they're given a credit or
-  matched to a name, if they then have claims to answer. Correcting a credit to their name counts as
-  giving it. A claimant is mailed each decision.
+- A witness is mailed an hour after a claim is made or reopened on their session, or after they're given
+  a credit or matched to a name, if they then have claims to answer. Correcting a credit to their name
+  counts as giving it. A claimant is mailed each decision.

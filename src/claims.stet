@@ -57,10 +57,7 @@ export mutation make(
 
   id = tx.new_id()
   db.claims.insert(id, Claim { session_id, claimant_id: user.id, part, story, made_at: now })
-  for witness_id, _ in room.witnesses(db, session_id, user.id) {
-    notices.remind(edit tx, witness_id)
-  }
-
+  notices.remind_witnesses(db, edit tx, session_id, user.id)
   id
 }
 

@@ -102,6 +102,7 @@ export mutation reopen(staff: Staff, edit db: State, edit tx: Tx, id: Text, seen
   }
 
   db.claims.put(id, Claim { ..filed, status: :open, decision: none })
+  notices.remind_witnesses(db, edit tx, filed.session_id, filed.claimant_id)
 }
 
 fn check_open(filed: Claim) {

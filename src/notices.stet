@@ -7,6 +7,7 @@ import server/jobs
 import server/mail
 import ./access
 import ./mail_settings
+import ./room
 import ./state { database, State }
 
 // A reminder waits this long, and covers all that comes in meanwhile. That also keeps a claimant
@@ -26,6 +27,11 @@ pub fn remind(edit tx: Tx, account_id: Str) {
   if Reminders {}.count_for(tx, account_id) == 0 {
     Reminders {}.add(edit tx, account_id, account_id)
   }
+}
+
+// Call this in a change that opens a claim.
+pub fn remind_witnesses(db: State, edit tx: Tx, session_id: Str, claimant_id: Str) {
+  for witness_id, _ in room.witnesses(db, session_id, claimant_id) { remind(edit tx, witness_id) }
 }
 
 pub fn announce_decision(edit tx: Tx, claimant_id: Str, claim_id: Str) {
