@@ -62,11 +62,8 @@ pub fn are_claims_single(before: State, after: State) -> Bool {
   after.claims.all_changes(before.claims, (id, earlier, later) => {
     filed = later else return true
     if not filed.stands() or (earlier is some(it) and it.stands()) { return true }
-    after.claims_by(filed.claimant_id).all(((other_id, other)) => {
-      other_id == id
-        or not other.stands()
-        or (other.session_id, other.part) != (filed.session_id, filed.part)
-    })
+    after.claims_on_by(filed.session_id, filed.claimant_id)
+      .all(((other_id, other)) => other_id == id or other.part != filed.part or not other.stands())
   })
 }
 

@@ -47,12 +47,17 @@ pub MatchIndexes is store.Indexes<Text, Text> {
   fn add_keys(edit self, _key: Text, account_id: Text) { @account.add(account_id) }
 }
 
-pub data ClaimIndexes { session: store.Index<Text>, claimant: store.Index<Text> }
+pub data ClaimIndexes {
+  session: store.Index<Text>,
+  claimant: store.Index<Text>,
+  session_and_claimant: store.Index<(Text, Text)>,
+}
 
 pub ClaimIndexes is store.Indexes<Text, Claim> {
   fn add_keys(edit self, _id: Text, filed: Claim) {
     @session.add(filed.session_id)
     @claimant.add(filed.claimant_id)
+    @session_and_claimant.add((filed.session_id, filed.claimant_id))
   }
 }
 
@@ -235,6 +240,24 @@ pub fn State.claims_by(self, claimant_id: Str) -> List<(Text, Claim)> {
   @claims.all_with_key(it => it.claimant, claimant_id).to_list()
 }
 
+pub fn State.claims_on_by(self, session_id: Str, claimant_id: Str) -> List<(Text, Claim)> {
+  claim every (id, filed) in result {
+    filed.session_id == session_id
+      and filed.claimant_id == claimant_id
+      and identical(@claims.row(id), some(filed))
+  }
+
+  claim every id: Text {
+    if @claims.row(id) is some(filed)
+        and filed.session_id == session_id
+        and filed.claimant_id == claimant_id {
+      any row in result { row.0 == id }
+    }
+  }
+
+  @claims.all_with_key(it => it.session_and_claimant, (session_id, claimant_id)).to_list()
+}
+
 pub fn State.claims_to(self, session_id: Str, part: Part) -> List<(Text, Claim)> {
   @claims_on(session_id).filter(((_, filed)) => filed.part == part)
 }
@@ -248,6 +271,5 @@ pub fn State.has_open_claim(self, session_id: Str, claimant_id: Str, part: Part)
       and it.part == part
   })
 
-  @claims_to(session_id, part)
-    .any(((_, it)) => it.status is :open and it.claimant_id == claimant_id)
+  @claims_on_by(session_id, claimant_id).any(((_, it)) => it.status is :open and it.part == part)
 }
