@@ -10,12 +10,21 @@ import re
 import subprocess
 import time
 from concurrent.futures import ThreadPoolExecutor
+from contextlib import suppress
 
 SESSIONS = 3000
 CLAIMS = 600
 MUSICIANS = 1500
 PARTS = ["drums", "piano", "organ", "trumpet", "trombone", "percussion"]
+EVERY_PART = PARTS + """
+    bass lead_guitar rhythm_guitar banjo clavinet synthesizer melodica harmonica alto_sax tenor_sax
+    baritone_sax clarinet flute strings hand_drums rumba_box lead_vocals harmony_vocals other
+""".split()
 PORT = int(os.environ["PORT"])
+
+
+class Refused(Exception):
+    pass
 
 
 class Client:
@@ -28,6 +37,8 @@ class Client:
         response = connection.getresponse()
         body = response.read()
         connection.close()
+        if response.status == 400:
+            raise Refused(name, body)
         assert response.status == 200, (name, response.status, body)
         if cookies := response.headers.get_all("set-cookie"):
             self.cookie = "; ".join(cookie.split(";")[0] for cookie in cookies)
@@ -69,9 +80,35 @@ def enter_session(archivist, number):
     return session
 
 
+def claim_everything(stranger, sessions):
+    """Returns how many claims were taken, of the longest kind and to every part of every session."""
+    def claim_session(session):
+        taken = 0
+        with suppress(Refused):
+            for part in EVERY_PART:
+                stranger.call("claims/make", session_id=session, part=part, story="x" * 2000)
+                taken += 1
+        return taken
+
+    with ThreadPoolExecutor(8) as pool:
+        return sum(pool.map(claim_session, sessions))
+
+
+def claim_and_withdraw(stranger, session):
+    """Returns how many claims were taken, of 4,000 to one part."""
+    taken = 0
+    with suppress(Refused):
+        while taken < 4000:
+            filed = stranger.call("claims/make", session_id=session, part="bass", story="x" * 2000)
+            stranger.call("claims/withdraw", id=filed)
+            taken += 1
+    return taken
+
+
 def check():
     wait_for_log("listening")
     archivist, winston, delroy = Client(), join("winston"), join("delroy")
+    mal, moe = join("mal"), join("moe")
     archivist.call("account/sign_in", email="archivist@example.com", password="a-password")
     with ThreadPoolExecutor(8) as pool:
         sessions = list(pool.map(lambda n: enter_session(archivist, n), range(SESSIONS)))
@@ -89,6 +126,12 @@ def check():
     assert len(archivist.timed("desk/list")) == CLAIMS
     assert len(archivist.timed("musicians/list")) == MUSICIANS + 1
     assert archivist.timed("musicians/suggest", typed="wins") == ["winston"]
+
+    print("After two strangers have made all the claims that they can:")
+    waiting = CLAIMS + claim_everything(mal, sessions)
+    assert len(winston.timed("statements/questions")) == waiting
+    withdrawn = claim_and_withdraw(moe, sessions[-1])
+    assert len(archivist.timed("desk/list")) == waiting + withdrawn
 
 
 settings = {"SMTP": "log", "ADMIN_EMAIL": "archivist@example.com", "ADMIN_PASSWORD": "a-password"}
