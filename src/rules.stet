@@ -67,6 +67,20 @@ pub fn are_claims_single(before: State, after: State) -> Bool {
   })
 }
 
+// Anyone can join, a claim is never removed, and other people's screens have to list it. These
+// allow a claim to every part twice over, and more sessions than an archivist could keep up with.
+pub const max_claims_on_session = 50
+pub const max_undecided_claims = 1_000
+
+pub fn are_new_claims_within_limits(before: State, after: State) -> Bool {
+  after.claims.all_changes(before.claims, (_, earlier, later) => {
+    (none, some(filed)) = (earlier, later) else return true
+    here = (filed.session_id, filed.claimant_id)
+    after.claims.count_by(it => it.session_and_claimant, here) <= max_claims_on_session
+      and after.claims.count_by(it => it.undecided, filed.claimant_id) <= max_undecided_claims
+  })
+}
+
 // A claim can lose its session by being made, or by the session's removal.
 pub fn do_claims_have_sessions(before: State, after: State) -> Bool {
   after.claims.all_new_values(before.claims, it => it.session_id, id => after.sessions.has(id))

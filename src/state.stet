@@ -51,6 +51,7 @@ pub data ClaimIndexes {
   session: store.Index<Text>,
   claimant: store.Index<Text>,
   session_and_claimant: store.Index<(Text, Text)>,
+  undecided: store.Index<Text>,  // by claimant, and including those that were withdrawn
 }
 
 pub ClaimIndexes is store.Indexes<Text, Claim> {
@@ -58,6 +59,7 @@ pub ClaimIndexes is store.Indexes<Text, Claim> {
     @session.add(filed.session_id)
     @claimant.add(filed.claimant_id)
     @session_and_claimant.add((filed.session_id, filed.claimant_id))
+    if filed.decision is none { @undecided.add(filed.claimant_id) }
   }
 }
 
@@ -140,6 +142,12 @@ pub State is saved_state.Stored {
       rules.are_claims_single(before, after),
     )
     proved require kept_single
+
+    kept_limits = tx.keeps_rule(
+      "a player makes only so many claims",
+      rules.are_new_claims_within_limits(before, after),
+    )
+    proved require kept_limits
 
     kept_authors = tx.keeps_rule(
       "only its witness writes a statement, and it's never removed",

@@ -113,6 +113,25 @@ test "a player has one open or accepted claim to a part" {
   })
 }
 
+fn add_withdrawn_claims(edit db: State, count: Int, on_each_session: Int) {
+  for number in 0..count {
+    session_id: Text = "session {number / on_each_session}"
+    db.sessions.put(session_id, session_titled("Rain"))
+    db.claims.put("claim {number}", Claim { ..claim_by("bo", :withdrawn), session_id })
+  }
+}
+
+test "a player makes 50 claims on a session, and has 1,000 that weren't decided" {
+  (count, on_each_session, has_room) =
+    each((49, 50, true), (50, 50, false), (999, 10, true), (1_000, 10, false))
+  var before = State {}
+  add_withdrawn_claims(edit before, count, on_each_session)
+  var after = copy before, tx = saved_state.fake_tx("bo", Moment.epoch(), Role.player.rank())
+  after.claims.put("new", Claim { ..claim_by("bo"), session_id: "session 0" })
+  saved_state.run_rules(before, after, edit tx)
+  expect (tx.broken_rule is none) == has_room
+}
+
 test "a claim is never reworded or removed" {
   who = each("ann", "marcia")
   reworded = Claim { ..claim_by("ann", :withdrawn), part: :drums }
