@@ -62,6 +62,7 @@ player is a **witness** on each session that they're credited on.
 - A dispute needs a reason, and doesn't stop a claim from being ready.
 - Instruments come from a fixed list. A player can have one open claim to each on a session, and none
   to a part that they're already credited with.
+- A player can make 50 claims on one session, and have 1,000 in all that are open or withdrawn.
 - Accepting a claim doesn't decline its rivals, since two people may have played the same instrument.
 - Declining a claim needs a message for the claimant. They may claim again, and the archivist then sees
   the earlier statements too.

@@ -25,6 +25,7 @@ Archivists can make other archivists, and can demote or disable each other.
 - Only a player who is credited on the session answers a claim, and only while it's open.
 - A claim is made by a player in their own name, is never reworded or removed, and keeps its session.
 - A player never gets a second open or accepted claim to one part on one session.
+- A player can't make over 50 claims on a session, or another while 1,000 of theirs are open or withdrawn.
 - Only its claimant withdraws a claim. Only an archivist decides or reopens one, and never their own.
 - Only an archivist changes sessions, known credits, or which account a name belongs to.
 - Only an archivist sets someone else's name, or changes a name once it's set. An account's earlier names are kept.

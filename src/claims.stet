@@ -7,6 +7,7 @@ import ./access
 import ./notices
 import ./records { Claim, Note, Status }
 import ./room
+import ./rules
 import ./sessions { Heading }
 import ./state { State }
 
@@ -55,10 +56,24 @@ export mutation make(
     fail calls.invalid("You already have an open claim to that part.", field: "part")
   }
 
+  check_limits(db, session_id, user.id)
   id = tx.new_id()
   db.claims.insert(id, Claim { session_id, claimant_id: user.id, part, story, made_at: now })
   notices.remind_witnesses(db, edit tx, session_id, user.id)
   id
+}
+
+fn check_limits(db: State, session_id: Str, claimant_id: Str) {
+  made_here = db.claims.count_by(it => it.session_and_claimant, (session_id, claimant_id))
+  if made_here >= rules.max_claims_on_session {
+    fail calls.invalid("You've made too many claims on this session. Speak to the archivist.")
+  }
+
+  if db.claims.count_by(it => it.undecided, claimant_id) >= rules.max_undecided_claims {
+    fail calls.invalid(
+      "You have too many claims that haven't been decided. Speak to the archivist."
+    )
+  }
 }
 
 export mutation withdraw(user: User, edit db: State, id: Text) {

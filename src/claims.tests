@@ -59,6 +59,19 @@ test "of three claims to one part that a player sends at once, one is kept" {
   })
 }
 
+test "a player can claim every part twice over, and is then told to speak to the archivist" {
+  play(() => {
+    (studio, delroy) = (open_studio(), joined("delroy"))
+    for part in Part.all[..] + Part.all {
+      delroy.send(Server.claims.withdraw(studio.claim_by(delroy, part)))
+    }
+
+    expect studio.claim_by(delroy, :bass) fails e and e.message.ends_with("Speak to the archivist.")
+    expect studio.claim_by(joined("errol"), :bass) succeeds
+    expect open_studio("Rain").claim_by(delroy, :bass) succeeds
+  })
+}
+
 test "only its claimant can withdraw a claim, and an archivist can't make one" {
   play(() => {
     (studio, delroy, mal) = (open_studio(), joined("delroy"), joined("mal"))

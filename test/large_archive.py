@@ -132,6 +132,13 @@ def check():
     assert len(winston.timed("statements/questions")) == waiting
     withdrawn = claim_and_withdraw(moe, sessions[-1])
     assert len(archivist.timed("desk/list")) == waiting + withdrawn
+    assert (waiting - CLAIMS, withdrawn) == (1000, 50)
+
+    # A decision makes room for one more claim.
+    review = archivist.call("review/of_part", session_id=sessions[0], part="banjo")
+    filed = review["cases"][0]["id"]
+    archivist.call("decisions/decline", id=filed, seen=review["grounds"], message="No.")
+    assert claim_everything(mal, sessions[-2:]) == 1
 
 
 settings = {"SMTP": "log", "ADMIN_EMAIL": "archivist@example.com", "ADMIN_PASSWORD": "a-password"}
