@@ -15,6 +15,7 @@ from contextlib import suppress
 SESSIONS = 3000
 CLAIMS = 600
 MUSICIANS = 1500
+CROWD = 120
 PARTS = ["drums", "piano", "organ", "trumpet", "trombone", "percussion"]
 EVERY_PART = PARTS + """
     bass lead_guitar rhythm_guitar banjo clavinet synthesizer melodica harmonica alto_sax tenor_sax
@@ -109,6 +110,8 @@ def check():
     wait_for_log("listening")
     archivist, winston, delroy = Client(), join("winston"), join("delroy")
     mal, moe = join("mal"), join("moe")
+    with ThreadPoolExecutor(4) as pool:
+        crowd = list(pool.map(join, [f"crowd{number:03}" for number in range(CROWD)]))
     archivist.call("account/sign_in", email="archivist@example.com", password="a-password")
     with ThreadPoolExecutor(8) as pool:
         sessions = list(pool.map(lambda n: enter_session(archivist, n), range(SESSIONS)))
@@ -139,6 +142,16 @@ def check():
     filed = review["cases"][0]["id"]
     archivist.call("decisions/decline", id=filed, seen=review["grounds"], message="No.")
     assert claim_everything(mal, sessions[-2:]) == 1
+
+    print("After a crowd of accounts has done the same to one part:")
+    session = sessions[-3]
+    with ThreadPoolExecutor(8) as pool:
+        withdrawn = sum(pool.map(lambda stranger: claim_and_withdraw(stranger, session), crowd))
+    filed = delroy.timed("claims/make", session_id=session, part="bass", story="It was me.")
+    assert len(archivist.timed("desk/list", session_id=session)) == withdrawn + 1 == CROWD * 50 + 1
+    assert winston.timed("statements/questions")[-1]["claim_id"] == filed
+    grounds = archivist.timed("review/of_part", session_id=session, part="bass")["grounds"]
+    archivist.timed("decisions/accept", id=filed, seen=grounds, other_evidence="A pay slip.")
 
 
 settings = {"SMTP": "log", "ADMIN_EMAIL": "archivist@example.com", "ADMIN_PASSWORD": "a-password"}
