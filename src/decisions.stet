@@ -26,6 +26,8 @@ pub fn Grounds.new(db: State, staff: Staff, session_id: Str, part: Part) -> Grou
 }
 
 fn weighed(db: State, staff: Staff, claim_id: Str, filed: Claim) -> Weighed {
+  claim never uses State.claims_on
+
   found = evidence.gather(db, staff, claim_id, filed)
   heard = found.statements.map((witness_id, said) => Heard {
     witness_id,

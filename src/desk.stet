@@ -60,6 +60,7 @@ spec fn is_true_to(db: State, row: Row, filed: Claim) -> Bool {
 
 fn row_for(db: State, staff: Staff, id: Str, filed: Claim) -> Row {
   claim if succeeds { result.id == id and is_true_to(db, result, filed) }
+  claim never uses State.claims_on
 
   Row {
     id,

@@ -106,6 +106,7 @@ spec fn is_faithful(db: State, claim_id: Str, filed: Claim, shown: Testimony) ->
 
 fn case_for(db: State, staff: Staff, id: Str, filed: Claim) -> Case {
   claim result.id == id and is_true_to(db, result, filed)
+  claim never uses State.claims_on
 
   found = evidence.gather(db, staff, id, filed)
   var silent = room.witnesses(db, filed.session_id, filed.claimant_id)

@@ -220,6 +220,8 @@ pub fn State.credits_on(self, session_id: Str) -> List<((Text, Text), Credit)> {
 
 pub fn State.account_for(self, name: Str) -> Text? { @matches.get(name_key(name)) }
 
+// Strangers decide how long this is, so a function that runs for each claim says that it never
+// uses it.
 pub fn State.claims_on(self, session_id: Str) -> List<(Text, Claim)> {
   claim every (id, filed) in result {
     filed.session_id == session_id and identical(@claims.row(id), some(filed))

@@ -41,6 +41,7 @@ export query questions(user: User, db: State) -> List<Question> {
 
 fn question(db: State, user: User, claim_id: Str, filed: Claim, own: Statement?) -> Question {
   claim if succeeds { result.claim_id == claim_id }
+  claim never uses State.claims_on
 
   Question {
     claim_id,
