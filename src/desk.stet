@@ -71,6 +71,6 @@ fn row_for(db: State, staff: Staff, id: Str, filed: Claim) -> Row {
     status: filed.status,
     tally: evidence.gather(db, staff, id, filed).tally(),
     witness_count: room.witnesses(db, filed.session_id, filed.claimant_id).size,
-    has_rival: db.claims_on(filed.session_id).any(((_, other)) => filed.rivals(other)),
+    has_rival: db.has_rival(filed),
   }
 }

@@ -102,9 +102,7 @@ fn accepted_seats(db: State, staff: Staff, filed: Claim) -> List<Seat> {
       == brief.owes_accepted_claim(db, filed.session_id, id, filed.claimant_id)
   }
 
-  db.claims_on(filed.session_id)
-    .filter(((_, other)) => other.status is :accepted)
-    .map(((id, other)) => accepted_seat(db, staff, id, other))
+  db.accepted_claims_on(filed.session_id).map(((id, other)) => accepted_seat(db, staff, id, other))
 }
 
 // Such a credit rests on everyone who confirmed the claim, whether or not they were counted.

@@ -116,13 +116,6 @@ pub fn Claim.wording(self) -> (Text, Text, Part, Text, Moment) {
 
 pub fn Claim.stands(self) -> Bool { @status is :open | :accepted }
 
-pub fn Claim.rivals(self, other: Claim) -> Bool {
-  @status is :open
-    and other.status is :open
-    and (@session_id, @part) == (other.session_id, other.part)
-    and @claimant_id != other.claimant_id
-}
-
 pub type Verdict = confirm | dispute | pass
 
 // A witness's answer to a claim. `revision` goes up each time that they change it.

@@ -41,7 +41,7 @@ pub fn credited(db: State, session_id: Str) -> List<Credited> {
     if player.account_id is some(id) { brief.has_known_credit(db, session_id, id) }
   }
 
-  claims = db.claims_on(session_id)
+  claims = db.accepted_claims_on(session_id)
   for at, (id, filed) in claims {
     invariant every it: Text {
       if brief.has_known_credit(db, session_id, it) {
@@ -50,18 +50,16 @@ pub fn credited(db: State, session_id: Str) -> List<Credited> {
     }
 
     invariant every (_, done) in claims[..at] {
-      if done.status is :accepted {
-        any player in found {
-          player.account_id == some(done.claimant_id) and player.part == done.part
-        }
+      any player in found {
+        player.account_id == some(done.claimant_id) and player.part == done.part
       }
     }
 
-    Claim { claimant_id, part, status, .. } = filed
+    Claim { claimant_id, part, .. } = filed
 
     // A name may have been matched to the claimant since they claimed its part.
     is_listed = found.any(it => it.account_id == claimant_id and it.part == part)
-    if status is :accepted and not is_listed {
+    if not is_listed {
       found.push(Credited { id, name: db.name_of(claimant_id), part, account_id: claimant_id })
     }
   }

@@ -51,7 +51,9 @@ pub data ClaimIndexes {
   session: store.Index<Text>,
   claimant: store.Index<Text>,
   session_and_claimant: store.Index<(Text, Text)>,
-  undecided: store.Index<Text>,  // by claimant, and including those that were withdrawn
+  undecided: store.Index<Text>,    // by claimant, and including those that were withdrawn
+  accepted: store.Index<Text>,     // by session
+  open: store.Index<(Text, Int)>,  // by session and part
 }
 
 pub ClaimIndexes is store.Indexes<Text, Claim> {
@@ -60,6 +62,8 @@ pub ClaimIndexes is store.Indexes<Text, Claim> {
     @claimant.add(filed.claimant_id)
     @session_and_claimant.add((filed.session_id, filed.claimant_id))
     if filed.decision is none { @undecided.add(filed.claimant_id) }
+    if filed.status is :accepted { @accepted.add(filed.session_id) }
+    if filed.status is :open { @open.add((filed.session_id, Int(filed.part))) }
   }
 }
 
@@ -236,6 +240,24 @@ pub fn State.claims_on(self, session_id: Str) -> List<(Text, Claim)> {
   @claims.all_with_key(it => it.session, session_id).to_list()
 }
 
+pub fn State.accepted_claims_on(self, session_id: Str) -> List<(Text, Claim)> {
+  claim every (id, filed) in result {
+    filed.session_id == session_id
+      and filed.status is :accepted
+      and identical(@claims.row(id), some(filed))
+  }
+
+  claim every id: Text {
+    if @claims.row(id) is some(filed)
+        and filed.session_id == session_id
+        and filed.status is :accepted {
+      any row in result { row.0 == id }
+    }
+  }
+
+  @claims.all_with_key(it => it.accepted, session_id).to_list()
+}
+
 pub fn State.claims_by(self, claimant_id: Str) -> List<(Text, Claim)> {
   claim every (id, filed) in result {
     filed.claimant_id == claimant_id and identical(@claims.row(id), some(filed))
@@ -282,4 +304,12 @@ pub fn State.has_open_claim(self, session_id: Str, claimant_id: Str, part: Part)
   })
 
   @claims_on_by(session_id, claimant_id).any(((_, it)) => it.status is :open and it.part == part)
+}
+
+pub fn State.has_rival(self, filed: Claim) -> Bool {
+  claim result == brief.has_rival(self, filed)
+
+  if filed.status is not :open { return false }
+  ids = @claims.all_with_key(it => it.open, (filed.session_id, Int(filed.part))).keys()
+  ids.any(id => @claims.get(id)?.claimant_id != filed.claimant_id)
 }
