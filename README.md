@@ -34,10 +34,11 @@ Archivists can make other archivists, and can demote or disable each other.
 - The desk lists every claim, and marks one ready exactly when two different witnesses confirm it, where each is credited on the session, isn't the claimant, and has no credit there that rests on the claimant's word. That covers known credits, however many people's word they rest on, and credits from accepted claims. So a claimant with one friend, who spoke for everyone else in the room, never has a ready claim.
 - The desk marks a claim as having a rival exactly when it has one.
 - The review of a part has every claim to it, with the same ready mark, and every statement as it was saved, with whether its witness is independent.
-- A claim that isn't ready is never accepted without other evidence.
+- Accepting, declining and reopening never leave a claim newly accepted unless it was ready, or is saved with other evidence. A new way to decide a claim would need that proof added.
+- The verdict and words that a witness sends are the ones that are saved.
 - A player is shown exactly the claims that they may answer or have answered.
 
-These stop at the reply, so the page's trays and badges are only tested. So are that a valid call isn't refused, that what someone sends is what's saved, and which spellings are one name.
+These stop at the reply, so the page's trays and badges are only tested. So are that a valid call isn't refused, that anything else that someone sends is what's saved, and which spellings are one name.
 
 **What's private**
 - Nothing that a player gets from the archive depends on anyone else's statement, not even on whether it exists. That covers every reply and refusal of their seven queries, and of claiming, withdrawing and answering, whatever has become of the claim. An answer changes no table but the statements. The proof is src/secrecy.stet, and a new export has to be added to it.

@@ -52,6 +52,8 @@ export mutation accept(
     (old db).claims.row(id) is some(it) and brief.is_ready(old db, id, it)
   }
 
+  claim brief.are_acceptances_supported(old db, db)
+
   filed = access.claim_to_decide(db, tx, id)
   check_open(filed)
   check_seen(db, staff, seen, filed)
@@ -77,6 +79,8 @@ export mutation decline(
   seen: Seen<Grounds>,
   message: Note,
 ) {
+  claim brief.are_acceptances_supported(old db, db)
+
   filed = access.claim_to_decide(db, tx, id)
   check_open(filed)
   check_seen(db, staff, seen, filed)
@@ -91,6 +95,8 @@ export mutation decline(
 
 // The statements stand, and their witnesses can change them again.
 export mutation reopen(staff: Staff, edit db: State, edit tx: Tx, id: Text, seen: Seen<Grounds>) {
+  claim brief.are_acceptances_supported(old db, db)
+
   filed = access.claim_to_decide(db, tx, id)
   if filed.status is :open | :withdrawn { fail calls.invalid("There's no decision to take back.") }
   check_seen(db, staff, seen, filed)

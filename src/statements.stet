@@ -73,6 +73,16 @@ export mutation answer(
   // see.
   claim identical(db, State { ..old db, statements: db.statements })
 
+  // What the archivist will read is what the witness sent, and is told was saved.
+  claim if succeeds {
+    brief.statement(db, claim_id, user.id) is some(said)
+      and result == some(Answer { verdict: said.verdict, words: said.words })
+      and result
+        == (change.over(access.own_statement(old db, user, claim_id).map(answer_in)) catch _ {
+          none
+        })
+  }
+
   access.check_may_answer(db, user, claim_id)
   earlier = access.own_statement(db, user, claim_id)
   Answer { verdict, words } =
