@@ -8,13 +8,30 @@ The brief is silent or can be read two ways on these. Each says what the app doe
    claimant sees who is being asked, and then the decision. Only archivists see the mark "ready".
 2. **Does second-hand reliance spoil a confirmation?** Say Winston's credit rests on Gladys's word,
    and Gladys's on the claimant's. The brief speaks of the witness's own credit, so Winston's
-   confirmation counts. The archivist is shown the chain beside it.
+   confirmation counts. The archivist is shown the chain beside it. This lets a claim become ready
+   when every credit in the room leads back to the claimant's word. The alternative is to discount it.
 3. **What if a witness has two credits on the session, and only one rests on the claimant's word?**
    Their confirmation doesn't count, since two people could otherwise trade favors.
 4. **May the archivist decide a claim that isn't ready?** Yes, since many sessions no longer have two
    living witnesses. To accept one, they have to record what other evidence they have.
 5. **Does "pass on" mean to skip a claim, or to forward it?** To skip it. A witness who passes can
    name someone who would know, in the words that they leave for the archivist.
+6. **May an archivist have a stake in a claim?** Yes, short of deciding their own. A claimant who is
+   made an archivist can read the statements about their claim, and change the credits that it's weighed
+   by. One who is credited can read the other statements, confirm the claim and then accept it. The
+   alternative is to keep a session's claims from an archivist who is involved, which needs two of them.
+7. **Whose word does "other evidence" rest on?** Nobody's. A credit that's accepted because Delroy
+   telephoned, or confirmed an earlier claim that was withdrawn, still counts for Delroy. The archivist
+   can correct that by entering it as a known credit on his word. The alternative is to ask her as she
+   accepts.
+8. **Should anyone be able to join?** They can. One account's claims are limited, but someone with over
+   a hundred accounts could still make a witness's list too large to load, and claims can only be declined
+   one at a time. The alternative is to invite players, which is one line in share/joining.stet.
+9. **Is a player whose account is disabled, or only invited, still "asked"?** They're listed as asked,
+   and as not having answered, though they can't sign in. The alternative is to leave them out, which
+   tells every player who has been disabled.
+10. **Is "Another instrument" one part?** Yes. The claimant can name it only in their story, the credit
+    doesn't show it, and any two such claims are rivals. The alternative is a field for its name.
 
 ## Rules that always hold
 There are two kinds of people. Anyone can join as a **player**. An **archivist** keeps the desk. A
@@ -37,7 +54,8 @@ player is a **witness** on each session that they're credited on.
 - Nobody can confirm their own claim, or dispute it or pass on it.
 - Only a player who is credited on the session can answer a claim, and only while it's open.
 - A witness has one statement on a claim. Only they can change it, and nobody can remove it.
-- What a claim says never changes, so a statement is always about what its witness read.
+- A claim's session, claimant, part and story never change. An archivist can still correct the
+  session's details or the claimant's name, and the statements then stand.
 - Only its claimant can withdraw a claim. Only an archivist can decide or reopen one, and never their
   own.
 

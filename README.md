@@ -31,26 +31,26 @@ Archivists can make other archivists, and can demote or disable each other.
 - Only an archivist sets someone else's name, or changes a name once it's set. An account's earlier names are kept.
 
 **What counts** is proved from the saved rows to the server's reply. src/brief.stet defines the terms.
-- The desk lists every claim, and marks one ready exactly when two different witnesses confirm it, where each is credited on the session, isn't the claimant, and has no credit there that rests on the claimant's word. That covers known credits, however many people's word they rest on, and credits from accepted claims. So a claimant with one friend, who spoke for everyone else in the room, never has a ready claim.
+- The desk lists every claim, and marks one ready exactly when two different witnesses confirm it, where each is credited on the session, isn't the claimant, and has no credit there that rests on the claimant's word. That covers known credits, however many people's word they rest on, and credits from accepted claims. So if all but one of the other players are credited directly on the claimant's word, the claim is never ready.
 - The desk marks a claim as having a rival exactly when it has one.
-- The review of a part has every claim to it, with the same ready mark, and every statement as it was saved, with whether its witness is independent.
+- The review of a part has every claim to it, with the same ready mark, and every statement's verdict and words as they were saved, with whether its witness is independent.
 - Accepting, declining and reopening never leave a claim newly accepted unless it was ready, or is saved with other evidence. A new way to decide a claim would need that proof added.
 - The verdict and words that a witness sends are the ones that are saved.
 - A player is shown exactly the claims that they may answer or have answered.
 
-These stop at the reply, so the page's trays and badges are only tested. So are that a valid call isn't refused, that anything else that someone sends is what's saved, and which spellings are one name.
+These stop at the reply, so the page's trays and badges are only tested. So are that a valid call isn't refused, that anything else that someone sends is what's saved, and which spellings are one name or alike.
 
 **What's private**
 - Nothing that a player gets from the archive depends on anyone else's statement, not even on whether it exists. That covers every reply and refusal of their seven queries, and of claiming, withdrawing and answering, whatever has become of the claim. An answer changes no table but the statements. The proof is src/secrecy.stet, and a new export has to be added to it.
 - One function alone can open a saved statement, and it does so exactly for its witness and for archivists.
-- Two functions alone can read whose word a known credit rests on, and they only tell an archivist.
+- Two functions alone can ask a known credit whose word it rests on, and they only tell an archivist. A new function in src/records.stet could read that directly, which only the tests would notice.
 
 These don't cover mail, joining and signing in, or how long a reply takes. Nor do they cover what an archivist's own change passes on: her decision rests on the statements, and her message may quote one.
 
 ## What's only tested
 - **The rest of what's private.** A scene is played with a secret and without it, and outsiders then try the exports, including any new one. `stet test` names the few that it finds no arguments for. The secrets are a statement on an open or a closed claim, a claim itself, whose word a credit rests on, other evidence and an email address.
-- **The desk's figures, and which calls are accepted,** against a plain model. Its random histories change answers, decisions, credits and matches.
-- **Everything else:** the cautions on a review, search, mail, and every screen. The tests include stale screens, races, lost replies and restarts. `stet test --scripts` also runs the built server on an archive of 3,000 sessions.
+- **The desk's figures, which calls are accepted and who is mailed,** against a plain model. Its random histories change answers, decisions, credits and matches.
+- **Everything else:** the cautions on a review, search, mail, and every screen. The tests include stale screens, races, lost replies and restarts. `stet test --scripts` also runs the built server on an archive of 3,000 sessions, before and after strangers flood it with claims.
 
 ## What it can't know
 - That two accounts are one person. The archivist's matching is the only guard, helped by a caution when a witness, or someone whose word their credit rests on, shares a name with the claimant.
