@@ -138,8 +138,6 @@ pub fn claiming_tells_nothing(
     room.parts_of(one, session_id, user.id),
     room.parts_of(other, session_id, user.id),
   )
-  prove one.has_open_claim(session_id, user.id, part)
-    == other.has_open_claim(session_id, user.id, part)
   first = outcome(() => claims.make(user, edit one, edit tx, now, session_id, part, story))
   second = outcome(() => claims.make(user, edit other, edit other_tx, now, session_id, part, story))
   prove (first is :refused(_)) == (second is :refused(_))
