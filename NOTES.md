@@ -24,8 +24,8 @@ The brief is silent or can be read two ways on these. Each says what the app doe
    telephoned, or confirmed an earlier claim that was withdrawn, still counts for Delroy. The archivist
    can correct that by entering it as a known credit on his word. The alternative is to ask her as she
    accepts.
-8. **Should anyone be able to join?** They can. One account's claims are limited, but someone with over
-   a hundred accounts could still make a witness's list too large to load, and claims can only be declined
+8. **Should anyone be able to join?** They can. One account's claims are limited, but someone with
+   dozens of accounts could still make a witness's list too large to load, and claims can only be declined
    one at a time. The alternative is to invite players, which is one line in share/joining.stet.
 9. **Is a player whose account is disabled, or only invited, still "asked"?** They're listed as asked,
    and as not having answered, though they can't sign in. The alternative is to leave them out, which
