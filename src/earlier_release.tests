@@ -1,0 +1,52 @@
+// Scenes that begin with data which the release at saved/0006 wrote. On its one session:
+// - Winston is credited with drums, and is matched.
+// - Old Joe is credited with "Another instrument", on Hortense's word.
+// - Gladys's claim to piano was accepted on other evidence.
+// - Delroy and Errol each have an open claim to "Another instrument".
+// - Marcia has an open claim to organ, and has since been made an archivist.
+import test_tabs { css }
+import extra/data_table { Query }
+import server/scenarios {
+  TestClient, anonymous, checkpoint, kill, remove_file, start, wait, write_file,
+}
+import ./account { mailed_code, signed_in }
+import ./main { play }
+import ./reset
+import ./sessions
+import ./studio { Studio }
+
+with scenarios
+
+const journal: [u8] = embed "../test/earlier_release/state.1"
+
+pub fn earlier_studio() -> Studio {
+  kill()
+  for name in ["0", "end", "repeats", "room"] { remove_file("data/state.{name}") }
+  write_file("data/state.1", journal)
+  start([])
+  wait(1m)  // for the mail that was still to be sent
+  archivist = returning("archivist")
+  Studio { session_id: archivist.send(Server.sessions.list(Query {})).rows[0].id, archivist }
+}
+
+// A scene hashes passwords in a cheaper way than the real server did, so they choose theirs again.
+pub fn returning(name: Str) -> TestClient {
+  since = checkpoint()
+  anonymous().send(Server.reset.send_link("{name}@example.com"))
+  anonymous().send(Server.reset.set_password(mailed_code(name, since), "a-password"))
+  signed_in(name)
+}
+
+test "an earlier release's credits, claims and decisions are still there" with test_tabs {
+  play(() => {
+    studio = earlier_studio()
+    tab = studio.archivist.open_tab(studio.address())
+    expect tab.texts(css("[aria-label=Credits] .part")) == ["Drums", "Piano", "Another instrument"]
+    expect tab.texts(css(".credits strong")) == ["winston", "gladys", "Old Joe"]
+    expect tab.is_visible("On the word of Hortense")
+    expect tab.texts(css(".claims .part"))
+      == ["Piano", "Organ", "Another instrument", "Another instrument"]
+    tab.click("gladys")
+    expect tab.texts(css(".decision .written")) == ["Other evidence: Delroy telephoned."]
+  })
+}
