@@ -1,21 +1,8 @@
 # Notes
 
 ## Open questions
-The brief is silent or can be read two ways on these. Each says what the app does today.
+The ticket in hand answers these, and each goes as it's mended.
 
-1. **May a claimant see how their claim is going?** No. With three people in a room, "two have
-   confirmed" says who confirmed, and a statement is only for its witness and the archivist. So a
-   claimant sees who is being asked, and then the decision. Only archivists see the mark "ready".
-2. **Does second-hand reliance spoil a confirmation?** Say Winston's credit rests on Gladys's word,
-   and Gladys's on the claimant's. The brief speaks of the witness's own credit, so Winston's
-   confirmation counts. The archivist is shown the chain beside it. This lets a claim become ready
-   when every credit in the room leads back to the claimant's word. The alternative is to discount it.
-3. **What if a witness has two credits on the session, and only one rests on the claimant's word?**
-   Their confirmation doesn't count, since two people could otherwise trade favors.
-4. **May the archivist decide a claim that isn't ready?** Yes, since many sessions no longer have two
-   living witnesses. To accept one, they have to record what other evidence they have.
-5. **Does "pass on" mean to skip a claim, or to forward it?** To skip it. A witness who passes can
-   name someone who would know, in the words that they leave for the archivist.
 6. **May an archivist have a stake in a claim?** Yes, short of deciding their own. A claimant who is
    made an archivist can read the statements about their claim, and change the credits that it's weighed
    by. One who is credited can read the other statements, confirm the claim and then accept it. The
@@ -24,12 +11,6 @@ The brief is silent or can be read two ways on these. Each says what the app doe
    telephoned, or confirmed an earlier claim that was withdrawn, still counts for Delroy. The archivist
    can correct that by entering it as a known credit on his word. The alternative is to ask her as she
    accepts.
-8. **Should anyone be able to join?** They can. One account's claims are limited, but someone with
-   dozens of accounts could still make a witness's list too large to load, and claims can only be declined
-   one at a time. The alternative is to invite players, which is one line in share/joining.stet.
-9. **Is a player whose account is disabled, or only invited, still "asked"?** They're listed as asked,
-   and as not having answered, though they can't sign in. The alternative is to leave them out, which
-   tells every player who has been disabled.
 10. **Is "Another instrument" one part?** Yes. The claimant can name it only in their story, the credit
     doesn't show it, and any two such claims are rivals. The alternative is a field for its name.
 
@@ -45,6 +26,8 @@ player is a **witness** on each session that they're credited on.
   sees a closed claim.
 - Only archivists and the witness who wrote a statement can read it. Nobody else can tell what it
   says, which way it went, or that it exists.
+- So a claimant sees who is being asked, and then the decision, but never how their claim is going.
+  Only archivists see the mark "ready".
 - Only archivists see whose word a credit rests on, whether a confirmation counts, what other
   evidence a claim was accepted on, and anyone's email address.
 
@@ -61,12 +44,18 @@ player is a **witness** on each session that they're credited on.
 
 ### What counts
 - A confirmation isn't independent if the witness's own credit on that session relied on the
-  claimant's word.
+  claimant's word. If they have several credits there, one such is enough.
+- Second-hand reliance doesn't spoil a confirmation, even if every credit in the room leads back to the
+  claimant. The archivist is shown the chain.
 - A claim is ready for a decision when two different witnesses confirm it independently.
+- No claim is accepted unless it's ready, or the archivist records what other evidence she has. She can
+  decline any open claim.
 - Open claims by different people to the same instrument on the same session are rivals, and are set
   side by side.
 
 ## Other rules that people will notice
+- Nobody needs an invitation to join. Only each account's claims are limited, and claims are declined one
+  at a time, so someone with dozens of accounts can make a witness's list too large to load.
 - Joining under a credited name gives nothing. An archivist has to match the name to the account. An
   account may have several names, and a name has one account.
 - Names that differ only in capitals, or in the spaces, quotes, commas and full stops between their
@@ -77,6 +66,10 @@ player is a **witness** on each session that they're credited on.
 - The credit from an accepted claim rests on the word of everyone who confirmed that claim.
 - Support is worked out from the credits as they are now, even for a closed claim. A confirmation stops
   counting if its witness loses their credit, but not if their account is disabled.
+- A witness whose account is disabled, or only invited, is still listed as asked and as not having
+  answered.
+- To pass on a claim is to skip it, and not to forward it. The witness can name someone who would know,
+  in their words for the archivist.
 - A dispute needs a reason, and doesn't stop a claim from being ready.
 - Instruments come from a fixed list. A player can have one open claim to each on a session, and none
   to a part that they're already credited with.
@@ -86,7 +79,8 @@ player is a **witness** on each session that they're credited on.
   the earlier statements too.
 - Reopening a claim erases its decision and removes the credit that it gave. A withdrawn claim can't be
   reopened, and nor can a declined one to a part that its claimant now has or has claimed again.
-- An archivist can't make a claim. One who is credited on a session can answer claims from its sheet.
+- An archivist can't make a claim. One who is credited on a session can answer claims from its sheet, and
+  may confirm a claim and then accept it.
 - Only an archivist can correct the name on an account.
 - A session's date needs only a year, and can't be in the future. A session that has had a claim can't
   be deleted.
