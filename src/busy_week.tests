@@ -1,13 +1,11 @@
 // An archive in the middle of a busy week, for taking screenshots and for random clicking. All of
 // its people and records are invented.
-import server/scenarios { TestClient, anonymous, checkpoint }
-import ./account { mailed_code, signed_in }
+import server/scenarios { TestClient }
+import ./account { signed_in }
 import ./claims
-import ./people
 import ./records { SessionDate, SessionDetails, Verdict }
-import ./reset
 import ./sessions
-import ./studio { answering, Studio }
+import ./studio { answering, musician, Studio }
 
 pub data Week { studio: Studio, witness: TestClient, claimant: TestClient }
 
@@ -67,14 +65,6 @@ const rain_a_fall = SessionDetails {
 fn session(details: SessionDetails) -> Studio {
   archivist = signed_in("archivist")
   Studio { session_id: archivist.send(Server.sessions.add(details)), archivist }
-}
-
-// Their address is their first name's.
-fn musician(name: Str) -> TestClient {
-  (first_name, since) = (name.cut(' ').0.lower_ascii(), checkpoint())
-  signed_in("archivist").send(Server.people.invite(name, "{first_name}@example.com", :player))
-  anonymous().send(Server.reset.set_password(mailed_code(first_name, since), "a-password"))
-  signed_in(first_name)
 }
 
 fn say(witness: TestClient, claim_id: Str, verdict: Verdict, words: Str) {

@@ -7,7 +7,8 @@ import ./claims
 import ./main { play }
 import ./people { id_of, invited }
 import ./statements { Answer }
-import ./studio { answering, confirm, open_studio }
+import ./studio { answering, confirm, musician, open_studio }
+import ./support { Tally }
 
 with scenarios
 
@@ -241,5 +242,40 @@ test "a decision is stopped by a witness who has changed their answer" with test
       and e.code == "changed_elsewhere"
     desk.reload()
     expect desk.has_text(css(".testimony"), "Drums · changed")
+  })
+}
+
+test "a credit that's accepted on someone's word doesn't count for them, until it's reopened"
+    with test_tabs {
+  play(() => {
+    (studio, gladys) = (open_studio(), musician("Gladys Reid"))
+    (winston, hers) = (studio.player("winston", :drums), studio.claim_by(gladys, :piano))
+    desk = studio.archivist.open_tab(studio.review_address(:piano))
+    desk.click("Accept Gladys Reid's claim")
+    desk.type("On the word of", "Delroy Grant")
+    desk.press("enter")
+    desk.click("Add the credit")
+    expect desk.is_visible("Nobody is credited with this part.")
+    desk.type("What other evidence do you have?", "He telephoned")
+    desk.click("Add the credit")
+    expect desk.texts(css(".decision .written"))
+      == ["Other evidence: He telephoned", "On the word of: Delroy Grant"]
+
+    delroys = studio.claim_by(musician("Delroy Grant"), :bass)
+    errols = studio.claim_by(musician("Errol Chin"), :organ)
+    for id in [copy delroys, copy errols] {
+      confirm(winston, id)
+      confirm(gladys, id)
+    }
+
+    expect studio.tally(delroys)
+      == Tally { confirmations: 1, discounted: 1, disputes: 0, is_ready: false }
+    expect studio.tally(errols).is_ready
+
+    studio.archivist.send(Server.decisions.reopen(hers, studio.grounds(hers)))
+    studio.accept(hers, other_evidence: "A photograph")
+    expect studio.tally(delroys).is_ready
+    desk.reload()
+    expect desk.texts(css(".decision .written")) == ["Other evidence: A photograph"]
   })
 }

@@ -1,9 +1,9 @@
 // The studio that the scenes are set in, and the steps that they share.
 import calls { Edit, ExportCall, Seen }
-import server/scenarios { TestClient }
+import server/scenarios { TestClient, anonymous, checkpoint }
 import ../share/parts { Part }
 import ../share/sources { Source }
-import ./account { joined, signed_in }
+import ./account { joined, mailed_code, signed_in }
 import ./claims
 import ./credits { Entry }
 import ./decisions { Grounds }
@@ -11,6 +11,7 @@ import ./desk
 import ./musicians { Match }
 import ./people { id_of }
 import ./records { Name, SessionDate, SessionDetails, Verdict }
+import ./reset
 import ./review
 import ./sessions
 import ./statements { Answer }
@@ -47,6 +48,14 @@ pub fn Studio.player(self, name: Str, part: Part, on_word_of: List<Name> = []) -
   @credit(name, part, on_word_of: on_word_of)
   @match_name(name, name)
   client
+}
+
+// A player who has a full name. Their address is their first name's.
+pub fn musician(name: Str) -> TestClient {
+  (first_name, since) = (name.cut(' ').0.lower_ascii(), checkpoint())
+  signed_in("archivist").send(Server.people.invite(name, "{first_name}@example.com", :player))
+  anonymous().send(Server.reset.set_password(mailed_code(first_name, since), "a-password"))
+  signed_in(first_name)
 }
 
 // Returns the claim's id.
