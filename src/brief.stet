@@ -109,7 +109,8 @@ pub spec fn owes_accepted_claim(
   any id: Text {
     db.claims.row(id) is some(filed)
       and gives_credit(filed, session_id, witness_id)
-      and has_confirmed(db, id, claimant_id)
+      and (has_confirmed(db, id, claimant_id)
+        or (any name in filed.vouchers() { is_claimants_name(db, name, claimant_id) }))
   }
 }
 
@@ -159,6 +160,7 @@ pub proof fn one_friend_is_never_enough(db: State, claim_id: Str, filed: Claim, 
       other.claimant_id == filed.claimant_id
         or other.claimant_id == friend_id
         or has_confirmed(db, id, filed.claimant_id)
+        or (any name in other.vouchers() { is_matched(db, name, filed.claimant_id) })
     }
   }
 

@@ -64,7 +64,7 @@ export mutation accept(
     )
   }
 
-  decision = Decision { archivist_id: tx.user_id, at: now, message, other_evidence }
+  decision = Decision(tx.user_id, now, message, other_evidence: other_evidence)
   db.claims.put(id, Claim { ..filed, status: :accepted, decision })
   notices.announce_decision(edit tx, filed.claimant_id, id)
   notices.remind(edit tx, filed.claimant_id)  // They're a witness on this session now.
@@ -88,7 +88,7 @@ export mutation decline(
     fail calls.invalid("Tell the claimant why.", field: "message")
   }
 
-  decision = Decision { archivist_id: tx.user_id, at: now, message }
+  decision = Decision(tx.user_id, now, message)
   db.claims.put(id, Claim { ..filed, status: :declined, decision })
   notices.announce_decision(edit tx, filed.claimant_id, id)
 }

@@ -95,8 +95,29 @@ pub fn Credit.vouchers(self) -> [Name] {
 pub type Status = open | withdrawn | accepted | declined
 
 // The claimant reads `message`. Only archivists read `other_evidence`, which says why a claim was
-// accepted without two independent confirmations.
-pub data Decision { archivist_id: Text, at: Moment, message: Note, other_evidence: Note = "" }
+// accepted without two independent confirmations. `on_word_of` names those whose word that rests
+// on.
+pub type Decision {
+  pub archivist_id: Text,
+  pub at: Moment,
+  pub message: Note,
+  pub other_evidence: Note = "",
+  on_word_of: List<Name> = [],
+} where on_word_of.is_empty() or not other_evidence.is_blank()
+
+pub Decision is store.Row
+
+pub fn Decision.new(
+  archivist_id: Text,
+  at: Moment,
+  message: Note,
+  other_evidence: Note = "",
+  on_word_of: List<Name> = [],
+) -> Decision {
+  require on_word_of.is_empty() or not other_evidence.is_blank()
+
+  Decision { archivist_id, at, message, other_evidence, on_word_of }
+}
 
 // A musician's request to be credited. `story` is what they remember of the day.
 pub data Claim {
@@ -115,6 +136,16 @@ pub fn Claim.wording(self) -> (Text, Text, Part, Text, Moment) {
 }
 
 pub fn Claim.stands(self) -> Bool { @status is :open | :accepted }
+
+// Those whose word the archivist accepted it on. Only access.stet may call this, as main.stet
+// claims.
+pub fn Claim.vouchers(self) -> List<Name> {
+  claim every name: Name {
+    result.has(name) == (@decision is some(decision) and decision.on_word_of.has(name))
+  }
+
+  @decision?.on_word_of else []
+}
 
 pub type Verdict = confirm | dispute | pass
 

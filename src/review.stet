@@ -142,7 +142,7 @@ fn case_for(db: State, staff: Staff, id: Str, filed: Claim) -> Case {
 }
 
 fn ruling(db: State, decision: Decision) -> Ruling {
-  Decision { archivist_id, at, message, other_evidence } = decision
+  Decision { archivist_id, at, message, other_evidence, .. } = decision
   Ruling { archivist: db.name_of(archivist_id), at, message, other_evidence }
 }
 

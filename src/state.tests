@@ -15,7 +15,7 @@ fn statement_by(witness_id: Str) -> Private<Statement> {
 
 fn claim_by(claimant_id: Str, status: Status = :open, part: Part = :bass) -> Claim {
   decision: Decision? = if status is :accepted | :declined {
-    Decision { archivist_id: "marcia", at: Moment.epoch(), message: "" }
+    Decision("marcia", Moment.epoch(), "")
   } else {
     none
   }
