@@ -7,10 +7,6 @@ The ticket in hand answers these, and each goes as it's mended.
    made an archivist can read the statements about their claim, and change the credits that it's weighed
    by. One who is credited can read the other statements, confirm the claim and then accept it. The
    alternative is to keep a session's claims from an archivist who is involved, which needs two of them.
-7. **Whose word does "other evidence" rest on?** Nobody's. A credit that's accepted because Delroy
-   telephoned, or confirmed an earlier claim that was withdrawn, still counts for Delroy. The archivist
-   can correct that by entering it as a known credit on his word. The alternative is to ask her as she
-   accepts.
 10. **Is "Another instrument" one part?** Yes. The claimant can name it only in their story, the credit
     doesn't show it, and any two such claims are rivals. The alternative is a field for its name.
 
@@ -44,7 +40,7 @@ player is a **witness** on each session that they're credited on.
 
 ### What counts
 - A confirmation isn't independent if the witness's own credit on that session relied on the
-  claimant's word. If they have several credits there, one such is enough.
+  claimant's word, however they got it. If they have several credits there, one such is enough.
 - Second-hand reliance doesn't spoil a confirmation, even if every credit in the room leads back to the
   claimant. The archivist is shown the chain.
 - A claim is ready for a decision when two different witnesses confirm it independently.
@@ -63,7 +59,9 @@ player is a **witness** on each session that they're credited on.
 - A player goes by every name that their account has had, and each that's matched to it, whatever its
   accents, spaces or punctuation. If a credit rests on the word of an unmatched name that the claimant
   goes by, it's taken to rest on the claimant's word.
-- The credit from an accepted claim rests on the word of everyone who confirmed that claim.
+- The credit from an accepted claim rests on the word of everyone who confirmed that claim, and of
+  anyone whom the archivist names with her other evidence. Those names are treated as a known credit's
+  are, and are shown with the decision. She may name nobody, but can't give names without evidence.
 - Support is worked out from the credits as they are now, even for a closed claim. A confirmation stops
   counting if its witness loses their credit, but not if their account is disabled.
 - A witness whose account is disabled, or only invited, is still listed as asked and as not having
@@ -77,8 +75,9 @@ player is a **witness** on each session that they're credited on.
 - Accepting a claim doesn't decline its rivals, since two people may have played the same instrument.
 - Declining a claim needs a message for the claimant. They may claim again, and the archivist then sees
   the earlier statements too.
-- Reopening a claim erases its decision and removes the credit that it gave. A withdrawn claim can't be
-  reopened, and nor can a declined one to a part that its claimant now has or has claimed again.
+- Reopening a claim erases its decision, with its evidence and names, and removes the credit that it
+  gave. A withdrawn claim can't be reopened, and nor can a declined one to a part that its claimant now
+  has or has claimed again.
 - An archivist can't make a claim. One who is credited on a session can answer claims from its sheet, and
   may confirm a claim and then accept it.
 - Only an archivist can correct the name on an account.

@@ -31,11 +31,11 @@ Archivists can make other archivists, and can demote or disable each other.
 - Only an archivist sets someone else's name, or changes a name once it's set. An account's earlier names are kept.
 
 **What counts** is proved from the saved rows to the server's reply. src/brief.stet defines the terms.
-- The desk lists every claim, and marks one ready exactly when two different witnesses confirm it, where each is credited on the session, isn't the claimant, and has no credit there that rests on the claimant's word. That covers known credits, however many people's word they rest on, and credits from accepted claims. So if all but one of the other players are credited directly on the claimant's word, the claim is never ready.
+- The desk lists every claim, and marks one ready exactly when two different witnesses confirm it, where each is credited on the session, isn't the claimant, and has no credit there that rests on the claimant's word. That covers known credits, however many people's word they rest on, and credits from accepted claims, which rest on those who confirmed them and on the names given with other evidence. So if all but one of the other players are credited directly on the claimant's word, the claim is never ready.
 - The desk marks a claim as having a rival exactly when it has one.
 - The review of a part has every claim to it, with the same ready mark, and every statement's verdict and words as they were saved, with whether its witness is independent.
 - Accepting, declining and reopening never leave a claim newly accepted unless it was ready, or is saved with other evidence. A new way to decide a claim would need that proof added.
-- The verdict and words that a witness sends are the ones that are saved.
+- The verdict and words that a witness sends are the ones that are saved, and so are the names that a claim is accepted on.
 - A player is shown exactly the claims that they may answer or have answered.
 
 These stop at the reply, so the page's trays and badges are only tested. So are that a valid call isn't refused, that anything else that someone sends is what's saved, and which spellings are one name or alike.
@@ -43,7 +43,7 @@ These stop at the reply, so the page's trays and badges are only tested. So are 
 **What's private**
 - Nothing that a player gets from the archive depends on anyone else's statement, not even on whether it exists. That covers every reply and refusal of their seven queries, and of claiming, withdrawing and answering, whatever has become of the claim. An answer changes no table but the statements. The proof is src/secrecy.stet, and a new export has to be added to it.
 - One function alone can open a saved statement, and it does so exactly for its witness and for archivists.
-- Two functions alone can ask a known credit whose word it rests on, and they only tell an archivist. A new function in src/records.stet could read that directly, which only the tests would notice.
+- Three functions alone can ask a known credit or an accepted claim whose word the archivist said it rests on, and they only tell an archivist. A new function in src/records.stet could read that directly, which only the tests would notice.
 
 These don't cover mail, joining and signing in, or how long a reply takes. Nor do they cover what an archivist's own change passes on: her decision rests on the statements, and her message may quote one.
 
@@ -54,7 +54,7 @@ These don't cover mail, joining and signing in, or how long a reply takes. Nor d
 
 ## What it can't know
 - That two accounts are one person. The archivist's matching is the only guard, helped by a caution when a witness, or someone whose word their credit rests on, shares a name with the claimant.
-- That a credit rests on someone's word, unless the archivist says so or it came from a claim made here.
+- That a credit rests on someone's word, unless the archivist says so or they confirmed its claim here. Claims that were accepted before she could give names have none, until she reopens them and accepts them again.
 
 The data folder holds statements unencrypted, so whoever runs the server can read them.
 

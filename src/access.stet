@@ -23,6 +23,8 @@ pub fn vouchers(_: Staff, credit: Credit) -> [Name] {
   credit.vouchers()
 }
 
+pub fn claim_vouchers(_: Staff, filed: Claim) -> List<Name> { filed.vouchers() }
+
 // ## Claims
 
 // An archivist would be able to read the statements about their own claim.

@@ -59,6 +59,29 @@ test "only archivists can tell what other evidence a claim was accepted on" with
   })
 }
 
+// Gladys's confirmation counts for Delroy in one world and not in the other.
+test "only archivists can tell whose word a claim was accepted on" with scenarios {
+  set_time_limit(5m)
+  two_worlds.run(play, worlds => {
+    (studio, gladys, delroy) = (open_studio(), joined("gladys"), joined("delroy"))
+    (winston, hers) = (studio.player("winston", :drums), studio.claim_by(gladys, :piano))
+    (archivist, seen) = (copy studio.archivist, studio.grounds(hers))
+    _ = worlds.secretly_either(
+      owner: archivist,
+      outsiders: [copy gladys, copy delroy, copy winston],
+      () => archivist.post_call(Server.decisions.accept(hers, seen, "", "He rang.", ["delroy"])),
+      () => archivist.post_call(Server.decisions.accept(hers, seen, "", "He rang.", [])),
+    )
+
+    for id in [studio.claim_by(delroy, :bass), studio.claim_by(joined("errol"), :organ)] {
+      confirm(winston, id)
+      confirm(gladys, id)
+    }
+
+    _ = gladys.send(Server.sessions.list(Query { search: "delroy" }))
+  })
+}
+
 // The catalog is `:shared`, so the first test would let it count or list a session's claims.
 test "a player from another session can't tell that a claim was made, or how it ended"
     with scenarios {
@@ -130,7 +153,9 @@ fn set_up_users(name: Str) -> Customer {
   witness = studio.player("drummer-{name}", :drums, on_word_of: ["Old Joe"])
   id = player.send(Server.claims.make(studio.session_id, :bass, "{name} was there"))
   _ = witness.send(answering(id, :confirm, "I saw {name}"))
-  studio.accept(studio.claim_by(player, :organ), other_evidence: "A photograph.")
+  studio.accept(studio.claim_by(player, :organ), other_evidence: "They rang.", on_word_of: [
+    "Old Joe", "Hortense",
+  ])
   _ = studio.claim_by(witness, :percussion)
   known = player.send(Server.credits.on_session(studio.session_id))[0].known else never
   entry = Entry { ..known.entry, on_word_of: ["Old Joe"] }

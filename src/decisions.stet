@@ -6,7 +6,7 @@ import ./access
 import ./brief
 import ./evidence
 import ./notices
-import ./records { Claim, Decision, Note, Status }
+import ./records { Claim, Decision, Name, Note, Status }
 import ./room
 import ./state { State }
 import ./support
@@ -47,9 +47,15 @@ export mutation accept(
   seen: Seen<Grounds>,
   message: Note = "",
   other_evidence: Note = "",
+  on_word_of: List<Name> = [],
 ) {
   claim if succeeds and other_evidence.is_blank() {
     (old db).claims.row(id) is some(it) and brief.is_ready(old db, id, it)
+  }
+
+  // A name that was left out would let its owner's word count for their own claim.
+  claim if succeeds {
+    db.claims.row(id) is some(it) and it.vouchers() == on_word_of
   }
 
   claim brief.are_acceptances_supported(old db, db)
@@ -57,6 +63,10 @@ export mutation accept(
   filed = access.claim_to_decide(db, tx, id)
   check_open(filed)
   check_seen(db, staff, seen, filed)
+  if other_evidence.is_blank() and not on_word_of.is_empty() {
+    fail calls.invalid("Say what evidence you have on their word.", field: "other_evidence")
+  }
+
   if other_evidence.is_blank() and not evidence.gather(db, staff, id, filed).tally().is_ready {
     fail calls.invalid(
       "This claim isn't ready, so say what other evidence you have.",
@@ -64,7 +74,8 @@ export mutation accept(
     )
   }
 
-  decision = Decision(tx.user_id, now, message, other_evidence: other_evidence)
+  decision =
+    Decision(tx.user_id, now, message, other_evidence: other_evidence, on_word_of: on_word_of)
   db.claims.put(id, Claim { ..filed, status: :accepted, decision })
   notices.announce_decision(edit tx, filed.claimant_id, id)
   notices.remind(edit tx, filed.claimant_id)  // They're a witness on this session now.

@@ -255,7 +255,7 @@ test "a credit that's accepted on someone's word doesn't count for them, until i
     desk.type("On the word of", "Delroy Grant")
     desk.press("enter")
     desk.click("Add the credit")
-    expect desk.is_visible("Nobody is credited with this part.")
+    expect desk.is_visible("Say what evidence you have on their word.")
     desk.type("What other evidence do you have?", "He telephoned")
     desk.click("Add the credit")
     expect desk.texts(css(".decision .written"))
@@ -277,5 +277,17 @@ test "a credit that's accepted on someone's word doesn't count for them, until i
     expect studio.tally(delroys).is_ready
     desk.reload()
     expect desk.texts(css(".decision .written")) == ["Other evidence: A photograph"]
+  })
+}
+
+test "names without evidence are refused, even if the claim is ready" {
+  play(() => {
+    studio = open_studio()
+    id = studio.claim_by(joined("delroy"), :bass)
+    confirm(studio.player("winston", :drums), id)
+    confirm(studio.player("gladys", :piano), id)
+    expect studio.accept(id, other_evidence: " ", on_word_of: ["Old Joe"]) fails e
+      and e.message == "Say what evidence you have on their word."
+    studio.accept(id)
   })
 }

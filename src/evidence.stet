@@ -3,7 +3,7 @@
 import server/backend { Staff }
 import ./access
 import ./brief
-import ./records { Claim, Credit, name_key, Statement, Verdict }
+import ./records { Claim, Credit, Name, name_key, Statement, Verdict }
 import ./state { State }
 import ./support { has_seat, owes_seat, Person, Seat, Tally }
 
@@ -29,7 +29,7 @@ pub fn gather(db: State, staff: Staff, claim_id: Str, filed: Claim) -> Evidence 
   claim result.is_ready() == brief.is_ready(db, claim_id, filed)
 
   var names = Map<Person, Text>()
-  seats = known_seats(db, staff, filed, edit names) + accepted_seats(db, staff, filed)
+  seats = known_seats(db, staff, filed, edit names) + accepted_seats(db, staff, filed, edit names)
   statements = access.statements_on(db, staff, claim_id)
   Evidence { claimant: filed.claimant_id, seats, names, statements }
 }
@@ -70,12 +70,17 @@ fn known_seats(db: State, staff: Staff, filed: Claim, edit names: Map<Person, Te
   seats = credits.map(((_, credit)) => known_seat(db, staff, credit, filed.claimant_id))
   for at, (_, credit) in credits {
     names[seats[at].player] = credit.name
-    for i, voucher in seats[at].relied_on {
-      if not names.has(voucher) { names[voucher] = access.vouchers(staff, credit)[i] }
-    }
+    add_voucher_names(edit names, seats[at], access.vouchers(staff, credit))
   }
 
   seats
+}
+
+// A seat's `relied_on` begins with the people whom the archivist named, in her order.
+fn add_voucher_names(edit names: Map<Person, Text>, seat: Seat, vouchers: [Name]) {
+  for at, name in vouchers {
+    if not names.has(seat.relied_on[at]) { names[seat.relied_on[at]] = name }
+  }
 }
 
 fn known_seat(db: State, staff: Staff, credit: Credit, claimant_id: Str) -> Seat {
@@ -92,7 +97,12 @@ fn known_seat(db: State, staff: Staff, credit: Credit, claimant_id: Str) -> Seat
   }
 }
 
-fn accepted_seats(db: State, staff: Staff, filed: Claim) -> List<Seat> {
+fn accepted_seats(
+  db: State,
+  staff: Staff,
+  filed: Claim,
+  edit names: Map<Person, Text>,
+) -> List<Seat> {
   claim every id: Text {
     has_seat(result, id) == brief.has_accepted_claim(db, filed.session_id, id)
   }
@@ -102,22 +112,47 @@ fn accepted_seats(db: State, staff: Staff, filed: Claim) -> List<Seat> {
       == brief.owes_accepted_claim(db, filed.session_id, id, filed.claimant_id)
   }
 
-  db.accepted_claims_on(filed.session_id).map(((id, other)) => accepted_seat(db, staff, id, other))
+  claims = db.accepted_claims_on(filed.session_id)
+  seats = claims.map(((id, other)) => accepted_seat(db, staff, id, other, filed.claimant_id))
+  for at, (_, other) in claims {
+    add_voucher_names(edit names, seats[at], access.claim_vouchers(staff, other))
+  }
+
+  seats
 }
 
-// Such a credit rests on everyone who confirmed the claim, whether or not they were counted.
-fn accepted_seat(db: State, staff: Staff, claim_id: Str, filed: Claim) -> Seat {
-  claim result.player == :account(filed.claimant_id)
+// Such a credit rests on those whom the archivist named, and on everyone who confirmed the claim,
+// whether or not they were counted.
+fn accepted_seat(
+  db: State,
+  staff: Staff,
+  claim_id: Str,
+  accepted: Claim,
+  claimant_id: Str,
+) -> Seat {
+  claim result.player == :account(accepted.claimant_id)
+  claim result.relied_on.has(:account(claimant_id))
+    == (brief.has_confirmed(db, claim_id, claimant_id)
+      or (any name in accepted.vouchers() { brief.is_claimants_name(db, name, claimant_id) }))
+
+  named = access.claim_vouchers(staff, accepted).map(name => voucher_named(db, name, claimant_id))
+  Seat {
+    player: :account(accepted.claimant_id),
+    relied_on: named + confirmers(db, staff, claim_id),
+  }
+}
+
+fn confirmers(db: State, staff: Staff, claim_id: Str) -> List<Person> {
   claim every id: Text {
-    result.relied_on.has(:account(id)) == brief.has_confirmed(db, claim_id, id)
+    result.has(:account(id)) == brief.has_confirmed(db, claim_id, id)
   }
 
-  var seat = Seat { player: :account(filed.claimant_id) }
+  var found = List<Person>()
   for witness, statement in access.statements_on(db, staff, claim_id) {
-    if statement.verdict is :confirm { seat.relied_on.push(:account(witness)) }
+    if statement.verdict is :confirm { found.push(:account(witness)) }
   }
 
-  seat
+  found
 }
 
 pub fn Evidence.name_of(self, db: State, person: Person) -> Text {

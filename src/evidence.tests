@@ -37,6 +37,7 @@ type Step =
   | reply(Player, Pick, Verdict)
   | all_confirm(Pick)
   | move(Pick, Status)
+  | accept_on_word(Pick, Vouchers)
   | claim_percussion(Player)
   | claim_organ(Player)
   | set_credit(Billing, Vouchers)
@@ -50,6 +51,7 @@ data Filed {
   part: Part,
   status: Status = :open,
   verdicts: Map<Int, Verdict> = Map(),
+  vouchers: List<Billing> = [],
 }
 
 data Model {
@@ -69,14 +71,18 @@ fn Model.has_part(self, player: Int, part: Part) -> Bool {
 
 fn Model.is_credited(self, player: Int) -> Bool { Part.all.any(part => @has_part(player, part)) }
 
+fn Model.names_player(self, vouchers: [Billing], player: Int) -> Bool {
+  vouchers.any(voucher => (@matches.get(voucher) else Int(voucher)) == player)
+}
+
 fn Model.owes_credit(self, witness: Int, claimant: Int) -> Bool {
   owes_known_credit = @credits.any((name, vouchers) => {
-    @matches.get(name) == some(witness)
-      and vouchers.any(voucher => (@matches.get(voucher) else Int(voucher)) == claimant)
+    @matches.get(name) == some(witness) and @names_player(vouchers, claimant)
   })
 
-  owes_known_credit
-    or @accepted_claims_of(witness).any(it => it.verdicts.get(claimant) == some(:confirm))
+  owes_known_credit or @accepted_claims_of(witness).any(it => {
+    it.verdicts.get(claimant) == some(:confirm) or @names_player(it.vouchers, claimant)
+  })
 }
 
 fn Model.tally(self, filed: Filed) -> Tally {
@@ -127,7 +133,8 @@ fn World.take_step(edit self, step: Step) {
   match step {
     :reply(witness, pick, verdict) => @reply(witness, pick % count, verdict)
     :all_confirm(pick) => for witness in 0..4 { @reply(witness, pick % count, :confirm) }
-    :move(pick, to) => @move(pick % count, to)
+    :move(pick, to) => @move(pick % count, to, [])
+    :accept_on_word(pick, vouchers) => @move(pick % count, :accepted, vouchers)
     :claim_percussion(player) => @make_claim(player, :percussion)
     :claim_organ(player) => @make_claim(player, :organ)
     :set_credit(name, vouchers) => @set_credit(name, vouchers)
@@ -146,17 +153,26 @@ fn World.reply(edit self, witness: Int, at: Int, verdict: Verdict) {
   if is_allowed { @model.claims[at].verdicts[witness] = verdict }
 }
 
+fn spellings(names: [Billing]) -> List<Name> { names.map(it => Name.of(it.spelling) else never) }
+
 // Other evidence is only given if the model says that it's needed.
-fn World.move(edit self, at: Int, to: Status) {
+fn World.move(edit self, at: Int, to: Status, vouchers: [Billing]) {
   (id, filed, archivist) = (copy @claim_ids[at], copy @model.claims[at], copy @studio.archivist)
   seen = @studio.grounds(id)
-  other_evidence = if @model.tally(filed).is_ready { "" } else { "A photograph." }
+  on_word_of = spellings(vouchers)
+  other_evidence = if @model.tally(filed).is_ready and vouchers.is_empty() {
+    ""
+  } else {
+    "A photograph."
+  }
+
   if to is :accepted and other_evidence != "" {
-    expect archivist.send(Server.decisions.accept(id, seen, "", "")) fails _
+    expect archivist.send(Server.decisions.accept(id, seen, "", "", on_word_of)) fails _
   }
 
   response = match to {
-    :accepted => archivist.post_call(Server.decisions.accept(id, seen, "", other_evidence))
+    :accepted =>
+      archivist.post_call(Server.decisions.accept(id, seen, "", other_evidence, on_word_of))
     :declined => archivist.post_call(Server.decisions.decline(id, seen, "No trace of it."))
     :open => archivist.post_call(Server.decisions.reopen(id, seen))
     :withdrawn => @clients[filed.claimant].post_call(Server.claims.withdraw(id))
@@ -165,7 +181,7 @@ fn World.move(edit self, at: Int, to: Status) {
   is_allowed = @model.may_move(filed, to)
   is_repeat = to is :withdrawn and filed.status is :withdrawn
   expect (response.status() < 300) == (is_allowed or is_repeat)
-  if is_allowed { @model.claims[at].status = to }
+  if is_allowed { @model.claims[at] = Filed { ..filed, status: to, vouchers } }
 }
 
 fn World.make_claim(edit self, player: Int, part: Part) {
@@ -183,7 +199,7 @@ fn World.known_credit(self, name: Billing) -> credits.KnownCredit? {
 }
 
 fn World.set_credit(edit self, name: Billing, vouchers: [Billing]) {
-  on_word_of: List<Name> = vouchers.map(it => Name.of(it.spelling) else never)
+  on_word_of = spellings(vouchers)
   if @known_credit(name) is some(known) {
     source = if vouchers.is_empty() { Source.session_book } else { Source.word }
     change = Edit.of(known.entry, Entry { ..known.entry, source, on_word_of })
@@ -207,6 +223,7 @@ fn World.set_match(edit self, name: Billing, player: Int?) {
   call = Server.musicians.set_match(seen, player.map(it => copy @account_ids[it]))
   is_in_archive = account_id is not none
     or @model.credits.any((credited, vouchers) => credited == name or vouchers.has(name))
+    or @model.claims.any(it => it.vouchers.has(name))
   expect (@studio.archivist.send(call) fails _) != is_in_archive
   if not is_in_archive { return }
   if player is some(it) { @model.matches[name] = it } else { _ = @model.matches.swap_remove(name) }
@@ -306,7 +323,8 @@ test "the server agrees with the model through a tangled history" with scenarios
     :set_credit(:joe, [:bo]), :set_credit(:sticks, [:cy, :joe]), :set_match(:sticks, none),
     :claim_organ(0), :reply(1, 5, :dispute), :reply(2, 1, :pass), :move(2, :accepted),
     :remove_credit(:cy), :remove_credit(:ann), :move(1, :withdrawn), :move(1, :open),
-    :move(0, :open),
+    :move(0, :open), :accept_on_word(0, [:cy, :sticks]), :all_confirm(4), :set_match(:sticks, 3),
+    :move(0, :open), :accept_on_word(0, []),
   ]
 
   play_history(steps, each(true, false), steps.size)

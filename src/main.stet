@@ -22,8 +22,9 @@ import ./state { database }
 // Nothing else can look inside a saved statement.
 claim never uses private_rows.read_as except [access.open_statement]
 
-// Nothing else can read whose word a known credit rests on, not even a search or a count.
+// Nothing else can read whose word a credit rests on, not even a search or a count.
 claim never uses records.Credit.vouchers except [access.visible_vouchers, access.vouchers]
+claim never uses records.Claim.vouchers except [access.claim_vouchers]
 
 fn main() {
   system.private_file_modes()  // so that this machine's other users can't read what it saves

@@ -44,6 +44,10 @@ export query list(staff: Staff, db: State) -> List<Musician> {
 // undone before the name is entered again for someone else.
 fn archive_names(db: State, staff: Staff) -> Map<Text, Text> {
   var found = Map.of(db.matches.all().keys(), key => (copy key, copy key))
+  for row in db.claims.all_by(it => it.accepted) {
+    for name in access.claim_vouchers(staff, row.value()) { found[name_key(name)] = name }
+  }
+
   for row in db.credits.all() {
     credit = row.value()
     found[name_key(credit.name)] = credit.name

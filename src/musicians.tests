@@ -1,9 +1,10 @@
 import test_tabs { css }
 import server/scenarios
 import ./account { joined }
+import ./decisions
 import ./main { play }
 import ./people { id_of }
-import ./studio { open_studio, unmatched }
+import ./studio { confirm, musician, open_studio, unmatched }
 
 with scenarios
 
@@ -73,5 +74,32 @@ test "someone who joins under a credited name is pointed out, however they punct
     studio.credit("U-Roy", :lead_vocals)
     expect studio.archivist.send(Server.musicians.list())[0].lookalikes
       == [id_of(studio.archivist, "uroy")]
+  })
+}
+
+test "a name that a claim was accepted on is listed, and counts once it's matched" with test_tabs {
+  play(() => {
+    (studio, gladys) = (open_studio(), joined("gladys"))
+    (winston, hers) = (studio.player("winston", :drums), studio.claim_by(gladys, :piano))
+    studio.accept(hers, other_evidence: "He telephoned", on_word_of: ["Old Joe", "Bassie"])
+    expect studio.archivist.open_tab("/names").texts(css("tbody td:first-child"))
+      == ["Bassie", "Old Joe", "winston"]
+
+    id = studio.claim_by(musician("Delroy Grant"), :bass)
+    confirm(winston, id)
+    confirm(gladys, id)
+    expect studio.tally(id).is_ready
+    expect studio.archivist.open_tab(studio.review_address(:bass)).texts(css(".caution")) == [
+      "Their own credit rests on the word of Old Joe and Bassie.",
+      "If “Old Joe” is Delroy Grant, match that name before you decide.",
+      "If “Bassie” is Delroy Grant, match that name before you decide.",
+    ]
+
+    studio.match_name("Bassie", "delroy")
+    expect not studio.tally(id).is_ready
+
+    // A match is still listed once nothing mentions its name, so that it can be undone.
+    studio.archivist.send(Server.decisions.reopen(hers, studio.grounds(hers)))
+    expect studio.archivist.send(Server.musicians.suggest("")) == ["bassie", "winston"]
   })
 }

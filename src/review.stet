@@ -7,7 +7,7 @@ import ./brief
 import ./decisions { Grounds }
 import ./evidence
 import ./evidence { Evidence }
-import ./records { Claim, Decision, Statement, Status, Verdict }
+import ./records { Claim, Decision, Name, Statement, Status, Verdict }
 import ./room
 import ./sessions { Heading }
 import ./state { State }
@@ -30,7 +30,13 @@ pub data Case {
   may_decide: Bool,
 }
 
-pub data Ruling { archivist: Text, at: Moment, message: Text, other_evidence: Text }
+pub data Ruling {
+  archivist: Text,
+  at: Moment,
+  message: Text,
+  other_evidence: Text,
+  on_word_of: List<Name>,
+}
 
 // What a witness stands to lose if the claim is accepted.
 pub type Stake = holds_part | claims_part
@@ -136,14 +142,15 @@ fn case_for(db: State, staff: Staff, id: Str, filed: Claim) -> Case {
     tally: found.tally(),
     testimony: heard.sorted_by(it => (Int(it.verdict), Int(it.standing), it.witness[..])),
     silent: silent.values(),
-    ruling: filed.decision.map(it => ruling(db, it)),
+    ruling: ruling(db, staff, filed),
     may_decide: access.may_decide(staff.id, filed),
   }
 }
 
-fn ruling(db: State, decision: Decision) -> Ruling {
-  Decision { archivist_id, at, message, other_evidence, .. } = decision
-  Ruling { archivist: db.name_of(archivist_id), at, message, other_evidence }
+fn ruling(db: State, staff: Staff, filed: Claim) -> Ruling? {
+  Decision { archivist_id, at, message, other_evidence, .. } = try filed.decision
+  on_word_of = access.claim_vouchers(staff, filed)
+  Ruling { archivist: db.name_of(archivist_id), at, message, other_evidence, on_word_of }
 }
 
 fn testimony(

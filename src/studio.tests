@@ -84,8 +84,10 @@ pub fn Studio.grounds(self, claim_id: Str) -> Seen<Grounds> {
   Seen.of(@archivist.send(Server.review.of_part(@session_id, @row(claim_id).part)).grounds)
 }
 
-pub fn Studio.accept(self, claim_id: Str, other_evidence: Str = "") {
-  @archivist.send(Server.decisions.accept(claim_id, @grounds(claim_id), "", other_evidence))
+pub fn Studio.accept(self, claim_id: Str, other_evidence: Str = "", on_word_of: List<Name> = []) {
+  @archivist.send(
+    Server.decisions.accept(claim_id, @grounds(claim_id), "", other_evidence, on_word_of)
+  )
 }
 
 pub fn Studio.decline(self, claim_id: Str) {

@@ -1,12 +1,13 @@
 // The archivist's dialogs for entering a known credit and correcting one.
 import editing { Draft }
-import widgets/combobox { Combobox, MultiSelect, Option }
+import widgets/combobox { Combobox }
 import widgets/dialog
 import ../../share/sources { Source }
 import ../../src/credits { Entry, KnownCredit }
 import ../../src/musicians
 import ../../src/records { Name }
 import ./session_parts { PartSelect }
+import ./voucher_select { VoucherSelect }
 
 pub view AddCreditDialog(session_id: Text, on.close) {
   var draft = Draft<Entry>.blank().preset((edit entry) => entry.source.set(:session_book))
@@ -84,29 +85,12 @@ view NameField(edit name: Draft<Name>) {
 }
 
 view VouchersField(edit names: Draft<List<Name>>) {
-  var typed = ""
-  live known = Server.musicians.suggest(@typed)
-
-  fn choose(chosen: [Option]) {
+  fn choose(chosen: [Text]) {
     @names.set([])
-    for option in chosen { editing.enter(edit @names.add(), option.value) }
+    for name in chosen { editing.enter(edit @names.add(), name) }
   }
 
   <fieldset class="field" form-part={edit @names}>
-    <label for="vouchers">"On the word of"</label>
-    <MultiSelect
-      id="vouchers"
-      allows_custom={true}
-      no_options=""
-      chosen={@names.map(name => as_option(name.text()))}
-      options={@known.map(found => found.map(as_option))}
-      on.search={@typed = value}
-      on.change={choose(value)}
-    />
-    <small class="muted">
-      "Name anyone whose word this credit rests on. If they make a claim on this session, this musician's confirmation won't count as independent. Only archivists see these names."
-    </small>
+    <VoucherSelect id="vouchers" names={@names.map(name => name.text())} on.change={choose(value)}/>
   </fieldset>
 }
-
-fn as_option(name: Text) -> Option { Option { value: name, label: name } }

@@ -4,6 +4,7 @@ import locale
 import widgets/dialog
 import ../../src/decisions { Grounds }
 import ../../src/review { Case, Ruling }
+import ./voucher_select { VoucherSelect }
 
 type Intent = accept | decline
 
@@ -43,6 +44,8 @@ view Undecided(case: Case, seen: Seen<Grounds>) {
 }
 
 view AcceptForm(case: Case, seen: Seen<Grounds>, on.cancel) {
+  var vouchers: List<Text> = []
+
   <form on.submit={await Server.decisions.accept(case.id, seen, form)}>
     if not case.tally.is_ready {
       <NoteField
@@ -50,6 +53,14 @@ view AcceptForm(case: Case, seen: Seen<Grounds>, on.cancel) {
         hint="It doesn't have two independent confirmations. Only archivists read this."
         name="other_evidence"
       />
+      <div class="field">
+        <VoucherSelect
+          id="vouchers-{case.id}"
+          name="on_word_of"
+          names={@vouchers}
+          on.change={@vouchers = value}
+        />
+      </div>
     }
     <NoteField label="A message for {case.claimant} (optional)" hint={message_hint} name="message"/>
     <footer>
@@ -99,6 +110,9 @@ view RulingNote(ruling: Ruling) {
   <p class="muted">"Decided on {locale.moment_date(ruling.at)} · {ruling.archivist}"</p>
   if not ruling.other_evidence.is_blank() {
     <p class="written"><strong>"Other evidence: "</strong>{ruling.other_evidence}</p>
+  }
+  if not ruling.on_word_of.is_empty() {
+    <p class="written"><strong>"On the word of: "</strong>{locale.list(ruling.on_word_of)}</p>
   }
   if not ruling.message.is_blank() {
     <p class="written"><strong>"Message: "</strong>{ruling.message}</p>
