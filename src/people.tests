@@ -1,12 +1,16 @@
 import calls { Edit }
+import tasks
 import test_tabs { css, open_tab }
 import server/scenarios { TestClient, anonymous, checkpoint }
-import ./account { mailed_code, signed_in }
+import ./account { joined, mailed_code, signed_in }
+import ./claims
 import ./main { play }
 import ./people
+import ./records { Status }
 import ./reset
 import ./roles { Role }
-import ./studio { open_studio }
+import ./studio { answering, open_studio }
+import ./review
 
 // Returns someone whom the archivist has invited, and their account's id.
 pub fn invited(name: Str, role: Role = :player) -> (TestClient, Text) {
@@ -78,5 +82,56 @@ test "only an archivist corrects a name, and the credit follows" with scenarios,
     tab.click("Save name")
     tab.visit(studio.address())
     expect tab.texts(css(".credits strong")) == ["Delroy Grant"]
+  })
+}
+
+fn role_of(staff: TestClient, id: Str) -> Role? {
+  staff.send(Server.people.list()).first_where(it => it.id == id)?.role
+}
+
+test "nobody who has made a claim is made an archivist, whatever became of it"
+    with scenarios, test_tabs {
+  status = each(Status.all)
+  play(() => {
+    (studio, (errol, errol_id)) = (open_studio(), invited("errol"))
+    (winston, id) = (studio.player("winston", :drums), studio.claim_by(errol, :bass))
+    _ = winston.send(answering(id, :dispute, "He was abroad."))
+    match status {
+      :open => {}
+      :withdrawn => errol.send(Server.claims.withdraw(id))
+      :accepted => studio.accept(id, other_evidence: "A photograph.")
+      :declined => studio.decline(id)
+    }
+
+    tab = studio.archivist.open_tab("/people")
+    for name in ["winston", "errol"] {
+      tab.click("Change {name}@example.com")
+      tab.click("Make an archivist")
+      tab.click("Make archivist")
+    }
+
+    expect role_of(winston, errol_id) == :player  // Only an archivist can ask.
+    expect tab.has_text(css("body"), "They've made a claim, so they can't be an archivist.")
+    expect errol.send(Server.review.of_part(studio.session_id, :bass)) fails e
+      and e.kind is :forbidden
+
+    // An invitation gives a role too.
+    expect winston.send(Server.people.invite("errol", "errol@example.com", :archivist)) fails _
+    expect role_of(winston, errol_id) == :player
+  })
+}
+
+test "when a player claims as they're made an archivist, just one of those succeeds"
+    with scenarios {
+  play(() => {
+    (studio, (errol, errol_id)) = (open_studio(), invited("errol"))
+    simulate(only: [], () => {
+      replies = tasks.map_index(2, i => match i {
+        0 => studio.archivist.post_call(Server.people.set_role(errol_id, :archivist))
+        else => errol.post_call(Server.claims.make(studio.session_id, :bass, ""))
+      })
+
+      expect replies.count(reply => reply.status() < 300) == 1
+    })
   })
 }
