@@ -10,6 +10,7 @@ import server/compression
 import server/config
 import server/earlier_pages
 import server/http
+import server/members
 import server/private_rows
 import server/saved_state
 import ./access
@@ -25,6 +26,9 @@ claim never uses private_rows.read_as except [access.open_statement]
 // Nothing else can read whose word a credit rests on, not even a search or a count.
 claim never uses records.Credit.vouchers except [access.visible_vouchers, access.vouchers]
 claim never uses records.Claim.vouchers except [access.claim_vouchers]
+
+// Nothing else can give an account a role, and that never makes an archivist of a claimant.
+claim never uses members.set_role except [people.give_role]
 
 fn main() {
   system.private_file_modes()  // so that this machine's other users can't read what it saves

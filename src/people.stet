@@ -67,7 +67,7 @@ data Invitation { name: Name, email: Text, role: Role }
 Invitation is backend.Change {
   fn save(self, staff: Staff, edit db: State, edit tx: Tx) {
     member = password_reset.invite(edit tx, @email, members.as_staff(staff), database)
-    members.set_role(edit tx, member.id, @role.rank(), members.as_staff(staff), database)
+    give_role(staff, db, edit tx, member.id, @role)
     set_name(edit db, member.id, @name)
   }
 }
@@ -80,7 +80,15 @@ export mutation withdraw(staff: Staff, edit db: State, edit tx: Tx, id: Text) {
   for name in db.matches.all_with_key(it => it.account, id).keys() { db.matches.remove(name) }
 }
 
-export mutation set_role(staff: Staff, edit _db: State, edit tx: Tx, id: Text, role: Role) {
+export mutation set_role(staff: Staff, edit db: State, edit tx: Tx, id: Text, role: Role) {
+  give_role(staff, db, edit tx, id, role)
+}
+
+fn give_role(staff: Staff, db: State, edit tx: Tx, id: Str, role: Role) {
+  claim before members.set_role(_, account_id, rank, _, _) {
+    not roles.is_archivist(rank) or not db.has_claimed(account_id)
+  }
+
   members.set_role(edit tx, id, role.rank(), members.as_staff(staff), database)
 }
 

@@ -1,4 +1,6 @@
 // The tests that `State.rules` makes of every change. Each looks only at the rows that changed.
+import server/members { Members }
+import ./roles
 import ./room
 import ./state { State }
 
@@ -27,6 +29,15 @@ pub fn are_names_remembered(before: State, after: State) -> Bool {
   })
 
   are_added and are_kept
+}
+
+// An archivist can read every statement, including those about a claim of their own. A claim that
+// was already on its way can be saved after the promotion, so this tests both orders.
+pub fn are_claimants_kept_from_desk(before: State, after: State, accounts: Members) -> Bool {
+  accounts.new_roles().all(it => not roles.is_archivist(it.role) or not after.has_claimed(it.id))
+    and after.claims.all_new_values(before.claims, it => it.claimant_id, id => {
+      not roles.is_archivist_now(accounts, id)
+    })
 }
 
 // ## Claims

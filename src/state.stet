@@ -119,6 +119,13 @@ pub State is saved_state.Stored {
     )
     proved require kept_history
 
+    // A proof can't follow the accounts through a change, so this one is only guarded here. The
+    // claim about `set_role` in main.stet proves it of every promotion.
+    tx.guard_rule(
+      "nobody who has made a claim becomes an archivist",
+      rules.are_claimants_kept_from_desk(before, after, tx.members),
+    )
+
     kept_catalog = tx.keeps_rule(
       "only an archivist changes the catalog",
       is_archivist or rules.is_catalog_unchanged(before, after),
@@ -270,6 +277,12 @@ pub fn State.claims_by(self, claimant_id: Str) -> List<(Text, Claim)> {
   }
 
   @claims.all_with_key(it => it.claimant, claimant_id).to_list()
+}
+
+pub fn State.has_claimed(self, account_id: Str) -> Bool {
+  claim result == (any id: Text { @claims.row(id)?.claimant_id == account_id })
+
+  not @claims_by(account_id).is_empty()
 }
 
 pub fn State.claims_on_by(self, session_id: Str, claimant_id: Str) -> List<(Text, Claim)> {

@@ -96,6 +96,21 @@ test "only an archivist changes sessions, credits and matches" {
   expect is_allowed(who, db => db.matches.put("bo", "ann")) == (who == "marcia")
 }
 
+test "nobody who has made a claim becomes an archivist, whichever is saved first" {
+  (has_claimed, is_claiming, role) = (each(true, false), each(true, false), each(Role.all))
+  var setup = saved_state.fake_tx("marcia", Moment.epoch(), Role.archivist.rank())
+  id = members.add_account(edit setup, "cy@example.com", members.no_password(), database).id
+  members.set_role(edit setup, id, role.rank(), members.allowed_by_app(), database)
+  var tx = saved_state.fake_tx(id, Moment.epoch(), Role.player.rank())
+  tx.members = setup.members
+  var before = sample_state()
+  if has_claimed { before.claims.put("earlier", claim_by(id, :withdrawn)) }
+  var after = copy before
+  if is_claiming { after.claims.put("new", claim_by(id)) }
+  saved_state.run_rules(before, after, edit tx)
+  expect (tx.broken_rule is none) == (role is :player or not (has_claimed or is_claiming))
+}
+
 test "a claim begins open, in its maker's own name" {
   expect is_allowed("bo", db => db.claims.put("new", claim_by("bo")))
   expect not is_allowed(each("ann", "marcia"), db => db.claims.put("new", claim_by("bo")))
