@@ -3,10 +3,6 @@
 ## Open questions
 The ticket in hand answers these, and each goes as it's mended.
 
-6. **May an archivist have a stake in a claim?** Yes, short of deciding their own. A claimant who is
-   made an archivist can read the statements about their claim, and change the credits that it's weighed
-   by. One who is credited can read the other statements, confirm the claim and then accept it. The
-   alternative is to keep a session's claims from an archivist who is involved, which needs two of them.
 10. **Is "Another instrument" one part?** Yes. The claimant can name it only in their story, the credit
     doesn't show it, and any two such claims are rivals. The alternative is a field for its name.
 
@@ -29,6 +25,8 @@ player is a **witness** on each session that they're credited on.
 
 ### Who does what
 - Only an archivist changes sessions and known credits, or says which account a name belongs to.
+- Nobody who has made a claim becomes an archivist, whatever became of the claim. Anyone who was already
+  both keeps the role.
 - Nobody makes a claim or a statement in someone else's name.
 - Nobody can confirm their own claim, or dispute it or pass on it.
 - Only a player who is credited on the session can answer a claim, and only while it's open.

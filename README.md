@@ -14,7 +14,7 @@ Open http://127.0.0.1:8081 and sign in with those, as the archivist. The server 
 3. Under **Names**, match each credited name to its player's account. Only then are they asked about claims.
 4. Claims arrive on the **Desk**.
 
-Archivists can make other archivists, and can demote or disable each other.
+Archivists can make other archivists, and can demote or disable each other. Nobody who has made a claim can be made one, since they could then read its statements. Anyone who was already both keeps the role, and so can read those, but still can't decide their own claim. Once demoted, they can't have it back.
 
 ## What's proved
 `stet prove` shows all of this, of calls that don't panic. It trusts Stet's store, and its server to say who is calling and to keep players out of the archivist's exports.
@@ -29,6 +29,8 @@ Archivists can make other archivists, and can demote or disable each other.
 - Only its claimant withdraws a claim. Only an archivist decides or reopens one, and never their own.
 - Only an archivist changes sessions, known credits, or which account a name belongs to.
 - Only an archivist sets someone else's name, or changes a name once it's set. An account's earlier names are kept.
+
+**Nobody who has made a claim is given the archivist's role,** by an invitation or a promotion. That a claim which is already on its way is refused once its maker has been promoted is checked on every change, and isn't proved.
 
 **What counts** is proved from the saved rows to the server's reply. src/brief.stet defines the terms.
 - The desk lists every claim, and marks one ready exactly when two different witnesses confirm it, where each is credited on the session, isn't the claimant, and has no credit there that rests on the claimant's word. That covers known credits, however many people's word they rest on, and credits from accepted claims, which rest on those who confirmed them and on the names given with other evidence. So if all but one of the other players are credited directly on the claimant's word, the claim is never ready.

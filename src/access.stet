@@ -29,7 +29,17 @@ pub fn claim_vouchers(_: Staff, filed: Claim) -> List<Name> { filed.vouchers() }
 
 // An archivist would be able to read the statements about their own claim.
 pub fn check_may_claim(tx: Tx) {
-  if roles.is_archivist(tx.role) { fail calls.forbidden("An archivist can't make a claim.") }
+  if roles.is_archivist(tx.role) or roles.is_archivist_now(tx.members, tx.user_id) {
+    fail calls.forbidden("An archivist can't make a claim.")
+  }
+}
+
+pub fn check_may_have_role(db: State, account_id: Str, role: Role) {
+  if role is :archivist and db.has_claimed(account_id) {
+    fail calls.invalid(
+      "They've made a claim, so they can't be an archivist. They could read what its witnesses said in confidence."
+    )
+  }
 }
 
 pub fn own_claims(db: State, user: User) -> List<(Text, Claim)> { db.claims_by(user.id) }
@@ -39,7 +49,7 @@ pub fn own_claim(db: State, user: User, id: Str) -> Claim {
   fail calls.not_found()
 }
 
-// A player may have been made an archivist since they made a claim.
+// An earlier release let a player be made an archivist after they'd made a claim.
 pub fn may_decide(archivist_id: Str, filed: Claim) -> Bool { filed.claimant_id != archivist_id }
 
 pub fn claim_to_decide(db: State, tx: Tx, id: Str) -> Claim {

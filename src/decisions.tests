@@ -2,10 +2,11 @@ import calls { Edit }
 import tasks
 import test_tabs { css }
 import server/scenarios { becomes_true, kill, start }
-import ./account { joined, signed_in }
+import ./account { joined }
 import ./claims
+import ./earlier_release { earlier_studio, returning }
 import ./main { play }
-import ./people { id_of, invited }
+import ./people { invited }
 import ./statements { Answer }
 import ./studio { answering, confirm, musician, open_studio }
 import ./support { Tally }
@@ -174,14 +175,19 @@ test "an archivist who hasn't seen that a rival was accepted can't accept the ot
   })
 }
 
-test "nobody decides their own claim, even after becoming an archivist" {
+test "nobody decides their own claim, even if an earlier release made them an archivist" {
   play(() => {
-    (studio, delroy) = (open_studio(), joined("delroy"))
-    id = studio.claim_by(delroy, :bass)
-    accepting = Server.decisions.accept(id, studio.grounds(id), "", "Trust me.")
-    expect delroy.send(accepting) fails e and e.kind is :forbidden
-    studio.archivist.send(Server.people.set_role(id_of(studio.archivist, "delroy"), :archivist))
-    expect signed_in("delroy").send(accepting) fails e
+    studio = earlier_studio()
+    (delroy, marcia) = (returning("delroy"), returning("marcia"))
+    expect marcia.send(Server.account.me()).is_archivist
+    for claimant in [copy delroy, copy marcia] {
+      id = copy claimant.send(Server.claims.mine())[0].id
+      expect claimant.send(Server.decisions.accept(id, studio.grounds(id), "", "Trust me.")) fails e
+        and e.kind is :forbidden
+    }
+
+    hers = copy marcia.send(Server.claims.mine())[0].id
+    expect marcia.send(Server.decisions.decline(hers, studio.grounds(hers), "No.")) fails e
       and e.message == "Another archivist has to decide your own claim."
   })
 }

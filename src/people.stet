@@ -8,6 +8,7 @@ import fields
 import server/backend { After, Staff, Tx }
 import server/members
 import server/password_reset
+import ./access
 import ./account_mail
 import ./records { Name }
 import ./roles
@@ -89,6 +90,7 @@ fn give_role(staff: Staff, db: State, edit tx: Tx, id: Str, role: Role) {
     not roles.is_archivist(rank) or not db.has_claimed(account_id)
   }
 
+  access.check_may_have_role(db, id, role)
   members.set_role(edit tx, id, role.rank(), members.as_staff(staff), database)
 }
 

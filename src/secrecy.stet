@@ -132,6 +132,7 @@ pub fn claiming_tells_nothing(
 ) -> ProofOnly<Bool> fails nothing {
   proved require are_twins(one, other)
   proved require tx.user_id == other_tx.user_id and tx.role == other_tx.role
+  proved require identical(tx.members, other_tx.members)
   claim result
 
   prove identical(
