@@ -9,7 +9,7 @@ import ./main { play }
 import ./people { id_of }
 import ./records { Name }
 import ./statements
-import ./studio { answering, confirm, open_studio }
+import ./studio { answering, confirm, musician, open_studio }
 
 with scenarios
 
@@ -81,6 +81,53 @@ test "a confirmation is discounted however the claimant's name was spaced or pun
     confirm(studio.player("pat", :flute, on_word_of: ["J.J. Brown"]), id)
     expect studio.tally(id)
       == Tally { confirmations: 0, discounted: 2, disputes: 0, is_ready: false }
+  })
+}
+
+test "an unmatched name that shares two words with the claimant's is taken to be theirs"
+    with test_tabs {
+  set_time_limit(2m)
+  (name, is_ready) = each(
+    ("Delroy “Bassie” Grant", false),
+    ("Grant, Delroy", false),
+    ("Delroy Grant Jr.", false),
+    ("D. Grant", true),
+    ("Delroy Wilson", true),
+    ("Grant Grant", true),
+  )
+
+  is_by_claim = each(false, true)
+  play(() => {
+    (studio, gladys) = (open_studio(), joined("gladys"))
+    on_word_of: List<Name> = [Name.of(name) else never]
+    if is_by_claim {
+      studio.accept(
+        studio.claim_by(gladys, :piano),
+        other_evidence: "He rang.",
+        on_word_of: on_word_of,
+      )
+    } else {
+      studio.credit("gladys", :piano, on_word_of: on_word_of)
+      studio.match_name("gladys", "gladys")
+    }
+
+    id = studio.claim_by(musician("Delroy Grant"), :bass)
+    confirm(gladys, id)
+    confirm(studio.player("winston", :drums), id)
+    expect studio.tally(id).is_ready == is_ready
+    if is_ready { return }
+
+    tab = studio.archivist.open_tab(studio.review_address(:bass))
+    expect tab.texts(css(".caution")) == [
+      "Their own credit rests on Delroy Grant's word.",
+      "“{name}” is taken to be Delroy Grant. If it's someone else, match that name to their account.",
+    ]
+
+    _ = joined("junior")
+    studio.match_name(name, "junior")
+    expect studio.tally(id).is_ready
+    tab.reload()
+    expect tab.texts(css(".caution")) == ["Their own credit rests on the word of {name}."]
   })
 }
 
