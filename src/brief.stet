@@ -2,7 +2,7 @@
 // terms. None of this runs, and it shares only the ways of comparing names with the code that it
 // judges.
 import server/private_rows
-import ./records { are_spelled_alike, Claim, Credit, name_key, Statement }
+import ./records { are_spelled_alike, Claim, Credit, name_key, share_two_words, Statement }
 import ./state { State }
 
 // ## Credits
@@ -78,11 +78,22 @@ pub spec fn goes_by(db: State, account_id: Str, name: Str) -> Bool {
     })
 }
 
-// A name that isn't matched to anyone is the claimant's if they go by it.
+// Whether this has two different words in common with one of those names.
+pub spec fn resembles(db: State, account_id: Str, name: Str) -> Bool {
+  opaque
+  share_two_words(name, db.names.row(account_id) else "")
+    or (db.former_names.row(account_id) is some(formers)
+      and (any former in formers { share_two_words(name, former) }))
+    or (any key: Text {
+      db.matches.row(key) is some(matched) and matched == account_id and share_two_words(name, key)
+    })
+}
+
+// A name that isn't matched to anyone is the claimant's if they go by it, or by one that's like it.
 pub spec fn is_claimants_name(db: State, name: Str, claimant_id: Str) -> Bool {
   match db.matches.row(name_key(name)) {
     some(matched) => matched == claimant_id
-    none => goes_by(db, claimant_id, name)
+    none => goes_by(db, claimant_id, name) or resembles(db, claimant_id, name)
   }
 }
 

@@ -38,6 +38,45 @@ pub fn letters_of(name: Str) -> Text {
   letters
 }
 
+// Whether these have two different words in common, as "Delroy “Bassie” Grant" and "Grant, Delroy"
+// have. It may discount a confirmation, and does nothing else.
+pub fn share_two_words(name: Str, other: Str) -> Bool {
+  (words, other_words) = (words_of(name), words_of(other))
+  Set.of(words.filter(word => has_word(other_words, word))).size >= 2
+    or Set.of(other_words.filter(word => has_word(words, word))).size >= 2
+}
+
+// O'Neil and U-Roy are each one word, so that two people don't share two by a surname alone.
+fn words_of(name: Str) -> List<Text> {
+  var spaced = ""
+  for c in text_search.fold(name).chars {
+    if unicode.is_word_char(c) {
+      spaced.push_char(c)
+    } else if not is_within_word(c) {
+      spaced.push(' ')
+    }
+  }
+
+  spaced.words().list().map(letters_of).filter(word => not word.is_empty())
+}
+
+fn is_within_word(c: Char) -> Bool {
+  c is '\'' | '‘' | '’' | '-' | '‐' | '‑' or unicode.category(c) is :format
+}
+
+// A word may be in pieces, as JJ is in "J.J. Brown", and O'Neil is in a match's key.
+fn has_word(words: [Text], word: Str) -> Bool {
+  for start in 0..words.size {
+    var rest = word
+    for piece in words[start..] {
+      rest = rest.strip_prefix(piece) else break
+      if rest.is_empty() { return true }
+    }
+  }
+
+  false
+}
+
 pub type Title = Text
   where not it.is_blank() and it.char_count() <= 120, "Enter a title of up to 120 characters."
 

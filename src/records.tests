@@ -38,3 +38,47 @@ expect are_spelled_alike("André Ó Néill", "Andre O'Neill")
 expect not are_spelled_alike("Lloyd O'Neil", "Lloyd O'Neil Jr.")
 expect not are_spelled_alike("U-Roy 1", "U-Roy 2")
 expect not are_spelled_alike("陈明", "陈亮")
+
+// No word here is another's, or two others' put together, so it's known which two names share.
+table Word | plain: Str | fancy: Str {
+  delroy   | "delroy"   | "DELROY"
+  grant    | "grant"    | "Gránt"
+  bassie   | "bassie"   | "“Bassie”"
+  oneil    | "oneil"    | "O’Neil"
+  obrien   | "obrien"   | "O'Brien"
+  uroy     | "uroy"     | "U-Roy"
+  junior   | "jr"       | "(Jr.)"
+}
+
+table Gap | text: Str {
+  space   | " "
+  comma   | ", "
+  tight   | ","
+  dash    | " - "
+  slash   | "/"
+}
+
+type Written = List<(Word, Bool, Gap)> where it.size <= 5
+
+fn written(words: Written) -> Text {
+  words
+    .map(((word, is_fancy, gap)) => "{if is_fancy { word.fancy } else { word.plain }}{gap.text}")
+    .join("")
+}
+
+test "two names share two words whatever their order, capitals, accents and punctuation" (
+  one: Written,
+  other: Written,
+) {
+  shared = Word.all.count(word => one.any(it => it.0 == word) and other.any(it => it.0 == word))
+  expect share_two_words(written(one), written(other)) == (shared >= 2)
+
+  // All that's saved of a matched name is its key.
+  expect share_two_words(written(one), name_key(written(other))) == (shared >= 2)
+}
+
+expect share_two_words("J.J. “Tick” Brown", "JJ Brown")
+expect share_two_words("Delroy A.Grant", "Delroy Grant")
+expect not share_two_words("Patrick O'Neil", each("Lloyd O'Neil", "lloyd o neil"))
+expect not share_two_words("Delroy Grantham", "Delroy Grant")
+expect not share_two_words("- … -", "- … -")
