@@ -57,6 +57,10 @@ player is a **witness** on each session that they're credited on.
 - A player goes by every name that their account has had, and each that's matched to it, whatever its
   accents, spaces or punctuation. If a credit rests on the word of an unmatched name that the claimant
   goes by, it's taken to rest on the claimant's word.
+- So is a credit on the word of an unmatched name that shares two different words with one name that the
+  claimant goes by, ignoring capitals, accents and punctuation. "O'Neil" and "U-Roy" are one word each,
+  and an initial is a word. That only ever discounts a confirmation, and the review says which name did
+  it. Matching the name to another account lifts it.
 - The credit from an accepted claim rests on the word of everyone who confirmed that claim, and of
   anyone whom the archivist names with her other evidence. Those names are treated as a known credit's
   are, and are shown with the decision. She may name nobody, but can't give names without evidence.

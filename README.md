@@ -40,7 +40,7 @@ Archivists can make other archivists, and can demote or disable each other. Nobo
 - The verdict and words that a witness sends are the ones that are saved, and so are the names that a claim is accepted on.
 - A player is shown exactly the claims that they may answer or have answered.
 
-These stop at the reply, so the page's trays and badges are only tested. So are that a valid call isn't refused, that anything else that someone sends is what's saved, and which spellings are one name or alike.
+These stop at the reply, so the page's trays and badges are only tested. So are that a valid call isn't refused, that anything else that someone sends is what's saved, and which spellings are one name, are alike or share two words.
 
 **What's private**
 - Nothing that a player gets from the archive depends on anyone else's statement, not even on whether it exists. That covers every reply and refusal of their seven queries, and of claiming, withdrawing and answering, whatever has become of the claim. An answer changes no table but the statements. The proof is src/secrecy.stet, and a new export has to be added to it.
@@ -57,6 +57,7 @@ These don't cover mail, joining and signing in, or how long a reply takes. Nor d
 ## What it can't know
 - That two accounts are one person. The archivist's matching is the only guard, helped by a caution when a witness, or someone whose word their credit rests on, shares a name with the claimant.
 - That a credit rests on someone's word, unless the archivist says so or they confirmed its claim here. Claims that were accepted before she could give names have none, until she reopens them and accepts them again.
+- That an unmatched name is the claimant's, unless it has the same letters as one of their names, or two different words in common with one. For Delroy Grant, that covers "Delroy “Bassie” Grant" and "Grant, Delroy". "D. Grant", or "Bassie" alone, still needs a match.
 
 The data folder holds statements unencrypted, so whoever runs the server can read them.
 

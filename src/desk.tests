@@ -8,6 +8,7 @@ import ./decisions
 import ./main { play }
 import ./people { id_of }
 import ./records { Name }
+import ./review
 import ./statements
 import ./studio { answering, confirm, musician, open_studio }
 
@@ -262,5 +263,24 @@ test "a new archive's desk says where to begin" with test_tabs {
     expect tab.is_visible("No claims yet")
     tab.click("Enter the sessions")
     expect tab.address() == "/sessions"
+  })
+}
+
+test "a name has to share two words with one of the claimant's, which may be matched or former" {
+  play(() => {
+    (studio, delroy) = (open_studio(), musician("Delroy Grant"))
+    open_studio("Rain").credit("Lloyd O'Neil", :organ)
+    studio.match_name("Lloyd O'Neil", "delroy")
+    renaming = Edit<Name>.of("Delroy Grant", "Ras Bassie")
+    _ = studio.archivist.send(Server.people.rename(id_of(studio.archivist, "delroy"), renaming))
+
+    id = studio.claim_by(delroy, :bass)
+    confirm(studio.player("ann", :drums, on_word_of: ["GRÁNT (Delroy)"]), id)
+    confirm(studio.player("bo", :piano, on_word_of: ["Old Joe", "Lloyd “Tick” ONeil"]), id)
+    confirm(studio.player("cy", :flute, on_word_of: ["Lloyd Grant", "Patrick O'Neil"]), id)
+    case = copy studio.archivist.send(Server.review.of_part(studio.session_id, :bass)).cases[0]
+    expect case.tally == Tally { confirmations: 1, discounted: 2, disputes: 0, is_ready: false }
+    expect case.testimony.map(it => it.near_names.join(";"))
+      == ["", "GRÁNT (Delroy)", "Lloyd “Tick” ONeil"]
   })
 }

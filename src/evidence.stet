@@ -70,15 +70,14 @@ fn known_seats(db: State, staff: Staff, filed: Claim, edit names: Map<Person, Te
   seats = credits.map(((_, credit)) => known_seat(db, staff, credit, filed.claimant_id))
   for at, (_, credit) in credits {
     names[seats[at].player] = credit.name
-    add_voucher_names(edit names, seats[at], access.vouchers(staff, credit))
+    add_voucher_names(edit names, seats[at])
   }
 
   seats
 }
 
-// A seat's `relied_on` begins with the people whom the archivist named, in her order.
-fn add_voucher_names(edit names: Map<Person, Text>, seat: Seat, vouchers: [Name]) {
-  for at, name in vouchers {
+fn add_voucher_names(edit names: Map<Person, Text>, seat: Seat) {
+  for at, name in seat.vouchers {
     if not names.has(seat.relied_on[at]) { names[seat.relied_on[at]] = name }
   }
 }
@@ -91,9 +90,11 @@ fn known_seat(db: State, staff: Staff, credit: Credit, claimant_id: Str) -> Seat
   claim result.relied_on.has(:account(claimant_id))
     == (any name in credit.vouchers() { brief.is_claimants_name(db, name, claimant_id) })
 
+  vouchers = access.vouchers(staff, credit)
   Seat {
     player: person_named(db, credit.name),
-    relied_on: access.vouchers(staff, credit).map(name => voucher_named(db, name, claimant_id)),
+    relied_on: vouchers.map(name => voucher_named(db, name, claimant_id)),
+    vouchers,
   }
 }
 
@@ -114,10 +115,7 @@ fn accepted_seats(
 
   claims = db.accepted_claims_on(filed.session_id)
   seats = claims.map(((id, other)) => accepted_seat(db, staff, id, other, filed.claimant_id))
-  for at, (_, other) in claims {
-    add_voucher_names(edit names, seats[at], access.claim_vouchers(staff, other))
-  }
-
+  for seat in seats { add_voucher_names(edit names, seat) }
   seats
 }
 
@@ -135,10 +133,12 @@ fn accepted_seat(
     == (brief.has_confirmed(db, claim_id, claimant_id)
       or (any name in accepted.vouchers() { brief.is_claimants_name(db, name, claimant_id) }))
 
-  named = access.claim_vouchers(staff, accepted).map(name => voucher_named(db, name, claimant_id))
+  vouchers = access.claim_vouchers(staff, accepted)
+  named = vouchers.map(name => voucher_named(db, name, claimant_id))
   Seat {
     player: :account(accepted.claimant_id),
     relied_on: named + confirmers(db, staff, claim_id),
+    vouchers,
   }
 }
 
@@ -163,16 +163,32 @@ pub fn Evidence.name_of(self, db: State, person: Person) -> Text {
   }
 }
 
+// The unmatched names behind this witness's credits that are only like the claimant's, and are taken
+// to be theirs.
+pub fn Evidence.near_names(self, db: State, witness_id: Str) -> List<Name> {
+  var found = Map<Text, Name>()
+  for seat in @seats {
+    if seat.player != :account(witness_id) { continue }
+    for at, name in seat.vouchers {
+      is_taken = seat.relied_on[at] == :account(@claimant) and db.account_for(name) is none
+      if is_taken and not db.goes_by(@claimant, name) { found[name_key(name)] = name }
+    }
+  }
+
+  found.values()
+}
+
 fn person_named(db: State, name: Str) -> Person {
   if db.account_for(name) is some(id) { :account(id) } else { :unmatched(name_key(name)) }
 }
 
-// An unmatched name that the claimant goes by is taken to be theirs. That can only discount
-// a confirmation, so nobody gains by joining under another's name.
+// An unmatched name that the claimant goes by, or that's like one of theirs, is taken to be theirs.
+// That can only discount a confirmation, so nobody gains by joining under another's name.
 fn voucher_named(db: State, name: Str, claimant_id: Str) -> Person {
   claim (result == :account(claimant_id)) == brief.is_claimants_name(db, name, claimant_id)
 
   person = person_named(db, name)
-  if person is :unmatched(_) and db.goes_by(claimant_id, name) { return :account(claimant_id) }
+  if person is :account(_) { return person }
+  if db.goes_by(claimant_id, name) or db.resembles(claimant_id, name) { return :account(claimant_id) }
   person
 }

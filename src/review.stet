@@ -56,6 +56,7 @@ pub data Testimony {
   revision: Int,
   standing: Standing,
   vouchers: List<Voucher>,
+  near_names: List<Name>,  // unmatched vouchers that are taken to be the claimant
   go_betweens: List<Text>,
   stake: Stake?,
 }
@@ -182,6 +183,7 @@ fn testimony(
       has_account: it is :account(_),
       has_claimants_name: it is :account(id) and are_namesakes(db, id, filed.claimant_id),
     }),
+    near_names: found.near_names(db, witness_id),
     go_betweens: support.go_betweens(found.seats, filed.claimant_id, witness_id)
       .map(it => found.name_of(db, it)),
     stake: if parts.has(filed.part) {

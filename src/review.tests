@@ -6,7 +6,7 @@ import ./claims
 import ./main { play }
 import ./people { id_of }
 import ./records { Name }
-import ./studio { answering, confirm, open_studio, Studio }
+import ./studio { answering, confirm, musician, open_studio, Studio }
 
 with scenarios
 
@@ -159,5 +159,16 @@ test "a credit on the word of another account with the claimant's name is pointe
       "Their own credit rests on the word of delroy and gladys.",
       "“delroy” has the claimant's name. Check that this isn't one person with two accounts.",
     ]
+  })
+}
+
+test "two words in common don't make a witness the claimant's namesake" with test_tabs {
+  play(() => {
+    (studio, witness) = (open_studio(), joined("junior"))
+    studio.credit("Delroy Grant Jr.", :piano)
+    studio.match_name("Delroy Grant Jr.", "junior")
+    confirm(witness, studio.claim_by(musician("Delroy Grant"), :bass))
+    tab = studio.archivist.open_tab(studio.review_address(:bass))
+    expect tab.texts(css(".support")) == ["1 independent"] and tab.count(css(".caution")) == 0
   })
 }

@@ -7,7 +7,7 @@ import server/saved_state
 import server/store
 import ../share/parts { Part }
 import ./brief
-import ./records { are_spelled_alike, Claim, Credit, Name, name_key, Session, Statement }
+import ./records { are_spelled_alike, Claim, Credit, Name, name_key, Session, share_two_words, Statement }
 import ./roles
 import ./roles { Role }
 import ./rules
@@ -209,6 +209,13 @@ pub fn State.goes_by(self, account_id: Str, name: Str) -> Bool {
   claim result == brief.goes_by(self, account_id, name)
 
   @names_of(account_id).any(own => are_spelled_alike(name, own))
+}
+
+pub fn State.resembles(self, account_id: Str, name: Str) -> Bool {
+  claim result == brief.resembles(self, account_id, name)
+
+  own = @names_of(account_id).first_where(it => share_two_words(name, it))
+  own is not none
 }
 
 pub fn State.session(self, id: Str) -> Session {

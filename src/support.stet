@@ -1,14 +1,15 @@
 // Which confirmations are independent, and when a claim is ready for a decision. These are pure
 // functions, and evidence.stet finds the facts for them.
 import fields
-import ./records { Verdict }
+import ./records { Name, Verdict }
 
 // An account's id, or the `name_key` of a name that has no account.
 pub type Person = account(Text) | unmatched(Text)
 
 // One credit on the session: whose it is, and those whose word it rests on. A player who has
-// several credits has a seat for each.
-pub data Seat { player: Person, relied_on: List<Person> = [] }
+// several credits has a seat for each. `vouchers` are the names that the archivist gave for it, as
+// she spelled them, and `relied_on` begins with those people.
+pub data Seat { player: Person, relied_on: List<Person> = [], vouchers: List<Name> = [] }
 
 // Where a witness stands toward one claimant.
 pub type Standing = independent | is_claimant | not_credited | relied_on_claimant

@@ -76,6 +76,10 @@ fn cautions(said: Testimony, claimant: Str) -> List<Text> {
     :is_claimant | :independent => {}
   }
 
+  for name in said.near_names {
+    found.push("“{name}” is taken to be {claimant}. If it's someone else, match that name to their account.")
+  }
+
   if weight(said) is :counts and not said.vouchers.is_empty() {
     found.push(
       "Their own credit rests on the word of {locale.list(said.vouchers.map(it => copy it.name))}."

@@ -23,7 +23,7 @@ pub view VoucherSelect(
     on.change={on.change(value.map(option => copy option.value))}
   />
   <small class="muted">
-    "Name anyone whose word this credit rests on. If they make a claim on this session, this musician's confirmation won't count as independent. Only archivists see these names."
+    "Name anyone whose word this credit rests on. If they make a claim on this session, this musician's confirmation won't count as independent. Only archivists see these names. A comma ends a name, unless you put the name in double quotes."
   </small>
 }
 
