@@ -1,7 +1,7 @@
 import calls { Seen }
 import tasks
-import test_tabs { css }
-import server/scenarios { kill, start, wait }
+import test_tabs { BrowserTab, css }
+import server/scenarios { checkpoint, kill, last_as_reply, start, wait }
 import ./account { joined }
 import ./main { play }
 import ./sessions
@@ -104,5 +104,57 @@ test "a session's sheet shows each person only that session's claims" with test_
     expect delroy.open_tab(bus.address()).texts(css(".own-claim h3")) == ["Bass"]
     expect winston.open_tab(bus.address()).texts(css(".question h3")) == ["delroy claims bass"]
     expect bus.archivist.open_tab(bus.address()).texts(css(".claims .part")) == ["Bass"]
+  })
+}
+
+fn claim_another(tab: BrowserTab, name: Str) {
+  if not tab.is_visible("Send my claim") { tab.click("I played on this session") }
+  tab.type("What did you play?", "Another instrument")
+  tab.type("Which instrument?", name)
+  tab.click("Send my claim")
+}
+
+test "claims to other instruments are rivals only if they name the same one" with test_tabs {
+  play(() => {
+    studio = open_studio()
+    winston = studio.player("winston", :drums)
+    [delroy, errol, gladys] =
+      ["delroy", "errol", "gladys"].map(name => joined(name).open_tab(studio.address())) else never
+    claim_another(delroy, "Vibraphone")
+    claim_another(errol, "Steel pan")
+    desk = studio.archivist.open_tab("/desk?tray=rivals")
+    expect desk.is_visible("Rivals (0)")
+
+    claim_another(delroy, "Cello")
+    claim_another(delroy, "VIBRAPHONE")
+    expect delroy.is_visible("You already have an open claim to that part.")
+    expect delroy.texts(css(".own-claim h3")) == ["Cello", "Vibraphone"]
+    claim_another(gladys, " vibraphone ")
+    expect winston.open_tab("/").texts(css(".question h3")) == [
+      "delroy claims Vibraphone",
+      "errol claims Steel pan",
+      "delroy claims Cello",
+      "gladys claims vibraphone",
+    ]
+
+    desk.reload()
+    expect desk.count(css(".contest")) == 1
+    expect desk.texts(css(".contest .eyebrow")) == ["Vibraphone", "vibraphone"]
+    desk.click("Compare the statements")
+    expect desk.texts(css("h1")) == ["Vibraphone on Last Bus"]
+    expect desk.texts(css(".current h2")) == ["delroy", "gladys"]
+
+    desk.visit(studio.address())
+    expect desk.texts(css(".claims .part")) == ["Cello", "Steel pan", "Vibraphone", "vibraphone"]
+    since = checkpoint()
+    desk.click("errol")
+    desk.click("Accept errol's claim")
+    desk.type("What other evidence do you have?", "A photograph.")
+    desk.click("Add the credit")
+    wait(1m)
+    errol.reload()
+    expect errol.texts(css(".credits .part")) == ["Drums", "Steel pan"]
+    expect last_as_reply(since.outgoing_calls("MAIL errol@example.com")).body
+      .contains("accepted your claim to Steel pan on")
   })
 }
