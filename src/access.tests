@@ -3,6 +3,7 @@ import extra/data_table { Query }
 import server/access_test { Customer }
 import server/scenarios { anonymous }
 import server/two_worlds
+import ../share/parts { Part }
 import ./account { joined, signed_in }
 import ./claims
 import ./credits { Entry }
@@ -94,7 +95,7 @@ test "a player from another session can't tell that a claim was made, or how it 
       delroy.send(Server.claims.withdraw(studio.claim_by(delroy, :organ)))
       studio.decline(studio.claim_by(delroy, :banjo))
       confirm(winston, studio.claim_by(delroy, :flute))
-      delroy.post_call(Server.claims.make(studio.session_id, :bass, "I was there."))
+      delroy.post_call(Server.claims.make(studio.session_id, Part(:bass), "I was there."))
     })
   })
 }
@@ -123,7 +124,7 @@ test "only archivists can tell whose word a credit rests on, or whether a confir
 fn crediting_cedric(session_id: Str, on_word_of: List<Name>) -> ExportCall<()> {
   Server.credits.add(session_id, Entry {
     name: "cedric",
-    part: :trumpet,
+    part: Part(:trumpet),
     source: :word,
     on_word_of,
   })
@@ -151,7 +152,7 @@ fn set_up_users(name: Str) -> Customer {
   expect signed_out.post("/_calls/sign_out", "").status() == 204
   (leaver, leaver_id) = invited("left-{name}", :archivist)
   witness = studio.player("drummer-{name}", :drums, on_word_of: ["Old Joe"])
-  id = player.send(Server.claims.make(studio.session_id, :bass, "{name} was there"))
+  id = player.send(Server.claims.make(studio.session_id, Part(:bass), "{name} was there"))
   _ = witness.send(answering(id, :confirm, "I saw {name}"))
   studio.accept(studio.claim_by(player, :organ), other_evidence: "They rang.", on_word_of: [
     "Old Joe", "Hortense",

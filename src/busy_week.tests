@@ -1,6 +1,7 @@
 // An archive in the middle of a busy week, for taking screenshots and for random clicking. All of
 // its people and records are invented.
 import server/scenarios { TestClient }
+import ../share/parts { Part }
 import ./account { signed_in }
 import ./claims
 import ./records { SessionDate, SessionDetails, Verdict }
@@ -28,15 +29,19 @@ pub fn busy_week() -> Week {
   bus.match_name("Delroy Grant", "delroy")
 
   story = "The regular man never turned up, so Mrs. Lyn sent a boy to fetch me. I played the red Fender with the taped pickup."
-  delroys = delroy.send(Server.claims.make(bus.session_id, :bass, story))
+  delroys = delroy.send(Server.claims.make(bus.session_id, Part(:bass), story))
   errols = errol.send(
-    Server.claims.make(bus.session_id, :bass, "I came in that night to play the bass over.")
+    Server.claims.make(bus.session_id, Part(:bass), "I came in that night to play the bass over.")
   )
   _ = gladys.send(
-    Server.claims.make(bus.session_id, :organ, "I put the organ on after the singers went home.")
+    Server.claims.make(
+      bus.session_id,
+      Part(:organ),
+      "I put the organ on after the singers went home.",
+    )
   )
   _ = errol.send(
-    Server.claims.make(rain.session_id, :percussion, "Grater and a spoon, on both sides.")
+    Server.claims.make(rain.session_id, Part(:percussion), "Grater and a spoon, on both sides.")
   )
   say(winston, delroys, :confirm, "Delroy stood right by my hi-hat. He came in his work boots.")
   say(gladys, delroys, :confirm, "I gave him the changes myself.")

@@ -2,6 +2,7 @@ import calls { Seen }
 import tasks
 import test_tabs { BrowserTab, css }
 import server/scenarios { checkpoint, kill, last_as_reply, start, wait }
+import ../share/parts { Instrument }
 import ./account { joined }
 import ./main { play }
 import ./sessions
@@ -52,7 +53,7 @@ test "a claim is made once, even if the reply is lost and the server restarts" w
 test "of three claims to one part that a player sends at once, one is kept" {
   play(() => {
     (studio, delroy) = (open_studio(), joined("delroy"))
-    claiming = Server.claims.make(studio.session_id, :bass, "")
+    claiming = Server.claims.make(studio.session_id, Part(:bass), "")
     replies = tasks.map_index(3, _ => delroy.post_call(claiming))
     expect replies.count(reply => reply.status() == 200) == 1
     expect delroy.send(Server.claims.mine()).size == 1
@@ -62,7 +63,7 @@ test "of three claims to one part that a player sends at once, one is kept" {
 test "a player can claim every part twice over, and is then told to speak to the archivist" {
   play(() => {
     (studio, delroy) = (open_studio(), joined("delroy"))
-    for part in Part.all[..] + Part.all {
+    for part in Instrument.all[..] + Instrument.all {
       delroy.send(Server.claims.withdraw(studio.claim_by(delroy, part)))
     }
 

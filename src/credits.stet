@@ -20,7 +20,7 @@ pub type Presence = no_account | has_account | you
 pub data Listed { key id: Text, name: Text, part: Part, presence: Presence, known: KnownCredit? }
 
 export query on_session(user: User, db: State, session_id: Text) -> List<Listed> {
-  room.credited(db, session_id).sorted_by(it => Int(it.part)).map(it => Listed {
+  room.credited(db, session_id).sorted_by(it => Int(it.part.instrument)).map(it => Listed {
     id: it.id,
     name: it.name,
     part: it.part,

@@ -48,7 +48,7 @@ test "a player sees the credits, but not whose word they rest on, and can't chan
     expect tab.texts(css(".credits small")) == ["Someone's word"]
     expect not tab.received_text().contains("Gladys") and not tab.is_visible("Add a known credit")
 
-    entry = Entry { name: "ann", part: :bass, source: :sleeve }
+    entry = Entry { name: "ann", part: Part(:bass), source: :sleeve }
     seen = Seen.of(ann.send(Server.credits.on_session(studio.session_id))[0].known else never)
     for call in [
       Server.credits.add(studio.session_id, entry),

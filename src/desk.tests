@@ -278,7 +278,8 @@ test "a name has to share two words with one of the claimant's, which may be mat
     confirm(studio.player("ann", :drums, on_word_of: ["GRÁNT (Delroy)"]), id)
     confirm(studio.player("bo", :piano, on_word_of: ["Old Joe", "Lloyd “Tick” ONeil"]), id)
     confirm(studio.player("cy", :flute, on_word_of: ["Lloyd Grant", "Patrick O'Neil"]), id)
-    case = copy studio.archivist.send(Server.review.of_part(studio.session_id, :bass)).cases[0]
+    case =
+      copy studio.archivist.send(Server.review.of_part(studio.session_id, Part(:bass))).cases[0]
     expect case.tally == Tally { confirmations: 1, discounted: 2, disputes: 0, is_ready: false }
     expect case.testimony.map(it => it.near_names.join(";"))
       == ["", "GRÁNT (Delroy)", "Lloyd “Tick” ONeil"]

@@ -163,8 +163,8 @@ pub fn Evidence.name_of(self, db: State, person: Person) -> Text {
   }
 }
 
-// The unmatched names behind this witness's credits that are only like the claimant's, and are taken
-// to be theirs.
+// The unmatched names behind this witness's credits that are only like the claimant's, and are
+// taken to be theirs.
 pub fn Evidence.near_names(self, db: State, witness_id: Str) -> List<Name> {
   var found = Map<Text, Name>()
   for seat in @seats {
@@ -189,6 +189,9 @@ fn voucher_named(db: State, name: Str, claimant_id: Str) -> Person {
 
   person = person_named(db, name)
   if person is :account(_) { return person }
-  if db.goes_by(claimant_id, name) or db.resembles(claimant_id, name) { return :account(claimant_id) }
+  if db.goes_by(claimant_id, name) or db.resembles(claimant_id, name) {
+    return :account(claimant_id)
+  }
+
   person
 }

@@ -2,7 +2,7 @@
 // their mail with a plain model of the rules in NOTES.md. The model shares no code with the server.
 import calls { Edit, Seen }
 import server/scenarios { checkpoint, TestClient, wait }
-import ../share/parts { Part }
+import ../share/parts { Instrument }
 import ../share/sources { Source }
 import ./account { joined }
 import ./claims
@@ -18,7 +18,7 @@ import ./studio { open_studio, Studio }
 
 // The names that credits mention, each with the part that it's credited with when it is. The first
 // four are also the names on the players' accounts, but any name can be matched to any player.
-table Billing | spelling: Str | part: Part {
+table Billing | spelling: Str | part: Instrument {
   ann         | "Ann"         | :drums
   bo          | "Bo"          | :piano
   cy          | "Cy"          | :flute
@@ -48,7 +48,7 @@ type Step =
 
 data Filed {
   claimant: Int,
-  part: Part,
+  part: Instrument,
   status: Status = :open,
   verdicts: Map<Int, Verdict> = Map(),
   vouchers: List<Billing> = [],
@@ -64,12 +64,14 @@ fn Model.accepted_claims_of(self, player: Int) -> List<Filed> {
   @claims.filter(it => it.claimant == player and it.status is :accepted)
 }
 
-fn Model.has_part(self, player: Int, part: Part) -> Bool {
+fn Model.has_part(self, player: Int, part: Instrument) -> Bool {
   @credits.any((name, _) => @matches.get(name) == some(player) and name.part == part)
     or @accepted_claims_of(player).any(it => it.part == part)
 }
 
-fn Model.is_credited(self, player: Int) -> Bool { Part.all.any(part => @has_part(player, part)) }
+fn Model.is_credited(self, player: Int) -> Bool {
+  Instrument.all.any(part => @has_part(player, part))
+}
 
 fn Model.names_player(self, vouchers: [Billing], player: Int) -> Bool {
   vouchers.any(voucher => (@matches.get(voucher) else Int(voucher)) == player)
@@ -108,7 +110,7 @@ fn Model.is_waiting_on(self, player: Int, at: Int) -> Bool {
   @claims.get(at) is some(filed) and @may_answer(player, filed) and not filed.verdicts.has(player)
 }
 
-fn Model.open_claimants(self, part: Part) -> List<Int> {
+fn Model.open_claimants(self, part: Instrument) -> List<Int> {
   @claims.filter(it => it.status is :open and it.part == part).map(it => it.claimant)
 }
 
@@ -184,7 +186,7 @@ fn World.move(edit self, at: Int, to: Status, vouchers: [Billing]) {
   if is_allowed { @model.claims[at] = Filed { ..filed, status: to, vouchers } }
 }
 
-fn World.make_claim(edit self, player: Int, part: Part) {
+fn World.make_claim(edit self, player: Int, part: Instrument) {
   if @model.has_part(player, part) or @model.open_claimants(part).has(player) {
     expect @studio.claim_by(@clients[player], part) fails e and e.kind is :invalid
   } else {

@@ -63,7 +63,7 @@ fn send_outcome(job: jobs.Job<Text>) {
   send(
     filed.claimant_id,
     "Your claim has been decided",
-    "The archivist has {filed.status.name} your claim to {filed.part.label.lower_ascii()} on “{title}”.",
+    "The archivist has {filed.status.name} your claim to {filed.part.in_sentence()} on “{title}”.",
     "{mail_settings.site_url()}/claims",
   )
 }

@@ -2,6 +2,7 @@ import calls { Edit }
 import tasks
 import test_tabs { css, open_tab }
 import server/scenarios { TestClient, anonymous, checkpoint }
+import ../share/parts { Part }
 import ./account { joined, mailed_code, signed_in }
 import ./claims
 import ./main { play }
@@ -112,7 +113,7 @@ test "nobody who has made a claim is made an archivist, whatever became of it"
 
     expect role_of(winston, errol_id) == :player  // Only an archivist can ask.
     expect tab.has_text(css("body"), "They've made a claim, so they can't be an archivist.")
-    expect errol.send(Server.review.of_part(studio.session_id, :bass)) fails e
+    expect errol.send(Server.review.of_part(studio.session_id, Part(:bass))) fails e
       and e.kind is :forbidden
 
     // An invitation gives a role too.
@@ -128,7 +129,7 @@ test "when a player claims as they're made an archivist, just one of those succe
     simulate(only: [], () => {
       replies = tasks.map_index(2, i => match i {
         0 => studio.archivist.post_call(Server.people.set_role(errol_id, :archivist))
-        else => errol.post_call(Server.claims.make(studio.session_id, :bass, ""))
+        else => errol.post_call(Server.claims.make(studio.session_id, Part(:bass), ""))
       })
 
       expect replies.count(reply => reply.status() < 300) == 1

@@ -36,7 +36,7 @@ test "the archivist reads each statement, and why it does or doesn't count" with
     ]
     expect tab.is_visible("No answer yet from gladys.")
     expect tab.has_text(css(".case"), "delroy@example.com")
-    expect winston.send(Server.review.of_part(studio.session_id, :bass)) fails e
+    expect winston.send(Server.review.of_part(studio.session_id, Part(:bass))) fails e
       and e.kind is :forbidden
   })
 }

@@ -1,6 +1,6 @@
 // Finds who was in the room. A credit is one that the archivist entered, or a claim that was
 // accepted. The second kind isn't copied anywhere, so it can't outlive its decision.
-import ../share/parts { Part }
+import ../share/parts { Instrument, Part }
 import ./brief
 import ./records { Claim, Credit, name_key }
 import ./state { State }
@@ -81,7 +81,7 @@ pub fn parts_of(db: State, session_id: Str, account_id: Str) -> List<Part> {
   }
 
   theirs = credited(db, session_id).filter(it => it.account_id == account_id)
-  Part.all.filter(part => theirs.any(it => it.part == part))
+  Instrument.all.map(Part.new).filter(part => theirs.any(it => it.part == part))
 }
 
 // The names of those who are credited with this part.

@@ -35,9 +35,11 @@ pub fn are_names_remembered(before: State, after: State) -> Bool {
 // was already on its way can be saved after the promotion, so this tests both orders.
 pub fn are_claimants_kept_from_desk(before: State, after: State, accounts: Members) -> Bool {
   accounts.new_roles().all(it => not roles.is_archivist(it.role) or not after.has_claimed(it.id))
-    and after.claims.all_new_values(before.claims, it => it.claimant_id, id => {
-      not roles.is_archivist_now(accounts, id)
-    })
+    and after.claims.all_new_values(
+      before.claims,
+      it => it.claimant_id,
+      id => { not roles.is_archivist_now(accounts, id) },
+    )
 }
 
 // ## Claims

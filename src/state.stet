@@ -7,7 +7,9 @@ import server/saved_state
 import server/store
 import ../share/parts { Part }
 import ./brief
-import ./records { are_spelled_alike, Claim, Credit, Name, name_key, Session, share_two_words, Statement }
+import ./records {
+  are_spelled_alike, Claim, Credit, Name, name_key, Session, share_two_words, Statement,
+}
 import ./roles
 import ./roles { Role }
 import ./rules
@@ -63,7 +65,7 @@ pub ClaimIndexes is store.Indexes<Text, Claim> {
     @session_and_claimant.add((filed.session_id, filed.claimant_id))
     if filed.decision is none { @undecided.add(filed.claimant_id) }
     if filed.status is :accepted { @accepted.add(filed.session_id) }
-    if filed.status is :open { @open.add((filed.session_id, Int(filed.part))) }
+    if filed.status is :open { @open.add((filed.session_id, Int(filed.part.instrument))) }
   }
 }
 
@@ -330,6 +332,6 @@ pub fn State.has_rival(self, filed: Claim) -> Bool {
   claim result == brief.has_rival(self, filed)
 
   if filed.status is not :open { return false }
-  ids = @claims.all_with_key(it => it.open, (filed.session_id, Int(filed.part))).keys()
+  ids = @claims.all_with_key(it => it.open, (filed.session_id, Int(filed.part.instrument))).keys()
   ids.any(id => @claims.get(id)?.claimant_id != filed.claimant_id)
 }

@@ -1,5 +1,6 @@
 // These tests break each rule in `State.rules` on purpose. The mutations never do, so nothing else
 // would notice if a rule were weakened or removed.
+import ../share/parts { Instrument }
 import ./records { Decision, SessionDate, SessionDetails, Status }
 
 fn session_titled(title: Str) -> Session {
@@ -13,7 +14,7 @@ fn statement_by(witness_id: Str) -> Private<Statement> {
   Private(witness_id, Statement { verdict: :confirm, words: "", at: Moment.epoch() })
 }
 
-fn claim_by(claimant_id: Str, status: Status = :open, part: Part = :bass) -> Claim {
+fn claim_by(claimant_id: Str, status: Status = :open, instrument: Instrument = :bass) -> Claim {
   decision: Decision? = if status is :accepted | :declined {
     Decision("marcia", Moment.epoch(), "")
   } else {
@@ -23,7 +24,7 @@ fn claim_by(claimant_id: Str, status: Status = :open, part: Part = :bass) -> Cla
   Claim {
     session_id: "bus",
     claimant_id,
-    part,
+    part: Part(instrument),
     story: "",
     made_at: Moment.epoch(),
     status,
@@ -45,7 +46,7 @@ fn sample_state() -> State {
   sample.claims.insert("again", claim_by("ann", :declined))
   sample.claims.insert("hers", claim_by("marcia"))
   for name in ["ann", "bo"] {
-    sample.credits.insert(("bus", name), Credit(name, :trumpet, :sleeve))
+    sample.credits.insert(("bus", name), Credit(name, Part(:trumpet), :sleeve))
     sample.matches.insert(name, name)
   }
 
@@ -91,7 +92,7 @@ test "only an archivist changes sessions, credits and matches" {
   expect is_allowed(who, db => db.sessions.put(id, session_titled("Rain"))) == (who == "marcia")
   expect is_allowed(who, db => db.sessions.remove("rain")) == (who == "marcia")
 
-  credit = Credit("Ann", :bass, :sleeve)
+  credit = Credit("Ann", Part(:bass), :sleeve)
   expect is_allowed(who, db => db.credits.put(("bus", "new"), credit)) == (who == "marcia")
   expect is_allowed(who, db => db.matches.put("bo", "ann")) == (who == "marcia")
 }
@@ -119,7 +120,7 @@ test "a claim begins open, in its maker's own name" {
 }
 
 test "a player has one open or accepted claim to a part" {
-  part = each(Part.bass, Part.organ, Part.flute)
+  part = each(Instrument.bass, Instrument.organ, Instrument.flute)
   expect is_allowed("ann", db => db.claims.put("new", claim_by("ann", :open, part)))
     == (part != :bass)
   expect not is_allowed("marcia", db => {
@@ -149,7 +150,7 @@ test "a player makes 50 claims on a session, and has 1,000 that weren't decided"
 
 test "a claim is never reworded or removed" {
   who = each("ann", "marcia")
-  reworded = Claim { ..claim_by("ann", :withdrawn), part: :drums }
+  reworded = Claim { ..claim_by("ann", :withdrawn), part: Part(:drums) }
   expect not is_allowed(who, db => db.claims.put("bass", reworded))
   expect not is_allowed(who, db => db.claims.remove("bass"))
 }

@@ -1,6 +1,7 @@
 import test_tabs { css }
 import server/scenarios { anonymous, becomes_true }
 import server/two_worlds
+import ../share/parts { Instrument }
 import ./account { joined }
 import ./claims
 import ./decisions
@@ -39,7 +40,7 @@ test "a witness is shown a claim, disputes it, and changes their mind" with test
 test "a busy witness gets the oldest ten claims first, and can ask for more" with test_tabs {
   play(() => {
     (studio, delroy) = (open_studio(), joined("delroy"))
-    for part in Part.all[..11] { _ = studio.claim_by(delroy, part) }
+    for part in Instrument.all[..11] { _ = studio.claim_by(delroy, part) }
     tab = studio.player("winston", :flute).open_tab("/")
     expect tab.is_visible("To answer (11)") and tab.count(css(".question")) == 10
     expect tab.texts(css(".question h3"))[0] == "delroy claims drums"
@@ -126,7 +127,7 @@ test "nor once its claim has been withdrawn, declined, accepted or reopened" {
   two_worlds.run(play, worlds => {
     (studio, delroy) = (open_studio(), joined("delroy"))
     (winston, gladys) = (studio.player("winston", :drums), studio.player("gladys", :piano))
-    ids = Part.all[..8].map(part => studio.claim_by(delroy, part))
+    ids = Instrument.all[..8].map(part => studio.claim_by(delroy, part))
     for id in ids[..4] { confirm(gladys, id) }
     _ = worlds.secretly(owner: winston, outsiders: [copy delroy, copy gladys], () => {
       for id in ids[1..] { confirm(winston, id) }

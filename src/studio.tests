@@ -1,7 +1,7 @@
 // The studio that the scenes are set in, and the steps that they share.
 import calls { Edit, ExportCall, Seen }
 import server/scenarios { TestClient, anonymous, checkpoint }
-import ../share/parts { Part }
+import ../share/parts { Instrument, Part }
 import ../share/sources { Source }
 import ./account { joined, mailed_code, signed_in }
 import ./claims
@@ -27,14 +27,21 @@ pub fn open_studio(title: Str = "Last Bus") -> Studio {
   Studio { archivist, session_id }
 }
 
-pub fn Studio.credit(self, name: Str, part: Part, on_word_of: List<Name> = []) {
+pub fn Studio.credit(self, name: Str, instrument: Instrument, on_word_of: List<Name> = []) {
   source = if on_word_of.is_empty() { Source.session_book } else { Source.word }
-  @archivist.send(Server.credits.add(@session_id, Entry { name, part, source, on_word_of }))
+  @archivist.send(Server.credits.add(@session_id, Entry {
+    name,
+    part: Part(instrument),
+    source,
+    on_word_of,
+  }))
 }
 
 pub fn Studio.address(self) -> Text { "/sessions/{@session_id}" }
 
-pub fn Studio.review_address(self, part: Part) -> Text { "/desk/{@session_id}/{part.name}" }
+pub fn Studio.review_address(self, instrument: Instrument) -> Text {
+  "/desk/{@session_id}/{instrument.name}"
+}
 
 pub fn unmatched(name: Str) -> Seen<Match> { Seen.of(Match { name, account_id: none }) }
 
@@ -43,9 +50,14 @@ pub fn Studio.match_name(self, name: Str, account: Str) {
 }
 
 // Someone who joins, and is credited and matched under the same name.
-pub fn Studio.player(self, name: Str, part: Part, on_word_of: List<Name> = []) -> TestClient {
+pub fn Studio.player(
+  self,
+  name: Str,
+  instrument: Instrument,
+  on_word_of: List<Name> = [],
+) -> TestClient {
   client = joined(name)
-  @credit(name, part, on_word_of: on_word_of)
+  @credit(name, instrument, on_word_of: on_word_of)
   @match_name(name, name)
   client
 }
@@ -59,8 +71,8 @@ pub fn musician(name: Str) -> TestClient {
 }
 
 // Returns the claim's id.
-pub fn Studio.claim_by(self, claimant: TestClient, part: Part) -> Text {
-  claimant.send(Server.claims.make(@session_id, part, "I was there."))
+pub fn Studio.claim_by(self, claimant: TestClient, instrument: Instrument) -> Text {
+  claimant.send(Server.claims.make(@session_id, Part(instrument), "I was there."))
 }
 
 // The call that gives a witness's first answer to a claim.

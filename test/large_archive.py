@@ -21,6 +21,7 @@ EVERY_PART = PARTS + """
     bass lead_guitar rhythm_guitar banjo clavinet synthesizer melodica harmonica alto_sax tenor_sax
     baritone_sax clarinet flute strings hand_drums rumba_box lead_vocals harmony_vocals other
 """.split()
+BASS = {"instrument": "bass"}
 PORT = int(os.environ["PORT"])
 
 
@@ -76,7 +77,7 @@ def enter_session(archivist, number):
     session = archivist.call("sessions/add", details=details)
     for seat, part in enumerate(PARTS):
         name = "winston" if seat == 0 else f"Musician {(number * 5 + seat) % MUSICIANS}"
-        entry = {"name": name, "part": part, "source": "session_book"}
+        entry = {"name": name, "part": {"instrument": part}, "source": "session_book"}
         archivist.call("credits/add", session_id=session, entry=entry)
     return session
 
@@ -87,7 +88,7 @@ def claim_everything(stranger, sessions):
         taken = 0
         with suppress(Refused):
             for part in EVERY_PART:
-                stranger.call("claims/make", session_id=session, part=part, story="x" * 2000)
+                stranger.call("claims/make", session_id=session, part={"instrument": part}, story="x" * 2000)
                 taken += 1
         return taken
 
@@ -100,7 +101,7 @@ def claim_and_withdraw(stranger, session):
     taken = 0
     with suppress(Refused):
         while taken < 4000:
-            filed = stranger.call("claims/make", session_id=session, part="bass", story="x" * 2000)
+            filed = stranger.call("claims/make", session_id=session, part=BASS, story="x" * 2000)
             stranger.call("claims/withdraw", id=filed)
             taken += 1
     return taken
@@ -120,7 +121,7 @@ def check():
     unmatched = {"name": "winston", "account_id": None}
     archivist.call("musicians/set_match", seen=unmatched, account_id=account)
     for session in sessions[:CLAIMS]:
-        delroy.call("claims/make", session_id=session, part="bass", story="I was there.")
+        delroy.call("claims/make", session_id=session, part=BASS, story="I was there.")
 
     assert delroy.timed("sessions/list", query={"search": "winston 1968"})["total"] >= SESSIONS // 25
     assert len(delroy.timed("claims/mine")) == CLAIMS
@@ -138,7 +139,7 @@ def check():
     assert (waiting - CLAIMS, withdrawn) == (1000, 50)
 
     # A decision makes room for one more claim.
-    review = archivist.call("review/of_part", session_id=sessions[0], part="banjo")
+    review = archivist.call("review/of_part", session_id=sessions[0], part={"instrument": "banjo"})
     filed = review["cases"][0]["id"]
     archivist.call("decisions/decline", id=filed, seen=review["grounds"], message="No.")
     assert claim_everything(mal, sessions[-2:]) == 1
@@ -147,10 +148,10 @@ def check():
     session = sessions[-3]
     with ThreadPoolExecutor(8) as pool:
         withdrawn = sum(pool.map(lambda stranger: claim_and_withdraw(stranger, session), crowd))
-    filed = delroy.timed("claims/make", session_id=session, part="bass", story="It was me.")
+    filed = delroy.timed("claims/make", session_id=session, part=BASS, story="It was me.")
     assert len(archivist.timed("desk/list", session_id=session)) == withdrawn + 1 == CROWD * 50 + 1
     assert winston.timed("statements/questions")[-1]["claim_id"] == filed
-    grounds = archivist.timed("review/of_part", session_id=session, part="bass")["grounds"]
+    grounds = archivist.timed("review/of_part", session_id=session, part=BASS)["grounds"]
     archivist.timed("decisions/accept", id=filed, seen=grounds, other_evidence="A pay slip.")
 
 

@@ -4,7 +4,7 @@ import widgets/dialog
 import widgets/toasts
 import ../../src/claims
 import ../../src/sessions { Sheet }
-import ./session_parts { PartSelect }
+import ./session_parts { InstrumentSelect }
 
 pub view ClaimButton(sheet: Sheet) {
   var is_claiming = false
@@ -27,7 +27,9 @@ view ClaimDialog(sheet: Sheet, on.close) {
       }
     >
       <h2>"I played on “{sheet.details.title}”"</h2>
-      <PartSelect label="What did you play?" name="part"/>
+      <fieldset class="field" name="part">
+        <InstrumentSelect label="What did you play?" name="part.instrument"/>
+      </fieldset>
       <label>
         "What do you remember of the day?"
         <textarea

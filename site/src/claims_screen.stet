@@ -27,7 +27,7 @@ pub view OwnClaimCard(filed: OwnClaim, shows_session: Bool) {
   <article class="card stack own-claim">
     if shows_session { <SessionLine session={filed.session}/> }
     <header class="row">
-      <h3>{filed.part.label}</h3>
+      <h3>{filed.part.label()}</h3>
       <StatusBadge status={filed.status}/>
       <small class="muted end">"Claimed {locale.moment_date(filed.made_at)}"</small>
     </header>
@@ -54,7 +54,7 @@ view WithdrawButton(filed: OwnClaim) {
   <div>
     <button
       class="small"
-      aria-label="Withdraw {filed.part.label} on {filed.session.title}"
+      aria-label="Withdraw {filed.part.label()} on {filed.session.title}"
       on.click={
         detail = "If you claim this part again later, the other players will be asked afresh."
         if await dialog.confirm("Withdraw this claim?", detail, accept: "Withdraw claim") {

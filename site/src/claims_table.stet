@@ -26,12 +26,12 @@ pub view ClaimsTable(rows: List<Row>) {
   </DataTable>
 }
 
-pub fn review_address(row: Row) -> Href { "/desk/{row.session.id}/{row.part.name}" }
+pub fn review_address(row: Row) -> Href { "/desk/{row.session.id}/{row.part.instrument.name}" }
 
 view ClaimCell(row: Row) {
   <div class="two-lines">
     <a class="row-link claimant" href={review_address(row)}>{row.claimant}</a>
-    <small class="muted">"{row.part.label}, claimed {locale.moment_date(row.made_at)}"</small>
+    <small class="muted">"{row.part.label()}, claimed {locale.moment_date(row.made_at)}"</small>
   </div>
 }
 

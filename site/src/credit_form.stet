@@ -6,7 +6,7 @@ import ../../share/sources { Source }
 import ../../src/credits { Entry, KnownCredit }
 import ../../src/musicians
 import ../../src/records { Name }
-import ./session_parts { PartSelect }
+import ./session_parts { InstrumentSelect }
 import ./voucher_select { VoucherSelect }
 
 pub view AddCreditDialog(session_id: Text, on.close) {
@@ -48,7 +48,7 @@ pub view EditCreditDialog(session_id: Text, credit: KnownCredit, on.close) {
 view CreditFields(edit draft: Draft<Entry>, on.cancel) {
   <NameField name={edit @draft.name}/>
   <div class="fields">
-    <PartSelect label="Instrument" value={edit @draft.part}/>
+    <InstrumentSelect label="Instrument" value={edit @draft.part.instrument}/>
     <label>
       "Known from"
       <select value={edit @draft.source}>

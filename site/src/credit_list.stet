@@ -25,7 +25,7 @@ pub view CreditList(session_id: Text, credits: List<Listed>, may_change: Bool) {
     <ul class="credits">
       for listed in credits {
         <li>
-          <span class="part">{listed.part.label}</span>
+          <span class="part">{listed.part.label()}</span>
           <div>
             <strong>{listed.name}</strong>
             <PresenceBadge presence={listed.presence}/>
@@ -78,7 +78,10 @@ view CreditMenu(session_id: Text, credit: KnownCredit) {
     }
   }
 
-  <menus.Menu class="ghost icon" aria-label="Change {credit.entry.name}, {credit.entry.part.label}">
+  <menus.Menu
+    class="ghost icon"
+    aria-label="Change {credit.entry.name}, {credit.entry.part.label()}"
+  >
     view label() { <Icon name={icons.ellipsis}/> }
     <menus.MenuItem on.click={@is_editing = true}>"Correct this credit"</menus.MenuItem>
     <menus.MenuItem on.click={remove()}>"Remove this credit"</menus.MenuItem>

@@ -92,7 +92,7 @@ view NamesNotice() {
 fn by_part(rows: [Row]) -> List<List<Row>> {
   var groups = Map<(Text, Int), List<Row>>()
   for row in rows {
-    groups.get_or_insert((row.session.id, Int(row.part)), []).push(row)
+    groups.get_or_insert((row.session.id, Int(row.part.instrument)), []).push(row)
   }
 
   groups.values()
@@ -109,7 +109,7 @@ view Contest(rivals: List<Row>) {
     <div class="corners">
       for row in rivals {
         <div class="stack">
-          <hgroup><p class="eyebrow">{row.part.label}</p><h3>{row.claimant}</h3></hgroup>
+          <hgroup><p class="eyebrow">{row.part.label()}</p><h3>{row.claimant}</h3></hgroup>
           <Meter tally={row.tally}/>
         </div>
       }

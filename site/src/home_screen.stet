@@ -106,7 +106,7 @@ view OwnCredits(credits: List<OwnCredit>) {
         <div>
           <a class="session-title" href="/sessions/{credit.session.id}">{credit.session.title}</a>
           <small class="muted">
-            "{credit.parts.map(part => Text(part.label)).join(", ")} · {credit.session.date.year}"
+            "{credit.parts.map(part => part.label()).join(", ")} · {credit.session.date.year}"
           </small>
         </div>
       </div>

@@ -3,7 +3,6 @@ import editing { Draft }
 import icons { Icon }
 import locale
 import widgets/toasts
-import ../../share/parts { Part }
 import ../../src/records { Verdict }
 import ../../src/statements { Answer, Question }
 import ./session_parts { SessionLine, StatusBadge, Words }
@@ -14,7 +13,7 @@ pub view QuestionCard(question: Question, shows_session: Bool) {
   <article class="card stack question">
     if shows_session { <SessionLine session={question.session}/> }
     <hgroup>
-      <h3>"{question.claimant} claims {in_sentence(question.part)}"</h3>
+      <h3>"{question.claimant} claims {question.part.in_sentence()}"</h3>
       <p class="muted context">{context(question)}</p>
     </hgroup>
     <Words text={question.story}/>
@@ -32,11 +31,9 @@ pub view QuestionCard(question: Question, shows_session: Bool) {
   </article>
 }
 
-fn in_sentence(part: Part) -> Text { part.label.lower_ascii() }
-
 fn context(question: Question) -> Text {
   if question.own_parts.is_empty() { return "You're no longer credited on this session." }
-  own = "You're credited here on {locale.list(question.own_parts.map(in_sentence))}."
+  own = "You're credited here on {locale.list(question.own_parts.map(part => part.in_sentence()))}."
   if question.status is not :open or question.holders.is_empty() { return own }
   "{own} Already credited with this part: {locale.list(question.holders)}."
 }

@@ -12,9 +12,9 @@ pub view SessionClaims(session_id: Text) {
   <section class="stack" aria-label="Claims">
     <h2>"Claims"</h2>
     <ul class="credits claims">
-      for row in rows.sorted_by(row => Int(row.part)) {
+      for row in rows.sorted_by(row => Int(row.part.instrument)) {
         <li>
-          <span class="part">{row.part.label}</span>
+          <span class="part">{row.part.label()}</span>
           <div class="two-lines">
             <a class="claimant" href={review_address(row)}>{row.claimant}</a>
             <Meter tally={row.tally}/>

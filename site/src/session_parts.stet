@@ -1,6 +1,6 @@
 // How sessions and claims are shown wherever they're mentioned.
 import locale
-import ../../share/parts { Part }
+import ../../share/parts { Instrument }
 import ../../src/records { SessionDate, Status }
 import ../../src/sessions { Heading }
 
@@ -25,13 +25,15 @@ pub view Record(year: Int) {
   </svg>
 }
 
-pub view PartSelect(label: Str, ...select) {
+pub view InstrumentSelect(label: Str, ...select) {
   <div>
     <label>
       {label}
       <select required ...>
         <option value="">"Choose…"</option>
-        for part in Part.all { <option value={part.name}>{part.label}</option> }
+        for instrument in Instrument.all {
+          <option value={instrument.name}>{instrument.label}</option>
+        }
       </select>
     </label>
   </div>

@@ -62,7 +62,7 @@ view Statement(said: Testimony, claimant: Str) {
 
 fn details(said: Testimony) -> Text {
   verb = if said.revision > 1 { "changed" } else { "answered" }
-  (said.parts.map(part => Text(part.label)) + ["{verb} {locale.moment_date(said.at)}"]).join(" · ")
+  (said.parts.map(part => part.label()) + ["{verb} {locale.moment_date(said.at)}"]).join(" · ")
 }
 
 const check_accounts = "Check that this isn't one person with two accounts."
@@ -77,7 +77,9 @@ fn cautions(said: Testimony, claimant: Str) -> List<Text> {
   }
 
   for name in said.near_names {
-    found.push("“{name}” is taken to be {claimant}. If it's someone else, match that name to their account.")
+    found.push(
+      "“{name}” is taken to be {claimant}. If it's someone else, match that name to their account."
+    )
   }
 
   if weight(said) is :counts and not said.vouchers.is_empty() {
