@@ -2,6 +2,7 @@
 // terms. None of this runs, and it shares only the ways of comparing names with the code that it
 // judges.
 import server/private_rows
+import ../share/parts { Part }
 import ./records { are_spelled_alike, Claim, Credit, name_key, share_two_words, Statement }
 import ./state { State }
 
@@ -194,13 +195,17 @@ pub spec fn are_acceptances_supported(before: State, after: State) -> Bool {
 
 // ## Rivals
 
+pub spec fn is_same_part(one: Part, other: Part) -> Bool {
+  one.instrument == other.instrument and name_key(one.name) == name_key(other.name)
+}
+
 pub spec fn has_rival(db: State, filed: Claim) -> Bool {
   filed.status is :open
     and (any id: Text {
       db.claims.row(id) is some(other)
         and other.status is :open
         and other.session_id == filed.session_id
-        and other.part == filed.part
+        and is_same_part(other.part, filed.part)
         and other.claimant_id != filed.claimant_id
     })
 }

@@ -2,7 +2,7 @@
 // their mail with a plain model of the rules in NOTES.md. The model shares no code with the server.
 import calls { Edit, Seen }
 import server/scenarios { checkpoint, TestClient, wait }
-import ../share/parts { Instrument }
+import ../share/parts { Instrument, InstrumentName, Part }
 import ../share/sources { Source }
 import ./account { joined }
 import ./claims
@@ -16,13 +16,31 @@ import ./records { Name, Status }
 import ./statements { Answer }
 import ./studio { open_studio, Studio }
 
+// The model's parts. The last two aren't in the list, and are spelled differently each time.
+table Played | instrument: Instrument | spelling: Str {
+  drums      | :drums                 | ""
+  piano      | :piano                 | ""
+  flute      | :flute                 | ""
+  organ      | :organ                 | ""
+  trumpet    | :trumpet               | ""
+  percussion | :percussion            | ""
+  steel_pan  | :other                 | "Steel pan"
+  cello      | :other                 | "Cello"
+}
+
+fn Played.typed(self, turn: Int) -> InstrumentName {
+  if @spelling.is_empty() { return "" }
+  spellings = [Text(@spelling), @spelling.upper_ascii(), " {@spelling.replace(" ", ",  ")}. "]
+  InstrumentName.of(spellings[turn % 3]) else never
+}
+
 // The names that credits mention, each with the part that it's credited with when it is. The first
 // four are also the names on the players' accounts, but any name can be matched to any player.
-table Billing | spelling: Str | part: Instrument {
+table Billing | spelling: Str | part: Played {
   ann         | "Ann"         | :drums
   bo          | "Bo"          | :piano
   cy          | "Cy"          | :flute
-  di          | "Di"          | :banjo
+  di          | "Di"          | :steel_pan
   sticks      | "Sticks"      | :organ
   joe         | "Old Joe"     | :trumpet
 }
@@ -31,7 +49,7 @@ type Player = Int where 0 <= it <= 3
 type Vouchers = List<Billing> where it.size <= 3
 
 // Picks a claim, by counting round those that have been made.
-type Pick = Int where 0 <= it <= 5
+type Pick = Int where 0 <= it <= 7
 
 type Step =
   | reply(Player, Pick, Verdict)
@@ -40,6 +58,8 @@ type Step =
   | accept_on_word(Pick, Vouchers)
   | claim_percussion(Player)
   | claim_organ(Player)
+  | claim_steel_pan(Player)
+  | claim_cello(Player)
   | set_credit(Billing, Vouchers)
   | remove_credit(Billing)
   | set_match(Billing, Player?)
@@ -48,7 +68,7 @@ type Step =
 
 data Filed {
   claimant: Int,
-  part: Instrument,
+  part: Played,
   status: Status = :open,
   verdicts: Map<Int, Verdict> = Map(),
   vouchers: List<Billing> = [],
@@ -64,14 +84,12 @@ fn Model.accepted_claims_of(self, player: Int) -> List<Filed> {
   @claims.filter(it => it.claimant == player and it.status is :accepted)
 }
 
-fn Model.has_part(self, player: Int, part: Instrument) -> Bool {
+fn Model.has_part(self, player: Int, part: Played) -> Bool {
   @credits.any((name, _) => @matches.get(name) == some(player) and name.part == part)
     or @accepted_claims_of(player).any(it => it.part == part)
 }
 
-fn Model.is_credited(self, player: Int) -> Bool {
-  Instrument.all.any(part => @has_part(player, part))
-}
+fn Model.is_credited(self, player: Int) -> Bool { Played.all.any(part => @has_part(player, part)) }
 
 fn Model.names_player(self, vouchers: [Billing], player: Int) -> Bool {
   vouchers.any(voucher => (@matches.get(voucher) else Int(voucher)) == player)
@@ -110,7 +128,7 @@ fn Model.is_waiting_on(self, player: Int, at: Int) -> Bool {
   @claims.get(at) is some(filed) and @may_answer(player, filed) and not filed.verdicts.has(player)
 }
 
-fn Model.open_claimants(self, part: Instrument) -> List<Int> {
+fn Model.open_claimants(self, part: Played) -> List<Int> {
   @claims.filter(it => it.status is :open and it.part == part).map(it => it.claimant)
 }
 
@@ -139,6 +157,8 @@ fn World.take_step(edit self, step: Step) {
     :accept_on_word(pick, vouchers) => @move(pick % count, :accepted, vouchers)
     :claim_percussion(player) => @make_claim(player, :percussion)
     :claim_organ(player) => @make_claim(player, :organ)
+    :claim_steel_pan(player) => @make_claim(player, :steel_pan)
+    :claim_cello(player) => @make_claim(player, :cello)
     :set_credit(name, vouchers) => @set_credit(name, vouchers)
     :remove_credit(name) => @remove_credit(name)
     :set_match(name, player) => @set_match(name, player.map(it => Int(it)))
@@ -186,11 +206,13 @@ fn World.move(edit self, at: Int, to: Status, vouchers: [Billing]) {
   if is_allowed { @model.claims[at] = Filed { ..filed, status: to, vouchers } }
 }
 
-fn World.make_claim(edit self, player: Int, part: Instrument) {
+fn World.make_claim(edit self, player: Int, part: Played) {
+  typed = Part { instrument: part.instrument, name: part.typed(@claim_ids.size) }
+  call = Server.claims.make(@studio.session_id, typed, "I was there.")
   if @model.has_part(player, part) or @model.open_claimants(part).has(player) {
-    expect @studio.claim_by(@clients[player], part) fails e and e.kind is :invalid
+    expect @clients[player].send(call) fails e and e.kind is :invalid
   } else {
-    @claim_ids.push(@studio.claim_by(@clients[player], part))
+    @claim_ids.push(@clients[player].send(call))
     @model.claims.push(Filed { claimant: player, part })
   }
 }
@@ -202,12 +224,14 @@ fn World.known_credit(self, name: Billing) -> credits.KnownCredit? {
 
 fn World.set_credit(edit self, name: Billing, vouchers: [Billing]) {
   on_word_of = spellings(vouchers)
+  source = if vouchers.is_empty() { Source.session_book } else { Source.word }
   if @known_credit(name) is some(known) {
-    source = if vouchers.is_empty() { Source.session_book } else { Source.word }
     change = Edit.of(known.entry, Entry { ..known.entry, source, on_word_of })
     _ = @studio.archivist.send(Server.credits.correct(@studio.session_id, known.id, change))
   } else {
-    @studio.credit(name.spelling, name.part, on_word_of: on_word_of)
+    part = Part { instrument: name.part.instrument, name: name.part.typed(0) }
+    entry = Entry { name: name.spelling, part, source, on_word_of }
+    @studio.archivist.send(Server.credits.add(@studio.session_id, entry))
   }
 
   @model.credits[name] = vouchers
@@ -314,6 +338,29 @@ test "the server agrees with a plain model, whatever happens" (steps: List<Step>
     with scenarios {
   set_time_limit(5m)
   play_history(steps, is_busy, 1)
+}
+
+test "the server agrees with the model about other instruments" with scenarios {
+  set_time_limit(2m)
+  steps: List<Step> = [
+    :claim_steel_pan(0),
+    :claim_steel_pan(0),
+    :claim_cello(0),
+    :claim_steel_pan(1),
+    :move(4, :declined),
+    :claim_steel_pan(0),
+    :move(4, :open),
+    :set_credit(:di, []),
+    :set_match(:di, 3),
+    :claim_steel_pan(3),
+    :claim_cello(3),
+    :move(5, :accepted),
+    :claim_cello(0),
+    :set_match(:di, 2),
+    :claim_steel_pan(2),
+  ]
+
+  play_history(steps, false, 0)
 }
 
 // A quick run draws only a few histories, so this one has every kind of step.

@@ -67,7 +67,7 @@ export query of_part(staff: Staff, db: State, session_id: Text, part: Part) -> R
     every case in result.cases {
       db.claims.row(case.id) is some(filed)
         and filed.session_id == session_id
-        and filed.part == part
+        and brief.is_same_part(filed.part, part)
         and is_true_to(db, case, filed)
     }
   }
@@ -77,7 +77,7 @@ export query of_part(staff: Staff, db: State, session_id: Text, part: Part) -> R
     every id: Text {
       if db.claims.row(id) is some(filed)
           and filed.session_id == session_id
-          and filed.part == part {
+          and brief.is_same_part(filed.part, part) {
         any case in result.cases { case.id == id }
       }
     }

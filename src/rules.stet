@@ -1,5 +1,6 @@
 // The tests that `State.rules` makes of every change. Each looks only at the rows that changed.
 import server/members { Members }
+import ./instruments
 import ./roles
 import ./room
 import ./state { State }
@@ -75,13 +76,25 @@ pub fn are_claims_single(before: State, after: State) -> Bool {
   after.claims.all_changes(before.claims, (id, earlier, later) => {
     filed = later else return true
     if not filed.stands() or (earlier is some(it) and it.stands()) { return true }
-    after.claims_on_by(filed.session_id, filed.claimant_id)
-      .all(((other_id, other)) => other_id == id or other.part != filed.part or not other.stands())
+    after.claims_on_by(filed.session_id, filed.claimant_id).all(((other_id, other)) => {
+      other_id == id or not other.stands() or not instruments.are_same(other.part, filed.part)
+    })
   })
 }
 
+// An earlier release's unnamed parts stay as they are.
+pub fn are_new_parts_named(before: State, after: State) -> Bool {
+  after.claims.all_new_values(before.claims, it => it.part, it => instruments.refusal(it) is none)
+    and after.credits.all_new_values(
+      before.credits,
+      it => it.part,
+      it => instruments.refusal(it) is none,
+    )
+}
+
 // Anyone can join, a claim is never removed, and other people's screens have to list it. These
-// allow a claim to every part twice over, and more sessions than an archivist could keep up with.
+// allow a claim to every listed part twice over, and more sessions than an archivist could keep up
+// with.
 pub const max_claims_on_session = 50
 pub const max_undecided_claims = 1_000
 

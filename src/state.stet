@@ -156,6 +156,12 @@ pub State is saved_state.Stored {
     )
     proved require kept_single
 
+    kept_parts = tx.keeps_rule(
+      "a new claim or credit to another instrument names it",
+      rules.are_new_parts_named(before, after),
+    )
+    proved require kept_parts
+
     kept_limits = tx.keeps_rule(
       "a player makes only so many claims",
       rules.are_new_claims_within_limits(before, after),
@@ -322,7 +328,7 @@ pub fn State.has_open_claim(self, session_id: Str, claimant_id: Str, part: Part)
       and it.status is :open
       and it.session_id == session_id
       and it.claimant_id == claimant_id
-      and it.part == part
+      and brief.is_same_part(it.part, part)
   })
 
   @claims_on_by(session_id, claimant_id).any(((_, it)) => it.status is :open and it.part == part)

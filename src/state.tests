@@ -1,6 +1,6 @@
 // These tests break each rule in `State.rules` on purpose. The mutations never do, so nothing else
 // would notice if a rule were weakened or removed.
-import ../share/parts { Instrument }
+import ../share/parts { Instrument, InstrumentName }
 import ./records { Decision, SessionDate, SessionDetails, Status }
 
 fn session_titled(title: Str) -> Session {
@@ -32,7 +32,7 @@ fn claim_by(claimant_id: Str, status: Status = :open, instrument: Instrument = :
   }
 }
 
-// Ann and Bo are credited. Ann has a claim that's open, one withdrawn and two declined. Marcia made
+// Ann and Bo are credited. Ann has two open claims, one withdrawn and two declined. Marcia made
 // one before she became the archivist.
 fn sample_state() -> State {
   var sample = State {}
@@ -44,6 +44,11 @@ fn sample_state() -> State {
   sample.claims.insert("closed", claim_by("ann", :withdrawn, :organ))
   sample.claims.insert("decided", claim_by("ann", :declined, :flute))
   sample.claims.insert("again", claim_by("ann", :declined))
+  sample.claims.insert("named", Claim {
+    ..claim_by("ann"),
+    part: Part { instrument: :other, name: "Steel pan" },
+  })
+
   sample.claims.insert("hers", claim_by("marcia"))
   for name in ["ann", "bo"] {
     sample.credits.insert(("bus", name), Credit(name, Part(:trumpet), :sleeve))
@@ -123,10 +128,23 @@ test "a player has one open or accepted claim to a part" {
   part = each(Instrument.bass, Instrument.organ, Instrument.flute)
   expect is_allowed("ann", db => db.claims.put("new", claim_by("ann", :open, part)))
     == (part != :bass)
+  name = each("STEEL PAN", "Steel guitar")
+  named = Part { instrument: :other, name: InstrumentName.of(name) else never }
+  expect is_allowed("ann", db => db.claims.put("new", Claim { ..claim_by("ann"), part: named }))
+    == (name == "Steel guitar")
   expect not is_allowed("marcia", db => {
     db.claims.put("bass", claim_by("ann", :accepted))
     db.claims.put("again", claim_by("ann"))
   })
+}
+
+test "a new claim or credit to another instrument names it" {
+  (name, is_named) = each(("Cello", true), ("", false), ("...", false), ("bass", false))
+  part = Part { instrument: :other, name: InstrumentName.of(name) else never }
+  expect is_allowed("bo", db => db.claims.put("new", Claim { ..claim_by("bo"), part })) == is_named
+  key = each("ann", "new")
+  expect is_allowed("marcia", db => db.credits.put(("bus", key), Credit("Ann", part, :sleeve)))
+    == is_named
 }
 
 fn add_withdrawn_claims(edit db: State, count: Int, on_each_session: Int) {
