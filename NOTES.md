@@ -1,10 +1,7 @@
 # Notes
 
 ## Open questions
-The ticket in hand answers these, and each goes as it's mended.
-
-10. **Is "Another instrument" one part?** Yes. The claimant can name it only in their story, the credit
-    doesn't show it, and any two such claims are rivals. The alternative is a field for its name.
+None.
 
 ## Rules that always hold
 There are two kinds of people. Anyone can join as a **player**. An **archivist** keeps the desk. A
@@ -44,7 +41,7 @@ player is a **witness** on each session that they're credited on.
 - A claim is ready for a decision when two different witnesses confirm it independently.
 - No claim is accepted unless it's ready, or the archivist records what other evidence she has. She can
   decline any open claim.
-- Open claims by different people to the same instrument on the same session are rivals, and are set
+- Open claims by different people to the same part on the same session are rivals, and are set
   side by side.
 
 ## Other rules that people will notice
@@ -71,8 +68,15 @@ player is a **witness** on each session that they're credited on.
 - To pass on a claim is to skip it, and not to forward it. The witness can name someone who would know,
   in their words for the archivist.
 - A dispute needs a reason, and doesn't stop a claim from being ready.
-- Instruments come from a fixed list. A player can have one open claim to each on a session, and none
-  to a part that they're already credited with.
+- A part is an instrument from a fixed list, or another that's named in up to 40 characters. The name is
+  shown as it was typed wherever the part is, including mail. Two such parts are the same when their
+  names are one name by the rule for people's names, and every rule about parts follows that.
+- An instrument's name needs a letter, and can't have the same letters as one in the list. "Flute" and
+  "Fife" each count as in the list.
+- Claims and credits that were saved without a name are one part, "Another instrument". An archivist can
+  name such a known credit by correcting it, or correct the rest of it and leave it unnamed.
+- A player can have one open claim to each part on a session, and none to a part that they're already
+  credited with.
 - A player can make 50 claims on one session, and have 1,000 in all that are open or withdrawn.
 - Accepting a claim doesn't decline its rivals, since two people may have played the same instrument.
 - Declining a claim needs a message for the claimant. They may claim again, and the archivist then sees

@@ -1,6 +1,6 @@
 # I Played on That Session
 
-A Jamaican recording studio's desk for missing musician credits. The archivist enters sessions and the credits that are already known. A musician finds their session and says what they played. The other players credited there are asked to confirm, dispute or pass. The desk marks a claim as ready once two of them confirm it independently, and sets rival claims side by side. [NOTES.md](NOTES.md) has the rules, and the questions that the brief left open.
+A Jamaican recording studio's desk for missing musician credits. The archivist enters sessions and the credits that are already known. A musician finds their session and says what they played. The other players credited there are asked to confirm, dispute or pass. The desk marks a claim as ready once two of them confirm it independently, and sets rival claims side by side. [NOTES.md](NOTES.md) has the rules.
 
 ## Starting it
 It's a page and its server, written in Stet, and needs Node 22.15 or later. One script in test/ needs Python 3.9.
@@ -25,6 +25,7 @@ Archivists can make other archivists, and can demote or disable each other. Nobo
 - Only a player who is credited on the session answers a claim, and only while it's open.
 - A claim is made by a player in their own name, is never reworded or removed, and keeps its session.
 - A player never gets a second open or accepted claim to one part on one session.
+- A new claim or known credit to another instrument has a name for it, and so does a credit that's changed to one. Which names are refused is only tested.
 - A player can't make over 50 claims on a session, or another while 1,000 of theirs are open or withdrawn.
 - Only its claimant withdraws a claim. Only an archivist decides or reopens one, and never their own.
 - Only an archivist changes sessions, known credits, or which account a name belongs to.
@@ -58,6 +59,7 @@ These don't cover mail, joining and signing in, or how long a reply takes. Nor d
 - That two accounts are one person. The archivist's matching is the only guard, helped by a caution when a witness, or someone whose word their credit rests on, shares a name with the claimant.
 - That a credit rests on someone's word, unless the archivist says so or they confirmed its claim here. Claims that were accepted before she could give names have none, until she reopens them and accepts them again.
 - That an unmatched name is the claimant's, unless it has the same letters as one of their names, or two different words in common with one. For Delroy Grant, that covers "Delroy “Bassie” Grant" and "Grant, Delroy". "D. Grant", or "Bassie" alone, still needs a match.
+- That two names are for one instrument. "vibes" and "vibraphone" aren't rivals.
 
 The data folder holds statements unencrypted, so whoever runs the server can read them.
 

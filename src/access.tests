@@ -151,6 +151,7 @@ fn set_up_users(name: Str) -> Customer {
   (studio, player, signed_out) = (open_studio(), joined(name), joined("old-{name}"))
   expect signed_out.post("/_calls/sign_out", "").status() == 204
   (leaver, leaver_id) = invited("left-{name}", :archivist)
+  studio.archivist.send(Server.people.set_role(invited("clerk-{name}").1, :archivist))
   witness = studio.player("drummer-{name}", :drums, on_word_of: ["Old Joe"])
   id = player.send(Server.claims.make(studio.session_id, Part(:bass), "{name} was there"))
   _ = witness.send(answering(id, :confirm, "I saw {name}"))
@@ -163,6 +164,13 @@ fn set_up_users(name: Str) -> Customer {
   _ = studio.archivist.send(
     Server.credits.correct(studio.session_id, known.id, Edit.of(entry, entry))
   )
+  cello = Entry {
+    name: "cellist-{name}",
+    part: Part { instrument: :other, name: "Cello" },
+    source: :sleeve,
+  }
+
+  studio.archivist.send(Server.credits.add(studio.session_id, cello))
   Customer {
     people: [copy player, witness],
     staff: [copy studio.archivist],

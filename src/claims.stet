@@ -4,6 +4,7 @@ import calls
 import server/backend { Now, Tx, User }
 import ../share/parts { Part }
 import ./access
+import ./instruments
 import ./notices
 import ./records { Claim, Note, Status }
 import ./room
@@ -48,17 +49,26 @@ export mutation make(
 ) -> Text {
   access.check_may_claim(tx)
   _ = db.session(session_id)
-  if room.parts_of(db, session_id, user.id).has(part) {
+  claimed = instruments.trimmed(part)
+  instruments.check(claimed)
+  if room.has_part(db, session_id, user.id, claimed) {
     fail calls.invalid("You're already credited with that on this session.", field: "part")
   }
 
-  if db.has_open_claim(session_id, user.id, part) {
+  if db.has_open_claim(session_id, user.id, claimed) {
     fail calls.invalid("You already have an open claim to that part.", field: "part")
   }
 
   check_limits(db, session_id, user.id)
   id = tx.new_id()
-  db.claims.insert(id, Claim { session_id, claimant_id: user.id, part, story, made_at: now })
+  db.claims.insert(id, Claim {
+    session_id,
+    claimant_id: user.id,
+    part: claimed,
+    story,
+    made_at: now,
+  })
+
   notices.remind_witnesses(db, edit tx, session_id, user.id)
   id
 }

@@ -63,8 +63,9 @@ test "of three claims to one part that a player sends at once, one is kept" {
 test "a player can claim every part twice over, and is then told to speak to the archivist" {
   play(() => {
     (studio, delroy) = (open_studio(), joined("delroy"))
-    for part in Instrument.all[..] + Instrument.all {
-      delroy.send(Server.claims.withdraw(studio.claim_by(delroy, part)))
+    for instrument in Instrument.all[..] + Instrument.all {
+      name = if instrument is :other { "Cello" } else { "" }
+      delroy.send(Server.claims.withdraw(studio.claim_by(delroy, instrument, called: name)))
     }
 
     expect studio.claim_by(delroy, :bass) fails e and e.message.ends_with("Speak to the archivist.")
@@ -157,5 +158,41 @@ test "claims to other instruments are rivals only if they name the same one" wit
     expect errol.texts(css(".credits .part")) == ["Drums", "Steel pan"]
     expect last_as_reply(since.outgoing_calls("MAIL errol@example.com")).body
       .contains("accepted your claim to Steel pan on")
+  })
+}
+
+test "another instrument needs a name of up to 40 characters that isn't in the list"
+    with test_tabs {
+  play(() => {
+    (studio, delroy) = (open_studio(), joined("delroy"))
+    tab = delroy.open_tab(studio.address())
+    for (name, why) in [
+      (Text(""), "Say which instrument it was."),
+      ("...", "Say which instrument it was."),
+      ("bass", "That's in the list of instruments, so choose it there."),
+      ("é".repeat(41), "Keep this to 40 characters."),
+    ] {
+      claim_another(tab, name)
+      expect tab.texts(css(".field-error")) == [why]
+    }
+
+    // A name that was typed doesn't stay with an instrument from the list.
+    tab.type("What did you play?", "Bass")
+    tab.click("Send my claim")
+    claim_another(tab, "é".repeat(40))
+    expect tab.texts(css(".own-claim h3")) == ["é".repeat(40), "Bass"]
+    expect studio.claim_by(delroy, :organ, called: "Hammond") fails e and e.kind is :invalid
+  })
+}
+
+test "a review's address can carry any instrument's name" with test_tabs {
+  play(() => {
+    studio = open_studio()
+    _ = studio.claim_by(joined("delroy"), :other, called: "Pan & 1/2 #3? 100%+é")
+    tab = studio.archivist.open_tab(studio.address())
+    tab.click("delroy")
+    tab.reload()
+    expect tab.texts(css("h1")) == ["Pan & 1/2 #3? 100%+é on Last Bus"]
+    expect tab.texts(css(".current h2")) == ["delroy"]
   })
 }

@@ -4,6 +4,7 @@ import server/backend { Staff, Tx, User }
 import ../share/parts { Part }
 import ../share/sources { Source }
 import ./access
+import ./instruments
 import ./notices
 import ./records { Credit, Name, name_key }
 import ./room
@@ -20,7 +21,7 @@ pub type Presence = no_account | has_account | you
 pub data Listed { key id: Text, name: Text, part: Part, presence: Presence, known: KnownCredit? }
 
 export query on_session(user: User, db: State, session_id: Text) -> List<Listed> {
-  room.credited(db, session_id).sorted_by(it => Int(it.part.instrument)).map(it => Listed {
+  room.credited(db, session_id).sorted_by(it => instruments.key(it.part)).map(it => Listed {
     id: it.id,
     name: it.name,
     part: it.part,
@@ -58,7 +59,9 @@ export query mine(user: User, db: State) -> List<OwnCredit> {
 
 export mutation add(_: Staff, edit db: State, edit tx: Tx, session_id: Text, entry: Entry) {
   _ = db.session(session_id)
-  db.credits.insert((session_id, tx.new_id()), checked(db, session_id, entry))
+  part = instruments.trimmed(entry.part)
+  instruments.check(part)
+  db.credits.insert((session_id, tx.new_id()), checked(db, session_id, Entry { ..entry, part }))
   if db.account_for(entry.name) is some(account_id) { notices.remind(edit tx, account_id) }
 }
 
@@ -71,7 +74,11 @@ export mutation correct(
   change: Edit<Entry>,
 ) -> Entry {
   earlier = current(User.of_staff(staff), db, session_id, id).entry
-  entry = change.over(earlier)
+  var entry = change.over(earlier)
+  entry.part = instruments.trimmed(entry.part)
+
+  // An old credit's instrument may stay unnamed, since nobody may know what it was.
+  if entry.part != earlier.part { instruments.check(entry.part) }
   db.credits.remove((session_id, id))  // so that it isn't taken for a repeat of itself
   db.credits.insert((session_id, id), checked(db, session_id, entry))
 
@@ -102,7 +109,7 @@ fn checked(db: State, session_id: Str, entry: Entry) -> Credit {
   }
 
   is_repeat = db.credits_on(session_id)
-    .any(((_, it)) => it.part == part and name_key(it.name) == name_key(name))
+    .any(((_, it)) => instruments.are_same(it.part, part) and name_key(it.name) == name_key(name))
   if is_repeat {
     fail calls.invalid("They're already credited with that part.", field: "name")
   }

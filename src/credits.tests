@@ -2,7 +2,7 @@ import test_tabs { css }
 import server/scenarios
 import ./account { joined }
 import ./main { play }
-import ./studio { open_studio }
+import ./studio { confirm, open_studio }
 import ./sessions
 import ./musicians
 
@@ -120,5 +120,41 @@ test "a name that has a comma or a nickname can be typed as one voucher" with te
     tab.click("Save credit")
     known = studio.archivist.send(Server.credits.on_session(studio.session_id))[0].known else never
     expect known.entry.on_word_of == names
+  })
+}
+
+test "a known credit to another instrument names it, and is that part however it's typed"
+    with test_tabs {
+  play(() => {
+    studio = open_studio()
+    (winston, delroy) = (studio.player("winston", :drums), joined("delroy"))
+    tab = studio.archivist.open_tab(studio.address())
+    for name in ["", "Steel pan ", "Cello", "STEEL PAN"] {
+      if not tab.is_visible("Save credit") { tab.click("Add a known credit") }
+      tab.type("Musician", "winston")
+      tab.type("Instrument", "Another instrument")
+      tab.type("Which instrument?", name)
+      tab.click("Save credit")
+      if name == "" {
+        expect tab.texts(css(".field-error")) == ["Say which instrument it was."]
+      }
+    }
+
+    expect tab.is_visible("They're already credited with that part.")
+    tab.type("Instrument", "Banjo")
+    tab.click("Save credit")
+    expect tab.texts(css(".credits .part")) == ["Drums", "Banjo", "Cello", "Steel pan"]
+
+    confirm(winston, studio.claim_by(delroy, :other, called: "steel pan"))
+    home = winston.open_tab("/?pile=answered")
+    expect home.texts(css(".own-credits small")) == ["Drums, Banjo, Cello, Steel pan · 1968"]
+    expect home.texts(css(".context")) == [
+      "You're credited here on drums, banjo, Cello, and Steel pan. Already credited with this part: winston.",
+    ]
+
+    tab.reload()
+    tab.click("delroy")
+    expect tab.texts(css(".holders")) == ["Credited to winston."]
+    expect tab.texts(css(".caution")) == ["They're credited with this part themselves."]
   })
 }

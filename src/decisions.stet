@@ -112,7 +112,7 @@ export mutation reopen(staff: Staff, edit db: State, edit tx: Tx, id: Text, seen
   if filed.status is :open | :withdrawn { fail calls.invalid("There's no decision to take back.") }
   check_seen(db, staff, seen, filed)
   if filed.status is :declined
-      and room.parts_of(db, filed.session_id, filed.claimant_id).has(filed.part) {
+      and room.has_part(db, filed.session_id, filed.claimant_id, filed.part) {
     fail calls.invalid("They're already credited with this part.")
   }
 

@@ -4,6 +4,7 @@ import server/backend { Staff }
 import ../share/parts { Part }
 import ./brief
 import ./evidence
+import ./instruments
 import ./records { Claim, Status }
 import ./room
 import ./sessions { Heading }
@@ -15,6 +16,7 @@ pub data Row {
   claimant: Text,
   session: Heading,
   part: Part,
+  part_key: (Int, Text),  // for the page to group and sort by
   made_at: Moment,
   status: Status,
   tally: Tally,
@@ -67,6 +69,7 @@ fn row_for(db: State, staff: Staff, id: Str, filed: Claim) -> Row {
     claimant: db.name_of(filed.claimant_id),
     session: Heading(db, filed.session_id),
     part: filed.part,
+    part_key: instruments.key(filed.part),
     made_at: filed.made_at,
     status: filed.status,
     tally: evidence.gather(db, staff, id, filed).tally(),

@@ -10,6 +10,8 @@ import server/scenarios {
   TestClient, anonymous, checkpoint, kill, remove_file, start, wait, write_file,
 }
 import ./account { mailed_code, signed_in }
+import ./claims
+import ./decisions
 import ./main { play }
 import ./reset
 import ./sessions
@@ -48,5 +50,46 @@ test "an earlier release's credits, claims and decisions are still there" with t
       == ["Piano", "Organ", "Another instrument", "Another instrument"]
     tab.click("gladys")
     expect tab.texts(css(".decision .written")) == ["Other evidence: Delroy telephoned."]
+  })
+}
+
+test "its unnamed claims are still rivals of each other, and not of a named one" with test_tabs {
+  play(() => {
+    studio = earlier_studio()
+    _ = studio.claim_by(returning("gladys"), :other, called: "Vibraphone")
+    tab = studio.archivist.open_tab("/desk?tray=rivals")
+    expect tab.is_visible("Rivals (2)")
+    tab.click("Compare the statements")
+    expect tab.texts(css("h1")) == ["Another instrument on Last Bus"]
+    expect tab.texts(css(".current h2")) == ["delroy", "errol"]
+
+    // Such a claim can still be decided and reopened.
+    id = copy returning("errol").send(Server.claims.mine())[0].id
+    studio.decline(id)
+    studio.archivist.send(Server.decisions.reopen(id, studio.grounds(id)))
+    studio.accept(id, other_evidence: "A photograph.")
+    tab.reload()
+    expect tab.texts(css(".holders")) == ["Credited to Old Joe and errol."]
+  })
+}
+
+test "its unnamed credit can be corrected with or without a name, which then stays" with test_tabs {
+  play(() => {
+    studio = earlier_studio()
+    tab = studio.archivist.open_tab(studio.address())
+    for (label, field, text) in [
+      ("Another instrument", "Known from", "Tape box"),
+      ("Another instrument", "Which instrument?", "Cello"),
+      ("Cello", "Which instrument?", ""),
+    ] {
+      tab.click("Change Old Joe, {label}")
+      tab.click("Correct this credit")
+      tab.type(field, text)
+      tab.click("Save credit")
+    }
+
+    expect tab.texts(css(".field-error")) == ["Say which instrument it was."]
+    expect tab.texts(css("[aria-label=Credits] .part")) == ["Drums", "Piano", "Cello"]
+    expect tab.has_text(css("[aria-label=Credits]"), "Tape box, on the word of Hortense")
   })
 }

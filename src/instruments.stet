@@ -1,6 +1,7 @@
 // When two parts are the same, and what another instrument may be called.
+import calls
 import unicode
-import ../share/parts { Instrument, Part }
+import ../share/parts { Instrument, InstrumentName, Part }
 import ./brief
 import ./records { are_spelled_alike, letters_of, name_key }
 
@@ -9,6 +10,18 @@ pub fn are_same(one: Part, other: Part) -> Bool {
   claim result == brief.is_same_part(one, other)
 
   one.instrument == other.instrument and name_key(one.name) == name_key(other.name)
+}
+
+// The same parts have the same key, and keys sort as a sleeve lists them.
+pub fn key(part: Part) -> (Int, Text) { (Int(part.instrument), name_key(part.name)) }
+
+// A form's part as it's saved.
+pub fn trimmed(typed: Part) -> Part {
+  Part { ..typed, name: InstrumentName.of(unicode.trim(typed.name)) else never }
+}
+
+pub fn check(part: Part) {
+  if refusal(part) is some(why) { fail calls.invalid(why, field: "part.name") }
 }
 
 // Returns why a new claim or credit can't be to this part, or none if it can.

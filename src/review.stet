@@ -7,6 +7,7 @@ import ./brief
 import ./decisions { Grounds }
 import ./evidence
 import ./evidence { Evidence }
+import ./instruments
 import ./records { Claim, Decision, Name, Statement, Status, Verdict }
 import ./room
 import ./sessions { Heading }
@@ -186,7 +187,7 @@ fn testimony(
     near_names: found.near_names(db, witness_id),
     go_betweens: support.go_betweens(found.seats, filed.claimant_id, witness_id)
       .map(it => found.name_of(db, it)),
-    stake: if parts.has(filed.part) {
+    stake: if parts.any(it => instruments.are_same(it, filed.part)) {
       :holds_part
     } else if db.has_open_claim(filed.session_id, witness_id, filed.part) {
       :claims_part

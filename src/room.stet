@@ -1,7 +1,8 @@
 // Finds who was in the room. A credit is one that the archivist entered, or a claim that was
 // accepted. The second kind isn't copied anywhere, so it can't outlive its decision.
-import ../share/parts { Instrument, Part }
+import ../share/parts { Part }
 import ./brief
+import ./instruments
 import ./records { Claim, Credit, name_key }
 import ./state { State }
 
@@ -24,7 +25,7 @@ pub fn credited(db: State, session_id: Str) -> List<Credited> {
     if db.claims.row(id) is some(filed)
         and brief.gives_credit(filed, session_id, filed.claimant_id) {
       any player in result {
-        player.account_id == some(filed.claimant_id) and player.part == filed.part
+        player.account_id == some(filed.claimant_id) and brief.is_same_part(player.part, filed.part)
       }
     }
   }
@@ -51,14 +52,15 @@ pub fn credited(db: State, session_id: Str) -> List<Credited> {
 
     invariant every (_, done) in claims[..at] {
       any player in found {
-        player.account_id == some(done.claimant_id) and player.part == done.part
+        player.account_id == some(done.claimant_id) and brief.is_same_part(player.part, done.part)
       }
     }
 
     Claim { claimant_id, part, .. } = filed
 
     // A name may have been matched to the claimant since they claimed its part.
-    is_listed = found.any(it => it.account_id == claimant_id and it.part == part)
+    is_listed =
+      found.any(it => it.account_id == claimant_id and instruments.are_same(it.part, part))
     if not is_listed {
       found.push(Credited { id, name: db.name_of(claimant_id), part, account_id: claimant_id })
     }
@@ -73,20 +75,28 @@ pub fn is_credited(db: State, session_id: Str, account_id: Str) -> Bool {
   credited(db, session_id).any(it => it.account_id == account_id)
 }
 
-pub fn parts_of(db: State, session_id: Str, account_id: Str) -> List<Part> {
+pub fn has_part(db: State, session_id: Str, account_id: Str, part: Part) -> Bool {
   claim every id: Text {
-    if db.claims.row(id) is some(filed) and brief.gives_credit(filed, session_id, account_id) {
-      result.has(filed.part)
+    if db.claims.row(id) is some(filed)
+        and brief.gives_credit(filed, session_id, account_id)
+        and brief.is_same_part(filed.part, part) {
+      result
     }
   }
 
+  credited(db, session_id)
+    .any(it => it.account_id == account_id and instruments.are_same(it.part, part))
+}
+
+// Each part once, in a sleeve's order.
+pub fn parts_of(db: State, session_id: Str, account_id: Str) -> List<Part> {
   theirs = credited(db, session_id).filter(it => it.account_id == account_id)
-  Instrument.all.map(Part.new).filter(part => theirs.any(it => it.part == part))
+  Map.of(theirs, it => (instruments.key(it.part), copy it.part)).values().sorted_by(instruments.key)
 }
 
 // The names of those who are credited with this part.
 pub fn holders(db: State, session_id: Str, part: Part) -> List<Text> {
-  credited(db, session_id).filter(it => it.part == part).map(it => copy it.name)
+  credited(db, session_id).filter(it => instruments.are_same(it.part, part)).map(it => copy it.name)
 }
 
 // The players who are asked about a claim, by account id, with the name that each is credited

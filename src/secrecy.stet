@@ -11,6 +11,7 @@ import ./access
 import ./account
 import ./claims
 import ./credits
+import ./instruments
 import ./records { Note }
 import ./room
 import ./sessions
@@ -135,10 +136,8 @@ pub fn claiming_tells_nothing(
   proved require identical(tx.members, other_tx.members)
   claim result
 
-  prove identical(
-    room.parts_of(one, session_id, user.id),
-    room.parts_of(other, session_id, user.id),
-  )
+  prove room.has_part(one, session_id, user.id, instruments.trimmed(part))
+    == room.has_part(other, session_id, user.id, instruments.trimmed(part))
   first = outcome(() => claims.make(user, edit one, edit tx, now, session_id, part, story))
   second = outcome(() => claims.make(user, edit other, edit other_tx, now, session_id, part, story))
   prove (first is :refused(_)) == (second is :refused(_))

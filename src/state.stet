@@ -7,6 +7,7 @@ import server/saved_state
 import server/store
 import ../share/parts { Part }
 import ./brief
+import ./instruments
 import ./records {
   are_spelled_alike, Claim, Credit, Name, name_key, Session, share_two_words, Statement,
 }
@@ -53,9 +54,9 @@ pub data ClaimIndexes {
   session: store.Index<Text>,
   claimant: store.Index<Text>,
   session_and_claimant: store.Index<(Text, Text)>,
-  undecided: store.Index<Text>,    // by claimant, and including those that were withdrawn
-  accepted: store.Index<Text>,     // by session
-  open: store.Index<(Text, Int)>,  // by session and part
+  undecided: store.Index<Text>,          // by claimant, and including those that were withdrawn
+  accepted: store.Index<Text>,           // by session
+  open: store.Index<(Text, Int, Text)>,  // by session and part
 }
 
 pub ClaimIndexes is store.Indexes<Text, Claim> {
@@ -65,8 +66,13 @@ pub ClaimIndexes is store.Indexes<Text, Claim> {
     @session_and_claimant.add((filed.session_id, filed.claimant_id))
     if filed.decision is none { @undecided.add(filed.claimant_id) }
     if filed.status is :accepted { @accepted.add(filed.session_id) }
-    if filed.status is :open { @open.add((filed.session_id, Int(filed.part.instrument))) }
+    if filed.status is :open { @open.add(contest_key(filed)) }
   }
+}
+
+fn contest_key(filed: Claim) -> (Text, Int, Text) {
+  (instrument, name) = instruments.key(filed.part)
+  (filed.session_id, instrument, name)
 }
 
 pub data StatementIndexes { witness: store.Index<Text> }
@@ -319,7 +325,7 @@ pub fn State.claims_on_by(self, session_id: Str, claimant_id: Str) -> List<(Text
 }
 
 pub fn State.claims_to(self, session_id: Str, part: Part) -> List<(Text, Claim)> {
-  @claims_on(session_id).filter(((_, filed)) => filed.part == part)
+  @claims_on(session_id).filter(((_, filed)) => instruments.are_same(filed.part, part))
 }
 
 pub fn State.has_open_claim(self, session_id: Str, claimant_id: Str, part: Part) -> Bool {
@@ -331,13 +337,22 @@ pub fn State.has_open_claim(self, session_id: Str, claimant_id: Str, part: Part)
       and brief.is_same_part(it.part, part)
   })
 
-  @claims_on_by(session_id, claimant_id).any(((_, it)) => it.status is :open and it.part == part)
+  @claims_on_by(session_id, claimant_id)
+    .any(((_, it)) => it.status is :open and instruments.are_same(it.part, part))
 }
 
 pub fn State.has_rival(self, filed: Claim) -> Bool {
   claim result == brief.has_rival(self, filed)
 
   if filed.status is not :open { return false }
-  ids = @claims.all_with_key(it => it.open, (filed.session_id, Int(filed.part.instrument))).keys()
+  ids = @claims.all_with_key(it => it.open, contest_key(filed)).keys()
+  prove every id: Text {
+    ids.has(id)
+      == (@claims.row(id) is some(other)
+        and other.status is :open
+        and other.session_id == filed.session_id
+        and brief.is_same_part(other.part, filed.part))
+  }
+
   ids.any(id => @claims.get(id)?.claimant_id != filed.claimant_id)
 }

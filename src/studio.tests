@@ -1,7 +1,7 @@
 // The studio that the scenes are set in, and the steps that they share.
 import calls { Edit, ExportCall, Seen }
 import server/scenarios { TestClient, anonymous, checkpoint }
-import ../share/parts { Instrument, Part }
+import ../share/parts { Instrument, InstrumentName, Part }
 import ../share/sources { Source }
 import ./account { joined, mailed_code, signed_in }
 import ./claims
@@ -71,8 +71,14 @@ pub fn musician(name: Str) -> TestClient {
 }
 
 // Returns the claim's id.
-pub fn Studio.claim_by(self, claimant: TestClient, instrument: Instrument) -> Text {
-  claimant.send(Server.claims.make(@session_id, Part(instrument), "I was there."))
+pub fn Studio.claim_by(
+  self,
+  claimant: TestClient,
+  instrument: Instrument,
+  called: Str = "",
+) -> Text {
+  part = Part { instrument, name: InstrumentName.of(called) else never }
+  claimant.send(Server.claims.make(@session_id, part, "I was there."))
 }
 
 // The call that gives a witness's first answer to a claim.

@@ -88,7 +88,8 @@ def claim_everything(stranger, sessions):
         taken = 0
         with suppress(Refused):
             for part in EVERY_PART:
-                stranger.call("claims/make", session_id=session, part={"instrument": part}, story="x" * 2000)
+                played = {"instrument": part, "name": "é" * 40 if part == "other" else ""}
+                stranger.call("claims/make", session_id=session, part=played, story="x" * 2000)
                 taken += 1
         return taken
 

@@ -2,9 +2,10 @@
 import icons { Icon }
 import widgets/dialog
 import widgets/toasts
+import ../../share/parts { Instrument }
 import ../../src/claims
 import ../../src/sessions { Sheet }
-import ./session_parts { InstrumentSelect }
+import ./session_parts { InstrumentNameField, InstrumentSelect }
 
 pub view ClaimButton(sheet: Sheet) {
   var is_claiming = false
@@ -18,6 +19,8 @@ pub view ClaimButton(sheet: Sheet) {
 }
 
 view ClaimDialog(sheet: Sheet, on.close) {
+  var is_other = false
+
   <dialog.AlertDialog class="roomy" aria-label="Make a claim" on.close={on.close()}>
     <form
       on.submit={
@@ -28,7 +31,12 @@ view ClaimDialog(sheet: Sheet, on.close) {
     >
       <h2>"I played on “{sheet.details.title}”"</h2>
       <fieldset class="field" name="part">
-        <InstrumentSelect label="What did you play?" name="part.instrument"/>
+        <InstrumentSelect
+          label="What did you play?"
+          name="part.instrument"
+          on.change={@is_other = value == Instrument.other.name}
+        />
+        if @is_other { <InstrumentNameField name="part.name"/> }
       </fieldset>
       <label>
         "What do you remember of the day?"

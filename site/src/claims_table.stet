@@ -1,6 +1,7 @@
 // The archivist's table of claims, each of which opens its part for review.
 import locale
 import extra/data_table { DataTable }
+import ../../share/parts { Part }
 import ../../src/desk { Row }
 import ./session_parts { date_text, Record }
 import ./tally_parts { Meter, StageBadge }
@@ -26,7 +27,11 @@ pub view ClaimsTable(rows: List<Row>) {
   </DataTable>
 }
 
-pub fn review_address(row: Row) -> Href { "/desk/{row.session.id}/{row.part.instrument.name}" }
+pub fn review_address(row: Row) -> Href {
+  (session_id, Part { instrument, name }) = (row.session.id, row.part)
+  if name.is_empty() { return "/desk/{session_id}/{instrument.name}" }
+  "/desk/{session_id}/{instrument.name}?name={name}"
+}
 
 view ClaimCell(row: Row) {
   <div class="two-lines">

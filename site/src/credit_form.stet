@@ -6,7 +6,7 @@ import ../../share/sources { Source }
 import ../../src/credits { Entry, KnownCredit }
 import ../../src/musicians
 import ../../src/records { Name }
-import ./session_parts { InstrumentSelect }
+import ./session_parts { InstrumentNameField, InstrumentSelect }
 import ./voucher_select { VoucherSelect }
 
 pub view AddCreditDialog(session_id: Text, on.close) {
@@ -48,7 +48,11 @@ pub view EditCreditDialog(session_id: Text, credit: KnownCredit, on.close) {
 view CreditFields(edit draft: Draft<Entry>, on.cancel) {
   <NameField name={edit @draft.name}/>
   <div class="fields">
-    <InstrumentSelect label="Instrument" value={edit @draft.part.instrument}/>
+    <InstrumentSelect
+      label="Instrument"
+      value={edit @draft.part.instrument}
+      on.change={@draft.part.name.set("")}
+    />
     <label>
       "Known from"
       <select value={edit @draft.source}>
@@ -56,6 +60,9 @@ view CreditFields(edit draft: Draft<Entry>, on.cancel) {
       </select>
     </label>
   </div>
+  if @draft.part.instrument.value() is some(:other) {
+    <InstrumentNameField value={edit @draft.part.name}/>
+  }
   <VouchersField names={edit @draft.on_word_of}/>
   <footer>
     <button type="button" on.click={on.cancel()}>"Cancel"</button>

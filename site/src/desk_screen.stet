@@ -90,9 +90,9 @@ view NamesNotice() {
 }
 
 fn by_part(rows: [Row]) -> List<List<Row>> {
-  var groups = Map<(Text, Int), List<Row>>()
+  var groups = Map<(Text, (Int, Text)), List<Row>>()
   for row in rows {
-    groups.get_or_insert((row.session.id, Int(row.part.instrument)), []).push(row)
+    groups.get_or_insert((row.session.id, row.part_key), []).push(row)
   }
 
   groups.values()

@@ -2,7 +2,7 @@
 import avatar { Avatar }
 import calls { Seen }
 import locale
-import ../../share/parts { Instrument, Part }
+import ../../share/parts { Instrument, InstrumentName, Part }
 import ../../src/decisions { Grounds }
 import ../../src/people
 import ../../src/review { Case }
@@ -15,20 +15,22 @@ import ./testimony { TestimonyList }
 view ReviewScreen(
   session_id: Text,
   instrument: Instrument,
+  name: InstrumentName = "",
 ) at "/desk/{session_id}/{instrument}" in Shell {
-  live review = await Server.review.of_part(session_id, Part(instrument))
+  live review = await Server.review.of_part(session_id, Part { instrument, name })
+  live label = Part { instrument, name }.label()
   live decision = calls.deciding_on(@review.grounds)
 
   // An accepted claim stays beside the open ones, since it's what they're up against.
   live current = @review.cases.filter(case => case.status is :open | :accepted)
   live closed = @review.cases.filter(case => case.status is :withdrawn | :declined)
 
-  <title>"{instrument.label} on {@review.session.title}"</title>
+  <title>"{@label} on {@review.session.title}"</title>
   <header class="sleeve">
     <Record year={@review.session.date.year}/>
     <hgroup>
       <p class="eyebrow">{byline(@review.session)}</p>
-      <h1>"{instrument.label} on " <a href="/sessions/{session_id}">{@review.session.title}</a></h1>
+      <h1>"{@label} on " <a href="/sessions/{session_id}">{@review.session.title}</a></h1>
       <p class="holders">
         if @review.grounds.holders.is_empty() {
           "Nobody is credited with this part."

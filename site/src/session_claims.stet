@@ -12,7 +12,7 @@ pub view SessionClaims(session_id: Text) {
   <section class="stack" aria-label="Claims">
     <h2>"Claims"</h2>
     <ul class="credits claims">
-      for row in rows.sorted_by(row => Int(row.part.instrument)) {
+      for row in rows.sorted_by(row => copy row.part_key) {
         <li>
           <span class="part">{row.part.label()}</span>
           <div class="two-lines">

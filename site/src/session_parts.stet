@@ -39,6 +39,10 @@ pub view InstrumentSelect(label: Str, ...select) {
   </div>
 }
 
+pub view InstrumentNameField(...input) {
+  <label>"Which instrument?" <input autocomplete="off" .../></label>
+}
+
 pub view SessionLine(session: Heading) {
   <div class="with-record">
     <Record year={session.date.year}/>
