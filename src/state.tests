@@ -1,7 +1,7 @@
 // These tests break each rule in `State.rules` on purpose. The mutations never do, so nothing else
 // would notice if a rule were weakened or removed.
 import ../share/parts { Instrument, InstrumentName }
-import ./records { Decision, SessionDate, SessionDetails, Status }
+import ./records { Decision, Note, SessionDate, SessionDetails, Status }
 
 fn session_titled(title: Str) -> Session {
   Session {
@@ -16,7 +16,7 @@ fn statement_by(witness_id: Str) -> Private<Statement> {
 
 fn claim_by(claimant_id: Str, status: Status = :open, instrument: Instrument = :bass) -> Claim {
   decision: Decision? = if status is :accepted | :declined {
-    Decision("marcia", Moment.epoch(), "")
+    Decision("marcia", Moment.epoch(), "", other_evidence: "A photograph.")
   } else {
     none
   }
@@ -185,6 +185,23 @@ test "only an archivist decides or reopens a claim, and never their own" {
     == (who == "marcia")
   expect not is_allowed(who, db => db.claims.put("closed", claim_by("ann", :open, :organ)))
   expect not is_allowed("marcia", db => db.claims.put("hers", claim_by("marcia", status)))
+}
+
+// Bo, Cy and Di may each have confirmed Ann's claim, but Di's credit is on Ann's word.
+test "a claim is only accepted if it's ready or has other evidence" {
+  (witnesses, is_ready) = each(("", false), ("bo", false), ("bo di", false), ("bo cy", true))
+  other_evidence: Note = each("", " ", "A photograph.")
+  var before = sample_state()
+  before.credits.insert(("bus", "cy"), Credit("cy", Part(:piano), :sleeve))
+  before.credits.insert(("bus", "di"), Credit("di", Part(:organ), :word, on_word_of: ["ann"]))
+  for name in ["cy", "di"] { before.matches.insert(name, name) }
+  for name in witnesses.words() { before.statements.insert(("bass", name), statement_by(name)) }
+
+  var after = copy before, tx = saved_state.fake_tx("marcia", Moment.epoch(), Role.archivist.rank())
+  decision = Decision("marcia", Moment.epoch(), "", other_evidence: other_evidence)
+  after.claims.put("bass", Claim { ..claim_by("ann"), status: :accepted, decision })
+  saved_state.run_rules(before, after, edit tx)
+  expect (tx.broken_rule is none) == (is_ready or other_evidence == "A photograph.")
 }
 
 test "only its witness writes a statement, and it's never removed" {
