@@ -28,6 +28,7 @@ Archivists can make other archivists, and can demote or disable each other. Nobo
 - A new claim or known credit to another instrument has a name for it, and so does a credit that's changed to one. Which names are refused is only tested.
 - A player can't make over 50 claims on a session, or another while 1,000 of theirs are open or withdrawn.
 - Only its claimant withdraws a claim. Only an archivist decides or reopens one, and never their own.
+- A claim is only accepted if it was ready, as below, when the change began, or is saved with other evidence.
 - Only an archivist changes sessions, known credits, or which account a name belongs to.
 - Only an archivist sets someone else's name, or changes a name once it's set. An account's earlier names are kept.
 
@@ -37,7 +38,6 @@ Archivists can make other archivists, and can demote or disable each other. Nobo
 - The desk lists every claim, and marks one ready exactly when two different witnesses confirm it, where each is credited on the session, isn't the claimant, and has no credit there that rests on the claimant's word. That covers known credits, however many people's word they rest on, and credits from accepted claims, which rest on those who confirmed them and on the names given with other evidence. So if all but one of the other players are credited directly on the claimant's word, the claim is never ready.
 - The desk marks a claim as having a rival exactly when it has one.
 - The review of a part has every claim to it, with the same ready mark, and every statement's verdict and words as they were saved, with whether its witness is independent.
-- Accepting, declining and reopening never leave a claim newly accepted unless it was ready, or is saved with other evidence. A new way to decide a claim would need that proof added.
 - The verdict and words that a witness sends are the ones that are saved, and so are the names that a claim is accepted on.
 - A player is shown exactly the claims that they may answer or have answered.
 
@@ -45,13 +45,13 @@ These stop at the reply, so the page's trays and badges are only tested. So are 
 
 **What's private**
 - Nothing that a player gets from the archive depends on anyone else's statement, not even on whether it exists. That covers every reply and refusal of their seven queries, and of claiming, withdrawing and answering, whatever has become of the claim. An answer changes no table but the statements. The proof is src/secrecy.stet, and a new export has to be added to it.
-- One function alone can open a saved statement, and it does so exactly for its witness and for archivists.
-- Three functions alone can ask a known credit or an accepted claim whose word the archivist said it rests on, and they only tell an archivist. A new function in src/records.stet could read that directly, which only the tests would notice.
+- Two functions alone can open a saved statement. One does so exactly for its witness. The other needs a clearance, which src/clearance.stet only gives to an archivist, and to the check of each change.
+- Three functions alone can ask a known credit or an accepted claim whose word the archivist said it rests on, and they only tell an archivist or that check. A new function in src/records.stet could read that directly, and one in src/clearance.stet could give anyone a clearance, which only the tests would notice.
 
 These don't cover mail, joining and signing in, or how long a reply takes. Nor do they cover what an archivist's own change passes on: her decision rests on the statements, and her message may quote one.
 
 ## What's only tested
-- **The rest of what's private.** A scene is played with a secret and without it, and outsiders then try the exports, including any new one. `stet test` names the few that it finds no arguments for. The secrets are a statement on an open or a closed claim, a claim itself, whose word a credit rests on, other evidence and an email address.
+- **The rest of what's private.** A scene is played with a secret and without it, and outsiders then try the exports, including any new one. `stet test` names the few that it finds no arguments for. The secrets are a statement on an open or a closed claim, a claim itself, whose word a known credit or an acceptance rests on, other evidence and an email address.
 - **The desk's figures, which calls are accepted and who is mailed,** against a plain model. Its random histories change answers, decisions, credits and matches.
 - **Everything else:** the cautions on a review, search, mail, and every screen. The tests include stale screens, races, lost replies and restarts. `stet test --scripts` also runs the built server on an archive of 3,000 sessions, before and after strangers flood it with claims.
 
@@ -66,6 +66,7 @@ The data folder holds statements unencrypted, so whoever runs the server can rea
 ## Finding your way
 - src/support.stet has the rule of independence, and src/evidence.stet gathers its facts. src/brief.stet and src/secrecy.stet are only for proofs.
 - src/records.stet has the saved rows, src/state.stet and src/rules.stet what every change has to keep, and src/access.stet who may see what.
+- src/instruments.stet says when two parts are the same. src/earlier_release.tests opens data that an earlier release saved.
 - site/src/ has the screens. src/busy_week.tests is an invented archive to take screenshots of with `stet eval src/main.stet`.
 - The page uses Stet's look, data_table, tabs, dialog, menus, toasts, combobox, icons and avatar. A session's credits and claims are short lists, set like a sleeve, so they leave out data_table and its sorting and paging. Tooltips are left out so that every caution can be read on a phone.
 

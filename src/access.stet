@@ -1,9 +1,10 @@
 // Who may see and do what. Queries and mutations ask these functions, and don't test the caller
 // themselves. An export that takes `Staff` is for archivists alone, and needs no other test.
 import calls { CallError }
-import server/backend { Staff, Tx, User }
+import server/backend { Tx, User }
 import server/private_rows { Private }
 import ./brief
+import ./clearance { Clearance }
 import ./records { Claim, Credit, Name, Statement }
 import ./roles
 import ./roles { Role }
@@ -17,13 +18,13 @@ pub fn visible_vouchers(user: User, credit: Credit) -> List<Name> {
   if roles.is_archivist(user.role) { credit.vouchers() } else { [] }
 }
 
-pub fn vouchers(_: Staff, credit: Credit) -> [Name] {
+pub fn vouchers(_: Clearance, credit: Credit) -> [Name] {
   from credit
 
   credit.vouchers()
 }
 
-pub fn claim_vouchers(_: Staff, filed: Claim) -> List<Name> { filed.vouchers() }
+pub fn claim_vouchers(_: Clearance, filed: Claim) -> List<Name> { filed.vouchers() }
 
 // ## Claims
 
@@ -202,14 +203,13 @@ fn not_asked() -> CallError {
 
 // ## Statements
 
-// This is the only way to look inside a statement, as main.stet claims.
+// This and `statements_on` are the only ways to look inside a statement, as main.stet claims.
 pub fn open_statement(user: User, stored: Private<Statement>) -> read Statement? {
   from stored
 
-  claim (result is not none) == (user.id == stored.owner or user.role >= Role.archivist.rank())
+  claim (result is not none) == (user.id == stored.owner)
 
-  reader_id = if roles.is_archivist(user.role) { stored.owner[..] } else { user.id[..] }
-  stored.read(private_rows.read_as(reader_id))
+  stored.read(private_rows.read_as(user.id))
 }
 
 pub fn own_statement(db: State, user: User, claim_id: Str) -> Statement? {
@@ -218,7 +218,7 @@ pub fn own_statement(db: State, user: User, claim_id: Str) -> Statement? {
 }
 
 // Every statement about a claim, by witness.
-pub fn statements_on(db: State, staff: Staff, claim_id: Str) -> Map<Text, Statement> {
+pub fn statements_on(db: State, _: Clearance, claim_id: Str) -> Map<Text, Statement> {
   claim every witness_id: Text {
     result.get(witness_id) == brief.statement(db, claim_id, witness_id)
   }
@@ -239,8 +239,7 @@ pub fn statements_on(db: State, staff: Staff, claim_id: Str) -> Map<Text, Statem
     invariant every id, said in found { brief.statement(db, claim_id, id) == some(said) }
     invariant every row in rows[..at] { found.has(row.0.1) }
 
-    found[witness_id] =
-      open_statement(User.of_staff(staff), stored) else panic("an archivist opens any statement")
+    found[witness_id] = stored.read(private_rows.read_as(stored.owner)) else never
   }
 
   found

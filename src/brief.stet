@@ -179,20 +179,6 @@ pub proof fn one_friend_is_never_enough(db: State, claim_id: Str, filed: Claim, 
   claim not is_ready(db, claim_id, filed)
 }
 
-// Each claim that a change accepts was ready, or is saved with the archivist's other evidence.
-// `State.rules` can't open a statement, so each mutation that decides a claim has to claim this.
-pub spec fn are_acceptances_supported(before: State, after: State) -> Bool {
-  every id: Text {
-    if before.claims.row(id) is some(earlier)
-        and earlier.status is not :accepted
-        and after.claims.row(id) is some(later)
-        and later.status is :accepted {
-      is_ready(before, id, earlier)
-        or (later.decision is some(decision) and not decision.other_evidence.is_blank())
-    }
-  }
-}
-
 // ## Rivals
 
 pub spec fn is_same_part(one: Part, other: Part) -> Bool {

@@ -4,6 +4,7 @@ import server/backend { Now, Staff, Tx }
 import ../share/parts { Part }
 import ./access
 import ./brief
+import ./clearance { Clearance }
 import ./evidence
 import ./notices
 import ./records { Claim, Decision, Name, Note, Status }
@@ -28,7 +29,7 @@ pub fn Grounds.new(db: State, staff: Staff, session_id: Str, part: Part) -> Grou
 fn weighed(db: State, staff: Staff, claim_id: Str, filed: Claim) -> Weighed {
   claim never uses State.claims_on
 
-  found = evidence.gather(db, staff, claim_id, filed)
+  found = evidence.gather(db, Clearance(staff), claim_id, filed)
   heard = found.statements.map((witness_id, said) => Heard {
     witness_id,
     revision: said.revision,
@@ -58,8 +59,6 @@ export mutation accept(
     db.claims.row(id) is some(it) and it.vouchers() == on_word_of
   }
 
-  claim brief.are_acceptances_supported(old db, db)
-
   filed = access.claim_to_decide(db, tx, id)
   check_open(filed)
   check_seen(db, staff, seen, filed)
@@ -67,7 +66,8 @@ export mutation accept(
     fail calls.invalid("Say what evidence you have on their word.", field: "other_evidence")
   }
 
-  if other_evidence.is_blank() and not evidence.gather(db, staff, id, filed).tally().is_ready {
+  if other_evidence.is_blank()
+      and not evidence.gather(db, Clearance(staff), id, filed).tally().is_ready {
     fail calls.invalid(
       "This claim isn't ready, so say what other evidence you have.",
       field: "other_evidence",
@@ -90,8 +90,6 @@ export mutation decline(
   seen: Seen<Grounds>,
   message: Note,
 ) {
-  claim brief.are_acceptances_supported(old db, db)
-
   filed = access.claim_to_decide(db, tx, id)
   check_open(filed)
   check_seen(db, staff, seen, filed)
@@ -106,8 +104,6 @@ export mutation decline(
 
 // The statements stand, and their witnesses can change them again.
 export mutation reopen(staff: Staff, edit db: State, edit tx: Tx, id: Text, seen: Seen<Grounds>) {
-  claim brief.are_acceptances_supported(old db, db)
-
   filed = access.claim_to_decide(db, tx, id)
   if filed.status is :open | :withdrawn { fail calls.invalid("There's no decision to take back.") }
   check_seen(db, staff, seen, filed)

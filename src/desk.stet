@@ -3,6 +3,7 @@ import fields
 import server/backend { Staff }
 import ../share/parts { Part }
 import ./brief
+import ./clearance { Clearance }
 import ./evidence
 import ./instruments
 import ./records { Claim, Status }
@@ -72,7 +73,7 @@ fn row_for(db: State, staff: Staff, id: Str, filed: Claim) -> Row {
     part_key: instruments.key(filed.part),
     made_at: filed.made_at,
     status: filed.status,
-    tally: evidence.gather(db, staff, id, filed).tally(),
+    tally: evidence.gather(db, Clearance(staff), id, filed).tally(),
     witness_count: room.witnesses(db, filed.session_id, filed.claimant_id).size,
     has_rival: db.has_rival(filed),
   }

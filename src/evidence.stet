@@ -1,8 +1,8 @@
 // Gathers what support.stet needs to weigh a claim. That takes every statement on the session, so
-// only an archivist can ask. None of it is saved, so a corrected credit or match counts at once.
-import server/backend { Staff }
+// it needs a Clearance. None of it is saved, so a corrected credit or match counts at once.
 import ./access
 import ./brief
+import ./clearance { Clearance }
 import ./records { Claim, Credit, Name, name_key, Statement, Verdict }
 import ./state { State }
 import ./support { has_seat, owes_seat, Person, Seat, Tally }
@@ -24,13 +24,14 @@ pub spec fn Evidence.is_about(self, db: State, claim_id: Str, filed: Claim) -> B
     })
 }
 
-pub fn gather(db: State, staff: Staff, claim_id: Str, filed: Claim) -> Evidence {
+pub fn gather(db: State, cleared: Clearance, claim_id: Str, filed: Claim) -> Evidence {
   claim result.is_about(db, claim_id, filed)
   claim result.is_ready() == brief.is_ready(db, claim_id, filed)
 
   var names = Map<Person, Text>()
-  seats = known_seats(db, staff, filed, edit names) + accepted_seats(db, staff, filed, edit names)
-  statements = access.statements_on(db, staff, claim_id)
+  seats =
+    known_seats(db, cleared, filed, edit names) + accepted_seats(db, cleared, filed, edit names)
+  statements = access.statements_on(db, cleared, claim_id)
   Evidence { claimant: filed.claimant_id, seats, names, statements }
 }
 
@@ -56,7 +57,12 @@ pub spec fn Evidence.is_ready(self) -> Bool {
   }
 }
 
-fn known_seats(db: State, staff: Staff, filed: Claim, edit names: Map<Person, Text>) -> List<Seat> {
+fn known_seats(
+  db: State,
+  cleared: Clearance,
+  filed: Claim,
+  edit names: Map<Person, Text>,
+) -> List<Seat> {
   claim every id: Text {
     has_seat(result, id) == brief.has_known_credit(db, filed.session_id, id)
   }
@@ -67,7 +73,7 @@ fn known_seats(db: State, staff: Staff, filed: Claim, edit names: Map<Person, Te
   }
 
   credits = db.credits_on(filed.session_id)
-  seats = credits.map(((_, credit)) => known_seat(db, staff, credit, filed.claimant_id))
+  seats = credits.map(((_, credit)) => known_seat(db, cleared, credit, filed.claimant_id))
   for at, (_, credit) in credits {
     names[seats[at].player] = credit.name
     add_voucher_names(edit names, seats[at])
@@ -82,7 +88,7 @@ fn add_voucher_names(edit names: Map<Person, Text>, seat: Seat) {
   }
 }
 
-fn known_seat(db: State, staff: Staff, credit: Credit, claimant_id: Str) -> Seat {
+fn known_seat(db: State, cleared: Clearance, credit: Credit, claimant_id: Str) -> Seat {
   claim every id: Text {
     (result.player == :account(id)) == brief.is_matched(db, credit.name, id)
   }
@@ -90,7 +96,7 @@ fn known_seat(db: State, staff: Staff, credit: Credit, claimant_id: Str) -> Seat
   claim result.relied_on.has(:account(claimant_id))
     == (any name in credit.vouchers() { brief.is_claimants_name(db, name, claimant_id) })
 
-  vouchers = access.vouchers(staff, credit)
+  vouchers = access.vouchers(cleared, credit)
   Seat {
     player: person_named(db, credit.name),
     relied_on: vouchers.map(name => voucher_named(db, name, claimant_id)),
@@ -100,7 +106,7 @@ fn known_seat(db: State, staff: Staff, credit: Credit, claimant_id: Str) -> Seat
 
 fn accepted_seats(
   db: State,
-  staff: Staff,
+  cleared: Clearance,
   filed: Claim,
   edit names: Map<Person, Text>,
 ) -> List<Seat> {
@@ -114,7 +120,7 @@ fn accepted_seats(
   }
 
   claims = db.accepted_claims_on(filed.session_id)
-  seats = claims.map(((id, other)) => accepted_seat(db, staff, id, other, filed.claimant_id))
+  seats = claims.map(((id, other)) => accepted_seat(db, cleared, id, other, filed.claimant_id))
   for seat in seats { add_voucher_names(edit names, seat) }
   seats
 }
@@ -123,7 +129,7 @@ fn accepted_seats(
 // whether or not they were counted.
 fn accepted_seat(
   db: State,
-  staff: Staff,
+  cleared: Clearance,
   claim_id: Str,
   accepted: Claim,
   claimant_id: Str,
@@ -133,22 +139,22 @@ fn accepted_seat(
     == (brief.has_confirmed(db, claim_id, claimant_id)
       or (any name in accepted.vouchers() { brief.is_claimants_name(db, name, claimant_id) }))
 
-  vouchers = access.claim_vouchers(staff, accepted)
+  vouchers = access.claim_vouchers(cleared, accepted)
   named = vouchers.map(name => voucher_named(db, name, claimant_id))
   Seat {
     player: :account(accepted.claimant_id),
-    relied_on: named + confirmers(db, staff, claim_id),
+    relied_on: named + confirmers(db, cleared, claim_id),
     vouchers,
   }
 }
 
-fn confirmers(db: State, staff: Staff, claim_id: Str) -> List<Person> {
+fn confirmers(db: State, cleared: Clearance, claim_id: Str) -> List<Person> {
   claim every id: Text {
     result.has(:account(id)) == brief.has_confirmed(db, claim_id, id)
   }
 
   var found = List<Person>()
-  for witness, statement in access.statements_on(db, staff, claim_id) {
+  for witness, statement in access.statements_on(db, cleared, claim_id) {
     if statement.verdict is :confirm { found.push(:account(witness)) }
   }
 

@@ -14,6 +14,7 @@ import server/members
 import server/private_rows
 import server/saved_state
 import ./access
+import ./clearance
 import ./people
 import ./records
 import ./routes
@@ -21,7 +22,10 @@ import ./secrecy  // so that it's proved
 import ./state { database }
 
 // Nothing else can look inside a saved statement.
-claim never uses private_rows.read_as except [access.open_statement]
+claim never uses private_rows.read_as except [access.open_statement, access.statements_on]
+
+// So any other Clearance, which the second of those needs, comes from an archivist.
+claim never uses clearance.for_rules except [state.State.rules]
 
 // Nothing else can read whose word a credit rests on, not even a search or a count.
 claim never uses records.Credit.vouchers except [access.visible_vouchers, access.vouchers]

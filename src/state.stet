@@ -7,6 +7,7 @@ import server/saved_state
 import server/store
 import ../share/parts { Part }
 import ./brief
+import ./clearance
 import ./instruments
 import ./records {
   are_spelled_alike, Claim, Credit, Name, name_key, Session, share_two_words, Statement,
@@ -31,7 +32,7 @@ pub type State {
   pub matches: store.Table<Text, Text, store.InMemory, MatchIndexes> = store.Table(),
   pub claims: store.Table<Text, Claim, store.InMemory, ClaimIndexes> = store.Table(),  // by id
 
-  // By claim and witness. Only `access.open_statement` can look inside one.
+  // By claim and witness. Only access.stet can look inside one.
   pub statements: store.Table<(Text, Text), Private<Statement>, store.InMemory, StatementIndexes> =
     store.Table(),
 }
@@ -155,6 +156,12 @@ pub State is saved_state.Stored {
       rules.are_steps_allowed(before, after, tx.user_id, is_archivist),
     )
     proved require kept_steps
+
+    kept_support = tx.keeps_rule(
+      "a claim is only accepted if it's ready or has other evidence",
+      rules.are_acceptances_supported(before, after, clearance.for_rules()),
+    )
+    proved require kept_support
 
     kept_single = tx.keeps_rule(
       "a player has one open or accepted claim to a part",
