@@ -21,6 +21,7 @@ EVERY_PART = PARTS + """
     bass lead_guitar rhythm_guitar banjo clavinet synthesizer melodica harmonica alto_sax tenor_sax
     baritone_sax clarinet flute strings hand_drums rumba_box lead_vocals harmony_vocals other
 """.split()
+WORDIEST = " ".join("éb" * 25)
 BASS = {"instrument": "bass"}
 PORT = int(os.environ["PORT"])
 
@@ -62,9 +63,9 @@ def wait_for_log(pattern):
     raise TimeoutError(pattern)
 
 
-def join(name):
+def join(name, full_name=None):
     player = Client()
-    details = {"name": name, "email": f"{name}@example.com", "password": "a-password"}
+    details = {"name": full_name or name, "email": f"{name}@example.com", "password": "a-password"}
     player.call("account/join", **details)
     code = wait_for_log(rf"{name}@example\.com.*?mail: +(\w+-\w+-\w+)\n").group(1)
     player.call("account/join", code=code, **details)
@@ -113,7 +114,7 @@ def check():
     archivist, winston, delroy = Client(), join("winston"), join("delroy")
     mal, moe = join("mal"), join("moe")
     with ThreadPoolExecutor(4) as pool:
-        crowd = list(pool.map(join, [f"crowd{number:03}" for number in range(CROWD)]))
+        crowd = list(pool.map(lambda number: join(f"crowd{number:03}", WORDIEST), range(CROWD)))
     archivist.call("account/sign_in", email="archivist@example.com", password="a-password")
     with ThreadPoolExecutor(8) as pool:
         sessions = list(pool.map(lambda n: enter_session(archivist, n), range(SESSIONS)))
@@ -153,7 +154,14 @@ def check():
     assert len(archivist.timed("desk/list", session_id=session)) == withdrawn + 1 == CROWD * 50 + 1
     assert winston.timed("statements/questions")[-1]["claim_id"] == filed
     grounds = archivist.timed("review/of_part", session_id=session, part=BASS)["grounds"]
-    archivist.timed("decisions/accept", id=filed, seen=grounds, other_evidence="A pay slip.")
+    vouchers = [f"Old “Joe” Number {number}" for number in range(10)]
+    evidence = {"other_evidence": "They all rang.", "on_word_of": vouchers}
+    archivist.timed("decisions/accept", id=filed, seen=grounds, **evidence)
+
+    print("Once each of those claims is weighed against ten unmatched names:")
+    assert len(archivist.timed("desk/list", session_id=session)) == withdrawn + 1
+    assert len(archivist.timed("review/of_part", session_id=session, part=BASS)["cases"]) == withdrawn + 1
+    assert len(archivist.timed("musicians/list")) == MUSICIANS + 1 + len(vouchers)
 
 
 settings = {"SMTP": "log", "ADMIN_EMAIL": "archivist@example.com", "ADMIN_PASSWORD": "a-password"}
