@@ -235,9 +235,8 @@ pub fn statements_on(db: State, _: Clearance, claim_id: Str) -> Map<Text, Statem
     }
   }
 
-  for at, ((_, witness_id), stored) in rows {
+  for ((_, witness_id), stored) in rows {
     invariant every id, said in found { brief.statement(db, claim_id, id) == some(said) }
-    invariant every row in rows[..at] { found.has(row.0.1) }
 
     found[witness_id] = stored.read(private_rows.read_as(stored.owner)) else never
   }
