@@ -9,40 +9,55 @@ player is a **witness** on each session that they're credited on.
 
 ### Who sees what
 - A visitor who isn't signed in sees nothing of the archive.
-- Everyone who is signed in sees every session, and who is credited on it.
+- Everyone who is signed in sees every session, and who is credited on it and on which songs.
 - An open claim is seen by its claimant, the witnesses on its session and archivists. A witness who has
   answered a claim goes on seeing it, even if it's closed or they lose their credit. No other witness
   sees a closed claim.
 - Only archivists and the witness who wrote a statement can read it. Nobody else can tell what it
-  says, which way it went, or that it exists.
+  says, which way it went, which songs it confirms, or that it exists.
 - So a claimant sees who is being asked, and then the decision, but never how their claim is going.
-  Only archivists see the mark "ready".
+  Only archivists see the mark "ready", or which songs are supported.
 - Only archivists see whose word a credit rests on, whether a confirmation counts, what other
   evidence a claim was accepted on, and anyone's email address.
 
 ### Who does what
-- Only an archivist changes sessions and known credits, or says which account a name belongs to.
+- Only an archivist changes sessions, their songs and known credits, or says which account a name belongs
+  to.
 - Nobody who has made a claim becomes an archivist, whatever became of the claim. Anyone who was already
   both keeps the role.
 - Nobody makes a claim or a statement in someone else's name.
 - Nobody can confirm their own claim, or dispute it or pass on it.
-- Only a player who is credited on the session can answer a claim, and only while it's open.
+- Only a player who is credited on the session, for whichever songs, can answer a claim, and only while
+  it's open.
 - A witness has one statement on a claim. Only they can change it, and nobody can remove it.
-- A claim's session, claimant, part and story never change. An archivist can still correct the
-  session's details or the claimant's name, and the statements then stand.
+- A claim's session, claimant, part, songs and story never change. An archivist can still correct the
+  session's details, a song's title or the claimant's name, and the statements then stand.
 - Only its claimant can withdraw a claim. Only an archivist can decide or reopen one, and never their
   own.
 
+### Songs
+- A claim or a known credit names one or more of its session's songs, or says "Songs not known".
+- No change to the list of songs moves a claim, statement or credit to another song. A song that any claim
+  or known credit names can't be removed, whatever has become of the claim.
+- Two claims or credits to one part **overlap** if they share a song, or if either's songs aren't known.
+- A confirmation of a claim that names songs ticks one or more of them. Disputes and passes cover the whole
+  claim.
+
 ### What counts
 - A confirmation isn't independent if the witness's own credit on that session relied on the
-  claimant's word, however they got it. If they have several credits there, one such is enough.
+  claimant's word, however they got it. If they have several credits there, one such is enough, on
+  whichever song.
 - Second-hand reliance doesn't spoil a confirmation, even if every credit in the room leads back to the
   claimant. The archivist is shown the chain.
-- A claim is ready for a decision when two different witnesses confirm it independently.
+- A song is **supported** when two different witnesses confirm that song independently. A claim that names
+  songs is ready for a decision when one of them is. One whose songs aren't known is ready when two
+  different witnesses confirm it independently.
 - No claim is accepted unless it's ready, or the archivist records what other evidence she has. She can
   decline any open claim.
-- Open claims by different people to the same part on the same session are rivals, and are set
-  side by side.
+- No claim credits anyone with a song unless he claimed it and, when it was accepted, that song was
+  supported or there was other evidence. A claim that names songs is accepted for at least one.
+- Open claims by different people on the same session are rivals if they overlap. All the claims to a part
+  are set side by side.
 
 ## Other rules that people will notice
 - Nobody needs an invitation to join. Only each account's claims are limited, and claims are declined one
@@ -58,9 +73,9 @@ player is a **witness** on each session that they're credited on.
   claimant goes by, ignoring capitals, accents and punctuation. "O'Neil" and "U-Roy" are one word each,
   and an initial is a word. That only ever discounts a confirmation, and the review says which name did
   it. Matching the name to another account lifts it.
-- The credit from an accepted claim rests on the word of everyone who confirmed that claim, and of
-  anyone whom the archivist names with her other evidence. Those names are treated as a known credit's
-  are, and are shown with the decision. She may name nobody, but can't give names without evidence.
+- The credit from an accepted claim rests on the word of everyone who confirmed that claim, for any song,
+  and of anyone whom the archivist names with her other evidence. Those names are treated as a known
+  credit's are, and are shown with the decision. She may name nobody, but can't give names without evidence.
 - Support is worked out from the credits as they are now, even for a closed claim. A confirmation stops
   counting if its witness loses their credit, but not if their account is disabled.
 - A witness whose account is disabled, or only invited, is still listed as asked and as not having
@@ -75,15 +90,32 @@ player is a **witness** on each session that they're credited on.
   "Fife" each count as in the list.
 - Claims and credits that were saved without a name are one part, "Another instrument". An archivist can
   name such a known credit by correcting it, or correct the rest of it and leave it unnamed.
-- A player can have one open claim to each part on a session, and none to a part that they're already
-  credited with.
+- A song's title has up to 120 characters and may repeat, so it's shown with its number, which is its place
+  in the list today. A new session's songs can be typed one on each line, and are changed one at a time
+  after that.
+- Each line of songs that an earlier release saved is a song, unless it's blank. A longer title stays whole
+  until it's retitled. That release's claims and credits have songs not known.
+- A form for a claim or a known credit has to be given songs or "Songs not known", unless the session lists
+  none. A name has one known credit for each part, whose songs an archivist can correct.
+- A player's claim is refused if it overlaps their own open claim or credit, except that a credit whose songs
+  aren't known doesn't bar a claim that names songs. An accepted claim's credit is for the songs granted.
+- The desk says which songs rivals are contesting. If one of two doesn't know their songs, those are all that
+  the other names.
+- The desk marks an open claim that overlaps someone else's credit, which includes an unmatched name's.
+- Witnesses and the review are shown only the holders who overlap a claim, of whom its claimant may be one.
+  The review only cautions that a witness holds or claims the part if that overlaps too.
+- None of a witness's songs starts ticked, unless only one was claimed. When the archivist accepts, the
+  supported songs start ticked, or the only one.
+- Leaving a song out of an acceptance needs a message, and the claimant may claim that song again.
+- A session's sheet lists each song's players, and apart from them the credits whose songs aren't known. A
+  player may be in both. A printout has only the heading and those lists.
 - A player can make 50 claims on one session, and have 1,000 in all that are open or withdrawn.
 - Accepting a claim doesn't decline its rivals, since two people may have played the same instrument.
 - Declining a claim needs a message for the claimant. They may claim again, and the archivist then sees
   the earlier statements too.
-- Reopening a claim erases its decision, with its evidence and names, and removes the credit that it
-  gave. A withdrawn claim can't be reopened, and nor can a declined one to a part that its claimant now
-  has or has claimed again.
+- Reopening a claim erases its decision, with its grant, evidence and names, and removes the credit that it
+  gave. The claimant's other claims bar that as they'd bar a new claim to all of its songs, and for a
+  declined claim so do their known credits. A withdrawn claim can't be reopened.
 - An archivist can't make a claim. One who is credited on a session can answer claims from its sheet, and
   may confirm a claim and then accept it.
 - Only an archivist can correct the name on an account.
@@ -91,4 +123,4 @@ player is a **witness** on each session that they're credited on.
   be deleted.
 - A witness is mailed an hour after a claim is made or reopened on their session, or after they're given
   a credit or matched to a name, if they then have claims to answer. Correcting a credit to their name
-  counts as giving it. A claimant is mailed each decision.
+  counts as giving it. A claimant is mailed each decision, with the songs that were and weren't granted.
