@@ -45,8 +45,8 @@ These stop at the reply, so the page's trays and badges are only tested. So are 
 
 **What's private**
 - Nothing that a player gets from the archive depends on anyone else's statement, not even on whether it exists. That covers every reply and refusal of their seven queries, and of claiming, withdrawing and answering, whatever has become of the claim. An answer changes no table but the statements. The proof is src/secrecy.stet, and a new export has to be added to it.
-- Two functions alone can open a saved statement. One does so exactly for its witness. The other needs a clearance, which src/clearance.stet only gives to an archivist, and to the check of each change.
-- Three functions alone can ask a known credit or an accepted claim whose word the archivist said it rests on, and they only tell an archivist or that check. A new function in src/records.stet could read that directly, and one in src/clearance.stet could give anyone a clearance, which only the tests would notice.
+- No code, including any that's added later, can look inside a saved statement except through three functions, which src/main.stet lists. One opens it only for its witness. One needs an archivist, as the server identifies her. The third is the rule for acceptances, which only the check of each change can ask, and which no change can fail. New code could still count statements or copy what an archivist is shown, which only the tests would notice.
+- Likewise, only an archivist or that rule can ask a known credit or an accepted claim whose word the archivist said it rests on. A new function in src/records.stet could read that directly, which only the tests would notice.
 
 These don't cover mail, joining and signing in, or how long a reply takes. Nor do they cover what an archivist's own change passes on: her decision rests on the statements, and her message may quote one.
 

@@ -1,10 +1,11 @@
 // Who may see and do what. Queries and mutations ask these functions, and don't test the caller
 // themselves. An export that takes `Staff` is for archivists alone, and needs no other test.
 import calls { CallError }
-import server/backend { Tx, User }
+import server/backend { Staff, Tx, User }
 import server/private_rows { Private }
 import ./brief
-import ./clearance { Clearance }
+import ./evidence
+import ./evidence { Evidence }
 import ./records { Claim, Credit, Name, Statement }
 import ./roles
 import ./roles { Role }
@@ -18,13 +19,13 @@ pub fn visible_vouchers(user: User, credit: Credit) -> List<Name> {
   if roles.is_archivist(user.role) { credit.vouchers() } else { [] }
 }
 
-pub fn vouchers(_: Clearance, credit: Credit) -> [Name] {
+pub fn vouchers(_: Staff, credit: Credit) -> [Name] {
   from credit
 
   credit.vouchers()
 }
 
-pub fn claim_vouchers(_: Clearance, filed: Claim) -> List<Name> { filed.vouchers() }
+pub fn claim_vouchers(_: Staff, filed: Claim) -> List<Name> { filed.vouchers() }
 
 // ## Claims
 
@@ -203,7 +204,7 @@ fn not_asked() -> CallError {
 
 // ## Statements
 
-// This and `statements_on` are the only ways to look inside a statement, as main.stet claims.
+// This is the only way for a player to look inside a statement, as main.stet claims.
 pub fn open_statement(user: User, stored: Private<Statement>) -> read Statement? {
   from stored
 
@@ -217,29 +218,11 @@ pub fn own_statement(db: State, user: User, claim_id: Str) -> Statement? {
   copy open_statement(user, stored)
 }
 
-// Every statement about a claim, by witness.
-pub fn statements_on(db: State, _: Clearance, claim_id: Str) -> Map<Text, Statement> {
-  claim every witness_id: Text {
-    result.get(witness_id) == brief.statement(db, claim_id, witness_id)
-  }
+// Every statement about a claim, and whose word each witness's credit rests on. Only the server can
+// make a Staff.
+pub fn evidence_on(db: State, _: Staff, claim_id: Str, filed: Claim) -> Evidence {
+  claim result.is_about(db, claim_id, filed)
+  claim result.is_ready() == brief.is_ready(db, claim_id, filed)
 
-  var found = Map<Text, Statement>()
-  rows = db.statements.all().under(claim_id).to_list()
-  prove every (key, stored) in rows {
-    key.0 == claim_id and identical(db.statements.row(key), some(stored))
-  }
-
-  prove every id: Text {
-    if db.statements.row((claim_id, id)) is not none {
-      any row in rows { row.0.1 == id }
-    }
-  }
-
-  for ((_, witness_id), stored) in rows {
-    invariant every id, said in found { brief.statement(db, claim_id, id) == some(said) }
-
-    found[witness_id] = stored.read(private_rows.read_as(stored.owner)) else never
-  }
-
-  found
+  evidence.gather(db, claim_id, filed)
 }

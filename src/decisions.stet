@@ -4,8 +4,6 @@ import server/backend { Now, Staff, Tx }
 import ../share/parts { Part }
 import ./access
 import ./brief
-import ./clearance { Clearance }
-import ./evidence
 import ./notices
 import ./records { Claim, Decision, Name, Note, Status }
 import ./room
@@ -29,7 +27,7 @@ pub fn Grounds.new(db: State, staff: Staff, session_id: Str, part: Part) -> Grou
 fn weighed(db: State, staff: Staff, claim_id: Str, filed: Claim) -> Weighed {
   claim never uses State.claims_on
 
-  found = evidence.gather(db, Clearance(staff), claim_id, filed)
+  found = access.evidence_on(db, staff, claim_id, filed)
   heard = found.statements.map((witness_id, said) => Heard {
     witness_id,
     revision: said.revision,
@@ -66,8 +64,7 @@ export mutation accept(
     fail calls.invalid("Say what evidence you have on their word.", field: "other_evidence")
   }
 
-  if other_evidence.is_blank()
-      and not evidence.gather(db, Clearance(staff), id, filed).tally().is_ready {
+  if other_evidence.is_blank() and not access.evidence_on(db, staff, id, filed).tally().is_ready {
     fail calls.invalid(
       "This claim isn't ready, so say what other evidence you have.",
       field: "other_evidence",

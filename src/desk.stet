@@ -2,9 +2,8 @@
 import fields
 import server/backend { Staff }
 import ../share/parts { Part }
+import ./access
 import ./brief
-import ./clearance { Clearance }
-import ./evidence
 import ./instruments
 import ./records { Claim, Status }
 import ./room
@@ -73,7 +72,7 @@ fn row_for(db: State, staff: Staff, id: Str, filed: Claim) -> Row {
     part_key: instruments.key(filed.part),
     made_at: filed.made_at,
     status: filed.status,
-    tally: evidence.gather(db, Clearance(staff), id, filed).tally(),
+    tally: access.evidence_on(db, staff, id, filed).tally(),
     witness_count: room.witnesses(db, filed.session_id, filed.claimant_id).size,
     has_rival: db.has_rival(filed),
   }

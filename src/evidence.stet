@@ -1,8 +1,8 @@
 // Gathers what support.stet needs to weigh a claim. That takes every statement on the session, so
-// it needs a Clearance. None of it is saved, so a corrected credit or match counts at once.
-import ./access
+// main.stet lists the only ways to it. None of it is saved, so a corrected credit or match counts
+// at once.
+import server/private_rows
 import ./brief
-import ./clearance { Clearance }
 import ./records { Claim, Credit, Name, name_key, Statement, Verdict }
 import ./state { State }
 import ./support { has_seat, owes_seat, Person, Seat, Tally }
@@ -24,15 +24,41 @@ pub spec fn Evidence.is_about(self, db: State, claim_id: Str, filed: Claim) -> B
     })
 }
 
-pub fn gather(db: State, cleared: Clearance, claim_id: Str, filed: Claim) -> Evidence {
+pub fn gather(db: State, claim_id: Str, filed: Claim) -> Evidence {
   claim result.is_about(db, claim_id, filed)
   claim result.is_ready() == brief.is_ready(db, claim_id, filed)
 
   var names = Map<Person, Text>()
-  seats =
-    known_seats(db, cleared, filed, edit names) + accepted_seats(db, cleared, filed, edit names)
-  statements = access.statements_on(db, cleared, claim_id)
+  seats = known_seats(db, filed, edit names) + accepted_seats(db, filed, edit names)
+  statements = statements_on(db, claim_id)
   Evidence { claimant: filed.claimant_id, seats, names, statements }
+}
+
+// Every statement about a claim, by witness.
+fn statements_on(db: State, claim_id: Str) -> Map<Text, Statement> {
+  claim every witness_id: Text {
+    result.get(witness_id) == brief.statement(db, claim_id, witness_id)
+  }
+
+  var found = Map<Text, Statement>()
+  rows = db.statements.all().under(claim_id).to_list()
+  prove every (key, stored) in rows {
+    key.0 == claim_id and identical(db.statements.row(key), some(stored))
+  }
+
+  prove every id: Text {
+    if db.statements.row((claim_id, id)) is not none {
+      any row in rows { row.0.1 == id }
+    }
+  }
+
+  for ((_, witness_id), stored) in rows {
+    invariant every id, said in found { brief.statement(db, claim_id, id) == some(said) }
+
+    found[witness_id] = stored.read(private_rows.read_as(stored.owner)) else never
+  }
+
+  found
 }
 
 pub fn Evidence.tally(self) -> Tally {
@@ -57,12 +83,7 @@ pub spec fn Evidence.is_ready(self) -> Bool {
   }
 }
 
-fn known_seats(
-  db: State,
-  cleared: Clearance,
-  filed: Claim,
-  edit names: Map<Person, Text>,
-) -> List<Seat> {
+fn known_seats(db: State, filed: Claim, edit names: Map<Person, Text>) -> List<Seat> {
   claim every id: Text {
     has_seat(result, id) == brief.has_known_credit(db, filed.session_id, id)
   }
@@ -73,7 +94,7 @@ fn known_seats(
   }
 
   credits = db.credits_on(filed.session_id)
-  seats = credits.map(((_, credit)) => known_seat(db, cleared, credit, filed.claimant_id))
+  seats = credits.map(((_, credit)) => known_seat(db, credit, filed.claimant_id))
   for at, (_, credit) in credits {
     names[seats[at].player] = credit.name
     add_voucher_names(edit names, seats[at])
@@ -88,7 +109,7 @@ fn add_voucher_names(edit names: Map<Person, Text>, seat: Seat) {
   }
 }
 
-fn known_seat(db: State, cleared: Clearance, credit: Credit, claimant_id: Str) -> Seat {
+fn known_seat(db: State, credit: Credit, claimant_id: Str) -> Seat {
   claim every id: Text {
     (result.player == :account(id)) == brief.is_matched(db, credit.name, id)
   }
@@ -96,7 +117,7 @@ fn known_seat(db: State, cleared: Clearance, credit: Credit, claimant_id: Str) -
   claim result.relied_on.has(:account(claimant_id))
     == (any name in credit.vouchers() { brief.is_claimants_name(db, name, claimant_id) })
 
-  vouchers = access.vouchers(cleared, credit)
+  vouchers = credit.vouchers()
   Seat {
     player: person_named(db, credit.name),
     relied_on: vouchers.map(name => voucher_named(db, name, claimant_id)),
@@ -104,12 +125,7 @@ fn known_seat(db: State, cleared: Clearance, credit: Credit, claimant_id: Str) -
   }
 }
 
-fn accepted_seats(
-  db: State,
-  cleared: Clearance,
-  filed: Claim,
-  edit names: Map<Person, Text>,
-) -> List<Seat> {
+fn accepted_seats(db: State, filed: Claim, edit names: Map<Person, Text>) -> List<Seat> {
   claim every id: Text {
     has_seat(result, id) == brief.has_accepted_claim(db, filed.session_id, id)
   }
@@ -120,41 +136,35 @@ fn accepted_seats(
   }
 
   claims = db.accepted_claims_on(filed.session_id)
-  seats = claims.map(((id, other)) => accepted_seat(db, cleared, id, other, filed.claimant_id))
+  seats = claims.map(((id, other)) => accepted_seat(db, id, other, filed.claimant_id))
   for seat in seats { add_voucher_names(edit names, seat) }
   seats
 }
 
 // Such a credit rests on those whom the archivist named, and on everyone who confirmed the claim,
 // whether or not they were counted.
-fn accepted_seat(
-  db: State,
-  cleared: Clearance,
-  claim_id: Str,
-  accepted: Claim,
-  claimant_id: Str,
-) -> Seat {
+fn accepted_seat(db: State, claim_id: Str, accepted: Claim, claimant_id: Str) -> Seat {
   claim result.player == :account(accepted.claimant_id)
   claim result.relied_on.has(:account(claimant_id))
     == (brief.has_confirmed(db, claim_id, claimant_id)
       or (any name in accepted.vouchers() { brief.is_claimants_name(db, name, claimant_id) }))
 
-  vouchers = access.claim_vouchers(cleared, accepted)
+  vouchers = accepted.vouchers()
   named = vouchers.map(name => voucher_named(db, name, claimant_id))
   Seat {
     player: :account(accepted.claimant_id),
-    relied_on: named + confirmers(db, cleared, claim_id),
+    relied_on: named + confirmers(db, claim_id),
     vouchers,
   }
 }
 
-fn confirmers(db: State, cleared: Clearance, claim_id: Str) -> List<Person> {
+fn confirmers(db: State, claim_id: Str) -> List<Person> {
   claim every id: Text {
     result.has(:account(id)) == brief.has_confirmed(db, claim_id, id)
   }
 
   var found = List<Person>()
-  for witness, statement in access.statements_on(db, cleared, claim_id) {
+  for witness, statement in statements_on(db, claim_id) {
     if statement.verdict is :confirm { found.push(:account(witness)) }
   }
 

@@ -14,22 +14,43 @@ import server/members
 import server/private_rows
 import server/saved_state
 import ./access
-import ./clearance
 import ./people
 import ./records
 import ./routes
+import ./rules
 import ./secrecy  // so that it's proved
 import ./state { database }
+import ./statements
 
-// Nothing else can look inside a saved statement.
-claim never uses private_rows.read_as except [access.open_statement, access.statements_on]
+// Nothing else can look inside a saved statement, through any helper. The first of these is for its
+// witness, the second is for an archivist, and the third is a rule.
+claim never uses private_rows.read_as except [
+  access.open_statement,
+  access.evidence_on,
+  rules.are_acceptances_supported,
+]
 
-// So any other Clearance, which the second of those needs, comes from an archivist.
-claim never uses clearance.for_rules except [state.State.rules]
+// Nor can it be read as if for an index, or be compared with a guess.
+claim never uses private_rows.Private.read_for_index
+claim never uses private_rows.Private.new except [statements.answer]
+
+// That rule's answer would tell what the witnesses said, so only the check of each change may ask
+// it. There it's proved to be always true.
+claim never uses rules.are_acceptances_supported except [state.State.rules]
 
 // Nothing else can read whose word a credit rests on, not even a search or a count.
-claim never uses records.Credit.vouchers except [access.visible_vouchers, access.vouchers]
-claim never uses records.Claim.vouchers except [access.claim_vouchers]
+claim never uses records.Credit.vouchers except [
+  access.visible_vouchers,
+  access.vouchers,
+  access.evidence_on,
+  rules.are_acceptances_supported,
+]
+
+claim never uses records.Claim.vouchers except [
+  access.claim_vouchers,
+  access.evidence_on,
+  rules.are_acceptances_supported,
+]
 
 // Nothing else can give an account a role, and that never makes an archivist of a claimant.
 claim never uses members.set_role except [people.give_role]

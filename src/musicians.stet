@@ -5,7 +5,6 @@ import fields
 import text_search
 import server/backend { Staff, Tx }
 import ./access
-import ./clearance { Clearance }
 import ./notices
 import ./records { letters_of, name_key }
 import ./state { State }
@@ -46,15 +45,13 @@ export query list(staff: Staff, db: State) -> List<Musician> {
 fn archive_names(db: State, staff: Staff) -> Map<Text, Text> {
   var found = Map.of(db.matches.all().keys(), key => (copy key, copy key))
   for row in db.claims.all_by(it => it.accepted) {
-    for name in access.claim_vouchers(Clearance(staff), row.value()) {
-      found[name_key(name)] = name
-    }
+    for name in access.claim_vouchers(staff, row.value()) { found[name_key(name)] = name }
   }
 
   for row in db.credits.all() {
     credit = row.value()
     found[name_key(credit.name)] = credit.name
-    for name in access.vouchers(Clearance(staff), credit) { found[name_key(name)] = name }
+    for name in access.vouchers(staff, credit) { found[name_key(name)] = name }
   }
 
   found

@@ -123,7 +123,7 @@ pub fn Credit.new(name: Name, part: Part, source: Source, on_word_of: List<Name>
   Credit { name, part, source, on_word_of }
 }
 
-// Only access.stet may call this, as main.stet claims.
+// main.stet lists the only ways to this.
 pub fn Credit.vouchers(self) -> [Name] {
   // The code and brief.stet both call this, so only this claim would notice a name left out.
   claim result == @on_word_of
@@ -176,8 +176,7 @@ pub fn Claim.wording(self) -> (Text, Text, Part, Text, Moment) {
 
 pub fn Claim.stands(self) -> Bool { @status is :open | :accepted }
 
-// Those whose word the archivist accepted it on. Only access.stet may call this, as main.stet
-// claims.
+// Those whose word the archivist accepted it on. main.stet lists the only ways to this.
 pub fn Claim.vouchers(self) -> List<Name> {
   claim every name: Name {
     result.has(name) == (@decision is some(decision) and decision.on_word_of.has(name))

@@ -4,9 +4,7 @@ import server/backend { Staff }
 import ../share/parts { Part }
 import ./access
 import ./brief
-import ./clearance { Clearance }
 import ./decisions { Grounds }
-import ./evidence
 import ./evidence { Evidence }
 import ./instruments
 import ./records { Claim, Decision, Name, Statement, Status, Verdict }
@@ -117,7 +115,7 @@ fn case_for(db: State, staff: Staff, id: Str, filed: Claim) -> Case {
   claim result.id == id and is_true_to(db, result, filed)
   claim never uses State.claims_on
 
-  found = evidence.gather(db, Clearance(staff), id, filed)
+  found = access.evidence_on(db, staff, id, filed)
   var silent = room.witnesses(db, filed.session_id, filed.claimant_id)
   silent.retain((witness_id, _) => not found.statements.has(witness_id))
   heard = found.statements.map((witness_id, said) => testimony(db, filed, found, witness_id, said))
@@ -152,7 +150,7 @@ fn case_for(db: State, staff: Staff, id: Str, filed: Claim) -> Case {
 
 fn ruling(db: State, staff: Staff, filed: Claim) -> Ruling? {
   Decision { archivist_id, at, message, other_evidence, .. } = try filed.decision
-  on_word_of = access.claim_vouchers(Clearance(staff), filed)
+  on_word_of = access.claim_vouchers(staff, filed)
   Ruling { archivist: db.name_of(archivist_id), at, message, other_evidence, on_word_of }
 }
 

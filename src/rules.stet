@@ -1,6 +1,5 @@
 // The tests that `State.rules` makes of every change. Each looks only at the rows that changed.
 import server/members { Members }
-import ./clearance { Clearance }
 import ./evidence
 import ./instruments
 import ./roles
@@ -74,13 +73,12 @@ pub fn are_steps_allowed(before: State, after: State, user_id: Str, is_archivist
 }
 
 // `evidence.gather` is proved to find a claim ready just when brief.stet says that it is.
-pub fn are_acceptances_supported(before: State, after: State, cleared: Clearance) -> Bool {
+pub fn are_acceptances_supported(before: State, after: State) -> Bool {
   after.claims.all_changes(before.claims, (id, _, later) => {
     filed = later else return true
     if filed.status is not :accepted { return true }
     if filed.decision is some(it) and not it.other_evidence.is_blank() { return true }
-    before.claims.get(id) is some(earlier)
-      and evidence.gather(before, cleared, id, earlier).tally().is_ready
+    before.claims.get(id) is some(earlier) and evidence.gather(before, id, earlier).tally().is_ready
   })
 }
 

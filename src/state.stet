@@ -7,7 +7,6 @@ import server/saved_state
 import server/store
 import ../share/parts { Part }
 import ./brief
-import ./clearance
 import ./instruments
 import ./records {
   are_spelled_alike, Claim, Credit, Name, name_key, Session, share_two_words, Statement,
@@ -32,7 +31,7 @@ pub type State {
   pub matches: store.Table<Text, Text, store.InMemory, MatchIndexes> = store.Table(),
   pub claims: store.Table<Text, Claim, store.InMemory, ClaimIndexes> = store.Table(),  // by id
 
-  // By claim and witness. Only access.stet can look inside one.
+  // By claim and witness. main.stet lists the only ways to look inside one.
   pub statements: store.Table<(Text, Text), Private<Statement>, store.InMemory, StatementIndexes> =
     store.Table(),
 }
@@ -159,7 +158,7 @@ pub State is saved_state.Stored {
 
     kept_support = tx.keeps_rule(
       "a claim is only accepted if it's ready or has other evidence",
-      rules.are_acceptances_supported(before, after, clearance.for_rules()),
+      rules.are_acceptances_supported(before, after),
     )
     proved require kept_support
 
