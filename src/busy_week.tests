@@ -4,14 +4,15 @@ import server/scenarios { TestClient }
 import ../share/parts { Part }
 import ./account { signed_in }
 import ./claims
-import ./records { SessionDate, SessionDetails, Verdict }
+import ./records { Note, SessionDate, SessionDetails, Verdict }
 import ./sessions
 import ./studio { answering, musician, Studio }
 
 pub data Week { studio: Studio, witness: TestClient, claimant: TestClient }
 
 pub fn busy_week() -> Week {
-  (bus, rain) = (session(last_bus), session(rain_a_fall))
+  bus = session(last_bus, "Last Bus to Papine\nHold Your Corner\nPapine Version")
+  rain = session(rain_a_fall, "")
   (winston, gladys) = (musician("Winston Blakely"), musician("Gladys Reid"))
   (cedric, delroy, errol) =
     (musician("Cedric Palmer"), musician("Delroy Grant"), musician("Errol Chin"))
@@ -56,7 +57,6 @@ const last_bus = SessionDetails {
   date: SessionDate { year: 1968, month: 3, day: 14 },
   producer: "Mrs. I. Lyn",
   reference: "Reel 214, shelf C",
-  songs: "Last Bus to Papine\nHold Your Corner\nPapine Version",
   notes: "Two-track. The session book has a line for the bass, but it was left blank.",
 }
 
@@ -67,9 +67,9 @@ const rain_a_fall = SessionDetails {
   producer: "Basil Thorne",
 }
 
-fn session(details: SessionDetails) -> Studio {
+fn session(details: SessionDetails, songs: Note) -> Studio {
   archivist = signed_in("archivist")
-  Studio { session_id: archivist.send(Server.sessions.add(details)), archivist }
+  Studio { session_id: archivist.send(Server.sessions.add(details, songs)), archivist }
 }
 
 fn say(witness: TestClient, claim_id: Str, verdict: Verdict, words: Str) {

@@ -19,9 +19,12 @@ import ./studio { Studio }
 
 with scenarios
 
-const journal: [u8] = embed "../test/earlier_release/state.1"
+const before_named_parts: [u8] = embed "../test/earlier_release/state.1"
+const before_songs: [u8] = embed "../test/earlier_release/before_songs.1"
 
-pub fn earlier_studio() -> Studio {
+pub fn earlier_studio() -> Studio { studio_from(before_named_parts) }
+
+fn studio_from(journal: [u8]) -> Studio {
   kill()
   for name in ["0", "end", "repeats", "room"] { remove_file("data/state.{name}") }
   write_file("data/state.1", journal)
@@ -91,5 +94,40 @@ test "its unnamed credit can be corrected with or without a name, which then sta
     expect tab.texts(css(".field-error")) == ["Say which instrument it was."]
     expect tab.texts(css("[aria-label=Credits] .part")) == ["Drums", "Piano", "Cello"]
     expect tab.has_text(css("[aria-label=Credits]"), "Tape box, on the word of Hortense")
+  })
+}
+
+// ## Data that the release at saved/0009 wrote
+// The songs of "Papine sides" are four lines: "Last Bus", a blank one, "Last Bus" again, and 150
+// letters. Those of "Rain" end in CR LF, and have a line of spaces between them. On the first:
+// - Winston is credited with drums and Gladys with piano, and both are matched.
+// - They've both confirmed Delroy's open claim to bass, to which Errol's is a rival.
+// - They both confirmed Cedric's claim to organ, which was accepted.
+
+test "each line of an earlier release's songs is a song, unless it's blank" with test_tabs {
+  play(() => {
+    studio = studio_from(before_songs)
+    sheet = studio.archivist.send(Server.sessions.sheet(studio.session_id))
+    expect sheet.songs.map(song => song.label())
+      == ["1 “Last Bus”", "2 “Last Bus”", "3 “{"a".repeat(150)}”"]
+
+    tab = studio.archivist.open_tab("/sessions?search=last+bus")
+    expect tab.texts(css(".session-title")) == ["Papine sides"]
+    tab.click("Papine sides")
+    tab.click("Correct")
+    tab.type("Year", "1969")
+    tab.click("Save session")
+    expect tab.texts(css(".tape-box dd")) == ["1969", "Mrs. Lyn", "Reel 214"]
+    expect tab.is_visible("The Comets") and tab.is_visible("Two-track.")
+
+    // A row that hasn't been saved again is upgraded at each start, and has to get the same ids.
+    rain_id = copy studio.archivist.send(Server.sessions.list(Query {})).rows[1].id
+    rain = studio.archivist.send(Server.sessions.sheet(rain_id))
+    expect rain.songs.map(song => song.label()) == ["1 “Rain”", "2 “Ashes”"]
+    expect Set.of((sheet.songs + rain.songs).map(song => copy song.id)).size == 5
+    kill()
+    start([])
+    expect studio.archivist.send(Server.sessions.sheet(rain_id)) == rain
+    expect studio.archivist.send(Server.sessions.sheet(studio.session_id)).songs == sheet.songs
   })
 }

@@ -1,5 +1,7 @@
 // The rows that the archive saves. A form shows the message that follows each `where`.
+import codec
 import fields
+import sha256
 import text_search
 import time
 import unicode
@@ -100,8 +102,50 @@ pub fn SessionDate.first_day(self) -> time.Date? {
 // A date with parts missing sorts before the fuller dates that it could stand for.
 pub fn SessionDate.sort_key(self) -> (Int, Int, Int) { (@year, @month else 0, @day else 0) }
 
-// `reference` says where the tape is kept, and `songs` has one title on each line.
+// `reference` says where the tape is kept.
 pub data SessionDetails {
+  title: Title,
+  artist: Line = "",
+  date: SessionDate,
+  producer: Line = "",
+  reference: Line = "",
+  notes: Note = "",
+}
+
+// A song keeps its id whatever becomes of its title or place, and no later song is given that id.
+// A title is only longer than a Title if an earlier release saved it.
+pub data Song { key id: Text, title: Text }
+
+// `entered_by` is an account id, and stays on the server.
+pub data Session { details: SessionDetails, entered_by: Text, songs: List<Song> = [] }
+
+pub Session is store.Row {
+  version = 2
+
+  // This isn't told the session's id, so a digest of the row sets its songs apart from another's.
+  fn upgrade(take earlier: SessionV1) -> Session {
+    DetailsV1 { title, artist, date, producer, reference, songs, notes } = earlier.details
+    row = "{title}\n{artist}\n{date.sort_key()}\n{producer}\n{reference}\n{songs}\n{notes}"
+    digest = codec.hex(sha256.sha256(row)[..8])
+    var listed = List<Song>()
+    for at, line in songs.lines() {
+      if not line.is_blank() { listed.push(Song { id: "{digest}-{at}", title: line }) }
+    }
+
+    Session {
+      details: SessionDetails { title, artist, date, producer, reference, notes },
+      entered_by: earlier.entered_by,
+      songs: listed,
+    }
+  }
+}
+
+// A session as it was saved while `songs` had one title on each line.
+data SessionV1 { details: DetailsV1, entered_by: Text }
+
+pub SessionV1 is store.Row
+
+data DetailsV1 {
   title: Title,
   artist: Line = "",
   date: SessionDate,
@@ -110,9 +154,6 @@ pub data SessionDetails {
   songs: Note = "",
   notes: Note = "",
 }
-
-// `entered_by` is an account id, and stays on the server.
-pub data Session { details: SessionDetails, entered_by: Text }
 
 // A credit that the archivist already knew of. `on_word_of` names those whose word it rests on.
 pub type Credit { pub name: Name, pub part: Part, pub source: Source, on_word_of: List<Name> = [] }

@@ -5,7 +5,8 @@ import text_search
 import time
 import extra/data_table { Query, ServerPage }
 import server/backend { Now, Staff, Tx, User }
-import ./records { Session, SessionDate, SessionDetails }
+import ../share/tracks { Track }
+import ./records { Note, Session, SessionDate, SessionDetails, Song, Title }
 import ./room
 import ./state { State }
 
@@ -19,11 +20,13 @@ pub fn Heading.new(db: State, id: Str) -> Heading {
   Heading { id, title, artist, date }
 }
 
-pub data Sheet { key id: Text, details: SessionDetails }
+pub data Sheet { key id: Text, details: SessionDetails, songs: List<Track> }
 
-export query sheet(_: User, db: State, id: Text) -> Sheet {
-  Sheet { id, details: db.session(id).details }
+fn sheet_of(db: State, id: Str) -> Sheet {
+  Sheet { id, details: db.session(id).details, songs: db.tracks(id) }
 }
+
+export query sheet(_: User, db: State, id: Text) -> Sheet { sheet_of(db, id) }
 
 // ## Searching
 
@@ -42,11 +45,11 @@ export query list(_: User, db: State, query: Query) -> ServerPage<Listed> {
   words = query.search_words()
   var found = List<Listed>()
   for row in db.sessions.all() {
-    (id, details) = (row.key(), row.value().details)
+    (id, session) = (row.key(), row.value())
     credited = room.credited(db, id).map(player => copy player.name)
-    text = searchable_text(details, credited)
+    text = searchable_text(session, credited)
     if not words.all(word => text_search.contains(text, word)) { continue }
-    SessionDetails { title, artist, producer, date, .. } = details
+    SessionDetails { title, artist, producer, date, .. } = session.details
     found.push(Listed { id, title, artist, producer, date, credit_count: credited.size })
   }
 
@@ -63,23 +66,34 @@ export query list(_: User, db: State, query: Query) -> ServerPage<Listed> {
 }
 
 // Whatever a musician might remember a session by.
-fn searchable_text(details: SessionDetails, credited: [Text]) -> Text {
-  SessionDetails { title, artist, date, producer, reference, songs, .. } = details
+fn searchable_text(session: Session, credited: [Text]) -> Text {
+  SessionDetails { title, artist, date, producer, reference, .. } = session.details
+  songs = session.songs.map(song => copy song.title).join(" ")
   "{title} {artist} {date.year} {producer} {reference} {songs} {credited.join(" ")}"
 }
 
 // ## The archivist's changes
 
+// `songs` has one title on each line.
 export mutation add(
   _: Staff,
   edit db: State,
   edit tx: Tx,
   now: Now,
   details: SessionDetails,
+  songs: Note = "",
 ) -> Text {
   check_date(details.date, time.date(now))
+  var listed = List<Song>()
+  for line in songs.lines() {
+    if line.is_blank() { continue }
+    title =
+      Title.of(line) else fail calls.invalid("Keep each title to 120 characters.", field: "songs")
+    listed.push(Song { id: tx.new_id(), title })
+  }
+
   id = tx.new_id()
-  db.sessions.insert(id, Session { details, entered_by: tx.user_id })
+  db.sessions.insert(id, Session { details, entered_by: tx.user_id, songs: listed })
   id
 }
 
@@ -99,7 +113,7 @@ export mutation update(
 
 export mutation remove(_: Staff, edit db: State, seen: Seen<Sheet>) {
   id = seen.value.id
-  seen.check_unchanged(Sheet { id, details: db.session(id).details })
+  seen.check_unchanged(sheet_of(db, id))
   if db.claims.count_by(it => it.session, id) > 0 {
     fail calls.invalid(
       "Someone has made a claim on this session, so it has to stay in the archive."

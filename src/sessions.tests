@@ -38,8 +38,9 @@ test "the archivist enters a session, corrects it and deletes it" with test_tabs
 test "a player finds sessions oldest first, by any words that they remember" with test_tabs {
   play(() => {
     archivist = signed_in("archivist")
+    ashes = SessionDetails { title: "Ashes", date: SessionDate { year: 1972 } }
+    _ = archivist.send(Server.sessions.add(ashes, "Bus Stop Dub"))
     for details in [
-      SessionDetails { title: "Ashes", date: SessionDate { year: 1972 }, songs: "Bus Stop Dub" },
       SessionDetails { title: "Last Bus", date: SessionDate { year: 1968, month: 11 } },
       SessionDetails { title: "Rain", date: SessionDate { year: 1968, month: 2 } },
     ] {
@@ -87,5 +88,16 @@ test "a session's date has to exist, and to have come" {
     tomorrow = SessionDate { year: 2027, month: 3, day: 2 }
     expect archivist.send(Server.sessions.add(dated(tomorrow))) fails e
       and e.message == "That date hasn't come yet."
+  })
+}
+
+test "each of a new session's songs has a title of up to 120 characters" {
+  play(() => {
+    (archivist, details) = (signed_in("archivist"), dated(SessionDate { year: 1968 }))
+    expect archivist.send(Server.sessions.add(details, "Rain\n{"é".repeat(121)}")) fails e
+      and e.message == "Keep each title to 120 characters."
+    id = archivist.send(Server.sessions.add(details, "Rain\n \nRain\n{"é".repeat(120)}"))
+    expect archivist.send(Server.sessions.sheet(id)).songs.map(song => song.label())
+      == ["1 “Rain”", "2 “Rain”", "3 “{"é".repeat(120)}”"]
   })
 }

@@ -6,6 +6,7 @@ import server/private_rows { Private }
 import server/saved_state
 import server/store
 import ../share/parts { Part }
+import ../share/tracks { Track }
 import ./brief
 import ./instruments
 import ./records {
@@ -240,6 +241,15 @@ pub fn State.resembles(self, account_id: Str, name: Str) -> Bool {
 
 pub fn State.session(self, id: Str) -> Session {
   @sessions.get(id) else fail calls.not_found("That session isn't in the archive.")
+}
+
+pub fn State.tracks(self, session_id: Str) -> List<Track> {
+  var found = List<Track>()
+  for at, song in @session(session_id).songs {
+    found.push(Track { id: song.id, number: at + 1, title: song.title })
+  }
+
+  found
 }
 
 pub fn State.credits_on(self, session_id: Str) -> List<((Text, Text), Credit)> {

@@ -20,7 +20,7 @@ pub view SessionDialog(on.close) {
       }
     >
       <h2>"Enter a session"</h2>
-      <SessionFields draft={edit @draft} on.cancel={on.close()}/>
+      <SessionFields draft={edit @draft} is_new={true} on.cancel={on.close()}/>
     </form>
   </dialog.AlertDialog>
 }
@@ -38,12 +38,13 @@ pub view EditSessionDialog(sheet: Sheet, on.close) {
       }
     >
       <h2>"Correct this session"</h2>
-      <SessionFields draft={edit @draft} on.cancel={on.close()}/>
+      <SessionFields draft={edit @draft} is_new={false} on.cancel={on.close()}/>
     </form>
   </dialog.AlertDialog>
 }
 
-view SessionFields(edit draft: Draft<SessionDetails>, on.cancel) {
+// Once a song may have been claimed, a line of text can't say which one it is.
+view SessionFields(edit draft: Draft<SessionDetails>, is_new: Bool, on.cancel) {
   <div class="fields">
     <Field label="Title" value={edit @draft.title} required autofocus/>
     <Field label="Singer or group" value={edit @draft.artist}/>
@@ -65,7 +66,7 @@ view SessionFields(edit draft: Draft<SessionDetails>, on.cancel) {
     <Field label="Producer" value={edit @draft.producer}/>
     <Field label="Tape or shelf number" value={edit @draft.reference}/>
   </div>
-  <label>"Songs, one on each line" <textarea value={edit @draft.songs}></textarea></label>
+  if is_new { <label>"Songs, one on each line" <textarea name="songs"></textarea></label> }
   <label>
     "Notes, which every player can read" <textarea value={edit @draft.notes}></textarea>
   </label>

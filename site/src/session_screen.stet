@@ -6,7 +6,6 @@ import widgets/dialog
 import ../../src/account
 import ../../src/claims
 import ../../src/credits
-import ../../src/records { SessionDetails }
 import ../../src/sessions { Sheet }
 import ../../src/statements
 import ./claim_form { ClaimButton }
@@ -56,7 +55,7 @@ view SessionScreen(id: Text) at "/sessions/{id}" in Shell {
         </section>
       }
     </div>
-    <TapeBox details={@sheet.details}/>
+    <TapeBox sheet={@sheet}/>
   </div>
 }
 
@@ -83,8 +82,8 @@ view SessionButtons(sheet: Sheet) {
   }
 }
 
-view TapeBox(details: SessionDetails) {
-  live songs = details.songs.lines().filter(song => not song.is_blank()).map(song => Text(song))
+view TapeBox(sheet: Sheet) {
+  details = sheet.details
 
   <aside class="card stack tape-box">
     <h2>"On the tape box"</h2>
@@ -93,9 +92,9 @@ view TapeBox(details: SessionDetails) {
       <Fact label="Producer" text={details.producer}/>
       <Fact label="Tape" text={details.reference}/>
     </dl>
-    if not @songs.is_empty() {
+    if not sheet.songs.is_empty() {
       <ol>
-        for i, song in @songs key i { <li>{song}</li> }
+        for song in sheet.songs { <li>{song.title}</li> }
       </ol>
     }
     if not details.notes.is_blank() { <p class="written muted">{details.notes}</p> }
