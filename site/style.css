@@ -96,6 +96,9 @@ fieldset[name=code] { display: contents }
 .tape-box dt { color: var(--muted-foreground); font-weight: 400 }
 .tape-box dd { margin: 0 }
 .tape-box ol { margin: 0; padding: 1rem 0 0 1.4rem; border-top: 1px dashed var(--border); font-family: var(--font-heading); font-size: 1.1rem }
+.song-editor { padding-top: 1rem; border-top: 1px dashed var(--border) }
+.song-editor .song { flex: 1; font-family: var(--font-heading); font-size: 1.1rem }
+.song-editor > form { gap: .5rem }
 .credits { margin: 0; padding: 0; list-style: none }
 .credits > li { display: grid; grid-template-columns: minmax(6rem, 9.5rem) 1fr auto; align-items: center; gap: 1rem; margin: 0; padding-block: .65rem; border-top: 1px solid var(--border) }
 .credits .part { color: var(--muted-foreground); font-size: .8rem; font-weight: 600; letter-spacing: .06em; text-transform: uppercase }

@@ -144,6 +144,7 @@ const only_for_archivists: List<Text> = [
   "/_calls/credits/add", "/_calls/credits/correct", "/_calls/credits/remove",
   "/_calls/decisions/*", "/_calls/desk/*", "/_calls/musicians/*", "/_calls/people/*",
   "/_calls/review/*", "/_calls/sessions/add", "/_calls/sessions/remove", "/_calls/sessions/update",
+  "/_calls/songs/*",
 ]
 
 // This is called for each of two claimants, on one server. Each has a session and a witness.

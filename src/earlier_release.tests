@@ -4,6 +4,7 @@
 // - Gladys's claim to piano was accepted on other evidence.
 // - Delroy and Errol each have an open claim to "Another instrument".
 // - Marcia has an open claim to organ, and has since been made an archivist.
+import calls { Edit }
 import test_tabs { css }
 import extra/data_table { Query }
 import server/scenarios {
@@ -15,6 +16,7 @@ import ./decisions
 import ./main { play }
 import ./reset
 import ./sessions
+import ./songs
 import ./studio { Studio }
 
 with scenarios
@@ -119,6 +121,13 @@ test "each line of an earlier release's songs is a song, unless it's blank" with
     tab.click("Save session")
     expect tab.texts(css(".tape-box dd")) == ["1969", "Mrs. Lyn", "Reel 214"]
     expect tab.is_visible("The Comets") and tab.is_visible("Two-track.")
+
+    // The long title can be left as it is, but any other has to fit.
+    long = copy sheet.songs[2]
+    for (title, is_taken) in [(copy long.title, true), ("a".repeat(149), false)] {
+      retitling = Server.songs.retitle(sheet.id, long.id, Edit.of(long.title, title))
+      expect (studio.archivist.send(retitling) succeeds) == is_taken
+    }
 
     // A row that hasn't been saved again is upgraded at each start, and has to get the same ids.
     rain_id = copy studio.archivist.send(Server.sessions.list(Query {})).rows[1].id

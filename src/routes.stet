@@ -13,6 +13,7 @@ import ./people
 import ./reset
 import ./review
 import ./sessions
+import ./songs
 import ./state { database }
 import ./statements
 
@@ -35,6 +36,7 @@ pub fn add(edit router: backend.Router) {
   reset.add_routes(edit router)
   review.add_routes(edit router)
   sessions.add_routes(edit router)
+  songs.add_routes(edit router)
   statements.add_routes(edit router)
   backend.add_sign_out(edit router, database)
   router.background(() => account_mail.send_codes(database))

@@ -21,7 +21,7 @@ test "the archivist enters a session, corrects it and deletes it" with test_tabs
     tab.type("Year", "1968")
     tab.click("Save session")
     expect tab.texts(css(".tape-box dd")) == ["March 1968"]
-    expect tab.texts(css(".tape-box li")) == ["Last Bus", "Last Bus Version"]
+    expect tab.texts(css(".tape-box .song")) == ["1. Last Bus", "2. Last Bus Version"]
 
     tab.click("Correct")
     tab.type("Day", "14")

@@ -3,6 +3,7 @@ import calls { Edit, ExportCall, Seen }
 import server/scenarios { TestClient, anonymous, checkpoint }
 import ../share/parts { Instrument, InstrumentName, Part }
 import ../share/sources { Source }
+import ../share/tracks { Track }
 import ./account { joined, mailed_code, signed_in }
 import ./claims
 import ./credits { Entry }
@@ -10,7 +11,7 @@ import ./decisions { Grounds }
 import ./desk
 import ./musicians { Match }
 import ./people { id_of }
-import ./records { Name, SessionDate, SessionDetails, Verdict }
+import ./records { Name, Note, SessionDate, SessionDetails, Verdict }
 import ./reset
 import ./review
 import ./sessions
@@ -20,11 +21,24 @@ import ./support { Tally }
 // The archivist, and a session that she has entered.
 pub data Studio { archivist: TestClient, session_id: Text }
 
-pub fn open_studio(title: Str = "Last Bus") -> Studio {
+pub fn open_studio(title: Str = "Last Bus", songs: Note = "") -> Studio {
   archivist = signed_in("archivist")
   details = SessionDetails { title, date: SessionDate { year: 1968 } }
-  session_id = archivist.send(Server.sessions.add(details))
+  session_id = archivist.send(Server.sessions.add(details, songs))
   Studio { archivist, session_id }
+}
+
+pub const three_songs: Note = "Last Bus\nHold Your Corner\nPapine Version"
+
+pub fn Studio.songs(self) -> List<Track> {
+  @archivist.send(Server.sessions.sheet(@session_id)).songs
+}
+
+// The ids of the songs that have these numbers now.
+pub fn Studio.song_ids(self, numbers: [Int]) -> List<Text> {
+  if numbers.is_empty() { return [] }
+  tracks = @songs()
+  numbers.map(number => copy tracks[number - 1].id)
 }
 
 pub fn Studio.credit(self, name: Str, instrument: Instrument, on_word_of: List<Name> = []) {

@@ -66,7 +66,9 @@ view SessionFields(edit draft: Draft<SessionDetails>, is_new: Bool, on.cancel) {
     <Field label="Producer" value={edit @draft.producer}/>
     <Field label="Tape or shelf number" value={edit @draft.reference}/>
   </div>
-  if is_new { <label>"Songs, one on each line" <textarea name="songs"></textarea></label> }
+  if is_new {
+    <label>"Songs, one on each line" <textarea name="songs"></textarea></label>
+  }
   <label>
     "Notes, which every player can read" <textarea value={edit @draft.notes}></textarea>
   </label>

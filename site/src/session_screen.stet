@@ -16,6 +16,7 @@ import ./question_card { QuestionCard }
 import ./session_claims { SessionClaims }
 import ./session_form { EditSessionDialog }
 import ./session_parts { date_text, Record }
+import ./song_editor { SongEditor }
 
 view SessionScreen(id: Text) at "/sessions/{id}" in Shell {
   live me = await Server.account.me()
@@ -55,7 +56,7 @@ view SessionScreen(id: Text) at "/sessions/{id}" in Shell {
         </section>
       }
     </div>
-    <TapeBox sheet={@sheet}/>
+    <TapeBox sheet={@sheet} may_change={@me.is_archivist}/>
   </div>
 }
 
@@ -82,7 +83,7 @@ view SessionButtons(sheet: Sheet) {
   }
 }
 
-view TapeBox(sheet: Sheet) {
+view TapeBox(sheet: Sheet, may_change: Bool) {
   details = sheet.details
 
   <aside class="card stack tape-box">
@@ -92,7 +93,9 @@ view TapeBox(sheet: Sheet) {
       <Fact label="Producer" text={details.producer}/>
       <Fact label="Tape" text={details.reference}/>
     </dl>
-    if not sheet.songs.is_empty() {
+    if may_change {
+      <SongEditor session_id={sheet.id} tracks={sheet.songs}/>
+    } else if not sheet.songs.is_empty() {
       <ol>
         for song in sheet.songs { <li>{song.title}</li> }
       </ol>
