@@ -5,3 +5,15 @@ pub data Track { key id: Text, number: Int, title: Text }
 
 // Titles may repeat, so none is shown without its number.
 pub fn Track.label(self) -> Text { "{@number} “{@title}”" }
+
+pub fn labels(tracks: [Track]) -> Text { tracks.map(track => track.label()).join(", ") }
+
+// The songs of a claim or a credit.
+pub fn songs_text(tracks: [Track]) -> Text {
+  if tracks.is_empty() { "Songs not known" } else { labels(tracks) }
+}
+
+// As in "drums (songs not known)".
+pub fn with_songs(subject: Str, tracks: [Track]) -> Text {
+  "{subject} ({if tracks.is_empty() { "songs not known" } else { labels(tracks) }})"
+}

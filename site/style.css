@@ -106,6 +106,11 @@ fieldset[name=code] { display: contents }
 .credits small { display: block }
 .credits strong + .badge { margin-inline-start: .6rem }
 
+/* Songs */
+.songs { display: block; font-size: .9rem; overflow-wrap: anywhere }
+.song-boxes > legend { margin-bottom: .4rem; padding: 0 }
+.song-boxes label { font-weight: 400; overflow-wrap: anywhere }
+
 /* Claims */
 .cards { --gap: 1.25rem; max-width: 49rem }
 .question form, .decision form { max-width: none }

@@ -6,6 +6,19 @@ import ../share/parts { Part }
 import ./records { are_spelled_alike, Claim, Credit, name_key, share_two_words, Statement }
 import ./state { State }
 
+// ## Songs
+
+pub spec fn is_listed(db: State, session_id: Str, song_id: Str) -> Bool {
+  db.sessions.row(session_id) is some(session)
+    and (any song in session.songs { song.id == song_id })
+}
+
+pub spec fn is_named(db: State, session_id: Str, song_id: Str) -> Bool {
+  any key: (Text, Text) {
+    key.0 == session_id and db.credits.row(key) is some(credit) and credit.songs.has(song_id)
+  }
+}
+
 // ## Credits
 
 // Whether an archivist has matched this name to this account.

@@ -3,28 +3,46 @@ import calls { Edit, Seen }
 import server/backend { Staff, Tx, User }
 import ../share/parts { Part }
 import ../share/sources { Source }
+import ../share/tracks { Track }
 import ./access
 import ./instruments
 import ./notices
-import ./records { Credit, Name, name_key }
+import ./records { Credit, Name, name_key, SongIds }
 import ./room
+import ./room { Played }
 import ./sessions { Heading }
+import ./songs { check_listed }
 import ./state { State }
 
-pub data Entry { name: Name, part: Part, source: Source, on_word_of: List<Name> = [] }
+pub data Entry {
+  name: Name,
+  part: Part,
+  source: Source,
+  on_word_of: List<Name> = [],
+  songs: SongIds = [],
+}
+
 pub data KnownCredit { key id: Text, entry: Entry }
 
 // Whether a credit's player can be asked about claims.
 pub type Presence = no_account | has_account | you
 
 // `known` is none for a credit that comes from an accepted claim.
-pub data Listed { key id: Text, name: Text, part: Part, presence: Presence, known: KnownCredit? }
+pub data Listed {
+  key id: Text,
+  name: Text,
+  part: Part,
+  songs: List<Track>,
+  presence: Presence,
+  known: KnownCredit?,
+}
 
 export query on_session(user: User, db: State, session_id: Text) -> List<Listed> {
   room.credited(db, session_id).sorted_by(it => instruments.key(it.part)).map(it => Listed {
     id: it.id,
     name: it.name,
     part: it.part,
+    songs: db.tracks(session_id, it.songs),
     presence: presence(user, it.account_id),
     known: it.known.map(credit => shown(user, it.id, credit)),
   })
@@ -36,14 +54,14 @@ fn presence(user: User, account_id: Text?) -> Presence {
 }
 
 fn shown(user: User, id: Str, credit: Credit) -> KnownCredit {
-  Credit { name, part, source, .. } = credit
+  Credit { name, part, source, songs, .. } = credit
   KnownCredit {
     id,
-    entry: Entry { name, part, source, on_word_of: access.visible_vouchers(user, credit) },
+    entry: Entry { name, part, source, on_word_of: access.visible_vouchers(user, credit), songs },
   }
 }
 
-pub data OwnCredit { session: Heading, parts: List<Part> }
+pub data OwnCredit { session: Heading, parts: List<Played> }
 
 // The sessions that the player is credited on, oldest first.
 export query mine(user: User, db: State) -> List<OwnCredit> {
@@ -103,7 +121,8 @@ fn current(user: User, db: State, session_id: Str, id: Str) -> KnownCredit {
 }
 
 fn checked(db: State, session_id: Str, entry: Entry) -> Credit {
-  Entry { name, part, source, on_word_of } = entry
+  Entry { name, part, source, on_word_of, songs } = entry
+  check_listed(db, session_id, songs)
   if source is :word and on_word_of.is_empty() {
     fail calls.invalid("Say whose word this credit rests on.", field: "on_word_of")
   }
@@ -114,5 +133,5 @@ fn checked(db: State, session_id: Str, entry: Entry) -> Credit {
     fail calls.invalid("They're already credited with that part.", field: "name")
   }
 
-  Credit(name, part, source, on_word_of: on_word_of)
+  Credit(name, part, source, on_word_of: on_word_of, songs: songs)
 }

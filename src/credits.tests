@@ -2,7 +2,7 @@ import test_tabs { css }
 import server/scenarios
 import ./account { joined }
 import ./main { play }
-import ./studio { confirm, open_studio }
+import ./studio { confirm, open_studio, three_songs }
 import ./sessions
 import ./musicians
 
@@ -91,8 +91,9 @@ test "a session is found by a player's name, and its credits go when it does" wi
 test "a player's first screen lists their credits, known or accepted, and no open claim"
     with test_tabs {
   play(() => {
-    (bus, rain, ashes) = (open_studio(), open_studio("Rain"), open_studio("Ashes"))
-    winston = bus.player("winston", :percussion)
+    (bus, rain, ashes) =
+      (open_studio(songs: three_songs), open_studio("Rain"), open_studio("Ashes"))
+    winston = bus.player("winston", :percussion, songs: [3, 1])
     bus.credit("winston", :drums)
     bus.credit("Gladys", :piano)
     rain.accept(rain.claim_by(winston, :hand_drums), other_evidence: "A photograph.")
@@ -100,7 +101,10 @@ test "a player's first screen lists their credits, known or accepted, and no ope
 
     tab = winston.open_tab("/")
     expect tab.texts(css(".own-credits a")) == ["Last Bus", "Rain"]
-    expect tab.texts(css(".own-credits small")) == ["Drums, Percussion · 1968", "Hand drums · 1968"]
+    expect tab.texts(css(".own-credits small")) == [
+      "Drums (songs not known), Percussion (1 “Last Bus”, 3 “Papine Version”) · 1968",
+      "Hand drums (songs not known) · 1968",
+    ]
   })
 }
 
@@ -147,14 +151,68 @@ test "a known credit to another instrument names it, and is that part however it
 
     confirm(winston, studio.claim_by(delroy, :other, called: "steel pan"))
     home = winston.open_tab("/?pile=answered")
-    expect home.texts(css(".own-credits small")) == ["Drums, Banjo, Cello, Steel pan · 1968"]
+    expect home.texts(css(".own-credits small")) == [
+      "Drums (songs not known), Banjo (songs not known), Cello (songs not known), Steel pan (songs not known) · 1968",
+    ]
     expect home.texts(css(".context")) == [
-      "You're credited here on drums, banjo, Cello, and Steel pan. Already credited with this part: winston.",
+      "You're credited here on drums (songs not known), banjo (songs not known), Cello (songs not known), and Steel pan (songs not known). Already credited with this part: winston.",
     ]
 
     tab.reload()
     tab.click("delroy")
     expect tab.texts(css(".holders")) == ["Credited to winston."]
     expect tab.texts(css(".caution")) == ["They're credited with this part themselves."]
+  })
+}
+
+test "a known credit names its songs or says that they aren't known, and can be corrected"
+    with test_tabs {
+  play(() => {
+    studio = open_studio(songs: three_songs)
+    tab = studio.archivist.open_tab(studio.address())
+    tab.click("Add a known credit")
+    tab.type("Musician", "Gladys")
+    tab.type("Instrument", "Piano")
+    tab.click("Save credit")
+    expect tab.texts(css(".form-error")) == ["Tick the songs, or “Songs not known”."]
+    for box in ["Songs not known", "3 “Papine Version”", "1 “Last Bus”"] { tab.click(box) }
+    expect not tab.is_checked("Songs not known")
+    tab.click("Save credit")
+    expect tab.texts(css(".credits .songs")) == ["1 “Last Bus”, 3 “Papine Version”"]
+
+    for (box, shown) in [
+      ("1 “Last Bus”", "3 “Papine Version”"), ("Songs not known", "Songs not known"),
+    ] {
+      tab.click("Change Gladys, Piano")
+      tab.click("Correct this credit")
+      tab.click(box)
+      tab.click("Save credit")
+      expect tab.texts(css(".credits .songs")) == [shown]
+    }
+  })
+}
+
+test "a name has one known credit for a part, which names only its own session's songs, once each" {
+  play(() => {
+    (studio, elsewhere) = (open_studio(songs: three_songs), open_studio("Rain", songs: "Rain"))
+    studio.credit("Gladys", :piano, songs: [1])
+    expect studio.credit("Gladys", :piano, songs: [2]) fails e
+      and e.message == "They're already credited with that part."
+    expect studio.credit("Pat", :flute, songs: [2, 2]) fails e
+      and e.message == "Choose each song once."
+
+    entry = Entry {
+      name: "Pat",
+      part: Part(:flute),
+      source: :sleeve,
+      songs: elsewhere.song_ids([1]),
+    }
+
+    expect studio.archivist.send(Server.credits.add(studio.session_id, entry)) fails e
+      and e.message == "One of those songs isn't on this session."
+
+    // Its known credits' songs don't keep a session from being deleted.
+    sheet = studio.archivist.send(Server.sessions.sheet(studio.session_id))
+    studio.archivist.send(Server.sessions.remove(Seen.of(sheet)))
   })
 }

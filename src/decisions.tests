@@ -240,14 +240,14 @@ test "a decision is stopped by a witness who has changed their answer" with test
     confirm(winston, id)
     earlier = studio.grounds(id)
     desk = studio.archivist.open_tab(studio.review_address(:bass))
-    expect desk.has_text(css(".testimony"), "Drums · answered")
+    expect desk.has_text(css(".testimony"), "Drums (songs not known) · answered")
 
     retraction = Edit<Answer?>.of(Answer { verdict: :confirm }, Answer { verdict: :pass })
     _ = winston.send(Server.statements.answer(id, retraction))
     expect studio.archivist.send(Server.decisions.accept(id, earlier, "", "A photo.")) fails e
       and e.code == "changed_elsewhere"
     desk.reload()
-    expect desk.has_text(css(".testimony"), "Drums · changed")
+    expect desk.has_text(css(".testimony"), "Drums (songs not known) · changed")
   })
 }
 

@@ -116,6 +116,9 @@ pub data SessionDetails {
 // A title is only longer than a Title if an earlier release saved it.
 pub data Song { key id: Text, title: Text }
 
+// The ids of some of a session's songs. A claim or a credit has none if its songs aren't known.
+pub type SongIds = List<Text>
+
 // `entered_by` is an account id, and stays on the server.
 pub data Session { details: SessionDetails, entered_by: Text, songs: List<Song> = [] }
 
@@ -156,12 +159,24 @@ data DetailsV1 {
 }
 
 // A credit that the archivist already knew of. `on_word_of` names those whose word it rests on.
-pub type Credit { pub name: Name, pub part: Part, pub source: Source, on_word_of: List<Name> = [] }
+pub type Credit {
+  pub name: Name,
+  pub part: Part,
+  pub source: Source,
+  on_word_of: List<Name> = [],
+  pub songs: SongIds = [],
+}
 
 pub Credit is store.Row
 
-pub fn Credit.new(name: Name, part: Part, source: Source, on_word_of: List<Name> = []) -> Credit {
-  Credit { name, part, source, on_word_of }
+pub fn Credit.new(
+  name: Name,
+  part: Part,
+  source: Source,
+  on_word_of: List<Name> = [],
+  songs: SongIds = [],
+) -> Credit {
+  Credit { name, part, source, on_word_of, songs }
 }
 
 // main.stet lists the only ways to this.

@@ -9,6 +9,7 @@ import ./evidence { Evidence }
 import ./instruments
 import ./records { Claim, Decision, Name, Statement, Status, Verdict }
 import ./room
+import ./room { Played }
 import ./sessions { Heading }
 import ./state { State }
 import ./support
@@ -49,7 +50,7 @@ pub data Testimony {
   key witness_id: Text,
   witness: Text,
   has_claimants_name: Bool,
-  parts: List<Part>,
+  parts: List<Played>,
   verdict: Verdict,
   words: Text,
   at: Moment,
@@ -186,7 +187,7 @@ fn testimony(
     near_names: found.near_names(db, witness_id),
     go_betweens: support.go_betweens(found.seats, filed.claimant_id, witness_id)
       .map(it => found.name_of(db, it)),
-    stake: if parts.any(it => instruments.are_same(it, filed.part)) {
+    stake: if parts.any(it => instruments.are_same(it.part, filed.part)) {
       :holds_part
     } else if db.has_open_claim(filed.session_id, witness_id, filed.part) {
       :claims_part

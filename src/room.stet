@@ -1,14 +1,22 @@
 // Finds who was in the room. A credit is one that the archivist entered, or a claim that was
 // accepted. The second kind isn't copied anywhere, so it can't outlive its decision.
 import ../share/parts { Part }
+import ../share/tracks { Track }
 import ./brief
 import ./instruments
-import ./records { Claim, Credit, name_key }
+import ./records { Claim, Credit, name_key, SongIds }
 import ./state { State }
 
 // `id` is the credit's, or the claim's if there's no `known` credit. `account_id` is none if the
 // name hasn't been matched.
-pub data Credited { id: Text, name: Text, part: Part, account_id: Text?, known: Credit? = none }
+pub data Credited {
+  id: Text,
+  name: Text,
+  part: Part,
+  songs: SongIds,
+  account_id: Text?,
+  known: Credit? = none,
+}
 
 pub fn credited(db: State, session_id: Str) -> List<Credited> {
   claim every player in result {
@@ -34,6 +42,7 @@ pub fn credited(db: State, session_id: Str) -> List<Credited> {
     id,
     name: credit.name,
     part: credit.part,
+    songs: credit.songs,
     account_id: db.account_for(credit.name),
     known: copy credit,
   })
@@ -62,7 +71,13 @@ pub fn credited(db: State, session_id: Str) -> List<Credited> {
     is_listed =
       found.any(it => it.account_id == claimant_id and instruments.are_same(it.part, part))
     if not is_listed {
-      found.push(Credited { id, name: db.name_of(claimant_id), part, account_id: claimant_id })
+      found.push(Credited {
+        id,
+        name: db.name_of(claimant_id),
+        part,
+        songs: [],
+        account_id: claimant_id,
+      })
     }
   }
 
@@ -88,10 +103,16 @@ pub fn has_part(db: State, session_id: Str, account_id: Str, part: Part) -> Bool
     .any(it => it.account_id == account_id and instruments.are_same(it.part, part))
 }
 
-// Each part once, in a sleeve's order.
-pub fn parts_of(db: State, session_id: Str, account_id: Str) -> List<Part> {
+pub data Played { part: Part, songs: List<Track> }
+
+// In a sleeve's order. A credit that they have under two names is given once.
+pub fn parts_of(db: State, session_id: Str, account_id: Str) -> List<Played> {
   theirs = credited(db, session_id).filter(it => it.account_id == account_id)
-  Map.of(theirs, it => (instruments.key(it.part), copy it.part)).values().sorted_by(instruments.key)
+  Map
+    .of(theirs, it => ((instruments.key(it.part), it.songs.sorted()), copy it))
+    .values()
+    .sorted_by(it => instruments.key(it.part))
+    .map(it => Played { part: it.part, songs: db.tracks(session_id, it.songs) })
 }
 
 // The names of those who are credited with this part.

@@ -126,6 +126,24 @@ pub fn do_claims_have_sessions(before: State, after: State) -> Bool {
     })
 }
 
+// ## Songs
+
+// A song can be missing because a row has just named it, or because it has just been removed.
+pub fn are_named_songs_listed(before: State, after: State) -> Bool {
+  are_credited_listed = after.credits.all_changes(before.credits, ((session_id, _), _, later) => {
+    credit = later else return true
+    after.lists_songs(session_id, credit.songs)
+  })
+
+  are_kept = after.sessions.all_changes(before.sessions, (session_id, earlier, _) => {
+    session = earlier else return true
+    kept = after.song_ids(session_id)
+    session.songs.all(song => kept.has(song.id) or not after.is_song_named(session_id, song.id))
+  })
+
+  are_credited_listed and are_kept
+}
+
 // ## Statements
 
 pub fn are_statements_own(before: State, after: State, user_id: Str) -> Bool {

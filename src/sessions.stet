@@ -23,7 +23,7 @@ pub fn Heading.new(db: State, id: Str) -> Heading {
 pub data Sheet { key id: Text, details: SessionDetails, songs: List<Track> }
 
 fn sheet_of(db: State, id: Str) -> Sheet {
-  Sheet { id, details: db.session(id).details, songs: db.tracks(id) }
+  Sheet { id, details: db.session(id).details, songs: db.tracks(id, db.song_ids(id)) }
 }
 
 export query sheet(_: User, db: State, id: Text) -> Sheet { sheet_of(db, id) }

@@ -69,7 +69,26 @@ export mutation remove(_: Staff, edit db: State, session_id: Text, seen: Seen<So
   var session = db.session(session_id)
   song = session.songs.remove(place_of(session.songs, seen.value.id))
   seen.check_unchanged(song)
+  if db.is_song_named(session_id, song.id) {
+    fail calls.invalid("A claim or a known credit names this song, so it has to stay.")
+  }
+
   db.sessions.put(session_id, session)
+}
+
+// Refuses songs that a new claim or a known credit can't name.
+pub fn check_listed(db: State, session_id: Str, chosen: [Text]) {
+  if not db.lists_songs(session_id, chosen) {
+    fail calls.invalid("One of those songs isn't on this session.", field: "songs")
+  }
+
+  check_distinct(chosen)
+}
+
+fn check_distinct(chosen: [Text]) {
+  if Set.of(chosen).size < chosen.size {
+    fail calls.invalid("Choose each song once.", field: "songs")
+  }
 }
 
 fn place_of(songs: [Song], id: Str) -> Int {

@@ -10,7 +10,8 @@ import ../share/tracks { Track }
 import ./brief
 import ./instruments
 import ./records {
-  are_spelled_alike, Claim, Credit, Name, name_key, Session, share_two_words, Statement,
+  are_spelled_alike, Claim, Credit, Name, name_key, Session, share_two_words, Song, SongIds,
+  Statement,
 }
 import ./roles
 import ./roles { Role }
@@ -205,6 +206,12 @@ pub State is saved_state.Stored {
     kept_sessions =
       checks.keeps_rule("a claim's session exists", rules.do_claims_have_sessions(before, after))
     proved require kept_sessions
+
+    kept_songs = checks.keeps_rule(
+      "a song that a claim or a known credit names is on its session's list",
+      rules.are_named_songs_listed(before, after),
+    )
+    proved require kept_songs
   }
 }
 
@@ -243,13 +250,41 @@ pub fn State.session(self, id: Str) -> Session {
   @sessions.get(id) else fail calls.not_found("That session isn't in the archive.")
 }
 
-pub fn State.tracks(self, session_id: Str) -> List<Track> {
+pub fn State.songs_of(self, session_id: Str) -> List<Song> {
+  @sessions.get(session_id)?.songs else []
+}
+
+pub fn State.song_ids(self, session_id: Str) -> SongIds {
+  @songs_of(session_id).map(it => copy it.id)
+}
+
+pub fn State.lists_songs(self, session_id: Str, ids: [Text]) -> Bool {
+  claim result == (every id in ids { brief.is_listed(self, session_id, id) })
+
+  songs = @songs_of(session_id)
+  ids.all(id => songs.any(song => song.id == id))
+}
+
+// These songs, in the order that their session has them.
+pub fn State.tracks(self, session_id: Str, ids: [Text]) -> List<Track> {
+  if ids.is_empty() { [] } else { numbered(@songs_of(session_id), Set.of(ids)) }
+}
+
+fn numbered(songs: [Song], wanted: Set<Text>) -> List<Track> {
   var found = List<Track>()
-  for at, song in @session(session_id).songs {
-    found.push(Track { id: song.id, number: at + 1, title: song.title })
+  for at, song in songs {
+    if wanted.has(song.id) {
+      found.push(Track { id: song.id, number: at + 1, title: song.title })
+    }
   }
 
   found
+}
+
+pub fn State.is_song_named(self, session_id: Str, song_id: Str) -> Bool {
+  claim result == brief.is_named(self, session_id, song_id)
+
+  @credits_on(session_id).any(((_, credit)) => credit.songs.has(song_id))
 }
 
 pub fn State.credits_on(self, session_id: Str) -> List<((Text, Text), Credit)> {

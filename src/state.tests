@@ -3,10 +3,11 @@
 import ../share/parts { Instrument, InstrumentName }
 import ./records { Decision, Note, SessionDate, SessionDetails, Status }
 
-fn session_titled(title: Str) -> Session {
+fn session_titled(title: Str, songs: [Str] = ["one", "two", "three"]) -> Session {
   Session {
     details: SessionDetails { title, date: SessionDate { year: 1968 } },
     entered_by: "marcia",
+    songs: songs.map(id => Song { id, title: "Version" }),
   }
 }
 
@@ -51,7 +52,7 @@ fn sample_state() -> State {
 
   sample.claims.insert("hers", claim_by("marcia"))
   for name in ["ann", "bo"] {
-    sample.credits.insert(("bus", name), Credit(name, Part(:trumpet), :sleeve))
+    sample.credits.insert(("bus", name), Credit(name, Part(:trumpet), :sleeve, songs: ["one"]))
     sample.matches.insert(name, name)
   }
 
@@ -231,4 +232,16 @@ test "a claim's session exists" {
     ..claim_by("bo"),
     session_id: "gone",
   }))
+}
+
+test "a song that a known credit names is on its session's list" {
+  song = each("two", "four")
+  credit = Credit("Cy", Part(:bass), :sleeve, songs: ["one", song])
+  expect is_allowed("marcia", db => db.credits.put(("bus", "new"), credit)) == (song == "two")
+  expect is_allowed("marcia", db => db.sessions.put("bus", session_titled("Bus", songs: [
+    "two", "one",
+  ])))
+  expect not is_allowed("marcia", db => db.sessions.put("bus", session_titled("Bus", songs: [
+    "two", "three",
+  ])))
 }

@@ -7,6 +7,7 @@ import ./access
 import ./brief
 import ./records { Claim, Note, Statement, Status, Verdict }
 import ./room
+import ./room { Played }
 import ./sessions { Heading }
 import ./state { State }
 
@@ -21,7 +22,7 @@ pub data Question {
   part: Part,
   story: Text,
   status: Status,
-  own_parts: List<Part>,
+  own_parts: List<Played>,
   holders: List<Text>,  // those who are already credited with the part
   answer: Answer?,
   may_answer: Bool,

@@ -18,8 +18,9 @@ test "a witness is shown a claim, disputes it, and changes their mind" with test
     expect tab.is_visible("Nobody is waiting on you.")
     _ = studio.claim_by(joined("delroy"), :bass)
     expect becomes_true(15s, () => tab.is_visible("delroy claims bass"))
-    expect tab.texts(css(".context"))
-      == ["You're credited here on drums. Already credited with this part: Old Joe."]
+    expect tab.texts(css(".context")) == [
+      "You're credited here on drums (songs not known). Already credited with this part: Old Joe.",
+    ]
 
     tab.click("Dispute")
     tab.click("Send my answer")

@@ -41,13 +41,21 @@ pub fn Studio.song_ids(self, numbers: [Int]) -> List<Text> {
   numbers.map(number => copy tracks[number - 1].id)
 }
 
-pub fn Studio.credit(self, name: Str, instrument: Instrument, on_word_of: List<Name> = []) {
+// Here and below, `songs` are numbers.
+pub fn Studio.credit(
+  self,
+  name: Str,
+  instrument: Instrument,
+  on_word_of: List<Name> = [],
+  songs: List<Int> = [],
+) {
   source = if on_word_of.is_empty() { Source.session_book } else { Source.word }
   @archivist.send(Server.credits.add(@session_id, Entry {
     name,
     part: Part(instrument),
     source,
     on_word_of,
+    songs: @song_ids(songs),
   }))
 }
 
@@ -69,9 +77,10 @@ pub fn Studio.player(
   name: Str,
   instrument: Instrument,
   on_word_of: List<Name> = [],
+  songs: List<Int> = [],
 ) -> TestClient {
   client = joined(name)
-  @credit(name, instrument, on_word_of: on_word_of)
+  @credit(name, instrument, on_word_of: on_word_of, songs: songs)
   @match_name(name, name)
   client
 }

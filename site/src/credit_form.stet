@@ -3,49 +3,70 @@ import editing { Draft }
 import widgets/combobox { Combobox }
 import widgets/dialog
 import ../../share/sources { Source }
+import ../../share/tracks { Track }
 import ../../src/credits { Entry, KnownCredit }
 import ../../src/musicians
 import ../../src/records { Name }
 import ./session_parts { InstrumentNameField, InstrumentSelect }
+import ./song_parts { check_chosen, SongChoice }
 import ./voucher_select { VoucherSelect }
 
-pub view AddCreditDialog(session_id: Text, on.close) {
+pub view AddCreditDialog(session_id: Text, tracks: List<Track>, on.close) {
   var draft = Draft<Entry>.blank().preset((edit entry) => entry.source.set(:session_book))
+  var says_unknown = false
 
   <dialog.AlertDialog class="roomy" aria-label="Add a known credit" on.close={on.close()}>
     <form
       edits={edit @draft}
       key={session_id}
       on.submit={
+        check_chosen(tracks, @draft.songs.value() else [], @says_unknown)
         await Server.credits.add(session_id, form)
         on.close()
       }
     >
       <h2>"Add a known credit"</h2>
-      <CreditFields draft={edit @draft} on.cancel={on.close()}/>
+      <CreditFields
+        draft={edit @draft}
+        tracks={tracks}
+        says_unknown={edit @says_unknown}
+        on.cancel={on.close()}
+      />
     </form>
   </dialog.AlertDialog>
 }
 
-pub view EditCreditDialog(session_id: Text, credit: KnownCredit, on.close) {
+pub view EditCreditDialog(session_id: Text, tracks: List<Track>, credit: KnownCredit, on.close) {
   var draft = Draft.of(credit.entry)
+  var says_unknown = credit.entry.songs.is_empty()
 
   <dialog.AlertDialog class="roomy" aria-label="Correct this credit" on.close={on.close()}>
     <form
       edits={edit @draft}
       key={credit.id}
       on.submit={
+        check_chosen(tracks, @draft.songs.value() else [], @says_unknown)
         await Server.credits.correct(session_id, credit.id, form)
         on.close()
       }
     >
       <h2>"Correct this credit"</h2>
-      <CreditFields draft={edit @draft} on.cancel={on.close()}/>
+      <CreditFields
+        draft={edit @draft}
+        tracks={tracks}
+        says_unknown={edit @says_unknown}
+        on.cancel={on.close()}
+      />
     </form>
   </dialog.AlertDialog>
 }
 
-view CreditFields(edit draft: Draft<Entry>, on.cancel) {
+view CreditFields(
+  edit draft: Draft<Entry>,
+  tracks: List<Track>,
+  edit says_unknown: Bool,
+  on.cancel,
+) {
   <NameField name={edit @draft.name}/>
   <div class="fields">
     <InstrumentSelect
@@ -63,6 +84,15 @@ view CreditFields(edit draft: Draft<Entry>, on.cancel) {
   if @draft.part.instrument.value() is some(:other) {
     <InstrumentNameField value={edit @draft.part.name}/>
   }
+  <fieldset class="field song-boxes" form-part={edit @draft.songs}>
+    <legend>"Songs"</legend>
+    <SongChoice
+      tracks={tracks}
+      chosen={@draft.songs.value() else []}
+      says_unknown={edit @says_unknown}
+      on.change={@draft.songs.set(value)}
+    />
+  </fieldset>
   <VouchersField names={edit @draft.on_word_of}/>
   <footer>
     <button type="button" on.click={on.cancel()}>"Cancel"</button>

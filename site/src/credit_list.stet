@@ -4,10 +4,17 @@ import icons { Icon }
 import locale
 import widgets/dialog
 import widgets/menus
+import ../../share/tracks { Track }
 import ../../src/credits { Entry, KnownCredit, Listed, Presence }
 import ./credit_form { AddCreditDialog, EditCreditDialog }
+import ./song_parts { Songs }
 
-pub view CreditList(session_id: Text, credits: List<Listed>, may_change: Bool) {
+pub view CreditList(
+  session_id: Text,
+  tracks: List<Track>,
+  credits: List<Listed>,
+  may_change: Bool,
+) {
   var is_adding = false
 
   <section class="stack" aria-label="Credits">
@@ -29,6 +36,7 @@ pub view CreditList(session_id: Text, credits: List<Listed>, may_change: Bool) {
           <div>
             <strong>{listed.name}</strong>
             <PresenceBadge presence={listed.presence}/>
+            <Songs tracks={listed.songs}/>
             <small class="muted">
               if listed.known is some(known) {
                 {source_text(known.entry)}
@@ -38,14 +46,14 @@ pub view CreditList(session_id: Text, credits: List<Listed>, may_change: Bool) {
             </small>
           </div>
           if may_change and listed.known is some(known) {
-            <CreditMenu session_id={session_id} credit={known}/>
+            <CreditMenu session_id={session_id} tracks={tracks} credit={known}/>
           }
         </li>
       }
     </ul>
   </section>
   if @is_adding {
-    <AddCreditDialog session_id={session_id} on.close={@is_adding = false}/>
+    <AddCreditDialog session_id={session_id} tracks={tracks} on.close={@is_adding = false}/>
   }
 }
 
@@ -64,7 +72,7 @@ fn source_text(entry: Entry) -> Text {
   "{entry.source.label}, on the word of {names}"
 }
 
-view CreditMenu(session_id: Text, credit: KnownCredit) {
+view CreditMenu(session_id: Text, tracks: List<Track>, credit: KnownCredit) {
   live decision = calls.deciding_on(credit)
   var is_editing = false
 
@@ -87,6 +95,11 @@ view CreditMenu(session_id: Text, credit: KnownCredit) {
     <menus.MenuItem on.click={remove()}>"Remove this credit"</menus.MenuItem>
   </menus.Menu>
   if @is_editing {
-    <EditCreditDialog session_id={session_id} credit={credit} on.close={@is_editing = false}/>
+    <EditCreditDialog
+      session_id={session_id}
+      tracks={tracks}
+      credit={credit}
+      on.close={@is_editing = false}
+    />
   }
 }

@@ -2,6 +2,7 @@
 import icons { Icon }
 import router
 import widgets/tabs
+import ../../share/tracks { with_songs }
 import ../../src/account
 import ../../src/credits { OwnCredit }
 import ../../src/statements { Question }
@@ -106,7 +107,8 @@ view OwnCredits(credits: List<OwnCredit>) {
         <div>
           <a class="session-title" href="/sessions/{credit.session.id}">{credit.session.title}</a>
           <small class="muted">
-            "{credit.parts.map(part => part.label()).join(", ")} · {credit.session.date.year}"
+            parts = credit.parts.map(it => with_songs(it.part.label(), it.songs))
+            "{parts.join(", ")} · {credit.session.date.year}"
           </small>
         </div>
       </div>

@@ -3,6 +3,7 @@ import editing { Draft }
 import icons { Icon }
 import locale
 import widgets/toasts
+import ../../share/tracks { with_songs }
 import ../../src/records { Verdict }
 import ../../src/statements { Answer, Question }
 import ./session_parts { SessionLine, StatusBadge, Words }
@@ -33,7 +34,8 @@ pub view QuestionCard(question: Question, shows_session: Bool) {
 
 fn context(question: Question) -> Text {
   if question.own_parts.is_empty() { return "You're no longer credited on this session." }
-  own = "You're credited here on {locale.list(question.own_parts.map(part => part.in_sentence()))}."
+  parts = question.own_parts.map(it => with_songs(it.part.in_sentence(), it.songs))
+  own = "You're credited here on {locale.list(parts)}."
   if question.status is not :open or question.holders.is_empty() { return own }
   "{own} Already credited with this part: {locale.list(question.holders)}."
 }

@@ -39,7 +39,12 @@ view SessionScreen(id: Text) at "/sessions/{id}" in Shell {
   </header>
   <div class="beside">
     <div class="stack sections">
-      <CreditList session_id={id} credits={@credited} may_change={@me.is_archivist}/>
+      <CreditList
+        session_id={id}
+        tracks={@sheet.songs}
+        credits={@credited}
+        may_change={@me.is_archivist}
+      />
       if @me.is_archivist { <SessionClaims session_id={id}/> }
       if not @asked_here.is_empty() {
         <section class="stack">

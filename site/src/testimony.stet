@@ -1,6 +1,7 @@
 // What the witnesses said about a claim, and why each confirmation does or doesn't count.
 import icons { Icon }
 import locale
+import ../../share/tracks { with_songs }
 import ../../src/review { Case, Testimony }
 
 pub view TestimonyList(case: Case) {
@@ -62,7 +63,8 @@ view Statement(said: Testimony, claimant: Str) {
 
 fn details(said: Testimony) -> Text {
   verb = if said.revision > 1 { "changed" } else { "answered" }
-  (said.parts.map(part => part.label()) + ["{verb} {locale.moment_date(said.at)}"]).join(" · ")
+  parts = said.parts.map(it => with_songs(it.part.label(), it.songs))
+  (parts + ["{verb} {locale.moment_date(said.at)}"]).join(" · ")
 }
 
 const check_accounts = "Check that this isn't one person with two accounts."
