@@ -14,8 +14,41 @@ pub spec fn is_listed(db: State, session_id: Str, song_id: Str) -> Bool {
 }
 
 pub spec fn is_named(db: State, session_id: Str, song_id: Str) -> Bool {
-  any key: (Text, Text) {
+  (any key: (Text, Text) {
     key.0 == session_id and db.credits.row(key) is some(credit) and credit.songs.has(song_id)
+  })
+    or (any id: Text {
+      db.claims.row(id) is some(filed)
+        and filed.session_id == session_id
+        and filed.songs.has(song_id)
+    })
+}
+
+// Of two claims or credits to one part.
+pub spec fn overlaps(one: [Text], other: [Text]) -> Bool {
+  one.size == 0 or other.size == 0 or (any song in one { other.has(song) })
+}
+
+pub spec fn credit_bars(credited: [Text], claimed: [Text]) -> Bool {
+  overlaps(credited, claimed) and not (credited.size == 0 and claimed.size > 0)
+}
+
+// Whether `other` keeps `filed` from being made or reopened.
+pub spec fn bars(other: Claim, filed: Claim) -> Bool {
+  other.session_id == filed.session_id
+    and other.claimant_id == filed.claimant_id
+    and is_same_part(other.part, filed.part)
+    and ((other.status is :open and overlaps(other.songs, filed.songs))
+      or (other.status is :accepted and credit_bars(other.songs, filed.songs)))
+}
+
+pub spec fn is_barred_by_known_credit(db: State, filed: Claim) -> Bool {
+  any key: (Text, Text) {
+    key.0 == filed.session_id
+      and db.credits.row(key) is some(credit)
+      and is_matched(db, credit.name, filed.claimant_id)
+      and is_same_part(credit.part, filed.part)
+      and credit_bars(credit.songs, filed.songs)
   }
 }
 

@@ -3,13 +3,16 @@
 import calls
 import server/backend { Now, Tx, User }
 import ../share/parts { Part }
+import ../share/tracks { Track }
 import ./access
+import ./brief
 import ./instruments
 import ./notices
-import ./records { Claim, Note, Status }
+import ./records { Claim, Note, SongIds, Status }
 import ./room
 import ./rules
 import ./sessions { Heading }
+import ./songs { check_listed }
 import ./state { State }
 
 // `asked` names the witnesses, whether or not they've answered.
@@ -17,6 +20,7 @@ pub data OwnClaim {
   key id: Text,
   session: Heading,
   part: Part,
+  songs: List<Track>,
   story: Text,
   made_at: Moment,
   status: Status,
@@ -30,6 +34,7 @@ export query mine(user: User, db: State) -> List<OwnClaim> {
     id,
     session: Heading(db, filed.session_id),
     part: filed.part,
+    songs: db.tracks(filed.session_id, filed.songs),
     story: filed.story,
     made_at: filed.made_at,
     status: filed.status,
@@ -46,31 +51,39 @@ export mutation make(
   session_id: Text,
   part: Part,
   story: Note,
+  songs: SongIds = [],
 ) -> Text {
+  claim if succeeds {
+    db.claims.row(result) is some(it)
+      and it.songs == songs
+      and not brief.is_barred_by_known_credit(old db, it)
+  }
+
   access.check_may_claim(tx)
   _ = db.session(session_id)
   claimed = instruments.trimmed(part)
   instruments.check(claimed)
-  if room.has_part(db, session_id, user.id, claimed) {
-    fail calls.invalid("You're already credited with that on this session.", field: "part")
-  }
-
-  if db.has_open_claim(session_id, user.id, claimed) {
-    fail calls.invalid("You already have an open claim to that part.", field: "part")
-  }
-
+  check_listed(db, session_id, songs)
+  filed = Claim { session_id, claimant_id: user.id, part: claimed, songs, story, made_at: now }
+  check_not_barred(db, filed)
   check_limits(db, session_id, user.id)
   id = tx.new_id()
-  db.claims.insert(id, Claim {
-    session_id,
-    claimant_id: user.id,
-    part: claimed,
-    story,
-    made_at: now,
-  })
-
+  db.claims.insert(id, filed)
   notices.remind_witnesses(db, edit tx, session_id, user.id)
   id
+}
+
+fn check_not_barred(db: State, filed: Claim) {
+  barring = db.claims_barring(filed)
+  if db.is_barred_by_known_credit(filed) or barring.any(((_, it)) => it.status is :accepted) {
+    place = if filed.songs.is_empty() { "this session" } else { "one of those songs" }
+    fail calls.invalid("You're already credited with that on {place}.", field: "part")
+  }
+
+  if not barring.is_empty() {
+    detail = if filed.songs.is_empty() { "" } else { ", which overlaps those songs" }
+    fail calls.invalid("You already have an open claim to that part{detail}.", field: "part")
+  }
 }
 
 fn check_limits(db: State, session_id: Str, claimant_id: Str) {

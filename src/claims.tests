@@ -6,7 +6,7 @@ import ../share/parts { Instrument }
 import ./account { joined }
 import ./main { play }
 import ./sessions
-import ./studio { open_studio }
+import ./studio { open_studio, three_songs }
 
 with scenarios
 
@@ -194,5 +194,77 @@ test "a review's address can carry any instrument's name" with test_tabs {
     tab.reload()
     expect tab.texts(css("h1")) == ["Pan & 1/2 #3? 100%+é on Last Bus"]
     expect tab.texts(css(".current h2")) == ["delroy"]
+  })
+}
+
+test "a claim names its songs or says that they aren't known, and is shown with them"
+    with test_tabs {
+  play(() => {
+    studio = open_studio(songs: three_songs)
+    (winston, tab) =
+      (studio.player("winston", :drums, songs: [2]), joined("delroy").open_tab(studio.address()))
+    tab.click("I played on this session")
+    tab.type("What did you play?", "Bass")
+    tab.click("Send my claim")
+    expect tab.texts(css(".form-error")) == ["Tick the songs, or “Songs not known”."]
+    for box in ["3 “Papine Version”", "1 “Last Bus”", "Send my claim"] { tab.click(box) }
+    tab.click("I played on this session")
+    tab.type("What did you play?", "Organ")
+    for box in ["1 “Last Bus”", "Songs not known", "Send my claim"] { tab.click(box) }
+
+    shown: List<Text> = ["1 “Last Bus”, 3 “Papine Version”", "Songs not known"]
+    expect tab.texts(css(".own-claim .songs")) == shown.reversed()
+    expect winston.open_tab("/").texts(css(".question .songs")) == shown
+    desk = studio.archivist.open_tab("/desk?tray=gathering")
+    expect desk.texts(css("td .songs")) == shown
+    desk.visit(studio.address())
+    expect desk.texts(css(".claims .songs")) == shown
+    desk.visit(studio.review_address(:bass))
+    expect desk.texts(css(".case > .songs")) == shown[..1]
+  })
+}
+
+test "where no songs are listed, the only choice is that they aren't known" with test_tabs {
+  play(() => {
+    tab = joined("delroy").open_tab(open_studio().address())
+    tab.click("I played on this session")
+    expect tab.texts(css(".song-boxes label")) == ["Songs not known"]
+    expect tab.is_checked("Songs not known") and tab.is_disabled("Songs not known")
+  })
+}
+
+test "a claim can't name another session's song, or one song twice" {
+  play(() => {
+    (studio, elsewhere) = (open_studio(songs: three_songs), open_studio(songs: three_songs))
+    (delroy, songs) = (joined("delroy"), studio.song_ids([1]) + elsewhere.song_ids([2]))
+    expect delroy.send(Server.claims.make(studio.session_id, Part(:bass), "", songs)) fails e
+      and e.message == "One of those songs isn't on this session."
+    expect studio.claim_by(delroy, :bass, songs: [1, 1]) fails e
+      and e.message == "Choose each song once."
+  })
+}
+
+test "a claim is refused if it overlaps its player's open claim or credit, with one exception" {
+  play(() => {
+    studio = open_studio(songs: three_songs)
+    winston = studio.player("winston", :drums)
+    studio.credit("winston", :piano, songs: [1])
+    _ = (studio.claim_by(winston, :bass, songs: [1, 2]), studio.claim_by(winston, :organ))
+    attempts: List<(Instrument, List<Int>, Text)> = [
+      (:drums, [], "You're already credited with that on this session."),
+      (:piano, [], "You're already credited with that on this session."),
+      (:piano, [1, 2], "You're already credited with that on one of those songs."),
+      (:bass, [], "You already have an open claim to that part."),
+      (:bass, [3, 2], "You already have an open claim to that part, which overlaps those songs."),
+      (:organ, [3], "You already have an open claim to that part, which overlaps those songs."),
+    ]
+
+    for (part, songs, why) in attempts {
+      expect studio.claim_by(winston, part, songs: songs) fails e and e.message == why
+    }
+
+    for part in [Instrument.drums, :piano, :bass] {
+      expect studio.claim_by(winston, part, songs: [3]) succeeds
+    }
   })
 }

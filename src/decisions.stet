@@ -104,12 +104,13 @@ export mutation reopen(staff: Staff, edit db: State, edit tx: Tx, id: Text, seen
   filed = access.claim_to_decide(db, tx, id)
   if filed.status is :open | :withdrawn { fail calls.invalid("There's no decision to take back.") }
   check_seen(db, staff, seen, filed)
-  if filed.status is :declined
-      and room.has_part(db, filed.session_id, filed.claimant_id, filed.part) {
+  barring = db.claims_barring(filed).filter(((other_id, _)) => other_id != id)
+  if barring.any(((_, it)) => it.status is :accepted)
+      or (filed.status is :declined and db.is_barred_by_known_credit(filed)) {
     fail calls.invalid("They're already credited with this part.")
   }
 
-  if db.has_open_claim(filed.session_id, filed.claimant_id, filed.part) {
+  if not barring.is_empty() {
     fail calls.invalid("They've claimed this part again since, so decide that claim instead.")
   }
 

@@ -2,6 +2,7 @@
 import fields
 import server/backend { Staff }
 import ../share/parts { Part }
+import ../share/tracks { Track }
 import ./access
 import ./brief
 import ./instruments
@@ -17,6 +18,7 @@ pub data Row {
   session: Heading,
   part: Part,
   part_key: (Int, Text),  // for the page to group and sort by
+  songs: List<Track>,
   made_at: Moment,
   status: Status,
   tally: Tally,
@@ -70,6 +72,7 @@ fn row_for(db: State, staff: Staff, id: Str, filed: Claim) -> Row {
     session: Heading(db, filed.session_id),
     part: filed.part,
     part_key: instruments.key(filed.part),
+    songs: db.tracks(filed.session_id, filed.songs),
     made_at: filed.made_at,
     status: filed.status,
     tally: access.evidence_on(db, staff, id, filed).tally(),

@@ -223,11 +223,12 @@ pub data Claim {
   made_at: Moment,
   status: Status = :open,
   decision: Decision? = none,
+  songs: SongIds = [],
 } where (decision is not none) == (status is :accepted | :declined)
 
 // All that a witness reads before they answer.
-pub fn Claim.wording(self) -> (Text, Text, Part, Text, Moment) {
-  (@session_id, @claimant_id, @part, @story, @made_at)
+pub fn Claim.wording(self) -> (Text, Text, Part, SongIds, Text, Moment) {
+  (@session_id, @claimant_id, @part, @songs, @story, @made_at)
 }
 
 pub fn Claim.stands(self) -> Bool { @status is :open | :accepted }

@@ -2,6 +2,7 @@
 // weigh.
 import server/backend { Staff }
 import ../share/parts { Part }
+import ../share/tracks { Track }
 import ./access
 import ./brief
 import ./decisions { Grounds }
@@ -21,6 +22,7 @@ pub data Case {
   key id: Text,
   claimant_id: Text,
   claimant: Text,
+  songs: List<Track>,
   story: Text,
   made_at: Moment,
   status: Status,
@@ -138,6 +140,7 @@ fn case_for(db: State, staff: Staff, id: Str, filed: Claim) -> Case {
     id,
     claimant_id: filed.claimant_id,
     claimant: db.name_of(filed.claimant_id),
+    songs: db.tracks(filed.session_id, filed.songs),
     story: filed.story,
     made_at: filed.made_at,
     status: filed.status,
@@ -189,7 +192,7 @@ fn testimony(
       .map(it => found.name_of(db, it)),
     stake: if parts.any(it => instruments.are_same(it.part, filed.part)) {
       :holds_part
-    } else if db.has_open_claim(filed.session_id, witness_id, filed.part) {
+    } else if db.is_contesting(witness_id, filed) {
       :claims_part
     } else {
       none

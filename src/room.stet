@@ -90,19 +90,6 @@ pub fn is_credited(db: State, session_id: Str, account_id: Str) -> Bool {
   credited(db, session_id).any(it => it.account_id == account_id)
 }
 
-pub fn has_part(db: State, session_id: Str, account_id: Str, part: Part) -> Bool {
-  claim every id: Text {
-    if db.claims.row(id) is some(filed)
-        and brief.gives_credit(filed, session_id, account_id)
-        and brief.is_same_part(filed.part, part) {
-      result
-    }
-  }
-
-  credited(db, session_id)
-    .any(it => it.account_id == account_id and instruments.are_same(it.part, part))
-}
-
 pub data Played { part: Part, songs: List<Track> }
 
 // In a sleeve's order. A credit that they have under two names is given once.

@@ -82,14 +82,13 @@ pub fn are_acceptances_supported(before: State, after: State) -> Bool {
   })
 }
 
-// Two would ask the witnesses twice, and either could keep a credit that the other had lost.
+// Two on one song would ask the witnesses twice, and either could keep a credit that the other had
+// lost.
 pub fn are_claims_single(before: State, after: State) -> Bool {
   after.claims.all_changes(before.claims, (id, earlier, later) => {
     filed = later else return true
-    if not filed.stands() or (earlier is some(it) and it.stands()) { return true }
-    after.claims_on_by(filed.session_id, filed.claimant_id).all(((other_id, other)) => {
-      other_id == id or not other.stands() or not instruments.are_same(other.part, filed.part)
-    })
+    if not filed.stands() or earlier?.status == :open { return true }
+    after.claims_barring(filed).all(((other_id, _)) => other_id == id)
   })
 }
 
@@ -135,13 +134,19 @@ pub fn are_named_songs_listed(before: State, after: State) -> Bool {
     after.lists_songs(session_id, credit.songs)
   })
 
+  are_claimed_listed = after.claims.all_changes(before.claims, (_, earlier, later) => {
+    filed = later else return true
+    earlier.map(it => it.wording()) == filed.wording()
+      or after.lists_songs(filed.session_id, filed.songs)
+  })
+
   are_kept = after.sessions.all_changes(before.sessions, (session_id, earlier, _) => {
     session = earlier else return true
     kept = after.song_ids(session_id)
     session.songs.all(song => kept.has(song.id) or not after.is_song_named(session_id, song.id))
   })
 
-  are_credited_listed and are_kept
+  are_credited_listed and are_claimed_listed and are_kept
 }
 
 // ## Statements

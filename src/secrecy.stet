@@ -11,9 +11,7 @@ import ./access
 import ./account
 import ./claims
 import ./credits
-import ./instruments
-import ./records { Note }
-import ./room
+import ./records { Note, SongIds }
 import ./sessions
 import ./state { State }
 import ./statements { Answer }
@@ -130,16 +128,16 @@ pub fn claiming_tells_nothing(
   session_id: Text,
   part: Part,
   story: Note,
+  songs: SongIds,
 ) -> ProofOnly<Bool> fails nothing {
   proved require are_twins(one, other)
   proved require tx.user_id == other_tx.user_id and tx.role == other_tx.role
   proved require identical(tx.members, other_tx.members)
   claim result
 
-  prove room.has_part(one, session_id, user.id, instruments.trimmed(part))
-    == room.has_part(other, session_id, user.id, instruments.trimmed(part))
-  first = outcome(() => claims.make(user, edit one, edit tx, now, session_id, part, story))
-  second = outcome(() => claims.make(user, edit other, edit other_tx, now, session_id, part, story))
+  first = outcome(() => claims.make(user, edit one, edit tx, now, session_id, part, story, songs))
+  second =
+    outcome(() => claims.make(user, edit other, edit other_tx, now, session_id, part, story, songs))
   prove (first is :refused(_)) == (second is :refused(_))
   prove if first is :refused(_) { identical(first, second) and are_twins(one, other) }
   prove if identical(first, second) { identical(one.claims, other.claims) }

@@ -2,7 +2,9 @@ import calls { ExportCall }
 import tasks
 import test_tabs { css }
 import server/scenarios
+import ../share/parts { Part }
 import ./account { joined }
+import ./claims
 import ./main { play }
 import ./studio { open_studio, Studio, three_songs }
 
@@ -97,6 +99,22 @@ test "changes to a session's songs that are sent at once are all kept" {
     simulate(only: [], () => {
       _ = tasks.map_index(3, at => studio.archivist.post_call(changes[at]))
       expect titles(studio) == ["Papine Version", "Last Bus", "Rain"]
+    })
+  })
+}
+
+test "when a song is removed as it's claimed, just one of them succeeds" {
+  play(() => {
+    (studio, delroy) = (open_studio(songs: three_songs), joined("delroy"))
+    removal = removing(studio, 2)
+    claiming = Server.claims.make(studio.session_id, Part(:bass), "", studio.song_ids([2]))
+    simulate(only: [], () => {
+      replies = tasks.map_index(2, i => match i {
+        0 => studio.archivist.post_call(removal)
+        else => delroy.post_call(claiming)
+      })
+
+      expect replies.count(reply => reply.status() < 300) == 1
     })
   })
 }

@@ -9,6 +9,7 @@ import ../share/parts { Part }
 import ../share/tracks { Track }
 import ./brief
 import ./instruments
+import ./overlap { credit_bars, overlaps }
 import ./records {
   are_spelled_alike, Claim, Credit, Name, name_key, Session, share_two_words, Song, SongIds,
   Statement,
@@ -165,7 +166,7 @@ pub State is saved_state.Stored {
     proved require kept_support
 
     kept_single = tx.keeps_rule(
-      "a player has one open or accepted claim to a part",
+      "a claim isn't made or reopened over one of its claimant's own",
       rules.are_claims_single(before, after),
     )
     proved require kept_single
@@ -285,6 +286,7 @@ pub fn State.is_song_named(self, session_id: Str, song_id: Str) -> Bool {
   claim result == brief.is_named(self, session_id, song_id)
 
   @credits_on(session_id).any(((_, credit)) => credit.songs.has(song_id))
+    or @claims_on(session_id).any(((_, filed)) => filed.songs.has(song_id))
 }
 
 pub fn State.credits_on(self, session_id: Str) -> List<((Text, Text), Credit)> {
@@ -379,17 +381,44 @@ pub fn State.claims_to(self, session_id: Str, part: Part) -> List<(Text, Claim)>
   @claims_on(session_id).filter(((_, filed)) => instruments.are_same(filed.part, part))
 }
 
-pub fn State.has_open_claim(self, session_id: Str, claimant_id: Str, part: Part) -> Bool {
-  claim result == (any id: Text {
-    @claims.row(id) is some(it)
-      and it.status is :open
-      and it.session_id == session_id
-      and it.claimant_id == claimant_id
-      and brief.is_same_part(it.part, part)
-  })
+// Its claimant's claims that keep this one from being made or reopened. It may be among them.
+pub fn State.claims_barring(self, filed: Claim) -> List<(Text, Claim)> {
+  claim every (id, other) in result {
+    identical(@claims.row(id), some(other)) and brief.bars(other, filed)
+  }
 
-  @claims_on_by(session_id, claimant_id)
-    .any(((_, it)) => it.status is :open and instruments.are_same(it.part, part))
+  claim every id: Text {
+    if @claims.row(id) is some(other) and brief.bars(other, filed) {
+      any row in result { row.0 == id }
+    }
+  }
+
+  @claims_on_by(filed.session_id, filed.claimant_id).filter(((_, other)) => {
+    instruments.are_same(other.part, filed.part) and match other.status {
+      :open => overlaps(other.songs, filed.songs)
+      :accepted => credit_bars(other.songs, filed.songs)
+      :withdrawn | :declined => false
+    }
+  })
+}
+
+pub fn State.is_barred_by_known_credit(self, filed: Claim) -> Bool {
+  claim result == brief.is_barred_by_known_credit(self, filed)
+
+  @credits_on(filed.session_id).any(((_, credit)) => {
+    @account_for(credit.name) == filed.claimant_id
+      and instruments.are_same(credit.part, filed.part)
+      and credit_bars(credit.songs, filed.songs)
+  })
+}
+
+// Whether this player has an open claim that overlaps that one.
+pub fn State.is_contesting(self, player_id: Str, filed: Claim) -> Bool {
+  @claims_on_by(filed.session_id, player_id).any(((_, it)) => {
+    it.status is :open
+      and instruments.are_same(it.part, filed.part)
+      and overlaps(it.songs, filed.songs)
+  })
 }
 
 pub fn State.has_rival(self, filed: Claim) -> Bool {

@@ -33,7 +33,7 @@ fn claim_by(claimant_id: Str, status: Status = :open, instrument: Instrument = :
   }
 }
 
-// Ann and Bo are credited. Ann has two open claims, one withdrawn and two declined. Marcia made
+// Ann and Bo are credited. Ann has three open claims, one withdrawn and two declined. Marcia made
 // one before she became the archivist.
 fn sample_state() -> State {
   var sample = State {}
@@ -50,6 +50,7 @@ fn sample_state() -> State {
     part: Part { instrument: :other, name: "Steel pan" },
   })
 
+  sample.claims.insert("horn", Claim { ..claim_by("ann", :open, :trombone), songs: ["two"] })
   sample.claims.insert("hers", claim_by("marcia"))
   for name in ["ann", "bo"] {
     sample.credits.insert(("bus", name), Credit(name, Part(:trumpet), :sleeve, songs: ["one"]))
@@ -125,7 +126,7 @@ test "a claim begins open, in its maker's own name" {
   expect not is_allowed("marcia", db => db.claims.put("new", claim_by("marcia")))
 }
 
-test "a player has one open or accepted claim to a part" {
+test "a player has one open or accepted claim to a part, where its songs aren't known" {
   part = each(Instrument.bass, Instrument.organ, Instrument.flute)
   expect is_allowed("ann", db => db.claims.put("new", claim_by("ann", :open, part)))
     == (part != :bass)
@@ -137,6 +138,14 @@ test "a player has one open or accepted claim to a part" {
     db.claims.put("bass", claim_by("ann", :accepted))
     db.claims.put("again", claim_by("ann"))
   })
+}
+
+test "a claim isn't made over an open claim of its claimant's that overlaps it" {
+  (songs, is_apart): (SongIds, Bool) =
+    each(([], false), (["one", "two"], false), (["one", "three"], true))
+  filed = Claim { ..claim_by("ann", :open, :trombone), songs }
+  expect is_allowed("ann", db => db.claims.put("new", filed)) == is_apart
+  expect not is_allowed("ann", db => db.claims.put("new", Claim { ..claim_by("ann"), songs }))
 }
 
 test "a new claim or credit to another instrument names it" {
@@ -171,6 +180,11 @@ test "a claim is never reworded or removed" {
   who = each("ann", "marcia")
   reworded = Claim { ..claim_by("ann", :withdrawn), part: Part(:drums) }
   expect not is_allowed(who, db => db.claims.put("bass", reworded))
+  expect not is_allowed(who, db => db.claims.put("bass", Claim {
+    ..claim_by("ann", :withdrawn),
+    songs: ["one"],
+  }))
+
   expect not is_allowed(who, db => db.claims.remove("bass"))
 }
 
@@ -234,8 +248,13 @@ test "a claim's session exists" {
   }))
 }
 
-test "a song that a known credit names is on its session's list" {
+test "a song that a claim or a known credit names is on its session's list" {
   song = each("two", "four")
+  filed = Claim { ..claim_by("bo"), songs: ["one", song] }
+  expect is_allowed("bo", db => db.claims.put("new", filed)) == (song == "two")
+  expect not is_allowed("marcia", db => db.sessions.put("bus", session_titled("Bus", songs: [
+    "one", "three",
+  ])))
   credit = Credit("Cy", Part(:bass), :sleeve, songs: ["one", song])
   expect is_allowed("marcia", db => db.credits.put(("bus", "new"), credit)) == (song == "two")
   expect is_allowed("marcia", db => db.sessions.put("bus", session_titled("Bus", songs: [

@@ -3,6 +3,7 @@ import calls { Edit }
 import server/backend { Now, User }
 import server/private_rows { Private }
 import ../share/parts { Part }
+import ../share/tracks { Track }
 import ./access
 import ./brief
 import ./records { Claim, Note, Statement, Status, Verdict }
@@ -20,6 +21,7 @@ pub data Question {
   session: Heading,
   claimant: Text,
   part: Part,
+  songs: List<Track>,
   story: Text,
   status: Status,
   own_parts: List<Played>,
@@ -49,6 +51,7 @@ fn question(db: State, user: User, claim_id: Str, filed: Claim, own: Statement?)
     session: Heading(db, filed.session_id),
     claimant: db.name_of(filed.claimant_id),
     part: filed.part,
+    songs: db.tracks(filed.session_id, filed.songs),
     story: filed.story,
     status: filed.status,
     own_parts: room.parts_of(db, filed.session_id, user.id),

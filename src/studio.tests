@@ -99,9 +99,10 @@ pub fn Studio.claim_by(
   claimant: TestClient,
   instrument: Instrument,
   called: Str = "",
+  songs: List<Int> = [],
 ) -> Text {
   part = Part { instrument, name: InstrumentName.of(called) else never }
-  claimant.send(Server.claims.make(@session_id, part, "I was there."))
+  claimant.send(Server.claims.make(@session_id, part, "I was there.", @song_ids(songs)))
 }
 
 // The call that gives a witness's first answer to a claim.

@@ -6,6 +6,7 @@ import ../../share/parts { Instrument }
 import ../../src/claims
 import ../../src/sessions { Sheet }
 import ./session_parts { InstrumentNameField, InstrumentSelect }
+import ./song_parts { check_chosen, SongChoice }
 
 pub view ClaimButton(sheet: Sheet) {
   var is_claiming = false
@@ -20,10 +21,14 @@ pub view ClaimButton(sheet: Sheet) {
 
 view ClaimDialog(sheet: Sheet, on.close) {
   var is_other = false
+  var chosen: List<Text> = []
+  var says_unknown = false
 
   <dialog.AlertDialog class="roomy" aria-label="Make a claim" on.close={on.close()}>
+    // allow(unchecked-edit): this only adds a claim, and its boxes start unticked.
     <form
       on.submit={
+        check_chosen(sheet.songs, @chosen, @says_unknown)
         _ = await Server.claims.make(sheet.id, form)
         toasts.show("Your claim is with the archivist.", kind: :success)
         on.close()
@@ -38,11 +43,21 @@ view ClaimDialog(sheet: Sheet, on.close) {
         />
         if @is_other { <InstrumentNameField name="part.name"/> }
       </fieldset>
+      <fieldset class="field song-boxes" name="songs">
+        <legend>"On which songs?"</legend>
+        <SongChoice
+          tracks={sheet.songs}
+          chosen={@chosen}
+          says_unknown={edit @says_unknown}
+          name="songs"
+          on.change={@chosen = value}
+        />
+      </fieldset>
       <label>
         "What do you remember of the day?"
         <textarea
           name="story"
-          placeholder="Who called you in, where you stood, which songs you were on…"
+          placeholder="Who called you in, where you stood, who was beside you…"
         ></textarea>
       </label>
       <p class="muted">

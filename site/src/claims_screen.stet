@@ -4,6 +4,7 @@ import widgets/dialog
 import ../../src/claims { OwnClaim }
 import ./layout { Shell }
 import ./session_parts { SessionLine, StatusBadge, Words }
+import ./song_parts { Songs }
 
 view ClaimsScreen() at "/claims" in Shell {
   live own = await Server.claims.mine()
@@ -31,6 +32,7 @@ pub view OwnClaimCard(filed: OwnClaim, shows_session: Bool) {
       <StatusBadge status={filed.status}/>
       <small class="muted end">"Claimed {locale.moment_date(filed.made_at)}"</small>
     </header>
+    <Songs tracks={filed.songs}/>
     <Words text={filed.story}/>
     if not filed.message.is_blank() {
       <p class="written own-answer"><strong>"From the archivist: "</strong>{filed.message}</p>

@@ -4,6 +4,7 @@ import extra/data_table { DataTable }
 import ../../share/parts { Part }
 import ../../src/desk { Row }
 import ./session_parts { date_text, Record }
+import ./song_parts { Songs }
 import ./tally_parts { Meter, StageBadge }
 
 pub view ClaimsTable(rows: List<Row>) {
@@ -37,6 +38,7 @@ view ClaimCell(row: Row) {
   <div class="two-lines">
     <a class="row-link claimant" href={review_address(row)}>{row.claimant}</a>
     <small class="muted">"{row.part.label()}, claimed {locale.moment_date(row.made_at)}"</small>
+    <Songs tracks={row.songs}/>
   </div>
 }
 

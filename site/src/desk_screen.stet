@@ -5,6 +5,7 @@ import ../../src/musicians
 import ./claims_table { ClaimsTable, review_address }
 import ./layout { Shell }
 import ./session_parts { SessionLine }
+import ./song_parts { Songs }
 import ./tally_parts { Meter }
 
 table Tray  | label: Str  | when_empty: Str {
@@ -110,6 +111,7 @@ view Contest(rivals: List<Row>) {
       for row in rivals {
         <div class="stack">
           <hgroup><p class="eyebrow">{row.part.label()}</p><h3>{row.claimant}</h3></hgroup>
+          <Songs tracks={row.songs}/>
           <Meter tally={row.tally}/>
         </div>
       }

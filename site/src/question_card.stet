@@ -7,6 +7,7 @@ import ../../share/tracks { with_songs }
 import ../../src/records { Verdict }
 import ../../src/statements { Answer, Question }
 import ./session_parts { SessionLine, StatusBadge, Words }
+import ./song_parts { Songs }
 
 pub view QuestionCard(question: Question, shows_session: Bool) {
   var is_changing = false
@@ -15,6 +16,7 @@ pub view QuestionCard(question: Question, shows_session: Bool) {
     if shows_session { <SessionLine session={question.session}/> }
     <hgroup>
       <h3>"{question.claimant} claims {question.part.in_sentence()}"</h3>
+      <p><Songs tracks={question.songs}/></p>
       <p class="muted context">{context(question)}</p>
     </hgroup>
     <Words text={question.story}/>

@@ -9,6 +9,7 @@ import ../../src/review { Case }
 import ./decision_panel { DecisionPanel }
 import ./layout { Shell }
 import ./session_parts { byline, Record, Words }
+import ./song_parts { Songs }
 import ./tally_parts { Meter, StageBadge }
 import ./testimony { TestimonyList }
 
@@ -74,6 +75,7 @@ view CaseCard(case: Case, seen: Seen<Grounds>, others: List<Case>) {
       <StageBadge status={case.status} tally={case.tally}/>
       <Meter tally={case.tally}/>
     </div>
+    <Songs tracks={case.songs}/>
     <Words text={case.story}/>
     if case.status is :open and others.any(other => other.claimant_id == case.claimant_id) {
       <p class="alert warning">"They've claimed this part before. What was said then is below."</p>

@@ -1,6 +1,7 @@
 // The claims on one session, as an archivist sees them on its sheet.
 import ../../src/desk
 import ./claims_table { Marks, review_address }
+import ./song_parts { Songs }
 import ./tally_parts { Meter }
 
 pub view SessionClaims(session_id: Text) {
@@ -17,6 +18,7 @@ pub view SessionClaims(session_id: Text) {
           <span class="part">{row.part.label()}</span>
           <div class="two-lines">
             <a class="claimant" href={review_address(row)}>{row.claimant}</a>
+            <Songs tracks={row.songs}/>
             <Meter tally={row.tally}/>
           </div>
           <Marks row={row}/>
