@@ -107,7 +107,7 @@ fieldset[name=code] { display: contents }
 .credits strong + .badge { margin-inline-start: .6rem }
 
 /* Songs */
-.songs { display: block; font-size: .9rem; overflow-wrap: anywhere }
+.songs { display: block; font-size: .9rem; white-space: normal; overflow-wrap: anywhere }
 .song-boxes > legend { margin-bottom: .4rem; padding: 0 }
 .song-boxes label { font-weight: 400; overflow-wrap: anywhere }
 
@@ -137,6 +137,8 @@ a.session-title:hover { text-decoration: underline }
 .two-lines { display: grid; gap: .1rem; padding-block: .25rem }
 .claimant { font-family: var(--font-heading); font-size: 1.15rem; font-weight: 700 }
 .marks { --gap: .35rem }
+.contested { color: var(--warning); white-space: normal; overflow-wrap: anywhere }
+.marks .contested { flex-basis: 100% }
 .meter { display: inline-flex; align-items: center; gap: .6rem }
 .lamps { display: inline-flex; gap: .25rem }
 .lamps i { width: .85rem; height: .85rem; border: 2px solid var(--input); border-radius: 50% }

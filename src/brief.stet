@@ -231,13 +231,40 @@ pub spec fn is_same_part(one: Part, other: Part) -> Bool {
   one.instrument == other.instrument and name_key(one.name) == name_key(other.name)
 }
 
+// Whether `other` is someone else's open claim to the same part, on whichever songs.
+pub spec fn is_beside(other: Claim, filed: Claim) -> Bool {
+  other.status is :open
+    and other.session_id == filed.session_id
+    and is_same_part(other.part, filed.part)
+    and other.claimant_id != filed.claimant_id
+}
+
 pub spec fn has_rival(db: State, filed: Claim) -> Bool {
   filed.status is :open
     and (any id: Text {
       db.claims.row(id) is some(other)
-        and other.status is :open
-        and other.session_id == filed.session_id
-        and is_same_part(other.part, filed.part)
-        and other.claimant_id != filed.claimant_id
+        and is_beside(other, filed)
+        and overlaps(other.songs, filed.songs)
     })
+}
+
+pub spec fn overlaps_others_credit(db: State, filed: Claim) -> Bool {
+  by_known_credit = any key: (Text, Text) {
+    key.0 == filed.session_id
+      and db.credits.row(key) is some(credit)
+      and not is_matched(db, credit.name, filed.claimant_id)
+      and is_same_part(credit.part, filed.part)
+      and overlaps(credit.songs, filed.songs)
+  }
+
+  by_accepted_claim = any id: Text {
+    db.claims.row(id) is some(other)
+      and other.status is :accepted
+      and other.session_id == filed.session_id
+      and other.claimant_id != filed.claimant_id
+      and is_same_part(other.part, filed.part)
+      and overlaps(other.songs, filed.songs)
+  }
+
+  filed.status is :open and (by_known_credit or by_accepted_claim)
 }

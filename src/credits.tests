@@ -155,12 +155,12 @@ test "a known credit to another instrument names it, and is that part however it
       "Drums (songs not known), Banjo (songs not known), Cello (songs not known), Steel pan (songs not known) · 1968",
     ]
     expect home.texts(css(".context")) == [
-      "You're credited here on drums (songs not known), banjo (songs not known), Cello (songs not known), and Steel pan (songs not known). Already credited with this part: winston.",
+      "You're credited here on drums (songs not known), banjo (songs not known), Cello (songs not known), and Steel pan (songs not known). Already credited with this part: winston (songs not known).",
     ]
 
     tab.reload()
     tab.click("delroy")
-    expect tab.texts(css(".holders")) == ["Credited to winston."]
+    expect tab.texts(css(".holders")) == ["Credited to winston (songs not known)."]
     expect tab.texts(css(".caution")) == ["They're credited with this part themselves."]
   })
 }

@@ -5,7 +5,7 @@ import ../share/parts { Part }
 import ./access
 import ./brief
 import ./notices
-import ./records { Claim, Decision, Name, Note, Status }
+import ./records { Claim, Decision, Name, Note, SongIds, Status }
 import ./room
 import ./state { State }
 import ./support
@@ -13,13 +13,15 @@ import ./support { Standing }
 
 // All that a decision about one part depends on. The page sends back what it showed, so nobody
 // decides a claim without having seen its latest statement, or what has become of its rivals.
-pub data Grounds { holders: List<Text>, claims: List<Weighed> }
+pub data Grounds { holders: List<Held>, claims: List<Weighed> }
+pub data Held { name: Text, songs: SongIds }
 pub data Weighed { claim_id: Text, status: Status, heard: List<Heard> }
 pub data Heard { witness_id: Text, revision: Int, standing: Standing }
 
 pub fn Grounds.new(db: State, staff: Staff, session_id: Str, part: Part) -> Grounds {
   Grounds {
-    holders: room.holders(db, session_id, part),
+    holders: room.credited_with(db, session_id, part)
+      .map(it => Held { name: it.name, songs: it.songs }),
     claims: db.claims_to(session_id, part).map(((id, filed)) => weighed(db, staff, id, filed)),
   }
 }

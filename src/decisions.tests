@@ -23,7 +23,7 @@ test "an accepted claim becomes a credit, and reopening it takes that away" with
     desk.click("Accept delroy's claim")
     desk.type("A message for delroy (optional)", "Sorry it took so long.")
     desk.click("Add the credit")
-    expect desk.texts(css(".holders")) == ["Credited to delroy."]
+    expect desk.texts(css(".holders")) == ["Credited to delroy (songs not known)."]
 
     kill()
     start([])
@@ -121,7 +121,7 @@ test "a dispute that arrives while the archivist is deciding stops her first pre
     desk.click("Add the credit")
     expect desk.is_visible("Nobody is credited with this part.")
     desk.click("Add the credit")
-    expect desk.is_visible("Credited to delroy.")
+    expect desk.is_visible("Credited to delroy (songs not known).")
   })
 }
 

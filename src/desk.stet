@@ -7,9 +7,10 @@ import ./access
 import ./brief
 import ./instruments
 import ./records { Claim, Status }
+import ./rivals
 import ./room
 import ./sessions { Heading }
-import ./state { State }
+import ./state { Contest, contest_key, State }
 import ./support { Tally }
 
 pub data Row {
@@ -24,6 +25,8 @@ pub data Row {
   tally: Tally,
   witness_count: Int,
   has_rival: Bool,
+  contested: List<Track>,  // empty if neither it nor its rivals name any songs
+  overlaps_credit: Bool,   // someone else's
 }
 
 pub Row is fields.Fields
@@ -51,7 +54,11 @@ export query list(staff: Staff, db: State, session_id: Text?) -> List<Row> {
     none => db.claims.all().to_list()
   }
 
-  found.map(((id, filed)) => row_for(db, staff, id, filed))
+  // A crowd can have thousands of open claims to one part, so those are only fetched once.
+  contests = Set.of(found.map(((_, filed)) => contest_key(filed)))
+  var open = Map<Contest, List<(Text, Claim)>>()
+  for contest in contests { open[contest] = db.open_claims_in(contest) }
+  found.map(((id, filed)) => row_for(db, staff, id, filed, open.get(contest_key(filed)) else never))
 }
 
 // All that the page sorts a claim into its tray by.
@@ -60,9 +67,11 @@ spec fn is_true_to(db: State, row: Row, filed: Claim) -> Bool {
   row.status == filed.status
     and row.tally.is_ready == brief.is_ready(db, row.id, filed)
     and row.has_rival == brief.has_rival(db, filed)
+    and row.overlaps_credit == brief.overlaps_others_credit(db, filed)
 }
 
-fn row_for(db: State, staff: Staff, id: Str, filed: Claim) -> Row {
+fn row_for(db: State, staff: Staff, id: Str, filed: Claim, open: [(Text, Claim)]) -> Row {
+  proved require identical(open, db.open_claims_in(contest_key(filed))[..])
   claim if succeeds { result.id == id and is_true_to(db, result, filed) }
   claim never uses State.claims_on
 
@@ -77,6 +86,8 @@ fn row_for(db: State, staff: Staff, id: Str, filed: Claim) -> Row {
     status: filed.status,
     tally: access.evidence_on(db, staff, id, filed).tally(),
     witness_count: room.witnesses(db, filed.session_id, filed.claimant_id).size,
-    has_rival: db.has_rival(filed),
+    has_rival: rivals.has_rival(filed, open),
+    contested: db.tracks(filed.session_id, rivals.contested_songs(db, filed, open)),
+    overlaps_credit: db.overlaps_others_credit(filed),
   }
 }

@@ -74,7 +74,8 @@ test "its unnamed claims are still rivals of each other, and not of a named one"
     studio.archivist.send(Server.decisions.reopen(id, studio.grounds(id)))
     studio.accept(id, other_evidence: "A photograph.")
     tab.reload()
-    expect tab.texts(css(".holders")) == ["Credited to Old Joe and errol."]
+    holders: Text = "Credited to Old Joe (songs not known) and errol (songs not known)."
+    expect tab.texts(css(".holders")) == [copy holders, holders]
   })
 }
 

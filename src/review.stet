@@ -8,9 +8,10 @@ import ./brief
 import ./decisions { Grounds }
 import ./evidence { Evidence }
 import ./instruments
+import ./overlap { overlaps }
 import ./records { Claim, Decision, Name, Statement, Status, Verdict }
 import ./room
-import ./room { Played }
+import ./room { Holder, Played }
 import ./sessions { Heading }
 import ./state { State }
 import ./support
@@ -26,6 +27,7 @@ pub data Case {
   story: Text,
   made_at: Moment,
   status: Status,
+  holders: List<Holder>,
   tally: Tally,
   testimony: List<Testimony>,
   silent: List<Text>,  // the witnesses who haven't answered
@@ -144,6 +146,7 @@ fn case_for(db: State, staff: Staff, id: Str, filed: Claim) -> Case {
     story: filed.story,
     made_at: filed.made_at,
     status: filed.status,
+    holders: room.holders(db, filed),
     tally: found.tally(),
     testimony: heard.sorted_by(it => (Int(it.verdict), Int(it.standing), it.witness[..])),
     silent: silent.values(),
@@ -190,7 +193,7 @@ fn testimony(
     near_names: found.near_names(db, witness_id),
     go_betweens: support.go_betweens(found.seats, filed.claimant_id, witness_id)
       .map(it => found.name_of(db, it)),
-    stake: if parts.any(it => instruments.are_same(it.part, filed.part)) {
+    stake: if parts.any(it => overlaps_claim(it, filed)) {
       :holds_part
     } else if db.is_contesting(witness_id, filed) {
       :claims_part
@@ -198,6 +201,11 @@ fn testimony(
       none
     },
   }
+}
+
+fn overlaps_claim(played: Played, filed: Claim) -> Bool {
+  instruments.are_same(played.part, filed.part)
+    and overlaps(played.songs.map(it => copy it.id), filed.songs)
 }
 
 // Two such accounts may be one person, which only the archivist can find out.

@@ -23,7 +23,7 @@ test "the archivist reads each statement, and why it does or doesn't count" with
 
     tab = studio.archivist.open_tab(studio.address())
     tab.click("delroy")
-    expect tab.texts(css(".holders")) == ["Credited to pat."]
+    expect tab.texts(css(".holders")) == ["Credited to pat (songs not known)."]
     expect tab.texts(css(".testimony strong")) == ["winston", "cedric", "pat"]
     expect tab.texts(css(".weight"))
       == ["Confirms independently", "Confirms, but isn't counted", "Disputes"]

@@ -4,6 +4,7 @@ import ../share/parts { Part }
 import ../share/tracks { Track }
 import ./brief
 import ./instruments
+import ./overlap { overlaps }
 import ./records { Claim, Credit, name_key, SongIds }
 import ./state { State }
 
@@ -102,9 +103,17 @@ pub fn parts_of(db: State, session_id: Str, account_id: Str) -> List<Played> {
     .map(it => Played { part: it.part, songs: db.tracks(session_id, it.songs) })
 }
 
-// The names of those who are credited with this part.
-pub fn holders(db: State, session_id: Str, part: Part) -> List<Text> {
-  credited(db, session_id).filter(it => instruments.are_same(it.part, part)).map(it => copy it.name)
+pub fn credited_with(db: State, session_id: Str, part: Part) -> List<Credited> {
+  credited(db, session_id).filter(it => instruments.are_same(it.part, part))
+}
+
+pub data Holder { name: Text, songs: List<Track> }
+
+// Those whose credits overlap this claim.
+pub fn holders(db: State, filed: Claim) -> List<Holder> {
+  credited_with(db, filed.session_id, filed.part)
+    .filter(it => overlaps(it.songs, filed.songs))
+    .map(it => Holder { name: it.name, songs: db.tracks(filed.session_id, it.songs) })
 }
 
 // The players who are asked about a claim, by account id, with the name that each is credited

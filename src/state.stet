@@ -57,9 +57,9 @@ pub data ClaimIndexes {
   session: store.Index<Text>,
   claimant: store.Index<Text>,
   session_and_claimant: store.Index<(Text, Text)>,
-  undecided: store.Index<Text>,          // by claimant, and including those that were withdrawn
-  accepted: store.Index<Text>,           // by session
-  open: store.Index<(Text, Int, Text)>,  // by session and part
+  undecided: store.Index<Text>,  // by claimant, and including those that were withdrawn
+  accepted: store.Index<Text>,   // by session
+  open: store.Index<Contest>,
 }
 
 pub ClaimIndexes is store.Indexes<Text, Claim> {
@@ -73,7 +73,10 @@ pub ClaimIndexes is store.Indexes<Text, Claim> {
   }
 }
 
-fn contest_key(filed: Claim) -> (Text, Int, Text) {
+// A session and a part.
+pub type Contest = (Text, Int, Text)
+
+pub fn contest_key(filed: Claim) -> Contest {
   (instrument, name) = instruments.key(filed.part)
   (filed.session_id, instrument, name)
 }
@@ -421,18 +424,35 @@ pub fn State.is_contesting(self, player_id: Str, filed: Claim) -> Bool {
   })
 }
 
-pub fn State.has_rival(self, filed: Claim) -> Bool {
-  claim result == brief.has_rival(self, filed)
-
-  if filed.status is not :open { return false }
-  ids = @claims.all_with_key(it => it.open, contest_key(filed)).keys()
-  prove every id: Text {
-    ids.has(id)
-      == (@claims.row(id) is some(other)
-        and other.status is :open
-        and other.session_id == filed.session_id
-        and brief.is_same_part(other.part, filed.part))
+pub fn State.open_claims_in(self, contest: Contest) -> List<(Text, Claim)> {
+  claim every (id, filed) in result {
+    filed.status is :open
+      and contest_key(filed) == contest
+      and identical(@claims.row(id), some(filed))
   }
 
-  ids.any(id => @claims.get(id)?.claimant_id != filed.claimant_id)
+  claim every id: Text {
+    if @claims.row(id) is some(filed) and filed.status is :open and contest_key(filed) == contest {
+      any row in result { row.0 == id }
+    }
+  }
+
+  @claims.all_with_key(it => it.open, contest).to_list()
+}
+
+pub fn State.overlaps_others_credit(self, filed: Claim) -> Bool {
+  claim result == brief.overlaps_others_credit(self, filed)
+
+  if filed.status is not :open { return false }
+  by_known_credit = @credits_on(filed.session_id).any(((_, credit)) => {
+    instruments.are_same(credit.part, filed.part)
+      and overlaps(credit.songs, filed.songs)
+      and @account_for(credit.name) != filed.claimant_id
+  })
+
+  by_known_credit or @accepted_claims_on(filed.session_id).any(((_, other)) => {
+    instruments.are_same(other.part, filed.part)
+      and overlaps(other.songs, filed.songs)
+      and other.claimant_id != filed.claimant_id
+  })
 }

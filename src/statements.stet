@@ -8,7 +8,7 @@ import ./access
 import ./brief
 import ./records { Claim, Note, Statement, Status, Verdict }
 import ./room
-import ./room { Played }
+import ./room { Holder, Played }
 import ./sessions { Heading }
 import ./state { State }
 
@@ -25,7 +25,7 @@ pub data Question {
   story: Text,
   status: Status,
   own_parts: List<Played>,
-  holders: List<Text>,  // those who are already credited with the part
+  holders: List<Holder>,
   answer: Answer?,
   may_answer: Bool,
 }
@@ -55,7 +55,7 @@ fn question(db: State, user: User, claim_id: Str, filed: Claim, own: Statement?)
     story: filed.story,
     status: filed.status,
     own_parts: room.parts_of(db, filed.session_id, user.id),
-    holders: room.holders(db, filed.session_id, filed.part),
+    holders: room.holders(db, filed),
     answer: own.map(answer_in),
     may_answer: access.answer_refusal(db, user.id, filed) is none,
   }

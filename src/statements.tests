@@ -19,7 +19,7 @@ test "a witness is shown a claim, disputes it, and changes their mind" with test
     _ = studio.claim_by(joined("delroy"), :bass)
     expect becomes_true(15s, () => tab.is_visible("delroy claims bass"))
     expect tab.texts(css(".context")) == [
-      "You're credited here on drums (songs not known). Already credited with this part: Old Joe.",
+      "You're credited here on drums (songs not known). Already credited with this part: Old Joe (songs not known).",
     ]
 
     tab.click("Dispute")

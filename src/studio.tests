@@ -114,7 +114,7 @@ pub fn confirm(witness: TestClient, claim_id: Str) {
   _ = witness.send(answering(claim_id, :confirm))
 }
 
-fn Studio.row(self, claim_id: Str) -> desk.Row {
+pub fn Studio.row(self, claim_id: Str) -> desk.Row {
   rows = @archivist.send(Server.desk.list(@session_id))
   rows.first_where(row => row.id == claim_id) else panic("it isn't on the desk")
 }

@@ -2,6 +2,7 @@
 import locale
 import extra/data_table { DataTable }
 import ../../share/parts { Part }
+import ../../share/tracks { labels }
 import ../../src/desk { Row }
 import ./session_parts { date_text, Record }
 import ./song_parts { Songs }
@@ -68,5 +69,17 @@ pub view Marks(row: Row) {
   <span class="row marks">
     <StageBadge status={row.status} tally={row.tally}/>
     if row.has_rival { <span class="badge warning">"Rival claim"</span> }
+    if row.overlaps_credit { <CreditMark/> }
+    if row.has_rival { <Contested row={row}/> }
   </span>
+}
+
+pub view CreditMark() {
+  <span class="badge warning overlap">"Overlaps a credit"</span>
+}
+
+pub view Contested(row: Row) {
+  <small class="contested">
+    "Rivals over {if row.contested.is_empty() { "songs not known" } else { labels(row.contested) }}"
+  </small>
 }

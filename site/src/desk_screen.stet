@@ -2,7 +2,7 @@
 import widgets/tabs
 import ../../src/desk { Row }
 import ../../src/musicians
-import ./claims_table { ClaimsTable, review_address }
+import ./claims_table { ClaimsTable, Contested, CreditMark, review_address }
 import ./layout { Shell }
 import ./session_parts { SessionLine }
 import ./song_parts { Songs }
@@ -11,7 +11,7 @@ import ./tally_parts { Meter }
 table Tray  | label: Str  | when_empty: Str {
   ready     | "Ready"     | "No claim has two independent confirmations yet."
   gathering | "Gathering" | "No claims are waiting on witnesses."
-  rivals    | "Rivals"    | "No two people are claiming the same part."
+  rivals    | "Rivals"    | "No two people's claims overlap."
   closed    | "Closed"    | "No claim has been decided or withdrawn yet."
 }
 
@@ -112,7 +112,9 @@ view Contest(rivals: List<Row>) {
         <div class="stack">
           <hgroup><p class="eyebrow">{row.part.label()}</p><h3>{row.claimant}</h3></hgroup>
           <Songs tracks={row.songs}/>
+          <Contested row={row}/>
           <Meter tally={row.tally}/>
+          if row.overlaps_credit { <div><CreditMark/></div> }
         </div>
       }
     </div>

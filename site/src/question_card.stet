@@ -7,7 +7,7 @@ import ../../share/tracks { with_songs }
 import ../../src/records { Verdict }
 import ../../src/statements { Answer, Question }
 import ./session_parts { SessionLine, StatusBadge, Words }
-import ./song_parts { Songs }
+import ./song_parts { holders_text, Songs }
 
 pub view QuestionCard(question: Question, shows_session: Bool) {
   var is_changing = false
@@ -39,7 +39,7 @@ fn context(question: Question) -> Text {
   parts = question.own_parts.map(it => with_songs(it.part.in_sentence(), it.songs))
   own = "You're credited here on {locale.list(parts)}."
   if question.status is not :open or question.holders.is_empty() { return own }
-  "{own} Already credited with this part: {locale.list(question.holders)}."
+  "{own} Already credited with this part: {holders_text(question.holders)}."
 }
 
 view OwnAnswer(answer: Answer, children: view()) {

@@ -9,7 +9,7 @@ import ../../src/review { Case }
 import ./decision_panel { DecisionPanel }
 import ./layout { Shell }
 import ./session_parts { byline, Record, Words }
-import ./song_parts { Songs }
+import ./song_parts { holders_text, Songs }
 import ./tally_parts { Meter, StageBadge }
 import ./testimony { TestimonyList }
 
@@ -32,13 +32,6 @@ view ReviewScreen(
     <hgroup>
       <p class="eyebrow">{byline(@review.session)}</p>
       <h1>"{@label} on " <a href="/sessions/{session_id}">{@review.session.title}</a></h1>
-      <p class="holders">
-        if @review.grounds.holders.is_empty() {
-          "Nobody is credited with this part."
-        } else {
-          "Credited to {locale.list(@review.grounds.holders)}."
-        }
-      </p>
     </hgroup>
   </header>
   if @review.cases.is_empty() { <p class="empty">"Nobody has claimed this part."</p> }
@@ -76,6 +69,15 @@ view CaseCard(case: Case, seen: Seen<Grounds>, others: List<Case>) {
       <Meter tally={case.tally}/>
     </div>
     <Songs tracks={case.songs}/>
+    <p class="muted holders">
+      if not case.holders.is_empty() {
+        "Credited to {holders_text(case.holders)}."
+      } else if case.songs.is_empty() {
+        "Nobody is credited with this part."
+      } else {
+        "Nobody is credited with this part on these songs."
+      }
+    </p>
     <Words text={case.story}/>
     if case.status is :open and others.any(other => other.claimant_id == case.claimant_id) {
       <p class="alert warning">"They've claimed this part before. What was said then is below."</p>

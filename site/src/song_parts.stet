@@ -1,8 +1,14 @@
 // How the songs of a claim or a credit are shown and chosen.
 import calls
-import ../../share/tracks { songs_text, Track }
+import locale
+import ../../share/tracks { songs_text, Track, with_songs }
+import ../../src/room { Holder }
 
 pub view Songs(tracks: List<Track>) { <span class="songs">{songs_text(tracks)}</span> }
+
+pub fn holders_text(holders: [Holder]) -> Text {
+  locale.list(holders.map(holder => with_songs(holder.name, holder.songs)))
+}
 
 // A box for each song. `on.change` is given all that are then ticked.
 pub view SongBoxes(
