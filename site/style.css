@@ -152,6 +152,9 @@ a.session-title:hover { text-decoration: underline }
 .case { --gap: 1rem; display: flex; flex-direction: column; max-width: 46rem }
 .case > header { flex-wrap: nowrap }
 .case > header .avatar { width: 2.75rem; height: 2.75rem; font-size: 1rem }
+.song-support { display: grid; gap: .6rem; margin: 0; padding: .75rem 1rem; border-radius: var(--radius); background: var(--muted); list-style: none }
+.song-support li, .song-support p { margin: 0 }
+.song-support .row { --gap: 0 .6rem; justify-content: space-between }
 .testimony { margin: 0; padding: 0; list-style: none }
 .testimony > li { display: grid; grid-template-columns: auto 1fr; gap: .7rem; margin: 0; padding-block: .85rem; border-top: 1px solid var(--border); --tone: var(--muted-foreground) }
 .testimony > li > svg { width: 1.3rem; height: 1.3rem; margin-top: .1rem; color: var(--tone) }

@@ -192,9 +192,10 @@ pub fn answer_refusal(db: State, account_id: Str, filed: Claim) -> CallError? {
   }
 }
 
-pub fn check_may_answer(db: State, user: User, claim_id: Str) {
+pub fn claim_to_answer(db: State, user: User, claim_id: Str) -> Claim {
   filed = db.claims.get(claim_id) else fail not_asked()
   if answer_refusal(db, user.id, filed) is some(refusal) { fail refusal }
+  filed
 }
 
 // A stranger gets the same reply whether or not the claim exists.
@@ -222,7 +223,7 @@ pub fn own_statement(db: State, user: User, claim_id: Str) -> Statement? {
 // make a Staff.
 pub fn evidence_on(db: State, _: Staff, claim_id: Str, filed: Claim) -> Evidence {
   claim result.is_about(db, claim_id, filed)
-  claim result.is_ready() == brief.is_ready(db, claim_id, filed)
+  claim evidence.is_true_tally(db, claim_id, filed, result.tally)
 
   evidence.gather(db, claim_id, filed)
 }

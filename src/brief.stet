@@ -24,6 +24,11 @@ pub spec fn is_named(db: State, session_id: Str, song_id: Str) -> Bool {
     })
 }
 
+// At least one of a claim's songs and no other, or none if they aren't known.
+pub spec fn is_choice_of(chosen: [Text], claimed: [Text]) -> Bool {
+  (every song in chosen { claimed.has(song) }) and (chosen.size > 0 or claimed.size == 0)
+}
+
 // Of two claims or credits to one part.
 pub spec fn overlaps(one: [Text], other: [Text]) -> Bool {
   one.size == 0 or other.size == 0 or (any song in one { other.has(song) })
@@ -189,7 +194,7 @@ pub spec fn confirms_independently(
   has_confirmed(db, claim_id, witness_id) and is_independent(db, filed, witness_id)
 }
 
-pub spec fn is_ready(db: State, claim_id: Str, filed: Claim) -> Bool {
+pub spec fn is_confirmed_twice(db: State, claim_id: Str, filed: Claim) -> Bool {
   opaque
   any one: Text {
     any other: Text {
@@ -197,6 +202,33 @@ pub spec fn is_ready(db: State, claim_id: Str, filed: Claim) -> Bool {
         and confirms_independently(db, claim_id, filed, one)
         and confirms_independently(db, claim_id, filed, other)
     }
+  }
+}
+
+pub spec fn has_ticked(db: State, claim_id: Str, witness_id: Str, song_id: Str) -> Bool {
+  statement(db, claim_id, witness_id) is some(said) and said.songs.has(song_id)
+}
+
+pub spec fn is_supported(db: State, claim_id: Str, filed: Claim, song_id: Str) -> Bool {
+  opaque
+  filed.songs.has(song_id)
+    and (any one: Text {
+      any other: Text {
+        one != other
+          and confirms_independently(db, claim_id, filed, one)
+          and confirms_independently(db, claim_id, filed, other)
+          and has_ticked(db, claim_id, one, song_id)
+          and has_ticked(db, claim_id, other, song_id)
+      }
+    })
+}
+
+pub spec fn is_ready(db: State, claim_id: Str, filed: Claim) -> Bool {
+  opaque
+  if filed.songs.size == 0 {
+    is_confirmed_twice(db, claim_id, filed)
+  } else {
+    any song in filed.songs { is_supported(db, claim_id, filed, song) }
   }
 }
 
@@ -223,6 +255,7 @@ pub proof fn one_friend_is_never_enough(db: State, claim_id: Str, filed: Claim, 
   }
 
   claim not is_ready(db, claim_id, filed)
+  claim every song: Text { not is_supported(db, claim_id, filed, song) }
 }
 
 // ## Rivals

@@ -66,7 +66,7 @@ export mutation accept(
     fail calls.invalid("Say what evidence you have on their word.", field: "other_evidence")
   }
 
-  if other_evidence.is_blank() and not access.evidence_on(db, staff, id, filed).tally().is_ready {
+  if other_evidence.is_blank() and not access.evidence_on(db, staff, id, filed).tally.is_ready {
     fail calls.invalid(
       "This claim isn't ready, so say what other evidence you have.",
       field: "other_evidence",

@@ -5,6 +5,7 @@ import ../share/parts { Part }
 import ../share/tracks { Track }
 import ./access
 import ./brief
+import ./evidence { is_true_tally }
 import ./instruments
 import ./records { Claim, Status }
 import ./rivals
@@ -65,7 +66,7 @@ export query list(staff: Staff, db: State, session_id: Text?) -> List<Row> {
 spec fn is_true_to(db: State, row: Row, filed: Claim) -> Bool {
   opaque
   row.status == filed.status
-    and row.tally.is_ready == brief.is_ready(db, row.id, filed)
+    and is_true_tally(db, row.id, filed, row.tally)
     and row.has_rival == brief.has_rival(db, filed)
     and row.overlaps_credit == brief.overlaps_others_credit(db, filed)
 }
@@ -84,7 +85,7 @@ fn row_for(db: State, staff: Staff, id: Str, filed: Claim, open: [(Text, Claim)]
     songs: db.tracks(filed.session_id, filed.songs),
     made_at: filed.made_at,
     status: filed.status,
-    tally: access.evidence_on(db, staff, id, filed).tally(),
+    tally: access.evidence_on(db, staff, id, filed).tally,
     witness_count: room.witnesses(db, filed.session_id, filed.claimant_id).size,
     has_rival: rivals.has_rival(filed, open),
     contested: db.tracks(filed.session_id, rivals.contested_songs(db, filed, open)),

@@ -13,6 +13,7 @@ pub data Evidence {
   seats: List<Seat> = [],
   names: Map<Person, Text> = Map(),
   statements: Map<Text, Statement>,
+  tally: Tally,
 }
 
 // Whether this is what the saved rows say about that claim.
@@ -24,14 +25,27 @@ pub spec fn Evidence.is_about(self, db: State, claim_id: Str, filed: Claim) -> B
     })
 }
 
+pub spec fn is_true_tally(db: State, claim_id: Str, filed: Claim, counted: Tally) -> Bool {
+  counted.is_ready == brief.is_ready(db, claim_id, filed)
+    and (every song: Text {
+      counted.supported.has(song) == brief.is_supported(db, claim_id, filed, song)
+    })
+}
+
 pub fn gather(db: State, claim_id: Str, filed: Claim) -> Evidence {
   claim result.is_about(db, claim_id, filed)
-  claim result.is_ready() == brief.is_ready(db, claim_id, filed)
+  claim is_true_tally(db, claim_id, filed, result.tally)
 
   var names = Map<Person, Text>()
   seats = known_seats(db, filed, edit names) + accepted_seats(db, filed, edit names)
   statements = statements_on(db, claim_id)
-  Evidence { claimant: filed.claimant_id, seats, names, statements }
+  Evidence {
+    claimant: filed.claimant_id,
+    tally: tally(seats, filed, statements),
+    seats,
+    names,
+    statements,
+  }
 }
 
 // Every statement about a claim, by witness.
@@ -61,24 +75,67 @@ fn statements_on(db: State, claim_id: Str) -> Map<Text, Statement> {
   found
 }
 
-pub fn Evidence.tally(self) -> Tally {
-  claim result.is_ready == @is_ready()
+fn tally(seats: [Seat], filed: Claim, statements: Map<Text, Statement>) -> Tally {
+  claim every song: Text {
+    result.supported.has(song)
+      == (filed.songs.has(song) and has_two(seats, filed.claimant_id, statements, song))
+  }
 
-  var verdicts = Map<Text, Verdict>()
-  for witness, statement in @statements { verdicts[witness] = statement.verdict }
-  prove every id: Text { verdicts.get(id) == @statements.get(id)?.verdict }
-  support.tally(@seats, @claimant, verdicts)
+  claim result.is_ready
+    == (if filed.songs.is_empty() {
+      has_two(seats, filed.claimant_id, statements, none)
+    } else {
+      not result.supported.is_empty()
+    })
+
+  whole = tally_on(seats, filed.claimant_id, statements, none)
+  supported =
+    filed.songs.filter(song => tally_on(seats, filed.claimant_id, statements, song).is_ready)
+  is_ready = if filed.songs.is_empty() { whole.is_ready } else { not supported.is_empty() }
+  Tally { ..whole, is_ready, supported }
 }
 
-pub spec fn Evidence.is_ready(self) -> Bool {
+// With no `song`, this counts every statement.
+fn tally_on(seats: [Seat], claimant: Str, statements: Map<Text, Statement>, song: Text?) -> Tally {
+  claim result.is_ready == has_two(seats, claimant, statements, song)
+
+  var verdicts = Map<Text, Verdict>()
+  for witness, statement in statements {
+    if covers(statement, song) { verdicts[witness] = statement.verdict }
+  }
+
+  prove every id: Text {
+    verdicts.get(id)
+      == (if statements.get(id) is some(said) and covers(said, song) {
+        some(said.verdict)
+      } else {
+        none
+      })
+  }
+
+  support.tally(seats, claimant, verdicts)
+}
+
+fn covers(statement: Statement, song: Text?) -> Bool {
+  if song is some(id) { statement.songs.has(id) } else { true }
+}
+
+spec fn has_two(
+  seats: [Seat],
+  claimant: Str,
+  statements: Map<Text, Statement>,
+  song: Text?,
+) -> Bool {
   opaque
-  any one, first in @statements {
-    any other, second in @statements {
+  any one, first in statements {
+    any other, second in statements {
       one != other
         and first.verdict is :confirm
         and second.verdict is :confirm
-        and support.is_independent(@seats, @claimant, one)
-        and support.is_independent(@seats, @claimant, other)
+        and covers(first, song)
+        and covers(second, song)
+        and support.is_independent(seats, claimant, one)
+        and support.is_independent(seats, claimant, other)
     }
   }
 }

@@ -244,5 +244,12 @@ pub fn Claim.vouchers(self) -> List<Name> {
 
 pub type Verdict = confirm | dispute | pass
 
-// A witness's answer to a claim. `revision` goes up each time that they change it.
-pub data Statement { verdict: Verdict, words: Note, at: Moment, revision: Int = 1 }
+// A witness's answer to a claim. `revision` goes up each time that they change it. `songs` are
+// those that they confirm, of a claim that names some.
+pub data Statement {
+  verdict: Verdict,
+  words: Note,
+  at: Moment,
+  revision: Int = 1,
+  songs: SongIds = [],
+}

@@ -6,10 +6,10 @@ import ../share/tracks { Track }
 import ./access
 import ./brief
 import ./decisions { Grounds }
-import ./evidence { Evidence }
+import ./evidence { Evidence, is_true_tally }
 import ./instruments
 import ./overlap { overlaps }
-import ./records { Claim, Decision, Name, Statement, Status, Verdict }
+import ./records { Claim, Decision, Name, SongIds, Statement, Status, Verdict }
 import ./room
 import ./room { Holder, Played }
 import ./sessions { Heading }
@@ -56,6 +56,7 @@ pub data Testimony {
   has_claimants_name: Bool,
   parts: List<Played>,
   verdict: Verdict,
+  songs: SongIds,
   words: Text,
   at: Moment,
   revision: Int,
@@ -99,7 +100,7 @@ export query of_part(staff: Staff, db: State, session_id: Text, part: Part) -> R
 spec fn is_true_to(db: State, case: Case, filed: Claim) -> Bool {
   opaque
   case.status == filed.status
-    and case.tally.is_ready == brief.is_ready(db, case.id, filed)
+    and is_true_tally(db, case.id, filed, case.tally)
     and (every shown in case.testimony { is_faithful(db, case.id, filed, shown) })
     and (every id: Text {
       if brief.statement(db, case.id, id) is not none {
@@ -112,6 +113,7 @@ spec fn is_faithful(db: State, claim_id: Str, filed: Claim, shown: Testimony) ->
   opaque
   brief.statement(db, claim_id, shown.witness_id) is some(said)
     and shown.verdict == said.verdict
+    and shown.songs == said.songs
     and shown.words == said.words
     and (shown.standing is :independent) == brief.is_independent(db, filed, shown.witness_id)
 }
@@ -127,6 +129,7 @@ fn case_for(db: State, staff: Staff, id: Str, filed: Claim) -> Case {
   prove every shown in heard {
     found.statements.get(shown.witness_id) is some(said)
       and shown.verdict == said.verdict
+      and shown.songs == said.songs
       and shown.words == said.words
   }
 
@@ -147,7 +150,7 @@ fn case_for(db: State, staff: Staff, id: Str, filed: Claim) -> Case {
     made_at: filed.made_at,
     status: filed.status,
     holders: room.holders(db, filed),
-    tally: found.tally(),
+    tally: found.tally,
     testimony: heard.sorted_by(it => (Int(it.verdict), Int(it.standing), it.witness[..])),
     silent: silent.values(),
     ruling: ruling(db, staff, filed),
@@ -170,6 +173,7 @@ fn testimony(
 ) -> Testimony {
   claim result.witness_id == witness_id
     and result.verdict == said.verdict
+    and result.songs == said.songs
     and result.words == said.words
   claim (result.standing is :independent)
     == support.is_independent(found.seats, filed.claimant_id, witness_id)
@@ -181,6 +185,7 @@ fn testimony(
     has_claimants_name: are_namesakes(db, witness_id, filed.claimant_id),
     parts,
     verdict: said.verdict,
+    songs: said.songs,
     words: said.words,
     at: said.at,
     revision: said.revision,

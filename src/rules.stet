@@ -78,7 +78,7 @@ pub fn are_acceptances_supported(before: State, after: State) -> Bool {
     filed = later else return true
     if filed.status is not :accepted { return true }
     if filed.decision is some(it) and not it.other_evidence.is_blank() { return true }
-    before.claims.get(id) is some(earlier) and evidence.gather(before, id, earlier).tally().is_ready
+    before.claims.get(id) is some(earlier) and evidence.gather(before, id, earlier).tally.is_ready
   })
 }
 

@@ -1,10 +1,15 @@
 // Scenes that follow claims from song to song. Each begins with one session of three songs, on
 // which Winston is credited with drums, songs not known, and Gladys with piano on song 1.
+import calls { Edit, Seen }
 import test_tabs { css }
 import server/scenarios { TestClient }
 import ./account { joined }
+import ./claims
 import ./main { play }
-import ./studio { answering, open_studio, Studio, three_songs }
+import ./records { Song }
+import ./songs
+import ./statements
+import ./studio { answering, confirm, open_studio, Studio, three_songs }
 
 with scenarios
 
@@ -77,5 +82,117 @@ test "a witness is only said to be claiming the part too where their claim overl
     _ = winston.send(answering(studio.claim_by(joined("delroy"), :bass, songs: [1]), :pass))
     desk = studio.archivist.open_tab(studio.review_address(:bass))
     expect desk.count(css(".caution", text: "They're claiming this part too.")) == count
+  })
+}
+
+test "a claim is ready once two witnesses confirm the same song" with test_tabs {
+  play(() => {
+    (studio, winston, gladys) = papine()
+    id = studio.claim_by(joined("delroy"), :bass, songs: [1, 2, 3])
+    studio.confirm_songs(winston, id, [1])
+    tab = gladys.open_tab(studio.address())
+    tab.click("Confirm")
+    expect studio.songs().all(song => not tab.is_checked(song.label()))
+    tab.click("Send my answer")
+    expect tab.is_visible("Tick at least one song.")
+    tab.click("2 “Hold Your Corner”")
+    tab.click("Send my answer")
+    desk = studio.archivist.open_tab("/desk?tray=gathering")
+    expect desk.texts(css(".support")) == ["0 of 3 songs supported · 2 independent"]
+    expect desk.count(css(".lit")) == 1
+
+    for target in ["Change my answer", "1 “Last Bus”", "Send my answer"] { tab.click(target) }
+    expect tab.texts(css(".ticked")) == ["For 1 “Last Bus”, 2 “Hold Your Corner”"]
+    desk.visit("/desk?tray=ready")
+    expect desk.texts(css(".support")) == ["1 of 3 songs supported · 2 independent"]
+    desk.click("delroy")
+    expect desk.texts(css(".song-support small"))
+      == ["Confirmed by gladys and winston.", "Confirmed by gladys.", "Nobody has confirmed it."]
+    expect desk.texts(css(".song-support li:has(.badge) strong")) == ["1 “Last Bus”"]
+
+    // A pass covers the whole claim, so her ticks go.
+    for target in ["Change my answer", "Pass", "Send my answer"] { tab.click(target) }
+    expect tab.count(css(".ticked")) == 0 and not studio.tally(id).is_ready
+    expect gladys.send(Server.statements.questions())[0].answer?.songs == some([])
+  })
+}
+
+test "the only song of a claim starts ticked" with test_tabs {
+  play(() => {
+    (studio, winston, _) = papine()
+    _ = studio.claim_by(joined("delroy"), :bass, songs: [2])
+    tab = winston.open_tab(studio.address())
+    tab.click("Confirm")
+    expect tab.is_checked("2 “Hold Your Corner”")
+    tab.click("Send my answer")
+    expect tab.texts(css(".ticked")) == ["For 2 “Hold Your Corner”"]
+  })
+}
+
+test "a confirmation ticks at least one claimed song, and no other" {
+  play(() => {
+    (studio, winston, _) = papine()
+    delroy = joined("delroy")
+    (id, unknown) = (studio.claim_by(delroy, :bass, songs: [1, 2]), studio.claim_by(delroy, :organ))
+    expect confirm(winston, id) fails e and e.message == "Tick at least one song."
+    for (claim_id, ticks) in [(copy id, [3, 3]), (copy id, [1, 3]), (copy unknown, [1, 2])] {
+      expect studio.confirm_songs(winston, claim_id, ticks) fails e
+        and e.message == "One of those songs wasn't claimed."
+    }
+
+    expect studio.confirm_songs(winston, id, [1, 1]) fails e
+      and e.message == "Choose each song once."
+    confirm(winston, unknown)
+  })
+}
+
+test "a credit on the claimant's word discounts its witness on every song" with test_tabs {
+  play(() => {
+    (studio, winston, gladys) = papine()
+    cedric = studio.player("cedric", :trombone, on_word_of: ["delroy"], songs: [3])
+    id = studio.claim_by(joined("delroy"), :bass, songs: [1])
+    for witness in [winston, cedric] { studio.confirm_songs(witness, id, [1]) }
+    desk = studio.archivist.open_tab(studio.review_address(:bass))
+    expect desk.texts(css(".support")) == ["0 of 1 song supported · 1 independent · 1 not counted"]
+    expect desk.texts(css(".song-support small"))
+      == ["Confirmed by winston and cedric (not counted)."]
+    expect not studio.tally(id).is_ready
+    studio.confirm_songs(gladys, id, [1])
+    expect studio.tally(id).is_ready
+  })
+}
+
+test "claims, statements and credits follow a song through a new title and place" with test_tabs {
+  play(() => {
+    (studio, winston, gladys) = papine()
+    (archivist, session_id, delroy) =
+      (copy studio.archivist, copy studio.session_id, joined("delroy"))
+    (id, ids) = (studio.claim_by(delroy, :bass, songs: [2]), studio.song_ids([1, 2, 3]))
+    for witness in [winston, copy gladys] { studio.confirm_songs(witness, id, [2]) }
+    archivist.send(Server.songs.move(session_id, ids[1], ids[0]))
+    retitling = Edit<Text>.of("Hold Your Corner", "Hold Yuh Corner")
+    _ = archivist.send(Server.songs.retitle(session_id, ids[1], retitling))
+    archivist.send(Server.songs.add(session_id, "Hold Your Corner"))
+
+    expect delroy.open_tab("/claims").texts(css(".songs")) == ["1 “Hold Yuh Corner”"]
+    expect studio.tally(id).is_ready
+    sheet = gladys.open_tab(studio.address())
+    expect sheet.texts(css(".credits .songs")) == ["Songs not known", "2 “Last Bus”"]
+    expect sheet.texts(css(".ticked")) == ["For 1 “Hold Yuh Corner”"]
+
+    [first, second, third, _] = studio.songs().map(it => {
+      Server.songs.remove(session_id, Seen.of(Song { id: it.id, title: it.title }))
+    }) else never
+
+    stays = "A claim or a known credit names this song, so it has to stay."
+    expect archivist.send(first) fails e and e.message == stays
+    delroy.send(Server.claims.withdraw(id))
+    for removal in [first, second] {
+      expect archivist.send(removal) fails e and e.message == stays
+    }
+
+    archivist.send(third)
+    expect studio.songs().map(song => song.label())
+      == ["1 “Hold Yuh Corner”", "2 “Last Bus”", "3 “Hold Your Corner”"]
   })
 }

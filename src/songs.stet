@@ -2,7 +2,8 @@
 // change here has to touch another table.
 import calls { Edit, Seen }
 import server/backend { Staff, Tx }
-import ./records { Song, Title }
+import ./brief
+import ./records { Claim, Song, Title }
 import ./state { State }
 
 export mutation add(_: Staff, edit db: State, edit tx: Tx, session_id: Text, title: Title) {
@@ -80,6 +81,21 @@ export mutation remove(_: Staff, edit db: State, session_id: Text, seen: Seen<So
 pub fn check_listed(db: State, session_id: Str, chosen: [Text]) {
   if not db.lists_songs(session_id, chosen) {
     fail calls.invalid("One of those songs isn't on this session.", field: "songs")
+  }
+
+  check_distinct(chosen)
+}
+
+// Refuses songs that a witness can't confirm, or an archivist can't grant, on this claim.
+pub fn check_claimed(filed: Claim, chosen: [Text]) {
+  claim if succeeds { brief.is_choice_of(chosen, filed.songs) }
+
+  if not chosen.all(song => filed.songs.has(song)) {
+    fail calls.invalid("One of those songs wasn't claimed.", field: "songs")
+  }
+
+  if chosen.is_empty() and not filed.songs.is_empty() {
+    fail calls.invalid("Tick at least one song.", field: "songs")
   }
 
   check_distinct(chosen)

@@ -6,13 +6,14 @@ import ../share/parts { Part }
 import ../share/tracks { Track }
 import ./access
 import ./brief
-import ./records { Claim, Note, Statement, Status, Verdict }
+import ./records { Claim, Note, SongIds, Statement, Status, Verdict }
 import ./room
 import ./room { Holder, Played }
 import ./sessions { Heading }
+import ./songs { check_claimed }
 import ./state { State }
 
-pub data Answer { verdict: Verdict, words: Note = "" }
+pub data Answer { verdict: Verdict, words: Note = "", songs: SongIds = [] }
 
 // A claim as a witness sees it, with their own answer and nobody else's. It doesn't say whether
 // their confirmation counts, since that could tell them that the claimant once spoke for them.
@@ -62,7 +63,7 @@ fn question(db: State, user: User, claim_id: Str, filed: Claim, own: Statement?)
 }
 
 fn answer_in(statement: Statement) -> Answer {
-  Answer { verdict: statement.verdict, words: statement.words }
+  Answer { verdict: statement.verdict, words: statement.words, songs: statement.songs }
 }
 
 // A first answer is an edit of none, so it can't overwrite one that was sent from another device.
@@ -80,23 +81,32 @@ export mutation answer(
   // What the archivist will read is what the witness sent, and is told was saved.
   claim if succeeds {
     brief.statement(db, claim_id, user.id) is some(said)
-      and result == some(Answer { verdict: said.verdict, words: said.words })
-      and result
-        == (change.over(access.own_statement(old db, user, claim_id).map(answer_in)) catch _ {
-          none
-        })
+      and result == some(Answer { verdict: said.verdict, words: said.words, songs: said.songs })
+      and (change.over(access.own_statement(old db, user, claim_id).map(answer_in)) catch _ {
+        none
+      }) is some(sent)
+      and said.verdict == sent.verdict
+      and said.words == sent.words
+      and (if said.verdict is :confirm { said.songs == sent.songs } else { said.songs.is_empty() })
   }
 
-  access.check_may_answer(db, user, claim_id)
+  claim if succeeds and result is some(saved) and saved.verdict is :confirm {
+    db.claims.row(claim_id) is some(it) and brief.is_choice_of(saved.songs, it.songs)
+  }
+
+  filed = access.claim_to_answer(db, user, claim_id)
   earlier = access.own_statement(db, user, claim_id)
-  Answer { verdict, words } =
+  Answer { verdict, words, songs: ticked } =
     change.over(earlier.map(answer_in)) else fail calls.invalid("Choose one of the three answers.")
 
   if verdict is :dispute and words.is_blank() {
     fail calls.invalid("Tell the archivist what you remember differently.")
   }
 
-  statement = Statement { verdict, words, at: now, revision: (earlier?.revision else 0) + 1 }
+  // A form still holds its ticks after its witness has turned to a dispute or a pass.
+  if verdict is :confirm { check_claimed(filed, ticked) }
+  songs: SongIds = if verdict is :confirm { ticked } else { [] }
+  statement = Statement { verdict, words, songs, at: now, revision: (earlier?.revision else 0) + 1 }
   db.statements.put((claim_id, user.id), Private(user.id, statement))
   answer_in(statement)
 }

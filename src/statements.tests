@@ -6,7 +6,7 @@ import ./account { joined }
 import ./claims
 import ./decisions
 import ./main { play }
-import ./studio { answering, confirm, open_studio }
+import ./studio { answering, confirm, open_studio, three_songs }
 
 with scenarios
 
@@ -142,5 +142,26 @@ test "nor once its claim has been withdrawn, declined, accepted or reopened" {
       studio.decline(ids[at + 3])
       studio.archivist.send(Server.decisions.reopen(ids[at + 3], studio.grounds(ids[at + 3])))
     }
+  })
+}
+
+// Song 1 is supported in one world, and no song is in the other.
+test "no other player can tell which songs a witness confirmed" {
+  set_time_limit(5m)
+  two_worlds.run(play, worlds => {
+    (studio, delroy) = (open_studio(songs: three_songs), joined("delroy"))
+    (winston, gladys) =
+      (studio.player("winston", :drums), studio.player("gladys", :piano, songs: [1]))
+    id = studio.claim_by(delroy, :bass, songs: [1, 2])
+    studio.confirm_songs(winston, id, [1])
+    (first, second) = (studio.song_ids([1]), studio.song_ids([2]))
+    _ = worlds.secretly_either(
+      owner: gladys,
+      outsiders: [copy delroy, copy winston],
+      () => gladys.post_call(answering(id, :confirm, songs: first)),
+      () => gladys.post_call(answering(id, :confirm, songs: second)),
+    )
+
+    _ = studio.claim_by(delroy, :bass, songs: [3])
   })
 }

@@ -11,7 +11,7 @@ import ./decisions { Grounds }
 import ./desk
 import ./musicians { Match }
 import ./people { id_of }
-import ./records { Name, Note, SessionDate, SessionDetails, Verdict }
+import ./records { Name, Note, SessionDate, SessionDetails, SongIds, Verdict }
 import ./reset
 import ./review
 import ./sessions
@@ -106,12 +106,25 @@ pub fn Studio.claim_by(
 }
 
 // The call that gives a witness's first answer to a claim.
-pub fn answering(claim_id: Str, verdict: Verdict, words: Str = "") -> ExportCall<Answer?> {
-  Server.statements.answer(claim_id, Edit<Answer?>.of(none, Answer { verdict, words }))
+pub fn answering(
+  claim_id: Str,
+  verdict: Verdict,
+  words: Str = "",
+  songs: SongIds = [],
+) -> ExportCall<Answer?> {
+  Server.statements.answer(claim_id, Edit<Answer?>.of(none, Answer { verdict, words, songs }))
 }
 
 pub fn confirm(witness: TestClient, claim_id: Str) {
   _ = witness.send(answering(claim_id, :confirm))
+}
+
+// Gives or changes the witness's answer.
+pub fn Studio.confirm_songs(self, witness: TestClient, claim_id: Str, songs: [Int]) {
+  earlier =
+    witness.send(Server.statements.questions()).first_where(it => it.claim_id == claim_id)?.answer
+  change = Edit<Answer?>.of(earlier, Answer { verdict: :confirm, songs: @song_ids(songs) })
+  _ = witness.send(Server.statements.answer(claim_id, change))
 }
 
 pub fn Studio.row(self, claim_id: Str) -> desk.Row {

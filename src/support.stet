@@ -1,7 +1,7 @@
 // Which confirmations are independent, and when a claim is ready for a decision. These are pure
 // functions, and evidence.stet finds the facts for them.
 import fields
-import ./records { Name, Verdict }
+import ./records { Name, SongIds, Verdict }
 
 // An account's id, or the `name_key` of a name that has no account.
 pub type Person = account(Text) | unmatched(Text)
@@ -58,12 +58,19 @@ pub fn go_betweens(seats: [Seat], claimant: Str, witness: Str) -> List<Person> {
   []
 }
 
-// `confirmations` counts only the independent ones, and the others are `discounted`.
-pub data Tally { confirmations: Int, discounted: Int, disputes: Int, is_ready: Bool }
+// `confirmations` counts only the independent ones, and the others are `discounted`. Those count
+// witnesses, whichever songs they ticked.
+pub data Tally {
+  confirmations: Int,
+  discounted: Int,
+  disputes: Int,
+  is_ready: Bool,
+  supported: SongIds = [],
+}
 
 pub Tally is fields.Fields
 
-// `verdicts` has each witness's answer to the claim.
+// `verdicts` has each witness's answer, about a whole claim or one of its songs.
 pub fn tally(seats: [Seat], claimant: Str, verdicts: Map<Text, Verdict>) -> Tally {
   claim result.is_ready == (any one, first in verdicts {
     any other, second in verdicts {

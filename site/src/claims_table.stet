@@ -52,7 +52,7 @@ view SessionCell(row: Row) {
 
 view SupportCell(row: Row) {
   <div class="two-lines">
-    <Meter tally={row.tally}/>
+    <Meter tally={row.tally} song_count={row.songs.size}/>
     if row.status is :open {
       <small class="muted witnesses">
         match row.witness_count {

@@ -33,7 +33,7 @@ view DeskScreen(edit tray: Tray = :ready) at "/desk" in Shell {
     <hgroup>
       <h1>"The desk"</h1>
       <p>
-        "A claim is ready once two players who were in the room have confirmed it independently."
+        "A claim is ready once two players who were in the room have confirmed it independently, on the same song if it names any."
       </p>
     </hgroup>
   </header>
@@ -113,7 +113,7 @@ view Contest(rivals: List<Row>) {
           <hgroup><p class="eyebrow">{row.part.label()}</p><h3>{row.claimant}</h3></hgroup>
           <Songs tracks={row.songs}/>
           <Contested row={row}/>
-          <Meter tally={row.tally}/>
+          <Meter tally={row.tally} song_count={row.songs.size}/>
           if row.overlaps_credit { <div><CreditMark/></div> }
         </div>
       }

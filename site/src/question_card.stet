@@ -3,11 +3,11 @@ import editing { Draft }
 import icons { Icon }
 import locale
 import widgets/toasts
-import ../../share/tracks { with_songs }
+import ../../share/tracks { labels, Track, with_songs }
 import ../../src/records { Verdict }
 import ../../src/statements { Answer, Question }
 import ./session_parts { SessionLine, StatusBadge, Words }
-import ./song_parts { holders_text, Songs }
+import ./song_parts { holders_text, SongBoxes, Songs }
 
 pub view QuestionCard(question: Question, shows_session: Bool) {
   var is_changing = false
@@ -23,7 +23,7 @@ pub view QuestionCard(question: Question, shows_session: Bool) {
     if question.may_answer and (question.answer is none or @is_changing) {
       <AnswerForm question={question} on.close={@is_changing = false}/>
     } else if question.answer is some(answer) {
-      <OwnAnswer answer={answer}>
+      <OwnAnswer answer={answer} claimed={question.songs}>
         if question.may_answer {
           <button class="small end" on.click={@is_changing = true}>"Change my answer"</button>
         } else if question.status is not :open {
@@ -42,7 +42,7 @@ fn context(question: Question) -> Text {
   "{own} Already credited with this part: {holders_text(question.holders)}."
 }
 
-view OwnAnswer(answer: Answer, children: view()) {
+view OwnAnswer(answer: Answer, claimed: List<Track>, children: view()) {
   <div class="stack own-answer">
     <div class="row">
       match answer.verdict {
@@ -52,6 +52,9 @@ view OwnAnswer(answer: Answer, children: view()) {
       }
       children()
     </div>
+    if not answer.songs.is_empty() {
+      <p class="ticked">"For {labels(claimed.filter(track => answer.songs.has(track.id)))}"</p>
+    }
     if not answer.words.is_blank() { <p class="written">{answer.words}</p> }
   </div>
 }
@@ -76,6 +79,7 @@ view AnswerForm(question: Question, on.close) {
         chosen={edit @draft.verdict}
         label="Confirm"
         hint="I saw them play it"
+        on.change={if question.songs is [only] { @draft.songs.set([copy only.id]) }}
       />
       <Choice
         verdict={:dispute}
@@ -86,6 +90,16 @@ view AnswerForm(question: Question, on.close) {
       <Choice verdict={:pass} chosen={edit @draft.verdict} label="Pass" hint="I can't say"/>
     </fieldset>
     if @draft.verdict.value() is some(verdict) {
+      if verdict is :confirm and not question.songs.is_empty() {
+        <fieldset class="field song-boxes" form-part={edit @draft.songs}>
+          <legend>"Which songs can you speak for?"</legend>
+          <SongBoxes
+            tracks={question.songs}
+            chosen={@draft.songs.value() else []}
+            on.change={@draft.songs.set(value)}
+          />
+        </fieldset>
+      }
       <label>{prompt(verdict)} <textarea value={edit @draft.words}></textarea></label>
       <footer>
         <small class="muted lock">
@@ -106,9 +120,9 @@ view AnswerForm(question: Question, on.close) {
   </form>
 }
 
-view Choice(verdict: Verdict, edit chosen: Draft<Verdict>, label: Str, hint: Str) {
+view Choice(verdict: Verdict, edit chosen: Draft<Verdict>, label: Str, hint: Str, ...input) {
   <label class="choice choice-{verdict.name}">
-    <input type="radio" aria-label={label} value={verdict.name} checked={edit @chosen}/>
+    <input type="radio" aria-label={label} value={verdict.name} checked={edit @chosen} .../>
     <span><strong>{label}</strong><small>{hint}</small></span>
   </label>
 }

@@ -11,7 +11,7 @@ import ./layout { Shell }
 import ./session_parts { byline, Record, Words }
 import ./song_parts { holders_text, Songs }
 import ./tally_parts { Meter, StageBadge }
-import ./testimony { TestimonyList }
+import ./testimony { SongSupport, TestimonyList }
 
 view ReviewScreen(
   session_id: Text,
@@ -66,7 +66,7 @@ view CaseCard(case: Case, seen: Seen<Grounds>, others: List<Case>) {
     </header>
     <div class="row">
       <StageBadge status={case.status} tally={case.tally}/>
-      <Meter tally={case.tally}/>
+      <Meter tally={case.tally} song_count={case.songs.size}/>
     </div>
     <Songs tracks={case.songs}/>
     <p class="muted holders">
@@ -82,6 +82,7 @@ view CaseCard(case: Case, seen: Seen<Grounds>, others: List<Case>) {
     if case.status is :open and others.any(other => other.claimant_id == case.claimant_id) {
       <p class="alert warning">"They've claimed this part before. What was said then is below."</p>
     }
+    <SongSupport case={case}/>
     <TestimonyList case={case}/>
     <DecisionPanel case={case} seen={seen}/>
   </article>

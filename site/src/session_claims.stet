@@ -19,7 +19,7 @@ pub view SessionClaims(session_id: Text) {
           <div class="two-lines">
             <a class="claimant" href={review_address(row)}>{row.claimant}</a>
             <Songs tracks={row.songs}/>
-            <Meter tally={row.tally}/>
+            <Meter tally={row.tally} song_count={row.songs.size}/>
           </div>
           <Marks row={row}/>
         </li>

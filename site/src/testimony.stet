@@ -4,6 +4,30 @@ import locale
 import ../../share/tracks { with_songs }
 import ../../src/review { Case, Testimony }
 
+// Who confirmed each of the songs.
+pub view SongSupport(case: Case) {
+  if case.songs.is_empty() { return }
+  <ul class="song-support" aria-label="Songs">
+    for track in case.songs {
+      <li>
+        <p class="row">
+          <strong>{track.label()}</strong>
+          if case.tally.supported.has(track.id) { <span class="badge success">"Supported"</span> }
+        </p>
+        <small class="muted">{confirmers_text(case, track.id)}</small>
+      </li>
+    }
+  </ul>
+}
+
+fn confirmers_text(case: Case, song_id: Str) -> Text {
+  names = case.testimony.filter(said => said.songs.has(song_id)).map(said => {
+    if weight(said) is :counts { copy said.witness } else { "{said.witness} (not counted)" }
+  })
+
+  if names.is_empty() { "Nobody has confirmed it." } else { "Confirmed by {locale.list(names)}." }
+}
+
 pub view TestimonyList(case: Case) {
   <ul class="testimony">
     for said in case.testimony { <Statement said={said} claimant={case.claimant}/> }
