@@ -107,7 +107,8 @@ fieldset[name=code] { display: contents }
 .credits strong + .badge { margin-inline-start: .6rem }
 
 /* Songs */
-.songs { display: block; font-size: .9rem; white-space: normal; overflow-wrap: anywhere }
+.granted { color: var(--success); font-weight: 600 }
+.songs, .granted { display: block; font-size: .9rem; white-space: normal; overflow-wrap: anywhere }
 .song-boxes > legend { margin-bottom: .4rem; padding: 0 }
 .song-boxes label { font-weight: 400; overflow-wrap: anywhere }
 

@@ -44,7 +44,7 @@ pub spec fn bars(other: Claim, filed: Claim) -> Bool {
     and other.claimant_id == filed.claimant_id
     and is_same_part(other.part, filed.part)
     and ((other.status is :open and overlaps(other.songs, filed.songs))
-      or (other.status is :accepted and credit_bars(other.songs, filed.songs)))
+      or (other.status is :accepted and credit_bars(other.granted(), filed.songs)))
 }
 
 pub spec fn is_barred_by_known_credit(db: State, filed: Claim) -> Bool {
@@ -66,6 +66,14 @@ pub spec fn is_matched(db: State, name: Str, account_id: Str) -> Bool {
 
 pub spec fn gives_credit(filed: Claim, session_id: Str, account_id: Str) -> Bool {
   filed.status is :accepted and filed.session_id == session_id and filed.claimant_id == account_id
+}
+
+// Whether that claim was accepted for this part, on each of these songs.
+pub spec fn is_granted(db: State, claim_id: Str, part: Part, songs: [Text]) -> Bool {
+  db.claims.row(claim_id) is some(filed)
+    and filed.status is :accepted
+    and filed.part == part
+    and is_choice_of(songs, filed.granted())
 }
 
 pub spec fn has_known_credit(db: State, session_id: Str, account_id: Str) -> Bool {
@@ -296,7 +304,7 @@ pub spec fn overlaps_others_credit(db: State, filed: Claim) -> Bool {
       and other.session_id == filed.session_id
       and other.claimant_id != filed.claimant_id
       and is_same_part(other.part, filed.part)
-      and overlaps(other.songs, filed.songs)
+      and overlaps(other.granted(), filed.songs)
   }
 
   filed.status is :open and (by_known_credit or by_accepted_claim)

@@ -21,6 +21,7 @@ pub data OwnClaim {
   session: Heading,
   part: Part,
   songs: List<Track>,
+  granted: List<Track>,
   story: Text,
   made_at: Moment,
   status: Status,
@@ -35,6 +36,7 @@ export query mine(user: User, db: State) -> List<OwnClaim> {
     session: Heading(db, filed.session_id),
     part: filed.part,
     songs: db.tracks(filed.session_id, filed.songs),
+    granted: db.tracks(filed.session_id, filed.granted()),
     story: filed.story,
     made_at: filed.made_at,
     status: filed.status,

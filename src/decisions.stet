@@ -7,9 +7,10 @@ import ./brief
 import ./notices
 import ./records { Claim, Decision, Name, Note, SongIds, Status }
 import ./room
+import ./songs { check_claimed }
 import ./state { State }
 import ./support
-import ./support { Standing }
+import ./support { Standing, Tally }
 
 // All that a decision about one part depends on. The page sends back what it showed, so nobody
 // decides a claim without having seen its latest statement, or what has become of its rivals.
@@ -49,32 +50,43 @@ export mutation accept(
   message: Note = "",
   other_evidence: Note = "",
   on_word_of: List<Name> = [],
+  songs: SongIds = [],
 ) {
   claim if succeeds and other_evidence.is_blank() {
-    (old db).claims.row(id) is some(it) and brief.is_ready(old db, id, it)
+    (old db).claims.row(id) is some(it)
+      and brief.is_ready(old db, id, it)
+      and (every song in songs { brief.is_supported(old db, id, it, song) })
   }
 
   // A name that was left out would let its owner's word count for their own claim.
   claim if succeeds {
-    db.claims.row(id) is some(it) and it.vouchers() == on_word_of
+    db.claims.row(id) is some(it) and it.vouchers() == on_word_of and it.granted() == songs
   }
 
   filed = access.claim_to_decide(db, tx, id)
   check_open(filed)
   check_seen(db, staff, seen, filed)
+  check_claimed(filed, songs)
   if other_evidence.is_blank() and not on_word_of.is_empty() {
     fail calls.invalid("Say what evidence you have on their word.", field: "other_evidence")
   }
 
-  if other_evidence.is_blank() and not access.evidence_on(db, staff, id, filed).tally.is_ready {
-    fail calls.invalid(
-      "This claim isn't ready, so say what other evidence you have.",
-      field: "other_evidence",
-    )
+  if other_evidence.is_blank() {
+    check_supported(access.evidence_on(db, staff, id, filed).tally, songs)
   }
 
-  decision =
-    Decision(tx.user_id, now, message, other_evidence: other_evidence, on_word_of: on_word_of)
+  if message.is_blank() and not filed.songs.all(song => songs.has(song)) {
+    fail calls.invalid("Tell the claimant why you're leaving a song out.", field: "message")
+  }
+
+  decision = Decision(
+    tx.user_id,
+    now,
+    message,
+    other_evidence: other_evidence,
+    on_word_of: on_word_of,
+    granted: songs,
+  )
   db.claims.put(id, Claim { ..filed, status: :accepted, decision })
   notices.announce_decision(edit tx, filed.claimant_id, id)
   notices.remind(edit tx, filed.claimant_id)  // They're a witness on this session now.
@@ -118,6 +130,22 @@ export mutation reopen(staff: Staff, edit db: State, edit tx: Tx, id: Text, seen
 
   db.claims.put(id, Claim { ..filed, status: :open, decision: none })
   notices.remind_witnesses(db, edit tx, filed.session_id, filed.claimant_id)
+}
+
+fn check_supported(tally: Tally, songs: [Text]) {
+  if not tally.is_ready {
+    fail calls.invalid(
+      "This claim isn't ready, so say what other evidence you have.",
+      field: "other_evidence",
+    )
+  }
+
+  if not songs.all(song => tally.supported.has(song)) {
+    fail calls.invalid(
+      "One of those songs isn't supported, so say what other evidence you have.",
+      field: "other_evidence",
+    )
+  }
 }
 
 fn check_open(filed: Claim) {

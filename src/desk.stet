@@ -21,6 +21,7 @@ pub data Row {
   part: Part,
   part_key: (Int, Text),  // for the page to group and sort by
   songs: List<Track>,
+  granted: List<Track>,
   made_at: Moment,
   status: Status,
   tally: Tally,
@@ -83,6 +84,7 @@ fn row_for(db: State, staff: Staff, id: Str, filed: Claim, open: [(Text, Claim)]
     part: filed.part,
     part_key: instruments.key(filed.part),
     songs: db.tracks(filed.session_id, filed.songs),
+    granted: db.tracks(filed.session_id, filed.granted()),
     made_at: filed.made_at,
     status: filed.status,
     tally: access.evidence_on(db, staff, id, filed).tally,

@@ -5,8 +5,10 @@ import smtp
 import server/backend { Tx }
 import server/jobs
 import server/mail
+import ../share/tracks { labels }
 import ./access
 import ./mail_settings
+import ./records { Claim }
 import ./room
 import ./state { database, State }
 
@@ -63,9 +65,22 @@ fn send_outcome(job: jobs.Job<Text>) {
   send(
     filed.claimant_id,
     "Your claim has been decided",
-    "The archivist has {filed.status.name} your claim to {filed.part.in_sentence()} on “{title}”.",
+    "The archivist has {filed.status.name} your claim to {filed.part.in_sentence()} on “{title}”.{grant_lines(db, filed)}",
     "{mail_settings.site_url()}/claims",
   )
+}
+
+fn grant_lines(db: State, filed: Claim) -> Text {
+  granted = filed.granted()
+  left_out = filed.songs.filter(song => not granted.has(song))
+  var lines = ""
+  for (heading, ids) in [("Granted", granted), ("Not granted", left_out)] {
+    if not ids.is_empty() {
+      lines.add("\n\n{heading}: {labels(db.tracks(filed.session_id, ids))}")
+    }
+  }
+
+  lines
 }
 
 fn send(account_id: Str, subject: Str, text: Str, link: Href) {

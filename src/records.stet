@@ -198,6 +198,7 @@ pub type Decision {
   pub message: Note,
   pub other_evidence: Note = "",
   on_word_of: List<Name> = [],
+  pub granted: SongIds = [],
 } where on_word_of.is_empty() or not other_evidence.is_blank()
 
 pub Decision is store.Row
@@ -208,10 +209,11 @@ pub fn Decision.new(
   message: Note,
   other_evidence: Note = "",
   on_word_of: List<Name> = [],
+  granted: SongIds = [],
 ) -> Decision {
   require on_word_of.is_empty() or not other_evidence.is_blank()
 
-  Decision { archivist_id, at, message, other_evidence, on_word_of }
+  Decision { archivist_id, at, message, other_evidence, on_word_of, granted }
 }
 
 // A musician's request to be credited. `story` is what they remember of the day.
@@ -230,6 +232,9 @@ pub data Claim {
 pub fn Claim.wording(self) -> (Text, Text, Part, SongIds, Text, Moment) {
   (@session_id, @claimant_id, @part, @songs, @story, @made_at)
 }
+
+// The songs of the credit that it gives, once it's accepted.
+pub fn Claim.granted(self) -> SongIds { @decision?.granted else [] }
 
 pub fn Claim.stands(self) -> Bool { @status is :open | :accepted }
 

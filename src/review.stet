@@ -24,6 +24,7 @@ pub data Case {
   claimant_id: Text,
   claimant: Text,
   songs: List<Track>,
+  granted: List<Track>,
   story: Text,
   made_at: Moment,
   status: Status,
@@ -146,6 +147,7 @@ fn case_for(db: State, staff: Staff, id: Str, filed: Claim) -> Case {
     claimant_id: filed.claimant_id,
     claimant: db.name_of(filed.claimant_id),
     songs: db.tracks(filed.session_id, filed.songs),
+    granted: db.tracks(filed.session_id, filed.granted()),
     story: filed.story,
     made_at: filed.made_at,
     status: filed.status,

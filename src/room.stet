@@ -30,13 +30,8 @@ pub fn credited(db: State, session_id: Str) -> List<Credited> {
     }
   }
 
-  claim every id: Text {
-    if db.claims.row(id) is some(filed)
-        and brief.gives_credit(filed, session_id, filed.claimant_id) {
-      any player in result {
-        player.account_id == some(filed.claimant_id) and brief.is_same_part(player.part, filed.part)
-      }
-    }
+  claim every player in result {
+    if player.known is none { brief.is_granted(db, player.id, player.part, player.songs) }
   }
 
   var found = db.credits_on(session_id).map((((_, id), credit)) => Credited {
@@ -61,28 +56,35 @@ pub fn credited(db: State, session_id: Str) -> List<Credited> {
     }
 
     invariant every (_, done) in claims[..at] {
-      any player in found {
-        player.account_id == some(done.claimant_id) and brief.is_same_part(player.part, done.part)
-      }
+      any player in found { player.account_id == some(done.claimant_id) }
     }
 
     Claim { claimant_id, part, .. } = filed
-
-    // A name may have been matched to the claimant since they claimed its part.
-    is_listed =
-      found.any(it => it.account_id == claimant_id and instruments.are_same(it.part, part))
-    if not is_listed {
-      found.push(Credited {
-        id,
-        name: db.name_of(claimant_id),
-        part,
-        songs: [],
-        account_id: claimant_id,
-      })
-    }
+    songs = unlisted_songs(found, filed) else continue
+    found.push(Credited { id, name: db.name_of(claimant_id), part, songs, account_id: claimant_id })
   }
 
   found
+}
+
+// Its claimant may have been given a known credit, or matched to one, since they claimed its part.
+// Returns the granted songs that those don't cover, or none if the claim adds nothing.
+fn unlisted_songs(listed: [Credited], accepted: Claim) -> SongIds? {
+  claim match result {
+    some(songs) => brief.is_choice_of(songs, accepted.granted())
+    none => any player in listed { player.account_id == some(accepted.claimant_id) }
+  }
+
+  theirs = listed.filter(
+    it => it.account_id == accepted.claimant_id and instruments.are_same(it.part, accepted.part)
+  )
+  granted = accepted.granted()
+  if granted.is_empty() {
+    return if theirs.any(it => it.songs.is_empty()) { none } else { granted }
+  }
+
+  songs = granted.filter(song => not theirs.any(it => it.songs.has(song)))
+  if songs.is_empty() { none } else { songs }
 }
 
 pub fn is_credited(db: State, session_id: Str, account_id: Str) -> Bool {

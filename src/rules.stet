@@ -72,13 +72,29 @@ pub fn are_steps_allowed(before: State, after: State, user_id: Str, is_archivist
   })
 }
 
-// `evidence.gather` is proved to find a claim ready just when brief.stet says that it is.
+// `evidence.gather` is proved to find a claim ready, and a song supported, just when brief.stet
+// says so.
 pub fn are_acceptances_supported(before: State, after: State) -> Bool {
   after.claims.all_changes(before.claims, (id, _, later) => {
     filed = later else return true
     if filed.status is not :accepted { return true }
     if filed.decision is some(it) and not it.other_evidence.is_blank() { return true }
-    before.claims.get(id) is some(earlier) and evidence.gather(before, id, earlier).tally.is_ready
+    earlier = before.claims.get(id) else return false
+    tally = evidence.gather(before, id, earlier).tally
+    tally.is_ready and filed.granted().all(song => tally.supported.has(song))
+  })
+}
+
+// An empty grant would pass for a credit whose songs aren't known.
+pub fn are_grants_claimed(before: State, after: State) -> Bool {
+  after.claims.all_changes(before.claims, (_, _, later) => {
+    filed = later else return true
+    granted = filed.granted()
+    if filed.status is not :accepted { return granted.is_empty() }
+    has_message = filed.decision is some(it) and not it.message.is_blank()
+    granted.all(song => filed.songs.has(song))
+      and granted.is_empty() == filed.songs.is_empty()
+      and (has_message or filed.songs.all(song => granted.has(song)))
   })
 }
 

@@ -2,9 +2,11 @@
 // which Winston is credited with drums, songs not known, and Gladys with piano on song 1.
 import calls { Edit, Seen }
 import test_tabs { css }
-import server/scenarios { TestClient }
+import server/scenarios { checkpoint, last_as_reply, TestClient, wait }
 import ./account { joined }
 import ./claims
+import ./credits { Entry }
+import ./decisions
 import ./main { play }
 import ./records { Song }
 import ./songs
@@ -194,5 +196,125 @@ test "claims, statements and credits follow a song through a new title and place
     archivist.send(third)
     expect studio.songs().map(song => song.label())
       == ["1 “Hold Yuh Corner”", "2 “Last Bus”", "3 “Hold Your Corner”"]
+  })
+}
+
+// Delroy claims bass on all three songs, of which only the first is supported.
+fn one_song_supported() -> (Studio, TestClient, Text) {
+  ((studio, winston, gladys), delroy) = (papine(), joined("delroy"))
+  id = studio.claim_by(delroy, :bass, songs: [1, 2, 3])
+  studio.confirm_songs(winston, id, [1])
+  studio.confirm_songs(gladys, id, [1, 2])
+  (studio, delroy, id)
+}
+
+test "an unsupported song needs other evidence, and one that's left out needs a message"
+    with test_tabs {
+  play(() => {
+    (studio, delroy, id) = one_song_supported()
+    expect studio.accept(id, songs: [1, 2], message: "Sorry.") fails e
+      and e.message == "One of those songs isn't supported, so say what other evidence you have."
+    expect studio.accept(id, other_evidence: "A photograph.", message: "Sorry.") fails e
+      and e.message == "Tick at least one song."
+
+    desk = studio.archivist.open_tab(studio.review_address(:bass))
+    desk.click("Accept delroy's claim")
+    expect studio.songs().map(song => desk.is_checked(song.label())) == [true, false, false]
+    for needs_evidence in [true, false] {
+      desk.click("2 “Hold Your Corner”")
+      expect desk.is_visible("What other evidence do you have?") == needs_evidence
+    }
+
+    desk.click("Add the credit")
+    expect desk.is_visible("Tell the claimant why you're leaving a song out.")
+    desk.type("A message for delroy (on the songs left out)", "The rest is unclear.")
+    since = checkpoint()
+    desk.click("Add the credit")
+    expect desk.texts(css(".granted")) == ["Granted: 1 “Last Bus”"]
+
+    sheet = delroy.open_tab(studio.address())
+    expect sheet.texts(css(".own-claim .granted")) == ["Granted: 1 “Last Bus”"]
+    expect sheet.texts(css(".credits .songs"))
+      == ["Songs not known", "1 “Last Bus”", "1 “Last Bus”"]
+    wait(1m)
+    expect last_as_reply(since.outgoing_calls("MAIL delroy@example.com")).body
+        .words()
+        .list()
+        .join(" ")
+      == "The archivist has accepted your claim to bass on “Papine sides”. Granted: 1 “Last Bus” Not granted: 2 “Hold Your Corner”, 3 “Papine Version” https://app.example/claims"
+  })
+}
+
+test "a song that was left out can be claimed again, which then bars reopening the first claim" {
+  play(() => {
+    (studio, delroy, id) = one_song_supported()
+    studio.accept(id, songs: [1], message: "The rest is unclear.")
+    expect studio.claim_by(delroy, :bass, songs: [1]) fails e
+      and e.message.contains("already credited")
+    expect studio.claim_by(delroy, :bass) fails e and e.message.contains("already credited")
+    second = studio.claim_by(delroy, :bass, songs: [2])
+    expect studio.reopen(id) fails e and e.message.contains("claimed this part again")
+    studio.accept(second, other_evidence: "A photograph.", songs: [2])
+    expect studio.reopen(id) fails e and e.message.contains("already credited")
+
+    studio.reopen(second)
+    delroy.send(Server.claims.withdraw(second))
+    studio.reopen(id)
+    expect studio.row(id).granted.is_empty() and studio.tally(id).supported == studio.song_ids([1])
+    expect delroy.send(Server.credits.mine()).is_empty()
+  })
+}
+
+test "a known credit bars reopening a declined claim that it overlaps, and no accepted one" {
+  (credited, is_barred): (List<Int>, Bool) = each(([], false), ([3], false), ([2, 3], true))
+  is_accepted = each(true, false)
+  play(() => {
+    ((studio, _, _), delroy) = (papine(), joined("delroy"))
+    id = studio.claim_by(delroy, :bass, songs: [1, 2])
+    if is_accepted {
+      studio.accept(id, other_evidence: "A photograph.", songs: [1, 2])
+    } else {
+      studio.decline(id)
+    }
+
+    studio.credit("Bassie", :bass, songs: credited)
+    studio.match_name("Bassie", "delroy")
+    expect (studio.reopen(id) succeeds) == (is_accepted or not is_barred)
+  })
+}
+
+test "a song that wasn't claimed can't be granted, and nor can any from a stale review" {
+  play(() => {
+    (studio, winston, gladys) = papine()
+    id = studio.claim_by(joined("delroy"), :bass, songs: [1, 2])
+    expect studio.accept(id, other_evidence: "A photograph.", songs: [3], message: "So.") fails e
+      and e.message == "One of those songs wasn't claimed."
+
+    for witness in [winston, copy gladys] { studio.confirm_songs(witness, id, [1, 2]) }
+    stale = studio.grounds(id)
+    studio.confirm_songs(gladys, id, [1])
+    accepting = Server.decisions.accept(id, stale, "So.", "", [], studio.song_ids([1]))
+    expect studio.archivist.send(accepting) fails e and e.code == "changed_elsewhere"
+
+    // A credit that's corrected to overlap the claim is news too.
+    studio.credit("Old Joe", :bass, songs: [3])
+    earlier = studio.grounds(id)
+    known = studio.archivist.send(Server.credits.on_session(studio.session_id))[1].known else never
+    change = Edit.of(known.entry, Entry { ..known.entry, songs: studio.song_ids([1]) })
+    _ = studio.archivist.send(Server.credits.correct(studio.session_id, known.id, change))
+    expect studio.archivist.send(Server.decisions.decline(id, earlier, "No.")) fails e
+      and e.code == "changed_elsewhere"
+  })
+}
+
+test "a credit rests on a witness who only confirmed a song that wasn't granted" {
+  play(() => {
+    ((studio, winston, gladys), delroy) = (papine(), joined("delroy"))
+    id = studio.claim_by(delroy, :bass, songs: [1, 2])
+    studio.confirm_songs(gladys, id, [2])
+    studio.accept(id, other_evidence: "A photograph.", songs: [1], message: "So.")
+    hers = studio.claim_by(gladys, :organ, songs: [3])
+    for witness in [winston, delroy] { studio.confirm_songs(witness, hers, [3]) }
+    expect studio.tally(hers).discounted == 1 and not studio.tally(hers).is_ready
   })
 }

@@ -163,10 +163,16 @@ pub State is saved_state.Stored {
     proved require kept_steps
 
     kept_support = tx.keeps_rule(
-      "a claim is only accepted if it's ready or has other evidence",
+      "a claim is only accepted, and a song granted, with support or other evidence",
       rules.are_acceptances_supported(before, after),
     )
     proved require kept_support
+
+    kept_grants = tx.keeps_rule(
+      "a claim is accepted for some of its songs, and for only some with a message",
+      rules.are_grants_claimed(before, after),
+    )
+    proved require kept_grants
 
     kept_single = tx.keeps_rule(
       "a claim isn't made or reopened over one of its claimant's own",
@@ -399,7 +405,7 @@ pub fn State.claims_barring(self, filed: Claim) -> List<(Text, Claim)> {
   @claims_on_by(filed.session_id, filed.claimant_id).filter(((_, other)) => {
     instruments.are_same(other.part, filed.part) and match other.status {
       :open => overlaps(other.songs, filed.songs)
-      :accepted => credit_bars(other.songs, filed.songs)
+      :accepted => credit_bars(other.granted(), filed.songs)
       :withdrawn | :declined => false
     }
   })
@@ -452,7 +458,7 @@ pub fn State.overlaps_others_credit(self, filed: Claim) -> Bool {
 
   by_known_credit or @accepted_claims_on(filed.session_id).any(((_, other)) => {
     instruments.are_same(other.part, filed.part)
-      and overlaps(other.songs, filed.songs)
+      and overlaps(other.granted(), filed.songs)
       and other.claimant_id != filed.claimant_id
   })
 }

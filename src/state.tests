@@ -11,8 +11,8 @@ fn session_titled(title: Str, songs: [Str] = ["one", "two", "three"]) -> Session
   }
 }
 
-fn statement_by(witness_id: Str) -> Private<Statement> {
-  Private(witness_id, Statement { verdict: :confirm, words: "", at: Moment.epoch() })
+fn statement_by(witness_id: Str, songs: SongIds = []) -> Private<Statement> {
+  Private(witness_id, Statement { verdict: :confirm, words: "", at: Moment.epoch(), songs })
 }
 
 fn claim_by(claimant_id: Str, status: Status = :open, instrument: Instrument = :bass) -> Claim {
@@ -217,6 +217,49 @@ test "a claim is only accepted if it's ready or has other evidence" {
   after.claims.put("bass", Claim { ..claim_by("ann"), status: :accepted, decision })
   saved_state.run_rules(before, after, edit tx)
   expect (tx.broken_rule is none) == (is_ready or other_evidence == "A photograph.")
+}
+
+// Bo and Cy have confirmed Ann's claim to songs one and two, but Cy only for the first.
+test "a song is only granted if it was claimed, and is supported or has other evidence" {
+  (granted, is_claimed, is_supported, is_whole): (SongIds, Bool, Bool, Bool) = each(
+    ([], false, true, false),
+    (["one"], true, true, false),
+    (["two"], true, false, false),
+    (["one", "two"], true, false, true),
+    (["one", "three"], false, false, false),
+  )
+
+  (other_evidence, message): (Note, Note) = (each("", "A photograph."), each(" ", "Sorry."))
+  filed = Claim { ..claim_by("ann"), songs: ["one", "two"] }
+  var before = sample_state()
+  before.claims.put("bass", filed)
+  before.credits.insert(("bus", "cy"), Credit("cy", Part(:piano), :sleeve))
+  before.matches.insert("cy", "cy")
+  before.statements.insert(("bass", "bo"), statement_by("bo", songs: ["one", "two"]))
+  before.statements.insert(("bass", "cy"), statement_by("cy", songs: ["one"]))
+
+  var after = copy before, tx = saved_state.fake_tx("marcia", Moment.epoch(), Role.archivist.rank())
+  decision =
+    Decision("marcia", Moment.epoch(), message, other_evidence: other_evidence, granted: granted)
+  after.claims.put("bass", Claim { ..filed, status: :accepted, decision })
+  saved_state.run_rules(before, after, edit tx)
+  expect (tx.broken_rule is none)
+    == (is_claimed and (is_supported or other_evidence != "") and (is_whole or message == "Sorry."))
+}
+
+test "a declined claim, or one whose songs aren't known, grants no song" {
+  decision =
+    Decision("marcia", Moment.epoch(), "So.", other_evidence: "A photograph.", granted: ["two"])
+  expect not is_allowed("marcia", db => db.claims.put("bass", Claim {
+    ..claim_by("ann"),
+    status: :accepted,
+    decision,
+  }))
+
+  horn = Claim { ..claim_by("ann", :open, :trombone), songs: ["two"] }
+  status = each(Status.accepted, Status.declined)
+  expect is_allowed("marcia", db => db.claims.put("horn", Claim { ..horn, status, decision }))
+    == (status is :accepted)
 }
 
 test "only its witness writes a statement, and it's never removed" {

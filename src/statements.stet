@@ -23,6 +23,7 @@ pub data Question {
   claimant: Text,
   part: Part,
   songs: List<Track>,
+  granted: List<Track>,
   story: Text,
   status: Status,
   own_parts: List<Played>,
@@ -53,6 +54,7 @@ fn question(db: State, user: User, claim_id: Str, filed: Claim, own: Statement?)
     claimant: db.name_of(filed.claimant_id),
     part: filed.part,
     songs: db.tracks(filed.session_id, filed.songs),
+    granted: db.tracks(filed.session_id, filed.granted()),
     story: filed.story,
     status: filed.status,
     own_parts: room.parts_of(db, filed.session_id, user.id),

@@ -139,10 +139,28 @@ pub fn Studio.grounds(self, claim_id: Str) -> Seen<Grounds> {
   Seen.of(@archivist.send(Server.review.of_part(@session_id, @row(claim_id).part)).grounds)
 }
 
-pub fn Studio.accept(self, claim_id: Str, other_evidence: Str = "", on_word_of: List<Name> = []) {
+pub fn Studio.accept(
+  self,
+  claim_id: Str,
+  other_evidence: Str = "",
+  on_word_of: List<Name> = [],
+  songs: List<Int> = [],
+  message: Str = "",
+) {
   @archivist.send(
-    Server.decisions.accept(claim_id, @grounds(claim_id), "", other_evidence, on_word_of)
+    Server.decisions.accept(
+      claim_id,
+      @grounds(claim_id),
+      message,
+      other_evidence,
+      on_word_of,
+      @song_ids(songs),
+    )
   )
+}
+
+pub fn Studio.reopen(self, claim_id: Str) {
+  @archivist.send(Server.decisions.reopen(claim_id, @grounds(claim_id)))
 }
 
 pub fn Studio.decline(self, claim_id: Str) {

@@ -32,7 +32,7 @@ pub view OwnClaimCard(filed: OwnClaim, shows_session: Bool) {
       <StatusBadge status={filed.status}/>
       <small class="muted end">"Claimed {locale.moment_date(filed.made_at)}"</small>
     </header>
-    <Songs tracks={filed.songs}/>
+    <Songs tracks={filed.songs} granted={filed.granted}/>
     <Words text={filed.story}/>
     if not filed.message.is_blank() {
       <p class="written own-answer"><strong>"From the archivist: "</strong>{filed.message}</p>

@@ -39,7 +39,7 @@ view ClaimCell(row: Row) {
   <div class="two-lines">
     <a class="row-link claimant" href={review_address(row)}>{row.claimant}</a>
     <small class="muted">"{row.part.label()}, claimed {locale.moment_date(row.made_at)}"</small>
-    <Songs tracks={row.songs}/>
+    <Songs tracks={row.songs} granted={row.granted}/>
   </div>
 }
 

@@ -4,6 +4,7 @@ import locale
 import widgets/dialog
 import ../../src/decisions { Grounds }
 import ../../src/review { Case, Ruling }
+import ./song_parts { SongBoxes }
 import ./voucher_select { VoucherSelect }
 
 type Intent = accept | decline
@@ -45,12 +46,26 @@ view Undecided(case: Case, seen: Seen<Grounds>) {
 
 view AcceptForm(case: Case, seen: Seen<Grounds>, on.cancel) {
   var vouchers: List<Text> = []
+  var chosen: List<Text> = if case.songs is [only] {
+    [copy only.id]
+  } else {
+    copy case.tally.supported
+  }
+
+  live is_supported = case.tally.is_ready and @chosen.all(song => case.tally.supported.has(song))
+  live is_partial = @chosen.size < case.songs.size
 
   <form on.submit={await Server.decisions.accept(case.id, seen, form)}>
-    if not case.tally.is_ready {
+    if not case.songs.is_empty() {
+      <fieldset class="field song-boxes" name="songs">
+        <legend>"Which songs do you grant?"</legend>
+        <SongBoxes tracks={case.songs} chosen={@chosen} name="songs" on.change={@chosen = value}/>
+      </fieldset>
+    }
+    if not @is_supported {
       <NoteField
         label="What other evidence do you have?"
-        hint="It doesn't have two independent confirmations. Only archivists read this."
+        hint="{if case.songs.is_empty() { "It doesn't have" } else { "Without it, each song needs" }} two independent confirmations. Only archivists read this."
         name="other_evidence"
       />
       <div class="field">
@@ -62,7 +77,11 @@ view AcceptForm(case: Case, seen: Seen<Grounds>, on.cancel) {
         />
       </div>
     }
-    <NoteField label="A message for {case.claimant} (optional)" hint={message_hint} name="message"/>
+    <NoteField
+      label="A message for {case.claimant} ({if @is_partial { "on the songs left out" } else { "optional" }})"
+      hint={message_hint}
+      name="message"
+    />
     <footer>
       <button type="button" on.click={on.cancel()}>"Cancel"</button>
       <button class="primary">"Add the credit"</button>

@@ -68,7 +68,7 @@ view CaseCard(case: Case, seen: Seen<Grounds>, others: List<Case>) {
       <StageBadge status={case.status} tally={case.tally}/>
       <Meter tally={case.tally} song_count={case.songs.size}/>
     </div>
-    <Songs tracks={case.songs}/>
+    <Songs tracks={case.songs} granted={case.granted}/>
     <p class="muted holders">
       if not case.holders.is_empty() {
         "Credited to {holders_text(case.holders)}."

@@ -18,7 +18,7 @@ pub view SessionClaims(session_id: Text) {
           <span class="part">{row.part.label()}</span>
           <div class="two-lines">
             <a class="claimant" href={review_address(row)}>{row.claimant}</a>
-            <Songs tracks={row.songs}/>
+            <Songs tracks={row.songs} granted={row.granted}/>
             <Meter tally={row.tally} song_count={row.songs.size}/>
           </div>
           <Marks row={row}/>

@@ -1,10 +1,13 @@
 // How the songs of a claim or a credit are shown and chosen.
 import calls
 import locale
-import ../../share/tracks { songs_text, Track, with_songs }
+import ../../share/tracks { labels, songs_text, Track, with_songs }
 import ../../src/room { Holder }
 
-pub view Songs(tracks: List<Track>) { <span class="songs">{songs_text(tracks)}</span> }
+pub view Songs(tracks: List<Track>, granted: List<Track> = []) {
+  <span class="songs">{songs_text(tracks)}</span>
+  if not granted.is_empty() { <span class="granted">"Granted: {labels(granted)}"</span> }
+}
 
 pub fn holders_text(holders: [Holder]) -> Text {
   locale.list(holders.map(holder => with_songs(holder.name, holder.songs)))
