@@ -111,6 +111,15 @@ fieldset[name=code] { display: contents }
 .songs, .granted { display: block; font-size: .9rem; white-space: normal; overflow-wrap: anywhere }
 .song-boxes > legend { margin-bottom: .4rem; padding: 0 }
 .song-boxes label { font-weight: 400; overflow-wrap: anywhere }
+.song-sheet > div { padding-top: .65rem; border-top: 1px solid var(--border); break-inside: avoid }
+.song-sheet > .apart { border-top-style: dashed }
+.song-sheet h3 { margin: 0 0 .25rem; font-family: var(--font-heading); font-size: 1.15rem }
+.song-sheet ul, .song-sheet li, .song-sheet p { margin: 0; padding: 0; list-style: none }
+@media print {
+  .shell:has(.song-sheet) > header,
+  main:has(.song-sheet) :is(button, .tape-box, .sections > :not(.song-sheet), .song-sheet > header) { display: none }
+  .beside:has(.song-sheet) { display: block }
+}
 
 /* Claims */
 .cards { --gap: 1.25rem; max-width: 49rem }

@@ -4,7 +4,7 @@ import server/scenarios { TestClient }
 import ../share/parts { Part }
 import ./account { signed_in }
 import ./claims
-import ./records { Note, SessionDate, SessionDetails, Verdict }
+import ./records { Note, SessionDate, SessionDetails, SongIds, Verdict }
 import ./sessions
 import ./studio { answering, musician, Studio }
 
@@ -18,10 +18,10 @@ pub fn busy_week() -> Week {
     (musician("Cedric Palmer"), musician("Delroy Grant"), musician("Errol Chin"))
   _ = musician("Lloyd Samuels")
   bus.credit("Winston “Sticks” Blakely", :drums)
-  bus.credit("Gladys Reid", :piano)
-  bus.credit("Cedric Palmer", :trombone, on_word_of: ["Delroy Grant"])
+  bus.credit("Gladys Reid", :piano, songs: [1, 2])
+  bus.credit("Cedric Palmer", :trombone, on_word_of: ["Delroy Grant"], songs: [3])
   bus.credit("Lloyd “Tick” Samuels", :rhythm_guitar)
-  bus.credit("Hortense Miller", :lead_vocals)
+  bus.credit("Hortense Miller", :lead_vocals, songs: [1, 2])
   rain.credit("Winston “Sticks” Blakely", :drums)
   rain.credit("Delroy Grant", :bass)
   bus.match_name("Winston “Sticks” Blakely", "winston")
@@ -30,9 +30,15 @@ pub fn busy_week() -> Week {
   bus.match_name("Delroy Grant", "delroy")
 
   story = "The regular man never turned up, so Mrs. Lyn sent a boy to fetch me. I played the red Fender with the taped pickup."
-  delroys = delroy.send(Server.claims.make(bus.session_id, Part(:bass), story))
+  delroys =
+    delroy.send(Server.claims.make(bus.session_id, Part(:bass), story, bus.song_ids([1, 2, 3])))
   errols = errol.send(
-    Server.claims.make(bus.session_id, Part(:bass), "I came in that night to play the bass over.")
+    Server.claims.make(
+      bus.session_id,
+      Part(:bass),
+      "I came in that night to play the bass over.",
+      bus.song_ids([2]),
+    )
   )
   _ = gladys.send(
     Server.claims.make(
@@ -44,10 +50,16 @@ pub fn busy_week() -> Week {
   _ = errol.send(
     Server.claims.make(rain.session_id, Part(:percussion), "Grater and a spoon, on both sides.")
   )
-  say(winston, delroys, :confirm, "Delroy stood right by my hi-hat. He came in his work boots.")
-  say(gladys, delroys, :confirm, "I gave him the changes myself.")
-  say(cedric, delroys, :confirm, "Yes man, that was Delroy.")
-  say(gladys, errols, :dispute, "Errol played on the 1971 cut, not this one.")
+  say(
+    winston,
+    delroys,
+    :confirm,
+    "Delroy stood right by my hi-hat. He came in his work boots.",
+    bus.song_ids([1, 3]),
+  )
+  say(gladys, delroys, :confirm, "I gave him the changes myself.", bus.song_ids([1, 2]))
+  say(cedric, delroys, :confirm, "Yes man, that was Delroy.", bus.song_ids([3]))
+  say(gladys, errols, :dispute, "Errol played on the 1971 cut, not this one.", [])
   Week { studio: bus, witness: winston, claimant: delroy }
 }
 
@@ -72,6 +84,6 @@ fn session(details: SessionDetails, songs: Note) -> Studio {
   Studio { session_id: archivist.send(Server.sessions.add(details, songs)), archivist }
 }
 
-fn say(witness: TestClient, claim_id: Str, verdict: Verdict, words: Str) {
-  _ = witness.send(answering(claim_id, verdict, words))
+fn say(witness: TestClient, claim_id: Str, verdict: Verdict, words: Str, songs: SongIds) {
+  _ = witness.send(answering(claim_id, verdict, words, songs))
 }

@@ -10,6 +10,7 @@ import extra/data_table { Query }
 import server/scenarios {
   TestClient, anonymous, checkpoint, kill, remove_file, start, wait, write_file,
 }
+import ../share/parts { Part }
 import ./account { mailed_code, signed_in }
 import ./claims
 import ./decisions
@@ -17,7 +18,7 @@ import ./main { play }
 import ./reset
 import ./sessions
 import ./songs
-import ./studio { Studio }
+import ./studio { sleeve, Studio }
 
 with scenarios
 
@@ -139,5 +140,37 @@ test "each line of an earlier release's songs is a song, unless it's blank" with
     start([])
     expect studio.archivist.send(Server.sessions.sheet(rain_id)) == rain
     expect studio.archivist.send(Server.sessions.sheet(studio.session_id)).songs == sheet.songs
+  })
+}
+
+test "its claims and credits have songs not known, and keep their support and rivals"
+    with test_tabs {
+  play(() => {
+    studio = studio_from(before_songs)
+    desk = studio.archivist.open_tab("/desk")
+    expect desk.texts(css(".claimant")) == ["delroy"] and desk.is_visible("Rivals (2)")
+    expect desk.texts(css(".contested")) == ["Rivals over songs not known"]
+    desk.click("delroy")
+    desk.click("Accept delroy's claim")
+    expect desk.count(css(".song-boxes")) == 0
+    desk.click("Add the credit")
+
+    cedric = returning("cedric")
+    expect sleeve(cedric.open_tab(studio.address())) == [
+      "1. Last Bus: ",
+      "2. Last Bus: ",
+      "3. {"a".repeat(150)}: ",
+      "Songs not known: winston, drums; delroy, bass; gladys, piano; cedric, organ",
+    ]
+
+    expect studio.claim_by(cedric, :organ, songs: [2]) succeeds
+    rain = Studio {
+      ..studio,
+      session_id: studio.archivist.send(Server.sessions.list(Query {})).rows[1].id,
+    }
+
+    expect cedric.send(Server.claims.make(studio.session_id, Part(:organ), "", rain.song_ids([
+      1,
+    ]))) fails e and e.message == "One of those songs isn't on this session."
   })
 }

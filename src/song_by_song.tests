@@ -11,7 +11,7 @@ import ./main { play }
 import ./records { Song }
 import ./songs
 import ./statements
-import ./studio { answering, confirm, open_studio, Studio, three_songs }
+import ./studio { answering, confirm, open_studio, sleeve, Studio, three_songs }
 
 with scenarios
 
@@ -316,5 +316,69 @@ test "a credit rests on a witness who only confirmed a song that wasn't granted"
     hers = studio.claim_by(gladys, :organ, songs: [3])
     for witness in [winston, delroy] { studio.confirm_songs(witness, hers, [3]) }
     expect studio.tally(hers).discounted == 1 and not studio.tally(hers).is_ready
+  })
+}
+
+test "the sheet lists each song's players, and apart from them those whose songs aren't known"
+    with test_tabs {
+  play(() => {
+    (studio, delroy, id) = one_song_supported()
+    studio.accept(id, songs: [1], message: "The rest is unclear.")
+    tab = delroy.open_tab(studio.address())
+    expect sleeve(tab) == [
+      "1. Last Bus: delroy, bass; gladys, piano",
+      "2. Hold Your Corner: ",
+      "3. Papine Version: ",
+      "Songs not known: winston, drums",
+    ]
+
+    studio.reopen(id)
+    tab.reload()
+    expect sleeve(tab)[0] == "1. Last Bus: gladys, piano"
+    expect not tab.has_text(css(".song-sheet"), "delroy")
+  })
+}
+
+test "a player isn't listed twice under a song that both a claim and a known credit give them"
+    with test_tabs {
+  play(() => {
+    (studio, winston, _) = papine()
+    studio.accept(studio.claim_by(winston, :drums, songs: [2]), other_evidence: "A tape.", songs: [
+      2,
+    ])
+    studio.accept(
+      studio.claim_by(winston, :bass, songs: [2, 3]),
+      other_evidence: "A tape.",
+      songs: [2, 3],
+    )
+    studio.credit("Sticks", :bass, songs: [3])
+    studio.match_name("Sticks", "winston")
+    expect sleeve(winston.open_tab(studio.address())) == [
+      "1. Last Bus: gladys, piano",
+      "2. Hold Your Corner: winston, drums; winston, bass",
+      "3. Papine Version: Sticks, bass",
+      "Songs not known: winston, drums",
+    ]
+  })
+}
+
+test "a printout has the session's heading and its songs, and none of the desk's business"
+    with test_tabs {
+  play(() => {
+    (studio, _, _) = one_song_supported()
+    _ = studio.player("cedric", :trombone, on_word_of: ["Old Joe"], songs: [3])
+    tab = studio.archivist.open_tab(studio.address())
+    tab.set_printing(true)
+    expect tab.is_visible(css("h1")) and tab.is_visible("cedric, trombone")
+    for hidden in [
+      "On the word of Old Joe",
+      "delroy",
+      "Ready for a decision",
+      "Print",
+      "Correct",
+      "Add the song",
+    ] {
+      expect not tab.is_visible(hidden)
+    }
   })
 }

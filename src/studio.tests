@@ -1,5 +1,6 @@
 // The studio that the scenes are set in, and the steps that they share.
 import calls { Edit, ExportCall, Seen }
+import test_tabs { BrowserTab, css }
 import server/scenarios { TestClient, anonymous, checkpoint }
 import ../share/parts { Instrument, InstrumentName, Part }
 import ../share/sources { Source }
@@ -165,4 +166,15 @@ pub fn Studio.reopen(self, claim_id: Str) {
 
 pub fn Studio.decline(self, claim_id: Str) {
   @archivist.send(Server.decisions.decline(claim_id, @grounds(claim_id), "No trace of it."))
+}
+
+// Who a sheet lists under each song, and then under "Songs not known".
+pub fn sleeve(tab: BrowserTab) -> List<Text> {
+  var found = List<Text>()
+  for at, heading in tab.texts(css(".song-sheet h3")) {
+    players = tab.texts(css(".song-sheet > div:nth-of-type({at + 1}) li"))
+    found.push("{heading}: {players.join("; ")}")
+  }
+
+  found
 }

@@ -17,6 +17,7 @@ import ./session_claims { SessionClaims }
 import ./session_form { EditSessionDialog }
 import ./session_parts { date_text, Record }
 import ./song_editor { SongEditor }
+import ./song_sheet { SongSheet }
 
 view SessionScreen(id: Text) at "/sessions/{id}" in Shell {
   live me = await Server.account.me()
@@ -60,6 +61,7 @@ view SessionScreen(id: Text) at "/sessions/{id}" in Shell {
           for filed in @own_here { <OwnClaimCard filed={filed} shows_session={false}/> }
         </section>
       }
+      <SongSheet tracks={@sheet.songs} credits={@credited}/>
     </div>
     <TapeBox sheet={@sheet} may_change={@me.is_archivist}/>
   </div>
