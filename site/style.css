@@ -146,11 +146,10 @@ a.session-title:hover { text-decoration: underline }
 /* The desk */
 .two-lines { display: grid; gap: .1rem; padding-block: .25rem }
 .claimant { font-family: var(--font-heading); font-size: 1.15rem; font-weight: 700 }
-.marks { --gap: .35rem }
+.two-lines > .marks { --gap: .35rem; flex-wrap: wrap }
 .contested { color: var(--warning); white-space: normal; overflow-wrap: anywhere }
-.marks .contested { flex-basis: 100% }
-.meter { display: inline-flex; align-items: center; gap: .6rem }
-.lamps { display: inline-flex; gap: .25rem }
+.meter { display: inline-flex; align-items: center; gap: .6rem; white-space: normal }
+.lamps { display: inline-flex; flex: none; gap: .25rem }
 .lamps i { width: .85rem; height: .85rem; border: 2px solid var(--input); border-radius: 50% }
 .lamps .lit { border-color: var(--success-mark); background: var(--success-mark); box-shadow: 0 0 6px var(--success-mark) }
 .corners { display: grid; grid-template-columns: repeat(auto-fit, minmax(14rem, 1fr)); gap: 1rem }

@@ -23,7 +23,7 @@ pub view ClaimsTable(rows: List<Row>) {
         "claimant" => <ClaimCell row={row}/>
         "session.title" => <SessionCell row={row}/>
         "tally" => <SupportCell row={row}/>
-        else => <Marks row={row}/>
+        else => <div class="two-lines"><Marks row={row}/></div>
       }
     }
   </DataTable>
@@ -70,8 +70,8 @@ pub view Marks(row: Row) {
     <StageBadge status={row.status} tally={row.tally}/>
     if row.has_rival { <span class="badge warning">"Rival claim"</span> }
     if row.overlaps_credit { <CreditMark/> }
-    if row.has_rival { <Contested row={row}/> }
   </span>
+  if row.has_rival { <Contested row={row}/> }
 }
 
 pub view CreditMark() {

@@ -20,8 +20,8 @@ pub view SessionClaims(session_id: Text) {
             <a class="claimant" href={review_address(row)}>{row.claimant}</a>
             <Songs tracks={row.songs} granted={row.granted}/>
             <Meter tally={row.tally} song_count={row.songs.size}/>
+            <Marks row={row}/>
           </div>
-          <Marks row={row}/>
         </li>
       }
     </ul>

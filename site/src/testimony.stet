@@ -87,7 +87,7 @@ view Statement(said: Testimony, claimant: Str) {
 
 fn details(said: Testimony) -> Text {
   verb = if said.revision > 1 { "changed" } else { "answered" }
-  parts = said.parts.map(it => with_songs(it.part.label(), it.songs))
+  parts = said.parts.map(it => "Own credit: {with_songs(it.part.label(), it.songs)}")
   (parts + ["{verb} {locale.moment_date(said.at)}"]).join(" · ")
 }
 
