@@ -16,6 +16,7 @@ SESSIONS = 3000
 CLAIMS = 600
 MUSICIANS = 1500
 CROWD = 120
+SONGS = 1000
 PARTS = ["drums", "piano", "organ", "trumpet", "trombone", "percussion"]
 EVERY_PART = PARTS + """
     bass lead_guitar rhythm_guitar banjo clavinet synthesizer melodica harmonica alto_sax tenor_sax
@@ -109,6 +110,41 @@ def claim_and_withdraw(stranger, session):
     return taken
 
 
+def check_songs(archivist, witness, crowd):
+    """The form for a new session has room for 1,000 songs."""
+    details = {"title": "The long night", "date": {"year": 1969}}
+    session = archivist.timed("sessions/add", details=details, songs="x\n" * SONGS)
+    songs = [song["id"] for song in witness.timed("sessions/sheet", id=session)["songs"]]
+    entry = {"name": "winston", "part": {"instrument": "drums"}, "source": "sleeve", "songs": songs}
+    archivist.timed("credits/add", session_id=session, entry=entry)
+
+    print("After a crowd has claimed every one of 1,000 songs:")
+    organ = {"instrument": "organ"}
+    claims = [it.call("claims/make", session_id=session, part=organ, story="", songs=songs) for it in crowd]
+    answer = {"was": None, "now": {"verdict": "confirm", "songs": songs}}
+    witness.timed("statements/answer", claim_id=claims[0], change=answer)
+    rows = archivist.timed("desk/list", session_id=session)
+    assert [len(row["contested"]) for row in rows] == [SONGS] * CROWD
+    assert len(witness.timed("statements/questions")[-1]["songs"]) == SONGS
+    grounds = archivist.timed("review/of_part", session_id=session, part=organ)["grounds"]
+    decision = {"other_evidence": "A tape.", "message": "Not the first.", "songs": songs[1:]}
+    archivist.timed("decisions/accept", id=claims[0], seen=grounds, **decision)
+    assert [len(it["songs"]) for it in witness.timed("credits/on_session", session_id=session)] == [SONGS, SONGS - 1]
+    archivist.timed("songs/move", session_id=session, id=songs[0], before=None)
+    assert len(archivist.timed("review/of_part", session_id=session, part=organ)["cases"]) == CROWD
+
+    print("After it has claimed 50 songs of another session, one at a time:")
+    session = archivist.call("sessions/add", details=details, songs="A song of some length\n" * 50)
+    songs = [song["id"] for song in witness.call("sessions/sheet", id=session)["songs"]]
+    with ThreadPoolExecutor(8) as pool:
+        for song in songs:
+            claim = {"session_id": session, "part": BASS, "story": "x" * 2000, "songs": [song]}
+            list(pool.map(lambda stranger: stranger.call("claims/make", **claim), crowd))
+    rows = archivist.timed("desk/list", session_id=session)
+    assert len(rows) == CROWD * 50 and all(row["contested"] == row["songs"] for row in rows)
+    assert len(archivist.timed("review/of_part", session_id=session, part=BASS)["cases"]) == len(rows)
+
+
 def check():
     wait_for_log("listening")
     archivist, winston, delroy = Client(), join("winston"), join("delroy")
@@ -162,6 +198,8 @@ def check():
     assert len(archivist.timed("desk/list", session_id=session)) == withdrawn + 1
     assert len(archivist.timed("review/of_part", session_id=session, part=BASS)["cases"]) == withdrawn + 1
     assert len(archivist.timed("musicians/list")) == MUSICIANS + 1 + len(vouchers)
+
+    check_songs(archivist, winston, crowd)
 
 
 settings = {"SMTP": "log", "ADMIN_EMAIL": "archivist@example.com", "ADMIN_PASSWORD": "a-password"}
