@@ -3,6 +3,7 @@
 // judges.
 import server/private_rows
 import ../share/parts { Part }
+import ../share/tracks { Track }
 import ./records { are_spelled_alike, Claim, Credit, name_key, share_two_words, Statement }
 import ./state { State }
 
@@ -11,6 +12,14 @@ import ./state { State }
 pub spec fn is_listed(db: State, session_id: Str, song_id: Str) -> Bool {
   db.sessions.row(session_id) is some(session)
     and (any song in session.songs { song.id == song_id })
+}
+
+// Whether that song has this number and title today.
+pub spec fn is_track_of(db: State, session_id: Str, track: Track) -> Bool {
+  db.sessions.row(session_id) is some(session)
+    and session.songs.get(track.number - 1) is some(song)
+    and song.id == track.id
+    and song.title == track.title
 }
 
 pub spec fn is_named(db: State, session_id: Str, song_id: Str) -> Bool {
@@ -272,19 +281,18 @@ pub spec fn is_same_part(one: Part, other: Part) -> Bool {
   one.instrument == other.instrument and name_key(one.name) == name_key(other.name)
 }
 
-// Whether `other` is someone else's open claim to the same part, on whichever songs.
-pub spec fn is_beside(other: Claim, filed: Claim) -> Bool {
+pub spec fn is_open_to_same_part(other: Claim, filed: Claim) -> Bool {
   other.status is :open
     and other.session_id == filed.session_id
     and is_same_part(other.part, filed.part)
-    and other.claimant_id != filed.claimant_id
 }
 
 pub spec fn has_rival(db: State, filed: Claim) -> Bool {
   filed.status is :open
     and (any id: Text {
       db.claims.row(id) is some(other)
-        and is_beside(other, filed)
+        and is_open_to_same_part(other, filed)
+        and other.claimant_id != filed.claimant_id
         and overlaps(other.songs, filed.songs)
     })
 }

@@ -38,6 +38,18 @@ pub data Listed {
 }
 
 export query on_session(user: User, db: State, session_id: Text) -> List<Listed> {
+  // A claim only puts anyone under a song that it was granted.
+  claim if succeeds {
+    every listed in result {
+      if listed.known is none {
+        db.claims.row(listed.id) is some(filed)
+          and filed.status is :accepted
+          and filed.part == listed.part
+          and (every track in listed.songs { filed.granted().has(track.id) })
+      }
+    }
+  }
+
   room.credited(db, session_id).sorted_by(it => instruments.key(it.part)).map(it => Listed {
     id: it.id,
     name: it.name,

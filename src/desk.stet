@@ -8,10 +8,10 @@ import ./brief
 import ./evidence { is_true_tally }
 import ./instruments
 import ./records { Claim, Status }
-import ./rivals
+import ./rivals { Contests }
 import ./room
 import ./sessions { Heading }
-import ./state { Contest, contest_key, State }
+import ./state { State }
 import ./support { Tally }
 
 pub data Row {
@@ -56,11 +56,8 @@ export query list(staff: Staff, db: State, session_id: Text?) -> List<Row> {
     none => db.claims.all().to_list()
   }
 
-  // A crowd can have thousands of open claims to one part, so those are only fetched once.
-  contests = Set.of(found.map(((_, filed)) => contest_key(filed)))
-  var open = Map<Contest, List<(Text, Claim)>>()
-  for contest in contests { open[contest] = db.open_claims_in(contest) }
-  found.map(((id, filed)) => row_for(db, staff, id, filed, open.get(contest_key(filed)) else never))
+  contests = Contests(db, found)
+  found.map(((id, filed)) => row_for(db, staff, contests, id, filed))
 }
 
 // All that the page sorts a claim into its tray by.
@@ -72,8 +69,8 @@ spec fn is_true_to(db: State, row: Row, filed: Claim) -> Bool {
     and row.overlaps_credit == brief.overlaps_others_credit(db, filed)
 }
 
-fn row_for(db: State, staff: Staff, id: Str, filed: Claim, open: [(Text, Claim)]) -> Row {
-  proved require identical(open, db.open_claims_in(contest_key(filed))[..])
+fn row_for(db: State, staff: Staff, contests: Contests, id: Str, filed: Claim) -> Row {
+  proved require contests.is_from(db)
   claim if succeeds { result.id == id and is_true_to(db, result, filed) }
   claim never uses State.claims_on
 
@@ -89,8 +86,8 @@ fn row_for(db: State, staff: Staff, id: Str, filed: Claim, open: [(Text, Claim)]
     status: filed.status,
     tally: access.evidence_on(db, staff, id, filed).tally,
     witness_count: room.witnesses(db, filed.session_id, filed.claimant_id).size,
-    has_rival: rivals.has_rival(filed, open),
-    contested: db.tracks(filed.session_id, rivals.contested_songs(db, filed, open)),
+    has_rival: contests.has_rival(db, filed),
+    contested: db.tracks(filed.session_id, contests.contested_songs(db, filed)),
     overlaps_credit: db.overlaps_others_credit(filed),
   }
 }

@@ -39,6 +39,17 @@ pub fn gather(db: State, claim_id: Str, filed: Claim) -> Evidence {
   var names = Map<Person, Text>()
   seats = known_seats(db, filed, edit names) + accepted_seats(db, filed, edit names)
   statements = statements_on(db, claim_id)
+  prove every id: Text {
+    support.is_independent(seats, filed.claimant_id, id) == brief.is_independent(db, filed, id)
+  }
+
+  prove has_two(seats, filed.claimant_id, statements, none)
+    == brief.is_confirmed_twice(db, claim_id, filed)
+  prove every song in filed.songs {
+    has_two(seats, filed.claimant_id, statements, song)
+      == brief.is_supported(db, claim_id, filed, song)
+  }
+
   Evidence {
     claimant: filed.claimant_id,
     tally: tally(seats, filed, statements),

@@ -1,18 +1,56 @@
-// Which open claims are rivals, and over which songs. `open` has the open claims to the same part.
+// Which open claims are rivals, and over which songs.
+import ./brief
 import ./overlap { overlaps }
 import ./records { Claim, SongIds }
-import ./state { State }
+import ./state { Contest, contest_key, State }
 
-pub fn has_rival(filed: Claim, open: [(Text, Claim)]) -> Bool {
-  filed.status is :open
-    and open.any(
-      ((_, other)) => overlaps(other.songs, filed.songs) and other.claimant_id != filed.claimant_id
-    )
+// The open claims to some parts. A crowd can have thousands on one, so they're only fetched once.
+pub type Contests { open: Map<Contest, List<(Text, Claim)>> }
+
+pub spec fn Contests.is_from(self, db: State) -> Bool {
+  every contest, found in @open { db.are_open_in(contest, found) }
+}
+
+// It can then be asked about any of these claims.
+pub fn Contests.new(db: State, claims: [(Text, Claim)]) -> Contests {
+  claim result.is_from(db)
+
+  var open = Map<Contest, List<(Text, Claim)>>()
+  for (_, filed) in claims {
+    invariant every contest, found in open { db.are_open_in(contest, found) }
+
+    key = contest_key(filed)
+    if filed.status is :open and not open.has(key) { open[key] = db.open_claims_in(key) }
+  }
+
+  Contests { open }
+}
+
+pub fn Contests.has_rival(self, db: State, filed: Claim) -> Bool {
+  proved require @is_from(db)
+  claim result == brief.has_rival(db, filed)
+
+  if filed.status is not :open { return false }
+  open = @open.get(contest_key(filed)) else panic("each open claim's part was fetched")
+  prove every (id, other) in open {
+    identical(db.claims.row(id), some(other)) and brief.is_open_to_same_part(other, filed)
+  }
+
+  prove every id: Text {
+    if db.claims.row(id) is some(other) and brief.is_open_to_same_part(other, filed) {
+      any row in open { row.0 == id }
+    }
+  }
+
+  open.any(
+    ((_, other)) => overlaps(other.songs, filed.songs) and other.claimant_id != filed.claimant_id
+  )
 }
 
 // If one of two rivals doesn't know their songs, they contest all that the other names.
-pub fn contested_songs(db: State, filed: Claim, open: [(Text, Claim)]) -> SongIds {
+pub fn Contests.contested_songs(self, db: State, filed: Claim) -> SongIds {
   if filed.status is not :open { return [] }
+  open = @open.get(contest_key(filed)) else panic("each open claim's part was fetched")
   is_unknown = filed.songs.is_empty()
   candidates = if is_unknown { db.song_ids(filed.session_id) } else { copy filed.songs }
   candidates.filter(song => open.any(((_, other)) => {

@@ -121,6 +121,8 @@ export mutation remove(_: Staff, edit db: State, seen: Seen<Sheet>) {
   }
 
   for key in db.credits.all().under(id).keys() { db.credits.remove(key) }
+  prove every key: (Text, Text) { key.0 != id or db.credits.row(key) is none }
+  prove every claim_id: Text { db.claims.row(claim_id)?.session_id != id }
   db.sessions.remove(id)
 }
 

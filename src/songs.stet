@@ -88,7 +88,9 @@ pub fn check_listed(db: State, session_id: Str, chosen: [Text]) {
 
 // Refuses songs that a witness can't confirm, or an archivist can't grant, on this claim.
 pub fn check_claimed(filed: Claim, chosen: [Text]) {
-  claim if succeeds { brief.is_choice_of(chosen, filed.songs) }
+  claim if succeeds {
+    brief.is_choice_of(chosen, filed.songs) and chosen.is_empty() == filed.songs.is_empty()
+  }
 
   if not chosen.all(song => filed.songs.has(song)) {
     fail calls.invalid("One of those songs wasn't claimed.", field: "songs")

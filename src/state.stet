@@ -277,10 +277,31 @@ pub fn State.lists_songs(self, session_id: Str, ids: [Text]) -> Bool {
 
 // These songs, in the order that their session has them.
 pub fn State.tracks(self, session_id: Str, ids: [Text]) -> List<Track> {
+  claim every track in result {
+    ids.has(track.id) and brief.is_track_of(self, session_id, track)
+  }
+
+  claim every id in ids {
+    if brief.is_listed(self, session_id, id) {
+      any track in result { track.id == id }
+    }
+  }
+
   if ids.is_empty() { [] } else { numbered(@songs_of(session_id), Set.of(ids)) }
 }
 
 fn numbered(songs: [Song], wanted: Set<Text>) -> List<Track> {
+  claim every track in result {
+    wanted.has(track.id)
+      and songs.get(track.number - 1) == some(Song { id: track.id, title: track.title })
+  }
+
+  claim every song in songs {
+    if wanted.has(song.id) {
+      any track in result { track.id == song.id }
+    }
+  }
+
   var found = List<Track>()
   for at, song in songs {
     if wanted.has(song.id) {
@@ -431,19 +452,25 @@ pub fn State.is_contesting(self, player_id: Str, filed: Claim) -> Bool {
 }
 
 pub fn State.open_claims_in(self, contest: Contest) -> List<(Text, Claim)> {
-  claim every (id, filed) in result {
-    filed.status is :open
-      and contest_key(filed) == contest
-      and identical(@claims.row(id), some(filed))
-  }
-
-  claim every id: Text {
-    if @claims.row(id) is some(filed) and filed.status is :open and contest_key(filed) == contest {
-      any row in result { row.0 == id }
-    }
-  }
+  claim @are_open_in(contest, result)
 
   @claims.all_with_key(it => it.open, contest).to_list()
+}
+
+pub spec fn State.are_open_in(self, contest: Contest, found: [(Text, Claim)]) -> Bool {
+  (every (id, filed) in found {
+    is_open_in(filed, contest) and identical(@claims.row(id), some(filed))
+  })
+    and (every id: Text {
+      if @claims.row(id) is some(filed) and is_open_in(filed, contest) {
+        any row in found { row.0 == id }
+      }
+    })
+}
+
+spec fn is_open_in(filed: Claim, contest: Contest) -> Bool {
+  filed.status is :open
+    and contest == (filed.session_id, Int(filed.part.instrument), name_key(filed.part.name))
 }
 
 pub fn State.overlaps_others_credit(self, filed: Claim) -> Bool {
