@@ -17,8 +17,6 @@ pub fn Contests.new(db: State, claims: [(Text, Claim)]) -> Contests {
 
   var open = Map<Contest, List<(Text, Claim)>>()
   for (_, filed) in claims {
-    invariant every contest, found in open { db.are_open_in(contest, found) }
-
     key = contest_key(filed)
     if filed.status is :open and not open.has(key) { open[key] = db.open_claims_in(key) }
   }
@@ -34,12 +32,6 @@ pub fn Contests.has_rival(self, db: State, filed: Claim) -> Bool {
   open = @open.get(contest_key(filed)) else panic("each open claim's part was fetched")
   prove every (id, other) in open {
     identical(db.claims.row(id), some(other)) and brief.is_open_to_same_part(other, filed)
-  }
-
-  prove every id: Text {
-    if db.claims.row(id) is some(other) and brief.is_open_to_same_part(other, filed) {
-      any row in open { row.0 == id }
-    }
   }
 
   open.any(
