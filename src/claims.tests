@@ -221,6 +221,7 @@ test "a claim names its songs or says that they aren't known, and is shown with 
     expect desk.texts(css(".claims .songs")) == shown
     desk.visit(studio.review_address(:bass))
     expect desk.texts(css(".case > .songs")) == shown[..1]
+    expect tab.is_visible("Withdraw Bass on {shown[0]}")
   })
 }
 

@@ -1,6 +1,7 @@
 // A player's own claims.
 import locale
 import widgets/dialog
+import ../../share/tracks { labels }
 import ../../src/claims { OwnClaim }
 import ./layout { Shell }
 import ./session_parts { SessionLine, StatusBadge, Words }
@@ -56,7 +57,7 @@ view WithdrawButton(filed: OwnClaim) {
   <div>
     <button
       class="small"
-      aria-label="Withdraw {filed.part.label()} on {filed.session.title}"
+      aria-label="Withdraw {filed.part.label()} on {if filed.songs.is_empty() { copy filed.session.title } else { labels(filed.songs) }}"
       on.click={
         detail = "If you claim this part again later, the other players will be asked afresh."
         if await dialog.confirm("Withdraw this claim?", detail, accept: "Withdraw claim") {
