@@ -12,7 +12,8 @@ import ./main { play }
 import ./people { invited }
 import ./records { Name }
 import ./sessions
-import ./studio { answering, confirm, open_studio }
+import ./songs
+import ./studio { answering, confirm, open_studio, three_songs }
 
 // This fails if a player can see or change what's another's, or use what's only for archivists. It
 // finds each export by itself.
@@ -149,7 +150,8 @@ const only_for_archivists: List<Text> = [
 
 // This is called for each of two claimants, on one server. Each has a session and a witness.
 fn set_up_users(name: Str) -> Customer {
-  (studio, player, signed_out) = (open_studio(), joined(name), joined("old-{name}"))
+  (studio, player, signed_out) =
+    (open_studio(songs: three_songs), joined(name), joined("old-{name}"))
   expect signed_out.post("/_calls/sign_out", "").status() == 204
   (leaver, leaver_id) = invited("left-{name}", :archivist)
   studio.archivist.send(Server.people.set_role(invited("clerk-{name}").1, :archivist))
@@ -160,6 +162,12 @@ fn set_up_users(name: Str) -> Customer {
     "Old Joe", "Hortense",
   ])
   _ = studio.claim_by(witness, :percussion)
+  studio.confirm_songs(witness, studio.claim_by(player, :banjo, songs: [1, 2]), [1])
+  song_ids = studio.song_ids([1, 2])
+  studio.archivist.send(Server.songs.move(studio.session_id, song_ids[1], song_ids[0]))
+  _ = studio.archivist.send(
+    Server.songs.retitle(studio.session_id, song_ids[0], Edit<Text>.of("Last Bus", "Last Bus"))
+  )
   known = player.send(Server.credits.on_session(studio.session_id))[0].known else never
   entry = Entry { ..known.entry, on_word_of: ["Old Joe"] }
   _ = studio.archivist.send(
