@@ -115,6 +115,10 @@ export mutation decline(
 
 // The statements stand, and their witnesses can change them again.
 export mutation reopen(staff: Staff, edit db: State, edit tx: Tx, id: Text, seen: Seen<Grounds>) {
+  claim if succeeds and (old db).claims.row(id) is some(it) and it.status is :declined {
+    not brief.is_barred_by_known_credit(old db, it)
+  }
+
   filed = access.claim_to_decide(db, tx, id)
   if filed.status is :open | :withdrawn { fail calls.invalid("There's no decision to take back.") }
   check_seen(db, staff, seen, filed)

@@ -34,6 +34,13 @@ pub fn credited(db: State, session_id: Str) -> List<Credited> {
     if player.known is none { brief.is_granted(db, player.id, player.part, player.songs) }
   }
 
+  claim every id: Text {
+    if db.claims.row(id) is some(filed)
+        and brief.gives_credit(filed, session_id, filed.claimant_id) {
+      is_covered(result, filed)
+    }
+  }
+
   var found = db.credits_on(session_id).map((((_, id), credit)) => Credited {
     id,
     name: credit.name,
@@ -55,9 +62,7 @@ pub fn credited(db: State, session_id: Str) -> List<Credited> {
       }
     }
 
-    invariant every (_, done) in claims[..at] {
-      any player in found { player.account_id == some(done.claimant_id) }
-    }
+    invariant every (_, done) in claims[..at] { is_covered(found, done) }
 
     Claim { claimant_id, part, .. } = filed
     songs = unlisted_songs(found, filed) else continue
@@ -67,12 +72,27 @@ pub fn credited(db: State, session_id: Str) -> List<Credited> {
   found
 }
 
+// Whether its claimant is listed with its part, under each song that was granted.
+spec fn is_covered(listed: [Credited], accepted: Claim) -> Bool {
+  (any player in listed { is_theirs(player, accepted) })
+    and (every song in accepted.granted() { is_under(listed, accepted, song) })
+}
+
+spec fn is_under(listed: [Credited], accepted: Claim, song: Str) -> Bool {
+  any player in listed { is_theirs(player, accepted) and player.songs.has(song) }
+}
+
+spec fn is_theirs(player: Credited, accepted: Claim) -> Bool {
+  player.account_id == some(accepted.claimant_id) and brief.is_same_part(player.part, accepted.part)
+}
+
 // Its claimant may have been given a known credit, or matched to one, since they claimed its part.
 // Returns the granted songs that those don't cover, or none if the claim adds nothing.
 fn unlisted_songs(listed: [Credited], accepted: Claim) -> SongIds? {
   claim match result {
     some(songs) => brief.is_choice_of(songs, accepted.granted())
-    none => any player in listed { player.account_id == some(accepted.claimant_id) }
+      and (every song in accepted.granted() { songs.has(song) or is_under(listed, accepted, song) })
+    none => is_covered(listed, accepted)
   }
 
   theirs = listed.filter(

@@ -444,6 +444,13 @@ pub fn State.is_barred_by_known_credit(self, filed: Claim) -> Bool {
 
 // Whether this player has an open claim that overlaps that one.
 pub fn State.is_contesting(self, player_id: Str, filed: Claim) -> Bool {
+  claim result == (any id: Text {
+    @claims.row(id) is some(it)
+      and it.claimant_id == player_id
+      and brief.is_open_to_same_part(it, filed)
+      and brief.overlaps(it.songs, filed.songs)
+  })
+
   @claims_on_by(filed.session_id, player_id).any(((_, it)) => {
     it.status is :open
       and instruments.are_same(it.part, filed.part)
