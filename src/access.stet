@@ -221,7 +221,8 @@ pub fn own_statement(db: State, user: User, claim_id: Str) -> Statement? {
 
 // Every statement about a claim, and whose word each witness's credit rests on. Only the server can
 // make a Staff.
-pub fn evidence_on(db: State, _: Staff, claim_id: Str, filed: Claim) -> Evidence {
+pub fn evidence_on(db: State, staff: Staff, claim_id: Str, filed: Claim) -> Evidence {
+  require roles.is_archivist(staff.role)
   claim result.is_about(db, claim_id, filed)
   claim evidence.is_true_tally(db, claim_id, filed, result.tally)
 
