@@ -108,7 +108,8 @@ player is a **witness** on each session that they're credited on.
   supported songs start ticked, or the only one.
 - Leaving a song out of an acceptance needs a message, and the claimant may claim that song again.
 - A session's sheet lists each song's players, and apart from them the credits whose songs aren't known. A
-  player may be in both. A printout has only the heading and those lists.
+  player may be in both. Where a known credit and an accepted claim give them one part on one song, only the
+  known credit is listed. A printout has only the heading and those lists.
 - A player can make 50 claims on one session, and have 1,000 in all that are open or withdrawn.
 - Accepting a claim doesn't decline its rivals, since two people may have played the same instrument.
 - Declining a claim needs a message for the claimant. They may claim again, and the archivist then sees

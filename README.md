@@ -1,6 +1,6 @@
 # I Played on That Session
 
-A Jamaican recording studio's desk for missing musician credits. The archivist enters sessions and the credits that are already known. A musician finds their session and says what they played. The other players credited there are asked to confirm, dispute or pass. The desk marks a claim as ready once two of them confirm it independently, and sets rival claims side by side. [NOTES.md](NOTES.md) has the rules.
+A Jamaican recording studio's desk for missing musician credits. The archivist enters sessions and the credits that are already known. A musician finds their session and says what they played, and on which songs. The other players credited there are asked to confirm, dispute or pass. The desk marks a claim as ready once two of them confirm the same song independently, and sets rival claims side by side. Each session's sheet lists its players song by song, and prints as a sleeve. [NOTES.md](NOTES.md) has the rules.
 
 ## Starting it
 It's a page and its server, written in Stet, and needs Node 22.15 or later. One script in test/ needs Python 3.9.
@@ -9,7 +9,7 @@ It's a page and its server, written in Stet, and needs Node 22.15 or later. One 
 
 Open http://127.0.0.1:8081 and sign in with those, as the archivist. The server starts without them too, but then has no archivist. `stet run` prints its mail, such as the code that a new player needs.
 
-1. Under **Sessions**, enter a session and its known credits.
+1. Under **Sessions**, enter a session, its songs and its known credits.
 2. Players join by themselves, or are invited under **People**.
 3. Under **Names**, match each credited name to its player's account. Only then are they asked about claims.
 4. Claims arrive on the **Desk**.
@@ -23,37 +23,42 @@ Archivists can make other archivists, and can demote or disable each other. Nobo
 - Nobody answers their own claim.
 - Only its witness writes or changes a statement, and it's never removed.
 - Only a player who is credited on the session answers a claim, and only while it's open.
-- A claim is made by a player in their own name, is never reworded or removed, and keeps its session.
-- A player never gets a second open or accepted claim to one part on one session.
+- A claim is made by a player in their own name, is never reworded or removed, and keeps its session and its songs.
+- A claim is never made or reopened if it overlaps its claimant's own open or accepted claim, unless it names songs and the accepted one's aren't known.
+- Every song that a claim or a known credit names is on its session's list, and stays there.
 - A new claim or known credit to another instrument has a name for it, and so does a credit that's changed to one. Which names are refused is only tested.
 - A player can't make over 50 claims on a session, or another while 1,000 of theirs are open or withdrawn.
 - Only its claimant withdraws a claim. Only an archivist decides or reopens one, and never their own.
-- A claim is only accepted if it was ready, as below, when the change began, or is saved with other evidence.
-- Only an archivist changes sessions, known credits, or which account a name belongs to.
+- A claim is only accepted if it was ready, as below, when the change began, and each song granted was supported, or else it's saved with other evidence.
+- Only songs that were claimed are granted. A claim that names songs is granted at least one, and has a message if any is left out.
+- Only an archivist changes sessions, their songs, known credits, or which account a name belongs to.
 - Only an archivist sets someone else's name, or changes a name once it's set. An account's earlier names are kept.
 
 **Nobody who has made a claim is given the archivist's role,** by an invitation or a promotion. That a claim which is already on its way is refused once its maker has been promoted is checked on every change, and isn't proved.
 
 **What counts** is proved from the saved rows to the server's reply. src/brief.stet defines the terms.
-- The desk lists every claim, and marks one ready exactly when two different witnesses confirm it, where each is credited on the session, isn't the claimant, and has no credit there that rests on the claimant's word. That covers known credits, however many people's word they rest on, and credits from accepted claims, which rest on those who confirmed them and on the names given with other evidence. So if all but one of the other players are credited directly on the claimant's word, the claim is never ready.
-- The desk marks a claim as having a rival exactly when it has one.
-- The review of a part has every claim to it, with the same ready mark, and every statement's verdict and words as they were saved, with whether its witness is independent.
-- The verdict and words that a witness sends are the ones that are saved, and so are the names that a claim is accepted on.
+- The desk lists every claim. It counts a claimed song as supported exactly when two different witnesses confirm that song, and marks a claim ready exactly when one is. If its songs aren't known, they have to confirm the claim. Each has to be someone who is credited on the session, isn't the claimant, and has no credit there that rests on the claimant's word. That covers known credits, however many people's word they rest on, and credits from accepted claims, which rest on those who confirmed them and on the names given with other evidence. So if all but one of the other players are credited directly on the claimant's word, the claim is never ready.
+- The desk marks a claim as having a rival exactly when it has one, and as overlapping someone else's credit exactly when it's open and does. Which songs it says are contested, and which holders are shown, are only tested.
+- The review of a part has every claim to it, with the same ready mark and supported songs, and every statement's verdict, songs and words as they were saved, with whether its witness is independent.
+- The verdict and words that a witness sends are the ones that are saved. So are the songs that she confirms, which are some of those claimed, and at least one if any were. So are a claim's songs, and the songs and names that it's accepted on.
+- A claim isn't made, and a declined one isn't reopened, if one of its claimant's known credits bars it.
+- A session's list of credits only has an accepted claim under songs that it was granted. That none of those is missing is only tested.
+- Adding, retitling, moving or removing a song changes no claim, statement or credit, and each of the session's other songs keeps its id and title. That a new song's id is unused rests on Stet's store.
 - A player is shown exactly the claims that they may answer or have answered.
 
-These stop at the reply, so the page's trays and badges are only tested. So are that a valid call isn't refused, that anything else that someone sends is what's saved, and which spellings are one name, are alike or share two words.
+These stop at the reply, so the page's trays, badges and lists of songs are only tested. So are that a valid call isn't refused, that anything else that someone sends is what's saved, and which spellings are one name, are alike or share two words.
 
 **What's private**
-- Nothing that a player gets from the archive depends on anyone else's statement, not even on whether it exists. That covers every reply and refusal of their seven queries, and of claiming, withdrawing and answering, whatever has become of the claim. An answer changes no table but the statements. The proof is src/secrecy.stet, and a new export has to be added to it.
-- No code, including any that's added later, can look inside a saved statement except through three functions, which src/main.stet lists. One opens it only for its witness. One needs an archivist, as the server identifies her. The third is the rule for acceptances, which only the check of each change can ask, and which no change can fail. New code could still count statements or copy what an archivist is shown, which only the tests would notice.
+- Nothing that a player gets from the archive depends on anyone else's statement, including which songs it confirms and whether it exists. That covers every reply and refusal of their seven queries, and of claiming, withdrawing and answering, whatever has become of the claim. An answer changes no table but the statements. The proof is src/secrecy.stet, and a new export has to be added to it.
+- No code, including any that's added later, can look inside a saved statement except through three functions, which src/main.stet lists. One opens it only for its witness. One needs an archivist, as the server identifies her, and her role is also checked on every call. The third is the rule for acceptances, which only the check of each change can ask, and which no change can fail. New code could still count statements or copy what an archivist is shown, which only the tests would notice.
 - Likewise, only an archivist or that rule can ask a known credit or an accepted claim whose word the archivist said it rests on. A new function in src/records.stet could read that directly, which only the tests would notice.
 
-These don't cover mail, joining and signing in, or how long a reply takes. Nor do they cover what an archivist's own change passes on: her decision rests on the statements, and her message may quote one.
+These don't cover mail, joining and signing in, or how long a reply takes. Nor do they cover what an archivist's own change passes on: her decision and the songs that she grants rest on the statements, and her message may quote one.
 
 ## What's only tested
-- **The rest of what's private.** A scene is played with a secret and without it, and outsiders then try the exports, including any new one. `stet test` names the few that it finds no arguments for. The secrets are a statement on an open or a closed claim, a claim itself, whose word a known credit or an acceptance rests on, other evidence and an email address.
-- **The desk's figures, which calls are accepted and who is mailed,** against a plain model. Its random histories change answers, decisions, credits and matches.
-- **Everything else:** the cautions on a review, search, mail, and every screen. The tests include stale screens, races, lost replies and restarts. `stet test --scripts` also runs the built server on an archive of 3,000 sessions, before and after strangers flood it with claims.
+- **The rest of what's private.** A scene is played with a secret and without it, and outsiders then try the exports, including any new one. `stet test` names the few that it finds no arguments for. The secrets are a statement on an open or a closed claim, which songs it confirms, a claim itself, whose word a known credit or an acceptance rests on, other evidence and an email address.
+- **The desk's figures, the parts under each song, which calls are accepted and who is mailed,** against a plain model. Its random histories change answers, decisions, credits, matches and the order of songs.
+- **Everything else:** the cautions on a review, search, mail, opening an earlier release's data, the printout and every screen. The tests include stale screens, races, lost replies and restarts. `stet test --scripts` also runs the built server on an archive of 3,000 sessions, one with 1,000 songs, before and after strangers flood it with claims.
 
 ## What it can't know
 - That two accounts are one person. The archivist's matching is the only guard, helped by a caution when a witness, or someone whose word their credit rests on, shares a name with the claimant.
@@ -66,9 +71,9 @@ The data folder holds statements unencrypted, so whoever runs the server can rea
 ## Finding your way
 - src/support.stet has the rule of independence, and src/evidence.stet gathers its facts. src/brief.stet and src/secrecy.stet are only for proofs.
 - src/records.stet has the saved rows, src/state.stet and src/rules.stet what every change has to keep, and src/access.stet who may see what.
-- src/instruments.stet says when two parts are the same. src/earlier_release.tests opens data that an earlier release saved.
+- src/instruments.stet says when two parts are the same, and src/overlap.stet when their songs overlap. src/song_by_song.tests has the scenes about songs. src/earlier_release.tests opens data that an earlier release saved.
 - site/src/ has the screens. src/busy_week.tests is an invented archive to take screenshots of with `stet eval src/main.stet`.
-- The page uses Stet's look, data_table, tabs, dialog, menus, toasts, combobox, icons and avatar. A session's credits and claims are short lists, set like a sleeve, so they leave out data_table and its sorting and paging. Tooltips are left out so that every caution can be read on a phone.
+- The page uses Stet's look, data_table, sortable, tabs, dialog, menus, toasts, combobox, icons and avatar. A session's credits and claims are short lists, set like a sleeve, so they leave out data_table and its sorting and paging. Songs are ticked in plain boxes and not a MultiSelect, so that a witness sees them all at once. Tooltips are left out so that every caution can be read on a phone.
 
 ## Putting it online
 Stet's pages are experimental, and `stet doc KNOWN.pages` lists their known bugs.
