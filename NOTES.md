@@ -1,7 +1,13 @@
 # Notes
 
 ## Open questions
-None.
+- **May a claimant learn who hasn't answered?** The ticket has his card name whom a reminder went to, and
+  say when there's nobody to remind. Either would tell him who has made a statement, which the rules below
+  forbid, so they were kept. His card names everyone who was being asked, and says that it went to any who
+  hadn't answered. His reminder is taken, and starts the wait, even if they all have.
+- **Should an archivist's reminder count when everyone has answered, too?** It doesn't, as the ticket says.
+  So a claimant who sees a reminder that he didn't send can tell that some witness hadn't answered by then,
+  and which, if there's only one. He can never tell that anyone has.
 
 ## Rules that always hold
 There are two kinds of people. Anyone can join as a **player**. An **archivist** keeps the desk. A
@@ -18,7 +24,7 @@ player is a **witness** on each session that they're credited on.
 - So a claimant sees who is being asked, and then the decision, but never how their claim is going.
   Only archivists see the mark "ready", or which songs are supported.
 - Only archivists see whose word a credit rests on, whether a confirmation counts, what other
-  evidence a claim was accepted on, and anyone's email address.
+  evidence a claim was accepted on, which witnesses a reminder went to, and anyone's email address.
 
 ### Who does what
 - Only an archivist changes sessions, their songs and known credits, or says which account a name belongs
@@ -34,6 +40,13 @@ player is a **witness** on each session that they're credited on.
   session's details, a song's title or the claimant's name, and the statements then stand.
 - Only its claimant can withdraw a claim. Only an archivist can decide or reopen one, and never their
   own.
+
+### Reminders
+- Only its claimant or an archivist sends a claim's reminder, and only while the claim is open.
+- A claim's first reminder is at least seven full days after it was made, and each later one at least seven
+  after the last, whoever sent that. Reopening the claim doesn't restart the wait.
+- A reminder goes to the claim's witnesses who haven't answered it, and a pass is an answer. It brings no
+  mail to anyone who has answered that claim or can't, even if that only became so while the mail waited.
 
 ### Songs
 - A claim or a known credit names one or more of its session's songs, or says "Songs not known".
@@ -92,7 +105,7 @@ player is a **witness** on each session that they're credited on.
   name such a known credit by correcting it, or correct the rest of it and leave it unnamed.
 - A song's title has up to 120 characters and may repeat, so it's shown with its number, which is its place
   in the list today. A new session's songs can be typed one on each line, and are changed one at a time
-  after that.
+  after that. On a screen, the number stays on a line with the title's first word.
 - Each line of songs that an earlier release saved is a song, unless it's blank. A longer title stays whole
   until it's retitled. That release's claims and credits have songs not known.
 - A form for a claim or a known credit has to be given songs or "Songs not known", unless the session lists
@@ -125,3 +138,11 @@ player is a **witness** on each session that they're credited on.
 - A witness is mailed an hour after a claim is made or reopened on their session, or after they're given
   a credit or matched to a name, if they then have claims to answer. Correcting a credit to their name
   counts as giving it. A claimant is mailed each decision, with the songs that were and weren't granted.
+- A reminder brings that same mail, gathered with any other in the hour. It counts all the claims that the
+  witness has to answer.
+- An open claim's card and review show its last reminder, and when the next can be sent until it can. They
+  don't say who sent it. The button can always be pressed, and says why if it's too soon.
+- A reminder names the witnesses as they were credited when it was sent. One whose account is disabled, or
+  only invited, is named but gets no mail.
+- If there's nobody to remind, the sender is told so and nothing is counted. For a claimant that means that
+  the claim has no witnesses, and for an archivist also that they've all answered.
