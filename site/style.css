@@ -132,6 +132,7 @@ a.session-title:hover { text-decoration: underline }
 .words { margin: 0; padding: 0 0 0 .9rem; border-inline-start: 3px solid var(--gold); color: inherit; font-family: var(--font-heading); font-size: 1.1rem; font-style: italic }
 
 /* Answering */
+.claimed .songs { color: var(--foreground); font-family: var(--font-heading); font-size: 1.3rem; font-weight: 600; line-height: 1.3 }
 .verdicts { display: grid; grid-template-columns: repeat(auto-fit, minmax(10rem, 1fr)); gap: .6rem; margin: 0; padding: 0; border: 0 }
 .choice { display: flex; align-items: center; gap: .7rem; padding: .7rem .85rem; border: 1px solid var(--border); border-radius: var(--radius); cursor: pointer; --tone: var(--muted-foreground) }
 .choice small { display: block; color: var(--muted-foreground) }

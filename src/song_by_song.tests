@@ -382,3 +382,14 @@ test "a printout has the session's heading and its songs, and none of the desk's
     }
   })
 }
+
+test "a witness's card sets the claimed songs as large as the part" with test_tabs {
+  play(() => {
+    (studio, winston, _) = papine()
+    _ = studio.claim_by(joined("delroy"), :bass, songs: [2])
+    tab = winston.open_tab("/")
+    expect tab.texts(css(".claimed")) == ["2 “Hold Your Corner”"]
+    expect tab.bounding_box(css(".claimed .songs")).height
+      >= tab.bounding_box(css(".question h3")).height
+  })
+}

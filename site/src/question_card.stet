@@ -16,7 +16,7 @@ pub view QuestionCard(question: Question, shows_session: Bool) {
     if shows_session { <SessionLine session={question.session}/> }
     <hgroup>
       <h3>"{question.claimant} claims {question.part.in_sentence()}"</h3>
-      <p><Songs tracks={question.songs} granted={question.granted}/></p>
+      <p class="claimed"><Songs tracks={question.songs} granted={question.granted}/></p>
       <p class="muted context">{context(question)}</p>
     </hgroup>
     <Words text={question.story}/>
