@@ -207,10 +207,10 @@ test "a claim names its songs or says that they aren't known, and is shown with 
     tab.type("What did you play?", "Bass")
     tab.click("Send my claim")
     expect tab.texts(css(".form-error")) == ["Tick the songs, or “Songs not known”."]
-    for box in ["3 “Papine Version”", "1 “Last Bus”", "Send my claim"] { tab.click(box) }
+    for box in ["3\u{a0}“Papine Version”", "1\u{a0}“Last Bus”", "Send my claim"] { tab.click(box) }
     tab.click("I played on this session")
     tab.type("What did you play?", "Organ")
-    for box in ["1 “Last Bus”", "Songs not known", "Send my claim"] { tab.click(box) }
+    for box in ["1\u{a0}“Last Bus”", "Songs not known", "Send my claim"] { tab.click(box) }
 
     shown: List<Text> = ["1 “Last Bus”, 3 “Papine Version”", "Songs not known"]
     expect tab.texts(css(".own-claim .songs")) == shown.reversed()
@@ -221,7 +221,7 @@ test "a claim names its songs or says that they aren't known, and is shown with 
     expect desk.texts(css(".claims .songs")) == shown
     desk.visit(studio.review_address(:bass))
     expect desk.texts(css(".case > .songs")) == shown[..1]
-    expect tab.is_visible("Withdraw Bass on {shown[0]}")
+    expect tab.is_visible("Withdraw Bass on 1\u{a0}“Last Bus”, 3\u{a0}“Papine Version”")
   })
 }
 

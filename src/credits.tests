@@ -175,13 +175,17 @@ test "a known credit names its songs or says that they aren't known, and can be 
     tab.type("Instrument", "Piano")
     tab.click("Save credit")
     expect tab.texts(css(".form-error")) == ["Tick the songs, or “Songs not known”."]
-    for box in ["Songs not known", "3 “Papine Version”", "1 “Last Bus”"] { tab.click(box) }
+    for box in ["Songs not known", "3\u{a0}“Papine Version”", "1\u{a0}“Last Bus”"] {
+      tab.click(box)
+    }
+
     expect not tab.is_checked("Songs not known")
     tab.click("Save credit")
     expect tab.texts(css(".credits .songs")) == ["1 “Last Bus”, 3 “Papine Version”"]
 
     for (box, shown) in [
-      ("1 “Last Bus”", "3 “Papine Version”"), ("Songs not known", "Songs not known"),
+      ("1\u{a0}“Last Bus”", "3 “Papine Version”"),
+      ("Songs not known", "Songs not known"),
     ] {
       tab.click("Change Gladys, Piano")
       tab.click("Correct this credit")

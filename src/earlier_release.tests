@@ -113,7 +113,7 @@ test "each line of an earlier release's songs is a song, unless it's blank" with
     studio = studio_from(before_songs)
     sheet = studio.archivist.send(Server.sessions.sheet(studio.session_id))
     expect sheet.songs.map(song => song.label())
-      == ["1 “Last Bus”", "2 “Last Bus”", "3 “{"a".repeat(150)}”"]
+      == ["1\u{a0}“Last Bus”", "2\u{a0}“Last Bus”", "3\u{a0}“{"a".repeat(150)}”"]
 
     tab = studio.archivist.open_tab("/sessions?search=last+bus")
     expect tab.texts(css(".session-title")) == ["Papine sides"]
@@ -134,7 +134,7 @@ test "each line of an earlier release's songs is a song, unless it's blank" with
     // A row that hasn't been saved again is upgraded at each start, and has to get the same ids.
     rain_id = copy studio.archivist.send(Server.sessions.list(Query {})).rows[1].id
     rain = studio.archivist.send(Server.sessions.sheet(rain_id))
-    expect rain.songs.map(song => song.label()) == ["1 “Rain”", "2 “Ashes”"]
+    expect rain.songs.map(song => song.label()) == ["1\u{a0}“Rain”", "2\u{a0}“Ashes”"]
     expect Set.of((sheet.songs + rain.songs).map(song => copy song.id)).size == 5
     kill()
     start([])

@@ -5,7 +5,6 @@ import smtp
 import server/backend { Tx }
 import server/jobs
 import server/mail
-import ../share/tracks { labels }
 import ./access
 import ./mail_settings
 import ./records { Claim }
@@ -76,7 +75,8 @@ fn grant_lines(db: State, filed: Claim) -> Text {
   var lines = ""
   for (heading, ids) in [("Granted", granted), ("Not granted", left_out)] {
     if not ids.is_empty() {
-      lines.add("\n\n{heading}: {labels(db.tracks(filed.session_id, ids))}")
+      titles = db.tracks(filed.session_id, ids).map(it => "{it.number} “{it.title}”")
+      lines.add("\n\n{heading}: {titles.join(", ")}")
     }
   }
 

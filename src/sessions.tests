@@ -98,6 +98,6 @@ test "each of a new session's songs has a title of up to 120 characters" {
       and e.message == "Keep each title to 120 characters."
     id = archivist.send(Server.sessions.add(details, "Rain\n \nRain\n{"é".repeat(120)}"))
     expect archivist.send(Server.sessions.sheet(id)).songs.map(song => song.label())
-      == ["1 “Rain”", "2 “Rain”", "3 “{"é".repeat(120)}”"]
+      == ["1\u{a0}“Rain”", "2\u{a0}“Rain”", "3\u{a0}“{"é".repeat(120)}”"]
   })
 }

@@ -97,13 +97,13 @@ test "a claim is ready once two witnesses confirm the same song" with test_tabs 
     expect studio.songs().all(song => not tab.is_checked(song.label()))
     tab.click("Send my answer")
     expect tab.is_visible("Tick at least one song.")
-    tab.click("2 “Hold Your Corner”")
+    tab.click("2\u{a0}“Hold Your Corner”")
     tab.click("Send my answer")
     desk = studio.archivist.open_tab("/desk?tray=gathering")
     expect desk.texts(css(".support")) == ["0 of 3 songs supported · 2 independent"]
     expect desk.count(css(".lit")) == 1
 
-    for target in ["Change my answer", "1 “Last Bus”", "Send my answer"] { tab.click(target) }
+    for target in ["Change my answer", "1\u{a0}“Last Bus”", "Send my answer"] { tab.click(target) }
     expect tab.texts(css(".ticked")) == ["For 1 “Last Bus”, 2 “Hold Your Corner”"]
     desk.visit("/desk?tray=ready")
     expect desk.texts(css(".support")) == ["1 of 3 songs supported · 2 independent"]
@@ -125,7 +125,7 @@ test "the only song of a claim starts ticked" with test_tabs {
     _ = studio.claim_by(joined("delroy"), :bass, songs: [2])
     tab = winston.open_tab(studio.address())
     tab.click("Confirm")
-    expect tab.is_checked("2 “Hold Your Corner”")
+    expect tab.is_checked("2\u{a0}“Hold Your Corner”")
     tab.click("Send my answer")
     expect tab.texts(css(".ticked")) == ["For 2 “Hold Your Corner”"]
   })
@@ -195,7 +195,7 @@ test "claims, statements and credits follow a song through a new title and place
 
     archivist.send(third)
     expect studio.songs().map(song => song.label())
-      == ["1 “Hold Yuh Corner”", "2 “Last Bus”", "3 “Hold Your Corner”"]
+      == ["1\u{a0}“Hold Yuh Corner”", "2\u{a0}“Last Bus”", "3\u{a0}“Hold Your Corner”"]
   })
 }
 
@@ -221,7 +221,7 @@ test "an unsupported song needs other evidence, and one that's left out needs a 
     desk.click("Accept delroy's claim")
     expect studio.songs().map(song => desk.is_checked(song.label())) == [true, false, false]
     for needs_evidence in [true, false] {
-      desk.click("2 “Hold Your Corner”")
+      desk.click("2\u{a0}“Hold Your Corner”")
       expect desk.is_visible("What other evidence do you have?") == needs_evidence
     }
 

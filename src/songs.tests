@@ -21,10 +21,10 @@ test "the archivist adds, retitles, reorders and removes songs" with test_tabs {
   play(() => {
     studio = open_studio(songs: three_songs)
     tab = studio.archivist.open_tab(studio.address())
-    tab.click("Move 2 “Hold Your Corner”")
+    tab.click("Move 2\u{a0}“Hold Your Corner”")
     tab.press("arrowup")
     tab.press("enter")
-    tab.click("Change song 1 “Hold Your Corner”")
+    tab.click("Change song 1\u{a0}“Hold Your Corner”")
     tab.click("Retitle this song")
     tab.type("Title", "Hold Yuh Corner")
     tab.click("Save title")
@@ -33,7 +33,7 @@ test "the archivist adds, retitles, reorders and removes songs" with test_tabs {
     expect tab.texts(css(".tape-box .song"))
       == ["1. Hold Yuh Corner", "2. Last Bus", "3. Papine Version", "4. Last Bus"]
 
-    tab.click("Change song 2 “Last Bus”")
+    tab.click("Change song 2\u{a0}“Last Bus”")
     tab.click("Remove this song")
     tab.click("Remove song")
     sheet = joined("ann").open_tab(studio.address())

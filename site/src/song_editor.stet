@@ -60,7 +60,7 @@ view SongRow(session_id: Text, track: Track) {
     }
   }
 
-  <span class="song">"{track.number}. {track.title}"</span>
+  <span class="song">{track.heading()}</span>
   <menus.Menu class="ghost icon" aria-label="Change song {track.label()}">
     view label() { <Icon name={icons.ellipsis}/> }
     <menus.MenuItem on.click={@is_editing = true}>"Retitle this song"</menus.MenuItem>

@@ -15,7 +15,7 @@ pub view SongSheet(tracks: List<Track>, credits: List<Listed>) {
     </header>
     for track in tracks {
       <div class="track">
-        <h3>"{track.number}. {track.title}"</h3>
+        <h3>{track.heading()}</h3>
         <Players credits={credits.filter(listed => listed.songs.any(song => song.id == track.id))}/>
       </div>
     }
