@@ -63,6 +63,11 @@ pub fn claim_to_decide(db: State, tx: Tx, id: Str) -> Claim {
   filed
 }
 
+pub fn claim_to_remind_of(db: State, user: User, id: Str) -> Claim {
+  if not roles.is_archivist(user.role) { return own_claim(db, user, id) }
+  db.claims.get(id) else fail calls.not_found()
+}
+
 // ## Witnesses
 
 fn answerable_claims(db: State, account_id: Str) -> Map<Text, Claim> {
@@ -204,6 +209,8 @@ fn not_asked() -> CallError {
 }
 
 // ## Statements
+
+pub fn may_know_who_answered(user: User) -> Bool { roles.is_archivist(user.role) }
 
 // This is the only way for a player to look inside a statement, as main.stet claims.
 pub fn open_statement(user: User, stored: Private<Statement>) -> read Statement? {

@@ -136,7 +136,7 @@ fn crediting_cedric(session_id: Str, on_word_of: List<Name>) -> ExportCall<()> {
 const not_for_players = """
   /_calls/* except /_calls/session /_calls/sign_out /_calls/reset/send_link /_calls/reset/set_password
   /_calls/account/join /_calls/account/sign_in /_calls/account/change_password /_calls/account/me
-  /_calls/claims/mine /_calls/claims/make /_calls/claims/withdraw
+  /_calls/claims/mine /_calls/claims/make /_calls/claims/withdraw /_calls/reminders/send
   /_calls/statements/questions /_calls/statements/answer
   /_calls/credits/mine /_calls/credits/on_session /_calls/sessions/list /_calls/sessions/sheet
   """

@@ -247,6 +247,19 @@ pub fn Claim.vouchers(self) -> List<Name> {
   @decision?.on_word_of else []
 }
 
+// The last reminder about a claim, as its claimant may see it. `asked` names all who were its
+// witnesses then, whether or not they had answered.
+pub data Reminder { at: Moment, asked: List<Text> }
+
+// The witnesses that a reminder went to. That shows who had answered, so main.stet lists the only
+// way to their names.
+pub type Recipients { witnesses: List<Text> }
+
+pub Recipients is store.Row
+
+pub fn Recipients.new(witnesses: List<Text>) -> Recipients { Recipients { witnesses } }
+pub fn Recipients.names(self) -> List<Text> { @witnesses }
+
 pub type Verdict = confirm | dispute | pass
 
 // A witness's answer to a claim. `revision` goes up each time that they change it. `songs` are

@@ -10,6 +10,7 @@ import ./desk
 import ./musicians
 import ./notices
 import ./people
+import ./reminders
 import ./reset
 import ./review
 import ./sessions
@@ -33,6 +34,7 @@ pub fn add(edit router: backend.Router) {
   desk.add_routes(edit router)
   musicians.add_routes(edit router)
   people.add_routes(edit router)
+  reminders.add_routes(edit router)
   reset.add_routes(edit router)
   review.add_routes(edit router)
   sessions.add_routes(edit router)

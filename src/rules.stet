@@ -186,3 +186,27 @@ pub fn were_witnesses_asked(before: State, after: State) -> Bool {
       and room.is_credited(before, filed.session_id, witness_id)
   })
 }
+
+// ## Reminders
+
+pub fn are_reminders_allowed(before: State, after: State, user_id: Str, is_archivist: Bool) -> Bool {
+  after.reminders.all_changes(before.reminders, (claim_id, _, _) => {
+    before.claims.get(claim_id) is some(filed)
+      and filed.status is :open
+      and (is_archivist or filed.claimant_id == user_id)
+  })
+}
+
+// Removing or backdating a reminder would cut the next wait short.
+pub fn are_reminders_spaced(before: State, after: State, now: Moment) -> Bool {
+  after.reminders.all_changes(before.reminders, (claim_id, earlier, later) => {
+    filed = before.claims.get(claim_id) else return false
+    later?.at == now and now - (earlier?.at else filed.made_at) >= 24h * 7
+  })
+}
+
+pub fn are_recipients_kept(before: State, after: State) -> Bool {
+  after.recipients.all_changes(before.recipients, (claim_id, _, later) => {
+    later is not none and after.reminders.get(claim_id)?.at != before.reminders.get(claim_id)?.at
+  })
+}

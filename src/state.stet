@@ -11,8 +11,8 @@ import ./brief
 import ./instruments
 import ./overlap { credit_bars, overlaps }
 import ./records {
-  are_spelled_alike, Claim, Credit, Name, name_key, Session, share_two_words, Song, SongIds,
-  Statement,
+  are_spelled_alike, Claim, Credit, Name, name_key, Recipients, Reminder, Session, share_two_words,
+  Song, SongIds, Statement,
 }
 import ./roles
 import ./roles { Role }
@@ -37,6 +37,11 @@ pub type State {
   // By claim and witness. main.stet lists the only ways to look inside one.
   pub statements: store.Table<(Text, Text), Private<Statement>, store.InMemory, StatementIndexes> =
     store.Table(),
+
+  // Each claim's last reminder, by the claim's id. Whom it went to depends on the statements, so
+  // that's kept apart from what its claimant sees.
+  pub reminders: store.Table<Text, Reminder> = store.Table(),
+  pub recipients: store.Table<Text, Recipients> = store.Table(),
 }
 
 pub State is store.Tables
@@ -117,6 +122,8 @@ pub State is saved_state.Stored {
       matches: _,
       claims: _,
       statements: _,
+      reminders: _,
+      recipients: _,
     } = after
 
     is_archivist = roles.is_archivist(tx.role)
@@ -209,6 +216,24 @@ pub State is saved_state.Stored {
       rules.were_witnesses_asked(before, after),
     )
     proved require kept_witnesses
+
+    kept_senders = tx.keeps_rule(
+      "only its claimant or an archivist sends a claim's reminder, while it's open",
+      rules.are_reminders_allowed(before, after, tx.user_id, is_archivist),
+    )
+    proved require kept_senders
+
+    kept_waits = tx.keeps_rule(
+      "a reminder comes at least seven days after its claim, or the last reminder",
+      rules.are_reminders_spaced(before, after, tx.now),
+    )
+    proved require kept_waits
+
+    kept_recipients = tx.keeps_rule(
+      "whom a reminder went to only changes with a new reminder",
+      rules.are_recipients_kept(before, after),
+    )
+    proved require kept_recipients
   }
 
   // A release also tests this on the rows that it starts with.
@@ -405,6 +430,11 @@ pub fn State.claims_on_by(self, session_id: Str, claimant_id: Str) -> List<(Text
   }
 
   @claims.all_with_key(it => it.session_and_claimant, (session_id, claimant_id)).to_list()
+}
+
+// The earliest that this claim's next reminder can be sent.
+pub fn State.next_reminder_at(self, claim_id: Str, filed: Claim) -> Moment {
+  (@reminders.get(claim_id)?.at else filed.made_at) + 168h
 }
 
 pub fn State.claims_to(self, session_id: Str, part: Part) -> List<(Text, Claim)> {

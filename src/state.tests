@@ -307,3 +307,41 @@ test "a song that a claim or a known credit names is on its session's list" {
     "two", "three",
   ])))
 }
+
+const week = 168h
+
+// Like `is_allowed`, this long after the claims were made. A week after they were, there was a
+// reminder about Ann's claim to the trombone.
+fn is_allowed_after(time: Duration, user_id: Str, make_edit: fn(edit State)) -> Bool {
+  role = if user_id == "marcia" { Role.archivist } else { Role.player }
+  var before = sample_state()
+  put_reminder(edit before, "horn", week)
+  var after = copy before, tx = saved_state.fake_tx(user_id, Moment.epoch() + time, role.rank())
+  make_edit(edit after)
+  saved_state.run_rules(before, after, edit tx)
+  tx.broken_rule is none
+}
+
+fn put_reminder(edit db: State, claim_id: Str, time: Duration) {
+  db.reminders.put(claim_id, Reminder { at: Moment.epoch() + time, asked: ["bo"] })
+  db.recipients.put(claim_id, Recipients(["bo"]))
+}
+
+test "only its claimant or an archivist sends a claim's reminder, while it's open" {
+  (who, id) = (each("ann", "bo", "marcia"), each("bass", "closed", "decided", "gone"))
+  expect is_allowed_after(week, who, db => put_reminder(edit db, id, week))
+    == (who != "bo" and id == "bass")
+}
+
+test "a reminder comes at least seven days after its claim, or the last reminder" {
+  (who, (id, due)) = (each("ann", "marcia"), each(("bass", week), ("horn", week * 2)))
+  time = due + each(1ms - week, -1ms, 0s, week * 5_000)
+  expect is_allowed_after(time, who, db => put_reminder(edit db, id, time)) == (time >= due)
+}
+
+test "a reminder isn't backdated, removed or given other recipients" {
+  expect not is_allowed_after(week * 3, "marcia", db => put_reminder(edit db, "horn", week * 2))
+  expect not is_allowed_after(week * 3, "marcia", db => db.reminders.remove("horn"))
+  expect not is_allowed_after(week * 3, "marcia", db => db.recipients.remove("horn"))
+  expect not is_allowed_after(week * 3, "marcia", db => db.recipients.put("horn", Recipients([])))
+}

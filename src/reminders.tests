@@ -1,0 +1,180 @@
+// Each scene begins with one session, on which Winston, Gladys and Cedric are credited and matched.
+// Delroy has claimed bass at 10:00 on 1 March, and the first mail has gone out.
+import tasks
+import server/scenarios { anonymous, checkpoint, Checkpoint, kill, start, TestClient, wait }
+import ./account { joined }
+import ./claims
+import ./main { play }
+import ./notices { last_mail, mail_count }
+import ./studio { answering, confirm, open_studio, Studio }
+
+with scenarios
+
+data Scene { studio: Studio, witnesses: List<TestClient>, delroy: TestClient, id: Text }
+
+fn bass_claimed() -> Scene {
+  (studio, delroy) = (open_studio(), joined("delroy"))
+  witnesses: List<TestClient> = [
+    studio.player("winston", :drums), studio.player("gladys", :piano),
+    studio.player("cedric", :trombone),
+  ]
+
+  wait_until(1)
+  id = studio.claim_by(delroy, :bass)
+  wait(2h)
+  Scene { studio, witnesses, delroy, id }
+}
+
+const march_first = Moment.checked_from_ms(1_803_859_200_000) else never
+
+fn wait_until(day_of_march: Int, time: Duration = 10h) {
+  wait(Duration.from_ms((march_first + 24h * (day_of_march - 1) + time).ms() - checkpoint().at))
+}
+
+fn remind(sender: TestClient, claim_id: Str) { sender.send(Server.reminders.send(claim_id)) }
+
+// How many mails Winston, Gladys, Cedric and Delroy have had.
+fn mails(since: Checkpoint) -> List<Int> {
+  ["winston", "gladys", "cedric", "delroy"].map(name => mail_count(since, name))
+}
+
+test "the first reminder waits seven full days, and its mail goes an hour later" {
+  play(() => {
+    Scene { delroy, id, .. } = bass_claimed()
+    since = checkpoint()
+    wait_until(8, time: 10h - 1m)
+    expect remind(delroy, id) fails e
+      and e.message == "A reminder can't be sent until seven days after the claim was made."
+    wait(1m + 1s)
+    remind(delroy, id)
+    wait(59m)
+    expect mails(since) == [0, 0, 0, 0]
+    wait(2m)
+    expect mails(since) == [1, 1, 1, 0]
+    expect last_mail(since, "gladys").contains("You have 1 claim to answer")
+  })
+}
+
+test "the wait outlasts a restart, and of two reminders that are sent at once, one is taken" {
+  set_time_limit(2m)
+  play(() => {
+    Scene { studio, delroy, id, .. } = bass_claimed()
+    wait_until(8, time: 10h + 1s)
+    remind(delroy, id)
+    wait(2h)
+    kill()
+    start([])
+    (since, senders) = (checkpoint(), [delroy, studio.archivist])
+    wait_until(14)
+    for sender in senders {
+      expect remind(sender, id) fails e
+        and e.message == "A reminder can't be sent until seven days after the last one."
+    }
+
+    wait_until(15, time: 10h + 2s)
+    simulate(only: [], () => {
+      replies = tasks.map_index(2, at => senders[at].post_call(Server.reminders.send(id)))
+      expect replies.map(reply => reply.status()).sorted() == [200, 400]
+    })
+
+    wait(3h)
+    expect mails(since) == [1, 1, 1, 0]
+  })
+}
+
+test "a reminder skips those who have answered, and its mail counts every claim to answer" {
+  play(() => {
+    Scene { studio, witnesses, id, .. } = bass_claimed()
+    _ = studio.claim_by(joined("errol"), :organ)
+    confirm(witnesses[0], id)
+    _ = witnesses[1].send(answering(id, :pass))
+    wait_until(9)
+    since = checkpoint()
+    remind(studio.archivist, id)
+    wait(3h)
+    expect mails(since) == [0, 0, 1, 0]
+    expect last_mail(since, "cedric").contains("You have 2 claims to answer")
+  })
+}
+
+test "reminders about two claims are gathered into one mail" {
+  gap = each(0s, 10m)
+  play(() => {
+    Scene { studio, delroy, id, .. } = bass_claimed()
+    banjo = studio.claim_by(delroy, :banjo)
+    wait_until(9)
+    since = checkpoint()
+    remind(delroy, id)
+    wait(gap)
+    remind(delroy, banjo)
+    wait(3h)
+    expect mails(since) == [1, 1, 1, 0]
+  })
+}
+
+test "nobody else sends a claim's reminder, and nobody does once it's withdrawn" {
+  play(() => {
+    (Scene { studio, witnesses, delroy, id }, errol) = (bass_claimed(), joined("errol"))
+    wait_until(9)
+    since = checkpoint()
+    for other in [copy witnesses[0], errol] {
+      expect remind(other, id) fails e and e.kind is :not_found
+    }
+
+    expect remind(anonymous(), id) fails e and e.kind is :signed_out
+    delroy.send(Server.claims.withdraw(id))
+    for sender in [delroy, studio.archivist] {
+      expect remind(sender, id) fails e and e.message == "This claim is no longer open."
+    }
+
+    wait(3h)
+    expect since.outgoing_calls("MAIL").is_empty()
+  })
+}
+
+test "reopening a claim doesn't restart the wait" {
+  play(() => {
+    Scene { studio, delroy, id, .. } = bass_claimed()
+    wait_until(9)
+    remind(studio.archivist, id)
+    wait_until(10)
+    studio.decline(id)
+    wait_until(12)
+    studio.reopen(id)
+    wait_until(15)
+    expect remind(delroy, id) fails e and e.message.ends_with("after the last one.")
+    wait_until(16, time: 10h + 1s)
+    expect remind(delroy, id) succeeds
+  })
+}
+
+test "a reminder isn't counted if the claim has no witnesses" {
+  play(() => {
+    (Scene { delroy, .. }, rain) = (bass_claimed(), open_studio("Rain"))
+    id = rain.claim_by(delroy, :bass)
+    wait_until(9)
+    expect remind(delroy, id) fails e and e.message.starts_with("There's nobody to remind")
+    rain.credit("gladys", :piano)
+    wait_until(10)
+    since = checkpoint()
+    remind(delroy, id)
+    wait(3h)
+    expect mails(since) == [0, 1, 0, 0]
+  })
+}
+
+test "when every witness has answered, only the archivist is told so" {
+  play(() => {
+    Scene { studio, witnesses, delroy, id } = bass_claimed()
+    _ = studio.claim_by(delroy, :banjo)
+    for witness in witnesses { confirm(witness, id) }
+    wait_until(9)
+    since = checkpoint()
+    expect remind(studio.archivist, id) fails e
+      and e.message == "There's nobody to remind, since every witness has answered."
+    expect remind(delroy, id) succeeds
+    expect remind(delroy, id) fails e and e.message.ends_with("after the last one.")
+    wait(3h)
+    expect mails(since) == [0, 0, 0, 0]
+  })
+}
