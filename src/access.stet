@@ -113,6 +113,13 @@ pub fn unanswered_count(db: State, account_id: Str) -> Int {
   answerable_claims(db, account_id).count((id, _) => not db.statements.has((id, account_id)))
 }
 
+// This is only for mail to that player too.
+pub fn is_waiting_on(db: State, claim_id: Str, account_id: Str) -> Bool {
+  db.claims.get(claim_id) is some(filed)
+    and answer_refusal(db, account_id, filed) is none
+    and not db.statements.has((claim_id, account_id))
+}
+
 // The claims that this player can answer, and those that they have answered, oldest first.
 pub fn claims_asked_of(db: State, user: User) -> List<(Text, Claim)> {
   claim every (id, filed) in result { identical(db.claims.row(id), some(filed)) }

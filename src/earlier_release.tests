@@ -15,6 +15,8 @@ import ./account { mailed_code, signed_in }
 import ./claims
 import ./decisions
 import ./main { play }
+import ./notices { mail_count }
+import ./reminders
 import ./reset
 import ./sessions
 import ./songs
@@ -24,6 +26,7 @@ with scenarios
 
 const before_named_parts: [u8] = embed "../test/earlier_release/state.1"
 const before_songs: [u8] = embed "../test/earlier_release/before_songs.1"
+const before_reminders: [u8] = embed "../test/earlier_release/before_reminders.1"
 
 pub fn earlier_studio() -> Studio { studio_from(before_named_parts) }
 
@@ -172,5 +175,21 @@ test "its claims and credits have songs not known, and keep their support and ri
     expect cedric.send(Server.claims.make(studio.session_id, Part(:organ), "", rain.song_ids([
       1,
     ]))) fails e and e.message == "One of those songs isn't on this session."
+  })
+}
+
+// ## Data that the release at saved/0011 wrote
+// Winston, Gladys and Cedric are credited and matched. Delroy's claim to bass is open, unanswered
+// and over a month old. The server stopped before the first mail about it was due.
+
+test "its waiting mail is sent, and its claims can have a reminder at once" {
+  play(() => {
+    (since, names) = (checkpoint(), ["winston", "gladys", "cedric"])
+    _ = studio_from(before_reminders)
+    expect names.map(name => mail_count(since, name)) == [1, 1, 1]
+    delroy = returning("delroy")
+    delroy.send(Server.reminders.send(delroy.send(Server.claims.mine())[0].id))
+    wait(2h)
+    expect names.map(name => mail_count(since, name)) == [2, 2, 2]
   })
 }

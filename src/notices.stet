@@ -1,6 +1,7 @@
 // The mail that brings people back to the archive, since few will look in unless they're told.
 // No mail has anything that another player wrote.
 import error
+import json { Json }
 import smtp
 import server/backend { Tx }
 import server/jobs
@@ -15,19 +16,43 @@ import ./state { database, State }
 // from flooding a witness with mail.
 const gathering_time = 1h
 
-// Each job holds a witness's account id.
+// A reason to mail a witness. One that has a claim lapses if that stops waiting on them.
+data Reason { account_id: Text, claim_id: Text? = none }
+Reason is Json { is_saved = true }
+
 data Reminders {}
-Reminders is jobs.Queue { name = "reminders" }
+
+Reminders is jobs.Queue {
+  name = "reminders"
+  Value = Reason
+
+  // An earlier release's jobs hold just the account id.
+  fn read(saved: jobs.SavedJson) -> Reason {
+    if saved.text().starts_with("\{") {
+      saved.read<Reason>()
+    } else {
+      Reason { account_id: saved.text() }
+    }
+  }
+}
 
 // Each job holds a claim's id.
 data Outcomes {}
 Outcomes is jobs.Queue { name = "outcomes" }
 
 // Call this in a change that may give a player a new claim to answer.
-pub fn remind(edit tx: Tx, account_id: Str) {
-  if Reminders {}.count_for(tx, account_id) == 0 {
-    Reminders {}.add(edit tx, account_id, account_id)
-  }
+pub fn remind(edit tx: Tx, account_id: Str) { add_reason(edit tx, Reason { account_id }) }
+
+// Call this to ask a witness again about one claim.
+pub fn remind_of(edit tx: Tx, account_id: Str, claim_id: Str) {
+  add_reason(edit tx, Reason { account_id, claim_id: Text(claim_id) })
+}
+
+fn add_reason(edit tx: Tx, reason: Reason) {
+  // A waiting job that can't lapse will cover this one. One that this build can't read won't.
+  waiting = Reminders {}.first_for(tx, reason.account_id) catch _ { none }
+  if waiting is some(job) and job.value.claim_id is none { return }
+  Reminders {}.add(edit tx, reason.account_id, reason)
 }
 
 // Call this in a change that opens a claim.
@@ -39,21 +64,41 @@ pub fn announce_decision(edit tx: Tx, claimant_id: Str, claim_id: Str) {
   Outcomes {}.add(edit tx, claimant_id, claim_id)
 }
 
-pub fn send_reminders() { Reminders {}.run_calls(database, :one_peer, send_reminder) }
+// A witness's jobs take turns, so that the first to mail them can remove the rest.
+pub fn send_reminders() {
+  options = jobs.Options { max_concurrent_per_owner: 1 }
+  Reminders {}.run(database, :one_peer, send_reminder, drop_covered, options: options)
+}
+
 pub fn send_outcomes() { Outcomes {}.run_calls(database, :one_peer, send_outcome) }
 
-fn send_reminder(job: jobs.Job<Text>) {
+// Returns false if the job has lapsed, and so covers none of the witness's others.
+fn send_reminder(job: jobs.Job<Reason>) -> Bool {
   time_left = job.added_at + gathering_time - Clock.now()
   if time_left > 0s { fail jobs.again_in(time_left) }
 
-  count = access.unanswered_count(database.state(), job.value)
-  if count == 0 { return }
+  mail_witness(database.state(), job.value)
+}
+
+fn mail_witness(db: State, reason: Reason) -> Bool {
+  if reason.claim_id is some(id) and not access.is_waiting_on(db, id, reason.account_id) {
+    return false
+  }
+
+  count = access.unanswered_count(db, reason.account_id)
+  if count == 0 { return true }
   send(
-    job.value,
+    reason.account_id,
     "Who else was in the room?",
     "You have {count.with_noun("claim", "claims")} to answer, from sessions that you played on. Only you and the archivist can read what you say.",
     "{mail_settings.site_url()}/",
   )
+
+  true
+}
+
+fn drop_covered(edit _db: State, edit tx: Tx, reason: Reason, are_covered: Bool) {
+  if are_covered { Reminders {}.remove_for(edit tx, reason.account_id) }
 }
 
 fn send_outcome(job: jobs.Job<Text>) {

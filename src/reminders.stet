@@ -30,5 +30,5 @@ export mutation send(user: User, edit db: State, edit tx: Tx, now: Now, claim_id
 
   db.reminders.put(claim_id, Reminder { at: now, asked: asked.values() })
   db.recipients.put(claim_id, Recipients(silent.values()))
-  for witness_id, _ in silent { notices.remind(edit tx, witness_id) }
+  for witness_id, _ in silent { notices.remind_of(edit tx, witness_id, claim_id) }
 }

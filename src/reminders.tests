@@ -1,11 +1,16 @@
 // Each scene begins with one session, on which Winston, Gladys and Cedric are credited and matched.
 // Delroy has claimed bass at 10:00 on 1 March, and the first mail has gone out.
+import calls { Seen }
 import tasks
-import server/scenarios { anonymous, checkpoint, Checkpoint, kill, start, TestClient, wait }
+import server/scenarios {
+  anonymous, checkpoint, Checkpoint, kill, set_peer, start, TestClient, wait,
+}
 import ./account { joined }
 import ./claims
 import ./main { play }
+import ./musicians { Match }
 import ./notices { last_mail, mail_count }
+import ./people { id_of }
 import ./studio { answering, confirm, open_studio, Studio }
 
 with scenarios
@@ -176,5 +181,83 @@ test "when every witness has answered, only the archivist is told so" {
     expect remind(delroy, id) fails e and e.message.ends_with("after the last one.")
     wait(3h)
     expect mails(since) == [0, 0, 0, 0]
+  })
+}
+
+// ## While the mail waits
+
+// Each has a claim to answer on another session, so there would still be something to tell them.
+test "a witness who answers, loses their credit or is disabled within the hour gets no mail" {
+  play(() => {
+    (Scene { studio, witnesses, delroy, id }, rain) = (bass_claimed(), open_studio("Rain"))
+    for name in ["winston", "gladys", "cedric"] { rain.credit(name, :percussion) }
+    _ = rain.claim_by(delroy, :bass)
+    wait_until(9)
+    (since, archivist) = (checkpoint(), copy studio.archivist)
+    remind(delroy, id)
+    wait(30m)
+    _ = witnesses[0].send(answering(id, :pass))
+    matched = Match { name: "gladys", account_id: id_of(archivist, "gladys") }
+    archivist.send(Server.musicians.set_match(Seen.of(matched), none))
+    archivist.send(Server.people.set_disabled(id_of(archivist, "cedric"), true))
+    wait(3h)
+    expect mails(since) == [0, 0, 0, 0]
+  })
+}
+
+test "no witness gets mail if the claim is closed within the hour" {
+  is_withdrawn = each(true, false)
+  play(() => {
+    Scene { studio, delroy, id, .. } = bass_claimed()
+    _ = studio.claim_by(delroy, :banjo)
+    wait_until(9)
+    since = checkpoint()
+    remind(delroy, id)
+    if is_withdrawn { delroy.send(Server.claims.withdraw(id)) } else { studio.decline(id) }
+    kill()
+    start([])
+    wait(3h)
+    decisions_mailed = if is_withdrawn { 0 } else { 1 }
+    expect mails(since) == [0, 0, 0, decisions_mailed]
+  })
+}
+
+test "a reminder and a new claim make one mail, which goes even if the reminder has lapsed" {
+  (is_reminder_first, gap) = (each(true, false), each(0s, 20m))
+  play(() => {
+    Scene { studio, witnesses, delroy, id } = bass_claimed()
+    wait_until(9)
+    since = checkpoint()
+    set_peer("smtp", :slow(2s))
+    for is_reminder in [is_reminder_first, not is_reminder_first] {
+      if is_reminder { remind(delroy, id) } else { _ = studio.claim_by(delroy, :banjo) }
+      wait(gap)
+    }
+
+    confirm(witnesses[0], id)
+    wait(3h)
+    expect mails(since) == [1, 1, 1, 0]
+    expect last_mail(since, "winston").contains("You have 1 claim to answer")
+    expect last_mail(since, "gladys").contains("You have 2 claims to answer")
+  })
+}
+
+test "two reminders that fall due in an outage make one mail, unless both have lapsed" {
+  play(() => {
+    Scene { studio, witnesses, delroy, id } = bass_claimed()
+    banjo = studio.claim_by(delroy, :banjo)
+    wait_until(9)
+    since = checkpoint()
+    for claim_id in [copy id, banjo] {
+      remind(delroy, claim_id)
+      confirm(witnesses[2], claim_id)
+    }
+
+    confirm(witnesses[0], id)
+    kill()
+    wait(2h)
+    start([])
+    wait(3h)
+    expect mails(since) == [1, 1, 0, 0]
   })
 }
