@@ -130,6 +130,8 @@ article.card > .with-record { padding-block: 0 .85rem; border-bottom: 1px solid 
 a.session-title { color: inherit; text-decoration: none }
 a.session-title:hover { text-decoration: underline }
 .words { margin: 0; padding: 0 0 0 .9rem; border-inline-start: 3px solid var(--gold); color: inherit; font-family: var(--font-heading); font-size: 1.1rem; font-style: italic }
+.reminder { --gap: .5rem }
+.reminder > p { margin: 0 }
 
 /* Answering */
 .claimed .songs { color: var(--foreground); font-family: var(--font-heading); font-size: 1.3rem; font-weight: 600; line-height: 1.3 }

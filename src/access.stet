@@ -219,6 +219,13 @@ fn not_asked() -> CallError {
 
 pub fn may_know_who_answered(user: User) -> Bool { roles.is_archivist(user.role) }
 
+// Whom a claim's last reminder went to.
+pub fn recipients(db: State, staff: Staff, claim_id: Str) -> List<Text> {
+  require roles.is_archivist(staff.role)
+
+  db.recipients.get(claim_id)?.names() else []
+}
+
 // This is the only way for a player to look inside a statement, as main.stet claims.
 pub fn open_statement(user: User, stored: Private<Statement>) -> read Statement? {
   from stored

@@ -9,6 +9,7 @@ import ./brief
 import ./instruments
 import ./notices
 import ./records { Claim, Note, SongIds, Status }
+import ./reminders { Reminders }
 import ./room
 import ./rules
 import ./sessions { Heading }
@@ -26,11 +27,12 @@ pub data OwnClaim {
   made_at: Moment,
   status: Status,
   asked: List<Text>,
+  reminders: Reminders,
   message: Text,  // from the archivist, with her decision
 }
 
 // Gives the newest first.
-export query mine(user: User, db: State) -> List<OwnClaim> {
+export query mine(user: User, db: State, now: Now) -> List<OwnClaim> {
   access.own_claims(db, user).reversed().map(((id, filed)) => OwnClaim {
     id,
     session: Heading(db, filed.session_id),
@@ -41,6 +43,7 @@ export query mine(user: User, db: State) -> List<OwnClaim> {
     made_at: filed.made_at,
     status: filed.status,
     asked: room.witnesses(db, filed.session_id, user.id).values(),
+    reminders: reminders.for_claimant(db, now, id, filed),
     message: filed.decision?.message else "",
   })
 }

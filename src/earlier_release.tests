@@ -188,7 +188,9 @@ test "its waiting mail is sent, and its claims can have a reminder at once" {
     _ = studio_from(before_reminders)
     expect names.map(name => mail_count(since, name)) == [1, 1, 1]
     delroy = returning("delroy")
-    delroy.send(Server.reminders.send(delroy.send(Server.claims.mine())[0].id))
+    filed = copy delroy.send(Server.claims.mine())[0]
+    expect filed.reminders.last is none and filed.reminders.next_at is none
+    delroy.send(Server.reminders.send(filed.id))
     wait(2h)
     expect names.map(name => mail_count(since, name)) == [2, 2, 2]
   })

@@ -16,6 +16,7 @@ import server/saved_state
 import ./access
 import ./people
 import ./records
+import ./reminders
 import ./routes
 import ./rules
 import ./secrecy  // so that it's proved
@@ -51,6 +52,10 @@ claim never uses records.Claim.vouchers except [
   access.evidence_on,
   rules.are_acceptances_supported,
 ]
+
+// Nor whom a reminder went to, which shows who had answered.
+claim never uses records.Recipients.names except [access.recipients]
+claim never uses records.Recipients.new except [reminders.send]
 
 // Nothing else can give an account a role, and that never makes an archivist of a claimant.
 claim never uses members.set_role except [people.give_role]

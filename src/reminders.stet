@@ -1,16 +1,50 @@
 // A claimant or an archivist asks a claim's witnesses again.
 import calls
-import server/backend { Now, Tx, User }
+import server/backend { Now, Staff, Tx, User }
 import ./access
 import ./notices
-import ./records { Recipients, Reminder }
+import ./records { Claim, Recipients, Reminder }
 import ./room
 import ./state { State }
+
+const waiting_time = 24h * 7
+
+// `next_at` is none once the wait is over.
+pub data Reminders { last: Sent?, next_at: Moment? }
+pub data Sent { at: Moment, names: List<Text> }
+
+// This names all who were being asked, so that it doesn't show who had answered.
+pub fn for_claimant(db: State, now: Moment, claim_id: Str, filed: Claim) -> Reminders {
+  Reminders {
+    last: db.reminders.get(claim_id).map(it => Sent { at: it.at, names: it.asked }),
+    next_at: end_of_wait(db, now, claim_id, filed),
+  }
+}
+
+// This names just those that it went to.
+pub fn for_archivist(
+  db: State,
+  staff: Staff,
+  now: Moment,
+  claim_id: Str,
+  filed: Claim,
+) -> Reminders {
+  names = access.recipients(db, staff, claim_id)
+  Reminders {
+    last: db.reminders.get(claim_id).map(it => Sent { at: it.at, names }),
+    next_at: end_of_wait(db, now, claim_id, filed),
+  }
+}
+
+fn end_of_wait(db: State, now: Moment, claim_id: Str, filed: Claim) -> Moment? {
+  next_at = (db.reminders.get(claim_id)?.at else filed.made_at) + waiting_time
+  if now < next_at { next_at } else { none }
+}
 
 export mutation send(user: User, edit db: State, edit tx: Tx, now: Now, claim_id: Text) {
   filed = access.claim_to_remind_of(db, user, claim_id)
   if filed.status is not :open { fail calls.invalid("This claim is no longer open.") }
-  if now < db.next_reminder_at(claim_id, filed) {
+  if end_of_wait(db, now, claim_id, filed) is not none {
     since = if db.reminders.has(claim_id) { "the last one" } else { "the claim was made" }
     fail calls.invalid("A reminder can't be sent until seven days after {since}.")
   }

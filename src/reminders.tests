@@ -2,6 +2,7 @@
 // Delroy has claimed bass at 10:00 on 1 March, and the first mail has gone out.
 import calls { Seen }
 import tasks
+import test_tabs { BrowserTab, css }
 import server/scenarios {
   anonymous, checkpoint, Checkpoint, kill, set_peer, start, TestClient, wait,
 }
@@ -259,5 +260,80 @@ test "two reminders that fall due in an outage make one mail, unless both have l
     start([])
     wait(3h)
     expect mails(since) == [1, 1, 0, 0]
+  })
+}
+
+// ## On the screen
+
+fn lines(tab: BrowserTab) -> List<Text> { tab.texts(css(".reminder p")) }
+
+const on_card = "Send a reminder about Bass on Last Bus"
+const in_review = "Send a reminder about delroy's claim"
+
+test "a claimant's card shows the wait and the last reminder, whoever has answered" with test_tabs {
+  answers = each(0, 2, 3)
+  play(() => {
+    Scene { witnesses, delroy, id, .. } = bass_claimed()
+    for witness in witnesses[..answers] { confirm(witness, id) }
+    wait_until(8, time: 10h - 1m)
+    tab = delroy.open_tab("/claims")
+    tab.click(on_card)
+    expect tab.has_text(css("body"), "A reminder can't be sent until seven days after")
+    expect lines(tab) == ["A reminder can be sent after Mar 8, 2027, 10:00 AM."]
+    wait(61s)
+    tab.click(on_card)
+    expect lines(tab) == [
+      "The last reminder was sent on Mar 8, 2027 to winston, gladys, and cedric, unless they had already answered.",
+      "The next can be sent after Mar 15, 2027, 10:00 AM.",
+    ]
+  })
+}
+
+test "the review names just those whom the last reminder went to, while the claim is open"
+    with test_tabs {
+  play(() => {
+    Scene { studio, witnesses, delroy, id } = bass_claimed()
+    confirm(witnesses[0], id)
+    _ = witnesses[1].send(answering(id, :pass))
+    wait_until(9)
+    desk = studio.archivist.open_tab(studio.review_address(:bass))
+    expect lines(desk).is_empty()
+    desk.click(in_review)
+    confirm(witnesses[2], id)
+    desk.reload()
+    expect lines(desk) == [
+      "The last reminder was sent on Mar 9, 2027 to cedric.",
+      "The next can be sent after Mar 16, 2027, 10:00 AM.",
+    ]
+
+    expect delroy.send(Server.claims.mine())[0].reminders.last?.names.size == 3
+    desk.close()
+    wait_until(17)
+    remind(delroy, id)
+    later = studio.archivist.open_tab(studio.review_address(:bass))
+    expect lines(later)[0]
+      == "The last reminder was sent on Mar 17, 2027, and went to nobody, since every witness had answered."
+    studio.decline(id)
+    later.reload()
+    expect later.count(css(".reminder")) == 0
+    expect delroy.open_tab("/claims").count(css(".reminder")) == 0
+  })
+}
+
+test "a card says when there's nobody to remind, and names nobody who was credited afterward"
+    with test_tabs {
+  play(() => {
+    (Scene { delroy, .. }, rain) = (bass_claimed(), open_studio("Rain"))
+    _ = rain.claim_by(delroy, :bass)
+    wait_until(9)
+    tab = delroy.open_tab(rain.address())
+    tab.click("Send a reminder about Bass on Rain")
+    expect tab.has_text(css("body"), "There's nobody to remind") and lines(tab).is_empty()
+    rain.credit("gladys", :piano)
+    tab.click("Send a reminder about Bass on Rain")
+    rain.credit("winston", :drums)
+    tab.reload()
+    expect lines(tab)[0]
+      == "The last reminder was sent on Mar 9, 2027 to gladys, unless they had already answered."
   })
 }

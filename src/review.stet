@@ -1,6 +1,6 @@
 // All the claims to one part on one session, with what each witness said, for an archivist to
 // weigh.
-import server/backend { Staff }
+import server/backend { Now, Staff }
 import ../share/parts { Part }
 import ../share/tracks { Track }
 import ./access
@@ -10,6 +10,7 @@ import ./evidence { Evidence, is_true_tally }
 import ./instruments
 import ./overlap { overlaps }
 import ./records { Claim, Decision, Name, SongIds, Statement, Status, Verdict }
+import ./reminders { Reminders }
 import ./room
 import ./room { Holder, Played }
 import ./sessions { Heading }
@@ -32,6 +33,7 @@ pub data Case {
   tally: Tally,
   testimony: List<Testimony>,
   silent: List<Text>,  // the witnesses who haven't answered
+  reminders: Reminders,
   ruling: Ruling?,
   may_decide: Bool,
 }
@@ -69,7 +71,7 @@ pub data Testimony {
 }
 
 // Closed claims are included, so that withdrawing a claim and making it again hides no dispute.
-export query of_part(staff: Staff, db: State, session_id: Text, part: Part) -> Review {
+export query of_part(staff: Staff, db: State, now: Now, session_id: Text, part: Part) -> Review {
   claim if succeeds {
     every case in result.cases {
       db.claims.row(case.id) is some(filed)
@@ -92,7 +94,7 @@ export query of_part(staff: Staff, db: State, session_id: Text, part: Part) -> R
 
   Review {
     session: Heading(db, session_id),
-    cases: db.claims_to(session_id, part).map(((id, filed)) => case_for(db, staff, id, filed)),
+    cases: db.claims_to(session_id, part).map(((id, filed)) => case_for(db, staff, now, id, filed)),
     grounds: Grounds(db, staff, session_id, part),
   }
 }
@@ -119,7 +121,7 @@ spec fn is_faithful(db: State, claim_id: Str, filed: Claim, shown: Testimony) ->
     and (shown.standing is :independent) == brief.is_independent(db, filed, shown.witness_id)
 }
 
-fn case_for(db: State, staff: Staff, id: Str, filed: Claim) -> Case {
+fn case_for(db: State, staff: Staff, now: Moment, id: Str, filed: Claim) -> Case {
   claim result.id == id and is_true_to(db, result, filed)
   claim never uses State.claims_on
 
@@ -155,6 +157,7 @@ fn case_for(db: State, staff: Staff, id: Str, filed: Claim) -> Case {
     tally: found.tally,
     testimony: heard.sorted_by(it => (Int(it.verdict), Int(it.standing), it.witness[..])),
     silent: silent.values(),
+    reminders: reminders.for_archivist(db, staff, now, id, filed),
     ruling: ruling(db, staff, filed),
     may_decide: access.may_decide(staff.id, filed),
   }

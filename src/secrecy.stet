@@ -49,6 +49,7 @@ pub fn browsing_tells_nothing(
   one: State,
   other: State,
   user: User,
+  now: Now,
   session_id: Text,
   query: Query,
 ) -> ProofOnly<Bool> fails nothing {
@@ -56,7 +57,7 @@ pub fn browsing_tells_nothing(
   claim result
 
   me = agree(one, other, db => account.me(user, db))
-  own_claims = agree(one, other, db => claims.mine(user, db))
+  own_claims = agree(one, other, db => claims.mine(user, db, now))
   own_credits = agree(one, other, db => credits.mine(user, db))
   credited = agree(one, other, db => credits.on_session(user, db, session_id))
   search = agree(one, other, db => sessions.list(user, db, query))

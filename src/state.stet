@@ -432,11 +432,6 @@ pub fn State.claims_on_by(self, session_id: Str, claimant_id: Str) -> List<(Text
   @claims.all_with_key(it => it.session_and_claimant, (session_id, claimant_id)).to_list()
 }
 
-// The earliest that this claim's next reminder can be sent.
-pub fn State.next_reminder_at(self, claim_id: Str, filed: Claim) -> Moment {
-  (@reminders.get(claim_id)?.at else filed.made_at) + 168h
-}
-
 pub fn State.claims_to(self, session_id: Str, part: Part) -> List<(Text, Claim)> {
   @claims_on(session_id).filter(((_, filed)) => instruments.are_same(filed.part, part))
 }

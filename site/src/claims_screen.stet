@@ -4,6 +4,7 @@ import widgets/dialog
 import ../../share/tracks { labels }
 import ../../src/claims { OwnClaim }
 import ./layout { Shell }
+import ./reminder_panel { ReminderPanel }
 import ./session_parts { SessionLine, StatusBadge, Words }
 import ./song_parts { Songs }
 
@@ -40,6 +41,7 @@ pub view OwnClaimCard(filed: OwnClaim, shows_session: Bool) {
     }
     if filed.status is :open {
       <p class="muted asked">{asked_text(filed.asked)}</p>
+      <ReminderPanel claim_id={filed.id} reminders={filed.reminders} reader={:claimant} aria-label="Send a reminder about {subject(filed)}"/>
       <WithdrawButton filed={filed}/>
     }
   </article>
@@ -53,11 +55,16 @@ fn asked_text(asked: [Text]) -> Text {
   "We're asking {locale.list(asked)}. Their answers go only to the archivist."
 }
 
+// Tells one card's buttons from another's, for a screen reader.
+fn subject(filed: OwnClaim) -> Text {
+  "{filed.part.label()} on {if filed.songs.is_empty() { copy filed.session.title } else { labels(filed.songs) }}"
+}
+
 view WithdrawButton(filed: OwnClaim) {
   <div>
     <button
       class="small"
-      aria-label="Withdraw {filed.part.label()} on {if filed.songs.is_empty() { copy filed.session.title } else { labels(filed.songs) }}"
+      aria-label="Withdraw {subject(filed)}"
       on.click={
         detail = "If you claim this part again later, the other players will be asked afresh."
         if await dialog.confirm("Withdraw this claim?", detail, accept: "Withdraw claim") {

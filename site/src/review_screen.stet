@@ -8,6 +8,7 @@ import ../../src/people
 import ../../src/review { Case }
 import ./decision_panel { DecisionPanel }
 import ./layout { Shell }
+import ./reminder_panel { ReminderPanel }
 import ./session_parts { byline, Record, Words }
 import ./song_parts { holders_text, Songs }
 import ./tally_parts { Meter, StageBadge }
@@ -84,6 +85,9 @@ view CaseCard(case: Case, seen: Seen<Grounds>, others: List<Case>) {
     }
     <SongSupport case={case}/>
     <TestimonyList case={case}/>
+    if case.status is :open {
+      <ReminderPanel claim_id={case.id} reminders={case.reminders} reader={:archivist} aria-label="Send a reminder about {case.claimant}'s claim"/>
+    }
     <DecisionPanel case={case} seen={seen}/>
   </article>
 }
