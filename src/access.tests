@@ -1,7 +1,7 @@
 import calls { Edit, ExportCall }
 import extra/data_table { Query }
 import server/access_test { Customer }
-import server/scenarios { anonymous }
+import server/scenarios { anonymous, wait }
 import server/two_worlds
 import ../share/parts { Part }
 import ./account { joined, signed_in }
@@ -11,6 +11,7 @@ import ./decisions
 import ./main { play }
 import ./people { invited }
 import ./records { Name }
+import ./reminders
 import ./sessions
 import ./songs
 import ./studio { answering, confirm, open_studio, three_songs }
@@ -180,6 +181,8 @@ fn set_up_users(name: Str) -> Customer {
   }
 
   studio.archivist.send(Server.credits.add(studio.session_id, cello))
+  wait(169h)
+  player.send(Server.reminders.send(id))
   Customer {
     people: [copy player, witness],
     staff: [copy studio.archivist],

@@ -5,7 +5,7 @@ import server/scenarios { checkpoint, TestClient, wait }
 import ../share/parts { Instrument, InstrumentName, Part }
 import ../share/sources { Source }
 import ../share/tracks { Track }
-import ./account { joined }
+import ./account { joined, signed_in }
 import ./claims
 import ./credits { Entry }
 import ./decisions
@@ -14,6 +14,8 @@ import ./main { play }
 import ./musicians { Match }
 import ./people { id_of }
 import ./records { Name, Status }
+import ./reminders
+import ./review
 import ./songs
 import ./statements { Answer }
 import ./studio { open_studio, Studio, three_songs }
@@ -78,6 +80,8 @@ type Step =
   | grant(Pick, SongBits)
   | credit_songs(Billing, SongBits)
   | song_to_end(SongPick)
+  | remind(Player?, Pick)  // The archivist sends it, if no player does.
+  | wait_four_days
 
 // ## The model
 
@@ -90,6 +94,7 @@ data Filed {
   songs: List<Int> = [],
   ticks: Map<Int, List<Int>> = Map(),
   granted: List<Int> = [],
+  waiting_since: Int = 0,  // when it was made, or last had a reminder, in ms
 }
 
 data Model {
@@ -238,7 +243,43 @@ fn World.take_step(edit self, step: Step) {
     }
     :song_to_end(song) =>
       @studio.archivist.send(Server.songs.move(@studio.session_id, @song_ids[song], none))
+    :remind(sender, pick) => @remind(sender.map(it => Int(it)), pick % count)
+    :wait_four_days => {
+      wait(96h, jumps: 4)
+
+      // A long history would outlast their sign-ins.
+      @clients = Billing.all[..4].map(it => signed_in(it.name))
+      @studio.archivist = signed_in("archivist")
+    }
   }
+}
+
+fn World.remind(edit self, sender: Int?, at: Int) {
+  (id, filed, archivist) = (copy @claim_ids[at], copy @model.claims[at], copy @studio.archivist)
+  asked = [0, 1, 2, 3].filter(it => @model.may_answer(it, filed))
+  silent = asked.filter(it => not filed.verdicts.has(it))
+  is_allowed = checkpoint().at - filed.waiting_since >= 7 * 86_400_000
+    and if sender is none { silent.size > 0 } else { sender == filed.claimant and asked.size > 0 }
+  client = if sender is some(player) { copy @clients[player] } else { copy archivist }
+  if not is_allowed {
+    expect client.send(Server.reminders.send(id)) fails e and e.kind is :invalid | :not_found
+    return
+  }
+
+  wait(61m)  // for any other mail to go
+  since = checkpoint()
+  client.send(Server.reminders.send(id))
+  @model.claims[at].waiting_since = since.at
+  wait(61m)
+  for player in 0..4 {
+    mails = since.outgoing_calls("MAIL {Billing.all[player].name}@example.com")
+    expect mails.size == silent.count(it => it == player)
+  }
+
+  cards = @clients[filed.claimant].send(Server.claims.mine())
+  cases = archivist.send(Server.review.of_part(@studio.session_id, @studio.row(id).part)).cases
+  expect cards.first_where(it => it.id == id)?.reminders.last?.names.size == asked.size
+  expect cases.first_where(it => it.id == id)?.reminders.last?.names.size == silent.size
 }
 
 fn World.ids_of(self, songs: [Int]) -> List<Text> { songs.map(it => copy @song_ids[it]) }
@@ -311,7 +352,7 @@ fn World.move(edit self, at: Int, to: Status, vouchers: [Billing], songs: [Int])
 fn World.make_claim(edit self, player: Int, part: Played, songs: List<Int> = []) {
   typed = Part { instrument: part.instrument, name: part.typed(@claim_ids.size) }
   call = Server.claims.make(@studio.session_id, typed, "I was there.", @ids_of(songs))
-  filed = Filed { claimant: player, part, songs }
+  filed = Filed { claimant: player, part, songs, waiting_since: checkpoint().at }
   if @model.is_barred(filed, true) {
     expect @clients[player].send(call) fails e and e.kind is :invalid
   } else {
@@ -549,8 +590,22 @@ test "the server agrees with the model through a tangled history" with scenarios
     :claim_organ(0), :reply(1, 5, :dispute), :reply(2, 1, :pass), :move(2, :accepted),
     :remove_credit(:cy), :remove_credit(:ann), :move(1, :withdrawn), :move(1, :open),
     :move(0, :open), :accept_on_word(0, [:cy, :sticks]), :all_confirm(4), :set_match(:sticks, 3),
-    :move(0, :open), :accept_on_word(0, []),
+    :move(0, :open), :wait_four_days, :wait_four_days, :remind(0, 0), :accept_on_word(0, []),
   ]
 
   play_history(steps, each(true, false), steps.size)
+}
+
+// The first claims are old enough for a reminder, and there's a try at one after each step.
+test "the server agrees with the model about reminders, whatever happens" (
+  turns: List<(Step, Player, Bool)>,
+) with scenarios {
+  set_time_limit(5m)
+  var steps: List<Step> = [:reply(1, 0, :pass), :all_confirm(1), :wait_four_days, :wait_four_days]
+  for (step, player, is_from_desk) in turns {
+    steps.push(step)
+    steps.push(:remind(if is_from_desk { none } else { player }, player))
+  }
+
+  play_history(steps, false, 0)
 }

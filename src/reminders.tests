@@ -243,7 +243,7 @@ test "a reminder and a new claim make one mail, which goes even if the reminder 
   })
 }
 
-test "two reminders that fall due in an outage make one mail, unless both have lapsed" {
+test "two reminders that fall due while the server is down make one mail, unless both have lapsed" {
   play(() => {
     Scene { studio, witnesses, delroy, id } = bass_claimed()
     banjo = studio.claim_by(delroy, :banjo)

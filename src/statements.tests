@@ -1,11 +1,12 @@
 import test_tabs { css }
-import server/scenarios { anonymous, becomes_true }
+import server/scenarios { anonymous, becomes_true, wait }
 import server/two_worlds
 import ../share/parts { Instrument }
 import ./account { joined }
 import ./claims
 import ./decisions
 import ./main { play }
+import ./reminders
 import ./studio { answering, confirm, open_studio, three_songs }
 
 with scenarios
@@ -163,5 +164,24 @@ test "no other player can tell which songs a witness confirmed" {
     )
 
     _ = studio.claim_by(delroy, :bass, songs: [3])
+  })
+}
+
+// Winston is the last to answer the first claim, and the first to answer the other two.
+test "nor can they tell from a reminder who has answered" {
+  set_time_limit(5m)
+  two_worlds.run(play, worlds => {
+    (studio, delroy) = (open_studio(), joined("delroy"))
+    (winston, gladys) = (studio.player("winston", :drums), studio.player("gladys", :piano))
+    ids = Instrument.all[..3].map(part => studio.claim_by(delroy, part))
+    confirm(gladys, ids[0])
+    wait(169h)
+    _ = worlds.secretly(owner: winston, outsiders: [copy delroy, copy gladys], () => {
+      for id in ids[1..] { confirm(winston, id) }
+      winston.post_call(answering(ids[0], :pass))
+    })
+
+    for id in ids[..2] { delroy.send(Server.reminders.send(id)) }
+    studio.archivist.send(Server.reminders.send(ids[2]))
   })
 }
