@@ -115,6 +115,8 @@ pub fn unanswered_count(db: State, account_id: Str) -> Int {
 
 // This is only for mail to that player too.
 pub fn is_waiting_on(db: State, claim_id: Str, account_id: Str) -> Bool {
+  claim result == brief.is_waiting_on(db, claim_id, account_id)
+
   db.claims.get(claim_id) is some(filed)
     and answer_refusal(db, account_id, filed) is none
     and not db.statements.has((claim_id, account_id))

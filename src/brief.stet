@@ -113,6 +113,13 @@ pub spec fn may_answer(db: State, filed: Claim, account_id: Str) -> Bool {
     and is_credited(db, filed.session_id, account_id)
 }
 
+// A pass is an answer.
+pub spec fn is_waiting_on(db: State, claim_id: Str, account_id: Str) -> Bool {
+  db.claims.row(claim_id) is some(filed)
+    and may_answer(db, filed, account_id)
+    and db.statements.row((claim_id, account_id)) is none
+}
+
 // A player is shown the claims that they may answer, and those that they have answered.
 pub spec fn is_shown_to(db: State, claim_id: Str, account_id: Str) -> Bool {
   opaque

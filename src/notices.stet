@@ -7,6 +7,7 @@ import server/backend { Tx }
 import server/jobs
 import server/mail
 import ./access
+import ./brief
 import ./mail_settings
 import ./records { Claim }
 import ./room
@@ -81,6 +82,10 @@ fn send_reminder(job: jobs.Job<Reason>) -> Bool {
 }
 
 fn mail_witness(db: State, reason: Reason) -> Bool {
+  claim before send(to, _, _, _) {
+    to == reason.account_id and (if reason.claim_id is some(id) { brief.is_waiting_on(db, id, to) })
+  }
+
   if reason.claim_id is some(id) and not access.is_waiting_on(db, id, reason.account_id) {
     return false
   }

@@ -2,6 +2,7 @@
 import calls
 import server/backend { Now, Staff, Tx, User }
 import ./access
+import ./brief
 import ./notices
 import ./records { Claim, Recipients, Reminder }
 import ./room
@@ -42,6 +43,13 @@ fn end_of_wait(db: State, now: Moment, claim_id: Str, filed: Claim) -> Moment? {
 }
 
 export mutation send(user: User, edit db: State, edit tx: Tx, now: Now, claim_id: Text) {
+  claim before notices.remind_of(_, to, about) {
+    about == claim_id and brief.is_waiting_on(old db, claim_id, to)
+  }
+
+  // That mail would go even if the witness answered while it waited.
+  claim never uses notices.remind
+
   filed = access.claim_to_remind_of(db, user, claim_id)
   if filed.status is not :open { fail calls.invalid("This claim is no longer open.") }
   if end_of_wait(db, now, claim_id, filed) is not none {

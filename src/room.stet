@@ -141,8 +141,18 @@ pub fn holders(db: State, filed: Claim) -> List<Holder> {
 // The players who are asked about a claim, by account id, with the name that each is credited
 // under.
 pub fn witnesses(db: State, session_id: Str, claimant_id: Str) -> Map<Text, Text> {
+  claim every id: Text {
+    result.has(id) == (id != claimant_id and brief.is_credited(db, session_id, id))
+  }
+
   var found = Map<Text, Text>()
-  for player in credited(db, session_id) {
+  players = credited(db, session_id)
+  for at, player in players {
+    invariant every it: Text {
+      found.has(it)
+        == (it != claimant_id and (any done in players[..at] { done.account_id == some(it) }))
+    }
+
     id = player.account_id else continue
     if id != claimant_id and not found.has(id) { found[id] = player.name }
   }

@@ -189,7 +189,12 @@ pub fn were_witnesses_asked(before: State, after: State) -> Bool {
 
 // ## Reminders
 
-pub fn are_reminders_allowed(before: State, after: State, user_id: Str, is_archivist: Bool) -> Bool {
+pub fn are_reminders_allowed(
+  before: State,
+  after: State,
+  user_id: Str,
+  is_archivist: Bool,
+) -> Bool {
   after.reminders.all_changes(before.reminders, (claim_id, _, _) => {
     before.claims.get(claim_id) is some(filed)
       and filed.status is :open

@@ -1,8 +1,9 @@
 // Proves that nothing a player is sent depends on anyone else's statement. Nothing calls this code.
 //
-// Each function calls the real export on two archives, which differ only in their statements, and
-// have the same ones by the caller. So it covers whether a statement exists as well as what it
-// says, whatever has become of its claim. A new export for players needs a place here.
+// Each function calls the real export on two archives, which differ only in their statements and
+// in whom their reminders went to, and have the same statements by the caller. So it covers whether
+// a statement exists as well as what it says, whatever has become of its claim. A new export for
+// players needs a place here.
 import calls { Edit }
 import extra/data_table { Query }
 import server/backend { Now, Tx, User }
@@ -12,12 +13,14 @@ import ./account
 import ./claims
 import ./credits
 import ./records { Note, SongIds }
+import ./reminders
+import ./roles
 import ./sessions
 import ./state { State }
 import ./statements { Answer }
 
 spec fn are_twins(one: State, other: State) -> Bool {
-  identical(other, State { ..one, statements: other.statements })
+  identical(other, State { ..one, statements: other.statements, recipients: other.recipients })
 }
 
 // A statement is saved under its witness's id, and is also owned by them.
@@ -115,6 +118,29 @@ pub fn withdrawing_tells_nothing(
 
   first = outcome(() => claims.withdraw(user, edit one, id))
   second = outcome(() => claims.withdraw(user, edit other, id))
+  proof_only(identical(first, second) and are_twins(one, other))
+}
+
+pub fn reminding_tells_nothing(
+  edit one: State,
+  edit other: State,
+  user: User,
+  edit tx: Tx,
+  edit other_tx: Tx,
+  now: Now,
+  claim_id: Text,
+) -> ProofOnly<Bool> fails nothing {
+  proved require are_twins(one, other)
+  proved require not roles.is_archivist(user.role)
+  claim result
+
+  first = outcome(() => reminders.send(user, edit one, edit tx, now, claim_id))
+  second = outcome(() => reminders.send(user, edit other, edit other_tx, now, claim_id))
+  prove (first is :refused(_)) == (second is :refused(_))
+  prove identical(first, second)
+  prove if first is :refused(_) { are_twins(one, other) }
+  prove identical(one.reminders.row(claim_id), other.reminders.row(claim_id))
+  prove identical(one.reminders, other.reminders)
   proof_only(identical(first, second) and are_twins(one, other))
 }
 

@@ -41,7 +41,12 @@ pub view OwnClaimCard(filed: OwnClaim, shows_session: Bool) {
     }
     if filed.status is :open {
       <p class="muted asked">{asked_text(filed.asked)}</p>
-      <ReminderPanel claim_id={filed.id} reminders={filed.reminders} reader={:claimant} aria-label="Send a reminder about {subject(filed)}"/>
+      <ReminderPanel
+        claim_id={filed.id}
+        reminders={filed.reminders}
+        reader={:claimant}
+        aria-label="Send a reminder about {subject(filed)}"
+      />
       <WithdrawButton filed={filed}/>
     }
   </article>

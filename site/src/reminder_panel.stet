@@ -3,7 +3,8 @@ import locale
 import widgets/toasts
 import ../../src/reminders { Reminders }
 
-// A claimant is given the names of all who were being asked, and an archivist those that it went to.
+// A claimant is given the names of all who were being asked, and an archivist those that it went
+// to.
 pub type Reader = claimant | archivist
 
 // The button is never disabled, since the wait may have ended while the screen was open.
@@ -35,7 +36,13 @@ pub view ReminderPanel(claim_id: Text, reminders: Reminders, reader: Reader, ...
 }
 
 fn whom_text(reader: Reader, names: [Text]) -> Text {
-  if reader is :claimant { return " to {locale.list(names)}, unless they had already answered" }
-  if names.is_empty() { return ", and went to nobody, since every witness had answered" }
+  if reader is :claimant {
+    return " to {locale.list(names)}, unless they had already answered"
+  }
+
+  if names.is_empty() {
+    return ", and went to nobody, since every witness had answered"
+  }
+
   " to {locale.list(names)}"
 }

@@ -86,7 +86,12 @@ view CaseCard(case: Case, seen: Seen<Grounds>, others: List<Case>) {
     <SongSupport case={case}/>
     <TestimonyList case={case}/>
     if case.status is :open {
-      <ReminderPanel claim_id={case.id} reminders={case.reminders} reader={:archivist} aria-label="Send a reminder about {case.claimant}'s claim"/>
+      <ReminderPanel
+        claim_id={case.id}
+        reminders={case.reminders}
+        reader={:archivist}
+        aria-label="Send a reminder about {case.claimant}'s claim"
+      />
     }
     <DecisionPanel case={case} seen={seen}/>
   </article>
