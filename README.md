@@ -1,6 +1,6 @@
 # I Played on That Session
 
-A Jamaican recording studio's desk for missing musician credits. The archivist enters sessions and the credits that are already known. A musician finds their session and says what they played, and on which songs. The other players credited there are asked to confirm, dispute or pass. The desk marks a claim as ready once two of them confirm the same song independently, and sets rival claims side by side. Each session's sheet lists its players song by song, and prints as a sleeve. [NOTES.md](NOTES.md) has the rules.
+A Jamaican recording studio's desk for missing musician credits. The archivist enters sessions and the credits that are already known. A musician finds their session and says what they played, and on which songs. The other players credited there are asked to confirm, dispute or pass, and those who haven't can be reminded once a week. The desk marks a claim as ready once two of them confirm the same song independently, and sets rival claims side by side. Each session's sheet lists its players song by song, and prints as a sleeve. [NOTES.md](NOTES.md) has the rules.
 
 ## Starting it
 It's a page and its server, written in Stet, and needs Node 22.15 or later. One script in test/ needs Python 3.9.
@@ -31,6 +31,8 @@ Archivists can make other archivists, and can demote or disable each other. Nobo
 - Only its claimant withdraws a claim. Only an archivist decides or reopens one, and never their own.
 - A claim is only accepted if it was ready, as below, when the change began, and each song granted was supported, or else it's saved with other evidence.
 - Only songs that were claimed are granted. A claim that names songs is granted at least one, and has a message if any is left out.
+- Only its claimant or an archivist sends a claim's reminder, and only while the claim is open.
+- A reminder comes at least seven days after its claim was made, or after its last reminder, by the server's clock. It's never backdated or removed.
 - Only an archivist changes sessions, their songs, known credits, or which account a name belongs to.
 - Only an archivist sets someone else's name, or changes a name once it's set. An account's earlier names are kept.
 
@@ -48,16 +50,19 @@ Archivists can make other archivists, and can demote or disable each other. Nobo
 
 These stop at the reply, so the page's trays, badges and lists of songs are only tested. So are that a valid call isn't refused, that anything else that someone sends is what's saved, and which spellings are one name, are alike or share two words.
 
+**A reminder's mail** is only queued for a player who may answer that claim and hasn't, and a job for that claim only mails them if that's still so when it runs. That the job keeps its claim in between, that everyone who should be mailed is, and just once, and which names the review shows, are only tested.
+
 **What's private**
-- Nothing that a player gets from the archive depends on anyone else's statement, including which songs it confirms and whether it exists. That covers every reply and refusal of their seven queries, and of claiming, withdrawing and answering, whatever has become of the claim. An answer changes no table but the statements. The proof is src/secrecy.stet, and a new export has to be added to it.
+- Nothing that a player gets from the archive depends on anyone else's statement, including which songs it confirms and whether it exists. That covers every reply and refusal of their seven queries, and of claiming, withdrawing, answering and sending a reminder, whatever has become of the claim. An answer changes no table but the statements. The proof is src/secrecy.stet, and a new export has to be added to it.
 - No code, including any that's added later, can look inside a saved statement except through three functions, which src/main.stet lists. One opens it only for its witness. One needs an archivist, as the server identifies her, and her role is also checked on every call. The third is the rule for acceptances, which only the check of each change can ask, and which no change can fail. New code could still count statements or copy what an archivist is shown, which only the tests would notice.
 - Likewise, only an archivist or that rule can ask a known credit or an accepted claim whose word the archivist said it rests on. A new function in src/records.stet could read that directly, which only the tests would notice.
+- Only an archivist can ask whom a reminder went to, with that same exception.
 
-These don't cover mail, joining and signing in, or how long a reply takes. Nor do they cover what an archivist's own change passes on: her decision and the songs that she grants rest on the statements, and her message may quote one.
+These don't cover mail, joining and signing in, or how long a reply takes. Nor do they cover what an archivist's own change passes on: her decision and the songs that she grants rest on the statements, her message may quote one, and her reminder shows that some witness hadn't answered.
 
 ## What's only tested
-- **The rest of what's private.** A scene is played with a secret and without it, and outsiders then try the exports, including any new one. `stet test` names the few that it finds no arguments for. The secrets are a statement on an open or a closed claim, which songs it confirms, a claim itself, whose word a known credit or an acceptance rests on, other evidence and an email address.
-- **The desk's figures, the parts under each song, which calls are accepted and who is mailed,** against a plain model. Its random histories change answers, decisions, credits, matches and the order of songs.
+- **The rest of what's private.** A scene is played with a secret and without it, and outsiders then try the exports, including any new one. `stet test` names the few that it finds no arguments for. The secrets are a statement on an open or a closed claim, which songs it confirms, who had answered before a reminder, a claim itself, whose word a known credit or an acceptance rests on, other evidence and an email address.
+- **The desk's figures, the parts under each song, which calls are accepted and who is mailed,** against a plain model. Its random histories change answers, decisions, credits, matches and the order of songs, and send reminders.
 - **Everything else:** the cautions on a review, search, mail, opening an earlier release's data, the printout and every screen. The tests include stale screens, races, lost replies and restarts. `stet test --scripts` also runs the built server on an archive of 3,000 sessions, one with 1,000 songs, before and after strangers flood it with claims.
 
 ## What it can't know
@@ -72,6 +77,7 @@ The data folder holds statements unencrypted, so whoever runs the server can rea
 - src/support.stet has the rule of independence, and src/evidence.stet gathers its facts. src/brief.stet and src/secrecy.stet are only for proofs.
 - src/records.stet has the saved rows, src/state.stet and src/rules.stet what every change has to keep, and src/access.stet who may see what.
 - src/instruments.stet says when two parts are the same, and src/overlap.stet when their songs overlap. src/song_by_song.tests has the scenes about songs. src/earlier_release.tests opens data that an earlier release saved.
+- src/reminders.stet takes a reminder, and src/notices.stet gathers and sends the mail.
 - site/src/ has the screens. src/busy_week.tests is an invented archive to take screenshots of with `stet eval src/main.stet`.
 - The page uses Stet's look, data_table, sortable, tabs, dialog, menus, toasts, combobox, icons and avatar. A session's credits and claims are short lists, set like a sleeve, so they leave out data_table and its sorting and paging. Songs are ticked in plain boxes and not a MultiSelect, so that a witness sees them all at once. Tooltips are left out so that every caution can be read on a phone.
 
