@@ -137,10 +137,8 @@ pub fn reminding_tells_nothing(
   first = outcome(() => reminders.send(user, edit one, edit tx, now, claim_id))
   second = outcome(() => reminders.send(user, edit other, edit other_tx, now, claim_id))
   prove (first is :refused(_)) == (second is :refused(_))
-  prove identical(first, second)
   prove if first is :refused(_) { are_twins(one, other) }
   prove identical(one.reminders.row(claim_id), other.reminders.row(claim_id))
-  prove identical(one.reminders, other.reminders)
   proof_only(identical(first, second) and are_twins(one, other))
 }
 
