@@ -19,46 +19,50 @@ Archivists can make other archivists, and can demote or disable each other. Nobo
 ## What's proved
 `stet prove` shows all of this, of calls that don't panic. It trusts Stet's store, and its server to say who is calling and to keep players out of the archivist's exports.
 
-**Every change,** including any that's added later, keeps these rules. Each is also checked at run time, and none is only checked there.
+**Every change,** including any that's added later, keeps these rules. Each is proved, and is checked again at run time.
 - Nobody answers their own claim.
 - Only its witness writes or changes a statement, and it's never removed.
 - Only a player who is credited on the session answers a claim, and only while it's open.
 - A claim is made by a player in their own name, is never reworded or removed, and keeps its session and its songs.
-- A claim is never made or reopened if it overlaps its claimant's own open or accepted claim, unless it names songs and the accepted one's aren't known.
+- A claim is never made or reopened if it overlaps its claimant's own open claim, or what an accepted one granted them. The exception is that they may name songs where an accepted claim's aren't known.
 - Every song that a claim or a known credit names is on its session's list, and stays there.
 - A new claim or known credit to another instrument has a name for it, and so does a credit that's changed to one. Which names are refused is only tested.
 - A player can't make over 50 claims on a session, or another while 1,000 of theirs are open or withdrawn.
 - Only its claimant withdraws a claim. Only an archivist decides or reopens one, and never their own.
-- A claim is only accepted if it was ready, as below, when the change began, and each song granted was supported, or else it's saved with other evidence.
+- Unless the archivist records other evidence, a claim is only accepted while it's ready, as below, and only for songs that are supported.
 - Only songs that were claimed are granted. A claim that names songs is granted at least one, and has a message if any is left out.
 - Only its claimant or an archivist sends a claim's reminder, and only while the claim is open.
-- A reminder comes at least seven days after its claim was made, or after its last reminder, by the server's clock. It's never backdated or removed.
+- A claim's first reminder comes at least seven days after it was made, and each later one at least seven after the last, by the server's clock. None is backdated or removed.
 - Only an archivist changes sessions, their songs, known credits, or which account a name belongs to.
 - Only an archivist sets someone else's name, or changes a name once it's set. An account's earlier names are kept.
 
 **Nobody who has made a claim is given the archivist's role,** by an invitation or a promotion. That a claim which is already on its way is refused once its maker has been promoted is checked on every change, and isn't proved.
 
 **What counts** is proved from the saved rows to the server's reply. src/brief.stet defines the terms.
-- The desk lists every claim. It counts a claimed song as supported exactly when two different witnesses confirm that song, and marks a claim ready exactly when one is. If its songs aren't known, they have to confirm the claim. Each has to be someone who is credited on the session, isn't the claimant, and has no credit there that rests on the claimant's word. That covers known credits, however many people's word they rest on, and credits from accepted claims, which rest on those who confirmed them and on the names given with other evidence. So if all but one of the other players are credited directly on the claimant's word, the claim is never ready.
+- A confirmation is independent exactly when its witness is credited on the session, isn't the claimant, and has no credit there that rests on the claimant's word. A known credit rests on each name that's saved with it. One from an accepted claim rests on those who confirmed it, and on each name saved with its other evidence.
+- The desk lists every claim. A claimed song is supported exactly when two different witnesses confirm it independently, and a claim is ready exactly when one of its songs is. If its songs aren't known, two have to confirm the claim itself. So if all but one of the other players are credited directly on the claimant's word, the claim is never ready.
 - The desk marks a claim as having a rival exactly when it has one, and as overlapping someone else's credit exactly when it's open and does. Which songs it says are contested, and which holders are shown, are only tested.
 - The review of a part has every claim to it, with the same ready mark and supported songs, and every statement's verdict, songs and words as they were saved, with whether its witness is independent.
 - The verdict and words that a witness sends are the ones that are saved. So are the songs that she confirms, which are some of those claimed, and at least one if any were. So are a claim's songs, and the songs and names that it's accepted on.
-- A claim isn't made, and a declined one isn't reopened, if one of its claimant's known credits bars it.
+- A claim isn't made, and a declined one isn't reopened, if it overlaps one of its claimant's known credits. Here too, they may name songs where the credit's aren't known.
 - A session's list of credits only has an accepted claim under songs that it was granted. That none of those is missing is only tested.
 - Adding, retitling, moving or removing a song changes no claim, statement or credit, and each of the session's other songs keeps its id and title. That a new song's id is unused rests on Stet's store.
-- A player is shown exactly the claims that they may answer or have answered.
+- The claims that are put to a player are exactly those that they may answer or have answered.
 
-These stop at the reply, so the page's trays, badges and lists of songs are only tested. So are that a valid call isn't refused, that anything else that someone sends is what's saved, and which spellings are one name, are alike or share two words.
+These are about the server, and leave the following to tests:
+- The page, including what its forms make of what's typed, and its trays and badges.
+- Which spellings are taken for one name, and so whether a name that a credit rests on is the claimant's.
+- The names, titles and counts beside a claim or a statement, and the claim's wording on a witness's card.
+- That a valid call isn't refused, and that anything not listed above is saved as it was sent. That includes the names that a known credit rests on.
 
-**A reminder's mail** is only queued for a player who may answer that claim and hasn't, and a job for that claim only mails them if that's still so when it runs. That the job keeps its claim in between, that everyone who should be mailed is, and just once, and which names the review shows, are only tested.
+**A reminder's mail** is only queued for a player who may answer that claim and hasn't, and only sent if that's still so. The queue between those two steps is only tested. So are that everyone who should be mailed is, and just once, and which names the review shows.
 
 **What's private**
-- Nothing that a player gets from the archive depends on anyone else's statement, including which songs it confirms and whether it exists. That covers every reply and refusal of their seven queries, and of claiming, withdrawing, answering and sending a reminder, whatever has become of the claim. An answer changes no table but the statements. The proof is src/secrecy.stet, and a new export has to be added to it.
-- No code, including any that's added later, can look inside a saved statement except through three functions, which src/main.stet lists. One opens it only for its witness. One needs an archivist, as the server identifies her, and her role is also checked on every call. The third is the rule for acceptances, which only the check of each change can ask, and which no change can fail. New code could still count statements or copy what an archivist is shown, which only the tests would notice.
-- Likewise, only an archivist or that rule can ask a known credit or an accepted claim whose word the archivist said it rests on. A new function in src/records.stet could read that directly, which only the tests would notice.
-- Only an archivist can ask whom a reminder went to, with that same exception.
+- Nothing that a player is sent depends on anyone else's statement, including which songs it confirms and whether it exists, unless an archivist acts on it. Her decision and the songs that she grants rest on the statements, her message may quote one, and her reminder shows that some witness hadn't answered. The proof covers every reply and refusal of a player's seven queries, and of claiming, withdrawing, answering and sending a reminder. It's in src/secrecy.stet, and a new export has to be added there.
+- No code, including any that's added later, can look inside a saved statement except through three functions, which src/main.stet lists. One opens it only for its witness, and one only for an archivist. The third is the rule for acceptances above, which passes nothing on. New code could still count statements or copy what an archivist is shown, which only the tests would notice.
+- Likewise, only an archivist's code or that rule can ask whose word she said a credit rests on, and only her code can ask whom a reminder went to. A new function in src/records.stet could read either directly, which only the tests would notice.
 
-These don't cover mail, joining and signing in, or how long a reply takes. Nor do they cover what an archivist's own change passes on: her decision and the songs that she grants rest on the statements, her message may quote one, and her reminder shows that some witness hadn't answered.
+These don't cover mail, joining and signing in, or how long a reply takes.
 
 ## What's only tested
 - **The rest of what's private.** A scene is played with a secret and without it, and outsiders then try the exports, including any new one. `stet test` names the few that it finds no arguments for. The secrets are a statement on an open or a closed claim, which songs it confirms, who had answered before a reminder, a claim itself, whose word a known credit or an acceptance rests on, other evidence and an email address.
@@ -68,7 +72,7 @@ These don't cover mail, joining and signing in, or how long a reply takes. Nor d
 ## What it can't know
 - That two accounts are one person. The archivist's matching is the only guard, helped by a caution when a witness, or someone whose word their credit rests on, shares a name with the claimant.
 - That a credit rests on someone's word, unless the archivist says so or they confirmed its claim here. Claims that were accepted before she could give names have none, until she reopens them and accepts them again.
-- That an unmatched name is the claimant's, unless it has the same letters as one of their names, or two different words in common with one. For Delroy Grant, that covers "Delroy “Bassie” Grant" and "Grant, Delroy". "D. Grant", or "Bassie" alone, still needs a match.
+- That an unmatched name is the claimant's, unless it has the same letters as one of their names, or two different words in common with one. For Delroy Grant, that covers "Delroy “Bassie” Grant" and "Grant, Delroy", though the form splits a name at its comma unless it's typed in straight double quotes. "D. Grant", or "Bassie" alone, still needs a match.
 - That two names are for one instrument. "vibes" and "vibraphone" aren't rivals.
 
 The data folder holds statements unencrypted, so whoever runs the server can read them.
