@@ -1,0 +1,141 @@
+// The field "On the word of", in each form that has it. Every scene has one session, on which
+// Winston is credited from the session book, and Gladys is about to be credited on piano.
+import test_tabs { BrowserTab, css }
+import server/scenarios { TestClient }
+import ./credits
+import ./main { play }
+import ./records { Name }
+import ./review
+import ./studio { confirm, musician, open_studio, Studio }
+import ../share/parts { Part }
+
+with scenarios, test_tabs
+
+const field = "On the word of"
+
+table Form   | button: Str {
+  adding     | "Save credit"
+  correcting | "Save credit"
+  accepting  | "Add the credit"
+}
+
+data Scene { form: Form, studio: Studio, tab: BrowserTab, winston: TestClient, gladys: TestClient }
+
+// Opens the form, and fills in all but that field. `known` are credited on another session.
+fn Scene.new(form: Form, known: List<Text> = []) -> Scene {
+  (studio, rain, gladys) = (open_studio(), open_studio("Rain"), musician("Gladys Reid"))
+  winston = studio.player("winston", :drums)
+  for name in known { rain.credit(name, :percussion) }
+  if form is :correcting { studio.credit("Gladys Reid", :piano) }
+  if form is :accepting { _ = studio.claim_by(gladys, :piano) }
+
+  address = if form is :accepting { studio.review_address(:piano) } else { studio.address() }
+  tab = studio.archivist.open_tab(address)
+  match form {
+    :adding => {
+      tab.click("Add a known credit")
+      tab.type("Musician", "Gladys Reid")
+      tab.type("Instrument", "Piano")
+    }
+    :correcting => start_correcting(tab)
+    :accepting => {
+      tab.click("Accept Gladys Reid's claim")
+      tab.type("What other evidence do you have?", "They telephoned")
+    }
+  }
+
+  Scene { form, studio, tab, winston, gladys }
+}
+
+// Asking about the layout moves a test to Chromium.
+fn Scene.in_chromium(form: Form, known: List<Text> = []) -> Scene {
+  scene = Scene(form, known: known)
+  expect not scene.tab.overflows_horizontally(css("html"))
+  scene
+}
+
+fn start_correcting(tab: BrowserTab) {
+  tab.click("Change Gladys Reid, Piano")
+  tab.click("Correct this credit")
+}
+
+fn Scene.enter(self, name: Str) {
+  @tab.type(field, name)
+  @tab.press("enter")
+}
+
+// Clicks the form's button once, and returns the names that Gladys's credit then rests on.
+fn Scene.save(self) -> List<Name> {
+  @tab.click(@form.button)
+  expect @tab.texts(css(".form-error, .field-error")).is_empty()
+  expect not @tab.is_visible(@form.button)
+  @saved()
+}
+
+fn Scene.saved(self) -> List<Name> {
+  Studio { archivist, session_id } = @studio
+  if @form is :accepting {
+    cases = archivist.send(Server.review.of_part(session_id, Part(:piano))).cases
+    return cases[0].ruling?.on_word_of else panic("her claim is still open")
+  }
+
+  hers =
+    archivist.send(Server.credits.on_session(session_id)).first_where(it => it.name != "winston")
+  hers?.known?.entry.on_word_of else panic("she isn't credited")
+}
+
+// How many confirmations count, and whether the claim is ready, once Winston and Gladys confirm it.
+fn Scene.weigh(self, claim_id: Str) -> (Int, Bool) {
+  confirm(@winston, claim_id)
+  confirm(@gladys, claim_id)
+  tally = @studio.tally(claim_id)
+  (tally.confirmations, tally.is_ready)
+}
+
+// ## Enter, and the suggestions
+
+test "Enter enters Roy Smith, and not the suggestion Leroy Smith" {
+  play(() => {
+    (roy, leroy) = (musician("Roy Smith"), musician("Leroy Smith"))
+    scene = Scene.in_chromium(:adding, known: ["Roy Smith", "Leroy Smith"])
+    scene.enter("Roy Smith")
+    expect scene.save() == ["Roy Smith"]
+    expect scene.tab.is_visible("Session book, on the word of Roy Smith")
+
+    for (name, account) in [
+      ("Roy Smith", "roy"), ("Leroy Smith", "leroy"), ("Gladys Reid", "gladys"),
+    ] {
+      scene.studio.match_name(name, account)
+    }
+
+    expect scene.weigh(scene.studio.claim_by(roy, :bass)) == (1, false)
+    expect scene.weigh(scene.studio.claim_by(leroy, :organ)) == (2, true)
+  })
+}
+
+test "a suggestion is taken by the arrow keys, and a name that's entered twice is saved once" {
+  play(() => {
+    scene = Scene.in_chromium(:adding, known: ["Roy Smith", "Leroy Smith"])
+    tab = scene.tab
+    tab.type(field, "Smith")
+    tab.press("down")
+    expect tab.texts(css("[role=option][aria-selected=true]")) == ["Leroy Smith"]
+    tab.press("enter")
+    for _ in 0..2 { scene.enter("Roy Smith") }
+    expect scene.save() == ["Leroy Smith", "Roy Smith"]
+
+    start_correcting(tab)
+    tab.type("Known from", "Someone's word")
+    expect scene.save() == ["Leroy Smith", "Roy Smith"]
+    expect tab.is_visible("On the word of Leroy Smith and Roy Smith")
+  })
+}
+
+test "Enter enters a name that's new to the archive, though it begins one that isn't" {
+  play(() => {
+    scene = Scene.in_chromium(:accepting, known: ["Delroy Grant Jr."])
+    scene.enter("Delroy Grant")
+    expect scene.save() == ["Delroy Grant"]
+    expect scene.tab.texts(css(".decision .written")).last() == "On the word of: Delroy Grant"
+  })
+}
