@@ -139,3 +139,66 @@ test "Enter enters a name that's new to the archive, though it begins one that i
     expect scene.tab.texts(css(".decision .written")).last() == "On the word of: Delroy Grant"
   })
 }
+
+// ## Whatever she does in the field
+
+// Each of these is part of another, or has another in it.
+table Person | spelling: Str      | is_known: Bool {
+  roy        | "Roy Smith"        | true
+  leroy      | "Leroy Smith"      | true
+  junior     | "Delroy Grant Jr." | true
+  delroy     | "Delroy Grant"     | false
+  smith      | "smith"            | false
+}
+
+type Move = enter | tab_away | type_over_a_suggestion | click | arrow_to | remove
+type Steps = List<(Move, Person)> where it.size <= 6
+
+// `meant` has the names that she has given so far.
+fn Scene.make(self, move: Move, name: Str, is_known: Bool, edit meant: List<Text>) {
+  tab = @tab
+  match move {
+    :enter => @enter(name)
+    :tab_away => {
+      tab.type(field, name)
+      tab.press("tab")
+    }
+    :type_over_a_suggestion => {
+      tab.type(field, "roy")
+      tab.press("down")
+      @enter(name)
+    }
+    :click | :arrow_to if not is_known or meant.has(name) => return
+    :click => {
+      tab.type(field, "roy")
+      tab.click(css("[role=option]", text: name))
+    }
+    :arrow_to => {
+      tab.type(field, "roy")
+      for _ in 0..3 {
+        if tab.count(css("[aria-selected=true]", text: name)) == 0 { tab.press("down") }
+      }
+
+      tab.press("enter")
+    }
+    :remove => {
+      if meant.has(name) { tab.click("Remove: {name}") }
+      return meant.retain(it => it != name)
+    }
+  }
+
+  if not meant.has(name) { meant.push(name) }
+}
+
+test "a credit rests on exactly the names that were typed or picked" (form: Form, steps: Steps) {
+  set_time_limit(3m)
+  play(() => {
+    scene = Scene(form, known: Person.all.filter(it => it.is_known).map(it => Text(it.spelling)))
+    var meant = List<Text>()
+    for (move, person) in steps {
+      scene.make(move, person.spelling, person.is_known, edit meant)
+    }
+
+    expect scene.save() == meant
+  })
+}
