@@ -140,6 +140,27 @@ test "Enter enters a name that's new to the archive, though it begins one that i
   })
 }
 
+// ## Commas
+
+fn Scene.put(self, text: Str, is_pasted: Bool) {
+  if is_pasted { @tab.paste(field, text) } else { @tab.type(field, text) }
+}
+
+test "a name with a comma is one name, and its owner's word doesn't count for him" {
+  set_time_limit(3m)
+  form = each(Form.adding, :accepting)
+  name: Str = each("“Grant, Delroy”", "Grant, Delroy", `"Grant, Delroy"`)
+  is_pasted = each(false, true)
+  play(() => {
+    scene = Scene.in_chromium(form)
+    scene.put(name, is_pasted)
+    scene.tab.press("enter")
+    expect scene.save() == [name]
+    if form is :adding { scene.studio.match_name("Gladys Reid", "gladys") }
+    expect scene.weigh(scene.studio.claim_by(musician("Delroy Grant"), :bass)) == (1, false)
+  })
+}
+
 // ## Whatever she does in the field
 
 // Each of these is part of another, or has another in it.
