@@ -223,3 +223,26 @@ test "a credit rests on exactly the names that were typed or picked" (form: Form
     expect scene.save() == meant
   })
 }
+
+// Any mark of the keyboard's, or a phone's curly quote.
+type Mark = Char where it is ' '..='~' | '“' | '”'
+type Marks = List<Mark> where it.size <= 3
+
+test "nothing that's typed or pasted within a name ends it or changes it" (
+  form: Form,
+  between: Marks,
+  is_pasted: Bool,
+) {
+  set_time_limit(3m)
+  play(() => {
+    scene = Scene(form)
+    marks = between.map(mark => "{mark}").join("")
+    names: List<Name> = ["Grant{marks}Delroy", "Chin, Errol;{marks} and Son", "“{marks}Tick”"]
+    for name in names {
+      scene.put(name, is_pasted)
+      scene.tab.press("enter")
+    }
+
+    expect scene.save() == names
+  })
+}
