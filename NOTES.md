@@ -57,6 +57,7 @@ player is a **witness** on each session that they're credited on.
   claim.
 
 ### What counts
+- A credit rests on exactly the names that the archivist typed or picked. None is swapped, split or dropped.
 - A confirmation isn't independent if the witness's own credit on that session relied on the
   claimant's word, however they got it. If they have several credits there, one such is enough, on
   whichever song.
@@ -89,6 +90,9 @@ player is a **witness** on each session that they're credited on.
 - The credit from an accepted claim rests on the word of everyone who confirmed that claim, for any song,
   and of anyone whom the archivist names with her other evidence. Those names are treated as a known
   credit's are, and are shown with the decision. She may name nobody, but can't give names without evidence.
+- Under "On the word of", Enter or a move to another field ends a name, and nothing in the text does, even
+  a semicolon or a pasted line break. A suggestion is only taken by a click or the arrow keys. Spaces at a
+  name's ends are left off, and one that's given twice in just the same spelling is saved once.
 - Support is worked out from the credits as they are now, even for a closed claim. A confirmation stops
   counting if its witness loses their credit, but not if their account is disabled.
 - A witness whose account is disabled, or only invited, is still listed as asked and as not having

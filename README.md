@@ -9,7 +9,7 @@ It's a page and its server, written in Stet, and needs Node 22.15 or later. One 
 
 Open http://127.0.0.1:8081 and sign in with those, as the archivist. The server starts without them too, but then has no archivist. `stet run` prints its mail, such as the code that a new player needs.
 
-1. Under **Sessions**, enter a session, its songs and its known credits.
+1. Under **Sessions**, enter a session, its songs and its known credits. Under "On the word of", names are entered one at a time, with Enter after each. A comma never ends a name, with quotes or without.
 2. Players join by themselves, or are invited under **People**.
 3. Under **Names**, match each credited name to its player's account. Only then are they asked about claims.
 4. Claims arrive on the **Desk**.
@@ -72,7 +72,7 @@ These don't cover mail, joining and signing in, or how long a reply takes.
 ## What it can't know
 - That two accounts are one person. The archivist's matching is the only guard, helped by a caution when a witness, or someone whose word their credit rests on, shares a name with the claimant.
 - That a credit rests on someone's word, unless the archivist says so or they confirmed its claim here. Claims that were accepted before she could give names have none, until she reopens them and accepts them again.
-- That an unmatched name is the claimant's, unless it has the same letters as one of their names, or two different words in common with one. For Delroy Grant, that covers "Delroy “Bassie” Grant" and "Grant, Delroy", though the form splits a name at its comma unless it's typed in straight double quotes. "D. Grant", or "Bassie" alone, still needs a match.
+- That an unmatched name is the claimant's, unless it has the same letters as one of their names, or two different words in common with one. For Delroy Grant, that covers "Delroy “Bassie” Grant" and "Grant, Delroy". "D. Grant", or "Bassie" alone, still needs a match.
 - That two names are for one instrument. "vibes" and "vibraphone" aren't rivals.
 
 The data folder holds statements unencrypted, so whoever runs the server can read them.
@@ -83,7 +83,7 @@ The data folder holds statements unencrypted, so whoever runs the server can rea
 - src/instruments.stet says when two parts are the same, and src/overlap.stet when their songs overlap. src/song_by_song.tests has the scenes about songs. src/earlier_release.tests opens data that an earlier release saved.
 - src/reminders.stet takes a reminder, and src/notices.stet gathers and sends the mail.
 - site/src/ has the screens. src/busy_week.tests is an invented archive to take screenshots of with `stet eval src/main.stet`.
-- The page uses Stet's look, data_table, sortable, tabs, dialog, menus, toasts, combobox, icons and avatar. A session's credits and claims are short lists, set like a sleeve, so they leave out data_table and its sorting and paging. Songs are ticked in plain boxes and not a MultiSelect, so that a witness sees them all at once. Tooltips are left out so that every caution can be read on a phone.
+- The page uses Stet's look, data_table, sortable, tabs, dialog, menus, toasts, combobox, icons and avatar. A session's credits and claims are short lists, set like a sleeve, so they leave out data_table and its sorting and paging. Songs are ticked in plain boxes and not a MultiSelect, so that a witness sees them all at once. "On the word of" puts combobox's list under a field of its own, since a MultiSelect splits a name at a comma and gives Enter to the first suggestion. Tooltips are left out so that every caution can be read on a phone.
 
 ## Putting it online
 Stet's pages are experimental, and `stet doc KNOWN.pages` lists their known bugs.

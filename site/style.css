@@ -48,6 +48,11 @@ dialog.roomy { width: 40rem }
 .field { display: grid; gap: .4rem; margin: 0; padding: 0; border: 0 }
 .fields { display: grid; gap: 1rem; grid-template-columns: repeat(auto-fit, minmax(12rem, 1fr)); align-items: start }
 .fields.date { grid-template-columns: 1fr 1.8fr .8fr }
+.vouchers { --gap: .35rem; margin: 0; padding: 0; list-style: none }
+.vouchers:empty { display: none }
+.vouchers > li { display: flex; margin: 0; border: 1px solid transparent; border-radius: var(--radius); background: var(--secondary) }
+.vouchers > .unfinished { border: 1px dashed var(--input); background: none }
+.vouchers button { padding: .15rem .5rem; overflow-wrap: anywhere }
 
 /* Signing in */
 .welcome { display: grid; align-items: center; min-height: 100dvh }

@@ -161,6 +161,46 @@ test "a name with a comma is one name, and its owner's word doesn't count for hi
   })
 }
 
+test "a look at another window doesn't end a name" {
+  play(() => {
+    scene = Scene.in_chromium(:adding)
+    scene.tab.type(field, "Delroy")
+    scene.tab.fire_event(field, "blur")
+    scene.tab.paste(field, " Grant")
+    scene.tab.press("enter")
+    expect scene.save() == ["Delroy Grant"]
+  })
+}
+
+// ## Mending a name
+
+test "a click on a name, or Backspace, puts it back in the field" {
+  form = each(Form.all)
+  play(() => {
+    scene = Scene(form)
+    for name in ["Delory Grant", "Old Joe", "Errol Chinn"] { scene.enter(name) }
+    for key in ["backspace", "backspace", "enter"] { scene.tab.press(key) }
+    scene.tab.click("Correct: Delory Grant")
+    expect scene.tab.value(field) == "Delory Grant"
+    scene.enter("Delroy Grant")
+    expect scene.save() == ["Old Joe", "Errol Chin", "Delroy Grant"]
+  })
+}
+
+test "a name that's too long stops the form, and isn't cut or left out" {
+  form = each(Form.all)
+  play(() => {
+    (scene, longest) = (Scene(form), "é".repeat(100))
+    scene.put("{longest}e", true)
+    scene.tab.press("enter")
+    scene.tab.click(form.button)
+    expect scene.tab.has_text(css(".form-error, .field-error"), "a name of up to 100 characters.")
+    scene.tab.focus(field)
+    for key in ["backspace", "backspace", "enter"] { scene.tab.press(key) }
+    expect scene.save() == [longest]
+  })
+}
+
 // ## Whatever she does in the field
 
 // Each of these is part of another, or has another in it.

@@ -1,7 +1,12 @@
 // Where an archivist says whose word a credit rests on, as she enters it or accepts a claim.
-import widgets/combobox { MultiSelect, Option }
+import browser
+import icons { Icon }
+import unicode
+import widgets/combobox { Listbox }
 import ../../src/musicians
 
+// What's in the field is among `names` from its first letter, so a form saves just the names that
+// are listed, however it's sent. Entering a name only clears the field for the next.
 pub view VoucherSelect(
   id: HtmlName,
   names: List<Text>,
@@ -9,22 +14,88 @@ pub view VoucherSelect(
   on.change: List<Text>,
 ) {
   var typed = ""
+  var unfinished: Text? = none  // the one of `names` that changes as she types
+  live entered = names.filter(it => it != @unfinished)
   live known = Server.musicians.suggest(@typed)
+  live offered = (@known else []).filter(it => not @entered.has(it))
+  live list = combobox.choices(@offered, on.pick: pick(value))
+
+  fn set_text(text: Str) {
+    var given = copy @entered
+    trimmed = unicode.trim(text)
+    is_new = not trimmed.is_empty() and not given.has(trimmed)
+    if is_new { given.push(trimmed) }
+    @typed = text
+    @unfinished = if is_new { Text(trimmed) } else { none }
+    on.change(given)
+  }
+
+  fn finish() {
+    @typed = ""
+    @unfinished = none
+    @list.close()
+  }
+
+  fn pick(suggestion: Str) {
+    set_text(suggestion)
+    finish()
+  }
+
+  fn correct(voucher: Str) {
+    @typed = voucher
+    @unfinished = Text(voucher)
+    Window.focus(id)
+  }
+
+  fn remove(voucher: Str) {
+    finish()
+    on.change(names.filter(it => it != voucher))
+  }
+
+  fn press(key: KeyEvent) {
+    if @list.press(key) { return }
+    if key.key == "Enter" and not @typed.is_empty() {
+      key.prevent_default()
+      finish()
+    } else if key.key == "Backspace" and @typed.is_empty() and not key.repeat {
+      key.prevent_default()
+      correct(names.last() else return)
+    }
+  }
 
   <label for={id}>"On the word of"</label>
-  <MultiSelect
+  <input
     id={id}
-    name={name}
-    allows_custom={true}
-    no_options=""
-    chosen={names.map(as_option)}
-    options={@known.map(found => found.map(as_option))}
-    on.search={@typed = value}
-    on.change={on.change(value.map(option => copy option.value))}
+    role="combobox"
+    autocomplete="off"
+    aria-autocomplete="list"
+    aria-expanded={@list.is_showing}
+    aria-controls={@list.id}
+    aria-activedescendant={@list.active_id}
+    value={@typed}
+    on.input={
+      set_text(value)
+      @list.start_over()
+    }
+    on.keydown={press(event)}
+    // The field stays active if she only looks at another window, perhaps in the middle of a name.
+    on.blur={if document.active_element?.id != id { finish() }}
   />
+  <Listbox list={@list}>view row(suggestion) { {suggestion} }</Listbox>
+  <ul class="row vouchers" aria-label="Names given" tabindex="-1">
+    for voucher in Set.of(names) {
+      <li class.unfinished={voucher == @unfinished}>
+        <input type="hidden" name={name} value={voucher}/>
+        <button type="button" class="plain" aria-label="Correct: {voucher}" on.click={correct(voucher)}>
+          {voucher}
+        </button>
+        <button type="button" class="plain" aria-label="Remove: {voucher}" on.click={remove(voucher)}>
+          <Icon name={icons.x}/>
+        </button>
+      </li>
+    }
+  </ul>
   <small class="muted">
-    "Name anyone whose word this credit rests on. If they make a claim on this session, this musician's confirmation won't count as independent. Only archivists see these names. A comma ends a name, unless you put the name in double quotes."
+    "Name anyone whose word this credit rests on. If they make a claim on this session, this musician's confirmation won't count as independent. Only archivists see these names. Type one name at a time, with Enter after each. A comma never ends a name."
   </small>
 }
-
-fn as_option(name: Text) -> Option { Option { value: name, label: name } }
