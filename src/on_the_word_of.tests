@@ -1,7 +1,8 @@
 // The field "On the word of", in each form that has it. Every scene has one session, on which
 // Winston is credited from the session book, and Gladys is about to be credited on piano.
+import test_server { every_time }
 import test_tabs { BrowserTab, css }
-import server/scenarios { TestClient }
+import server/scenarios { TestClient, wait }
 import ./credits
 import ./main { play }
 import ./records { Name }
@@ -169,6 +170,33 @@ test "a look at another window doesn't end a name" {
     scene.tab.paste(field, " Grant")
     scene.tab.press("enter")
     expect scene.save() == ["Delroy Grant"]
+  })
+}
+
+// ## Saving without Enter
+
+fn Scene.lose_suggestions(self) {
+  @tab.set_network(:lost_request(every_time), only: "/musicians/suggest")
+}
+
+test "the first click saves a name that wasn't entered, however slow the suggestions are" {
+  set_time_limit(3m)
+  (form, pause, is_slow) = (each(Form.all), each(0s, 2s), each(false, true))
+  play(() => {
+    scene = Scene.in_chromium(form, known: ["Delroy Grant Jr."])
+    if is_slow { scene.lose_suggestions() }
+    scene.tab.type(field, "Delroy Grant")
+    wait(pause)
+    expect scene.save() == ["Delroy Grant"]
+  })
+}
+
+test "no name is saved from a field that holds only spaces" {
+  form = each(Form.all)
+  play(() => {
+    scene = Scene.in_chromium(form)
+    scene.tab.type(field, "  \u{2003} ")
+    expect scene.save().is_empty()
   })
 }
 
