@@ -191,6 +191,29 @@ test "the first click saves a name that wasn't entered, however slow the suggest
   })
 }
 
+// A click on a button that's covered or has moved fails too. She would have picked a suggestion
+// that she didn't mean, or nothing.
+test "no field's suggestions get in the way of saving, on a desk or a phone" {
+  set_time_limit(5m)
+  (form, last_field) =
+    each((Form.adding, "Musician"), (Form.adding, field), (Form.accepting, field))
+  (width, is_slow) = (each(1280, 390), each(false, true))
+  play(() => {
+    scene = Scene(form, known: List.filled_by(8, at => "Gladys Reid's Band, number {at}"))
+    scene.tab.resize(width, 800)
+    scene.enter("Winston “Sticks” Blakely")
+    if is_slow { scene.lose_suggestions() }
+    scene.tab.type(last_field, "Gladys Reid's Band")
+    expect scene.tab.count(css("[role=option]")) == if is_slow { 0 } else { 8 }
+    button = scene.tab.bounding_box(form.button)
+    if not is_slow {
+      expect not scene.tab.bounding_box(css("[role=listbox]")).overlaps(button)
+    }
+
+    expect scene.save().size == if last_field == field { 2 } else { 1 }
+  })
+}
+
 test "no name is saved from a field that holds only spaces" {
   form = each(Form.all)
   play(() => {
@@ -279,13 +302,22 @@ fn Scene.make(self, move: Move, name: Str, is_known: Bool, edit meant: List<Text
   if not meant.has(name) { meant.push(name) }
 }
 
-test "a credit rests on exactly the names that were typed or picked" (form: Form, steps: Steps) {
+test "a credit rests on exactly the names that were typed or picked" (
+  form: Form,
+  steps: Steps,
+  left_in_field: Person?,
+) {
   set_time_limit(3m)
   play(() => {
     scene = Scene(form, known: Person.all.filter(it => it.is_known).map(it => Text(it.spelling)))
     var meant = List<Text>()
     for (move, person) in steps {
       scene.make(move, person.spelling, person.is_known, edit meant)
+    }
+
+    if left_in_field is some(person) {
+      scene.tab.type(field, person.spelling)
+      if not meant.has(person.spelling) { meant.push(person.spelling) }
     }
 
     expect scene.save() == meant
