@@ -92,7 +92,8 @@ player is a **witness** on each session that they're credited on.
   credit's are, and are shown with the decision. She may name nobody, but can't give names without evidence.
 - Under "On the word of", Enter or a move to another field ends a name, and nothing in the text does, even
   a semicolon or a pasted line break. A suggestion is only taken by a click or the arrow keys. Spaces at a
-  name's ends are left off, and one that's given twice in just the same spelling is saved once.
+  name's ends are left off, and one that's given twice in just the same spelling is saved once. A name
+  that's still in the field is saved too, and no form waits for suggestions.
 - Support is worked out from the credits as they are now, even for a closed claim. A confirmation stops
   counting if its witness loses their credit, but not if their account is disabled.
 - A witness whose account is disabled, or only invited, is still listed as asked and as not having

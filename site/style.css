@@ -52,7 +52,8 @@ dialog.roomy { width: 40rem }
 .vouchers:empty { display: none }
 .vouchers > li { display: flex; margin: 0; border: 1px solid transparent; border-radius: var(--radius); background: var(--secondary) }
 .vouchers > .unfinished { border: 1px dashed var(--input); background: none }
-.vouchers button { padding: .15rem .5rem; overflow-wrap: anywhere }
+.vouchers button { padding: .15rem .5rem }
+.vouchers .voucher { flex: auto; white-space: normal; overflow-wrap: anywhere }
 
 /* Signing in */
 .welcome { display: grid; align-items: center; min-height: 100dvh }

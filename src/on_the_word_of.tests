@@ -201,7 +201,8 @@ test "no field's suggestions get in the way of saving, on a desk or a phone" {
   play(() => {
     scene = Scene(form, known: List.filled_by(8, at => "Gladys Reid's Band, number {at}"))
     scene.tab.resize(width, 800)
-    scene.enter("Winston “Sticks” Blakely")
+    scene.enter("Winston “Sticks” Blakely, who kept the session book for Mrs. Lyn")
+    expect not scene.tab.overflows_horizontally(css(".vouchers"))
     if is_slow { scene.lose_suggestions() }
     scene.tab.type(last_field, "Gladys Reid's Band")
     expect scene.tab.count(css("[role=option]")) == if is_slow { 0 } else { 8 }

@@ -5,10 +5,10 @@ import widgets/dialog
 import ../../share/sources { Source }
 import ../../share/tracks { Track }
 import ../../src/credits { Entry, KnownCredit }
-import ../../src/musicians
 import ../../src/records { Name }
 import ./session_parts { InstrumentNameField, InstrumentSelect }
 import ./song_parts { check_chosen, SongChoice }
+import ./suggestions { suggestions }
 import ./voucher_select { VoucherSelect }
 
 pub view AddCreditDialog(session_id: Text, tracks: List<Track>, on.close) {
@@ -101,7 +101,7 @@ view CreditFields(
 }
 
 view NameField(edit name: Draft<Name>) {
-  live known = Server.musicians.suggest(@name.text())
+  live known = suggestions(@name.text())
 
   <div class="field">
     <label for="musician">"Musician"</label>
@@ -109,7 +109,7 @@ view NameField(edit name: Draft<Name>) {
       id="musician"
       form-part={edit @name}
       text={@name.text()}
-      options={@known else []}
+      options={@known.names}
       no_options=""
       autofocus
       on.input={editing.enter(edit @name, value)}

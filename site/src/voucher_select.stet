@@ -3,7 +3,8 @@ import browser
 import icons { Icon }
 import unicode
 import widgets/combobox { Listbox }
-import ../../src/musicians
+import widgets/floating { Placement }
+import ./suggestions { suggestions }
 
 // What's in the field is among `names` from its first letter, so a form saves just the names that
 // are listed, however it's sent. Entering a name only clears the field for the next.
@@ -16,8 +17,8 @@ pub view VoucherSelect(
   var typed = ""
   var unfinished: Text? = none  // the one of `names` that changes as she types
   live entered = names.filter(it => it != @unfinished)
-  live known = Server.musicians.suggest(@typed)
-  live offered = (@known else []).filter(it => not @entered.has(it))
+  live known = suggestions(@typed)
+  live offered = @known.names.filter(it => not @entered.has(it))
   live list = combobox.choices(@offered, on.pick: pick(value))
 
   fn set_text(text: Str) {
@@ -81,15 +82,29 @@ pub view VoucherSelect(
     // The field stays active if she only looks at another window, perhaps in the middle of a name.
     on.blur={if document.active_element?.id != id { finish() }}
   />
-  <Listbox list={@list}>view row(suggestion) { {suggestion} }</Listbox>
+
+  // Below the field, the list could arrive over the form's button just as she clicks that.
+  <Listbox list={@list} placement={Placement { side: :top }}>
+    view row(suggestion) { {suggestion} }
+  </Listbox>
   <ul class="row vouchers" aria-label="Names given" tabindex="-1">
     for voucher in Set.of(names) {
       <li class.unfinished={voucher == @unfinished}>
         <input type="hidden" name={name} value={voucher}/>
-        <button type="button" class="plain" aria-label="Correct: {voucher}" on.click={correct(voucher)}>
+        <button
+          type="button"
+          class="plain voucher"
+          aria-label="Correct: {voucher}"
+          on.click={correct(voucher)}
+        >
           {voucher}
         </button>
-        <button type="button" class="plain" aria-label="Remove: {voucher}" on.click={remove(voucher)}>
+        <button
+          type="button"
+          class="plain"
+          aria-label="Remove: {voucher}"
+          on.click={remove(voucher)}
+        >
           <Icon name={icons.x}/>
         </button>
       </li>
