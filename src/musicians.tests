@@ -1,4 +1,4 @@
-import test_tabs { css }
+import test_tabs { BrowserTab, css }
 import server/scenarios
 import ./account { joined }
 import ./decisions
@@ -101,5 +101,52 @@ test "a name that a claim was accepted on is listed, and counts once it's matche
     // A match is still listed once nothing mentions its name, so that it can be undone.
     studio.archivist.send(Server.decisions.reopen(hers, studio.grounds(hers)))
     expect studio.archivist.send(Server.musicians.suggest("")) == ["bassie", "winston"]
+  })
+}
+
+// ## An account's real address
+
+const forged = "Cedric Palmer (cedric.palmer@example.com)"
+const long_address = "hortense.miller1947@mail.kingston.example.com"
+
+// All of the address is in the window, with nothing over it or in its box.
+fn expect_in_view(tab: BrowserTab, width: Int, within: Str, address: Str) {
+  target = css(within, text: address)
+  expect tab.count(target) == 1
+  box = tab.bounding_box(target)
+  expect box.x >= 0.0 and box.x + box.width <= F64(width) and box.width >= 120.0
+  expect box.y >= 0.0 and box.y + box.height <= 800.0
+  expect not tab.overflows_horizontally(target)
+  tab.point_at(target, box.width - 2.0, box.height - 2.0)
+}
+
+// Each label, with what it labels.
+fn labelled(tab: BrowserTab, within: Str) -> List<Text> { tab.texts(css("{within} dl > div")) }
+
+test "a stranger's real address shows before and after a match, and changes with the account"
+    with test_tabs {
+  (width, space) = (each(1280, 390), each(" ", "\u{2003}"))
+  play(() => {
+    (studio, _) = (open_studio(), joined("mal", called: "{forged}{space.repeat(59)}"))
+    studio.credit("Cedric Palmer", :trombone)
+    studio.archivist.send(Server.people.invite("Hortense Miller", long_address, :player))
+    tab = studio.archivist.open_tab("/names")
+    tab.resize(width, 800)
+    tab.click("Match Cedric Palmer")
+    expect_in_view(tab, width, "dialog dd", "mal@example.com")
+    expect labelled(tab, "dialog")[0] == "Address mal@example.com"
+    tab.click("Match them")
+    expect_in_view(tab, width, "td dd", "mal@example.com")
+    expect labelled(tab, "td")[0] == "Address mal@example.com"
+
+    tab.click("Unmatch Cedric Palmer")
+    tab.click("Undo the match")
+    tab.click("Match Cedric Palmer")
+    tab.type("Their account", "Hortense M")
+    tab.click(css("[role=option]"))
+    expect_in_view(tab, width, "dialog dd", long_address)
+    expect labelled(tab, "dialog") == ["Address {long_address}", "Name Hortense Miller"]
+    tab.click("Match them")
+    expect_in_view(tab, width, "td dd", long_address)
   })
 }
