@@ -4,6 +4,7 @@ import ./account { joined }
 import ./decisions
 import ./main { play }
 import ./people { id_of }
+import ./records { Name }
 import ./studio { confirm, musician, open_studio, unmatched }
 
 with scenarios
@@ -148,5 +149,49 @@ test "a stranger's real address shows before and after a match, and changes with
     expect labelled(tab, "dialog") == ["Address {long_address}", "Name Hortense Miller"]
     tab.click("Match them")
     expect_in_view(tab, width, "td dd", long_address)
+  })
+}
+
+// Each fills out a name in its own way: with blanks of several kinds, new lines, wide letters, a
+// stack of accents, backward writing, or the page's own label.
+const fillers: List<Text> = [
+  " ",
+  "\u{a0}",
+  "\u{3000}",
+  "\u{2800}",
+  "\n",
+  "W",
+  "\u{fdfd}",
+  "\u{30d}",
+  "\u{202e}",
+  " Address",
+]
+
+test "no name hides an account's address or stands in for it, wherever accounts are listed"
+    with test_tabs {
+  set_time_limit(5m)
+  (width, filler) = (each(1280, 390), each(fillers))
+  play(() => {
+    name = "{forged}{filler.repeat(59 / filler.char_count())}"
+    (studio, _, _) = (open_studio(), joined("mal", called: name), musician("Cedric Palmer"))
+    studio.credit(Name.of(name) else never, :trombone)
+    tab = studio.archivist.open_tab("/names")
+    tab.resize(width, 800)
+    tab.click(css("td button"))
+    tab.type("Their account", "Cedric Palmer")
+    for address in ["cedric@example.com", "mal@example.com"] {
+      expect_in_view(tab, width, "[role=option] dd", address)
+    }
+
+    tab.click(css("[role=option] dd", text: "mal@example.com"))
+    expect_in_view(tab, width, "dialog dd", "mal@example.com")
+    expect tab.texts(css("dialog dt")) == ["Address", "Name"]
+    tab.click("Match them")
+    expect_in_view(tab, width, "td dd", "mal@example.com")
+    expect studio.archivist.send(Server.musicians.list())[0].account_id
+      == id_of(studio.archivist, "mal")
+
+    tab.visit("/people")
+    expect_in_view(tab, width, "td", "mal@example.com")
   })
 }
