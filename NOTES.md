@@ -25,6 +25,8 @@ player is a **witness** on each session that they're credited on.
   Only archivists see the mark "ready", or which songs are supported.
 - Only archivists see whose word a credit rests on, whether a confirmation counts, what other
   evidence a claim was accepted on, which witnesses a reminder went to, and anyone's email address.
+- Nothing that anyone types as a name can hide or take the place of the real address of an account that's
+  being matched.
 
 ### Who does what
 - Only an archivist changes sessions, their songs and known credits, or says which account a name belongs
@@ -78,6 +80,9 @@ player is a **witness** on each session that they're credited on.
   at a time, so someone with dozens of accounts can make a witness's list too large to load.
 - Joining under a credited name gives nothing. An archivist has to match the name to the account. An
   account may have several names, and a name has one account.
+- The match dialog, its list of accounts and the Names table show an account's whole address on its own
+  labelled line, and under it up to three lines of the name. An account is found by either, but only a pick
+  or its whole address chooses it. If just one has a name like the credit's, it starts out chosen.
 - Names that differ only in capitals, or in the spaces, quotes, commas and full stops between their
   words, are one name. "J.J. Brown" and "JJ Brown" have different words, so each needs its own match.
 - A player goes by every name that their account has had, and each that's matched to it, whatever its

@@ -83,7 +83,7 @@ The data folder holds statements unencrypted, so whoever runs the server can rea
 - src/instruments.stet says when two parts are the same, and src/overlap.stet when their songs overlap. src/song_by_song.tests has the scenes about songs. src/earlier_release.tests opens data that an earlier release saved.
 - src/reminders.stet takes a reminder, and src/notices.stet gathers and sends the mail.
 - site/src/ has the screens. src/busy_week.tests is an invented archive to take screenshots of with `stet eval src/main.stet`.
-- The page uses Stet's look, data_table, sortable, tabs, dialog, menus, toasts, combobox, icons and avatar. A session's credits and claims are short lists, set like a sleeve, so they leave out data_table and its sorting and paging. Songs are ticked in plain boxes and not a MultiSelect, so that a witness sees them all at once. "On the word of" puts combobox's list under a field of its own, since a MultiSelect splits a name at a comma and gives Enter to the first suggestion. Tooltips are left out so that every caution can be read on a phone.
+- The page uses Stet's look, data_table, sortable, tabs, dialog, menus, toasts, combobox, icons and avatar. A session's credits and claims are short lists, set like a sleeve, so they leave out data_table and its sorting and paging. Songs are ticked in plain boxes and not a MultiSelect, so that a witness sees them all at once. "On the word of" puts combobox's list under a field of its own, since a MultiSelect splits a name at a comma and gives Enter to the first suggestion. The match dialog has a Combobox and not a SearchableSelect, whose one line of text can't keep an address apart from a name. Tooltips are left out so that every caution can be read on a phone.
 
 ## Putting it online
 Stet's pages are experimental, and `stet doc KNOWN.pages` lists their known bugs.

@@ -55,6 +55,18 @@ dialog.roomy { width: 40rem }
 .vouchers button { padding: .15rem .5rem }
 .vouchers .voucher { flex: auto; white-space: normal; overflow-wrap: anywhere }
 
+/* Accounts. A name is kept inside its own box, so that it can't cover an address or push it aside. */
+.any-name { overflow: clip; white-space: normal; overflow-wrap: anywhere }
+.account { display: grid; gap: .1rem; min-width: 15rem; margin: 0; white-space: normal }
+.account > div { display: grid; grid-template-columns: 4rem minmax(0, 1fr); align-items: baseline; gap: .4rem }
+.account dt { color: var(--muted-foreground); font-size: .85rem; font-weight: 400 }
+.account dd { margin: 0 }
+.account .address { font-weight: 600 }
+.account .any-name { display: -webkit-box; -webkit-box-orient: vertical; -webkit-line-clamp: 3; contain: inline-size }
+[role=option] > .account { flex: 1; padding-block: .4rem }
+[role=option]:has(.account) + [role=option] { border-top: 1px solid var(--border); border-radius: 0 }
+form > .account { padding: .75rem 1rem; border-radius: var(--radius); background: var(--muted) }
+
 /* Signing in */
 .welcome { display: grid; align-items: center; min-height: 100dvh }
 .welcome > .sign-in { width: calc(100% - 2rem); margin-block: 2rem }

@@ -30,7 +30,7 @@ test "joining under a credited name gives nothing until the archivist matches it
       == ["Someone with a name like this has an account", "Not matched"]
     tab.click("Match winston")
     tab.click("Match them")
-    expect tab.is_visible("winston (winston@example.com)")
+    expect labelled(tab, "td") == ["Address winston@example.com", "Name winston"]
     sheet.reload()
     expect sheet.texts(css(".credits .badge")) == ["You", "You"]
 
@@ -152,6 +152,24 @@ test "a stranger's real address shows before and after a match, and changes with
   })
 }
 
+test "no account is matched unless its address is showing" with test_tabs {
+  play(() => {
+    (studio, _) = (open_studio(), joined("mal", called: "cedric.palmer@example.com"))
+    studio.credit("cedric palmer example com", :trombone)
+    tab = studio.archivist.open_tab("/names")
+    tab.click(css("td button"))
+    expect labelled(tab, "form >") == ["Address mal@example.com", "Name cedric.palmer@example.com"]
+    for text in ["cedric.palmer@example.com", "mal@example", ""] {
+      tab.type("Their account", text)
+      tab.press("enter")
+      expect tab.texts(css(".field-error")) == ["Choose one of the options."]
+      expect labelled(tab, "form >").is_empty()
+    }
+
+    expect studio.archivist.send(Server.musicians.list())[0].account_id is none
+  })
+}
+
 // Each fills out a name in its own way: with blanks of several kinds, new lines, wide letters, a
 // stack of accents, backward writing, or the page's own label.
 const fillers: List<Text> = [
@@ -184,6 +202,7 @@ test "no name hides an account's address or stands in for it, wherever accounts 
     }
 
     tab.click(css("[role=option] dd", text: "mal@example.com"))
+    tab.hover("Match them")  // which scrolls to it
     expect_in_view(tab, width, "dialog dd", "mal@example.com")
     expect tab.texts(css("dialog dt")) == ["Address", "Name"]
     tab.click("Match them")

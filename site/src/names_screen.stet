@@ -2,7 +2,7 @@
 import calls
 import text_search
 import extra/data_table { DataTable }
-import widgets/combobox { Option, SearchableSelect }
+import widgets/combobox { Combobox }
 import widgets/dialog
 import ../../src/musicians { Match, Musician }
 import ../../src/people { Person }
@@ -12,7 +12,7 @@ view NamesScreen() at "/names" in Shell {
   live names = await Server.musicians.list()
   live everyone = await Server.people.list()
   live columns = [
-    data_table.column("name", "Name in the archive"),
+    data_table.column("name", "Name in the archive", cell_class: "any-name"),
     data_table.column("credit_count", "Credits", cell_class: "wide-only"),
     data_table.column("account_name", "Account", cell_class: "whole-line"),
     data_table.actions_column("Changes", width: 130),
@@ -42,13 +42,17 @@ view NamesScreen() at "/names" in Shell {
   </DataTable>
 }
 
-fn as_option(person: Person) -> Option {
-  Option { value: person.id, label: "{person.name} ({person.email})" }
+// Anyone can type anything as a name, so the address comes first, and never shares a box with it.
+view Account(person: Person) {
+  <dl class="account">
+    <div><dt>"Address"</dt><dd class="address">{person.email}</dd></div>
+    <div><dt>"Name"</dt><dd class="any-name">{person.name}</dd></div>
+  </dl>
 }
 
 view AccountCell(musician: Musician, everyone: List<Person>) {
   if everyone.first_where(it => musician.account_id == it.id) is some(person) {
-    <span class="status success">{as_option(person).label}</span>
+    <Account person={person}/>
   } else if not musician.lookalikes.is_empty() {
     <span class="status warning">"Someone with a name like this has an account"</span>
   } else {
@@ -90,18 +94,23 @@ view MatchButton(musician: Musician, everyone: List<Person>) {
 }
 
 view MatchDialog(musician: Musician, everyone: List<Person>, on.choose: Text, on.close) {
-  var typed = ""
-  live options = everyone.map(as_option).filter(it => text_search.contains(it.label, @typed))
-  live alike = everyone.filter(it => musician.lookalikes.has(it.id)).map(as_option)
+  var search = ""
+  var address: Text? = none  // until she types or picks one
+  live options = everyone.filter(
+    it => text_search.contains(it.name, @search) or text_search.contains(it.email, @search)
+  )
+  live alike = everyone.filter(it => musician.lookalikes.has(it.id))
+  live text = @address else (if @alike is [only] { copy only.email } else { "" })
+  live chosen = everyone.first_where(it => it.email == @text)
 
-  fn choose(account: Text) {
-    await on.choose(account)
+  fn choose() {
+    person = @chosen else fail calls.invalid("Choose one of the options.", field: "account")
+    await on.choose(person.id)
     on.close()
   }
 
   <dialog.Dialog class="roomy" aria-label="Match a name" on.close={on.close()}>
-    // allow(unchecked-edit): The field only suggests an account, and the match is sent with a Seen.
-    <form on.submit={await choose(form)}>
+    <form on.submit={await choose()}>
       <h2>"Who is {musician.name}?"</h2>
       <p class="muted">
         "Anyone can join under any name. Check that the email address is really theirs, since this account will be able to speak for them."
@@ -111,15 +120,19 @@ view MatchDialog(musician: Musician, everyone: List<Person>, on.choose: Text, on
       }
       <div class="field">
         <label for="account">"Their account"</label>
-        <SearchableSelect
+        <Combobox
           id="account"
           name="account"
-          required
+          placeholder="Search by name or address"
+          text={@text}
           options={@options}
-          initial={if @alike.size == 1 { @alike.first() } else { none }}
-          on.search={@typed = value}
-        />
+          on.input={(@search, @address) = (value, value)}
+          on.pick={(@search, @address) = ("", value.email)}
+        >
+          view row(person) { <Account person={person}/> }
+        </Combobox>
       </div>
+      if @chosen is some(person) { <Account person={person}/> }
       <footer>
         <button type="button" on.click={on.close()}>"Cancel"</button>
         <button class="primary">"Match them"</button>

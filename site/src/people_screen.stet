@@ -12,7 +12,7 @@ import ./layout { Field, Shell }
 view PeopleScreen() at "/people" in Shell {
   live everyone = await Server.people.list()
   live columns = [
-    data_table.column("name", "Name"),
+    data_table.column("name", "Name", cell_class: "any-name"),
     data_table.column("email", "Email"),
     data_table.column("role", "Role", filter: true),
     data_table.actions_column("Changes"),
