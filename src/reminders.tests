@@ -337,3 +337,68 @@ test "a card says when there's nobody to remind, and names nobody who was credit
       == "The last reminder was sent on Mar 9, 2027 to gladys, unless they had already answered."
   })
 }
+
+// ## When the archivist's reminder reaches nobody
+
+fn toasts(tab: BrowserTab) -> Text { tab.texts(css(".toast")).join("") }
+
+test "the archivist's reminder counts, and looks the same to the claimant, if all have answered"
+    with test_tabs {
+  has_answered = each(false, true)
+  play(() => {
+    (studio, delroy) = (open_studio(), joined("delroy"))
+    winston = studio.player("winston", :drums)
+    wait_until(1)
+    id = studio.claim_by(delroy, :bass)
+    if has_answered { confirm(winston, id) }
+    wait_until(9)
+    (since, desk) = (checkpoint(), studio.archivist.open_tab(studio.review_address(:bass)))
+    desk.click(in_review)
+    expect toasts(desk).contains("reached nobody") == has_answered
+    expect toasts(desk).contains("will be mailed") == not has_answered
+    whom = if has_answered {
+      ", and went to nobody, since every witness had answered"
+    } else {
+      " to winston"
+    }
+
+    expect lines(desk)[0] == "The last reminder was sent on Mar 9, 2027{whom}."
+    desk.close()
+
+    wait_until(10)
+    card = delroy.open_tab("/claims")
+    card.click(on_card)
+    expect card.has_text(
+      css("body"),
+      "A reminder can't be sent until seven days after the last one.",
+    )
+    expect lines(card) == [
+      "The last reminder was sent on Mar 9, 2027 to winston, unless they had already answered.",
+      "The next can be sent after Mar 16, 2027, 10:00 AM.",
+    ]
+
+    card.close()
+    expect mails(since) == [if has_answered { 0 } else { 1 }, 0, 0, 0]
+    wait_until(16, time: 10h - 1s)
+    for sender in [delroy, copy studio.archivist] {
+      expect remind(sender, id) fails e and e.message.ends_with("after the last one.")
+    }
+
+    wait(2s)
+    expect remind(studio.archivist, id) succeeds
+  })
+}
+
+test "the archivist's reminder starts no wait if the claim has no witnesses" with test_tabs {
+  play(() => {
+    (Scene { delroy, .. }, rain) = (bass_claimed(), open_studio("Rain"))
+    id = rain.claim_by(delroy, :bass)
+    wait_until(9)
+    expect remind(rain.archivist, id) fails e and e.message.starts_with("There's nobody to remind")
+    rain.credit("gladys", :piano)
+    wait_until(10)
+    desk = rain.archivist.open_tab(rain.review_address(:bass))
+    desk.click(in_review)
+    expect lines(desk)[0] == "The last reminder was sent on Mar 10, 2027 to gladys."
+  })
+}
