@@ -259,7 +259,8 @@ fn World.remind(edit self, sender: Int?, at: Int) {
   asked = [0, 1, 2, 3].filter(it => @model.may_answer(it, filed))
   silent = asked.filter(it => not filed.verdicts.has(it))
   is_allowed = checkpoint().at - filed.waiting_since >= 7 * 86_400_000
-    and if sender is none { silent.size > 0 } else { sender == filed.claimant and asked.size > 0 }
+    and (sender is none or sender == filed.claimant)
+    and asked.size > 0
   client = if sender is some(player) { copy @clients[player] } else { copy archivist }
   if not is_allowed {
     expect client.send(Server.reminders.send(id)) fails e and e.kind is :invalid | :not_found

@@ -121,6 +121,7 @@ pub fn withdrawing_tells_nothing(
   proof_only(identical(first, second) and are_twins(one, other))
 }
 
+// This covers an archivist's reminder too, since the claimant sees it. Only her reply may differ.
 pub fn reminding_tells_nothing(
   edit one: State,
   edit other: State,
@@ -131,7 +132,6 @@ pub fn reminding_tells_nothing(
   claim_id: Text,
 ) -> ProofOnly<Bool> fails nothing {
   proved require are_twins(one, other)
-  proved require not roles.is_archivist(user.role)
   claim result
 
   first = outcome(() => reminders.send(user, edit one, edit tx, now, claim_id))
@@ -139,7 +139,7 @@ pub fn reminding_tells_nothing(
   prove (first is :refused(_)) == (second is :refused(_))
   prove if first is :refused(_) { are_twins(one, other) }
   prove identical(one.reminders.row(claim_id), other.reminders.row(claim_id))
-  proof_only(identical(first, second) and are_twins(one, other))
+  proof_only(are_twins(one, other) and (roles.is_archivist(user.role) or identical(first, second)))
 }
 
 // A new claim's id is random, so the two calls may draw different ones.
