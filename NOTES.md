@@ -1,13 +1,7 @@
 # Notes
 
 ## Open questions
-- **May a claimant learn who hasn't answered?** The ticket has his card name whom a reminder went to, and
-  say when there's nobody to remind. Either would tell him who has made a statement, which the rules below
-  forbid, so they were kept. His card names everyone who was being asked, and says that it went to any who
-  hadn't answered. His reminder is taken, and starts the wait, even if they all have.
-- **Should an archivist's reminder count when everyone has answered, too?** It doesn't, as the ticket says.
-  So a claimant who sees a reminder that he didn't send can tell that some witness hadn't answered by then,
-  and which, if there's only one. He can never tell that anyone has.
+There are none.
 
 ## Rules that always hold
 There are two kinds of people. Anyone can join as a **player**. An **archivist** keeps the desk. A
@@ -49,6 +43,8 @@ player is a **witness** on each session that they're credited on.
   after the last, whoever sent that. Reopening the claim doesn't restart the wait.
 - A reminder goes to the claim's witnesses who haven't answered it, and a pass is an answer. It brings no
   mail to anyone who has answered that claim or can't, even if that only became so while the mail waited.
+- Whoever sends a reminder, its claimant is shown the same thing whichever witnesses have answered. So it
+  counts, and starts the wait, even if they all have.
 
 ### Songs
 - A claim or a known credit names one or more of its session's songs, or says "Songs not known".
@@ -154,5 +150,6 @@ player is a **witness** on each session that they're credited on.
   don't say who sent it. The button can always be pressed, and says why if it's too soon.
 - A reminder names the witnesses as they were credited when it was sent. One whose account is disabled, or
   only invited, is named but gets no mail.
-- If there's nobody to remind, the sender is told so and nothing is counted. For a claimant that means that
-  the claim has no witnesses, and for an archivist also that they've all answered.
+- A claimant's card names everyone who was being asked, and says that the reminder went to any who hadn't
+  answered. If they all have, an archivist who sends one is told that it reached nobody, and so is the review.
+- If a claim has no witnesses, the sender is told that there's nobody to remind, and no wait starts.

@@ -55,10 +55,10 @@ These are about the server, and leave the following to tests:
 - The names, titles and counts beside a claim or a statement, and the claim's wording on a witness's card.
 - That a valid call isn't refused, and that anything not listed above is saved as it was sent. That includes the names that a known credit rests on.
 
-**A reminder's mail** is only queued for a player who may answer that claim and hasn't, and only sent if that's still so. The queue between those two steps is only tested. So are that everyone who should be mailed is, and just once, and which names the review shows.
+**A reminder's mail** is only queued for a player who may answer that claim and hasn't, and only sent if that's still so. The queue between those two steps is only tested. So are that everyone who should be mailed is, and just once, which names the review shows, and that an archivist is told when hers reached nobody.
 
 **What's private**
-- Nothing that a player is sent depends on anyone else's statement, including which songs it confirms and whether it exists, unless an archivist acts on it. Her decision and the songs that she grants rest on the statements, her message may quote one, and her reminder shows that some witness hadn't answered. The proof covers every reply and refusal of a player's seven queries, and of claiming, withdrawing, answering and sending a reminder. It's in src/secrecy.stet, and a new export has to be added there.
+- Nothing that a player is sent depends on anyone else's statement, including which songs it confirms and whether it exists, unless an archivist acts on it. Her decision and the songs that she grants rest on the statements, and her message may quote one. The proof covers every reply and refusal of a player's seven queries, and of claiming, withdrawing, answering and sending a reminder. It also covers all that those show after an archivist has pressed "Send a reminder", though not her choice of when to press it. It's in src/secrecy.stet, and a new export has to be added there.
 - No code, including any that's added later, can look inside a saved statement except through three functions, which src/main.stet lists. One opens it only for its witness, and one only for an archivist. The third is the rule for acceptances above, which passes nothing on. New code could still count statements or copy what an archivist is shown, which only the tests would notice.
 - Likewise, only an archivist's code or that rule can ask whose word she said a credit rests on, and only her code can ask whom a reminder went to. A new function in src/records.stet could read either directly, which only the tests would notice.
 

@@ -182,7 +182,7 @@ fn set_up_users(name: Str) -> Customer {
 
   studio.archivist.send(Server.credits.add(studio.session_id, cello))
   wait(169h)
-  player.send(Server.reminders.send(id))
+  _ = player.send(Server.reminders.send(id))
   Customer {
     people: [copy player, witness],
     staff: [copy studio.archivist],

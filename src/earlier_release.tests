@@ -190,7 +190,7 @@ test "its waiting mail is sent, and its claims can have a reminder at once" {
     delroy = returning("delroy")
     filed = copy delroy.send(Server.claims.mine())[0]
     expect filed.reminders.last is none and filed.reminders.next_at is none
-    delroy.send(Server.reminders.send(filed.id))
+    _ = delroy.send(Server.reminders.send(filed.id))
     wait(2h)
     expect names.map(name => mail_count(since, name)) == [2, 2, 2]
   })

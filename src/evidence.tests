@@ -269,7 +269,8 @@ fn World.remind(edit self, sender: Int?, at: Int) {
 
   wait(61m)  // for any other mail to go
   since = checkpoint()
-  client.send(Server.reminders.send(id))
+  receipt = client.send(Server.reminders.send(id))
+  expect (receipt is :reached_nobody) == (sender is none and silent.is_empty())
   @model.claims[at].waiting_since = since.at
   wait(61m)
   for player in 0..4 {

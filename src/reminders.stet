@@ -42,7 +42,10 @@ fn end_of_wait(db: State, now: Moment, claim_id: Str, filed: Claim) -> Moment? {
   if now < next_at { next_at } else { none }
 }
 
-export mutation send(user: User, edit db: State, edit tx: Tx, now: Now, claim_id: Text) {
+// A claimant is only ever told that his reminder was taken.
+pub type Receipt = taken | reached_nobody
+
+export mutation send(user: User, edit db: State, edit tx: Tx, now: Now, claim_id: Text) -> Receipt {
   claim before notices.remind_of(_, to, about) {
     about == claim_id and brief.is_waiting_on(old db, claim_id, to)
   }
@@ -65,12 +68,9 @@ export mutation send(user: User, edit db: State, edit tx: Tx, now: Now, claim_id
   var silent = copy asked
   silent.retain((witness_id, _) => not db.statements.has((claim_id, witness_id)))
 
-  // A claimant's reminder is taken even if it reaches nobody, or he'd learn that all have answered.
-  if silent.is_empty() and access.may_know_who_answered(user) {
-    fail calls.invalid("There's nobody to remind, since every witness has answered.")
-  }
-
+  // It counts even if it reaches nobody, or the claimant's card would show that all have answered.
   db.reminders.put(claim_id, Reminder { at: now, asked: asked.values() })
   db.recipients.put(claim_id, Recipients(silent.values()))
   for witness_id, _ in silent { notices.remind_of(edit tx, witness_id, claim_id) }
+  if silent.is_empty() and access.may_know_who_answered(user) { :reached_nobody } else { :taken }
 }

@@ -37,7 +37,7 @@ fn wait_until(day_of_march: Int, time: Duration = 10h) {
   wait(Duration.from_ms((march_first + 24h * (day_of_march - 1) + time).ms() - checkpoint().at))
 }
 
-fn remind(sender: TestClient, claim_id: Str) { sender.send(Server.reminders.send(claim_id)) }
+fn remind(sender: TestClient, claim_id: Str) { _ = sender.send(Server.reminders.send(claim_id)) }
 
 // How many mails Winston, Gladys, Cedric and Delroy have had.
 fn mails(since: Checkpoint) -> List<Int> {
@@ -176,9 +176,10 @@ test "when every witness has answered, only the archivist is told so" {
     for witness in witnesses { confirm(witness, id) }
     wait_until(9)
     since = checkpoint()
-    expect remind(studio.archivist, id) fails e
-      and e.message == "There's nobody to remind, since every witness has answered."
-    expect remind(delroy, id) succeeds
+    expect delroy.send(Server.reminders.send(id)) is :taken
+    expect remind(delroy, id) fails e and e.message.ends_with("after the last one.")
+    wait_until(17)
+    expect studio.archivist.send(Server.reminders.send(id)) is :reached_nobody
     expect remind(delroy, id) fails e and e.message.ends_with("after the last one.")
     wait(3h)
     expect mails(since) == [0, 0, 0, 0]

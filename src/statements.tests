@@ -167,21 +167,23 @@ test "no other player can tell which songs a witness confirmed" {
   })
 }
 
-// Winston is the last to answer the first claim, and the first to answer the other two.
+// Winston is the last to answer the first two claims, and the first to answer the other two.
 test "nor can they tell from a reminder who has answered" {
   set_time_limit(5m)
   two_worlds.run(play, worlds => {
     (studio, delroy) = (open_studio(), joined("delroy"))
     (winston, gladys) = (studio.player("winston", :drums), studio.player("gladys", :piano))
-    ids = Instrument.all[..3].map(part => studio.claim_by(delroy, part))
-    confirm(gladys, ids[0])
+    ids = Instrument.all[..4].map(part => studio.claim_by(delroy, part))
+    for id in ids[..2] { confirm(gladys, id) }
     wait(169h)
     _ = worlds.secretly(owner: winston, outsiders: [copy delroy, copy gladys], () => {
       for id in ids[1..] { confirm(winston, id) }
       winston.post_call(answering(ids[0], :pass))
     })
 
-    for id in ids[..2] { delroy.send(Server.reminders.send(id)) }
-    studio.archivist.send(Server.reminders.send(ids[2]))
+    for at, id in ids {
+      sender = if at % 2 == 0 { copy delroy } else { copy studio.archivist }
+      _ = sender.send(Server.reminders.send(id))
+    }
   })
 }

@@ -23,10 +23,15 @@ pub view ReminderPanel(claim_id: Text, reminders: Reminders, reader: Reader, ...
     <div>
       <button
         class="small"
-        on.click={
-          await Server.reminders.send(claim_id)
-          toasts.show("Anyone who hasn't answered will be mailed within the hour.", kind: :success)
-        }
+        on.click={match await Server.reminders.send(claim_id) {
+          :taken => toasts.show(
+            "Anyone who hasn't answered will be mailed within the hour.",
+            kind: :success,
+          )
+          :reached_nobody => toasts.show(
+            "The reminder reached nobody, since every witness has answered. It still starts the wait."
+          )
+        }}
         ...
       >
         "Send a reminder"
