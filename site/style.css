@@ -63,8 +63,8 @@ dialog.roomy { width: 40rem }
 .account dd { margin: 0 }
 .account .address { font-weight: 600 }
 .account .any-name { display: -webkit-box; -webkit-box-orient: vertical; -webkit-line-clamp: 3; contain: inline-size }
-[role=option] > .account { flex: 1; padding-block: .4rem }
-[role=option]:has(.account) + [role=option] { border-top: 1px solid var(--border); border-radius: 0 }
+.account-option > .account { flex: 1; padding-block: .4rem }
+.account-option + .account-option { border-top: 1px solid var(--border); border-radius: 0 }
 form > .account { padding: .75rem 1rem; border-radius: var(--radius); background: var(--muted) }
 
 /* Signing in */

@@ -126,6 +126,7 @@ view MatchDialog(musician: Musician, everyone: List<Person>, on.choose: Text, on
           placeholder="Search by name or address"
           text={@text}
           options={@options}
+          option_class="account-option"
           on.input={(@search, @address) = (value, value)}
           on.pick={(@search, @address) = ("", value.email)}
         >
