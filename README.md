@@ -55,7 +55,7 @@ These are about the server, and leave the following to tests:
 - The names, titles and counts beside a claim or a statement, and the claim's wording on a witness's card.
 - That a valid call isn't refused, and that anything not listed above is saved as it was sent. That includes the names that a known credit rests on.
 
-**A reminder's mail** is only queued for a player who may answer that claim and hasn't, and only sent if that's still so. The queue between those two steps is only tested. So are that everyone who should be mailed is, and just once, which names the review shows, and that an archivist is told when hers reached nobody.
+**A reminder's mail** is only queued for a player who may answer that claim and hasn't, and only sent if that's still so. The queue between those two steps is only tested. So are that everyone who should be mailed is, and just once, and which names the review shows. That an archivist is told when hers reached nobody is only tested too.
 
 **What's private**
 - Nothing that a player is sent depends on anyone else's statement, including which songs it confirms and whether it exists, unless an archivist acts on it. Her decision and the songs that she grants rest on the statements, and her message may quote one. The proof covers every reply and refusal of a player's seven queries, and of claiming, withdrawing, answering and sending a reminder. It also covers all that those show after an archivist has pressed "Send a reminder", though not her choice of when to press it. It's in src/secrecy.stet, and a new export has to be added there.
@@ -67,6 +67,8 @@ These don't cover mail, joining and signing in, or how long a reply takes.
 ## What's only tested
 - **The rest of what's private.** A scene is played with a secret and without it, and outsiders then try the exports, including any new one. `stet test` names the few that it finds no arguments for. The secrets are a statement on an open or a closed claim, which songs it confirms, who had answered before a reminder, a claim itself, whose word a known credit or an acceptance rests on, other evidence and an email address.
 - **The desk's figures, the parts under each song, which calls are accepted and who is mailed,** against a plain model. Its random histories change answers, decisions, credits, matches and the order of songs, and send reminders.
+- **That a credit rests on exactly the names that were typed or picked,** and is saved at the first click. Each of the three forms is given random moves and random punctuation, and is tried in Chromium with slow suggestions.
+- **That no name hides an account's address.** Chromium measures the address beside ten kinds of padded name, on a desk and a phone.
 - **Everything else:** the cautions on a review, search, mail, opening an earlier release's data, the printout and every screen. The tests include stale screens, races, lost replies and restarts. `stet test --scripts` also runs the built server on an archive of 3,000 sessions, one with 1,000 songs, before and after strangers flood it with claims.
 
 ## What it can't know
