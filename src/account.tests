@@ -1,5 +1,5 @@
-// Scenes get their users from `joined`, `signed_in` and `join_by_form`, and from people.tests.
-import test_tabs { BrowserTab, open_tab }
+// Scenes get their users from `joined` and `signed_in`, and from people.tests.
+import test_tabs { BrowserTab, css, open_tab }
 import server/scenarios {
   Checkpoint, Reply, TestClient, anonymous, as_user, becomes_true, checkpoint, last_as_reply,
 }
@@ -36,7 +36,7 @@ pub fn signed_in(name: Str) -> TestClient {
   as_user(name).with_login(anonymous().post_call(signing_in))
 }
 
-pub fn join_by_form(tab: BrowserTab, name: Str) {
+fn join_by_form(tab: BrowserTab, name: Str, called: Str) {
   if not anyone_may_join {
     _ = invited(name)
     return sign_in_by_form(tab, name, "a-password")
@@ -44,7 +44,7 @@ pub fn join_by_form(tab: BrowserTab, name: Str) {
 
   tab.click("Create an account")
   tab.type("Email", "{name}@example.com")
-  tab.type("Name", name)
+  tab.type("Name", called)
   tab.type("Password", "a-password")
   since = checkpoint()
   tab.click("Join")
@@ -56,6 +56,17 @@ pub fn sign_in_by_form(tab: BrowserTab, name: Str, password: Str) {
   tab.type("Email", "{name}@example.com")
   tab.type("Password", password)
   tab.click("Sign in")
+}
+
+test "a visitor joins by the form and a mailed code, and is then a player"
+    with scenarios, test_tabs {
+  play(() => {
+    tab = open_tab("/")
+    join_by_form(tab, "errol", "Errol Chin")
+    expect tab.is_visible("Account menu") and tab.is_visible("Nobody is waiting on you.")
+    expect signed_in("archivist").open_tab("/people").texts(css("tbody tr:first-child td"))[..3]
+      == ["Errol Chin", "errol@example.com", "Player"]
+  })
 }
 
 test "signing in takes the right password, which its owner can change" with scenarios, test_tabs {

@@ -192,6 +192,44 @@ test "nobody decides their own claim, even if an earlier release made them an ar
   })
 }
 
+test "closed claims are listed newest first, and can't be accepted" with test_tabs {
+  play(() => {
+    (studio, delroy) = (open_studio(), joined("delroy"))
+    (delroys, errols) = (studio.claim_by(delroy, :bass), studio.claim_by(joined("errol"), :organ))
+    studio.decline(errols)
+    delroy.send(Server.claims.withdraw(delroys))
+    expect studio.archivist.open_tab("/desk?tray=closed").texts(css(".claimant"))
+      == ["errol", "delroy"]
+
+    expect studio.accept(delroys, other_evidence: "A photograph.") fails e
+      and e.message == "The claimant has withdrawn this claim."
+    expect studio.reopen(delroys) fails e and e.message == "There's no decision to take back."
+    expect studio.accept(errols, other_evidence: "A photograph.") fails e
+      and e.message == "This claim has already been decided."
+  })
+}
+
+test "an archivist who is credited confirms a claim from its sheet, and then accepts it"
+    with test_tabs {
+  play(() => {
+    studio = open_studio()
+    winston = studio.player("winston", :drums)
+    studio.credit("Marcia Lyn", :piano)
+    studio.match_name("Marcia Lyn", "archivist")
+    confirm(winston, studio.claim_by(joined("delroy"), :bass))
+    tab = studio.archivist.open_tab(studio.address())
+    tab.click("Confirm")
+    tab.click("Send my answer")
+
+    tab.visit(studio.review_address(:bass))
+    expect tab.texts(css(".support")) == ["2 independent"]
+    tab.click("Accept delroy's claim")
+    expect not tab.is_visible("What other evidence do you have?")
+    tab.click("Add the credit")
+    expect tab.texts(css(".holders")) == ["Credited to delroy (songs not known)."]
+  })
+}
+
 test "a declined claim isn't reopened beside a new one to the same part" {
   play(() => {
     (studio, delroy) = (open_studio(), joined("delroy"))

@@ -257,6 +257,21 @@ test "each contested part has a card of its own" with test_tabs {
   })
 }
 
+test "a claim's row says how many players there are to ask" with test_tabs {
+  play(() => {
+    studio = open_studio()
+    _ = studio.claim_by(joined("delroy"), :bass)
+    tab = studio.archivist.open_tab("/desk?tray=gathering")
+    expect tab.texts(css(".witnesses")) == ["Nobody to ask"]
+    _ = studio.player("winston", :drums)
+    tab.reload()
+    expect tab.texts(css(".witnesses")) == ["Only 1 player to ask"]
+    _ = studio.player("gladys", :piano)
+    tab.reload()
+    expect tab.texts(css(".witnesses")) == ["2 players asked"]
+  })
+}
+
 test "a new archive's desk says where to begin" with test_tabs {
   play(() => {
     tab = signed_in("archivist").open_tab("/")

@@ -78,6 +78,30 @@ test "someone who joins under a credited name is pointed out, however they punct
   })
 }
 
+test "only a name with two words just as an account has them is pointed out" with test_tabs {
+  play(() => {
+    (studio, _) = (open_studio(), joined("delroy", called: "Delroy Grant"))
+    for name in ["Delroy “Bassie” Grant", "Grant, Delroy", "D. Grant"] {
+      studio.credit(name, :bass)
+    }
+
+    tab = studio.archivist.open_tab("/names")
+    expect tab.texts(css("tbody td:first-child"))
+      == ["Delroy “Bassie” Grant", "D. Grant", "Grant, Delroy"]
+    expect tab.texts(css("tbody td:nth-child(3)"))
+      == ["Someone with a name like this has an account", "Not matched", "Not matched"]
+    tab.click("Match Delroy “Bassie” Grant")
+    expect tab.value("Their account") == "delroy@example.com"
+    tab.click("Cancel")
+
+    _ = joined("another", called: "Delroy Grant")
+    tab.reload()
+    tab.click("Match Delroy “Bassie” Grant")
+    expect tab.is_visible("2 accounts have a name like this.")
+    expect tab.value("Their account") == "" and labelled(tab, "form >").is_empty()
+  })
+}
+
 test "a name that a claim was accepted on is listed, and counts once it's matched" with test_tabs {
   play(() => {
     (studio, gladys) = (open_studio(), joined("gladys"))

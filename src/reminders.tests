@@ -321,6 +321,25 @@ test "the review names just those whom the last reminder went to, while the clai
   })
 }
 
+test "a witness who is only invited is named in the review, and gets no mail" with test_tabs {
+  play(() => {
+    studio = open_studio()
+    _ = studio.player("winston", :drums)
+    studio.archivist.send(Server.people.invite("gladys", "gladys@example.com", :player))
+    studio.credit("gladys", :piano)
+    studio.match_name("gladys", "gladys")
+    wait_until(1)
+    _ = studio.claim_by(joined("delroy"), :bass)
+    wait_until(9)
+    (since, desk) = (checkpoint(), studio.archivist.open_tab(studio.review_address(:bass)))
+    desk.click(in_review)
+    expect lines(desk)[0] == "The last reminder was sent on Mar 9, 2027 to winston and gladys."
+    desk.close()
+    wait(3h)
+    expect mails(since) == [1, 0, 0, 0]
+  })
+}
+
 test "a card says when there's nobody to remind, and names nobody who was credited afterward"
     with test_tabs {
   play(() => {

@@ -2,6 +2,7 @@ import test_tabs { css }
 import server/scenarios { anonymous }
 import ./account { joined, signed_in }
 import ./main { play }
+import ./studio { Studio }
 
 with scenarios
 
@@ -57,6 +58,30 @@ test "a player finds sessions oldest first, by any words that they remember" wit
     tab.visit("/sessions?sort=-title")
     expect tab.texts(css(".session-title")) == ["Rain", "Last Bus", "Ashes"]
     expect anonymous().send(Server.sessions.list(Query {})) fails e and e.kind is :signed_out
+  })
+}
+
+test "sessions sort by producer, whatever the capitals, and by how many credits they have"
+    with test_tabs {
+  play(() => {
+    archivist = signed_in("archivist")
+    catalog: List<(Title, Int, Text, List<Text>)> = [
+      ("Rain", 1968, "Thorne", ["Winston"]),
+      ("Last Bus", 1970, "lyn", []),
+      ("Ashes", 1972, "Morris", ["Winston", "Gladys"]),
+    ]
+
+    for (title, year, producer, players) in catalog {
+      details = SessionDetails { title, producer, date: SessionDate { year } }
+      studio = Studio { archivist, session_id: archivist.send(Server.sessions.add(details)) }
+      for name in players { studio.credit(name, :percussion) }
+    }
+
+    tab = archivist.open_tab("/sessions")
+    tab.click("Producer")
+    expect tab.texts(css(".session-title")) == ["Last Bus", "Ashes", "Rain"]
+    tab.visit("/sessions?sort=-credit_count")
+    expect tab.texts(css(".session-title")) == ["Ashes", "Rain", "Last Bus"]
   })
 }
 

@@ -1,9 +1,11 @@
+import calls { Seen }
 import test_tabs { css }
 import server/scenarios { anonymous, becomes_true, wait }
 import server/two_worlds
 import ../share/parts { Instrument }
 import ./account { joined }
 import ./claims
+import ./credits
 import ./decisions
 import ./main { play }
 import ./reminders
@@ -36,6 +38,26 @@ test "a witness is shown a claim, disputes it, and changes their mind" with test
     tab.click("Pass")
     tab.click("Send my answer")
     expect tab.texts(css(".own-answer .status")) == ["You passed on this"]
+  })
+}
+
+test "a witness who loses their credit still sees their answer, which no longer counts"
+    with test_tabs {
+  play(() => {
+    studio = open_studio()
+    winston = studio.player("winston", :drums)
+    confirm(winston, studio.claim_by(joined("delroy"), :bass))
+    known = studio.archivist.send(Server.credits.on_session(studio.session_id))[0].known else never
+    studio.archivist.send(Server.credits.remove(studio.session_id, Seen.of(known)))
+
+    tab = winston.open_tab("/")
+    tab.click("Answered (1)")
+    expect tab.is_visible("You confirmed this") and not tab.is_visible("Change my answer")
+    expect tab.texts(css(".context")) == ["You're no longer credited on this session."]
+
+    desk = studio.archivist.open_tab(studio.review_address(:bass))
+    expect desk.texts(css(".weight")) == ["Confirms, but isn't counted"]
+    expect desk.texts(css(".caution")) == ["They're no longer credited on this session."]
   })
 }
 
