@@ -74,7 +74,7 @@ export mutation make(
   check_limits(db, session_id, user.id)
   id = tx.new_id()
   db.claims.insert(id, filed)
-  notices.remind_witnesses(db, edit tx, session_id, user.id)
+  notices.announce_claim(db, edit tx, session_id, user.id)
   id
 }
 

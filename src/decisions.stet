@@ -89,7 +89,7 @@ export mutation accept(
   )
   db.claims.put(id, Claim { ..filed, status: :accepted, decision })
   notices.announce_decision(edit tx, filed.claimant_id, id)
-  notices.remind(edit tx, filed.claimant_id)  // They're a witness on this session now.
+  notices.announce_questions(edit tx, filed.claimant_id)  // They're a witness on this session now.
 }
 
 export mutation decline(
@@ -133,7 +133,7 @@ export mutation reopen(staff: Staff, edit db: State, edit tx: Tx, id: Text, seen
   }
 
   db.claims.put(id, Claim { ..filed, status: :open, decision: none })
-  notices.remind_witnesses(db, edit tx, filed.session_id, filed.claimant_id)
+  notices.announce_claim(db, edit tx, filed.session_id, filed.claimant_id)
 }
 
 fn check_supported(tally: Tally, songs: [Text]) {

@@ -96,5 +96,5 @@ export mutation set_match(
   id = account_id else return db.matches.remove(key)
   if not db.names.has(id) { fail calls.invalid("That account no longer exists.") }
   db.matches.put(key, id)
-  notices.remind(edit tx, id)
+  notices.announce_questions(edit tx, id)
 }

@@ -13,17 +13,19 @@ import ./records { Claim }
 import ./room
 import ./state { database, State }
 
-// A reminder waits this long, and covers all that comes in meanwhile. That also keeps a claimant
-// from flooding a witness with mail.
+// A witness's mail waits this long, and covers all that comes in meanwhile. That also keeps a
+// claimant from flooding them.
 const gathering_time = 1h
 
-// A reason to mail a witness. One that has a claim lapses if that stops waiting on them.
+// A reason to mail a witness. Only a reminder has a claim, and it lapses if that stops waiting on
+// them.
 data Reason { account_id: Text, claim_id: Text? = none }
 Reason is Json { is_saved = true }
 
-data Reminders {}
+data WitnessMail {}
 
-Reminders is jobs.Queue {
+WitnessMail is jobs.Queue {
+  // Waiting jobs are saved under this name, and another would leave them behind.
   name = "reminders"
   Value = Reason
 
@@ -41,69 +43,83 @@ Reminders is jobs.Queue {
 data Outcomes {}
 Outcomes is jobs.Queue { name = "outcomes" }
 
+// ## Queuing mail
+
 // Call this in a change that may give a player a new claim to answer.
-pub fn remind(edit tx: Tx, account_id: Str) { add_reason(edit tx, Reason { account_id }) }
-
-// Call this to ask a witness again about one claim.
-pub fn remind_of(edit tx: Tx, account_id: Str, claim_id: Str) {
-  add_reason(edit tx, Reason { account_id, claim_id: Text(claim_id) })
-}
-
-fn add_reason(edit tx: Tx, reason: Reason) {
-  // A waiting job that can't lapse will cover this one. One that this build can't read won't.
-  waiting = Reminders {}.first_for(tx, reason.account_id) catch _ { none }
-  if waiting is some(job) and job.value.claim_id is none { return }
-  Reminders {}.add(edit tx, reason.account_id, reason)
+pub fn announce_questions(edit tx: Tx, account_id: Str) {
+  add_reason(edit tx, Reason { account_id })
 }
 
 // Call this in a change that opens a claim.
-pub fn remind_witnesses(db: State, edit tx: Tx, session_id: Str, claimant_id: Str) {
-  for witness_id, _ in room.witnesses(db, session_id, claimant_id) { remind(edit tx, witness_id) }
+pub fn announce_claim(db: State, edit tx: Tx, session_id: Str, claimant_id: Str) {
+  for witness_id, _ in room.witnesses(db, session_id, claimant_id) {
+    announce_questions(edit tx, witness_id)
+  }
 }
 
 pub fn announce_decision(edit tx: Tx, claimant_id: Str, claim_id: Str) {
   Outcomes {}.add(edit tx, claimant_id, claim_id)
 }
 
+// Call this when somebody sends a claim's reminder, for each witness whom it goes to.
+pub fn queue_reminder(edit tx: Tx, account_id: Str, claim_id: Str) {
+  add_reason(edit tx, Reason { account_id, claim_id: Text(claim_id) })
+}
+
+fn add_reason(edit tx: Tx, reason: Reason) {
+  // A waiting job that can't lapse will cover this one. One that this build can't read won't.
+  waiting = WitnessMail {}.first_for(tx, reason.account_id) catch _ { none }
+  if waiting is some(job) and job.value.claim_id is none { return }
+  WitnessMail {}.add(edit tx, reason.account_id, reason)
+}
+
+// ## Sending it
+
 // A witness's jobs take turns, so that the first to mail them can remove the rest.
-pub fn send_reminders() {
+pub fn send_witness_mail() {
   options = jobs.Options { max_concurrent_per_owner: 1 }
-  Reminders {}.run(database, :one_peer, send_reminder, drop_covered, options: options)
+  WitnessMail {}.run(database, :one_peer, settle_when_due, drop_covered, options: options)
 }
 
 pub fn send_outcomes() { Outcomes {}.run_calls(database, :one_peer, send_outcome) }
 
-// Returns false if the job has lapsed, and so covers none of the witness's others.
-fn send_reminder(job: jobs.Job<Reason>) -> Bool {
+// Which of a witness's waiting reasons a job has dealt with. One that has lapsed only settles
+// itself. Any other settles them all, even if there was nothing to tell them or they can't be
+// mailed.
+type Settled = this_reason | every_reason
+
+fn settle_when_due(job: jobs.Job<Reason>) -> Settled {
   time_left = job.added_at + gathering_time - Clock.now()
   if time_left > 0s { fail jobs.again_in(time_left) }
 
-  mail_witness(database.state(), job.value)
+  settle(database.state(), job.value)
 }
 
-fn mail_witness(db: State, reason: Reason) -> Bool {
+// Mails the witness, if the reason still holds and they have claims to answer.
+fn settle(db: State, reason: Reason) -> Settled {
   claim before send(to, _, _, _) {
     to == reason.account_id and (if reason.claim_id is some(id) { brief.is_waiting_on(db, id, to) })
   }
 
   if reason.claim_id is some(id) and not access.is_waiting_on(db, id, reason.account_id) {
-    return false
+    return :this_reason
   }
 
   count = access.unanswered_count(db, reason.account_id)
-  if count == 0 { return true }
-  send(
-    reason.account_id,
-    "Who else was in the room?",
-    "You have {count.with_noun("claim", "claims")} to answer, from sessions that you played on. Only you and the archivist can read what you say.",
-    "{mail_settings.site_url()}/",
-  )
+  if count > 0 {
+    send(
+      reason.account_id,
+      "Who else was in the room?",
+      "You have {count.with_noun("claim", "claims")} to answer, from sessions that you played on. Only you and the archivist can read what you say.",
+      "{mail_settings.site_url()}/",
+    )
+  }
 
-  true
+  :every_reason
 }
 
-fn drop_covered(edit _db: State, edit tx: Tx, reason: Reason, are_covered: Bool) {
-  if are_covered { Reminders {}.remove_for(edit tx, reason.account_id) }
+fn drop_covered(edit _db: State, edit tx: Tx, reason: Reason, settled: Settled) {
+  if settled is :every_reason { WitnessMail {}.remove_for(edit tx, reason.account_id) }
 }
 
 fn send_outcome(job: jobs.Job<Text>) {

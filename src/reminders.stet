@@ -46,12 +46,12 @@ fn end_of_wait(db: State, now: Moment, claim_id: Str, filed: Claim) -> Moment? {
 pub type Receipt = taken | reached_nobody
 
 export mutation send(user: User, edit db: State, edit tx: Tx, now: Now, claim_id: Text) -> Receipt {
-  claim before notices.remind_of(_, to, about) {
+  claim before notices.queue_reminder(_, to, about) {
     about == claim_id and brief.is_waiting_on(old db, claim_id, to)
   }
 
-  // That mail would go even if the witness answered while it waited.
-  claim never uses notices.remind
+  // An announcement's mail would go even if the witness answered while it waited.
+  claim never uses notices.announce_questions
 
   filed = access.claim_to_remind_of(db, user, claim_id)
   if filed.status is not :open { fail calls.invalid("This claim is no longer open.") }
@@ -71,6 +71,6 @@ export mutation send(user: User, edit db: State, edit tx: Tx, now: Now, claim_id
   // It counts even if it reaches nobody, or the claimant's card would show that all have answered.
   db.reminders.put(claim_id, Reminder { at: now, asked: asked.values() })
   db.recipients.put(claim_id, Recipients(silent.values()))
-  for witness_id, _ in silent { notices.remind_of(edit tx, witness_id, claim_id) }
+  for witness_id, _ in silent { notices.queue_reminder(edit tx, witness_id, claim_id) }
   if silent.is_empty() and access.may_know_who_answered(user) { :reached_nobody } else { :taken }
 }

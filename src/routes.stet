@@ -43,7 +43,7 @@ pub fn add(edit router: backend.Router) {
   backend.add_sign_out(edit router, database)
   router.background(() => account_mail.send_codes(database))
   router.background(() => account_mail.send_links(database))
-  router.background(() => notices.send_reminders())
+  router.background(() => notices.send_witness_mail())
   router.background(() => notices.send_outcomes())
 }
 
