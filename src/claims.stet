@@ -8,6 +8,7 @@ import ./access
 import ./brief
 import ./instruments
 import ./notices
+import ./overlap
 import ./records { Claim, Note, SongIds, Status }
 import ./reminders { Reminders }
 import ./room
@@ -79,8 +80,9 @@ export mutation make(
 }
 
 fn check_not_barred(db: State, filed: Claim) {
-  barring = db.claims_barring(filed)
-  if db.is_barred_by_known_credit(filed) or barring.any(((_, it)) => it.status is :accepted) {
+  barring = overlap.claims_barring(db, filed)
+  if overlap.is_barred_by_known_credit(db, filed)
+      or barring.any(((_, it)) => it.status is :accepted) {
     place = if filed.songs.is_empty() { "this session" } else { "one of those songs" }
     fail calls.invalid("You're already credited with that on {place}.", field: "part")
   }

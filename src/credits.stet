@@ -92,7 +92,9 @@ export mutation add(_: Staff, edit db: State, edit tx: Tx, session_id: Text, ent
   part = instruments.trimmed(entry.part)
   instruments.check(part)
   db.credits.insert((session_id, tx.new_id()), checked(db, session_id, Entry { ..entry, part }))
-  if db.account_for(entry.name) is some(account_id) { notices.announce_questions(edit tx, account_id) }
+  if db.account_for(entry.name) is some(account_id) {
+    notices.announce_questions(edit tx, account_id)
+  }
 }
 
 export mutation correct(

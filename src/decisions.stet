@@ -5,6 +5,7 @@ import ../share/parts { Part }
 import ./access
 import ./brief
 import ./notices
+import ./overlap
 import ./records { Claim, Decision, Name, Note, SongIds, Status }
 import ./room
 import ./songs { check_claimed }
@@ -122,9 +123,9 @@ export mutation reopen(staff: Staff, edit db: State, edit tx: Tx, id: Text, seen
   filed = access.claim_to_decide(db, tx, id)
   if filed.status is :open | :withdrawn { fail calls.invalid("There's no decision to take back.") }
   check_seen(db, staff, seen, filed)
-  barring = db.claims_barring(filed).filter(((other_id, _)) => other_id != id)
+  barring = overlap.claims_barring(db, filed).filter(((other_id, _)) => other_id != id)
   if barring.any(((_, it)) => it.status is :accepted)
-      or (filed.status is :declined and db.is_barred_by_known_credit(filed)) {
+      or (filed.status is :declined and overlap.is_barred_by_known_credit(db, filed)) {
     fail calls.invalid("They're already credited with this part.")
   }
 

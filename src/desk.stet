@@ -88,6 +88,6 @@ fn row_for(db: State, staff: Staff, contests: Contests, id: Str, filed: Claim) -
     witness_count: room.witnesses(db, filed.session_id, filed.claimant_id).size,
     has_rival: contests.has_rival(db, filed),
     contested: db.tracks(filed.session_id, contests.contested_songs(db, filed)),
-    overlaps_credit: db.overlaps_others_credit(filed),
+    overlaps_credit: rivals.overlaps_others_credit(db, filed),
   }
 }

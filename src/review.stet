@@ -7,10 +7,10 @@ import ./access
 import ./brief
 import ./decisions { Grounds }
 import ./evidence { Evidence, is_true_tally }
-import ./instruments
-import ./overlap { overlaps }
+import ./overlap { overlaps_claim }
 import ./records { Claim, Decision, Name, SongIds, Statement, Status, Verdict }
 import ./reminders { Reminders }
+import ./rivals
 import ./room
 import ./room { Holder, Played }
 import ./sessions { Heading }
@@ -203,19 +203,16 @@ fn testimony(
     near_names: found.near_names(db, witness_id),
     go_betweens: support.go_betweens(found.seats, filed.claimant_id, witness_id)
       .map(it => found.name_of(db, it)),
-    stake: if parts.any(it => overlaps_claim(it, filed)) {
-      :holds_part
-    } else if db.is_contesting(witness_id, filed) {
-      :claims_part
-    } else {
-      none
-    },
+    stake: stake(db, witness_id, parts, filed),
   }
 }
 
-fn overlaps_claim(played: Played, filed: Claim) -> Bool {
-  instruments.are_same(played.part, filed.part)
-    and overlaps(played.songs.map(it => copy it.id), filed.songs)
+fn stake(db: State, witness_id: Str, parts: [Played], filed: Claim) -> Stake? {
+  if parts.any(it => overlaps_claim(it.part, it.songs.map(track => copy track.id), filed)) {
+    return :holds_part
+  }
+
+  if rivals.is_contesting(db, witness_id, filed) { :claims_part } else { none }
 }
 
 // Two such accounts may be one person, which only the archivist can find out.

@@ -1,6 +1,6 @@
-// Which open claims are rivals, and over which songs.
+// What an open claim is up against: other people's claims and credits that overlap it.
 import ./brief
-import ./overlap { overlaps }
+import ./overlap { overlaps, overlaps_claim }
 import ./records { Claim, SongIds }
 import ./state { Contest, contest_key, State }
 
@@ -49,4 +49,31 @@ pub fn Contests.contested_songs(self, db: State, filed: Claim) -> SongIds {
     (other.songs.has(song) or (other.songs.is_empty() and not is_unknown))
       and other.claimant_id != filed.claimant_id
   }))
+}
+
+// Whether this player has an open claim that overlaps that one.
+pub fn is_contesting(db: State, player_id: Str, filed: Claim) -> Bool {
+  claim result == (any id: Text {
+    db.claims.row(id) is some(it)
+      and it.claimant_id == player_id
+      and brief.is_open_to_same_part(it, filed)
+      and brief.overlaps(it.songs, filed.songs)
+  })
+
+  db.claims_on_by(filed.session_id, player_id)
+    .any(((_, it)) => it.status is :open and overlaps_claim(it.part, it.songs, filed))
+}
+
+pub fn overlaps_others_credit(db: State, filed: Claim) -> Bool {
+  claim result == brief.overlaps_others_credit(db, filed)
+
+  if filed.status is not :open { return false }
+  by_known_credit = db.credits_on(filed.session_id).any(((_, credit)) => {
+    overlaps_claim(credit.part, credit.songs, filed)
+      and db.account_for(credit.name) != filed.claimant_id
+  })
+
+  by_known_credit or db.accepted_claims_on(filed.session_id).any(((_, other)) => {
+    other.claimant_id != filed.claimant_id and overlaps_claim(other.part, other.granted(), filed)
+  })
 }

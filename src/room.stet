@@ -4,7 +4,7 @@ import ../share/parts { Part }
 import ../share/tracks { Track }
 import ./brief
 import ./instruments
-import ./overlap { overlaps }
+import ./overlap { overlaps_claim }
 import ./records { Claim, Credit, name_key, SongIds }
 import ./state { State }
 
@@ -133,8 +133,8 @@ pub data Holder { name: Text, songs: List<Track> }
 
 // Those whose credits overlap this claim.
 pub fn holders(db: State, filed: Claim) -> List<Holder> {
-  credited_with(db, filed.session_id, filed.part)
-    .filter(it => overlaps(it.songs, filed.songs))
+  credited(db, filed.session_id)
+    .filter(it => overlaps_claim(it.part, it.songs, filed))
     .map(it => Holder { name: it.name, songs: db.tracks(filed.session_id, it.songs) })
 }
 

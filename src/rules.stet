@@ -2,6 +2,7 @@
 import server/members { Members }
 import ./evidence
 import ./instruments
+import ./overlap
 import ./roles
 import ./room
 import ./state { State }
@@ -104,7 +105,7 @@ pub fn are_claims_single(before: State, after: State) -> Bool {
   after.claims.all_changes(before.claims, (id, earlier, later) => {
     filed = later else return true
     if not filed.stands() or earlier?.status == :open { return true }
-    after.claims_barring(filed).all(((other_id, _)) => other_id == id)
+    overlap.claims_barring(after, filed).all(((other_id, _)) => other_id == id)
   })
 }
 

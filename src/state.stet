@@ -9,7 +9,6 @@ import ../share/parts { Part }
 import ../share/tracks { Track }
 import ./brief
 import ./instruments
-import ./overlap { credit_bars, overlaps }
 import ./records {
   are_spelled_alike, Claim, Credit, Name, name_key, Recipients, Reminder, Session, share_two_words,
   Song, SongIds, Statement,
@@ -436,53 +435,6 @@ pub fn State.claims_to(self, session_id: Str, part: Part) -> List<(Text, Claim)>
   @claims_on(session_id).filter(((_, filed)) => instruments.are_same(filed.part, part))
 }
 
-// Its claimant's claims that keep this one from being made or reopened. It may be among them.
-pub fn State.claims_barring(self, filed: Claim) -> List<(Text, Claim)> {
-  claim every (id, other) in result {
-    identical(@claims.row(id), some(other)) and brief.bars(other, filed)
-  }
-
-  claim every id: Text {
-    if @claims.row(id) is some(other) and brief.bars(other, filed) {
-      any row in result { row.0 == id }
-    }
-  }
-
-  @claims_on_by(filed.session_id, filed.claimant_id).filter(((_, other)) => {
-    instruments.are_same(other.part, filed.part) and match other.status {
-      :open => overlaps(other.songs, filed.songs)
-      :accepted => credit_bars(other.granted(), filed.songs)
-      :withdrawn | :declined => false
-    }
-  })
-}
-
-pub fn State.is_barred_by_known_credit(self, filed: Claim) -> Bool {
-  claim result == brief.is_barred_by_known_credit(self, filed)
-
-  @credits_on(filed.session_id).any(((_, credit)) => {
-    @account_for(credit.name) == filed.claimant_id
-      and instruments.are_same(credit.part, filed.part)
-      and credit_bars(credit.songs, filed.songs)
-  })
-}
-
-// Whether this player has an open claim that overlaps that one.
-pub fn State.is_contesting(self, player_id: Str, filed: Claim) -> Bool {
-  claim result == (any id: Text {
-    @claims.row(id) is some(it)
-      and it.claimant_id == player_id
-      and brief.is_open_to_same_part(it, filed)
-      and brief.overlaps(it.songs, filed.songs)
-  })
-
-  @claims_on_by(filed.session_id, player_id).any(((_, it)) => {
-    it.status is :open
-      and instruments.are_same(it.part, filed.part)
-      and overlaps(it.songs, filed.songs)
-  })
-}
-
 pub fn State.open_claims_in(self, contest: Contest) -> List<(Text, Claim)> {
   claim @are_open_in(contest, result)
 
@@ -503,21 +455,4 @@ pub spec fn State.are_open_in(self, contest: Contest, found: [(Text, Claim)]) ->
 spec fn is_open_in(filed: Claim, contest: Contest) -> Bool {
   filed.status is :open
     and contest == (filed.session_id, Int(filed.part.instrument), name_key(filed.part.name))
-}
-
-pub fn State.overlaps_others_credit(self, filed: Claim) -> Bool {
-  claim result == brief.overlaps_others_credit(self, filed)
-
-  if filed.status is not :open { return false }
-  by_known_credit = @credits_on(filed.session_id).any(((_, credit)) => {
-    instruments.are_same(credit.part, filed.part)
-      and overlaps(credit.songs, filed.songs)
-      and @account_for(credit.name) != filed.claimant_id
-  })
-
-  by_known_credit or @accepted_claims_on(filed.session_id).any(((_, other)) => {
-    instruments.are_same(other.part, filed.part)
-      and overlaps(other.granted(), filed.songs)
-      and other.claimant_id != filed.claimant_id
-  })
 }
