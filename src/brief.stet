@@ -4,7 +4,8 @@
 import server/private_rows
 import ../share/parts { Part }
 import ../share/tracks { Track }
-import ./records { are_spelled_alike, Claim, Credit, name_key, share_two_words, Statement }
+import ./naming { are_spelled_alike, name_key, share_two_words }
+import ./records { Claim, Credit, Statement }
 import ./state { State }
 
 // ## Songs

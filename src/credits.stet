@@ -6,8 +6,9 @@ import ../share/sources { Source }
 import ../share/tracks { Track }
 import ./access
 import ./instruments
+import ./naming { name_key }
 import ./notices
-import ./records { Credit, Name, name_key, SongIds }
+import ./records { Credit, Name, SongIds }
 import ./room
 import ./room { Played }
 import ./sessions { Heading }

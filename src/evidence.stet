@@ -3,7 +3,8 @@
 // at once.
 import server/private_rows
 import ./brief
-import ./records { Claim, Credit, Name, name_key, Statement, Verdict }
+import ./naming { goes_by, name_key, resembles }
+import ./records { Claim, Credit, Name, Statement, Verdict }
 import ./state { State }
 import ./support { has_seat, owes_seat, Person, Seat, Tally }
 
@@ -255,7 +256,7 @@ pub fn Evidence.near_names(self, db: State, witness_id: Str) -> List<Name> {
     if seat.player != :account(witness_id) { continue }
     for at, name in seat.vouchers {
       is_taken = seat.relied_on[at] == :account(@claimant) and db.account_for(name) is none
-      if is_taken and not db.goes_by(@claimant, name) { found[name_key(name)] = name }
+      if is_taken and not goes_by(db, @claimant, name) { found[name_key(name)] = name }
     }
   }
 
@@ -273,7 +274,7 @@ fn voucher_named(db: State, name: Str, claimant_id: Str) -> Person {
 
   person = person_named(db, name)
   if person is :account(_) { return person }
-  if db.goes_by(claimant_id, name) or db.resembles(claimant_id, name) {
+  if goes_by(db, claimant_id, name) or resembles(db, claimant_id, name) {
     return :account(claimant_id)
   }
 

@@ -3,7 +3,7 @@ import calls
 import unicode
 import ../share/parts { Instrument, InstrumentName, Part }
 import ./brief
-import ./records { are_spelled_alike, letters_of, name_key }
+import ./naming { are_spelled_alike, letters_of, name_key }
 
 // Use this and not `==`, which would tell "Vibraphone" from "vibraphone".
 pub fn are_same(one: Part, other: Part) -> Bool {

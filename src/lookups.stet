@@ -6,7 +6,7 @@ import calls
 import ../share/parts { Part }
 import ../share/tracks { Track }
 import ./brief
-import ./records { are_spelled_alike, share_two_words, Song, SongIds }
+import ./records { Song, SongIds }
 
 // ## Names
 
@@ -24,19 +24,6 @@ pub fn State.names_of(self, account_id: Str) -> List<Text> {
   var found = @matches.all_with_key(it => it.account, account_id).keys()
   found.push(@name_of(account_id))
   found + (@former_names.get(account_id) else []).map(name => Text(name))
-}
-
-pub fn State.goes_by(self, account_id: Str, name: Str) -> Bool {
-  claim result == brief.goes_by(self, account_id, name)
-
-  @names_of(account_id).any(own => are_spelled_alike(name, own))
-}
-
-pub fn State.resembles(self, account_id: Str, name: Str) -> Bool {
-  claim result == brief.resembles(self, account_id, name)
-
-  own = @names_of(account_id).first_where(it => share_two_words(name, it))
-  own is not none
 }
 
 pub fn State.account_for(self, name: Str) -> Text? { @matches.get(name_key(name)) }

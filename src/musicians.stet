@@ -5,8 +5,8 @@ import fields
 import text_search
 import server/backend { Staff, Tx }
 import ./access
+import ./naming { looks_like, name_key, Spelling }
 import ./notices
-import ./records { letters_of, name_key }
 import ./state { State }
 
 // `account_id` is none until the name is matched.
@@ -28,7 +28,7 @@ export query list(staff: Staff, db: State) -> List<Musician> {
   accounts = db.names.all().map(row => (row.key(), Spelling(row.value())))
   archive_names(db, staff).map((key, name) => {
     (account_id, spelling) = (db.matches.get(key), Spelling(name))
-    similar = accounts.filter(((_, theirs)) => account_id is none and are_alike(spelling, theirs))
+    similar = accounts.filter(((_, theirs)) => account_id is none and looks_like(spelling, theirs))
     Musician {
       key,
       name,
@@ -55,19 +55,6 @@ fn archive_names(db: State, staff: Staff) -> Map<Text, Text> {
   }
 
   found
-}
-
-// This is worked out once for each name, since every name is compared with every account.
-data Spelling { letters: Text, words: List<Text> }
-
-fn Spelling.new(name: Str) -> Spelling {
-  words = text_search.fold(name).words().list().map(word => Text(word))
-  Spelling { letters: letters_of(name), words }
-}
-
-// Credits often have a nickname in the middle, so two words in common are enough.
-fn are_alike(one: Spelling, other: Spelling) -> Bool {
-  one.letters == other.letters or one.words.count(word => other.words.has(word)) >= 2
 }
 
 const max_suggestions = 8

@@ -9,10 +9,6 @@ import ./studio { confirm, musician, open_studio, unmatched }
 
 with scenarios
 
-expect are_alike(Spelling("Lloyd “Tick” Brown"), Spelling("lloyd brown"))
-expect are_alike(Spelling("Sticks"), Spelling("STICKS"))
-expect not are_alike(Spelling("Lloyd Brown"), Spelling("Lloyd Reid"))
-
 test "joining under a credited name gives nothing until the archivist matches it" with test_tabs {
   play(() => {
     (studio, winston) = (open_studio(), joined("winston"))

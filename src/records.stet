@@ -2,82 +2,13 @@
 import codec
 import fields
 import sha256
-import text_search
 import time
-import unicode
 import server/store
 import ../share/parts { Part }
 import ../share/sources { Source }
 
 pub type Name = Text
   where not it.is_blank() and it.char_count() <= 100, "Enter a name of up to 100 characters."
-
-// Two spellings are one name if they differ only in capitals, spaces or punctuation. A phone curls
-// the quotes around a nickname, and a desk keyboard doesn't.
-pub fn name_key(name: Str) -> Text {
-  var plain = unicode.name_key(name)
-  for mark in ["\"", "“", "”", "'", "‘", "’", ".", ","] { plain = plain.replace(mark, " ") }
-  plain.words().list().join(" ")
-}
-
-expect name_key("Lloyd “Tick” O’Neil Jr.") == name_key(` lloyd  "tick" o'neil jr`)
-expect name_key("‘Tick’ Ó Néill, Lloyd") == name_key("tick ó néill lloyd")
-expect name_key("Lloyd O'Neil") != name_key("Lloyd O'Neil Jr.")
-
-// Whether these could be one person's name, as "J.J. O'Neil" and "JJ ONeil" could. It's looser than
-// `name_key`, so it may discount a confirmation or raise a caution, but never give anyone a credit.
-pub fn are_spelled_alike(name: Str, other: Str) -> Bool { letters_of(name) == letters_of(other) }
-
-// Unicode counts the apostrophe in OʼNeil as a modifier letter.
-pub fn letters_of(name: Str) -> Text {
-  var letters = ""
-  for c in text_search.fold(name_key(name)).chars {
-    if unicode.is_word_char(c) and unicode.category(c) is not :modifier_letter {
-      letters.push_char(c)
-    }
-  }
-
-  letters
-}
-
-// Whether these have two different words in common, as "Delroy “Bassie” Grant" and "Grant, Delroy"
-// have. It may discount a confirmation, and does nothing else.
-pub fn share_two_words(name: Str, other: Str) -> Bool {
-  (words, other_words) = (words_of(name), words_of(other))
-  Set.of(words.filter(word => has_word(other_words, word))).size >= 2
-    or Set.of(other_words.filter(word => has_word(words, word))).size >= 2
-}
-
-// O'Neil and U-Roy are each one word, so that two people don't share two by a surname alone.
-fn words_of(name: Str) -> List<Text> {
-  var spaced = ""
-  for c in text_search.fold(name).chars {
-    if unicode.is_word_char(c) {
-      spaced.push_char(c)
-    } else if not is_within_word(c) {
-      spaced.push(' ')
-    }
-  }
-
-  spaced.words().list().map(letters_of).filter(word => not word.is_empty())
-}
-
-fn is_within_word(c: Char) -> Bool {
-  c is '\'' | '‘' | '’' | '-' | '‐' | '‑' or unicode.category(c) is :format
-}
-
-// A word may be in pieces, as JJ is in "J.J. Brown", and O'Neil is in a match's key.
-fn has_word(words: [Text], word: Str) -> Bool {
-  for start in 0..words.size {
-    var rest = word
-    for piece in words[start..] {
-      rest = rest.strip_prefix(piece) else break
-      if rest.is_empty() { return true }
-    }
-  }
-
-  false
-}
 
 pub type Title = Text
   where not it.is_blank() and it.char_count() <= 120, "Enter a title of up to 120 characters."

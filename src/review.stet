@@ -7,6 +7,7 @@ import ./access
 import ./brief
 import ./decisions { Grounds }
 import ./evidence { Evidence, is_true_tally }
+import ./naming { are_namesakes }
 import ./overlap { overlaps_claim }
 import ./records { Claim, Decision, Name, SongIds, Statement, Status, Verdict }
 import ./reminders { Reminders }
@@ -213,9 +214,4 @@ fn stake(db: State, witness_id: Str, parts: [Played], filed: Claim) -> Stake? {
   }
 
   if rivals.is_contesting(db, witness_id, filed) { :claims_part } else { none }
-}
-
-// Two such accounts may be one person, which only the archivist can find out.
-fn are_namesakes(db: State, one_id: Str, other_id: Str) -> Bool {
-  one_id != other_id and db.names_of(one_id).any(name => db.goes_by(other_id, name))
 }

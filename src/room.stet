@@ -4,8 +4,9 @@ import ../share/parts { Part }
 import ../share/tracks { Track }
 import ./brief
 import ./instruments
+import ./naming { name_key }
 import ./overlap { overlaps_claim }
-import ./records { Claim, Credit, name_key, SongIds }
+import ./records { Claim, Credit, SongIds }
 import ./state { State }
 
 // `id` is the credit's, or the claim's if there's no `known` credit. `account_id` is none if the

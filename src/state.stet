@@ -7,7 +7,8 @@ import server/private_rows { Private }
 import server/saved_state
 import server/store
 import ./instruments
-import ./records { Claim, Credit, Name, name_key, Recipients, Reminder, Session, Statement }
+import ./naming { name_key }
+import ./records { Claim, Credit, Name, Recipients, Reminder, Session, Statement }
 import ./roles
 import ./roles { Role }
 import ./rules

@@ -82,3 +82,19 @@ expect share_two_words("Delroy A.Grant", "Delroy Grant")
 expect not share_two_words("Patrick O'Neil", each("Lloyd O'Neil", "lloyd o neil"))
 expect not share_two_words("Delroy Grantham", "Delroy Grant")
 expect not share_two_words("- … -", "- … -")
+
+expect looks_like(Spelling("Lloyd “Tick” Brown"), Spelling("lloyd brown"))
+expect looks_like(Spelling("Sticks"), Spelling("STICKS"))
+expect not looks_like(Spelling("Lloyd Brown"), Spelling("Lloyd Reid"))
+
+test "a hint under Names and a discount are different rules of two words in common" {
+  (name, is_hinted, is_discounted) = each(
+    ("Delroy “Bassie” Grant", true, true),
+    ("Grant, Delroy", false, true),
+    ("Grant Grant", true, false),
+    ("D. Grant", false, false),
+  )
+
+  expect looks_like(Spelling(name), Spelling("Delroy Grant")) == is_hinted
+  expect share_two_words(name, "Delroy Grant") == is_discounted
+}
