@@ -172,3 +172,27 @@ test "two words in common don't make a witness the claimant's namesake" with tes
     expect tab.texts(css(".support")) == ["1 independent"] and tab.count(css(".caution")) == 0
   })
 }
+
+test "a review calls someone by their last known credit, or else as the archivist first named them" {
+  play(() => {
+    (studio, gladys) = (open_studio(), joined("gladys"))
+    winston = studio.player("winston", :drums, on_word_of: ["old joe", "Miss G", "PAT"])
+    _ = studio.player("pat", :flute, on_word_of: ["Old Joe", "winston"])
+    studio.credit("Sticks", :percussion, on_word_of: ["OLD JOE"])
+    studio.match_name("Sticks", "winston")
+    studio.match_name("Miss G", "gladys")
+    hers = studio.claim_by(gladys, :piano)
+    studio.accept(hers, other_evidence: "He rang.", on_word_of: ["Old  Joe", "Hortense"])
+    errol = joined("errol")
+    his = studio.claim_by(errol, :organ)
+    confirm(gladys, his)
+    studio.accept(his, other_evidence: "A photograph.")
+
+    id = studio.claim_by(joined("delroy"), :bass)
+    for witness in [winston, gladys, errol] { confirm(witness, id) }
+    review = studio.archivist.send(Server.review.of_part(studio.session_id, Part(:bass)))
+    expect review.cases[0].testimony.map(
+      said => "{said.witness}: {said.vouchers.map(it => copy it.name).join(", ")}"
+    ) == ["Miss G: old joe, Hortense", "Sticks: old joe, Miss G, pat", "errol: Miss G"]
+  })
+}
