@@ -6,13 +6,13 @@ import ./brief
 import ./naming { goes_by, name_key, resembles }
 import ./records { Claim, Credit, Name, Statement, Verdict }
 import ./state { State }
-import ./support { has_seat, owes_seat, Person, Seat, Tally }
+import ./support { has_seat, includes, owes_seat, Person, Reliance, Seat, Tally }
 
-// `statements` is by witness. `names` has a name to show for everyone whom the seats mention.
+// `statements` is by witness. `names` has what the archivist calls those whom the seats mention.
 pub data Evidence {
   claimant: Text,
-  seats: List<Seat> = [],
-  names: Map<Person, Text> = Map(),
+  seats: List<Seat>,
+  names: Map<Person, Text>,
   statements: Map<Text, Statement>,
   tally: Tally,
 }
@@ -37,8 +37,7 @@ pub fn gather(db: State, claim_id: Str, filed: Claim) -> Evidence {
   claim result.is_about(db, claim_id, filed)
   claim is_true_tally(db, claim_id, filed, result.tally)
 
-  var names = Map<Person, Text>()
-  seats = known_seats(db, filed, edit names) + accepted_seats(db, filed, edit names)
+  seats = known_seats(db, filed) + accepted_seats(db, filed)
   statements = statements_on(db, claim_id)
   prove every id: Text {
     support.is_independent(seats, filed.claimant_id, id) == brief.is_independent(db, filed, id)
@@ -54,8 +53,8 @@ pub fn gather(db: State, claim_id: Str, filed: Claim) -> Evidence {
   Evidence {
     claimant: filed.claimant_id,
     tally: tally(seats, filed, statements),
+    names: names_in(seats),
     seats,
-    names,
     statements,
   }
 }
@@ -152,7 +151,7 @@ spec fn has_two(
   }
 }
 
-fn known_seats(db: State, filed: Claim, edit names: Map<Person, Text>) -> List<Seat> {
+fn known_seats(db: State, filed: Claim) -> List<Seat> {
   claim every id: Text {
     has_seat(result, id) == brief.has_known_credit(db, filed.session_id, id)
   }
@@ -162,20 +161,7 @@ fn known_seats(db: State, filed: Claim, edit names: Map<Person, Text>) -> List<S
       == brief.owes_known_credit(db, filed.session_id, id, filed.claimant_id)
   }
 
-  credits = db.credits_on(filed.session_id)
-  seats = credits.map(((_, credit)) => known_seat(db, credit, filed.claimant_id))
-  for at, (_, credit) in credits {
-    names[seats[at].player] = credit.name
-    add_voucher_names(edit names, seats[at])
-  }
-
-  seats
-}
-
-fn add_voucher_names(edit names: Map<Person, Text>, seat: Seat) {
-  for at, name in seat.vouchers {
-    if not names.has(seat.relied_on[at]) { names[seat.relied_on[at]] = name }
-  }
+  db.credits_on(filed.session_id).map(((_, credit)) => known_seat(db, credit, filed.claimant_id))
 }
 
 fn known_seat(db: State, credit: Credit, claimant_id: Str) -> Seat {
@@ -183,18 +169,17 @@ fn known_seat(db: State, credit: Credit, claimant_id: Str) -> Seat {
     (result.player == :account(id)) == brief.is_matched(db, credit.name, id)
   }
 
-  claim result.relied_on.has(:account(claimant_id))
+  claim includes(result.relied_on, claimant_id)
     == (any name in credit.vouchers() { brief.is_claimants_name(db, name, claimant_id) })
 
-  vouchers = credit.vouchers()
   Seat {
     player: person_named(db, credit.name),
-    relied_on: vouchers.map(name => voucher_named(db, name, claimant_id)),
-    vouchers,
+    credited_as: credit.name,
+    relied_on: named_vouchers(db, credit.vouchers(), claimant_id),
   }
 }
 
-fn accepted_seats(db: State, filed: Claim, edit names: Map<Person, Text>) -> List<Seat> {
+fn accepted_seats(db: State, filed: Claim) -> List<Seat> {
   claim every id: Text {
     has_seat(result, id) == brief.has_accepted_claim(db, filed.session_id, id)
   }
@@ -204,63 +189,42 @@ fn accepted_seats(db: State, filed: Claim, edit names: Map<Person, Text>) -> Lis
       == brief.owes_accepted_claim(db, filed.session_id, id, filed.claimant_id)
   }
 
-  claims = db.accepted_claims_on(filed.session_id)
-  seats = claims.map(((id, other)) => accepted_seat(db, id, other, filed.claimant_id))
-  for seat in seats { add_voucher_names(edit names, seat) }
-  seats
+  db.accepted_claims_on(filed.session_id)
+    .map(((id, other)) => accepted_seat(db, id, other, filed.claimant_id))
 }
 
 // Such a credit rests on those whom the archivist named, and on everyone who confirmed the claim,
 // whether or not they were counted.
 fn accepted_seat(db: State, claim_id: Str, accepted: Claim, claimant_id: Str) -> Seat {
   claim result.player == :account(accepted.claimant_id)
-  claim result.relied_on.has(:account(claimant_id))
+  claim includes(result.relied_on, claimant_id)
     == (brief.has_confirmed(db, claim_id, claimant_id)
       or (any name in accepted.vouchers() { brief.is_claimants_name(db, name, claimant_id) }))
 
-  vouchers = accepted.vouchers()
-  named = vouchers.map(name => voucher_named(db, name, claimant_id))
   Seat {
     player: :account(accepted.claimant_id),
-    relied_on: named + confirmers(db, claim_id),
-    vouchers,
+    relied_on: named_vouchers(db, accepted.vouchers(), claimant_id) + confirmers(db, claim_id),
   }
 }
 
-fn confirmers(db: State, claim_id: Str) -> List<Person> {
+fn confirmers(db: State, claim_id: Str) -> List<Reliance> {
   claim every id: Text {
-    result.has(:account(id)) == brief.has_confirmed(db, claim_id, id)
+    includes(result, id) == brief.has_confirmed(db, claim_id, id)
   }
 
-  var found = List<Person>()
+  var found = List<Reliance>()
   for witness, statement in statements_on(db, claim_id) {
-    if statement.verdict is :confirm { found.push(:account(witness)) }
+    if statement.verdict is :confirm { found.push(Reliance { voucher: :account(witness) }) }
   }
 
   found
 }
 
-pub fn Evidence.name_of(self, db: State, person: Person) -> Text {
-  if @names.get(person) is some(name) { return name }
-  match person {
-    :account(id) => db.name_of(id)
-    :unmatched(key) => key
-  }
-}
+fn named_vouchers(db: State, names: [Name], claimant_id: Str) -> List<Reliance> {
+  claim includes(result, claimant_id)
+    == (any name in names { brief.is_claimants_name(db, name, claimant_id) })
 
-// The unmatched names behind this witness's credits that are only like the claimant's, and are
-// taken to be theirs.
-pub fn Evidence.near_names(self, db: State, witness_id: Str) -> List<Name> {
-  var found = Map<Text, Name>()
-  for seat in @seats {
-    if seat.player != :account(witness_id) { continue }
-    for at, name in seat.vouchers {
-      is_taken = seat.relied_on[at] == :account(@claimant) and db.account_for(name) is none
-      if is_taken and not goes_by(db, @claimant, name) { found[name_key(name)] = name }
-    }
-  }
-
-  found.values()
+  names.map(name => Reliance { voucher: voucher_named(db, name, claimant_id), named_as: copy name })
 }
 
 fn person_named(db: State, name: Str) -> Person {
@@ -279,4 +243,44 @@ fn voucher_named(db: State, name: Str, claimant_id: Str) -> Person {
   }
 
   person
+}
+
+// ## The names that a review shows
+
+// Each goes by the name on their last known credit here, or else by the first that was given.
+fn names_in(seats: [Seat]) -> Map<Person, Text> {
+  var names = Map<Person, Text>()
+  for seat in seats {
+    if seat.credited_as is some(name) { names[seat.player] = name }
+    for reliance in seat.relied_on {
+      name = reliance.named_as else continue
+      if not names.has(reliance.voucher) { names[reliance.voucher] = name }
+    }
+  }
+
+  names
+}
+
+pub fn Evidence.name_of(self, db: State, person: Person) -> Text {
+  if @names.get(person) is some(name) { return name }
+  match person {
+    :account(id) => db.name_of(id)
+    :unmatched(key) => key
+  }
+}
+
+// The unmatched names behind this witness's credits that are only like the claimant's, and are
+// taken to be theirs.
+pub fn Evidence.near_names(self, db: State, witness_id: Str) -> List<Name> {
+  var found = Map<Text, Name>()
+  for seat in @seats {
+    if seat.player != :account(witness_id) { continue }
+    for reliance in seat.relied_on {
+      name = reliance.named_as else continue
+      is_taken = reliance.voucher == :account(@claimant) and db.account_for(name) is none
+      if is_taken and not goes_by(db, @claimant, name) { found[name_key(name)] = name }
+    }
+  }
+
+  found.values()
 }

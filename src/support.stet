@@ -7,9 +7,12 @@ import ./records { Name, SongIds, Verdict }
 pub type Person = account(Text) | unmatched(Text)
 
 // One credit on the session: whose it is, and those whose word it rests on. A player who has
-// several credits has a seat for each. `vouchers` are the names that the archivist gave for it, as
-// she spelled them, and `relied_on` begins with those people.
-pub data Seat { player: Person, relied_on: List<Person> = [], vouchers: List<Name> = [] }
+// several credits has a seat for each. `credited_as` is none if it comes from an accepted claim.
+pub data Seat { player: Person, credited_as: Name? = none, relied_on: List<Reliance> = [] }
+
+// Someone whose word a credit rests on. `named_as` is the name that the archivist gave, as she
+// spelled it, and is none for a witness who confirmed the credit's claim.
+pub data Reliance { voucher: Person, named_as: Name? = none }
 
 // Where a witness stands toward one claimant.
 pub type Standing = independent | is_claimant | not_credited | relied_on_claimant
@@ -20,7 +23,7 @@ pub fn standing(seats: [Seat], claimant: Str, witness: Str) -> Standing {
   if witness == claimant { return :is_claimant }
   (player, voucher) = (Person.account(witness), Person.account(claimant))
   if not seats.any(seat => seat.player == player) { return :not_credited }
-  if seats.any(seat => seat.player == player and seat.relied_on.has(voucher)) {
+  if seats.any(seat => seat.player == player and seat.relied_on.any(it => it.voucher == voucher)) {
     return :relied_on_claimant
   }
 
@@ -32,8 +35,8 @@ pub fn relied_on(seats: [Seat], player: Person) -> List<Person> {
   var found = List<Person>()
   for seat in seats {
     if seat.player != player { continue }
-    for voucher in seat.relied_on {
-      if not found.has(voucher) { found.push(voucher) }
+    for reliance in seat.relied_on {
+      if not found.has(reliance.voucher) { found.push(reliance.voucher) }
     }
   }
 
@@ -105,8 +108,12 @@ pub spec fn has_seat(seats: [Seat], witness: Str) -> Bool {
 
 pub spec fn owes_seat(seats: [Seat], witness: Str, claimant: Str) -> Bool {
   any seat in seats {
-    seat.player == :account(witness) and seat.relied_on.has(:account(claimant))
+    seat.player == :account(witness) and includes(seat.relied_on, claimant)
   }
+}
+
+pub spec fn includes(relied_on: [Reliance], account_id: Str) -> Bool {
+  any reliance in relied_on { reliance.voucher == :account(account_id) }
 }
 
 // The harm to rule out is a claimant who makes their own evidence. Take one who has a friend in the
@@ -121,7 +128,7 @@ pub proof fn one_friend_is_never_enough(
   require every seat in seats {
     seat.player == :account(claimant)
       or seat.player == :account(friend)
-      or seat.relied_on.has(:account(claimant))
+      or includes(seat.relied_on, claimant)
   }
 
   claim not tally(seats, claimant, verdicts).is_ready

@@ -1,7 +1,10 @@
 fn accounts(ids: [Str]) -> List<Person> { ids.map(id => Person.account(id)) }
 
-fn seat_of(player: Str, relied_on: [Str] = []) -> Seat {
-  Seat { player: :account(player), relied_on: accounts(relied_on) }
+fn seat_of(player: Str, vouchers: [Str] = []) -> Seat {
+  Seat {
+    player: :account(player),
+    relied_on: vouchers.map(id => Reliance { voucher: :account(id) }),
+  }
 }
 
 // Delroy is the claimant. Cedric's only credit rests on his word, and so does Pat's second.
@@ -44,7 +47,7 @@ test "a dispute is counted, and doesn't stop a claim from being ready" {
 fn seats_from(lines: [Str]) -> List<Seat> {
   lines.map(line => Seat {
     player: :account(line[..1]),
-    relied_on: line[2..].chars.list().map(c => Person.account("{c}")),
+    relied_on: line[2..].chars.list().map(c => Reliance { voucher: :account("{c}") }),
   })
 }
 
