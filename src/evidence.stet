@@ -4,9 +4,9 @@
 import server/private_rows
 import ./brief
 import ./naming { goes_by, name_key, resembles }
-import ./records { Claim, Credit, Name, Statement, Verdict }
+import ./records { Claim, Credit, Name, Statement }
 import ./state { State }
-import ./support { has_seat, includes, owes_seat, Person, Reliance, Seat, Tally }
+import ./support { has_seat, has_two, includes, owes_seat, Person, Reliance, Seat, Tally }
 
 // `statements` is by witness. `names` has what the archivist calls those whom the seats mention.
 pub data Evidence {
@@ -43,19 +43,33 @@ pub fn gather(db: State, claim_id: Str, filed: Claim) -> Evidence {
     support.is_independent(seats, filed.claimant_id, id) == brief.is_independent(db, filed, id)
   }
 
-  prove has_two(seats, filed.claimant_id, statements, none)
-    == brief.is_confirmed_twice(db, claim_id, filed)
-  prove every song in filed.songs {
-    has_two(seats, filed.claimant_id, statements, song)
-      == brief.is_supported(db, claim_id, filed, song)
-  }
-
+  proof seats_count_as_rows_do(db, claim_id, filed, seats, statements)
   Evidence {
     claimant: filed.claimant_id,
-    tally: tally(seats, filed, statements),
+    tally: support.tally(seats, filed.claimant_id, filed.songs, statements),
     names: names_in(seats),
     seats,
     statements,
+  }
+}
+
+proof fn seats_count_as_rows_do(
+  db: State,
+  claim_id: Str,
+  filed: Claim,
+  seats: [Seat],
+  statements: Map<Text, Statement>,
+) {
+  require every id: Text { statements.get(id) == brief.statement(db, claim_id, id) }
+  require every id: Text {
+    support.is_independent(seats, filed.claimant_id, id) == brief.is_independent(db, filed, id)
+  }
+
+  claim has_two(seats, filed.claimant_id, statements, none)
+    == brief.is_confirmed_twice(db, claim_id, filed)
+  claim every song in filed.songs {
+    has_two(seats, filed.claimant_id, statements, song)
+      == brief.is_supported(db, claim_id, filed, song)
   }
 }
 
@@ -84,71 +98,6 @@ fn statements_on(db: State, claim_id: Str) -> Map<Text, Statement> {
   }
 
   found
-}
-
-fn tally(seats: [Seat], filed: Claim, statements: Map<Text, Statement>) -> Tally {
-  claim every song: Text {
-    result.supported.has(song)
-      == (filed.songs.has(song) and has_two(seats, filed.claimant_id, statements, song))
-  }
-
-  claim result.is_ready
-    == (if filed.songs.is_empty() {
-      has_two(seats, filed.claimant_id, statements, none)
-    } else {
-      not result.supported.is_empty()
-    })
-
-  whole = tally_on(seats, filed.claimant_id, statements, none)
-  supported =
-    filed.songs.filter(song => tally_on(seats, filed.claimant_id, statements, song).is_ready)
-  is_ready = if filed.songs.is_empty() { whole.is_ready } else { not supported.is_empty() }
-  Tally { ..whole, is_ready, supported }
-}
-
-// With no `song`, this counts every statement.
-fn tally_on(seats: [Seat], claimant: Str, statements: Map<Text, Statement>, song: Text?) -> Tally {
-  claim result.is_ready == has_two(seats, claimant, statements, song)
-
-  var verdicts = Map<Text, Verdict>()
-  for witness, statement in statements {
-    if covers(statement, song) { verdicts[witness] = statement.verdict }
-  }
-
-  prove every id: Text {
-    verdicts.get(id)
-      == (if statements.get(id) is some(said) and covers(said, song) {
-        some(said.verdict)
-      } else {
-        none
-      })
-  }
-
-  support.tally(seats, claimant, verdicts)
-}
-
-fn covers(statement: Statement, song: Text?) -> Bool {
-  if song is some(id) { statement.songs.has(id) } else { true }
-}
-
-spec fn has_two(
-  seats: [Seat],
-  claimant: Str,
-  statements: Map<Text, Statement>,
-  song: Text?,
-) -> Bool {
-  opaque
-  any one, first in statements {
-    any other, second in statements {
-      one != other
-        and first.verdict is :confirm
-        and second.verdict is :confirm
-        and covers(first, song)
-        and covers(second, song)
-        and support.is_independent(seats, claimant, one)
-        and support.is_independent(seats, claimant, other)
-    }
-  }
 }
 
 fn known_seats(db: State, filed: Claim) -> List<Seat> {

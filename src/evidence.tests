@@ -13,7 +13,7 @@ import ./desk
 import ./main { play }
 import ./musicians { Match }
 import ./people { id_of }
-import ./records { Name, Status }
+import ./records { Name, Status, Verdict }
 import ./reminders
 import ./review
 import ./songs

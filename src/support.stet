@@ -1,7 +1,7 @@
 // Which confirmations are independent, and when a claim is ready for a decision. These are pure
 // functions, and evidence.stet finds the facts for them.
 import fields
-import ./records { Name, SongIds, Verdict }
+import ./records { Name, SongIds, Statement }
 
 // An account's id, or the `name_key` of a name that has no account.
 pub type Person = account(Text) | unmatched(Text)
@@ -73,27 +73,74 @@ pub data Tally {
 
 pub Tally is fields.Fields
 
-// `verdicts` has each witness's answer, about a whole claim or one of its songs.
-pub fn tally(seats: [Seat], claimant: Str, verdicts: Map<Text, Verdict>) -> Tally {
-  claim result.is_ready == (any one, first in verdicts {
-    any other, second in verdicts {
+// `songs` are those that were claimed, and `statements` is by witness.
+pub fn tally(
+  seats: [Seat],
+  claimant: Str,
+  songs: [Text],
+  statements: Map<Text, Statement>,
+) -> Tally {
+  claim every song: Text {
+    result.supported.has(song) == (songs.has(song) and has_two(seats, claimant, statements, song))
+  }
+
+  claim result.is_ready
+    == (if songs.is_empty() {
+      has_two(seats, claimant, statements, none)
+    } else {
+      not result.supported.is_empty()
+    })
+
+  confirmations = count_independent(seats, claimant, statements, none)
+  supported = songs.filter(song => count_independent(seats, claimant, statements, song) >= 2)
+  Tally {
+    confirmations,
+    discounted: statements.count((_, said) => said.verdict is :confirm) - confirmations,
+    disputes: statements.count((_, said) => said.verdict is :dispute),
+    is_ready: if songs.is_empty() { confirmations >= 2 } else { not supported.is_empty() },
+    supported,
+  }
+}
+
+// How many witnesses confirm this song independently, or with no `song`, the claim itself.
+fn count_independent(
+  seats: [Seat],
+  claimant: Str,
+  statements: Map<Text, Statement>,
+  song: Text?,
+) -> Int {
+  claim (result >= 2) == has_two(seats, claimant, statements, song)
+
+  statements.count((witness, said) => {
+    said.verdict is :confirm
+      and covers(said, song)
+      and standing(seats, claimant, witness) is :independent
+  })
+}
+
+fn covers(statement: Statement, song: Text?) -> Bool {
+  if song is some(id) { statement.songs.has(id) } else { true }
+}
+
+// ## For the proofs
+
+pub spec fn has_two(
+  seats: [Seat],
+  claimant: Str,
+  statements: Map<Text, Statement>,
+  song: Text?,
+) -> Bool {
+  opaque
+  any one, first in statements {
+    any other, second in statements {
       one != other
-        and first is :confirm
-        and second is :confirm
+        and first.verdict is :confirm
+        and second.verdict is :confirm
+        and covers(first, song)
+        and covers(second, song)
         and is_independent(seats, claimant, one)
         and is_independent(seats, claimant, other)
     }
-  })
-
-  confirmations = verdicts.count((witness, verdict) => {
-    verdict is :confirm and standing(seats, claimant, witness) is :independent
-  })
-
-  Tally {
-    confirmations,
-    discounted: verdicts.count((_, verdict) => verdict is :confirm) - confirmations,
-    disputes: verdicts.count((_, verdict) => verdict is :dispute),
-    is_ready: confirmations >= 2,
   }
 }
 
@@ -119,11 +166,16 @@ pub spec fn includes(relied_on: [Reliance], account_id: Str) -> Bool {
 // The harm to rule out is a claimant who makes their own evidence. Take one who has a friend in the
 // room, and has spoken for everyone else there. Whoever answers, and however many credits any of
 // them has, the claim isn't ready.
+//
+// The lemma of this name in brief.stet doesn't cover this one. That is about the saved rows, and
+// needs the claimant's name to be matched. This also holds where an unmatched name was taken to be
+// theirs.
 pub proof fn one_friend_is_never_enough(
   seats: [Seat],
   claimant: Str,
   friend: Str,
-  verdicts: Map<Text, Verdict>,
+  songs: [Text],
+  statements: Map<Text, Statement>,
 ) {
   require every seat in seats {
     seat.player == :account(claimant)
@@ -131,5 +183,5 @@ pub proof fn one_friend_is_never_enough(
       or includes(seat.relied_on, claimant)
   }
 
-  claim not tally(seats, claimant, verdicts).is_ready
+  claim not tally(seats, claimant, songs, statements).is_ready
 }

@@ -1,3 +1,5 @@
+import ./records { Verdict }
+
 fn accounts(ids: [Str]) -> List<Person> { ids.map(id => Person.account(id)) }
 
 fn seat_of(player: Str, vouchers: [Str] = []) -> Seat {
@@ -27,8 +29,14 @@ expect standing([Seat { player: :unmatched("winston") }], "delroy", "winston") i
 // Reliance only runs one way, so those whom Delroy spoke for can still have him as a witness.
 expect standing(seats, "cedric", "delroy") is :independent
 
+fn statement(verdict: Verdict, songs: SongIds = []) -> Statement {
+  Statement { verdict, words: "", at: Moment.epoch(), songs }
+}
+
+// Of a claim whose songs aren't known.
 fn tally_of(answers: [(Str, Verdict)]) -> Tally {
-  tally(seats, "delroy", Map.of(answers, ((witness, verdict)) => (Text(witness), verdict)))
+  statements = Map.of(answers, ((witness, verdict)) => (Text(witness), statement(verdict)))
+  tally(seats, "delroy", [], statements)
 }
 
 test "only independent confirmations count toward the two" {
@@ -41,6 +49,16 @@ test "only independent confirmations count toward the two" {
 test "a dispute is counted, and doesn't stop a claim from being ready" {
   expect tally_of([("winston", :confirm), ("gladys", :confirm), ("pat", :dispute)])
     == Tally { confirmations: 2, discounted: 0, disputes: 1, is_ready: true }
+}
+
+test "a claim that names songs is only ready if two independent witnesses tick the same one" {
+  (hers, supported): (SongIds, SongIds) = each((["two"], []), (["two", "one"], ["one"]))
+  var statements = Map<Text, Statement>()
+  statements["winston"] = statement(:confirm, songs: ["one"])
+  statements["gladys"] = statement(:confirm, songs: hers)
+  statements["cedric"] = statement(:confirm, songs: ["one", "two"])
+  expect tally(seats, "delroy", ["one", "two"], statements)
+    == Tally { confirmations: 2, discounted: 1, disputes: 0, is_ready: supported != [], supported }
 }
 
 // Each player's credit rests on the word of those after the colon, as in "a:bc".
