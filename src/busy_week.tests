@@ -2,17 +2,15 @@
 // its people and records are invented.
 import server/scenarios { TestClient }
 import ../share/parts { Part }
-import ./account { signed_in }
 import ./claims
-import ./records { Note, SessionDate, SessionDetails, SongIds, Verdict }
-import ./sessions
+import ./records { SessionDate, SessionDetails }
 import ./studio { answering, musician, Studio }
 
 pub data Week { studio: Studio, witness: TestClient, claimant: TestClient }
 
 pub fn busy_week() -> Week {
-  bus = session(last_bus, "Last Bus to Papine\nHold Your Corner\nPapine Version")
-  rain = session(rain_a_fall, "")
+  bus = Studio(last_bus, songs: "Last Bus to Papine\nHold Your Corner\nPapine Version")
+  rain = Studio(rain_a_fall)
   (winston, gladys) = (musician("Winston Blakely"), musician("Gladys Reid"))
   (cedric, delroy, errol) =
     (musician("Cedric Palmer"), musician("Delroy Grant"), musician("Errol Chin"))
@@ -50,16 +48,19 @@ pub fn busy_week() -> Week {
   _ = errol.send(
     Server.claims.make(rain.session_id, Part(:percussion), "Grater and a spoon, on both sides.")
   )
-  say(
-    winston,
-    delroys,
-    :confirm,
-    "Delroy stood right by my hi-hat. He came in his work boots.",
-    bus.song_ids([1, 3]),
-  )
-  say(gladys, delroys, :confirm, "I gave him the changes myself.", bus.song_ids([1, 2]))
-  say(cedric, delroys, :confirm, "Yes man, that was Delroy.", bus.song_ids([3]))
-  say(gladys, errols, :dispute, "Errol played on the 1971 cut, not this one.", [])
+  boots = "Delroy stood right by my hi-hat. He came in his work boots."
+  for (witness, answer) in [
+    (copy winston, answering(delroys, :confirm, boots, bus.song_ids([1, 3]))),
+    (
+      copy gladys,
+      answering(delroys, :confirm, "I gave him the changes myself.", bus.song_ids([1, 2])),
+    ),
+    (cedric, answering(delroys, :confirm, "Yes man, that was Delroy.", bus.song_ids([3]))),
+    (gladys, answering(errols, :dispute, "Errol played on the 1971 cut, not this one.")),
+  ] {
+    _ = witness.send(answer)
+  }
+
   Week { studio: bus, witness: winston, claimant: delroy }
 }
 
@@ -77,13 +78,4 @@ const rain_a_fall = SessionDetails {
   artist: "The Melody Brothers",
   date: SessionDate { year: 1971, month: 10 },
   producer: "Basil Thorne",
-}
-
-fn session(details: SessionDetails, songs: Note) -> Studio {
-  archivist = signed_in("archivist")
-  Studio { session_id: archivist.send(Server.sessions.add(details, songs)), archivist }
-}
-
-fn say(witness: TestClient, claim_id: Str, verdict: Verdict, words: Str, songs: SongIds) {
-  _ = witness.send(answering(claim_id, verdict, words, songs))
 }

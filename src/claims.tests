@@ -1,10 +1,11 @@
 import calls { Seen }
 import tasks
 import test_tabs { BrowserTab, css }
-import server/scenarios { checkpoint, kill, last_as_reply, start, wait }
+import server/scenarios { checkpoint, kill, start, wait }
 import ../share/parts { Instrument }
 import ./account { joined }
 import ./main { play }
+import ./notices { last_mail }
 import ./sessions
 import ./studio { open_studio, three_songs }
 
@@ -156,8 +157,7 @@ test "claims to other instruments are rivals only if they name the same one" wit
     wait(1m)
     errol.reload()
     expect errol.texts(css(".credits .part")) == ["Drums", "Steel pan"]
-    expect last_as_reply(since.outgoing_calls("MAIL errol@example.com")).body
-      .contains("accepted your claim to Steel pan on")
+    expect last_mail(since, "errol").contains("accepted your claim to Steel pan on")
   })
 }
 

@@ -234,10 +234,9 @@ test "a declined claim isn't reopened beside a new one to the same part" {
   play(() => {
     (studio, delroy) = (open_studio(), joined("delroy"))
     first = studio.claim_by(delroy, :bass)
-    studio.archivist.send(Server.decisions.decline(first, studio.grounds(first), "No trace of it."))
+    studio.decline(first)
     _ = studio.claim_by(delroy, :bass)
-    expect studio.archivist.send(Server.decisions.reopen(first, studio.grounds(first))) fails e
-      and e.message.contains("claimed this part again")
+    expect studio.reopen(first) fails e and e.message.contains("claimed this part again")
   })
 }
 
@@ -254,8 +253,7 @@ test "a declined claim isn't reopened once its claimant is credited with the par
       studio.match_name("Bassie", "delroy")
     }
 
-    expect studio.archivist.send(Server.decisions.reopen(first, studio.grounds(first))) fails e
-      and e.message == "They're already credited with this part."
+    expect studio.reopen(first) fails e and e.message == "They're already credited with this part."
   })
 }
 
@@ -316,7 +314,7 @@ test "a credit that's accepted on someone's word doesn't count for them, until i
       == Tally { confirmations: 1, discounted: 1, disputes: 0, is_ready: false }
     expect studio.tally(errols).is_ready
 
-    studio.archivist.send(Server.decisions.reopen(hers, studio.grounds(hers)))
+    studio.reopen(hers)
     studio.accept(hers, other_evidence: "A photograph")
     expect studio.tally(delroys).is_ready
     desk.reload()

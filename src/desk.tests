@@ -4,7 +4,6 @@ import server/scenarios { becomes_true }
 import ./account { joined, signed_in }
 import ./claims
 import ./credits
-import ./decisions
 import ./main { play }
 import ./people { id_of }
 import ./records { Name }
@@ -169,7 +168,7 @@ test "a declined claim isn't a credit, so it neither seats a witness nor spoils 
     studio.accept(errols, other_evidence: "A photograph.")
     confirm(errol, hers)
     expect studio.tally(hers).is_ready
-    studio.archivist.send(Server.decisions.reopen(errols, studio.grounds(errols)))
+    studio.reopen(errols)
     studio.decline(errols)
     expect studio.tally(hers)
       == Tally { confirmations: 1, discounted: 1, disputes: 0, is_ready: false }

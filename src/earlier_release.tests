@@ -13,7 +13,6 @@ import server/scenarios {
 import ../share/parts { Part }
 import ./account { mailed_code, signed_in }
 import ./claims
-import ./decisions
 import ./main { play }
 import ./notices { mail_count }
 import ./reminders
@@ -75,7 +74,7 @@ test "its unnamed claims are still rivals of each other, and not of a named one"
     // Such a claim can still be decided and reopened.
     id = copy returning("errol").send(Server.claims.mine())[0].id
     studio.decline(id)
-    studio.archivist.send(Server.decisions.reopen(id, studio.grounds(id)))
+    studio.reopen(id)
     studio.accept(id, other_evidence: "A photograph.")
     tab.reload()
     holders: Text = "Credited to Old Joe (songs not known) and errol (songs not known)."

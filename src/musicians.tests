@@ -1,7 +1,6 @@
 import test_tabs { BrowserTab, css }
 import server/scenarios
 import ./account { joined }
-import ./decisions
 import ./main { play }
 import ./people { id_of }
 import ./records { Name }
@@ -120,7 +119,7 @@ test "a name that a claim was accepted on is listed, and counts once it's matche
     expect not studio.tally(id).is_ready
 
     // A match is still listed once nothing mentions its name, so that it can be undone.
-    studio.archivist.send(Server.decisions.reopen(hers, studio.grounds(hers)))
+    studio.reopen(hers)
     expect studio.archivist.send(Server.musicians.suggest("")) == ["bassie", "winston"]
   })
 }

@@ -3,7 +3,6 @@ import server/scenarios { Checkpoint, checkpoint, kill, last_as_reply, start, wa
 import ./account { joined }
 import ./claims
 import ./credits { Entry }
-import ./decisions
 import ./main { play }
 import ./people { id_of }
 import ./studio { answering, confirm, open_studio }
@@ -101,7 +100,7 @@ test "a witness is told of a claim that was declined before their mail went, onc
     wait(2h)
     expect mail_count(since, "winston") == 0
 
-    studio.archivist.send(Server.decisions.reopen(id, studio.grounds(id)))
+    studio.reopen(id)
     wait(2h)
     expect mail_count(since, "winston") == 1
   })

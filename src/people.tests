@@ -13,12 +13,14 @@ import ./roles { Role }
 import ./studio { answering, open_studio }
 import ./review
 
-// Returns someone whom the archivist has invited, and their account's id.
+// Returns someone whom the archivist has invited, and their account's id. Their address is their
+// first name's.
 pub fn invited(name: Str, role: Role = :player) -> (TestClient, Text) {
   (archivist, since) = (signed_in("archivist"), checkpoint())
-  archivist.send(Server.people.invite(name, "{name}@example.com", role))
-  anonymous().send(Server.reset.set_password(mailed_code(name, since), "a-password"))
-  (signed_in(name), id_of(archivist, name))
+  first_name = name.cut(' ').0.lower_ascii()
+  archivist.send(Server.people.invite(name, "{first_name}@example.com", role))
+  anonymous().send(Server.reset.set_password(mailed_code(first_name, since), "a-password"))
+  (signed_in(first_name), id_of(archivist, first_name))
 }
 
 pub fn id_of(staff: TestClient, name: Str) -> Text {

@@ -64,7 +64,6 @@ test "a player finds sessions oldest first, by any words that they remember" wit
 test "sessions sort by producer, whatever the capitals, and by how many credits they have"
     with test_tabs {
   play(() => {
-    archivist = signed_in("archivist")
     catalog: List<(Title, Int, Text, List<Text>)> = [
       ("Rain", 1968, "Thorne", ["Winston"]),
       ("Last Bus", 1970, "lyn", []),
@@ -72,12 +71,11 @@ test "sessions sort by producer, whatever the capitals, and by how many credits 
     ]
 
     for (title, year, producer, players) in catalog {
-      details = SessionDetails { title, producer, date: SessionDate { year } }
-      studio = Studio { archivist, session_id: archivist.send(Server.sessions.add(details)) }
+      studio = Studio(SessionDetails { title, producer, date: SessionDate { year } })
       for name in players { studio.credit(name, :percussion) }
     }
 
-    tab = archivist.open_tab("/sessions")
+    tab = signed_in("archivist").open_tab("/sessions")
     tab.click("Producer")
     expect tab.texts(css(".session-title")) == ["Last Bus", "Ashes", "Rain"]
     tab.visit("/sessions?sort=-credit_count")

@@ -2,12 +2,13 @@
 // which Winston is credited with drums, songs not known, and Gladys with piano on song 1.
 import calls { Edit, Seen }
 import test_tabs { css }
-import server/scenarios { checkpoint, last_as_reply, TestClient, wait }
+import server/scenarios { checkpoint, TestClient, wait }
 import ./account { joined }
 import ./claims
 import ./credits { Entry }
 import ./decisions
 import ./main { play }
+import ./notices { last_mail }
 import ./records { Song }
 import ./songs
 import ./statements
@@ -237,10 +238,7 @@ test "an unsupported song needs other evidence, and one that's left out needs a 
     expect sheet.texts(css(".credits .songs"))
       == ["Songs not known", "1 “Last Bus”", "1 “Last Bus”"]
     wait(1m)
-    expect last_as_reply(since.outgoing_calls("MAIL delroy@example.com")).body
-        .words()
-        .list()
-        .join(" ")
+    expect last_mail(since, "delroy").words().list().join(" ")
       == "The archivist has accepted your claim to bass on “Papine sides”. Granted: 1 “Last Bus” Not granted: 2 “Hold Your Corner”, 3 “Papine Version” https://app.example/claims"
   })
 }

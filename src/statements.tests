@@ -6,7 +6,6 @@ import ../share/parts { Instrument }
 import ./account { joined }
 import ./claims
 import ./credits
-import ./decisions
 import ./main { play }
 import ./reminders
 import ./studio { answering, confirm, open_studio, three_songs }
@@ -163,7 +162,7 @@ test "nor once its claim has been withdrawn, declined, accepted or reopened" {
       studio.decline(ids[at + 1])
       studio.accept(ids[at + 2], other_evidence: "A photograph.")
       studio.decline(ids[at + 3])
-      studio.archivist.send(Server.decisions.reopen(ids[at + 3], studio.grounds(ids[at + 3])))
+      studio.reopen(ids[at + 3])
     }
   })
 }

@@ -1,19 +1,18 @@
 // The studio that the scenes are set in, and the steps that they share.
 import calls { Edit, ExportCall, Seen }
 import test_tabs { BrowserTab, css }
-import server/scenarios { TestClient, anonymous, checkpoint }
+import server/scenarios { TestClient }
 import ../share/parts { Instrument, InstrumentName, Part }
 import ../share/sources { Source }
 import ../share/tracks { Track }
-import ./account { joined, mailed_code, signed_in }
+import ./account { joined, signed_in }
 import ./claims
 import ./credits { Entry }
 import ./decisions { Grounds }
 import ./desk
 import ./musicians { Match }
-import ./people { id_of }
+import ./people { id_of, invited }
 import ./records { Name, Note, SessionDate, SessionDetails, SongIds, Verdict }
-import ./reset
 import ./review
 import ./sessions
 import ./statements { Answer }
@@ -22,11 +21,15 @@ import ./support { Tally }
 // The archivist, and a session that she has entered.
 pub data Studio { archivist: TestClient, session_id: Text }
 
-pub fn open_studio(title: Str = "Last Bus", songs: Note = "") -> Studio {
+pub fn Studio.new(details: SessionDetails, songs: Note = "") -> Studio {
   archivist = signed_in("archivist")
-  details = SessionDetails { title, date: SessionDate { year: 1968 } }
   session_id = archivist.send(Server.sessions.add(details, songs))
   Studio { archivist, session_id }
+}
+
+// For a scene that doesn't care about the session's other details.
+pub fn open_studio(title: Str = "Last Bus", songs: Note = "") -> Studio {
+  Studio(SessionDetails { title, date: SessionDate { year: 1968 } }, songs: songs)
 }
 
 pub const three_songs: Note = "Last Bus\nHold Your Corner\nPapine Version"
@@ -87,12 +90,7 @@ pub fn Studio.player(
 }
 
 // A player who has a full name. Their address is their first name's.
-pub fn musician(name: Str) -> TestClient {
-  (first_name, since) = (name.cut(' ').0.lower_ascii(), checkpoint())
-  signed_in("archivist").send(Server.people.invite(name, "{first_name}@example.com", :player))
-  anonymous().send(Server.reset.set_password(mailed_code(first_name, since), "a-password"))
-  signed_in(first_name)
-}
+pub fn musician(name: Str) -> TestClient { invited(name).0 }
 
 // Returns the claim's id.
 pub fn Studio.claim_by(
