@@ -61,14 +61,22 @@ fn sample_state() -> State {
   sample
 }
 
-// Returns whether the rules let this person make this edit. Only Marcia is an archivist.
-fn is_allowed(user_id: Str, make_edit: fn(edit State)) -> Bool {
+// A change by this person, this long after the claims were made. Only Marcia is an archivist.
+fn change_by(user_id: Str, time: Duration = 0s) -> saved_state.Tx {
   role = if user_id == "marcia" { Role.archivist } else { Role.player }
-  before = sample_state()
-  var after = copy before, tx = saved_state.fake_tx(user_id, Moment.epoch(), role.rank())
+  saved_state.fake_tx(user_id, Moment.epoch() + time, role.rank())
+}
+
+fn keeps_rules(before: State, take change: saved_state.Tx, make_edit: fn(edit State)) -> Bool {
+  var after = copy before, tx = change
   make_edit(edit after)
   saved_state.run_rules(before, after, edit tx)
   tx.broken_rule is none
+}
+
+// Returns whether the rules let this person make this edit to the sample.
+fn is_allowed(user_id: Str, make_edit: fn(edit State)) -> Bool {
+  keeps_rules(sample_state(), change_by(user_id), make_edit)
 }
 
 test "only an archivist can set someone else's name" {
@@ -106,17 +114,15 @@ test "only an archivist changes sessions, credits and matches" {
 
 test "nobody who has made a claim becomes an archivist, whichever is saved first" {
   (has_claimed, is_claiming, role) = (each(true, false), each(true, false), each(Role.all))
-  var setup = saved_state.fake_tx("marcia", Moment.epoch(), Role.archivist.rank())
+  var setup = change_by("marcia")
   id = members.add_account(edit setup, "cy@example.com", members.no_password(), database).id
   members.set_role(edit setup, id, role.rank(), members.allowed_by_app(), database)
-  var tx = saved_state.fake_tx(id, Moment.epoch(), Role.player.rank())
+  var tx = change_by(id)
   tx.members = setup.members
   var before = sample_state()
   if has_claimed { before.claims.put("earlier", claim_by(id, :withdrawn)) }
-  var after = copy before
-  if is_claiming { after.claims.put("new", claim_by(id)) }
-  saved_state.run_rules(before, after, edit tx)
-  expect (tx.broken_rule is none) == (role is :player or not (has_claimed or is_claiming))
+  expect keeps_rules(before, tx, db => if is_claiming { db.claims.put("new", claim_by(id)) })
+    == (role is :player or not (has_claimed or is_claiming))
 }
 
 test "a claim begins open, in its maker's own name" {
@@ -170,10 +176,8 @@ test "a player makes 50 claims on a session, and has 1,000 that weren't decided"
     each((49, 50, true), (50, 50, false), (999, 10, true), (1_000, 10, false))
   var before = State {}
   add_withdrawn_claims(edit before, count, on_each_session)
-  var after = copy before, tx = saved_state.fake_tx("bo", Moment.epoch(), Role.player.rank())
-  after.claims.put("new", Claim { ..claim_by("bo"), session_id: "session 0" })
-  saved_state.run_rules(before, after, edit tx)
-  expect (tx.broken_rule is none) == has_room
+  filed = Claim { ..claim_by("bo"), session_id: "session 0" }
+  expect keeps_rules(before, change_by("bo"), db => db.claims.put("new", filed)) == has_room
 }
 
 test "a claim is never reworded or removed" {
@@ -212,11 +216,10 @@ test "a claim is only accepted if it's ready or has other evidence" {
   for name in ["cy", "di"] { before.matches.insert(name, name) }
   for name in witnesses.words() { before.statements.insert(("bass", name), statement_by(name)) }
 
-  var after = copy before, tx = saved_state.fake_tx("marcia", Moment.epoch(), Role.archivist.rank())
   decision = Decision("marcia", Moment.epoch(), "", other_evidence: other_evidence)
-  after.claims.put("bass", Claim { ..claim_by("ann"), status: :accepted, decision })
-  saved_state.run_rules(before, after, edit tx)
-  expect (tx.broken_rule is none) == (is_ready or other_evidence == "A photograph.")
+  accepted = Claim { ..claim_by("ann"), status: :accepted, decision }
+  expect keeps_rules(before, change_by("marcia"), db => db.claims.put("bass", accepted))
+    == (is_ready or other_evidence == "A photograph.")
 }
 
 // Bo and Cy have confirmed Ann's claim to songs one and two, but Cy only for the first.
@@ -238,12 +241,10 @@ test "a song is only granted if it was claimed, and is supported or has other ev
   before.statements.insert(("bass", "bo"), statement_by("bo", songs: ["one", "two"]))
   before.statements.insert(("bass", "cy"), statement_by("cy", songs: ["one"]))
 
-  var after = copy before, tx = saved_state.fake_tx("marcia", Moment.epoch(), Role.archivist.rank())
   decision =
     Decision("marcia", Moment.epoch(), message, other_evidence: other_evidence, granted: granted)
-  after.claims.put("bass", Claim { ..filed, status: :accepted, decision })
-  saved_state.run_rules(before, after, edit tx)
-  expect (tx.broken_rule is none)
+  accepted = Claim { ..filed, status: :accepted, decision }
+  expect keeps_rules(before, change_by("marcia"), db => db.claims.put("bass", accepted))
     == (is_claimed and (is_supported or other_evidence != "") and (is_whole or message == "Sorry."))
 }
 
@@ -313,13 +314,9 @@ const week = 168h
 // Like `is_allowed`, this long after the claims were made. A week after they were, there was a
 // reminder about Ann's claim to the trombone.
 fn is_allowed_after(time: Duration, user_id: Str, make_edit: fn(edit State)) -> Bool {
-  role = if user_id == "marcia" { Role.archivist } else { Role.player }
   var before = sample_state()
   put_reminder(edit before, "horn", week)
-  var after = copy before, tx = saved_state.fake_tx(user_id, Moment.epoch() + time, role.rank())
-  make_edit(edit after)
-  saved_state.run_rules(before, after, edit tx)
-  tx.broken_rule is none
+  keeps_rules(before, change_by(user_id, time: time), make_edit)
 }
 
 fn put_reminder(edit db: State, claim_id: Str, time: Duration) {
