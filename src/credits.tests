@@ -108,25 +108,6 @@ test "a player's first screen lists their credits, known or accepted, and no ope
   })
 }
 
-test "a name that has a comma or a nickname can be typed as one voucher" with test_tabs {
-  play(() => {
-    studio = open_studio()
-    tab = studio.archivist.open_tab(studio.address())
-    tab.click("Add a known credit")
-    tab.type("Musician", "Gladys")
-    tab.type("Instrument", "Piano")
-    names: List<Name> = [`"Grant, Delroy"`, "Errol “Bassie” Chin", `Lloyd "Tick" Samuels`]
-    for name in names {
-      tab.type("On the word of", name)
-      tab.press("enter")
-    }
-
-    tab.click("Save credit")
-    known = studio.archivist.send(Server.credits.on_session(studio.session_id))[0].known else never
-    expect known.entry.on_word_of == names
-  })
-}
-
 test "a known credit to another instrument names it, and is that part however it's typed"
     with test_tabs {
   play(() => {

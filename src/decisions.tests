@@ -8,8 +8,7 @@ import ./earlier_release { earlier_studio, returning }
 import ./main { play }
 import ./people { invited }
 import ./statements { Answer }
-import ./studio { answering, confirm, musician, open_studio }
-import ./support { Tally }
+import ./studio { answering, confirm, open_studio }
 
 with scenarios
 
@@ -37,46 +36,6 @@ test "an accepted claim becomes a credit, and reopening it takes that away" with
     desk.click("Reopen claim")
     sheet.reload()
     expect sheet.texts(css(".credits strong")) == ["winston", "gladys"]
-  })
-}
-
-test "a player who got their credit on the claimant's word can't return the favor" {
-  play(() => {
-    studio = open_studio()
-    (winston, gladys) = (studio.player("winston", :drums), studio.player("gladys", :piano))
-    (pat, delroy) = (studio.player("pat", :flute), joined("delroy"))
-    delroys = studio.claim_by(delroy, :bass)
-    confirm(winston, delroys)
-    confirm(gladys, delroys)
-    _ = pat.send(answering(delroys, :pass))
-    studio.accept(delroys)
-
-    (winstons, pats) = (studio.claim_by(winston, :percussion), studio.claim_by(pat, :alto_sax))
-    for id in [copy winstons, copy pats] {
-      confirm(delroy, id)
-      confirm(gladys, id)
-    }
-
-    expect studio.tally(winstons).confirmations == 1 and not studio.tally(winstons).is_ready
-    expect studio.tally(pats).is_ready  // Pat passed, so Delroy's credit doesn't rest on his word.
-
-    // The statement that a credit rests on can't be rewritten to hide that.
-    passing = Edit<Answer?>.of(Answer { verdict: :confirm }, Answer { verdict: :pass })
-    expect winston.send(Server.statements.answer(delroys, passing)) fails e
-      and e.message == "The archivist has already decided this claim."
-  })
-}
-
-test "when two players confirm each other, accepting one discounts their word for the other" {
-  play(() => {
-    studio = open_studio()
-    (winston, gladys) = (studio.player("winston", :drums), studio.player("gladys", :piano))
-    (his, hers) = (studio.claim_by(winston, :percussion), studio.claim_by(gladys, :organ))
-    confirm(gladys, his)
-    confirm(winston, hers)
-    expect studio.tally(hers).confirmations == 1
-    studio.accept(his, other_evidence: "A photograph.")
-    expect studio.tally(hers).confirmations == 0
   })
 }
 
@@ -284,41 +243,6 @@ test "a decision is stopped by a witness who has changed their answer" with test
       and e.code == "changed_elsewhere"
     desk.reload()
     expect desk.has_text(css(".testimony"), "Drums (songs not known) · changed")
-  })
-}
-
-test "a credit that's accepted on someone's word doesn't count for them, until it's reopened"
-    with test_tabs {
-  play(() => {
-    (studio, gladys) = (open_studio(), musician("Gladys Reid"))
-    (winston, hers) = (studio.player("winston", :drums), studio.claim_by(gladys, :piano))
-    desk = studio.archivist.open_tab(studio.review_address(:piano))
-    desk.click("Accept Gladys Reid's claim")
-    desk.type("On the word of", "Delroy Grant")
-    desk.press("enter")
-    desk.click("Add the credit")
-    expect desk.is_visible("Say what evidence you have on their word.")
-    desk.type("What other evidence do you have?", "He telephoned")
-    desk.click("Add the credit")
-    expect desk.texts(css(".decision .written"))
-      == ["Other evidence: He telephoned", "On the word of: Delroy Grant"]
-
-    delroys = studio.claim_by(musician("Delroy Grant"), :bass)
-    errols = studio.claim_by(musician("Errol Chin"), :organ)
-    for id in [copy delroys, copy errols] {
-      confirm(winston, id)
-      confirm(gladys, id)
-    }
-
-    expect studio.tally(delroys)
-      == Tally { confirmations: 1, discounted: 1, disputes: 0, is_ready: false }
-    expect studio.tally(errols).is_ready
-
-    studio.reopen(hers)
-    studio.accept(hers, other_evidence: "A photograph")
-    expect studio.tally(delroys).is_ready
-    desk.reload()
-    expect desk.texts(css(".decision .written")) == ["Other evidence: A photograph"]
   })
 }
 

@@ -162,6 +162,15 @@ test "a name with a comma is one name, and its owner's word doesn't count for hi
   })
 }
 
+test "a name that has a comma or a nickname can be typed as one voucher" {
+  play(() => {
+    scene = Scene(:adding)
+    names: List<Name> = [`"Grant, Delroy"`, "Errol “Bassie” Chin", `Lloyd "Tick" Samuels`]
+    for name in names { scene.enter(name) }
+    expect scene.save() == names
+  })
+}
+
 test "a look at another window doesn't end a name" {
   play(() => {
     scene = Scene.in_chromium(:adding)

@@ -19,6 +19,7 @@ import ./review
 import ./songs
 import ./statements { Answer }
 import ./studio { open_studio, Studio, three_songs }
+import ./support { Tally }
 
 // The model's parts. The last two aren't in the list, and are spelled differently each time.
 table Played | instrument: Instrument | spelling: Str {
