@@ -39,6 +39,25 @@ test "the archivist enters a credit, corrects it and removes it" with test_tabs 
   })
 }
 
+test "a correction doesn't undo one that was saved while its dialog was open" with test_tabs {
+  play(() => {
+    studio = open_studio()
+    studio.credit("Gladys", :piano)
+    tabs = ["Gladys Reid", "Miss G"].map(name => {
+      tab = studio.archivist.open_tab(studio.address())
+      tab.click("Change Gladys, Piano")
+      tab.click("Correct this credit")
+      tab.type("Musician", name)
+      tab
+    })
+
+    for tab in tabs { tab.click("Save credit") }
+    expect tabs[1].has_text(css("dialog"), "This changed to “Gladys Reid” while you were editing.")
+    expect studio.archivist.send(Server.credits.on_session(studio.session_id))[0].name
+      == "Gladys Reid"
+  })
+}
+
 test "a player sees the credits, but not whose word they rest on, and can't change them"
     with test_tabs {
   play(() => {

@@ -1,4 +1,4 @@
-// The archivist's dialogs for entering a known credit and correcting one.
+// The archivist's dialog for entering a known credit or correcting one.
 import editing { Draft }
 import widgets/combobox { Combobox }
 import widgets/dialog
@@ -11,46 +11,33 @@ import ./song_parts { check_chosen, SongChoice }
 import ./suggestions { suggestions }
 import ./voucher_select { VoucherSelect }
 
-pub view AddCreditDialog(session_id: Text, tracks: List<Track>, on.close) {
-  var draft = Draft<Entry>.blank().preset((edit entry) => entry.source.set(:session_book))
-  var says_unknown = false
+// With no `credit`, this adds one.
+pub view CreditDialog(
+  session_id: Text,
+  tracks: List<Track>,
+  credit: KnownCredit? = none,
+  on.close,
+) {
+  var draft = Draft.of(copy credit?.entry)
+    .preset((edit entry) => if credit is none { entry.source.set(:session_book) })
+  var says_unknown = credit is some(known) and known.entry.songs.is_empty()
+  live title = if credit is none { "Add a known credit" } else { "Correct this credit" }
 
-  <dialog.AlertDialog class="roomy" aria-label="Add a known credit" on.close={on.close()}>
+  <dialog.AlertDialog class="roomy" aria-label={@title} on.close={on.close()}>
     <form
       edits={edit @draft}
-      key={session_id}
+      key={credit?.id else session_id}
       on.submit={
         check_chosen(tracks, @draft.songs.value() else [], @says_unknown)
-        await Server.credits.add(session_id, form)
+        match credit {
+          some(known) => await Server.credits.correct(session_id, known.id, form)
+          none => await Server.credits.add(session_id, form)
+        }
+
         on.close()
       }
     >
-      <h2>"Add a known credit"</h2>
-      <CreditFields
-        draft={edit @draft}
-        tracks={tracks}
-        says_unknown={edit @says_unknown}
-        on.cancel={on.close()}
-      />
-    </form>
-  </dialog.AlertDialog>
-}
-
-pub view EditCreditDialog(session_id: Text, tracks: List<Track>, credit: KnownCredit, on.close) {
-  var draft = Draft.of(credit.entry)
-  var says_unknown = credit.entry.songs.is_empty()
-
-  <dialog.AlertDialog class="roomy" aria-label="Correct this credit" on.close={on.close()}>
-    <form
-      edits={edit @draft}
-      key={credit.id}
-      on.submit={
-        check_chosen(tracks, @draft.songs.value() else [], @says_unknown)
-        await Server.credits.correct(session_id, credit.id, form)
-        on.close()
-      }
-    >
-      <h2>"Correct this credit"</h2>
+      <h2>{@title}</h2>
       <CreditFields
         draft={edit @draft}
         tracks={tracks}
@@ -62,7 +49,7 @@ pub view EditCreditDialog(session_id: Text, tracks: List<Track>, credit: KnownCr
 }
 
 view CreditFields(
-  edit draft: Draft<Entry>,
+  edit draft: Draft<Entry?>,
   tracks: List<Track>,
   edit says_unknown: Bool,
   on.cancel,

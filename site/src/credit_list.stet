@@ -6,7 +6,7 @@ import widgets/dialog
 import widgets/menus
 import ../../share/tracks { Track }
 import ../../src/credits { Entry, KnownCredit, Listed, Presence }
-import ./credit_form { AddCreditDialog, EditCreditDialog }
+import ./credit_form { CreditDialog }
 import ./song_parts { Songs }
 
 pub view CreditList(
@@ -53,7 +53,12 @@ pub view CreditList(
     </ul>
   </section>
   if @is_adding {
-    <AddCreditDialog session_id={session_id} tracks={tracks} on.close={@is_adding = false}/>
+    <CreditDialog
+      key={session_id}
+      session_id={session_id}
+      tracks={tracks}
+      on.close={@is_adding = false}
+    />
   }
 }
 
@@ -95,10 +100,11 @@ view CreditMenu(session_id: Text, tracks: List<Track>, credit: KnownCredit) {
     <menus.MenuItem on.click={remove()}>"Remove this credit"</menus.MenuItem>
   </menus.Menu>
   if @is_editing {
-    <EditCreditDialog
+    <CreditDialog
+      key={credit.id}
       session_id={session_id}
       tracks={tracks}
-      credit={credit}
+      credit={copy credit}
       on.close={@is_editing = false}
     />
   }
