@@ -15,22 +15,10 @@ view SessionsScreen(
   edit page_size: Int = 25,
 ) at "/sessions" in Shell {
   live me = await Server.account.me()
-  live found = await Server.sessions.list(Query {
-    search: @search,
-    filter: @filter,
-    sort: @sort,
-    page: @page,
-    page_size: @page_size,
-  })
 
-  live query = Query {
-    search: @search,
-    filter: @filter,
-    sort: @sort,
-    page: @page,
-    page_size: @page_size,
-  }
-
+  // An awaited call may only use the screen's parameters, so it can't be given `@query`.
+  live found = await Server.sessions.list(query_of(@search, @filter, @sort, @page, @page_size))
+  live query = query_of(@search, @filter, @sort, @page, @page_size)
   live columns = [
     data_table.column("title", "Session", cell_class: "wrap"),
     data_table.column("date", "Recorded"),
@@ -72,6 +60,10 @@ view SessionsScreen(
     }
   </DataTable>
   if @is_adding { <SessionDialog on.close={@is_adding = false}/> }
+}
+
+fn query_of(search: Str, filter: Str, sort: Str, page: Int, page_size: Int) -> Query {
+  Query { search, filter, sort, page, page_size }
 }
 
 view TitleCell(session: sessions.Listed) {
