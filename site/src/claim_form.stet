@@ -5,7 +5,7 @@ import widgets/toasts
 import ../../share/parts { Instrument }
 import ../../src/claims
 import ../../src/sessions { Sheet }
-import ./session_parts { InstrumentNameField, InstrumentSelect }
+import ./instrument_fields { InstrumentNameField, InstrumentSelect }
 import ./song_parts { check_chosen, SongChoice }
 
 pub view ClaimButton(sheet: Sheet) {

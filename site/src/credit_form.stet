@@ -6,10 +6,10 @@ import ../../share/sources { Source }
 import ../../share/tracks { Track }
 import ../../src/credits { Entry, KnownCredit }
 import ../../src/records { Name }
-import ./session_parts { InstrumentNameField, InstrumentSelect }
+import ./instrument_fields { InstrumentNameField, InstrumentSelect }
+import ./on_the_word_of { OnTheWordOfField }
 import ./song_parts { check_chosen, SongChoice }
 import ./suggestions { suggestions }
-import ./voucher_select { VoucherSelect }
 
 // With no `credit`, this adds one.
 pub view CreditDialog(
@@ -115,6 +115,10 @@ view VouchersField(edit names: Draft<List<Name>>) {
   }
 
   <fieldset class="field" form-part={edit @names}>
-    <VoucherSelect id="vouchers" names={@names.map(name => name.text())} on.change={choose(value)}/>
+    <OnTheWordOfField
+      id="vouchers"
+      names={@names.map(name => name.text())}
+      on.change={choose(value)}
+    />
   </fieldset>
 }

@@ -4,8 +4,8 @@ import locale
 import widgets/dialog
 import ../../src/decisions { Grounds }
 import ../../src/review { Case, Ruling }
+import ./on_the_word_of { OnTheWordOfField }
 import ./song_parts { SongBoxes }
-import ./voucher_select { VoucherSelect }
 
 type Intent = accept | decline
 
@@ -69,7 +69,7 @@ view AcceptForm(case: Case, seen: Seen<Grounds>, on.cancel) {
         name="other_evidence"
       />
       <div class="field">
-        <VoucherSelect
+        <OnTheWordOfField
           id="vouchers-{case.id}"
           name="on_word_of"
           names={@vouchers}

@@ -1,6 +1,5 @@
 // How sessions and claims are shown wherever they're mentioned.
 import locale
-import ../../share/parts { Instrument }
 import ../../src/records { SessionDate, Status }
 import ../../src/sessions { Heading }
 
@@ -23,24 +22,6 @@ pub view Record(year: Int) {
     <circle class="label" cx="50" cy="50" r="24"/>
     <circle class="hole" cx="50" cy="50" r="6"/>
   </svg>
-}
-
-pub view InstrumentSelect(label: Str, ...select) {
-  <div>
-    <label>
-      {label}
-      <select required ...>
-        <option value="">"Choose…"</option>
-        for instrument in Instrument.all {
-          <option value={instrument.name}>{instrument.label}</option>
-        }
-      </select>
-    </label>
-  </div>
-}
-
-pub view InstrumentNameField(...input) {
-  <label>"Which instrument?" <input autocomplete="off" .../></label>
 }
 
 pub view SessionLine(session: Heading) {

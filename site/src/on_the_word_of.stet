@@ -8,7 +8,7 @@ import ./suggestions { suggestions }
 
 // What's in the field is among `names` from its first letter, so a form saves just the names that
 // are listed, however it's sent. Entering a name only clears the field for the next.
-pub view VoucherSelect(
+pub view OnTheWordOfField(
   id: HtmlName,
   names: List<Text>,
   name: HtmlName? = none,
