@@ -2,7 +2,7 @@
 import icons { Icon }
 import locale
 import ../../share/tracks { with_songs }
-import ../../src/review { Case, Testimony }
+import ../../src/review { Case, Stake, Testimony }
 
 // Who confirmed each of the songs.
 pub view SongSupport(case: Case) {
@@ -91,10 +91,23 @@ fn details(said: Testimony) -> Text {
   (parts + ["{verb} {locale.moment_date(said.at)}"]).join(" · ")
 }
 
+// ## What the archivist should know before she relies on a statement
+
+fn cautions(said: Testimony, claimant: Str) -> List<Text> {
+  var found = why_discounted(said, claimant)
+  if weight(said) is :counts { found += voucher_cautions(said, claimant) }
+  if said.has_claimants_name {
+    found.push("They have the claimant's name. {check_accounts}")
+  }
+
+  if said.stake is some(stake) { found.push(stake_caution(stake)) }
+  found
+}
+
 const check_accounts = "Check that this isn't one person with two accounts."
 
-// What the archivist should know before she relies on this statement.
-fn cautions(said: Testimony, claimant: Str) -> List<Text> {
+// This is empty for a witness who is independent.
+fn why_discounted(said: Testimony, claimant: Str) -> List<Text> {
   var found = List<Text>()
   match said.standing {
     :relied_on_claimant => found.push("Their own credit rests on {claimant}'s word.")
@@ -108,33 +121,31 @@ fn cautions(said: Testimony, claimant: Str) -> List<Text> {
     )
   }
 
-  if weight(said) is :counts and not said.vouchers.is_empty() {
-    found.push(
-      "Their own credit rests on the word of {locale.list(said.vouchers.map(it => copy it.name))}."
-    )
-    if not said.go_betweens.is_empty() {
-      chain = said.go_betweens.join(", then ")
-      found.push("That leads back to {claimant}'s word at second hand, through {chain}.")
-    }
+  found
+}
 
-    for voucher in said.vouchers {
-      if not voucher.has_account {
-        found.push("If “{voucher.name}” is {claimant}, match that name before you decide.")
-      } else if voucher.has_claimants_name {
-        found.push("“{voucher.name}” has the claimant's name. {check_accounts}")
-      }
-    }
+// Whose word the witness's own credit rests on, and how that might still be the claimant's.
+fn voucher_cautions(said: Testimony, claimant: Str) -> List<Text> {
+  if said.vouchers.is_empty() { return [] }
+  names = locale.list(said.vouchers.map(it => copy it.name))
+  var found: List<Text> = ["Their own credit rests on the word of {names}."]
+  if not said.go_betweens.is_empty() {
+    chain = said.go_betweens.join(", then ")
+    found.push("That leads back to {claimant}'s word at second hand, through {chain}.")
   }
 
-  if said.has_claimants_name {
-    found.push("They have the claimant's name. {check_accounts}")
-  }
-
-  match said.stake {
-    some(:holds_part) => found.push("They're credited with this part themselves.")
-    some(:claims_part) => found.push("They're claiming this part too.")
-    none => {}
+  for voucher in said.vouchers {
+    if not voucher.has_account {
+      found.push("If “{voucher.name}” is {claimant}, match that name before you decide.")
+    } else if voucher.has_claimants_name {
+      found.push("“{voucher.name}” has the claimant's name. {check_accounts}")
+    }
   }
 
   found
+}
+
+table stake_caution(stake: Stake) -> Str {
+  :holds_part  => "They're credited with this part themselves."
+  :claims_part => "They're claiming this part too."
 }
