@@ -1,20 +1,29 @@
 # I Played on That Session
 
-A Jamaican recording studio's desk for missing musician credits. The archivist enters sessions and the credits that are already known. A musician finds their session and says what they played, and on which songs. The other players credited there are asked to confirm, dispute or pass, and those who haven't can be reminded once a week. The desk marks a claim as ready once two of them confirm the same song independently, and sets rival claims side by side. Each session's sheet lists its players song by song, and prints as a sleeve. [NOTES.md](NOTES.md) has the rules.
+This web app is a Jamaican recording studio's desk for missing musician credits. The studio's archivist enters old sessions and the credits that are already known. A musician finds their session and claims a part, by saying what they played and on which songs. The other players who are credited there are the claim's witnesses. They're asked to confirm it, dispute it or pass, and those who haven't answered can be reminded once a week.
 
-## Starting it
-It's a page and its server, written in Stet, and needs Node 22.15 or later. One script in test/ needs Python 3.9.
+A confirmation is independent unless the witness's own credit on that session rests on the claimant's word. The desk marks a claim as ready once two witnesses confirm the same song independently, and it sets rival claims side by side. The archivist then decides. Each session's sheet lists its players song by song, and prints as a sleeve. [NOTES.md](NOTES.md) has the rules in full.
 
-    ADMIN_EMAIL=you@example.com ADMIN_PASSWORD=… stet run --watch
+## Trying it
+The app is a page and its server, written in Stet. It needs Node 22.15 or later, and one script in test/ needs Python 3.9. This command starts it on an empty archive, which it saves in tmp/example:
 
-Open http://127.0.0.1:8081 and sign in with those, as the archivist. The server starts without them too, but then has no archivist. `stet run` prints its mail, such as the code that a new player needs.
+    DATA=tmp/example ADMIN_EMAIL=archivist@example.com ADMIN_PASSWORD=a-password stet run
 
-1. Under **Sessions**, enter a session, its songs and its known credits. Under "On the word of", names are entered one at a time, with Enter after each. A comma never ends a name, with quotes or without.
-2. Players join by themselves, or are invited under **People**.
-3. Under **Names**, match each credited name to its player's account. Only then are they asked about claims.
-4. Claims arrive on the **Desk**.
+Once it says that it's listening, open http://127.0.0.1:8080. You'll play four people in turn. To change from one to the next, choose **Sign out** from the menu under your name.
 
-Archivists can make other archivists, and can demote or disable each other. Nobody who has made a claim can be made one, since they could then read its statements. Anyone who was already both keeps the role, and so can read those, but still can't decide their own claim. Once demoted, they can't have it back.
+1. Sign in as `archivist@example.com`, with the password `a-password`.
+2. Under **Sessions**, click **Enter a session**. Give it the title `Last Bus`, the year `1968` and the song `Hold Your Corner`, and click **Save session**.
+3. Click **Add a known credit**. Enter `Winston Blakely` on drums, tick **Songs not known**, and click **Save credit**. Do the same for `Gladys Reid` on piano.
+4. Sign out, and click **Create an account**. Enter `winston@example.com`, `Winston Blakely` and `a-password`, and click **Join**. The server prints its mail instead of sending it, so copy the code from your terminal, and click **Join** again. Do the same for `Gladys Reid` at `gladys@example.com`, and then for `Delroy Grant` at `delroy@example.com`.
+5. As Delroy, open **Last Bus** under **Sessions**, and click **I played on this session**. Choose the bass, tick the song, and click **Send my claim**.
+6. Sign in as the archivist. Under **Names**, click **Match** and then **Match them** for each of the two names. A player is only asked about claims once their name is matched to their account.
+7. Sign in as Winston, who is shown Delroy's claim. Click **Confirm**, and then **Send my answer**. Do the same as Gladys.
+8. Sign in as the archivist. The claim is now in the desk's **Ready** tray. Click **Delroy Grant**, **Accept** and then **Add the credit**.
+9. Click **Last Bus**. Its sheet now credits Delroy with the bass on "Hold Your Corner".
+
+To start again, stop the server and delete tmp/example. For a real archive, choose your own address and password, and see [Putting it online](#putting-it-online).
+
+If a credit rests on what somebody said, name them under "On the word of", with Enter after each name. Under **People**, an archivist can invite players, make other archivists, and demote or disable them.
 
 ## What's proved
 `stet prove` shows all of this, of calls that don't panic. It trusts Stet's store, and its server to say who is calling and to keep players out of the archivist's exports.
@@ -88,11 +97,11 @@ The data folder holds statements unencrypted, so whoever runs the server can rea
 - The page uses Stet's look, data_table, sortable, tabs, dialog, menus, toasts, combobox, icons and avatar. A session's credits and claims are short lists, set like a sleeve, so they leave out data_table and its sorting and paging. Songs are ticked in plain boxes and not a MultiSelect, so that a witness sees them all at once. "On the word of" puts combobox's list under a field of its own, since a MultiSelect splits a name at a comma and gives Enter to the first suggestion. The match dialog has a Combobox and not a SearchableSelect, whose one line of text can't keep an address apart from a name. Tooltips are left out so that every caution can be read on a phone.
 
 ## Putting it online
-Stet's pages are experimental, and `stet doc KNOWN.pages` lists their known bugs.
+Stet's pages are experimental, and have been tried mostly in Chromium.
 
-For a hosting service, run `stet release --verify --target x86_64-linux-gnu` and then `stet deploy docker`, which adds a Dockerfile and out/backup. Ship everything in out/, and give it these settings. `stet doc DEPLOY BACKUPS` has the rest.
+For a hosting service, run `stet release --verify --target x86_64-linux-gnu` and then `stet deploy docker`, which adds a Dockerfile and out/backup. Ship everything in out/, and give it these settings. `stet help deploy` lists the other targets.
 - HOST=0.0.0.0 serves other machines, and PORT is 8080 by default. HOSTS lists the names that people call it by, separated by commas, such as notes.example.com or a router's nas.lan or nas.fritz.box. The server refuses any other, apart from an address or a local name such as localhost.
 - STET_BEHIND_PROXY=https says that a proxy in front of it handles TLS. With no proxy, as on a local network, set it to `none`. Passwords and cookies then travel unencrypted.
 - DATA is the folder that it saves in, which has to be on a disk that lasts. After the first start, set DATA_THERE=1, so that it won't start empty if that disk is missing. Back it up with `out/backup --from FOLDER --to NEW_FOLDER`, and never with cp.
-- ADMIN_EMAIL and ADMIN_PASSWORD add an archivist. Use an address that's yours, since its mail can reset the password. If no archivist can sign in, a new address adds another.
+- ADMIN_EMAIL and ADMIN_PASSWORD add an archivist, and a new archive has none without them. Use an address that's yours, since its mail can reset the password. If no archivist can sign in, a new address adds another.
 - SMTP is the mail relay's HOST:PORT, and SMTP_LOGIN is user:password@HOST if it needs a login. MAIL_FROM is the sender's address, and SITE_URL is where a mail's links lead.

@@ -36,7 +36,7 @@ pub fn signed_in(name: Str) -> TestClient {
   as_user(name).with_login(anonymous().post_call(signing_in))
 }
 
-fn join_by_form(tab: BrowserTab, name: Str, called: Str) {
+pub fn join_by_form(tab: BrowserTab, name: Str, called: Str) {
   if not anyone_may_join {
     _ = invited(name)
     return sign_in_by_form(tab, name, "a-password")
