@@ -26,59 +26,82 @@ To start again, stop the server and delete tmp/example. For a real archive, choo
 If a credit rests on what somebody said, name them under "On the word of", with Enter after each name. Under **People**, an archivist can invite players, make other archivists, and demote or disable them.
 
 ## What's proved
-`stet prove` shows all of this, of calls that don't panic. It trusts Stet's store, and its server to say who is calling and to keep players out of the archivist's exports.
+`stet prove` shows that the server keeps the rules in this section, in every call that doesn't panic. It trusts Stet's store. It also trusts Stet's server to say who is calling, and to keep players out of the archivist's calls. Nothing is proved about the page. Where a proof stops short, the text below says so.
 
-**Every change,** including any that's added later, keeps these rules. Each is proved, and is checked again at run time.
-- Nobody answers their own claim.
-- Only its witness writes or changes a statement, and it's never removed.
-- Only a player who is credited on the session answers a claim, and only while it's open.
-- A claim is made by a player in their own name, is never reworded or removed, and keeps its session and its songs.
-- A claim is never made or reopened if it overlaps its claimant's own open claim, or what an accepted one granted them. The exception is that they may name songs where an accepted claim's aren't known.
-- Every song that a claim or a known credit names is on its session's list, and stays there.
-- A new claim or known credit to another instrument has a name for it, and so does a credit that's changed to one. Which names are refused is only tested.
+### What no change can break
+These hold for every change to the saved data, including any that a programmer adds later. Each is also checked at run time.
+
+Claims:
+- A player makes a claim in their own name. It's never reworded or removed, and it keeps its session and its songs.
+- A claim isn't made or reopened if it overlaps its claimant's own open claim, or what an accepted one granted them. They may still name songs where an accepted claim's aren't known.
 - A player can't make over 50 claims on a session, or another while 1,000 of theirs are open or withdrawn.
-- Only its claimant withdraws a claim. Only an archivist decides or reopens one, and never their own.
-- Unless the archivist records other evidence, a claim is only accepted while it's ready, as below, and only for songs that are supported.
+- Only its claimant withdraws a claim.
+
+Statements, which are the witnesses' answers:
+- Only a player who is credited on the session answers a claim, and only while it's open. Nobody answers their own.
+- Only its witness writes or changes a statement, and it's never removed.
+
+Decisions:
+- Only an archivist decides or reopens a claim, and never their own.
+- Unless she records other evidence, a claim is only accepted while it's ready, and only for songs that are supported.
 - Only songs that were claimed are granted. A claim that names songs is granted at least one, and has a message if any is left out.
+
+Reminders:
 - Only its claimant or an archivist sends a claim's reminder, and only while the claim is open.
-- A claim's first reminder comes at least seven days after it was made, and each later one at least seven after the last, by the server's clock. None is backdated or removed.
+- The first comes at least seven days after the claim, and each later one at least seven after the last, by the server's clock. None is backdated or removed.
+
+The archive:
 - Only an archivist changes sessions, their songs, known credits, or which account a name belongs to.
 - Only an archivist sets someone else's name, or changes a name once it's set. An account's earlier names are kept.
+- Every song that a claim or a known credit names is on its session's list, and stays there.
+- A claim or a known credit can only be given "Another instrument" with a name for it. Which names are refused is only tested.
 
-**Nobody who has made a claim is given the archivist's role,** by an invitation or a promotion. That a claim which is already on its way is refused once its maker has been promoted is checked on every change, and isn't proved.
+### What counts as support
+This is proved from the saved rows to the server's reply, in the terms that src/brief.stet defines.
+- A confirmation is independent exactly when its witness is credited on the session, isn't the claimant, and has no credit there that rests on the claimant's word.
+- A known credit rests on each name that's saved with it. A credit from an accepted claim rests on those who confirmed it, and on each name that's saved with its other evidence. Which spellings are taken for the claimant's name is only tested.
+- A claimed song is supported exactly when two different witnesses confirm it independently. A claim is ready exactly when one of its songs is supported or, if its songs aren't known, when two witnesses confirm it independently.
+- So a claim is never ready if all but one of the other players are credited directly on the claimant's word.
 
-**What counts** is proved from the saved rows to the server's reply. src/brief.stet defines the terms.
-- A confirmation is independent exactly when its witness is credited on the session, isn't the claimant, and has no credit there that rests on the claimant's word. A known credit rests on each name that's saved with it. One from an accepted claim rests on those who confirmed it, and on each name saved with its other evidence.
-- The desk lists every claim. A claimed song is supported exactly when two different witnesses confirm it independently, and a claim is ready exactly when one of its songs is. If its songs aren't known, two have to confirm the claim itself. So if all but one of the other players are credited directly on the claimant's word, the claim is never ready.
-- The desk marks a claim as having a rival exactly when it has one, and as overlapping someone else's credit exactly when it's open and does. Which songs it says are contested, and which holders are shown, are only tested.
-- The review of a part has every claim to it, with the same ready mark and supported songs, and every statement's verdict, songs and words as they were saved, with whether its witness is independent.
-- The verdict and words that a witness sends are the ones that are saved. So are the songs that she confirms, which are some of those claimed, and at least one if any were. So are a claim's songs, and the songs and names that it's accepted on.
-- A claim isn't made, and a declined one isn't reopened, if it overlaps one of its claimant's known credits. Here too, they may name songs where the credit's aren't known.
+### What people are shown
+- The desk lists every claim, with the right ready mark and supported songs.
+- It marks a claim as having a rival exactly when it has one, and as overlapping someone else's credit exactly when it's open and does. Which songs it says are contested, and which holders are shown, are only tested.
+- The review of a part has every claim to it, with the same ready mark and supported songs. It has every statement's verdict, songs and words as they were saved, and says whether its witness is independent.
+- A player is shown exactly the claims that they may answer or have answered.
 - A session's list of credits only has an accepted claim under songs that it was granted. That none of those is missing is only tested.
-- Adding, retitling, moving or removing a song changes no claim, statement or credit, and each of the session's other songs keeps its id and title. That a new song's id is unused rests on Stet's store.
-- The claims that are put to a player are exactly those that they may answer or have answered.
 
-These are about the server, and leave the following to tests:
-- The page, including what its forms make of what's typed, and its trays and badges.
-- Which spellings are taken for one name, and so whether a name that a credit rests on is the claimant's.
-- The names, titles and counts beside a claim or a statement, and the claim's wording on a witness's card.
-- That a valid call isn't refused, and that anything not listed above is saved as it was sent. That includes the names that a known credit rests on.
+The names, titles and counts beside a claim or a statement are only tested, and so is the claim's wording on a witness's card.
 
-**A reminder's mail** is only queued for a player who may answer that claim and hasn't, and only sent if that's still so. The queue between those two steps is only tested. So are that everyone who should be mailed is, and just once, and which names the review shows. That an archivist is told when hers reached nobody is only tested too.
+### What's saved and sent
+- A witness's verdict and words are saved as they were sent. So are the songs that they confirm, which are some of those claimed, and at least one if any were.
+- A claim's songs are saved as they were sent, and so are the songs and names that it's accepted on.
+- A claim isn't made, and a declined one isn't reopened, if it overlaps one of its claimant's known credits. They may still name songs where the credit's aren't known.
+- Adding, retitling, moving or removing a song changes no claim, statement or credit. The session's other songs keep their ids and titles. That a new song's id is unused rests on Stet's store.
+- No invitation or promotion makes an archivist of anyone who has made a claim. A claim that's already on its way when its maker is promoted is refused too, but that's checked on every change, and isn't proved.
+- A reminder's mail is only queued for a player who may answer that claim and hasn't, and it's only sent if that's still so. The queue between those two steps is only tested.
 
-**What's private**
-- Nothing that a player is sent depends on anyone else's statement, including which songs it confirms and whether it exists, unless an archivist acts on it. Her decision and the songs that she grants rest on the statements, and her message may quote one. The proof covers every reply and refusal of a player's seven queries, and of claiming, withdrawing, answering and sending a reminder. It also covers all that those show after an archivist has pressed "Send a reminder", though not her choice of when to press it. It's in src/secrecy.stet, and a new export has to be added there.
-- No code, including any that's added later, can look inside a saved statement except through three functions, which src/main.stet lists. One opens it only for its witness, and one only for an archivist. The third is the rule for acceptances above, which passes nothing on. New code could still count statements or copy what an archivist is shown, which only the tests would notice.
-- Likewise, only an archivist's code or that rule can ask whose word she said a credit rests on, and only her code can ask whom a reminder went to. A new function in src/records.stet could read either directly, which only the tests would notice.
+It's only tested that a valid call isn't refused, and that anything else is saved as it was sent, including the names that a known credit rests on.
 
-These don't cover mail, joining and signing in, or how long a reply takes.
+### What's private
+**Nothing that a player is sent depends on anyone else's statement, unless an archivist acts on it.** A player can't tell what it says, which songs it confirms or whether it exists. An archivist's decision and the songs that she grants do rest on the statements, and her message may quote one.
+
+That proof is in src/secrecy.stet, and a new call for players has to be added there. It covers every reply and refusal of a player's seven queries, and of claiming, withdrawing, answering and sending a reminder. It covers what those show after an archivist has sent a reminder, but not her choice of when to send it.
+
+src/main.stet also limits which code can read a secret, including code that's added later.
+- Only three functions can look inside a saved statement. One opens it for its witness, and one for an archivist. The third is the rule for acceptances above, which passes nothing on. New code could still count statements, or copy what an archivist is shown.
+- Only an archivist's code or that rule can ask whose word she said a credit rests on, and only her code can ask whom a reminder went to. A new function in src/records.stet could still read either directly.
+
+Only the tests would notice new code of those kinds. None of these proofs covers mail, joining, signing in or how long a reply takes.
 
 ## What's only tested
-- **The rest of what's private.** A scene is played with a secret and without it, and outsiders then try the exports, including any new one. `stet test` names the few that it finds no arguments for. The secrets are a statement on an open or a closed claim, which songs it confirms, who had answered before a reminder, a claim itself, whose word a known credit or an acceptance rests on, other evidence and an email address.
-- **The desk's figures, the parts under each song, which calls are accepted and who is mailed,** against a plain model. Its random histories change answers, decisions, credits, matches and the order of songs, and send reminders.
-- **That a credit rests on exactly the names that were typed or picked,** and is saved at the first click. Each of the three forms is given random moves and random punctuation, and is tried in Chromium with slow suggestions.
-- **That no name hides an account's address.** Chromium measures the address beside ten kinds of padded name, on a desk and a phone.
-- **Everything else:** the cautions on a review, search, mail, opening an earlier release's data, the printout and every screen. The tests include stale screens, races, lost replies and restarts. `stet test --scripts` also runs the built server on an archive of 3,000 sessions, one with 1,000 songs, before and after strangers flood it with claims.
+`stet test` runs the tests, and `stet test --scripts` also tries the built server. They cover what's called "only tested" above, and the following.
+- **The rest of what's private.** A scene is played with a secret and without it, and outsiders then try the server's calls, including any new one. `stet test` names the few that it finds no arguments for. The secrets are a statement on an open or a closed claim, which songs it confirms, who had answered before a reminder, a claim itself, whose word a known credit or an acceptance rests on, other evidence and an email address.
+- **The desk's figures, the parts under each song, which calls are accepted and who is mailed.** These are compared with a plain model, over random histories of answers, decisions, credits, matches, reordered songs and reminders.
+- **The rest of a reminder.** Everyone who should be mailed is mailed once, the review names them, and an archivist is told if hers reached nobody.
+- **The names under "On the word of".** A credit rests on exactly those that were typed or picked, and is saved at the first click. Each of the three forms is given random moves and random punctuation, and is tried in Chromium with slow suggestions.
+- **An account's address.** No name hides it. Chromium measures it beside ten kinds of padded name, on a desk and a phone.
+- **A large archive.** The built server is given 3,000 sessions, one with 1,000 songs, and is tried before and after strangers flood it with claims.
+- **Everything else.** That's every screen, what its forms make of what's typed, the trays and badges, the cautions on a review, search, mail, the printout, opening an earlier release's data and the example above. The tests include stale screens, races, lost replies and restarts.
 
 ## What it can't know
 - That two accounts are one person. The archivist's matching is the only guard, helped by a caution when a witness, or someone whose word their credit rests on, shares a name with the claimant.
