@@ -103,21 +103,49 @@ Only the tests would notice new code of those kinds. None of these proofs covers
 - **A large archive.** The built server is given 3,000 sessions, one with 1,000 songs, and is tried before and after strangers flood it with claims.
 - **Everything else.** That's every screen, what its forms make of what's typed, the trays and badges, the cautions on a review, search, mail, the printout, opening an earlier release's data and the example above. The tests include stale screens, races, lost replies and restarts.
 
-## What it can't know
-- That two accounts are one person. The archivist's matching is the only guard, helped by a caution when a witness, or someone whose word their credit rests on, shares a name with the claimant.
-- That a credit rests on someone's word, unless the archivist says so or they confirmed its claim here. Claims that were accepted before she could give names have none, until she reopens them and accepts them again.
-- That an unmatched name is the claimant's, unless it has the same letters as one of their names, or two different words in common with one. For Delroy Grant, that covers "Delroy “Bassie” Grant" and "Grant, Delroy". "D. Grant", or "Bassie" alone, still needs a match.
-- That two names are for one instrument. "vibes" and "vibraphone" aren't rivals.
+## What may surprise an archivist
+The app can't know some things.
+- It can't know that two accounts are one person. Your matching is the only guard. The review cautions you when a witness, or someone whose word their credit rests on, shares a name with the claimant.
+- It can't know that a credit rests on someone's word, unless you say so or they confirmed its claim here. A claim that was accepted before you could give names has none, until you reopen it and accept it again.
+- It can't know that an unmatched name is the claimant's, unless that has the same letters as one of their names, or two different words in common with one. For Delroy Grant, that covers "Delroy “Bassie” Grant" and "Grant, Delroy". "D. Grant", or "Bassie" alone, still needs a match.
+- It can't know that two names are for one instrument. "vibes" and "vibraphone" aren't rivals, and nor are "Steel pan" and "Steelpan".
 
-The data folder holds statements unencrypted, so whoever runs the server can read them.
+Your own work has these limits.
+- Correcting the spelling of a matched name drops its witness, with no warning. If you change "Cedrick Palmer" to "Cedric Palmer", his confirmations on that session stop counting until you match the new spelling.
+- An acceptance can't be reopened while a later claim of the same player's overlaps any song that it claimed. The refusal may only say that they're already credited. You have to decline the later claim first, after reopening it if it was accepted, and that mails them.
+- A claimant isn't mailed when you reopen their claim, so their last mail may still say that it was accepted.
+- Once the songs that you're granting are all supported, the form has no field for other evidence or for whose word it rests on. If a second confirmation arrives while you're typing those, they aren't saved.
+- For the same reason, unticking the only unsupported song erases the other evidence that you've typed, even if you then tick another.
+- Nobody who has made a claim can be made an archivist, since they could then read its statements. Anyone who was both before that rule keeps the role and can read those, but can't decide their own claim. Once demoted, they can't have the role back.
+- Search needs the punctuation that was entered. `Palmer, Cedric` doesn't find Cedric Palmer, `ONeil` doesn't find O'Neil, and quotes around a title find nothing.
+
+Mail has these.
+- A claimant can get round the seven days between reminders. Making another claim and withdrawing it brings the silent witnesses the same mail, about once an hour.
+- A witness who is only invited, or is disabled, gets no mail about claims. The review still lists them as not having answered, and says that a reminder was sent to them.
+- If you're a witness yourself, the link in your mail opens the desk, which doesn't show your claims to answer. They're on each session's sheet.
+
+Whoever runs the server should know these too.
+- Anyone can join, and only each account's claims are limited. A stranger with 50 accounts of 1,000 long claims each can stop the whole desk from loading, as well as a witness's list. Claims can only be declined one at a time.
+- While a witness's mail waits its ordinary hour, the log may say that whatever handles "reminders" is down or falling behind. That could hide a real outage.
+- The data folder holds statements unencrypted, so anyone who can read it can read them.
 
 ## Finding your way
-- src/support.stet has the rule of independence, and src/evidence.stet gathers its facts. src/brief.stet and src/secrecy.stet are only for proofs.
-- src/records.stet has the saved rows, src/state.stet and src/rules.stet what every change has to keep, and src/access.stet who may see what.
-- src/instruments.stet says when two parts are the same, and src/overlap.stet when their songs overlap. src/song_by_song.tests has the scenes about songs. src/earlier_release.tests opens data that an earlier release saved.
-- src/reminders.stet takes a reminder, and src/notices.stet gathers and sends the mail.
-- site/src/ has the screens. src/busy_week.tests is an invented archive to take screenshots of with `stet eval src/main.stet`.
-- The page uses Stet's look, data_table, sortable, tabs, dialog, menus, toasts, combobox, icons and avatar. A session's credits and claims are short lists, set like a sleeve, so they leave out data_table and its sorting and paging. Songs are ticked in plain boxes and not a MultiSelect, so that a witness sees them all at once. "On the word of" puts combobox's list under a field of its own, since a MultiSelect splits a name at a comma and gives Enter to the first suggestion. The match dialog has a Combobox and not a SearchableSelect, whose one line of text can't keep an address apart from a name. Tooltips are left out so that every caution can be read on a phone.
+The server is in src/, the page is in site/src/, and both use share/.
+- src/records.stet has the saved rows. src/state.stet has their tables and the list of rules that every change has to keep, which src/rules.stet spells out. src/lookups.stet finds rows, and src/access.stet says who may see what.
+- src/support.stet has the rule of independence and counts a claim's support, and src/evidence.stet gathers the facts for it.
+- src/naming.stet has every way to compare names, and src/instruments.stet says when two parts are the same.
+- src/overlap.stet says when claims and credits overlap, and which of a player's own bar a claim. src/rivals.stet finds other people's.
+- src/reminders.stet takes the weekly reminder that somebody sends. src/notices.stet gathers and sends all the mail about claims.
+- src/brief.stet and src/secrecy.stet are only for proofs.
+- Most tests are beside the file that they test. src/independence.tests, src/song_by_song.tests and src/on_the_word_of.tests each follow one subject, and src/studio.tests has the steps that scenes share.
+- src/plain_model.tests has the model of the whole server, and src/earlier_release.tests opens data that earlier releases saved. src/busy_week.tests is an invented archive to take screenshots of with `stet eval src/main.stet`.
+
+The page uses Stet's look, data_table, sortable, tabs, dialog, menus, toasts, combobox, icons and avatar. It leaves out some parts that might seem to fit.
+- A session's credits and claims are short lists, set like a sleeve, so they don't need data_table's sorting and paging.
+- Songs are ticked in plain boxes and not a MultiSelect, so that a witness sees them all at once.
+- "On the word of" puts combobox's list under a field of its own, since a MultiSelect splits a name at a comma and gives Enter to the first suggestion.
+- The match dialog has a Combobox and not a SearchableSelect, whose one line of text can't keep an address apart from a name.
+- There are no tooltips, so that every caution can be read on a phone.
 
 ## Putting it online
 Stet's pages are experimental, and have been tried mostly in Chromium.
