@@ -59,7 +59,7 @@ The archive:
 ### What counts as support
 This is proved from the saved rows to the server's reply, in the terms that src/brief.stet defines.
 - A confirmation is independent exactly when its witness is credited on the session, isn't the claimant, and has no credit there that rests on the claimant's word.
-- A known credit rests on each name that's saved with it. A credit from an accepted claim rests on those who confirmed it, and on each name that's saved with its other evidence. Which spellings are taken for the claimant's name is only tested.
+- A known credit rests on each name that's saved with it. A credit from an accepted claim rests on those who confirmed it, and on each name that's saved with its other evidence. Which spellings are taken for one name is only tested, and that includes whether a name is the claimant's.
 - A claimed song is supported exactly when two different witnesses confirm it independently. A claim is ready exactly when one of its songs is supported or, if its songs aren't known, when two witnesses confirm it independently.
 - So a claim is never ready if all but one of the other players are credited directly on the claimant's word.
 
@@ -67,7 +67,7 @@ This is proved from the saved rows to the server's reply, in the terms that src/
 - The desk lists every claim, with the right ready mark and supported songs.
 - It marks a claim as having a rival exactly when it has one, and as overlapping someone else's credit exactly when it's open and does. Which songs it says are contested, and which holders are shown, are only tested.
 - The review of a part has every claim to it, with the same ready mark and supported songs. It has every statement's verdict, songs and words as they were saved, and says whether its witness is independent.
-- A player is shown exactly the claims that they may answer or have answered.
+- The claims that are put to a player are exactly those that they may answer or have answered.
 - A session's list of credits only has an accepted claim under songs that it was granted. That none of those is missing is only tested.
 
 The names, titles and counts beside a claim or a statement are only tested, and so is the claim's wording on a witness's card.
